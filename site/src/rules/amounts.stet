@@ -1,0 +1,29 @@
+// Depths of rain. They're whole numbers, so that sums are exact.
+
+// A depth in tenths of a millimeter, which is what an observer reads and what the page exports.
+pub type Tenths = Int where 0 <= it <= 1_000_000
+
+// One hour's depth in thousandths of a millimeter. A tipping bucket often holds 0.25 or 0.254 mm,
+// so rounding each hour to a tenth would bias the day's total.
+pub type Microns = Int where 0 <= it <= 500_000
+
+// Writes tenths as millimeters, such as "12.5".
+pub fn millimeters(tenths: Int) -> Text {
+  require tenths >= 0
+
+  "{tenths / 10}.{tenths % 10}"
+}
+
+// Rounds to the nearest tenth of a millimeter, and a half upward.
+pub fn nearest_tenth(microns: Int) -> Int {
+  require microns >= 0
+  claim -50 < result * 100 - microns <= 50
+
+  (microns + 50) / 100
+}
+
+expect millimeters(0) == "0.0"
+expect millimeters(7) == "0.7"
+expect millimeters(15_633) == "1563.3"
+expect nearest_tenth(249) == 2
+expect nearest_tenth(250) == 3
