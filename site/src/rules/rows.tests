@@ -1,0 +1,35 @@
+const july_3 = 19_907
+
+fn faults(text: Str) -> List<(Int, Fault)> {
+  read(text, :day_first).problems.map(problem => (problem.line, problem.fault))
+}
+
+test "cells may be separated in any of the usual ways" {
+  line = each(
+    "2024-07-03 09:00,12.5",
+    "2024-07-03T09:00, 12.5",
+    "2024-07-03\t09:00\t12,5",
+    "03.07.2024;09:00;12,5;hail",
+    "2024-07-03  09:00  12.5",
+    `"2024-07-03 09:00","12.5"`,
+  )
+  time = ClockTime { minute: 540, zone: "" }
+  expect read(line, :day_first).usable
+    == [Row { line: 1, day: july_3, time, depth: :measured(12_500) }]
+}
+
+test "headings, comments and blank lines are skipped, and still count as lines" {
+  rows = read("\u{feff}Station 43003\r\ndate,mm\r\n\r\n# wet\r\n2024-07-03,\r\n", :day_first)
+  expect rows.usable == [Row { line: 5, day: july_3, time: none, depth: :missing }]
+  expect rows.problems == []
+}
+
+expect faults("2024-07-03,1\ntotal,1") == [(2, :no_date)]
+expect faults("2024-06-31,1") == [(1, :no_date)]
+expect faults("2024-07-03,lots") == [(1, :no_depth)]
+expect faults("2024-07-03,12,5") == [(1, :two_numbers)]
+expect faults("2024-07-03 9:00 PM,1") == [(1, :no_time)]
+expect faults("2024-07-03,1\n2042-07-04,1\n2024-07-05,1") == [(2, :stray_date)]
+expect faults("2024-07-03,1\r2024-07-04,?!") == [(2, :no_depth)]
+
+test "any text can be read without a panic" (text: Text, order: DateOrder) { _ = read(text, order) }
