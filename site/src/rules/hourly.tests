@@ -1,0 +1,41 @@
+const july_1 = 19_905
+
+fn faults(record: Record) -> List<(Int, Fault)> {
+  record.problems.map(problem => (problem.line, problem.fault))
+}
+
+test "hours may come in any order, and those that aren't there are missing" {
+  text = "2024-07-02 02:00,0.254\n2024-07-01 24:00,3\n2024-07-01 22:00,0\n2024-07-01 23:00,NA"
+  record = read(text, :day_first)
+  expect record.first_hour == july_1 * 24 + 22
+  expect record.depths == [0, none, 3000, none, 254]
+  expect record.at(july_1 * 24 + 21) is none and record.at(july_1 * 24 + 27) is none
+  expect faults(record) == []
+}
+
+test "stamps may all be on the half hour" {
+  record = read("2024-07-01 08:30,1\n2024-07-01 09:30,2", :day_first)
+  expect record.minute == 30 and record.depths == [1000, 2000]
+}
+
+test "a log of half hours gives no hours at all" {
+  text = "2024-07-01 08:00,1\n2024-07-01 08:30,1\n2024-07-01 09:00,1\n2024-07-01 09:30,1"
+  expect read(text, :day_first).depths == [none, none]
+}
+
+test "an hour in doubt is reported, and is missing" {
+  text = """
+    2024-07-01T01:00Z,1
+    2024-07-01T01:00Z,1
+    2024-07-01T02:00Z,0
+    2024-07-01T02:00Z,4
+    2024-07-01T03:00+01:00,0
+    2024-07-01T04:00Z,999
+    2024-07-01,5
+    """
+  record = read(text, :day_first)
+  expect record.depths == [1000, none, none, none]
+  expect faults(record) == [(4, :conflict), (5, :other_zone), (6, :too_deep), (7, :no_time)]
+}
+
+expect read("", :day_first) == Record {}

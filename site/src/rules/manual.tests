@@ -1,0 +1,39 @@
+const july_1 = 19_905
+
+fn amounts_in(record: Record, days: Int) -> List<Tenths?> {
+  List.filled_by(days, i => record.entries.get(july_1 + i)?.amount)
+}
+
+test "a blank, a code and an absent date are all missing, and a trace is not" {
+  record = read("2024-07-05,T\n2024-07-01,12.70\n2024-07-02,\n2024-07-03,-999", :day_first)
+  expect amounts_in(record, 5) == [127, none, none, none, 0]
+  expect record.entries.get(july_1 + 4) == Entry { line: 1, amount: 0, is_trace: true }
+  expect record.problems == []
+}
+
+test "a depth that can't be trusted is reported, and is missing" {
+  record = read("2024-07-01,1.25\n2024-07-02,999.9\n2024-07-03,9999\n2024-07-04,1563.3", :day_first)
+  expect amounts_in(record, 4) == [none, none, none, 15_633]
+  expect record.problems.map(problem => problem.fault) == [:too_fine, :too_deep, :too_deep]
+}
+
+test "a date may be repeated only with the same depth" {
+  text = "2024-07-01,4\n2024-07-01,4.0\n2024-07-02,0\n2024-07-02,9\n2024-07-02,0"
+  record = read(text, :day_first)
+  expect amounts_in(record, 2) == [40, none]
+  expect record.problems.map(problem => (problem.line, problem.fault))
+    == [(4, Fault.conflict), (5, Fault.conflict)]
+}
+
+type Reading = Int where 0 <= it <= 9000
+
+test "what's written reads back the same" (readings: List<Reading?>) {
+  var text = ""
+  for i, reading in readings {
+    depth = if reading is some(tenths) { amounts.millimeters(tenths) } else { "" }
+    text.add("{time.Date.from_day_number(july_1 + i)},{depth}\n")
+  }
+
+  expect amounts_in(read(text, :day_first), readings.size)
+    == readings.map(it => it.map(n => Tenths(n)))
+}
