@@ -1,0 +1,74 @@
+// Regroups the logger's hours into the observer's days, and sets the two gauges side by side.
+import time { DayNumber }
+import ./amounts { Microns, Tenths, nearest_tenth }
+import ./boundary { Boundary }
+import ./hourly
+import ./manual
+
+// `written` is the observer's reading, and `line` is where it was pasted. `automatic` is the
+// logger's total, which there only is if all 24 of the day's hours were reported.
+pub data Day {
+  date: DayNumber,
+  written: Tenths?,
+  automatic: Tenths?,
+  is_trace: Bool = false,
+  line: Int? = none,
+}
+
+pub fn hours_of(date: DayNumber, logger: hourly.Record, boundary: Boundary) -> List<Microns?> {
+  first = boundary.first_hour(date, logger.minute)
+  List.filled_by(24, i => logger.at(first + i))
+}
+
+// One missing hour could hide a whole storm, so it leaves the day with no total.
+pub fn total_of(date: DayNumber, logger: hourly.Record, boundary: Boundary) -> Tenths? {
+  spec start = boundary.first_hour(date, logger.minute)
+  claim (result is none) == (any hour in start..start + 24 { logger.at(hour) is none })
+  claim if result is some(total) {
+    -50 < total * 100 - range_list(start, start + 24).sum(hour => logger.at(hour) else 0) <= 50
+  }
+
+  first = boundary.first_hour(date, logger.minute)
+  var microns = 0
+  for hour in first..first + 24 { microns += try logger.at(hour) }
+
+  nearest_tenth(microns)
+}
+
+// Every date from the first that either gauge has to the last, whether or not it has a reading.
+pub fn pair_up(observer: manual.Record, logger: hourly.Record, boundary: Boundary) -> List<Day> {
+  claim every i in 0..result.size { result[i].date == result[0].date + i }
+  claim every day in result {
+    day.written == observer.entries.get(day.date)?.amount
+      and day.automatic == total_of(day.date, logger, boundary)
+  }
+
+  claim every date, _ in observer.entries {
+    not result.is_empty() and result[0].date <= date < result[0].date + result.size
+  }
+
+  dates = observer.entries.keys() + logged_dates(logger, boundary)
+  (some(first), some(last)) = (dates.min(), dates.max()) else return []
+  List.filled_by(last - first + 1, i => {
+    entry = observer.entries.get(first + i)
+    Day {
+      date: first + i,
+      written: entry?.amount,
+      automatic: total_of(first + i, logger, boundary),
+      is_trace: entry?.is_trace else false,
+      line: entry?.line,
+    }
+  })
+}
+
+// The dates for which the logger has a total.
+pub fn logged_dates(logger: hourly.Record, boundary: Boundary) -> List<DayNumber> {
+  // A boundary moves an hour by less than three days from the date that it's stamped with.
+  first = logger.first_hour.floor_div(24) - 3
+  var dates = List<DayNumber>()
+  for date in first..first + logger.depths.size / 24 + 7 {
+    if total_of(date, logger, boundary) is not none { dates.push(date) }
+  }
+
+  dates
+}

@@ -1,0 +1,50 @@
+const july_1 = 19_905
+
+// Three days of hours from midnight on 1 July, which are dry but for those in `wet`.
+fn logger_with(wet: [(Int, Microns?)]) -> hourly.Record {
+  var depths = List<Microns?>.filled(72, 0)
+  for (hour, depth) in wet { depths[hour] = depth }
+
+  hourly.Record { first_hour: july_1 * 24, depths }
+}
+
+fn totals(logger: hourly.Record, boundary: Boundary) -> List<Tenths?> {
+  List.filled_by(4, i => total_of(july_1 + i, logger, boundary))
+}
+
+test "the hour that ends at the reading is the last of its day" {
+  logger = logger_with([(24 + 9, 5000), (24 + 10, 700)])
+  expect totals(logger, Boundary {}) == [none, 50, 7, none]
+  expect totals(logger, Boundary { stamping: :hour_start }) == [none, 0, 57, none]
+  expect totals(logger, Boundary { dating: :day_before }) == [50, 7, none, none]
+  expect totals(logger, Boundary { lead: -60 }) == [none, 57, 0, none]
+}
+
+test "a day's tips are added up before they're rounded" {
+  logger = logger_with([(20, 254), (21, 254), (22, 254), (23, 254)])
+  expect total_of(july_1 + 1, logger, Boundary {}) == 10
+}
+
+test "a day with 23 dry hours and a missing one isn't dry" {
+  expect totals(logger_with([(20, none)]), Boundary {}) == [none, none, 0, none]
+}
+
+test "the days run from either gauge's first to either's last" {
+  observer = manual.read("2024-07-03,T\n2024-07-05,2.5", :day_first)
+  expect pair_up(observer, logger_with([(20, 1000)]), Boundary {}) == [
+    Day { date: july_1 + 1, written: none, automatic: 10 },
+    Day { date: july_1 + 2, written: 0, automatic: 0, is_trace: true, line: 1 },
+    Day { date: july_1 + 3, written: none, automatic: none },
+    Day { date: july_1 + 4, written: 25, automatic: none, line: 2 },
+  ]
+}
+
+test "every whole day in the log is found, whatever the boundary" (boundary: Boundary) {
+  logger = logger_with([])
+  var expected = List<DayNumber>()
+  for date in july_1 - 20..july_1 + 20 {
+    if hours_of(date, logger, boundary).all(hour => hour is not none) { expected.push(date) }
+  }
+
+  expect logged_dates(logger, boundary) == expected and expected.size >= 2
+}
