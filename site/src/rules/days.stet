@@ -5,6 +5,13 @@ import ./boundary { Boundary }
 import ./hourly
 import ./manual
 
+// The share of the rain that a partly clogged gauge still caught. Below a fifth, too little is left
+// to scale up.
+pub type Catch = Int where 20 <= it <= 99
+
+// How far the automatic gauge can be relied on for a day.
+pub type Trust = sound | suspected | rejected | scaled(percent: Catch)
+
 // `written` is the observer's reading, and `line` is where it was pasted. `automatic` is the
 // logger's total, which there only is if all 24 of the day's hours were reported.
 pub data Day {
@@ -13,6 +20,20 @@ pub data Day {
   automatic: Tenths?,
   is_trace: Bool = false,
   line: Int? = none,
+  trust: Trust = :sound,
+}
+
+// The automatic gauge's depth, where it's fit to stand in for the observer's. A clogged funnel may
+// catch nothing in real rain, so its zero never counts as a dry day.
+pub fn Day.stand_in(self) -> Tenths? {
+  claim if result == 0 { @automatic == 0 and @trust is :sound }
+
+  caught = try @automatic
+  match @trust {
+    :sound => caught
+    :scaled(percent) if caught > 0 => Tenths.of((caught * 100 + percent / 2) / percent)
+    else => none
+  }
 }
 
 pub fn hours_of(date: DayNumber, logger: hourly.Record, boundary: Boundary) -> List<Microns?> {

@@ -48,3 +48,12 @@ test "every whole day in the log is found, whatever the boundary" (boundary: Bou
 
   expect logged_dates(logger, boundary) == expected and expected.size >= 2
 }
+
+test "a doubtful gauge only stands in once it's scaled, and never for a dry day" {
+  day = Day { date: july_1, written: none, automatic: 100 }
+  expect day.stand_in() == 100
+  expect Day { ..day, trust: :scaled(60) }.stand_in() == 167
+  expect Day { ..day, trust: :scaled(60), automatic: 0 }.stand_in() is none
+  expect Day { ..day, trust: :suspected }.stand_in() is none
+  expect Day { ..day, trust: :rejected }.stand_in() is none
+}

@@ -1,0 +1,138 @@
+// What a researcher can do about an episode, and the values that each choice gives its days.
+import ./amounts { Tenths }
+import ./days { Day }
+import ./shares
+import ./values { Origin, Value, is_dry_on_evidence, is_traceable, rain_in, rain_written }
+
+// The last three are verdicts on the automatic gauge, and leave the observer's readings alone.
+pub type Remedy =
+  | keep
+  | swap
+  | move_earlier
+  | move_later
+  | spread
+  | spread_evenly
+  | fill
+  | replace
+  | discard
+  | scale_gauge
+  | reject_gauge
+  | trust_gauge
+
+pub table Obstacle | message: Str {
+  one_day          | "This takes at least two days."
+  first_has_rain   | "The first day's rain would be lost."
+  last_has_rain    | "The last day's rain would be lost."
+  no_total         | "The last day has no rain to spread."
+  earlier_rain     | "An earlier day has rain of its own."
+  too_little       | "There's less than 0.1 mm for each day."
+  clog_is_open     | "Settle the suspected clog around these days first."
+  no_gauge         | "The automatic gauge has no usable total where one is needed."
+  gauge_was_dry    | "The automatic gauge caught nothing to go by."
+  nothing_missing  | "No reading is missing here."
+  no_catch         | "The gauge didn't catch from 20% to 99% of the rain on these days."
+}
+
+// The values for an episode's days, one for each.
+pub fn apply(remedy: Remedy, span: [Day]) -> List<Value> {
+  require not span.is_empty()
+  claim if succeeds { result.size == span.size }
+  claim if succeeds {
+    every i, value in result { is_traceable(value, span[i], span) }
+  }
+
+  claim if succeeds {
+    every i, value in result {
+      if value.amount == 0 { is_dry_on_evidence(value, span[i], span) }
+    }
+  }
+
+  // Spread rain adds up to the reading, which was all the rain that was written on these days.
+  claim if succeeds and remedy is :spread | :spread_evenly {
+    rain_in(result) == span[span.size - 1].written and rain_in(result) == rain_written(span)
+  }
+
+  match remedy {
+    :keep | :scale_gauge | :reject_gauge | :trust_gauge => span.map(values.as_written)
+    :swap => swap_ends(span)
+    :move_earlier => move_earlier(span)
+    :move_later => move_later(span)
+    :spread => spread_by_gauge(span)
+    :spread_evenly => spread_evenly(span)
+    :fill => fill(span)
+    :replace => {
+      if span.any(day => day.stand_in() is none) { fail why_no_gauge(span) }
+      span.map(values.from_gauge)
+    }
+    :discard => span.map(values.missing)
+  }
+}
+
+fn swap_ends(span: [Day]) -> List<Value> {
+  if span.size < 2 { fail Obstacle.one_day }
+  last = span.size - 1
+  List.filled_by(span.size, i => {
+    if i == 0 or i == last { values.moved_from(span[last - i]) } else { values.as_written(span[i]) }
+  })
+}
+
+// The move leaves one date with no reading of its own, so the automatic gauge supplies that.
+fn move_earlier(span: [Day]) -> List<Value> {
+  if span.size < 2 { fail Obstacle.one_day }
+  if has_rain(span[0]) { fail Obstacle.first_has_rain }
+  List.filled_by(span.size, i => {
+    if i + 1 < span.size { values.moved_from(span[i + 1]) } else { values.from_gauge(span[i]) }
+  })
+}
+
+fn move_later(span: [Day]) -> List<Value> {
+  if span.size < 2 { fail Obstacle.one_day }
+  if has_rain(span[span.size - 1]) { fail Obstacle.last_has_rain }
+  List.filled_by(span.size, i => {
+    if i > 0 { values.moved_from(span[i - 1]) } else { values.from_gauge(span[i]) }
+  })
+}
+
+fn spread_by_gauge(span: [Day]) -> List<Value> {
+  total = total_to_spread(span)
+  if span.any(day => day.stand_in() is none) { fail why_no_gauge(span) }
+  weights: List<Tenths> = span.map(day => day.stand_in() else 0)
+  if weights.sum(weight => Int(weight)) == 0 { fail Obstacle.gauge_was_dry }
+  share_out(total, weights, :spread, span[span.size - 1])
+}
+
+// With less than a tenth for each day, some would come out dry on no evidence.
+fn spread_evenly(span: [Day]) -> List<Value> {
+  total = total_to_spread(span)
+  if total < span.size { fail Obstacle.too_little }
+  share_out(total, List<Tenths>.filled(span.size, 1), :spread_evenly, span[span.size - 1])
+}
+
+fn total_to_spread(span: [Day]) -> Tenths {
+  if span.size < 2 { fail Obstacle.one_day }
+  if span[..span.size - 1].any(has_rain) { fail Obstacle.earlier_rain }
+  total = span[span.size - 1].written else fail Obstacle.no_total
+  if total == 0 { fail Obstacle.no_total }
+  total
+}
+
+fn share_out(total: Tenths, weights: [Tenths], origin: Origin, read_on: Day) -> List<Value> {
+  proved require weights.sum() > 0
+
+  shares.split(total, weights).map(amount => Value { amount, origin, source: read_on.date })
+}
+
+fn fill(span: [Day]) -> List<Value> {
+  if span.all(day => day.written is not none) { fail Obstacle.nothing_missing }
+  if not span.any(day => day.written is none and day.stand_in() is not none) {
+    fail why_no_gauge(span)
+  }
+
+  span.map(day => if day.written is none { values.from_gauge(day) } else { values.as_written(day) })
+}
+
+fn has_rain(day: Day) -> Bool { day.written is some(amount) and amount > 0 }
+
+fn why_no_gauge(span: [Day]) -> Obstacle {
+  if span.any(day => day.trust is :suspected) { :clog_is_open } else { :no_gauge }
+}

@@ -1,0 +1,62 @@
+// A value of the reconciled record, and where it came from.
+import time { DayNumber }
+import ./amounts { Tenths }
+import ./days { Day }
+
+pub table Origin | label: Str {
+  observer       | "As written"
+  moved          | "Moved"
+  spread         | "Spread by gauge"
+  spread_evenly  | "Spread evenly"
+  automatic      | "Automatic"
+  scaled         | "Automatic, scaled"
+  missing        | "Missing"
+}
+
+// `source` is the date in the original record that the amount comes from.
+pub data Value { amount: Tenths?, origin: Origin, source: DayNumber, is_trace: Bool = false }
+
+pub fn missing(day: Day) -> Value { Value { amount: none, origin: :missing, source: day.date } }
+
+pub fn as_written(day: Day) -> Value { reading_of(day, :observer) }
+
+pub fn moved_from(day: Day) -> Value { reading_of(day, :moved) }
+
+fn reading_of(day: Day, origin: Origin) -> Value {
+  amount = day.written else return missing(day)
+  Value { amount, origin, source: day.date, is_trace: day.is_trace }
+}
+
+pub fn from_gauge(day: Day) -> Value {
+  amount = day.stand_in() else return missing(day)
+  Value { amount, origin: if day.trust is :sound { :automatic } else { :scaled }, source: day.date }
+}
+
+// Whether the originals bear out the origin that `day`'s value names.
+pub spec fn is_traceable(value: Value, day: Day, all: [Day]) -> Bool {
+  amount = value.amount else return value.origin is :missing
+  match value.origin {
+    :observer => value.source == day.date and day.written == amount
+    :moved => any other in all { other.date == value.source and other.written == amount }
+    :spread | :spread_evenly => any other in all {
+      other.date == value.source and other.written is some(total) and amount <= total
+    }
+    :automatic => value.source == day.date and day.trust is :sound and day.automatic == amount
+    :scaled => value.source == day.date and day.trust is :scaled(_) and day.stand_in() == amount
+    :missing => false
+  }
+}
+
+// Whether somebody measured what a dry value says. It takes an observer's 0.0, or 24 dry hours from
+// a gauge that's above suspicion, or a share of a total that the gauge's own figure for the day
+// makes too small to show.
+pub spec fn is_dry_on_evidence(value: Value, day: Day, all: [Day]) -> Bool {
+  (any other in all { other.date == value.source and other.written == 0 })
+    or (day.automatic == 0 and day.trust is :sound)
+    or (value.origin is :spread and day.stand_in() is not none)
+}
+
+// The rain in some values. Missing ones add nothing, so show it only beside a count of those.
+pub fn rain_in(values: [Value]) -> Int { values.sum(value => Int(value.amount else 0)) }
+
+pub fn rain_written(all: [Day]) -> Int { all.sum(day => Int(day.written else 0)) }
