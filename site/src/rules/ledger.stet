@@ -1,0 +1,52 @@
+// The researcher's decisions. They're kept apart from the original records, and only refer to them.
+import json { Json }
+import ./amounts { Tenths }
+import ./days { Day }
+import ./episodes { Episode }
+import ./remedies { Remedy }
+
+// What the two gauges said about a day when a decision was made.
+pub data Seen { written: Tenths?, automatic: Tenths? }
+
+pub data Decision { episode: Episode, remedy: Remedy, seen: List<Seen>, note: Text = "" }
+
+pub fn seen_in(span: [Day]) -> List<Seen> {
+  span.map(day => Seen { written: day.written, automatic: day.stand_in() })
+}
+
+// A decision only stands while its days have the figures that it was made on. It lapses if a new
+// record, another boundary or a verdict on a clog changes them, and returns if they change back.
+pub fn Decision.stands_on(self, all: [Day]) -> Bool {
+  span = @episode.days_in(all) else return false
+  seen_in(span) == @seen
+}
+
+pub type Ledger { pub readonly decisions: List<Decision> = [] }
+  // No day's reading is decided twice, and nor is its gauge.
+  // allow(slow-guard): A person makes each decision by hand, so there are hundreds at most.
+  claim every later in 0..@decisions.size {
+    every earlier in 0..later {
+      not @decisions[earlier].episode.clashes_with(@decisions[later].episode)
+    }
+  }
+
+pub Ledger is Json
+
+pub fn Ledger.new() -> Ledger { Ledger {} }
+
+// The new decision takes the place of any that it clashes with.
+pub fn Ledger.settle(edit self, take decision: Decision) {
+  claim @decisions.last() == decision
+  claim every other in old @decisions {
+    other.episode.clashes_with(decision.episode) or @decisions.has(other)
+  }
+
+  @decisions.retain(other => not other.episode.clashes_with(decision.episode))
+  @decisions.push(decision)
+}
+
+pub fn Ledger.reopen(edit self, episode: Episode) {
+  claim @decisions == (old @decisions).filter(decision => decision.episode != episode)
+
+  @decisions.retain(decision => decision.episode != episode)
+}

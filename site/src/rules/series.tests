@@ -1,0 +1,51 @@
+import ./amounts { Tenths }
+import ./episodes { Episode, Kind }
+import ./helpers { days_of }
+import ./remedies { Remedy }
+
+fn decide(all: [Day], kind: Kind, first: Int, last: Int, remedy: Remedy) -> Decision {
+  episode = Episode { kind, first, last }
+  Decision { episode, remedy, seen: ledger.seen_in(all[first..last + 1]) }
+}
+
+fn amounts_in(all: [Day], decided: Ledger) -> List<Tenths?> {
+  reconcile(all, decided).map(value => value.amount)
+}
+
+fn week() -> List<Day> {
+  days_of([10, none, 100, 0, 420, none, 0], [10, 30, 60, 410, 0, 25, 0])
+}
+
+test "with no decisions, the series is what the observer wrote" {
+  expect amounts_in(week(), Ledger()) == [10, none, 100, 0, 420, none, 0]
+  expect amounts_in([], Ledger()) == []
+}
+
+test "each decision changes its own days, until it's reopened" {
+  var decided = Ledger()
+  decided.settle(decide(week(), :wrong_date, 3, 4, :swap))
+  decided.settle(decide(week(), :lumped, 1, 2, :spread))
+  expect amounts_in(week(), decided) == [10, 33, 67, 420, 0, none, 0]
+  decided.reopen(Episode { kind: :wrong_date, first: 3, last: 4 })
+  expect amounts_in(week(), decided) == [10, 33, 67, 0, 420, none, 0]
+}
+
+test "a decision replaces one about the same readings, but not one about the gauge" {
+  var decided = Ledger()
+  decided.settle(decide(week(), :clog, 0, 6, :trust_gauge))
+  decided.settle(decide(week(), :lumped, 1, 2, :spread))
+  decided.settle(decide(week(), :skipped, 1, 1, :fill))
+  expect decided.decisions.map(decision => decision.remedy) == [:trust_gauge, :fill]
+  expect amounts_in(week(), decided) == [10, 30, 100, 0, 420, none, 0]
+}
+
+test "a decision lapses when its figures change, and survives a change elsewhere" {
+  var decided = Ledger(), changed = week()
+  decided.settle(decide(week(), :lumped, 1, 2, :spread))
+  changed[0].written = 99
+  expect amounts_in(changed, decided)[..3] == [99, 33, 67]
+  expect amounts_in(changed[1..], decided)[..2] == [33, 67]
+  expect amounts_in(changed[2..], decided)[..1] == [100]
+  changed[1].automatic = 31
+  expect amounts_in(changed, decided)[..3] == [99, none, 100]
+}
