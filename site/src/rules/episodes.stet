@@ -38,3 +38,6 @@ pub fn Episode.days_in(self, all: [Day]) -> [Day]? {
   start = (try all.first()).date
   all.slice(@first - start, @last - start + 1)
 }
+
+// An episode that a search has found, with the remedy that the figures point to, if they do.
+pub data Finding { episode: Episode, suggestion: Remedy? = none }
