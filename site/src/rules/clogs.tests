@@ -1,0 +1,47 @@
+import ./amounts { Tenths }
+import ./helpers { days_of }
+
+// The observer reads 20 mm on each day, of which the gauge catches the given percentage. A day
+// that's none has no reading.
+fn catching(percents: [Int?]) -> List<Day> {
+  written: List<Tenths?> = percents.map(percent => if percent is none { none } else { 200 })
+  automatic: List<Tenths?> = percents.map(percent => (percent else 50) * 2)
+  days_of(written, automatic)
+}
+
+fn clogs_in(percents: [Int?], slips: [Episode] = [], taken: [Episode] = []) -> List<Text> {
+  find(catching(percents), slips, taken).map(found => {
+    "{found.suggestion?.name else "?"} {found.episode.first}-{found.episode.last}"
+  })
+}
+
+expect clogs_in([]) == []
+expect clogs_in([100, 98, 55, 60, 82, 50, 58, 101, 99, 104, 97]) == ["scale_gauge 2-6"]
+expect clogs_in([100, 100, 100, 5, 0, 0, 10, 100, 100]) == ["reject_gauge 3-6"]
+
+test "three low days, or low days between good ones, aren't a clog" {
+  expect clogs_in([100, 100, 50, 50, 50, 100, 100]) == []
+  expect clogs_in([50, 50, 100, 100, 50, 50, 100, 100, 100]) == []
+}
+
+test "a gauge that's low all season is one clog, and one that's always a little low is none" {
+  expect clogs_in([60, 62, 58, 61, 60, 59]) == ["scale_gauge 0-5"]
+  expect clogs_in([86, 75, 76, 74, 77, 88, 87, 89, 86]) == []
+}
+
+test "missing readings at the ends are part of the clog" {
+  expect clogs_in([100, 100, none, 50, 50, 50, 50, 50, none, none, 100, 100]) == ["scale_gauge 2-9"]
+}
+
+test "slips aren't evidence, and a stretch that's taken isn't found again" {
+  percents: List<Int?> = [100, 100, 100, 50, 50, 50, 50, 100, 100]
+  expect clogs_in(percents, slips: [Episode { kind: :wrong_date, first: 3, last: 4 }]) == []
+  expect clogs_in(percents, taken: [Episode { kind: :clog, first: 3, last: 6 }]) == []
+}
+
+test "the scale is the median catch, so one wild day doesn't move it" {
+  span = catching([50, 60, 400, 54, 56])
+  expect trust_after(:scale_gauge, span) == :scaled(56)
+  expect trust_after(:scale_gauge, catching([5, 10])) == :rejected
+  expect trust_after(none, span) == :suspected
+}
