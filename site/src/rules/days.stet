@@ -5,9 +5,11 @@ import ./boundary { Boundary }
 import ./hourly
 import ./manual
 
-// The share of the rain that a partly clogged gauge still caught. Below a fifth, too little is left
-// to scale up.
-pub type Catch = Int where 20 <= it <= 99
+// Below this percentage, too little is left to scale up.
+pub const least_catch = 20
+
+// The percentage of the rain that a partly clogged gauge still caught.
+pub type Catch = Int where least_catch <= it <= 99
 
 // How far the automatic gauge can be relied on for a day.
 pub type Trust = sound | suspected | rejected | scaled(percent: Catch)

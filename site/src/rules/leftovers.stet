@@ -1,0 +1,65 @@
+// Finds what no slip explains: missing readings, and days on which the gauges are far apart.
+import ./episodes { Episode, Finding }
+import ./slips { Pair, agree }
+
+// These depths are in tenths of a millimeter.
+const least_mismatch = 100
+const least_false_dry = 50
+
+const longest_doubtful_lump = 10
+
+// Days in `taken` are left out, and a clog in it excuses a low figure from the gauge.
+pub fn find(pairs: [Pair], taken: [Episode]) -> List<Finding> {
+  var found = List<Finding>(), at = 0
+  while at < pairs.size {
+    finding = if is_free(pairs[at], taken) { starting_at(pairs[at..], taken) } else { none }
+    at += finding?.episode.size() else 1
+    if finding is some(next) { found.push(next) }
+  }
+
+  found
+}
+
+fn is_free(pair: Pair, taken: [Episode]) -> Bool {
+  not taken.any(other => other.kind is not :clog and other.covers(pair.date))
+}
+
+fn starting_at(rest: [Pair], taken: [Episode]) -> Finding? {
+  date = rest[0].date
+  if rest[0].written is none { return gap_at(rest, taken) }
+  is_clogged = taken.any(other => other.kind is :clog and other.covers(date))
+  if not are_far_apart(rest[0], is_clogged) { return none }
+  Finding { episode: Episode { kind: :mismatch, first: date, last: date } }
+}
+
+fn gap_at(rest: [Pair], taken: [Episode]) -> Finding {
+  size =
+    rest.find_where(pair => pair.written is not none or not is_free(pair, taken)) else rest.size
+  first = rest[0].date
+  if size <= longest_doubtful_lump and rest.get(size) is some(next) {
+    if is_free(next, taken) and may_hold_earlier_rain(next) {
+      return Finding { episode: Episode { kind: :lumped, first, last: next.date } }
+    }
+  }
+
+  can_fill = rest[..size].any(pair => pair.expected is not none)
+  Finding {
+    episode: Episode { kind: :skipped, first, last: rest[size - 1].date },
+    suggestion: if can_fill { :fill } else { :keep },
+  }
+}
+
+// The reading after a gap is in doubt unless the gauge accounts for it on its own day.
+fn may_hold_earlier_rain(pair: Pair) -> Bool {
+  written = pair.written else return false
+  expected = pair.expected else return written > 0
+  written > expected and not agree(written, expected)
+}
+
+fn are_far_apart(pair: Pair, is_clogged: Bool) -> Bool {
+  (some(written), some(expected)) = (pair.written, pair.expected) else return false
+  if written == 0 { return expected >= least_false_dry }
+  if is_clogged and written > expected { return false }
+  difference = (written - expected).abs()
+  difference >= least_mismatch and difference * 10 >= max(written, expected) * 4
+}

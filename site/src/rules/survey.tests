@@ -1,0 +1,102 @@
+import ./amounts { Tenths }
+import ./helpers { days_of }
+
+fn listed(found: Survey) -> List<Text> {
+  found.items.map(item => "{item.episode.kind.name} {item.episode.first}-{item.episode.last}")
+}
+
+fn episodes_in(written: [Tenths?], automatic: [Tenths?]) -> List<Text> {
+  listed(of(days_of(written, automatic), Ledger()))
+}
+
+fn settle(edit decided: Ledger, found: Survey, index: Int, remedy: Remedy) {
+  episode = found.items[index].episode
+  span = found.days_of(episode) else panic("the episode is outside the record")
+  decided.settle(Decision { episode, remedy, seen: ledger.seen_in(span) })
+}
+
+expect episodes_in([], []) == []
+expect episodes_in([none, none, 380, none], [200, 300, 370, none]) == ["skipped 0-1", "skipped 3-3"]
+
+test "a reading after a gap is in doubt when the logger can't account for it" {
+  expect episodes_in([none, 380], [none, none]) == ["lumped 0-1"]
+  expect episodes_in([none, 380], [none, 100]) == ["lumped 0-1"]
+  expect episodes_in([none, 0], [none, none]) == ["skipped 0-0"]
+}
+
+test "a wild reading and a false zero are each raised, and an ordinary difference isn't" {
+  expect episodes_in([600, 1250, 0, 0], [450, 120, 49, 50]) == ["mismatch 1-1", "mismatch 3-3"]
+}
+
+// The gauge catches half from day 3 to day 12. In that time the observer misses days 5 and 6, when
+// it catches 10 mm and nothing, and writes days 9 and 10 as one.
+fn clogged_fortnight() -> List<Day> {
+  days_of(
+    [100, 200, 300, 200, 400, none, none, 200, 300, none, 600, 200, 100, 100, 200, 300, 100],
+    [100, 200, 300, 100, 200, 100, 0, 100, 150, 200, 100, 100, 50, 100, 200, 300, 100],
+  )
+}
+
+test "slips inside a clog are judged by what the gauge was catching" {
+  expect listed(of(clogged_fortnight(), Ledger())) == ["clog 3-12", "skipped 5-6", "lumped 9-10"]
+}
+
+test "a gap in a clog is filled only after a verdict, and reopens if that changes" {
+  var decided = Ledger()
+  before = of(clogged_fortnight(), decided)
+  expect obstacle(:fill, before.days[5..7]) == :clog_is_open
+  settle(edit decided, before, 0, :scale_gauge)
+  settle(edit decided, of(clogged_fortnight(), decided), 1, :fill)
+  scaled = of(clogged_fortnight(), decided)
+  expect scaled.values[5..7].map(value => value.amount) == [200, none]
+
+  settle(edit decided, scaled, 0, :reject_gauge)
+  rejected = of(clogged_fortnight(), decided)
+  expect rejected.values[5..7].map(value => value.amount) == [none, none]
+  expect rejected.items[1].decision is none and rejected.lapsed.size == 1
+}
+
+// With few depths to choose from, the gauges often agree, and slips arise by chance.
+table Depth | amount: Tenths? {
+  absent    | none
+  dry       | 0
+  light     | 100
+  medium    | 200
+  heavy     | 300
+}
+
+fn days_from(depths: [(Depth, Depth)]) -> List<Day> {
+  days_of(depths.map(pair => pair.0.amount), depths.map(pair => pair.1.amount))
+}
+
+test "episodes never clash, and every missing reading is in one" (depths: List<(Depth, Depth)>) {
+  found = of(days_from(depths), Ledger())
+  for i, item in found.items {
+    expect not found.items[..i].any(other => other.episode.clashes_with(item.episode))
+  }
+
+  for day in found.days.filter(day => day.written is none) {
+    expect found.items.any(item => item.episode.kind is not :clog and item.episode.covers(day.date))
+  }
+}
+
+test "settling one episode leaves the list as it was" (
+  depths: List<(Depth, Depth)>,
+  picks: List<u8>,
+) {
+  paired = days_from(depths)
+  var decided = Ledger()
+  at_first = listed(of(paired, decided))
+  for pick in picks {
+    found = of(paired, decided)
+    if found.items.is_empty() { return }
+    index = Int(pick) % found.items.size
+    episode = found.items[index].episode
+    span = found.days_of(episode) else panic("the episode is outside the record")
+    choices = episode.kind.remedies().filter(remedy => obstacle(remedy, span) is none)
+    settle(edit decided, found, index, choices[Int(pick) / 16 % choices.size])
+
+    after = of(paired, decided)
+    expect listed(after) == at_first and after.items[index].decision is not none
+  }
+}
