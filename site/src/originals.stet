@@ -1,0 +1,37 @@
+// The two records, exactly as they were pasted. Everything else is worked out from them, and only
+// `load` ever writes them.
+import json { Json }
+import storage
+import ./rules/cells { DateOrder }
+import ./rules/example
+import ./rules/hourly
+import ./rules/manual
+
+pub data Originals {
+  station: Text = "",
+  manual: Text = "",
+  hourly: Text = "",
+  order: DateOrder = :day_first,
+}
+
+Originals is Json
+
+// Years of hours outgrow a slot, so they're kept as a record.
+live saved = storage.records<Originals>("originals")
+const saved_key = "current"
+
+pub live is_loading = @saved.is_loading
+pub live is_example = not @saved.all.has(saved_key)
+pub live texts: Originals = @saved.all.get(saved_key) else example_originals()
+pub live observer = manual.read(@texts.manual, @texts.order)
+pub live logger = hourly.read(@texts.hourly, @texts.order)
+
+fn example_originals() -> Originals {
+  Originals {
+    station: "Example station",
+    manual: example.manual_text(),
+    hourly: example.hourly_text(),
+  }
+}
+
+pub fn load(records: Originals) { @saved.set(saved_key, records) }

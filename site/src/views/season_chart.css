@@ -1,0 +1,53 @@
+.season { gap: 0.5rem }
+
+.frame {
+  --half: 6rem;
+  display: flex;
+  gap: 0.5rem;
+  padding-block: 2rem 1.5rem;
+  overflow-x: auto;
+  font-size: 0.75rem;
+  color: var(--muted-foreground);
+}
+
+.axis {
+  display: flex;
+  flex-direction: column;
+  justify-content: space-between;
+  margin-block: -0.5em;
+  line-height: 1;
+  text-align: end;
+  white-space: nowrap;
+}
+
+.plot {
+  position: relative;
+  display: flex;
+  flex: 1;
+  min-width: 44rem;
+  border-block-end: 1px solid var(--border);
+  background: linear-gradient(var(--border) 1px, transparent 1px) 0 0 / 100% 25%;
+}
+
+.half-name { position: absolute; z-index: 1; left: 0.4rem; font-weight: 600; pointer-events: none }
+.half-name.upper { top: 0.2rem; color: var(--hand) }
+.half-name.lower { bottom: 0.2rem; color: var(--automatic) }
+
+.day { position: relative; flex: 1; min-width: 0 }
+.day:hover { background: color-mix(in srgb, var(--foreground) 9%, transparent) }
+.day.new-month { box-shadow: -1px 0 var(--border) }
+.month { position: absolute; top: calc(100% + 0.25rem); left: 0 }
+
+.half { position: relative; height: var(--half) }
+.half.upper { border-bottom: 1px solid var(--muted-foreground) }
+.half.gap { background: var(--hatch) }
+
+.bar, .outline { position: absolute; inset-inline: 9%; min-height: 1px }
+.bar { background: var(--tone) }
+.outline { border: 1px dashed var(--hand); border-bottom: 0; opacity: 0.8 }
+.upper > div { bottom: 0; border-radius: 2px 2px 0 0 }
+.lower > div { top: 0; border-radius: 0 0 2px 2px }
+
+@media (prefers-reduced-motion: no-preference) {
+  .bar { transition: height 0.4s, background-color 0.4s }
+}

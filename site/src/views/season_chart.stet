@@ -1,0 +1,85 @@
+// The whole season at a glance. The daily record rises above the line and the automatic gauge hangs
+// below it, so where they agree, one is the other's reflection.
+import time { Date }
+import ../rules/days { Day }
+import ../rules/values { Origin, Value }
+import ../study
+import ../words
+import ./scale { percent, round_top }
+
+pub view SeasonChart() {
+  live shown = study.found.days
+  live shown_values = study.found.values
+  live top = round_top(max(tallest_day(@shown), tallest_value(@shown_values)))
+
+  <section class="sheet season" aria-label="Both gauges, day by day">
+    <header>
+      <h2>{words.date_range(@shown[0].date, @shown[@shown.size - 1].date)}</h2>
+      <Legend used={@shown_values}/>
+    </header>
+    <div class="frame">
+      <div class="axis" aria-hidden="true">
+        for i, tenths in [@top, @top / 2, 0, @top / 2, @top] key i {
+          <span>
+            if i == 0 { "{tenths / 10} mm" } else { "{tenths / 10}" }
+          </span>
+        }
+      </div>
+      <div class="plot">
+        <span class="half-name upper">"Hand-read, as settled"</span>
+        <span class="half-name lower">"Automatic"</span>
+        for i, day in @shown key day.date {
+          <Column day={day} value={@shown_values[i]} top={@top} is_first={i == 0}/>
+        }
+      </div>
+    </div>
+  </section>
+}
+
+fn tallest_day(all: [Day]) -> Int {
+  all.map(day => max(day.written else 0, day.automatic else 0)).max() else 0
+}
+
+fn tallest_value(all: [Value]) -> Int { all.map(value => value.amount else 0).max() else 0 }
+
+view Legend(used: [Value]) {
+  <div class="legend">
+    for origin in Origin.all {
+      if origin is :observer | :automatic | :missing or used.any(value => value.origin == origin) {
+        <span class="keyed" data-tone={origin.name}>{origin.label}</span>
+      }
+    }
+  </div>
+}
+
+// An outline stays where a decision has changed what the observer wrote.
+view Column(day: Day, value: Value, top: Int, is_first: Bool) {
+  date = Date.from_day_number(day.date)
+
+  <div class="day" class.new-month={date.day == 1} data-date="{date}" data-tip={tip(day, value)}>
+    <div class="half upper" class.gap={value.amount is none}>
+      if value.amount is some(amount) and amount > 0 {
+        <div class="bar" data-tone={value.origin.name} style.height="{percent(amount, top)}%"></div>
+      }
+      if day.written is some(written) and written > 0 and written != value.amount {
+        <div class="outline" style.height="{percent(written, top)}%"></div>
+      }
+    </div>
+    <div class="half lower" class.gap={day.automatic is none}>
+      if day.automatic is some(amount) and amount > 0 {
+        <div class="bar" data-tone="automatic" style.height="{percent(amount, top)}%"></div>
+      }
+    </div>
+    if date.day == 1 or (is_first and date.day < 20) {
+      <span class="month">{words.month_of(day.date)}</span>
+    }
+  </div>
+}
+
+fn tip(day: Day, value: Value) -> Text {
+  written = words.depth(day.written, is_trace: day.is_trace)
+  gauges =
+    "{words.short_date(day.date)}: hand-read {written}, automatic {words.depth(day.automatic)}"
+  if value == values.as_written(day) { return gauges }
+  "{gauges}, settled as {words.depth(value.amount, is_trace: value.is_trace)}"
+}

@@ -1,0 +1,35 @@
+// Dates and depths, as the page writes them.
+import time { Date, DayNumber }
+import ./rules/amounts { millimeters }
+
+pub fn month_of(day: DayNumber) -> Text {
+  time.month_names[Date.from_day_number(day).month - 1].first_bytes(3)
+}
+
+pub fn short_date(day: DayNumber) -> Text { "{Date.from_day_number(day).day} {month_of(day)}" }
+
+pub fn long_date(day: DayNumber) -> Text { "{short_date(day)} {Date.from_day_number(day).year}" }
+
+// What the two dates share is only said once.
+pub fn date_range(first: DayNumber, last: DayNumber) -> Text {
+  (from, to) = (Date.from_day_number(first), Date.from_day_number(last))
+  if first == last { return long_date(last) }
+  if from.year_month() == to.year_month() { return "{from.day}–{long_date(last)}" }
+  "{if from.year == to.year { short_date(first) } else { long_date(first) }} – {long_date(last)}"
+}
+
+pub fn mm(tenths: Int) -> Text { "{millimeters(tenths).with_commas()} mm" }
+
+// A missing depth is never written as a number.
+pub fn depth(tenths: Int?, is_trace: Bool = false) -> Text {
+  if is_trace { return "trace" }
+  mm(tenths else return "missing")
+}
+
+expect date_range(19_907, 19_907) == "3 Jul 2024"
+expect date_range(19_907, 19_910) == "3–6 Jul 2024"
+expect date_range(19_900, 19_910) == "26 Jun – 6 Jul 2024"
+expect date_range(19_722, 19_723) == "31 Dec 2023 – 1 Jan 2024"
+expect depth(15_633) == "1,563.3 mm"
+expect depth(0) == "0.0 mm"
+expect depth(none) == "missing"
