@@ -62,6 +62,23 @@ h3 { font-family: var(--font-sans); font-size: 0.95rem }
 .keyed::before { content: ""; flex: none; width: 0.75em; height: 0.75em; border-radius: 2px; background: var(--tone) }
 .keyed[data-tone="missing"]::before { background: var(--hatch); outline: 1px solid var(--nothing); outline-offset: -1px }
 
+/* An episode's number. */
+.pin {
+  display: inline-grid;
+  flex: none;
+  place-items: center;
+  min-width: 1.5rem;
+  height: 1.5rem;
+  padding-inline: 0.2rem;
+  border: 1.5px solid var(--tone);
+  border-radius: 0.75rem;
+  background: var(--tone);
+  color: var(--card);
+  font-size: 0.75rem;
+  font-weight: 700;
+  line-height: 1;
+}
+
 .legend { display: flex; flex-wrap: wrap; gap: 0.25rem 1rem; font-size: 0.8rem; color: var(--muted-foreground) }
 
 @media (max-width: 40rem) {

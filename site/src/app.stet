@@ -2,7 +2,7 @@
 import site
 import widgets/tooltips
 import ./originals
-import ./views/season_chart { SeasonChart }
+import ./views/episodes_screen { EpisodesScreen }
 
 const config = site.Config { base: "./" }
 
@@ -19,7 +19,7 @@ view Page() {
       </div>
     </header>
     <main class="inner">
-      if not originals.is_loading { <SeasonChart/> }
+      if not originals.is_loading { <EpisodesScreen/> }
     </main>
     <tooltips.Tooltips/>
   </div>

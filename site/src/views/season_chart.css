@@ -48,6 +48,19 @@
 .upper > div { bottom: 0; border-radius: 2px 2px 0 0 }
 .lower > div { top: 0; border-radius: 0 0 2px 2px }
 
+.band {
+  position: absolute;
+  inset-block: 0;
+  background: color-mix(in srgb, var(--tone) 11%, transparent);
+  pointer-events: none;
+}
+
+.band.current { outline: 2px solid var(--tone); border-radius: 3px }
+.band .pin { position: absolute; left: 50%; top: -1.75rem; translate: -50%; pointer-events: auto }
+.band.current .pin { z-index: 1 }
+.band[data-tone="clog"] { top: 50% }
+.band[data-tone="clog"] .pin { top: auto; bottom: 0.4rem }
+
 @media (prefers-reduced-motion: no-preference) {
   .bar { transition: height 0.4s, background-color 0.4s }
 }

@@ -1,7 +1,9 @@
 // The whole season at a glance. The daily record rises above the line and the automatic gauge hangs
 // below it, so where they agree, one is the other's reflection.
 import time { Date }
+import ../desk
 import ../rules/days { Day }
+import ../rules/survey { Item }
 import ../rules/values { Origin, Value }
 import ../study
 import ../words
@@ -30,6 +32,9 @@ pub view SeasonChart() {
         <span class="half-name lower">"Automatic"</span>
         for i, day in @shown key day.date {
           <Column day={day} value={@shown_values[i]} top={@top} is_first={i == 0}/>
+        }
+        for i, item in study.found.items key item.episode {
+          <Band number={i + 1} item={item} shown={@shown}/>
         }
       </div>
     </div>
@@ -73,6 +78,32 @@ view Column(day: Day, value: Value, top: Int, is_first: Bool) {
     if date.day == 1 or (is_first and date.day < 20) {
       <span class="month">{words.month_of(day.date)}</span>
     }
+  </div>
+}
+
+// Shades an episode's days, under a pin that chooses it. A clog shades the automatic gauge's half.
+view Band(number: Int, item: Item, shown: [Day]) {
+  episode = item.episode
+  first = max(episode.first - shown[0].date, 0)
+  end = min(episode.last - shown[0].date + 1, shown.size)
+
+  if first >= end { return }
+
+  <div
+    class="band"
+    class.current={desk.current?.episode == episode}
+    data-tone={episode.kind.name}
+    style.left="{percent(first, shown.size)}%"
+    style.width="{percent(end - first, shown.size)}%"
+  >
+    <button
+      class="plain pin"
+      aria-label="Episode {number}"
+      data-tip="{episode.kind.label}, {words.date_range(episode.first, episode.last)}"
+      on.click={desk.choose(episode)}
+    >
+      "{number}"
+    </button>
   </div>
 }
 

@@ -1,0 +1,57 @@
+.strip { overflow-x: auto; border: 1px solid var(--border); border-radius: var(--radius) }
+
+table { width: 100%; margin: 0; table-layout: fixed; border-collapse: collapse; font-size: 0.85rem }
+th, td { height: auto; padding: 0.25rem 0; border: 0; text-align: center; font-variant-numeric: tabular-nums }
+tr > :not(:first-child) { border-inline-start: 1px dashed var(--border) }
+thead :is(th, td) { background: var(--muted); font-weight: 600; color: var(--foreground) }
+
+tr > :first-child {
+  position: sticky;
+  left: 0;
+  z-index: 1;
+  width: 7rem;
+  padding-inline-start: 0.6rem;
+  text-align: start;
+  font-weight: 400;
+  color: var(--muted-foreground);
+}
+
+tbody th { background: var(--card) }
+.absent { color: var(--muted-foreground); font-style: italic }
+
+.hours > * { padding-block: 0; vertical-align: top }
+.hours th { padding-top: 0.3rem }
+svg { display: block; width: 100%; height: 2.75rem }
+.rain { fill: var(--automatic); opacity: 0.6 }
+.unreported { fill: var(--nothing); opacity: 0.2; shape-rendering: crispEdges }
+
+.glasses td { padding-top: 0.5rem; line-height: 0; white-space: nowrap }
+
+/* A measuring glass, with its graduations drawn over the water. */
+.glass {
+  position: relative;
+  display: inline-block;
+  width: min(24%, 1.9rem);
+  height: 5.5rem;
+  margin-inline: 2.5%;
+  overflow: hidden;
+  border: 1px solid color-mix(in srgb, var(--tone) 55%, transparent);
+  border-top: 0;
+  border-radius: 0 0 6px 6px;
+  background: color-mix(in srgb, var(--tone) 6%, transparent);
+}
+
+.glass::after {
+  content: "";
+  position: absolute;
+  inset: 0 65% 0 0;
+  background: linear-gradient(color-mix(in srgb, var(--foreground) 30%, transparent) 1px, transparent 1px) 0 0 / 100% 12.5%;
+}
+
+.glass.unread { --tone: var(--nothing); border-style: dashed; background: var(--hatch) }
+.glass.unread::after { content: none }
+.water { position: absolute; inset: auto 0 0; background: var(--tone) }
+
+@media (prefers-reduced-motion: no-preference) {
+  .water { transition: height 0.45s ease-out, background-color 0.45s }
+}
