@@ -26,8 +26,8 @@
 
 html, body { background: var(--paper) }
 h1, h2 { font-family: var(--font-heading); font-weight: 600; letter-spacing: -0.01em }
-h2 { font-size: 1.3rem }
-h3 { font-family: var(--font-sans); font-size: 0.95rem }
+h2 { margin: 0; font-size: 1.3rem }
+h3 { margin: 0; font-family: var(--font-sans); font-size: 0.95rem }
 
 /* An episode's kind or a value's origin sets the --tone that its marks are drawn in. */
 [data-tone="observer"] { --tone: var(--hand) }
@@ -43,7 +43,7 @@ h3 { font-family: var(--font-sans); font-size: 0.95rem }
   grid-template-columns: minmax(0, 1fr);
   align-content: start;
   gap: 1rem;
-  padding: 1.25rem;
+  padding: 1rem 1.25rem;
   background: var(--card);
   border: 1px solid var(--border);
   border-radius: 12px;
@@ -78,6 +78,8 @@ h3 { font-family: var(--font-sans); font-size: 0.95rem }
   font-weight: 700;
   line-height: 1;
 }
+
+.pin.settled { background: var(--card); color: var(--tone) }
 
 .legend { display: flex; flex-wrap: wrap; gap: 0.25rem 1rem; font-size: 0.8rem; color: var(--muted-foreground) }
 

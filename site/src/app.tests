@@ -20,3 +20,50 @@ test "an episode is chosen from the list or from its pin, and shows its figures"
   expect tab.texts(css(".episode h2")) == ["Gauges disagree · 3 Sep 2024"]
   expect tab.texts(css(".strip .written td")) == ["131.0"]
 }
+
+test "a choice is previewed, and changes the record only once it's settled" {
+  tab = open_tab("/")
+  tab.click("Episode 2")
+  expect tab.is_checked("Spread by the gauge")
+  tab.click("Mark as missing")
+  expect tab.texts(css(".strip .outcome td")) == ["missing", "missing", "missing", "missing"]
+  tab.click("Spread evenly")
+  expect tab.count(css(".upper.gap")) == 6
+
+  tab.type("Note", "The observer was away.")
+  tab.click("Settle")
+  expect tab.count(css(".upper.gap")) == 3 and tab.is_visible("1 of 8 settled")
+  expect tab.texts(css(".episode h2")) == ["Wrong date · 16–20 Jul 2024"]
+  expect tab.value("Note") == ""
+
+  tab.reload()
+  tab.click("Episode 2")
+  expect tab.is_visible("Settled: Spread evenly") and tab.is_visible("The observer was away.")
+  tab.click("Reopen")
+  expect tab.count(css(".upper.gap")) == 6 and tab.is_visible("0 of 8 settled")
+}
+
+test "a double click settles one episode, and not the next one too" {
+  tab = open_tab("/")
+  tab.double_click("Settle")
+  expect tab.is_visible("1 of 8 settled")
+}
+
+test "an episode with no suggestion waits for a choice" {
+  tab = open_tab("/")
+  tab.click("Episode 7")
+  expect tab.is_disabled("Settle") and tab.texts(css(".strip .outcome td")) == ["?"]
+  tab.press_in("Note", "enter")
+  expect tab.is_visible("0 of 8 settled")
+}
+
+test "a gap in a suspected clog can't be filled until the clog is settled" {
+  tab = open_tab("/")
+  tab.click("Episode 5")
+  expect tab.is_disabled("Fill from the gauge") and tab.is_disabled("Settle")
+  expect tab.is_visible("Settle the suspected clog around these days first.")
+  tab.click("Episode 4")
+  tab.click("Settle")
+  expect tab.texts(css(".episode h2")) == ["No reading · 8 Aug 2024"]
+  expect tab.attribute(css(".strip .outcome td"), "data-tone") == "scaled"
+}

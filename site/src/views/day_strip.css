@@ -19,6 +19,11 @@ tr > :first-child {
 tbody th { background: var(--card) }
 .absent { color: var(--muted-foreground); font-style: italic }
 
+.outcome > * { border-top: 1px solid var(--border) }
+.outcome th { color: var(--foreground); font-weight: 600 }
+.outcome td[data-tone] { color: var(--tone); font-weight: 700 }
+.becomes { display: inline-block; color: var(--muted-foreground); translate: 0 -0.6rem }
+
 .hours > * { padding-block: 0; vertical-align: top }
 .hours th { padding-top: 0.3rem }
 svg { display: block; width: 100%; height: 2.75rem }
@@ -31,8 +36,8 @@ svg { display: block; width: 100%; height: 2.75rem }
 .glass {
   position: relative;
   display: inline-block;
-  width: min(24%, 1.9rem);
-  height: 5.5rem;
+  width: min(21%, 1.9rem);
+  height: 4.75rem;
   margin-inline: 2.5%;
   overflow: hidden;
   border: 1px solid color-mix(in srgb, var(--tone) 55%, transparent);

@@ -3,6 +3,7 @@
 import ../originals
 import ../rules/amounts { Microns, millimeters }
 import ../rules/days { Day }
+import ../rules/values { Value }
 import ../study
 import ../words
 import ./scale { percent }
@@ -10,12 +11,12 @@ import ./scale { percent }
 // A gap can last for years, so only the start of a long episode is drawn.
 const most_columns = 62
 
-pub view DayStrip(span: [Day]) {
+// `outcome` has the values that a remedy gives the days, once one has been picked.
+pub view DayStrip(span: [Day], outcome: List<Value>?, outcome_name: Str) {
   live shown = span.first_items(most_columns).list()
   live hours = @shown.map(day => days.hours_of(day.date, originals.logger, study.day_boundary))
   live wettest_hour = max(@hours.flatten().map(hour => hour else 0).max() else 0, 1000)
-  live tallest =
-    max(@shown.map(day => max(day.written else 0, day.automatic else 0)).max() else 0, 10)
+  live tallest = max(scale.tallest(@shown, (outcome else []).first_items(most_columns)), 10)
 
   <div class="strip" tabindex="0" role="group" aria-label="The episode's days">
     <table style.min-width="{7 + @shown.size * 4}rem">
@@ -34,10 +35,14 @@ pub view DayStrip(span: [Day]) {
         </tr>
         <tr class="glasses" aria-hidden="true">
           <th></th>
-          for day in @shown key day.date {
+          for i, day in @shown key day.date {
             <td>
               <Glass amount={day.automatic} tallest={@tallest} tone="automatic"/>
               <Glass amount={day.written} tallest={@tallest} tone="observer"/>
+              if outcome?.get(i) is some(value) {
+                <span class="becomes">"›"</span>
+                <Glass amount={value.amount} tallest={@tallest} tone={value.origin.name}/>
+              }
             </td>
           }
         </tr>
@@ -48,6 +53,20 @@ pub view DayStrip(span: [Day]) {
         <tr class="written">
           <th scope="row"><span class="keyed" data-tone="observer">"Hand-read"</span></th>
           for day in @shown key day.date { <Figure amount={day.written} is_trace={day.is_trace}/> }
+        </tr>
+        <tr class="outcome">
+          <th scope="row">{outcome_name}</th>
+          for i, day in @shown key day.date {
+            if outcome?.get(i) is some(value) {
+              <Figure
+                amount={value.amount}
+                is_trace={value.is_trace}
+                data-tone={value.origin.name}
+              />
+            } else {
+              <td class="absent">"?"</td>
+            }
+          }
         </tr>
       </tbody>
     </table>
@@ -82,8 +101,8 @@ view Glass(amount: Int?, tallest: Int, tone: Str) {
   </span>
 }
 
-view Figure(amount: Int?, is_trace: Bool = false) {
-  <td class.absent={amount is none}>
+view Figure(amount: Int?, is_trace: Bool = false, ...td) {
+  <td class.absent={amount is none} ...>
     if is_trace { "trace" } else { {amount.map(millimeters) else "missing"} }
   </td>
 }

@@ -19,6 +19,10 @@ li button[aria-current="true"] { background: color-mix(in srgb, var(--tone) 13%,
 .what { display: grid; flex: 1; line-height: 1.3 }
 .what strong { font-weight: 600 }
 .what small { color: var(--muted-foreground) }
+.what .done, li :global(svg) { color: var(--success) }
+
+.tally { color: var(--muted-foreground); font-size: 0.85rem }
+progress { width: 100%; height: 0.3rem }
 
 @media (max-width: 60rem) {
   ol { max-height: 13rem }

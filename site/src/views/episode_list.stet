@@ -1,3 +1,5 @@
+import icons { Icon }
+import ../choices
 import ../desk
 import ../rules/survey { Item }
 import ../study
@@ -5,9 +7,14 @@ import ../words
 
 pub view EpisodeList() {
   live items = study.found.items
+  live settled = @items.size - study.open_count
 
   <section class="sheet queue" aria-label="Episode list">
-    <header><h2>"Episodes"</h2></header>
+    <header>
+      <h2>"Episodes"</h2>
+      <span class="tally">"{@settled} of {@items.size} settled"</span>
+    </header>
+    <progress aria-label="Episodes settled" value={@settled} max={max(@items.size, 1)}></progress>
     <ol>
       for i, item in @items key item.episode { <Entry number={i + 1} item={item}/> }
     </ol>
@@ -25,11 +32,15 @@ view Entry(number: Int, item: Item) {
       aria-current={desk.current?.episode == episode}
       on.click={desk.choose(episode)}
     >
-      <span class="pin">"{number}"</span>
+      <span class="pin" class.settled={item.decision is not none}>"{number}"</span>
       <span class="what">
         <strong>{episode.kind.label}</strong>
         <small>{dates}</small>
+        if item.decision is some(decision) {
+          <small class="done">{choices.title(episode.kind, decision.remedy)}</small>
+        }
       </span>
+      if item.decision is not none { <Icon name={icons.check}/> }
     </button>
   </li>
 }

@@ -1,14 +1,25 @@
-// One episode, with its evidence.
+// One episode: its evidence, the choices, and what the chosen one makes of its days.
+import ../rules/amounts { millimeters }
 import ../rules/catches
+import ../rules/clogs
+import ../rules/days { Day }
+import ../rules/episodes { Kind }
+import ../rules/remedies { Remedy }
 import ../rules/survey { Item }
+import ../rules/values { Value }
 import ../stories
 import ../study
 import ../words
 import ./day_strip { DayStrip }
+import ./decision_form { DecisionForm, Verdict }
 
 pub view EpisodePanel(item: Item) {
+  var picked: Remedy? = item.decision?.remedy
+
   live span = study.found.days_of(item.episode) else []
   live usual_catch = catches.usual(study.found.days)
+  live remedy = item.decision?.remedy else if_possible(@picked else item.suggestion, @span)
+  live outcome = @remedy.map(chosen => preview(item.episode.kind, chosen, @span))
 
   episode = item.episode
 
@@ -16,14 +27,47 @@ pub view EpisodePanel(item: Item) {
 
   <article class="sheet episode" data-tone={episode.kind.name}>
     <header>
-      <h2>
-        {episode.kind.label} <span>" · {words.date_range(episode.first, episode.last)}"</span>
+      <h2 id="episode-heading" tabindex="-1">
+        {episode.kind.label}
+        <span>" · {words.date_range(episode.first, episode.last)}"</span>
       </h2>
     </header>
     <p class="story">
       {stories.facts(episode.kind, @span, @usual_catch)}
       if item.suggestion is some(suggestion) { " {stories.reason_for(suggestion)}" }
     </p>
-    <DayStrip span={@span}/>
+    <DayStrip
+      span={@span}
+      outcome={@outcome}
+      outcome_name={if episode.kind is :clog { "Usable" } else { "Daily record" }}
+    />
+    if @remedy is some(:spread | :spread_evenly) and @outcome is some(shares) {
+      <p class="sum">{addition(shares)}", exactly as recorded."</p>
+    }
+    if item.decision is some(decision) {
+      <Verdict decision={decision}/>
+    } else {
+      <DecisionForm item={item} span={@span} picked={@remedy} on.pick={@picked = value}/>
+    }
   </article>
+}
+
+fn if_possible(wanted: Remedy?, span: [Day]) -> Remedy? {
+  remedy = try wanted
+  if span.is_empty() or survey.obstacle(remedy, span) is not none { none } else { remedy }
+}
+
+// A verdict on a clog changes no reading, so its preview is what the gauge could then supply.
+fn preview(kind: Kind, remedy: Remedy, span: [Day]) -> List<Value> {
+  if kind is :clog {
+    trust = clogs.trust_after(remedy, span)
+    return span.map(day => values.from_gauge(Day { ..day, trust }))
+  }
+
+  remedies.apply(remedy, span) catch _ { panic("only a possible remedy is previewed") }
+}
+
+fn addition(shares: [Value]) -> Text {
+  terms = shares.filter_map(share => share.amount.map(millimeters))
+  "{terms.join(" + ")} = {words.mm(values.rain_in(shares))}"
 }

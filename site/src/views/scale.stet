@@ -1,4 +1,11 @@
 // Scales for the charts.
+import ../rules/days { Day }
+import ../rules/values { Value }
+
+pub fn tallest(all: [Day], settled: [Value]) -> Int {
+  gauges = all.map(day => max(day.written else 0, day.automatic else 0))
+  max(gauges.max() else 0, settled.map(value => value.amount else 0).max() else 0)
+}
 
 // A round depth that's at least `tallest`, and whose half is a whole number of millimeters. Both
 // are in tenths.

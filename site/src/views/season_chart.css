@@ -1,10 +1,10 @@
-.season { gap: 0.5rem }
+.season { gap: 0.25rem; padding-bottom: 0.5rem }
 
 .frame {
-  --half: 6rem;
+  --half: 5.25rem;
   display: flex;
   gap: 0.5rem;
-  padding-block: 2rem 1.5rem;
+  padding-block: 1.9rem 1.4rem;
   overflow-x: auto;
   font-size: 0.75rem;
   color: var(--muted-foreground);
@@ -55,6 +55,7 @@
   pointer-events: none;
 }
 
+.band.settled { background: none }
 .band.current { outline: 2px solid var(--tone); border-radius: 3px }
 .band .pin { position: absolute; left: 50%; top: -1.75rem; translate: -50%; pointer-events: auto }
 .band.current .pin { z-index: 1 }

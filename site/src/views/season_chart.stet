@@ -12,7 +12,7 @@ import ./scale { percent, round_top }
 pub view SeasonChart() {
   live shown = study.found.days
   live shown_values = study.found.values
-  live top = round_top(max(tallest_day(@shown), tallest_value(@shown_values)))
+  live top = round_top(scale.tallest(@shown, @shown_values))
 
   <section class="sheet season" aria-label="Both gauges, day by day">
     <header>
@@ -40,12 +40,6 @@ pub view SeasonChart() {
     </div>
   </section>
 }
-
-fn tallest_day(all: [Day]) -> Int {
-  all.map(day => max(day.written else 0, day.automatic else 0)).max() else 0
-}
-
-fn tallest_value(all: [Value]) -> Int { all.map(value => value.amount else 0).max() else 0 }
 
 view Legend(used: [Value]) {
   <div class="legend">
@@ -91,6 +85,7 @@ view Band(number: Int, item: Item, shown: [Day]) {
 
   <div
     class="band"
+    class.settled={item.decision is not none}
     class.current={desk.current?.episode == episode}
     data-tone={episode.kind.name}
     style.left="{percent(first, shown.size)}%"
@@ -98,6 +93,7 @@ view Band(number: Int, item: Item, shown: [Day]) {
   >
     <button
       class="plain pin"
+      class.settled={item.decision is not none}
       aria-label="Episode {number}"
       data-tip="{episode.kind.label}, {words.date_range(episode.first, episode.last)}"
       on.click={desk.choose(episode)}

@@ -1,0 +1,68 @@
+// The choices for an open episode, and the record of a settled one.
+import icons { Icon }
+import ../choices
+import ../desk
+import ../rules/days { Day }
+import ../rules/ledger { Decision }
+import ../rules/remedies { Remedy }
+import ../rules/survey { Item }
+
+pub view DecisionForm(item: Item, span: [Day], picked: Remedy?, on.pick: Remedy) {
+  var note = ""
+
+  <form on.submit={if picked is some(remedy) { desk.settle(item.episode, remedy, @note.trim()) }}>
+    <fieldset>
+      <legend>"How should this be settled?"</legend>
+      <div class="choices">
+        for remedy in item.episode.kind.remedies() {
+          <Choice
+            item={item}
+            span={span}
+            remedy={remedy}
+            is_picked={picked == remedy}
+            on.pick={on.pick(remedy)}
+          />
+        }
+      </div>
+    </fieldset>
+    <div class="finish">
+      <input aria-label="Note" placeholder="A note for the export (optional)" value={edit @note}/>
+      <button class="primary" disabled={picked is none}><Icon name={icons.check}/>"Settle"</button>
+    </div>
+  </form>
+}
+
+view Choice(item: Item, span: [Day], remedy: Remedy, is_picked: Bool, on.pick) {
+  kind = item.episode.kind
+  obstacle = survey.obstacle(remedy, span)
+
+  <label class="choice">
+    <input
+      type="radio"
+      name="remedy"
+      aria-label={choices.title(kind, remedy)}
+      checked={is_picked}
+      disabled={obstacle is not none}
+      on.change={on.pick()}
+    />
+    <span>
+      <strong>{choices.title(kind, remedy)}</strong>
+      if item.suggestion == remedy { <em>"Suggested"</em> }
+      <small>{obstacle?.message else choices.effect(kind, remedy)}</small>
+    </span>
+  </label>
+}
+
+pub view Verdict(decision: Decision) {
+  kind = decision.episode.kind
+
+  <div class="verdict">
+    <Icon name={icons.circle_check}/>
+    <div>
+      <strong>"Settled: {choices.title(kind, decision.remedy)}"</strong>
+      <small>{choices.effect(kind, decision.remedy)}</small>
+      if not decision.note.is_empty() { <q>{decision.note}</q> }
+    </div>
+    <button on.click={desk.reopen(decision.episode)}>"Reopen"</button>
+  </div>
+}
