@@ -19,6 +19,10 @@ hgroup { padding-block: 1.1rem }
 h1 { font-size: 1.6rem; color: inherit }
 hgroup p { color: #bcd5e2; font-size: 0.9rem }
 
+.history { display: flex; padding-bottom: 0.3rem }
+.history button { color: #fff }
+.history button:hover { background: #ffffff1f }
+
 main { display: grid; grid-template-columns: minmax(0, 1fr); gap: 1rem; padding-block: 1rem 4rem }
 
 @media (max-width: 40rem) {

@@ -1,13 +1,20 @@
 // Reconciles a hand-read rain gauge with its automatic neighbor. This file is the page's frame.
+import icons { Icon }
 import site
+import widgets/shortcuts
 import widgets/tooltips
+import ./desk
+import ./keys
 import ./originals
+import ./study
 import ./views/episodes_screen { EpisodesScreen }
 
 const config = site.Config { base: "./" }
 
 view Page() {
-  <div class="page">
+  var listener = shortcuts.Listener()
+
+  <div on.keydown={if @listener.press(event, keys.commands) is some(id) { keys.run(id) }}>
     <header class="masthead">
       <div class="inner">
         <hgroup>
@@ -16,11 +23,35 @@ view Page() {
             "Reconcile a hand-read rain gauge with its hourly neighbor, and account for every day."
           </p>
         </hgroup>
+        <UndoButtons/>
       </div>
     </header>
     <main class="inner">
       if not originals.is_loading { <EpisodesScreen/> }
     </main>
     <tooltips.Tooltips/>
+  </div>
+}
+
+view UndoButtons() {
+  <div class="history">
+    <button
+      class="ghost icon"
+      aria-label="Undo"
+      data-tip="Undo"
+      disabled={not study.can_undo}
+      on.click={desk.undo()}
+    >
+      <Icon name={icons.undo_2}/>
+    </button>
+    <button
+      class="ghost icon"
+      aria-label="Redo"
+      data-tip="Redo"
+      disabled={not study.can_redo}
+      on.click={desk.redo()}
+    >
+      <Icon name={icons.redo_2}/>
+    </button>
   </div>
 }

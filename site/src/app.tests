@@ -67,3 +67,35 @@ test "a gap in a suspected clog can't be filled until the clog is settled" {
   expect tab.texts(css(".episode h2")) == ["No reading · 8 Aug 2024"]
   expect tab.attribute(css(".strip .outcome td"), "data-tone") == "scaled"
 }
+
+test "undo and redo go back to the episode that they change" {
+  tab = open_tab("/")
+  expect tab.is_disabled("Undo")
+  tab.click("Settle")
+  tab.click("Episode 8")
+  tab.click("Undo")
+  expect tab.texts(css(".episode h2")) == ["Wrong date · 15–16 Jun 2024"]
+  expect tab.is_visible("0 of 8 settled") and tab.is_disabled("Undo")
+  tab.press("ctrl+shift+z")
+  expect tab.is_visible("Settled: Swap the two dates") and tab.is_disabled("Redo")
+}
+
+test "the keys move around the list, but not while a note is typed" {
+  tab = open_tab("/")
+  tab.press("k")
+  expect tab.texts(css(".episode h2")) == ["No reading · 19–20 Sep 2024"]
+  tab.press("j")
+  tab.press_in("Note", "j")
+  expect tab.texts(css(".episode h2")) == ["Wrong date · 15–16 Jun 2024"]
+}
+
+test "two tabs keep each other's decisions, and neither can undo the other's" {
+  (first, second) = (open_tab("/"), open_tab("/"))
+  second.click("Episode 8")
+  first.click("Settle")
+  second.click("Settle")
+  expect first.is_visible("2 of 8 settled") and second.is_visible("2 of 8 settled")
+  expect first.is_disabled("Undo")
+  second.click("Undo")
+  expect first.is_visible("1 of 8 settled") and second.is_disabled("Undo")
+}

@@ -1,5 +1,6 @@
 // What the researcher is looking at. None of it is saved.
 import ./rules/episodes { Episode }
+import ./rules/ledger { Decision }
 import ./rules/remedies { Remedy }
 import ./rules/survey { Item }
 import ./study
@@ -25,5 +26,32 @@ pub fn settle(episode: Episode, remedy: Remedy, note: Str) {
 
 pub fn reopen(episode: Episode) {
   study.reopen(episode)
+  @chosen = episode
   Window.focus("episode-heading")
+}
+
+// Moves along the list, and around its ends.
+pub fn step(by: Int) {
+  items = study.found.items
+  if items.is_empty() { return }
+  at = items.find_where(item => item.episode == @current?.episode) else if by > 0 { -1 } else { 0 }
+  @chosen = items[(at + by).floor_mod(items.size)].episode
+}
+
+pub fn undo() {
+  before = copy study.decisions
+  study.undo()
+  show_change_since(before)
+}
+
+pub fn redo() {
+  before = copy study.decisions
+  study.redo()
+  show_change_since(before)
+}
+
+fn show_change_since(before: [Decision]) {
+  now = study.decisions
+  changed = before.filter(it => not now.has(it)) + now.filter(it => not before.has(it))
+  if changed.first() is some(decision) { @chosen = decision.episode }
 }

@@ -1,6 +1,7 @@
 // The researcher's own work, which is the day boundary and the decisions, and what follows from it.
 import json { Json }
 import storage
+import extra/undo { History }
 import ./originals
 import ./rules/boundary { Boundary }
 import ./rules/days
@@ -13,8 +14,18 @@ import ./rules/survey
 data Work { boundary: Boundary, ledger: Ledger }
 Work is Json
 
-live saved = storage.slot("work", Work { boundary: example.usual_boundary, ledger: Ledger() })
+var history = History<Work>.new()
 
+// Undoing past another tab's change would erase it.
+live saved = storage.slot(
+  "work",
+  Work { boundary: example.usual_boundary, ledger: Ledger() },
+  on.outside_change: @history.clear(),
+)
+
+pub live can_undo = @history.can_undo()
+pub live can_redo = @history.can_redo()
+pub live decisions = @saved.value.ledger.decisions
 pub live day_boundary = @saved.value.boundary
 live paired = days.pair_up(originals.observer, originals.logger, @day_boundary)
 pub live found = survey.of(@paired, @saved.value.ledger)
@@ -23,7 +34,28 @@ pub live open_count = @found.items.count(item => item.decision is none)
 pub fn settle(episode: Episode, remedy: Remedy, note: Str) {
   span = @found.days_of(episode) else return
   decision = Decision { episode, remedy, seen: ledger.seen_in(span), note }
-  @saved.change(work => work.ledger.settle(decision))
+  change(work => work.ledger.settle(decision))
 }
 
-pub fn reopen(episode: Episode) { @saved.change(work => work.ledger.reopen(episode)) }
+pub fn reopen(episode: Episode) { change(work => work.ledger.reopen(episode)) }
+
+pub fn undo() {
+  var work = copy @saved.value
+  if @history.undo(edit work) { @saved.set(work) }
+}
+
+pub fn redo() {
+  var work = copy @saved.value
+  if @history.redo(edit work) { @saved.set(work) }
+}
+
+// Makes a change as one step that can be undone.
+fn change(make_change: pure fn(edit Work)) {
+  before = @saved.change(work => {
+    unchanged = copy work
+    make_change(edit work)
+    unchanged
+  })
+
+  if before != @saved.value { @history.record(before) }
+}

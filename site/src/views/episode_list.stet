@@ -1,4 +1,5 @@
 import icons { Icon }
+import widgets/shortcuts
 import ../choices
 import ../desk
 import ../rules/survey { Item }
@@ -18,6 +19,11 @@ pub view EpisodeList() {
     <ol>
       for i, item in @items key item.episode { <Entry number={i + 1} item={item}/> }
     </ol>
+    if @items.size > 1 {
+      <small class="muted wide-only">
+        <shortcuts.KeyCaps keys="j"/>" and "<shortcuts.KeyCaps keys="k"/>" move along the list."
+      </small>
+    }
   </section>
 }
 
