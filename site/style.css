@@ -57,6 +57,19 @@ h3 { margin: 0; font-family: var(--font-sans); font-size: 0.95rem }
   gap: 0.5rem 1rem;
 }
 
+.notice {
+  display: flex;
+  flex-wrap: wrap;
+  align-items: center;
+  gap: 0.4rem 1rem;
+  padding: 0.45rem 0.6rem 0.45rem 1rem;
+  border-radius: var(--radius);
+  background: color-mix(in srgb, var(--tone) 14%, var(--card));
+  font-size: 0.9rem;
+}
+
+.notice p { flex: 1 1 20rem; margin: 0 }
+
 /* A legend's entry, or any other word with a swatch before it. */
 .keyed { display: inline-flex; align-items: center; gap: 0.4em; white-space: nowrap }
 .keyed::before { content: ""; flex: none; width: 0.75em; height: 0.75em; border-radius: 2px; background: var(--tone) }

@@ -2,12 +2,16 @@
 import icons { Icon }
 import site
 import widgets/shortcuts
+import widgets/tabs
 import widgets/tooltips
-import ./desk
+import ./desk { Screen }
 import ./keys
 import ./originals
 import ./study
+import ./views/boundary_screen { BoundaryScreen }
 import ./views/episodes_screen { EpisodesScreen }
+import ./views/fit_chart { BoundaryAdvice }
+import ./views/notices { LapsedNotice }
 
 const config = site.Config { base: "./" }
 
@@ -23,14 +27,36 @@ view Page() {
             "Reconcile a hand-read rain gauge with its hourly neighbor, and account for every day."
           </p>
         </hgroup>
-        <UndoButtons/>
+        <nav>
+          <tabs.Tabs
+            id="screens"
+            aria-label="Steps"
+            items={Screen.all}
+            selected={desk.screen}
+            on.select={desk.show(value)}
+          >
+            view label(screen) { {screen.label} }
+          </tabs.Tabs>
+          <UndoButtons/>
+        </nav>
       </div>
     </header>
     <main class="inner">
-      if not originals.is_loading { <EpisodesScreen/> }
+      if not originals.is_loading { <Screens/> }
     </main>
     <tooltips.Tooltips/>
   </div>
+}
+
+view Screens() {
+  <BoundaryAdvice/>
+  <LapsedNotice/>
+  <tabs.Panel id="screens" class="screen">
+    match desk.screen {
+      :boundary => <BoundaryScreen/>
+      :episodes => <EpisodesScreen/>
+    }
+  </tabs.Panel>
 }
 
 view UndoButtons() {

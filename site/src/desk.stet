@@ -5,11 +5,19 @@ import ./rules/remedies { Remedy }
 import ./rules/survey { Item }
 import ./study
 
+pub table Screen | label: Str {
+  boundary       | "Day boundary"
+  episodes       | "Episodes"
+}
+
+pub var screen = Screen.episodes
 var chosen: Episode? = none
 
 // The episode that was chosen, or else the first that's open.
 pub live current: Item? = study.found.items.first_where(item => item.episode == @chosen)
   else study.found.items.first_where(item => item.decision is none)
+
+pub fn show(next: Screen) { @screen = next }
 
 pub fn choose(episode: Episode) { @chosen = episode }
 
@@ -33,7 +41,7 @@ pub fn reopen(episode: Episode) {
 // Moves along the list, and around its ends.
 pub fn step(by: Int) {
   items = study.found.items
-  if items.is_empty() { return }
+  if items.is_empty() or @screen is not :episodes { return }
   at = items.find_where(item => item.episode == @current?.episode) else if by > 0 { -1 } else { 0 }
   @chosen = items[(at + by).floor_mod(items.size)].episode
 }
@@ -53,5 +61,5 @@ pub fn redo() {
 fn show_change_since(before: [Decision]) {
   now = study.decisions
   changed = before.filter(it => not now.has(it)) + now.filter(it => not before.has(it))
-  if changed.first() is some(decision) { @chosen = decision.episode }
+  if changed.first() is some(decision) { (@screen, @chosen) = (:episodes, decision.episode) }
 }

@@ -7,6 +7,7 @@ import ./rules/boundary { Boundary }
 import ./rules/days
 import ./rules/episodes { Episode }
 import ./rules/example
+import ./rules/fit
 import ./rules/ledger { Decision, Ledger }
 import ./rules/remedies { Remedy }
 import ./rules/survey
@@ -30,6 +31,10 @@ pub live day_boundary = @saved.value.boundary
 live paired = days.pair_up(originals.observer, originals.logger, @day_boundary)
 pub live found = survey.of(@paired, @saved.value.ledger)
 pub live open_count = @found.items.count(item => item.decision is none)
+pub live trials = fit.trials(originals.observer, originals.logger, @day_boundary)
+pub live better_boundary = fit.clearly_better(@trials, @day_boundary)
+
+pub fn set_boundary(stated: Boundary) { change(work => work.boundary = copy stated) }
 
 pub fn settle(episode: Episode, remedy: Remedy, note: Str) {
   span = @found.days_of(episode) else return
@@ -38,6 +43,11 @@ pub fn settle(episode: Episode, remedy: Remedy, note: Str) {
 }
 
 pub fn reopen(episode: Episode) { change(work => work.ledger.reopen(episode)) }
+
+pub fn forget_lapsed() {
+  lapsed = @found.lapsed.map(decision => decision.episode)
+  change(work => for episode in lapsed { work.ledger.reopen(episode) })
+}
 
 pub fn undo() {
   var work = copy @saved.value

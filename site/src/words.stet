@@ -18,6 +18,10 @@ pub fn date_range(first: DayNumber, last: DayNumber) -> Text {
   "{if from.year == to.year { short_date(first) } else { long_date(first) }} – {long_date(last)}"
 }
 
+pub fn clock(minute_of_day: Int) -> Text {
+  "{(minute_of_day / 60).zero_pad(2)}:{(minute_of_day % 60).zero_pad(2)}"
+}
+
 pub fn mm(tenths: Int) -> Text { "{millimeters(tenths).with_commas()} mm" }
 
 // A missing depth is never written as a number.

@@ -1,0 +1,44 @@
+import test_tabs { css, open_tab }
+
+with test_tabs
+
+test "the worked day follows each setting" {
+  tab = open_tab("/")
+  tab.click("Day boundary")
+  expect tab.texts(css(".worked strong"))[..3] == ["25 Jul 2024", "24 Jul 04:00", "25 Jul 03:00"]
+  expect tab.is_visible("No other hour fits clearly better.")
+  tab.type("A time stamp marks", "The start of its hour")
+  expect tab.texts(css(".worked strong"))[1..3] == ["24 Jul 03:00", "25 Jul 02:00"]
+  tab.type("The logger's clock is", "5:00 behind the observer's")
+  expect tab.has_text(css(".worked"), "days end 30 minutes before the reading")
+  tab.type("The gauge is read at", "07:00")
+  tab.press("enter")
+  expect tab.texts(css(".worked strong"))[1..3] == ["24 Jul 02:00", "25 Jul 01:00"]
+  expect not tab.has_text(css(".worked"), "never cut in two")
+}
+
+test "a wrong boundary is pointed out, and decisions wait until it's put back" {
+  tab = open_tab("/")
+  tab.click("Settle")
+  tab.click("Day boundary")
+  tab.type("A reading is entered under", "The day before (thrown back)")
+  expect tab.has_text(css(".advice"), "taken at 08:30, and entered under the day it was read")
+  expect tab.has_text(css(".lapsed"), "1 decision is set aside")
+  expect tab.has_text(css(".lapsed"), "swap the two dates, 15–16 Jun 2024")
+
+  tab.click("Use that boundary")
+  expect tab.count(css(".advice, .lapsed")) == 0
+  tab.click("Episodes")
+  expect tab.is_visible("1 of 8 settled")
+}
+
+test "a decision that's forgotten doesn't come back with its boundary" {
+  tab = open_tab("/")
+  tab.click("Settle")
+  tab.click("Day boundary")
+  tab.type("A reading is entered under", "The day before (thrown back)")
+  tab.click("Forget")
+  tab.click("Use that boundary")
+  tab.click("Episodes")
+  expect tab.is_visible("0 of 8 settled")
+}

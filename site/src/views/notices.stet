@@ -1,0 +1,24 @@
+// What the researcher should know, whichever screen is open.
+import ../choices
+import ../rules/ledger { Decision }
+import ../study
+import ../words
+
+pub view LapsedNotice() {
+  lapsed = study.found.lapsed
+
+  if lapsed.is_empty() { return }
+
+  <div class="notice lapsed" data-tone="clog" role="status">
+    <p>
+      "{lapsed.size.with_noun("decision is", "decisions are")} set aside, because the figures have changed since: {lapsed.first_items(3).map(describe).join("; ")}{if lapsed.size > 3 { "; and more" } else { "" }}."
+    </p>
+    <button class="small" on.click={study.forget_lapsed()}>"Forget"</button>
+  </div>
+}
+
+fn describe(decision: Decision) -> Text {
+  episode = decision.episode
+  title = choices.title(episode.kind, decision.remedy).lower_ascii()
+  "{title}, {words.date_range(episode.first, episode.last)}"
+}
