@@ -57,6 +57,15 @@ h3 { margin: 0; font-family: var(--font-sans); font-size: 0.95rem }
   gap: 0.5rem 1rem;
 }
 
+/* The two records, side by side. */
+.pair {
+  --code-min-height: 19rem;
+  --code-max-height: 19rem;
+  display: grid;
+  grid-template-columns: repeat(auto-fit, minmax(min(24rem, 100%), 1fr));
+  gap: 1rem;
+}
+
 .notice {
   display: flex;
   flex-wrap: wrap;
@@ -68,6 +77,7 @@ h3 { margin: 0; font-family: var(--font-sans); font-size: 0.95rem }
   font-size: 0.9rem;
 }
 
+.notice button { background: var(--card); border: 1px solid var(--border) }
 .notice p { flex: 1 1 20rem; margin: 0 }
 
 /* A legend's entry, or any other word with a swatch before it. */

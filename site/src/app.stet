@@ -1,6 +1,7 @@
 // Reconciles a hand-read rain gauge with its automatic neighbor. This file is the page's frame.
 import icons { Icon }
 import site
+import widgets/dialog
 import widgets/shortcuts
 import widgets/tabs
 import widgets/tooltips
@@ -11,9 +12,13 @@ import ./study
 import ./views/boundary_screen { BoundaryScreen }
 import ./views/episodes_screen { EpisodesScreen }
 import ./views/fit_chart { BoundaryAdvice }
-import ./views/notices { LapsedNotice }
+import ./views/notices { ExampleNotice, LapsedNotice }
+import ./views/records_screen { RecordsScreen }
 
 const config = site.Config { base: "./" }
+
+// The researcher's records are never removed without a yes.
+claim before originals.remove() { dialog.confirm returned true }
 
 view Page() {
   var listener = shortcuts.Listener()
@@ -44,15 +49,18 @@ view Page() {
     <main class="inner">
       if not originals.is_loading { <Screens/> }
     </main>
+    <dialog.ConfirmDialog/>
     <tooltips.Tooltips/>
   </div>
 }
 
 view Screens() {
+  <ExampleNotice/>
   <BoundaryAdvice/>
   <LapsedNotice/>
   <tabs.Panel id="screens" class="screen">
     match desk.screen {
+      :records => <RecordsScreen/>
       :boundary => <BoundaryScreen/>
       :episodes => <EpisodesScreen/>
     }

@@ -6,6 +6,7 @@ import ./rules/survey { Item }
 import ./study
 
 pub table Screen | label: Str {
+  records        | "Records"
   boundary       | "Day boundary"
   episodes       | "Episodes"
 }
@@ -19,12 +20,14 @@ pub live current: Item? = study.found.items.first_where(item => item.episode == 
 
 pub fn show(next: Screen) { @screen = next }
 
+pub fn start_over(at: Screen) { (@screen, @chosen) = (at, none) }
+
 pub fn choose(episode: Episode) { @chosen = episode }
 
 // Goes on to the next open episode, or back to the first if there's none later.
 pub fn settle(episode: Episode, remedy: Remedy, note: Str) {
   study.settle(episode, remedy, note)
-  next = study.found.items.first_where(item => {
+  next: read Item? = study.found.items.first_where(item => {
     item.decision is none and item.episode.first >= episode.first
   })
 

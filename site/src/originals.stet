@@ -1,5 +1,5 @@
-// The two records, exactly as they were pasted. Everything else is worked out from them, and only
-// `load` ever writes them.
+// The two records, exactly as they were pasted. Everything else is worked out from them, and they
+// can only be loaded or removed whole.
 import json { Json }
 import storage
 import ./rules/cells { DateOrder }
@@ -26,6 +26,12 @@ pub live texts: Originals = @saved.all.get(saved_key) else example_originals()
 pub live observer = manual.read(@texts.manual, @texts.order)
 pub live logger = hourly.read(@texts.hourly, @texts.order)
 
+pub live station: Text = if @texts.station.is_blank() {
+  "Your station"
+} else {
+  @texts.station.trim()
+}
+
 fn example_originals() -> Originals {
   Originals {
     station: "Example station",
@@ -35,3 +41,5 @@ fn example_originals() -> Originals {
 }
 
 pub fn load(records: Originals) { @saved.set(saved_key, records) }
+
+pub fn remove() { @saved.remove(saved_key) }

@@ -12,17 +12,15 @@ import ./rules/ledger { Decision, Ledger }
 import ./rules/remedies { Remedy }
 import ./rules/survey
 
-data Work { boundary: Boundary, ledger: Ledger }
+data Work { boundary: Boundary, ledger: Ledger, is_on_example: Bool = true }
 Work is Json
+
+fn example_work() -> Work { Work { boundary: example.usual_boundary, ledger: Ledger() } }
 
 var history = History<Work>.new()
 
 // Undoing past another tab's change would erase it.
-live saved = storage.slot(
-  "work",
-  Work { boundary: example.usual_boundary, ledger: Ledger() },
-  on.outside_change: @history.clear(),
-)
+live saved = storage.slot("work", example_work(), on.outside_change: @history.clear())
 
 pub live can_undo = @history.can_undo()
 pub live can_redo = @history.can_redo()
@@ -47,6 +45,20 @@ pub fn reopen(episode: Episode) { change(work => work.ledger.reopen(episode)) }
 pub fn forget_lapsed() {
   lapsed = @found.lapsed.map(decision => decision.episode)
   change(work => for episode in lapsed { work.ledger.reopen(episode) })
+}
+
+// Work on the example is dropped. Work on real records is kept, since these may be a longer copy.
+pub fn begin_on_new_records() {
+  @saved.change(work => if work.is_on_example {
+    work = Work { boundary: Boundary {}, ledger: Ledger(), is_on_example: false }
+  })
+
+  @history.clear()
+}
+
+pub fn return_to_example() {
+  @saved.set(example_work())
+  @history.clear()
 }
 
 pub fn undo() {

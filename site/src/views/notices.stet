@@ -1,8 +1,22 @@
 // What the researcher should know, whichever screen is open.
 import ../choices
+import ../desk
+import ../intake
+import ../originals
 import ../rules/ledger { Decision }
 import ../study
 import ../words
+
+pub view ExampleNotice() {
+  if not originals.is_example or (intake.is_pasting and desk.screen is :records) { return }
+
+  <div class="notice example" data-tone="automatic">
+    <p>
+      "This is a made-up monsoon to practice on. Settle its episodes, and watch the two gauges come into line."
+    </p>
+    <button class="small" on.click={intake.begin()}>"Paste your own records"</button>
+  </div>
+}
 
 pub view LapsedNotice() {
   lapsed = study.found.lapsed

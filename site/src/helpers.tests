@@ -1,0 +1,45 @@
+// A small station for the page's tests, whose answers can be worked out by hand.
+import json
+import test_tabs { BrowserTab, open_tab }
+
+// The gauge is read at 09:00. It wasn't emptied on the 3rd or the 4th, the 7th has no line, and on
+// the 9th neither gauge has a whole day.
+pub const manual_text = """
+  date,mm
+  2024-07-01,4.0
+  2024-07-02,T
+  2024-07-03,
+  2024-07-04,NA
+  2024-07-05,100.0
+  2024-07-06,0.0
+  2024-07-08,20.5
+  2024-07-09,-999
+  2024-07-10,0.0
+  """
+
+// Each day's rain falls in the hour that ends at 15:00 on the day before it's read.
+pub fn hourly_text() -> Text {
+  afternoons = ["4.2", "0", "30", "20", "40", "0", "12.4", "20", "NA", "0"]
+  var text = ""
+  for i, rain in afternoons {
+    for hour in 10..34 {
+      day = i + hour / 24
+      date = if day == 0 { "2024-06-30" } else { "2024-07-{day.zero_pad(2)}" }
+      text.add("{date} {(hour % 24).zero_pad(2)}:00,{if hour == 15 { rain } else { "0" }}\n")
+    }
+  }
+
+  text
+}
+
+// Opens the page as if these records had been pasted on an earlier visit.
+pub fn open_with(manual: Str, hourly: Str) -> BrowserTab {
+  tab = open_tab("/")
+  records = json.fill(`{"station": "Hill Top", "manual": ?, "hourly": ?}`, manual, hourly)
+  tab.store_file("originals/current", records.bytes)
+  tab.store(:local, "work", `{"boundary": {}, "ledger": {}, "is_on_example": false}`)
+  tab.reload()
+  tab
+}
+
+pub fn open_station() -> BrowserTab { open_with(manual_text, hourly_text()) }

@@ -1,0 +1,96 @@
+// Takes in a new pair of records.
+import icons { Icon }
+import uploads
+import extra/code_view
+import ../originals { Originals }
+import ../rules/cells { DateOrder }
+import ../rules/hourly
+import ../rules/manual
+import ../rules/outline { Outline }
+import ./record_summary { RecordSummary }
+
+pub table Gauge | title: Str         | unit: Str | tone: Str   | sample: Str {
+  hand_read     | "Hand-read record" | "day"     | "observer"  | "2024-07-03, 12.5\n2024-07-04, NA\n2024-07-05, T"
+  automatic     | "Automatic record" | "hour"    | "automatic" | "2024-07-03 09:00, 0.2\n2024-07-03 10:00, 4.6"
+}
+
+pub view PasteForm(edit draft: Originals, on.use, on.cancel) {
+  live daily = outline.of_manual(manual.read(@draft.manual, @draft.order))
+  live by_hour = outline.of_hourly(hourly.read(@draft.hourly, @draft.order))
+
+  objection = outline.objection(@daily, @by_hour)
+
+  <form on.submit={if objection is none { on.use() }}>
+    <div class="pair">
+      <PasteBox
+        gauge={:hand_read}
+        text={edit @draft.manual}
+        read={@daily}
+        loaded={originals.texts.manual}
+      >
+        "One line a day: a date, then millimeters. A blank, NA or -999 is no reading, and T is a trace."
+      </PasteBox>
+      <PasteBox
+        gauge={:automatic}
+        text={edit @draft.hourly}
+        read={@by_hour}
+        loaded={originals.texts.hourly}
+      >
+        "One line an hour, dry hours too: a date and time, then the millimeters that fell in that hour."
+      </PasteBox>
+    </div>
+    <div class="sheet finish">
+      <label>
+        "Station" <input placeholder="Optional" maxlength="80" value={edit @draft.station}/>
+      </label>
+      <label>
+        "03/07/2024 means"
+        <select value={edit @draft.order}>
+          for order in DateOrder.all { <option value={order.name}>{order.label}</option> }
+        </select>
+      </label>
+      <p class="objection" role="status">{objection else "Nothing leaves this browser."}</p>
+      <button type="button" on.click={on.cancel()}>"Cancel"</button>
+      <button class="primary" disabled={objection is not none}>"Use these records"</button>
+    </div>
+  </form>
+}
+
+view PasteBox(gauge: Gauge, edit text: Text, read: Outline, loaded: Str, children: view()) {
+  var is_file_unreadable = false
+
+  action open(files: List<File>) {
+    restart if running
+
+    contents = await Files.read_text(files.first() else return)
+    @is_file_unreadable = contents is none
+    if contents is some(opened) { @text = opened }
+  }
+
+  <uploads.DropZone class="sheet" data-gauge={gauge.name} on.files={open(value)}>
+    <header>
+      <h2 class="keyed" data-tone={gauge.tone}>{gauge.title}</h2>
+      <div class="row">
+        if not originals.is_example and @text.is_empty() {
+          <button type="button" class="small ghost" on.click={@text = loaded}>
+            "Reuse the loaded one"
+          </button>
+        }
+        <uploads.FileButton class="small" multiple={false} on.files={open(value)}>
+          <Icon name={icons.folder_open}/>"Open a file"
+        </uploads.FileButton>
+      </div>
+    </header>
+    <p class="muted">children()</p>
+    <code_view.CodeField aria-label={gauge.title} placeholder={gauge.sample} value={edit @text}/>
+    if @is_file_unreadable {
+      <p class="alert danger" role="alert">
+        "That file isn't UTF-8 text. Save it as CSV, or paste its cells here."
+      </p>
+    }
+    if read.dates is none and read.problems.is_empty() and not @text.is_blank() {
+      <p class="alert warning">"No line begins with a date such as 2024-07-03."</p>
+    }
+    <RecordSummary read={read} text={@text} unit={gauge.unit}/>
+  </uploads.DropZone>
+}

@@ -1,0 +1,58 @@
+// The two originals, which can be read and downloaded but not edited.
+import icons { Icon }
+import extra/code_view
+import ../downloads
+import ../intake { Intake }
+import ../originals
+import ../rules/outline { Outline }
+import ./paste_form { Gauge }
+import ./record_summary { RecordSummary }
+
+pub view RecordsScreen() {
+  if intake.is_pasting { <Intake/> } else { <Loaded/> }
+}
+
+view Loaded() {
+  live daily = outline.of_manual(originals.observer)
+  live by_hour = outline.of_hourly(originals.logger)
+
+  <section class="sheet">
+    <header>
+      <div>
+        <h2>{originals.station}</h2>
+        <span class="muted">
+          "The originals are kept just as they came. Nothing that you settle is written into them."
+        </span>
+      </div>
+      if not originals.is_example {
+        <div class="row">
+          <button class="ghost" on.click={intake.remove_records()}>
+            "Remove from this browser"
+          </button>
+          <button on.click={intake.begin()}>"Load other records"</button>
+        </div>
+      }
+    </header>
+  </section>
+  <div class="pair">
+    <Original gauge={:hand_read} text={originals.texts.manual} read={@daily}/>
+    <Original gauge={:automatic} text={originals.texts.hourly} read={@by_hour}/>
+  </div>
+}
+
+view Original(gauge: Gauge, text: Str, read: Outline) {
+  <section class="sheet" data-gauge={gauge.name}>
+    <header>
+      <h2 class="keyed" data-tone={gauge.tone}>{gauge.title}</h2>
+      <button
+        class="small"
+        aria-label="Download the {gauge.title.lower_ascii()}"
+        on.click={downloads.offer(gauge.title, text)}
+      >
+        <Icon name={icons.download}/>"Download"
+      </button>
+    </header>
+    <RecordSummary read={read} text={text} unit={gauge.unit}/>
+    <code_view.Code text={text} title="Read only"/>
+  </section>
+}
