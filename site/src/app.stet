@@ -14,6 +14,7 @@ import ./views/episodes_screen { EpisodesScreen }
 import ./views/fit_chart { BoundaryAdvice }
 import ./views/notices { ExampleNotice, LapsedNotice }
 import ./views/records_screen { RecordsScreen }
+import ./views/series_screen { SeriesScreen }
 
 const config = site.Config { base: "./" }
 
@@ -63,6 +64,7 @@ view Screens() {
       :records => <RecordsScreen/>
       :boundary => <BoundaryScreen/>
       :episodes => <EpisodesScreen/>
+      :series => <SeriesScreen/>
     }
   </tabs.Panel>
 }

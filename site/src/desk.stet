@@ -9,6 +9,7 @@ pub table Screen | label: Str {
   records        | "Records"
   boundary       | "Day boundary"
   episodes       | "Episodes"
+  series         | "Daily record"
 }
 
 pub var screen = Screen.episodes

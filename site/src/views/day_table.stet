@@ -1,0 +1,86 @@
+// Every day of the record, beside what each gauge said.
+import fields
+import time { Date }
+import extra/data_table { DataTable, FilterOption, column }
+import ../report { Line }
+import ../rules/amounts { Tenths }
+import ../rules/values { Origin }
+import ../words
+
+type Millimeters = Decimal(1)
+
+data DayRow {
+  date: Date,
+  rain: Millimeters?,
+  is_trace: Bool,
+  origin: Origin,
+  explanation: Text,
+  written: Millimeters?,
+  automatic: Millimeters?,
+  status: Text,
+}
+
+DayRow is fields.Fields { writes_null = true }
+
+fn row_for(line: Line) -> DayRow {
+  DayRow {
+    date: Date.from_day_number(line.day.date),
+    rain: in_millimeters(line.value.amount),
+    is_trace: line.value.is_trace,
+    origin: line.value.origin,
+    explanation: line.explanation,
+    written: in_millimeters(line.day.written),
+    automatic: in_millimeters(line.day.automatic),
+    status: if line.is_open() {
+      "Open"
+    } else if line.items.is_empty() {
+      "None"
+    } else {
+      "Settled"
+    },
+  }
+}
+
+fn in_millimeters(amount: Tenths?) -> Millimeters? { Millimeters.units(try amount) }
+
+pub view DayTable(lines: [Line]) {
+  live columns = [
+    column("date", "Date"),
+    column("rain", "Rain, mm"),
+    column("origin", "Origin", options: Origin.all.map(it => FilterOption {
+      value: it.name,
+      label: it.label,
+    })),
+    column("explanation", "Where it came from", sortable: false),
+    column("written", "Hand-read"),
+    column("automatic", "Automatic"),
+    column("status", "Episode", filter: true),
+  ]
+  live table =
+    data_table.table(lines.map(row_for), row => "{row.date}", @columns, default_sort: "date")
+
+  <section class="sheet day-table">
+    <h2>"Day by day"</h2>
+    <DataTable table={@table} label="Days">
+      view cell(row, field) {
+        match field {
+          "date" => "{words.long_date(row.date.day_number())}"
+          "rain" => <strong>
+            if row.is_trace { "trace" } else { <Depth amount={row.rain}/> }
+          </strong>
+          "origin" => <span class="keyed" data-tone={row.origin.name}>{row.origin.label}</span>
+          "written" => <Depth amount={row.written}/>
+          "automatic" => <Depth amount={row.automatic}/>
+          "status" => if row.status != "None" {
+            <span class="badge" class.warning={row.status == "Open"}>{row.status}</span>
+          }
+          else => "{row.explanation}"
+        }
+      }
+    </DataTable>
+  </section>
+}
+
+view Depth(amount: Millimeters?) {
+  if amount is some(depth) { "{depth}" } else { <i class="muted">"missing"</i> }
+}
