@@ -39,6 +39,7 @@ h3 { margin: 0; font-family: var(--font-sans); font-size: 0.95rem }
 [data-tone="skipped"], [data-tone="missing"] { --tone: var(--nothing) }
 
 .sheet {
+  --background: var(--card);
   display: grid;
   grid-template-columns: minmax(0, 1fr);
   align-content: start;

@@ -1,4 +1,6 @@
+import icons { Icon }
 import ../desk
+import ../study
 import ./episode_list { EpisodeList }
 import ./episode_panel { EpisodePanel }
 import ./season_chart { SeasonChart }
@@ -7,6 +9,25 @@ pub view EpisodesScreen() {
   <SeasonChart/>
   <div class="bench">
     <EpisodeList/>
-    if desk.current is some(item) { <EpisodePanel key={item.episode} item={item}/> }
+    if desk.current is some(item) {
+      <EpisodePanel key={item.episode} item={item}/>
+    } else {
+      <AllSettled/>
+    }
   </div>
+}
+
+view AllSettled() {
+  <section class="sheet all-settled">
+    <Icon name={icons.cloud_sun_rain}/>
+    <h2 id="episode-heading" tabindex="-1">
+      if study.found.items.is_empty() {
+        "Nothing needs settling"
+      } else {
+        "Every episode is settled"
+      }
+    </h2>
+    <p class="muted">"The daily record is ready, with the origin of every value."</p>
+    <button class="primary" on.click={desk.show(:series)}>"See the daily record"</button>
+  </section>
 }

@@ -4,8 +4,11 @@ import ../desk
 import ../downloads
 import ../originals
 import ../report
+import ../rules/totals
 import ../study
+import ../words
 import ./day_table { DayTable }
+import ./register { Register }
 
 pub view SeriesScreen() {
   live lines = report.lines(study.found)
@@ -25,8 +28,38 @@ pub view SeriesScreen() {
         <button class="small" on.click={desk.start_over(:episodes)}>"Go to the next one"</button>
       </div>
     }
+    <Figures/>
+    <Register lines={@lines}/>
   </section>
   <DayTable lines={@lines}/>
+}
+
+view Figures() {
+  live total = totals.of(study.found.values, study.found.values.size)
+  live wettest = study.found.values.find_max_by(value => value.amount else 0)
+
+  <dl class="stats">
+    <div>
+      <dt>"Total rain"</dt>
+      <dd>{words.total(@total)}</dd>
+      <dd>"over {study.found.days.size.with_noun("day", "days")}"</dd>
+    </div>
+    <div>
+      <dt>"Rainy days"</dt><dd>{@total.rainy_days.with_commas()}</dd><dd>"with 2.5 mm or more"</dd>
+    </div>
+    if @wettest is some(at) and @total.rain > 0 {
+      <div>
+        <dt>"Wettest day"</dt>
+        <dd>{words.depth(study.found.values[at].amount)}</dd>
+        <dd>{words.long_date(study.found.days[at].date)}</dd>
+      </div>
+    }
+    <div>
+      <dt>"Missing days"</dt>
+      <dd>{@total.missing_days.with_commas()}</dd>
+      <dd>"never counted as dry"</dd>
+    </div>
+  </dl>
 }
 
 fn export_series() {

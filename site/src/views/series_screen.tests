@@ -1,6 +1,6 @@
 import csv
 import test_tabs { BrowserTab, css, open_tab }
-import ../helpers { open_station }
+import ../helpers { open_station, open_with }
 
 with test_tabs
 
@@ -78,4 +78,30 @@ test "the table shows each day's value beside both gauges" {
   ]
   expect tab.texts(css(".day-table strong")).join(" ")
     == "4.0 trace 33.3 22.3 44.4 0.0 missing 20.5 missing 0.0"
+}
+
+test "the totals follow the decisions, and one with missing days is a lower bound" {
+  tab = open_station()
+  tab.click("Daily record")
+  expect tab.texts(css(".stats dd:first-of-type")) == ["≥ 124.5 mm", "3", "100.0 mm", "4"]
+  expect tab.count(css(".box.open")) == 5
+  tab.click("Go to the next one")
+  for _ in 0..3 { tab.click("Settle") }
+
+  tab.click("See the daily record")
+  expect tab.texts(css(".stats dd:first-of-type")) == ["≥ 136.9 mm", "6", "44.4 mm", "1"]
+  expect tab.texts(css(".box")).join(" ") == "4.0 T 33.3 22.3 44.4 0 12.4 20.5 ? 0"
+  expect tab.texts(css(".origins span"))
+    == ["As written: 5", "Spread by gauge: 3", "Automatic: 1", "Missing: 1"]
+}
+
+test "only a whole month has an exact total" {
+  var manual = "2024-05-31,7\n"
+  for day in 1..=30 { manual.add("2024-06-{day},1.5\n") }
+
+  tab = open_with(manual, "2024-06-01 01:00,0")
+  expect tab.is_visible("Nothing needs settling")
+  tab.click("Daily record")
+  expect tab.texts(css(".month-row .total")) == ["Total", "≥ 7.0 mm", "45.0 mm"]
+  expect tab.texts(css(".stats dd:first-of-type"))[0] == "52.0 mm"
 }
