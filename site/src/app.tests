@@ -14,11 +14,12 @@ test "an episode is chosen from the list or from its pin, and shows its figures"
   expect tab.count(css(".queue li")) == 8
   expect tab.texts(css(".episode h2")) == ["Wrong date · 15–16 Jun 2024"]
   tab.click("Several days as one, 4–7 Jul 2024")
-  expect tab.texts(css(".strip thead th")) == ["4 Jul", "5 Jul", "6 Jul", "7 Jul"]
-  expect tab.texts(css(".strip .written td"))[..3] == ["missing", "missing", "missing"]
+  expect tab.texts(css(".strip thead th:not(.neighbor)")) == ["4 Jul", "5 Jul", "6 Jul", "7 Jul"]
+  expect tab.texts(css(".strip .written td:not(.neighbor)"))[..3]
+    == ["missing", "missing", "missing"]
   tab.click("Episode 7")
   expect tab.texts(css(".episode h2")) == ["Gauges disagree · 3 Sep 2024"]
-  expect tab.texts(css(".strip .written td")) == ["131.0"]
+  expect tab.texts(css(".strip .written td:not(.neighbor)")) == ["131.0"]
 }
 
 test "a choice is previewed, and changes the record only once it's settled" {
@@ -26,7 +27,8 @@ test "a choice is previewed, and changes the record only once it's settled" {
   tab.click("Episode 2")
   expect tab.is_checked("Spread by the gauge")
   tab.click("Mark as missing")
-  expect tab.texts(css(".strip .outcome td")) == ["missing", "missing", "missing", "missing"]
+  expect tab.texts(css(".strip .outcome td:not(.neighbor)"))
+    == ["missing", "missing", "missing", "missing"]
   tab.click("Spread evenly")
   expect tab.count(css(".upper.gap")) == 6
 
@@ -52,7 +54,7 @@ test "a double click settles one episode, and not the next one too" {
 test "an episode with no suggestion waits for a choice" {
   tab = open_tab("/")
   tab.click("Episode 7")
-  expect tab.is_disabled("Settle") and tab.texts(css(".strip .outcome td")) == ["?"]
+  expect tab.is_disabled("Settle") and tab.texts(css(".strip .outcome td:not(.neighbor)")) == ["?"]
   tab.press_in("Note", "enter")
   expect tab.is_visible("0 of 8 settled")
 }
@@ -65,7 +67,7 @@ test "a gap in a suspected clog can't be filled until the clog is settled" {
   tab.click("Episode 4")
   tab.click("Settle")
   expect tab.texts(css(".episode h2")) == ["No reading · 8 Aug 2024"]
-  expect tab.attribute(css(".strip .outcome td"), "data-tone") == "scaled"
+  expect tab.attribute(css(".strip .outcome td:not(.neighbor)"), "data-tone") == "scaled"
 }
 
 test "undo and redo go back to the episode that they change" {

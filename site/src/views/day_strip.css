@@ -19,6 +19,10 @@ tr > :first-child {
 tbody th { background: var(--card) }
 .absent { color: var(--muted-foreground); font-style: italic }
 
+.neighbor { color: var(--muted-foreground); background: color-mix(in srgb, var(--muted) 70%, transparent) }
+.neighbor > * { opacity: 0.4 }
+thead .neighbor { color: var(--muted-foreground); font-weight: 400 }
+
 .outcome > * { border-top: 1px solid var(--border) }
 .outcome th { color: var(--foreground); font-weight: 600 }
 .outcome td[data-tone] { color: var(--tone); font-weight: 700 }

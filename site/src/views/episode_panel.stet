@@ -36,11 +36,7 @@ pub view EpisodePanel(item: Item) {
       {stories.facts(episode.kind, @span, @usual_catch)}
       if item.suggestion is some(suggestion) { " {stories.reason_for(suggestion)}" }
     </p>
-    <DayStrip
-      span={@span}
-      outcome={@outcome}
-      outcome_name={if episode.kind is :clog { "Usable" } else { "Daily record" }}
-    />
+    <DayStrip episode={episode} outcome={@outcome else []}/>
     if @remedy is some(:spread | :spread_evenly) and @outcome is some(shares) {
       <p class="sum">{addition(shares)}", exactly as recorded."</p>
     }
