@@ -19,7 +19,7 @@ pub table title(kind: Kind, remedy: Remedy) -> Str {
 }
 
 pub table effect(kind: Kind, remedy: Remedy) -> Str {
-  :skipped | :keep          => "These days have no value in the daily record."
+  :skipped | :keep          => "A day with no reading has no value in the daily record."
   :lumped  | :fill          => "The reading is its own day's. Only the blanks are filled."
   _        | :keep          => "The observer's entries stand, and any blank stays missing."
   _        | :swap          => "The first and last entries change places."

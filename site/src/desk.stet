@@ -1,4 +1,5 @@
 // What the researcher is looking at. None of it is saved.
+import time { DayNumber }
 import ./rules/episodes { Episode }
 import ./rules/ledger { Decision }
 import ./rules/remedies { Remedy }
@@ -15,15 +16,54 @@ pub table Screen | label: Str {
 pub var screen = Screen.episodes
 var chosen: Episode? = none
 
+// An episode that the researcher has marked by hand. It's only on the list once it's settled.
+var marked: Episode? = none
+
+// What the dialog for marking an episode starts from, while it's open.
+pub var marking: Episode? = none
+
 // The episode that was chosen, or else the first that's open.
 pub live current: Item? = study.found.items.first_where(item => item.episode == @chosen)
+  else @unlisted
   else study.found.items.first_where(item => item.decision is none)
+
+pub live unlisted: Item? = {
+  if @marked is some(episode) and @chosen == episode and is_free(episode) {
+    Item { episode }
+  } else {
+    none
+  }
+}
+
+// A marked episode can be overtaken, as by another tab's decision.
+fn is_free(episode: Episode) -> Bool {
+  found = study.found
+  episode.days_in(found.days) is not none
+    and found.settled_clash(episode) is none
+    and not found.items.any(item => item.episode == episode)
+}
 
 pub fn show(next: Screen) { @screen = next }
 
 pub fn start_over(at: Screen) { (@screen, @chosen) = (at, none) }
 
-pub fn choose(episode: Episode) { @chosen = episode }
+pub fn choose(episode: Episode) { (@chosen, @marked) = (episode, none) }
+
+pub fn choose_marked(episode: Episode) { (@chosen, @marked, @marking) = (episode, episode, none) }
+
+// Chooses the episode that a day is in, or offers to mark one there.
+pub fn choose_day(date: DayNumber) {
+  covering = study.found.items.filter(item => item.episode.covers(date))
+  if covering.min_by(item => item.episode.size()) is some(item) {
+    choose(item.episode)
+  } else {
+    start_marking(Episode { kind: :mismatch, first: date, last: date })
+  }
+}
+
+pub fn start_marking(start: Episode) { @marking = start }
+
+pub fn stop_marking() { @marking = none }
 
 // Goes on to the next open episode, or back to the first if there's none later.
 pub fn settle(episode: Episode, remedy: Remedy, note: Str) {
@@ -38,7 +78,7 @@ pub fn settle(episode: Episode, remedy: Remedy, note: Str) {
 
 pub fn reopen(episode: Episode) {
   study.reopen(episode)
-  @chosen = episode
+  choose_marked(episode)
   Window.focus("episode-heading")
 }
 

@@ -96,6 +96,13 @@ pub fn Survey.days_of(self, episode: Episode) -> List<Day>? {
   if episode.kind is :clog { span.map(day => Day { ..day, trust: :sound }) } else { span.list() }
 }
 
+// A settled episode that would have to be reopened before this one could be decided.
+pub fn Survey.settled_clash(self, episode: Episode) -> Episode? {
+  @items.first_where(
+    item => item.decision is not none and item.episode.clashes_with(episode)
+  )?.episode
+}
+
 pub fn obstacle(remedy: Remedy, span: [Day]) -> Obstacle? {
   if remedy is :scale_gauge and clogs.scale_for(span) is none { return Obstacle.no_catch }
   _ = remedies.apply(remedy, span) catch found { return found }

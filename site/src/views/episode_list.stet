@@ -2,6 +2,7 @@ import icons { Icon }
 import widgets/shortcuts
 import ../choices
 import ../desk
+import ../rules/episodes { Episode }
 import ../rules/survey { Item }
 import ../study
 import ../words
@@ -19,12 +20,20 @@ pub view EpisodeList() {
     <ol>
       for i, item in @items key item.episode { <Entry number={i + 1} item={item}/> }
     </ol>
+    <button class="small" on.click={mark_episode()}>
+      <Icon name={icons.plus}/>"Mark an episode"
+    </button>
     if @items.size > 1 {
       <small class="muted wide-only">
         <shortcuts.KeyCaps keys="j"/>" and "<shortcuts.KeyCaps keys="k"/>" move along the list."
       </small>
     }
   </section>
+}
+
+fn mark_episode() {
+  date = desk.current?.episode.first else study.found.days[0].date
+  desk.start_marking(Episode { kind: :mismatch, first: date, last: date })
 }
 
 view Entry(number: Int, item: Item) {

@@ -1,4 +1,6 @@
 // One episode: its evidence, the choices, and what the chosen one makes of its days.
+import icons { Icon }
+import ../desk
 import ../rules/amounts { millimeters }
 import ../rules/catches
 import ../rules/clogs
@@ -31,6 +33,16 @@ pub view EpisodePanel(item: Item) {
         {episode.kind.label}
         <span>" · {words.date_range(episode.first, episode.last)}"</span>
       </h2>
+      if item.decision is none {
+        <div class="row">
+          if item == desk.unlisted {
+            <button class="small ghost" on.click={desk.start_over(:episodes)}>"Drop it"</button>
+          }
+          <button class="small ghost" on.click={desk.start_marking(episode)}>
+            <Icon name={icons.pencil}/>"Change dates or kind"
+          </button>
+        </div>
+      }
     </header>
     <p class="story">
       {stories.facts(episode.kind, @span, @usual_catch)}

@@ -3,6 +3,7 @@ import ../desk
 import ../study
 import ./episode_list { EpisodeList }
 import ./episode_panel { EpisodePanel }
+import ./mark_dialog { MarkDialog }
 import ./season_chart { SeasonChart }
 
 pub view EpisodesScreen() {
@@ -15,6 +16,7 @@ pub view EpisodesScreen() {
       <AllSettled/>
     }
   </div>
+  if desk.marking is some(start) { <MarkDialog start={start}/> }
 }
 
 view AllSettled() {

@@ -33,7 +33,7 @@
 .half-name.upper { top: 0.2rem; color: var(--hand) }
 .half-name.lower { bottom: 0.2rem; color: var(--automatic) }
 
-.day { position: relative; flex: 1; min-width: 0 }
+.day { position: relative; flex: 1; min-width: 0; cursor: pointer }
 .day:hover { background: color-mix(in srgb, var(--foreground) 9%, transparent) }
 .day.new-month { box-shadow: -1px 0 var(--border) }
 .month { position: absolute; top: calc(100% + 0.25rem); left: 0 }

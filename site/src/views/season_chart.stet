@@ -36,6 +36,7 @@ pub view SeasonChart() {
         for i, item in study.found.items key item.episode {
           <Band number={i + 1} item={item} shown={@shown}/>
         }
+        if desk.unlisted is some(item) { <Band number={none} item={item} shown={@shown}/> }
       </div>
     </div>
   </section>
@@ -55,7 +56,13 @@ view Legend(used: [Value]) {
 view Column(day: Day, value: Value, top: Int, is_first: Bool) {
   date = Date.from_day_number(day.date)
 
-  <div class="day" class.new-month={date.day == 1} data-date="{date}" data-tip={tip(day, value)}>
+  <div
+    class="day"
+    class.new-month={date.day == 1}
+    data-date="{date}"
+    data-tip={tip(day, value)}
+    on.click={desk.choose_day(day.date)}
+  >
     <div class="half upper" class.gap={value.amount is none}>
       if value.amount is some(amount) and amount > 0 {
         <div class="bar" data-tone={value.origin.name} style.height="{percent(amount, top)}%"></div>
@@ -76,7 +83,7 @@ view Column(day: Day, value: Value, top: Int, is_first: Bool) {
 }
 
 // Shades an episode's days, under a pin that chooses it. A clog shades the automatic gauge's half.
-view Band(number: Int, item: Item, shown: [Day]) {
+view Band(number: Int?, item: Item, shown: [Day]) {
   episode = item.episode
   first = max(episode.first - shown[0].date, 0)
   end = min(episode.last - shown[0].date + 1, shown.size)
@@ -91,15 +98,17 @@ view Band(number: Int, item: Item, shown: [Day]) {
     style.left="{percent(first, shown.size)}%"
     style.width="{percent(end - first, shown.size)}%"
   >
-    <button
-      class="plain pin"
-      class.settled={item.decision is not none}
-      aria-label="Episode {number}"
-      data-tip="{episode.kind.label}, {words.date_range(episode.first, episode.last)}"
-      on.click={desk.choose(episode)}
-    >
-      "{number}"
-    </button>
+    if number is some(place) {
+      <button
+        class="plain pin"
+        class.settled={item.decision is not none}
+        aria-label="Episode {place}"
+        data-tip="{episode.kind.label}, {words.date_range(episode.first, episode.last)}"
+        on.click={desk.choose(episode)}
+      >
+        "{place}"
+      </button>
+    }
   </div>
 }
 

@@ -1,0 +1,78 @@
+import test_tabs { BrowserTab, css }
+import ../helpers { open_station }
+
+with test_tabs
+
+fn mark(tab: BrowserTab, kind: Str, first: Str, last: Str) {
+  tab.click("Mark an episode")
+  tab.type("What happened", kind)
+  tab.type("First day", first)
+  tab.type("Last day", last)
+}
+
+test "a day on the chart opens its episode, or starts a new one" {
+  tab = open_station()
+  tab.click(css(".day[data-date='2024-07-07']"))
+  expect tab.texts(css(".episode h2")) == ["No reading · 7 Jul 2024"]
+  tab.click(css(".day[data-date='2024-07-08']"))
+  expect tab.value("First day") == "2024-07-08"
+  tab.click("Look at these days")
+  tab.click("Use the gauge's figure")
+  expect tab.is_visible("0 of 3 settled")
+  tab.click("Settle")
+  expect tab.is_visible("1 of 4 settled")
+  tab.click("Daily record")
+  expect tab.texts(css(".box"))[7] == "20.0"
+}
+
+test "when an episode is narrowed, the days that it gives up are raised again" {
+  tab = open_station()
+  tab.click("Change dates or kind")
+  tab.type("First day", "2024-07-04")
+  tab.click("Look at these days")
+  tab.click("Spread by the gauge")
+  expect tab.texts(css(".sum")) == ["33.3 + 66.7 = 100.0 mm, exactly as recorded."]
+  tab.click("Settle")
+  expect tab.texts(css(".queue small")).first_items(2) == ["3 Jul 2024", "4–5 Jul 2024"]
+}
+
+test "dates that are backward, outside the record or already settled are refused" {
+  tab = open_station()
+  tab.click("Settle")
+  mark(tab, "Wrong date", "2024-07-06", "2024-07-05")
+  expect tab.is_visible("Give a first day, and a last day that isn't before it.")
+  tab.type("Last day", "2024-07-11")
+  expect tab.is_visible("The record only covers 1–10 Jul 2024.")
+  tab.type("First day", "2024-07-05")
+  tab.type("Last day", "2024-07-06")
+  expect tab.is_visible("Some of these days are already settled. Reopen 3–5 Jul 2024 first.")
+  expect tab.is_disabled("Look at these days")
+  tab.type("What happened", "Clogged funnel")
+  expect not tab.is_disabled("Look at these days")
+}
+
+test "rejecting the gauge takes back a value that came from it" {
+  tab = open_station()
+  tab.click("No reading, 7 Jul 2024")
+  tab.click("Settle")
+  mark(tab, "Clogged funnel", "2024-07-06", "2024-07-08")
+  tab.click("Look at these days")
+  tab.click("Don't use the gauge")
+  tab.click("Settle")
+  expect tab.has_text(css(".lapsed"), "fill from the gauge, 7 Jul 2024")
+  tab.click("Daily record")
+  expect tab.texts(css(".box"))[6] == "?"
+}
+
+test "a marked episode that's reopened stays on the desk" {
+  tab = open_station()
+  mark(tab, "Gauges disagree", "2024-07-01", "2024-07-01")
+  tab.click("Look at these days")
+  tab.click("Mark as missing")
+  tab.click("Settle")
+  tab.click("Episode 1")
+  tab.click("Reopen")
+  expect tab.texts(css(".episode h2")) == ["Gauges disagree · 1 Jul 2024"]
+  tab.click("Drop it")
+  expect tab.texts(css(".episode h2")) == ["Several days as one · 3–5 Jul 2024"]
+}
