@@ -1,6 +1,6 @@
 .queue { gap: 0.6rem }
 
-ol { margin: 0 -0.6rem; padding: 2px; max-height: 34rem; overflow-y: auto; list-style: none }
+ol { margin: 0 -0.6rem; padding: 2px; max-height: 28rem; overflow-y: auto; list-style: none }
 li { margin: 0 }
 
 li button {

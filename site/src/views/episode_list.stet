@@ -10,6 +10,14 @@ import ../words
 pub view EpisodeList() {
   live items = study.found.items
   live settled = @items.size - study.open_count
+  live current_row = @items.find_where(item => item.episode == desk.current?.episode)
+
+  // A long list scrolls to keep the current episode in sight, with a few above it.
+  task follow_current {
+    restart on @current_row
+
+    if @current_row is some(row) { Window.scroll_to_row("episode-list", "{row}", -160.0) }
+  }
 
   <section class="sheet queue" aria-label="Episode list">
     <header>
@@ -17,8 +25,8 @@ pub view EpisodeList() {
       <span class="tally">"{@settled} of {@items.size} settled"</span>
     </header>
     <progress aria-label="Episodes settled" value={@settled} max={max(@items.size, 1)}></progress>
-    <ol>
-      for i, item in @items key item.episode { <Entry number={i + 1} item={item}/> }
+    <ol id="episode-list">
+      for i, item in @items key i row_height 52 { <Entry number={i + 1} item={item}/> }
     </ol>
     <button class="small" on.click={mark_episode()}>
       <Icon name={icons.plus}/>"Mark an episode"

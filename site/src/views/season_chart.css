@@ -10,6 +10,8 @@
   color: var(--muted-foreground);
 }
 
+input[type="range"] { width: 100% }
+
 .axis {
   display: flex;
   flex-direction: column;

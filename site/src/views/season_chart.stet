@@ -3,15 +3,30 @@
 import time { Date }
 import ../desk
 import ../rules/days { Day }
+import ../rules/episodes { Episode }
 import ../rules/survey { Item }
 import ../rules/values { Origin, Value }
 import ../study
 import ../words
 import ./scale { percent, round_top }
 
+// This many days fit across the chart. A longer record slides past it.
+const most_days = 153
+
 pub view SeasonChart() {
-  live shown = study.found.days
-  live shown_values = study.found.values
+  // Sliding only lasts until another episode is chosen, and the chart goes to that.
+  var slid: (Episode?, Int)? = none
+
+  live episode = desk.current?.episode
+  live last_start = max(study.found.days.size - most_days, 0)
+  live wanted_start = match @slid {
+    some((during, to)) if during == @episode => to
+    else => start_around(@episode)
+  }
+
+  live start = @wanted_start.clamp(0, @last_start)
+  live shown = study.found.days[@start..].first_items(most_days).list()
+  live shown_values = study.found.values[@start..].first_items(most_days).list()
   live top = round_top(scale.tallest(@shown, @shown_values))
 
   <section class="sheet season" aria-label="Both gauges, day by day">
@@ -39,7 +54,23 @@ pub view SeasonChart() {
         if desk.unlisted is some(item) { <Band number={none} item={item} shown={@shown}/> }
       </div>
     </div>
+    if @last_start > 0 {
+      <input
+        type="range"
+        aria-label="Slide through the record"
+        aria-valuetext="From {words.long_date(@shown[0].date)}"
+        min="0"
+        max={@last_start}
+        value={@start}
+        on.input={@slid = (@episode, value)}
+      />
+    }
   </section>
+}
+
+fn start_around(current: Episode?) -> Int {
+  episode = current else return 0
+  episode.first - study.found.days[0].date - max((most_days - episode.size()) / 2, 7)
 }
 
 view Legend(used: [Value]) {
@@ -58,6 +89,7 @@ view Column(day: Day, value: Value, top: Int, is_first: Bool) {
 
   <div
     class="day"
+    role="presentation"
     class.new-month={date.day == 1}
     data-date="{date}"
     data-tip={tip(day, value)}

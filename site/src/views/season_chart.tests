@@ -1,0 +1,42 @@
+import test_tabs { BrowserTab, css }
+import ../helpers { hourly_text, manual_text, open_station, open_with }
+
+with test_tabs
+
+fn style_of(tab: BrowserTab, date: Str, part: Str) -> Text? {
+  target = css(".day[data-date='2024-07-{date}'] {part}")
+  if tab.count(target) == 0 { none } else { tab.attribute(target, "style") }
+}
+
+test "the bars are drawn from the right gauge, to the scale on the axis" {
+  tab = open_station()
+  expect tab.texts(css(".axis span")) == ["100 mm", "50", "0", "50", "100"]
+  expect style_of(tab, "05", ".upper .bar") == "height: 100%;"
+  expect style_of(tab, "05", ".lower .bar") == "height: 40%;"
+  expect style_of(tab, "05", ".outline") is none and style_of(tab, "03", ".upper .bar") is none
+
+  tab.click("Settle")
+  expect style_of(tab, "03", ".upper .bar") == "height: 33.3%;"
+  expect style_of(tab, "05", ".upper .bar") == "height: 44.4%;"
+  expect style_of(tab, "05", ".outline") == "height: 100%;"
+  expect tab.attribute(css(".day[data-date='2024-07-03']"), "data-tip")
+    == "3 Jul: hand-read missing, automatic 30.0 mm, settled as 33.3 mm"
+}
+
+test "a band lies over its episode's days" {
+  tab = open_station()
+  expect tab.attribute(css(".band.current"), "style") == "left: 20%; width: 30%;"
+}
+
+test "a long record slides, and goes to the episode that's chosen" {
+  two_years = "{manual_text}\n{manual_text.replace("2024", "2025").replace("date,mm\n", "")}"
+  tab = open_with(two_years, hourly_text())
+  expect tab.texts(css(".season h2")) == ["1 Jul – 30 Nov 2024"]
+  tab.type("Slide through the record", "31")
+  expect tab.texts(css(".season h2")) == ["1 Aug – 31 Dec 2024"]
+  tab.click("No reading, 9 Jul 2025")
+  expect tab.texts(css(".season h2")) == ["8 Feb – 10 Jul 2025"]
+  tab.click("No reading, 11 Jul 2024 – 30 Jun 2025")
+  expect tab.texts(css(".season h2")) == ["4 Jul – 3 Dec 2024"]
+  expect tab.is_visible("These are the first 62 of 355 days.")
+}
