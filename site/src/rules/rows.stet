@@ -10,7 +10,7 @@ pub table Fault | message: Str {
   two_numbers   | "has more than one number, so it's unclear which is the rain"
   too_fine      | "is finer than a tenth of a millimeter"
   too_deep      | "is too deep to be rain, or is a code for no reading"
-  conflict      | "repeats another line's date or hour with a different depth"
+  conflict      | "repeats another line's date or hour with a different depth, so neither is used"
   off_the_hour  | "isn't a whole number of hours from the other lines"
   other_zone    | "names a different time zone from the first line"
   stray_date    | "is dated far from every other line"
@@ -46,15 +46,15 @@ pub fn lines_of(text: Str) -> List<Str> {
   if text.has('\n') { text.lines() } else { text.split('\r').list() }
 }
 
-// A comma may be a decimal mark, so it only separates cells if no tab or semicolon does.
+const separators = ascii_set("\t;,")
+
+// Whichever separator follows the date is the line's, since a later comma may be a decimal mark.
 fn cells_of(line: Str) -> List<Text> {
-  separator: csv.Separator = if line.has('\t') { '\t' } else if line.has(';') { ';' } else { ',' }
-  if not line.has(separator) { return line.words().list().map(word => Text(word)) }
+  at = line.find_in(separators) else return line.words().list().map(word => Text(word))
+  separator = csv.Separator(line[at])
   parsed = csv.rows(line, separator) catch _ { return [line] }
   (parsed.first() else return [line]).map(cell => Text(cell.trim()))
 }
-
-const time_marks = ascii_set(" T")
 
 // The time may share the date's cell, or have the next one. Words after the depth are remarks.
 fn read_row(row_cells: [Text], line: Int, order: DateOrder) -> Row {
@@ -78,7 +78,7 @@ fn read_row(row_cells: [Text], line: Int, order: DateOrder) -> Row {
 
 fn split_date_and_time(cell: Str) -> (Str, Str?) {
   if not cell.has(':') { return (cell, none) }
-  (date, time) = cell.cut_in(time_marks)
+  (date, time) = cell.cut(if cell.has(' ') { ' ' } else { 'T' })
   (date, time?.trim())
 }
 

@@ -24,6 +24,7 @@ test "headings, comments and blank lines are skipped, and still count as lines" 
   expect rows.problems == []
 }
 
+expect faults("3-OCT-2024 09:00,1\n2024-10-03 10:00,1,hail; wind") == []
 expect faults("2024-07-03,1\ntotal,1") == [(2, :no_date)]
 expect faults("2024-06-31,1") == [(1, :no_date)]
 expect faults("2024-07-03,lots") == [(1, :no_depth)]

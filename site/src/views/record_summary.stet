@@ -21,7 +21,7 @@ view Problems(problems: [Problem], text: Str) {
 
   <div class="problems">
     <strong>
-      "{problems.size.with_noun("line", "lines")} can't be used. Their days or hours count as missing, and never as dry."
+      "{problems.size.with_noun("line", "lines")} can't be used. Nothing there counts as rain, or as dry."
     </strong>
     <ul tabindex="0" aria-label="Lines that can't be used">
       for problem in problems.first_items(most_problems) key problem.line {
