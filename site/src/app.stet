@@ -12,7 +12,7 @@ import ./study
 import ./views/boundary_screen { BoundaryScreen }
 import ./views/episodes_screen { EpisodesScreen }
 import ./views/fit_chart { BoundaryAdvice }
-import ./views/notices { ExampleNotice, LapsedNotice }
+import ./views/notices { ExampleNotice, LapsedNotice, UnsavedNotice }
 import ./views/records_screen { RecordsScreen }
 import ./views/series_screen { SeriesScreen }
 
@@ -56,6 +56,7 @@ view Page() {
 }
 
 view Screens() {
+  <UnsavedNotice/>
   <ExampleNotice/>
   <BoundaryAdvice/>
   <LapsedNotice/>

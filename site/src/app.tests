@@ -101,3 +101,13 @@ test "two tabs keep each other's decisions, and neither can undo the other's" {
   second.click("Undo")
   expect first.is_visible("1 of 8 settled") and second.is_disabled("Undo")
 }
+
+test "a decision that can't be saved isn't lost in silence" {
+  tab = open_tab("/")
+  tab.click("Settle")
+  expect tab.count(css(".unsaved")) == 0
+  tab.set_storage_full(true)
+  tab.click("Settle")
+  tab.click("Settle")
+  expect tab.is_visible("3 of 8 settled") and tab.has_text(css(".unsaved"), "couldn't save")
+}

@@ -37,7 +37,6 @@ pub fn open_with(manual: Str, hourly: Str) -> BrowserTab {
   tab = open_tab("/")
   records = json.fill(`{"station": "Hill Top", "manual": ?, "hourly": ?}`, manual, hourly)
   tab.store_file("originals/current", records.bytes)
-  tab.store(:local, "work", `{"boundary": {}, "ledger": {}, "is_on_example": false}`)
   tab.reload()
   tab
 }

@@ -9,6 +9,11 @@ pub var is_pasting = false
 var draft = Originals {}
 
 pub fn begin() {
+  // The next records are likely to be from the same station, and written in the same way.
+  if not originals.is_example and @draft == Originals {} {
+    @draft = Originals { station: originals.texts.station, order: originals.texts.order }
+  }
+
   @is_pasting = true
   desk.show(:records)
 }
@@ -30,7 +35,6 @@ action use_draft() {
   }
 
   originals.load(replace(edit @draft, Originals {}))
-  study.begin_on_new_records()
   @is_pasting = false
   desk.start_over(:boundary)
 }
@@ -46,6 +50,6 @@ pub action remove_records() {
   )
   if not is_sure { return }
   originals.remove()
-  study.return_to_example()
+  study.remove_own_work()
   desk.start_over(:records)
 }

@@ -17,10 +17,11 @@ pub data Originals {
 Originals is Json
 
 // Years of hours outgrow a slot, so they're kept as a record.
-live saved = storage.records<Originals>("originals")
+live saved = storage.records<Originals>("originals", shows_notice: false)
 const saved_key = "current"
 
 pub live is_loading = @saved.is_loading
+pub live has_save_failed = @saved.has_failed
 pub live is_example = not @saved.all.has(saved_key)
 pub live texts: Originals = @saved.all.get(saved_key) else example_originals()
 pub live observer = manual.read(@texts.manual, @texts.order)

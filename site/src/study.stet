@@ -12,72 +12,85 @@ import ./rules/ledger { Decision, Ledger }
 import ./rules/remedies { Remedy }
 import ./rules/survey
 
-data Work { boundary: Boundary, ledger: Ledger, is_on_example: Bool = true }
-Work is Json
+data Work { boundary: Boundary, ledger: Ledger }
 
-fn example_work() -> Work { Work { boundary: example.usual_boundary, ledger: Ledger() } }
+// Practice on the example is kept apart, so that it can never be applied to real records.
+data Saved { on_example: Work, on_own: Work }
+Saved is Json
+
+fn blank_work(stated: Boundary) -> Work { Work { boundary: stated, ledger: Ledger() } }
 
 var history = History<Work>.new()
 
 // Undoing past another tab's change would erase it.
-live saved = storage.slot("work", example_work(), on.outside_change: @history.clear())
+live saved = storage.slot(
+  "work",
+  Saved { on_example: blank_work(example.usual_boundary), on_own: blank_work(Boundary {}) },
+  area: :unsent,
+  shows_notice: false,
+  on.outside_change: @history.clear(),
+)
 
+task forget_history_of_other_records {
+  restart on originals.texts
+
+  @history.clear()
+}
+
+live work = if originals.is_example { @saved.value.on_example } else { @saved.value.on_own }
+
+pub live has_save_failed = @saved.has_failed or originals.has_save_failed
 pub live can_undo = @history.can_undo()
 pub live can_redo = @history.can_redo()
-pub live decisions = @saved.value.ledger.decisions
-pub live day_boundary = @saved.value.boundary
+pub live decisions = @work.ledger.decisions
+pub live day_boundary = @work.boundary
+
 live paired = days.pair_up(originals.observer, originals.logger, @day_boundary)
-pub live found = survey.of(@paired, @saved.value.ledger)
+pub live found = survey.of(@paired, @work.ledger)
 pub live open_count = @found.items.count(item => item.decision is none)
 pub live trials = fit.trials(originals.observer, originals.logger, @day_boundary)
 pub live better_boundary = fit.clearly_better(@trials, @day_boundary)
 
-pub fn set_boundary(stated: Boundary) { change(work => work.boundary = copy stated) }
+pub fn set_boundary(stated: Boundary) { take_step(it => it.boundary = copy stated) }
 
 pub fn settle(episode: Episode, remedy: Remedy, note: Str) {
   span = @found.days_of(episode) else return
   decision = Decision { episode, remedy, seen: ledger.seen_in(span), note }
-  change(work => work.ledger.settle(decision))
+  take_step(it => it.ledger.settle(decision))
 }
 
-pub fn reopen(episode: Episode) { change(work => work.ledger.reopen(episode)) }
+pub fn reopen(episode: Episode) { take_step(it => it.ledger.reopen(episode)) }
 
 pub fn forget_lapsed() {
   lapsed = @found.lapsed.map(decision => decision.episode)
-  change(work => for episode in lapsed { work.ledger.reopen(episode) })
+  take_step(it => for episode in lapsed { it.ledger.reopen(episode) })
 }
 
-// Work on the example is dropped. Work on real records is kept, since these may be a longer copy.
-pub fn begin_on_new_records() {
-  @saved.change(work => if work.is_on_example {
-    work = Work { boundary: Boundary {}, ledger: Ledger(), is_on_example: false }
-  })
-
-  @history.clear()
-}
-
-pub fn return_to_example() {
-  @saved.set(example_work())
-  @history.clear()
-}
+pub fn remove_own_work() { @saved.change(both => both.on_own = blank_work(Boundary {})) }
 
 pub fn undo() {
-  var work = copy @saved.value
-  if @history.undo(edit work) { @saved.set(work) }
+  var earlier = copy @work
+  if @history.undo(edit earlier) { change(it => it = copy earlier) }
 }
 
 pub fn redo() {
-  var work = copy @saved.value
-  if @history.redo(edit work) { @saved.set(work) }
+  var later = copy @work
+  if @history.redo(edit later) { change(it => it = copy later) }
 }
 
-// Makes a change as one step that can be undone.
-fn change(make_change: pure fn(edit Work)) {
-  before = @saved.change(work => {
-    unchanged = copy work
-    make_change(edit work)
-    unchanged
-  })
+// Makes a change that can be undone.
+fn take_step(make_change: pure fn(edit Work)) {
+  before = change(make_change)
+  if before != @work { @history.record(before) }
+}
 
-  if before != @saved.value { @history.record(before) }
+// Returns the work as it was, which may be newer than this tab has drawn.
+fn change(make_change: pure fn(edit Work)) -> ignorable Work {
+  is_example = originals.is_example
+  @saved.change(both => {
+    edit current = if is_example { both.on_example } else { both.on_own }
+    before = copy current
+    make_change(edit current)
+    before
+  })
 }

@@ -18,6 +18,16 @@ pub view ExampleNotice() {
   </div>
 }
 
+pub view UnsavedNotice() {
+  if study.has_save_failed {
+    <div class="notice unsaved" data-tone="mismatch" role="alert">
+      <p>
+        "This browser couldn't save your work. Export the daily record before you close the page."
+      </p>
+    </div>
+  }
+}
+
 pub view LapsedNotice() {
   lapsed = study.found.lapsed
 
