@@ -42,6 +42,7 @@ test "a choice is previewed, and changes the record only once it's settled" {
   tab.click("Episode 2")
   expect tab.is_visible("Settled: Spread evenly") and tab.is_visible("The observer was away.")
   tab.click("Reopen")
+  expect tab.is_checked("Spread evenly") and tab.value("Note") == "The observer was away."
   expect tab.count(css(".upper.gap")) == 6 and tab.is_visible("0 of 8 settled")
 }
 

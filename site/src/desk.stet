@@ -1,5 +1,6 @@
 // What the researcher is looking at. None of it is saved.
 import time { DayNumber }
+import ./rules/boundary { Boundary }
 import ./rules/episodes { Episode }
 import ./rules/ledger { Decision }
 import ./rules/remedies { Remedy }
@@ -88,21 +89,23 @@ pub fn step(by: Int) {
   if items.is_empty() or @screen is not :episodes { return }
   at = items.find_where(item => item.episode == @current?.episode) else if by > 0 { -1 } else { 0 }
   @chosen = items[(at + by).floor_mod(items.size)].episode
+  Window.focus("episode-heading")
 }
 
 pub fn undo() {
-  before = copy study.decisions
+  (decisions, stated) = (copy study.decisions, copy study.day_boundary)
   study.undo()
-  show_change_since(before)
+  show_change_since(decisions, stated)
 }
 
 pub fn redo() {
-  before = copy study.decisions
+  (decisions, stated) = (copy study.decisions, copy study.day_boundary)
   study.redo()
-  show_change_since(before)
+  show_change_since(decisions, stated)
 }
 
-fn show_change_since(before: [Decision]) {
+fn show_change_since(before: [Decision], stated: Boundary) {
+  if stated != study.day_boundary { @screen = :boundary }
   now = study.decisions
   changed = before.filter(it => not now.has(it)) + now.filter(it => not before.has(it))
   if changed.first() is some(decision) { (@screen, @chosen) = (:episodes, decision.episode) }

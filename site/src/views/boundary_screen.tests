@@ -42,3 +42,12 @@ test "a decision that's forgotten doesn't come back with its boundary" {
   tab.click("Episodes")
   expect tab.is_visible("0 of 8 settled")
 }
+
+test "undoing a change of boundary shows it" {
+  tab = open_tab("/")
+  tab.click("Day boundary")
+  tab.type("The logger's clock is", "The same as the observer's")
+  tab.click("Episodes")
+  tab.click("Undo")
+  expect tab.texts(css(".worked strong"))[1] == "24 Jul 04:00"
+}

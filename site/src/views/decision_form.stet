@@ -7,9 +7,7 @@ import ../rules/ledger { Decision }
 import ../rules/remedies { Remedy }
 import ../rules/survey { Item }
 
-pub view DecisionForm(item: Item, span: [Day], picked: Remedy?, on.pick: Remedy) {
-  var note = ""
-
+pub view DecisionForm(item: Item, span: [Day], picked: Remedy?, edit note: Text, on.pick: Remedy) {
   <form on.submit={if picked is some(remedy) { desk.settle(item.episode, remedy, @note.trim()) }}>
     <fieldset>
       <legend>"How should this be settled?"</legend>
