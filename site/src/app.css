@@ -46,5 +46,11 @@ main { padding-block: 1rem 3rem }
 
 @media (max-width: 40rem) {
   .inner { padding-inline: 0.6rem }
-  h1 { font-size: 1.3rem }
+  h1 { font-size: 1.2rem }
+  hgroup p { font-size: 0.8rem }
+  hgroup { padding: 0.8rem 4.5rem 0.8rem 0 }
+  nav, nav :global([role="tablist"]) { width: 100% }
+  nav :global([role="tab"]) { flex: auto; justify-content: center; padding-inline: 0.4rem; font-size: 0.85rem }
+  nav :global([role="tab"])::before { content: none }
+  .history { position: absolute; top: 0.5rem; right: 0.4rem }
 }

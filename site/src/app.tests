@@ -1,4 +1,5 @@
 import test_tabs { css, open_tab }
+import ./helpers { open_station }
 
 with test_tabs
 
@@ -25,7 +26,7 @@ test "an episode is chosen from the list or from its pin, and shows its figures"
 test "a choice is previewed, and changes the record only once it's settled" {
   tab = open_tab("/")
   tab.click("Episode 2")
-  expect tab.is_checked("Spread by the gauge")
+  expect tab.is_checked("Spread by gauge")
   tab.click("Mark as missing")
   expect tab.texts(css(".strip .outcome td:not(.neighbor)"))
     == ["missing", "missing", "missing", "missing"]
@@ -111,4 +112,27 @@ test "a decision that can't be saved isn't lost in silence" {
   tab.click("Settle")
   tab.click("Settle")
   expect tab.is_visible("3 of 8 settled") and tab.has_text(css(".unsaved"), "couldn't save")
+}
+
+test "the page opens at its top, and a short list doesn't scroll it" {
+  tab = open_tab("/")
+  tab.resize(1360, 900)
+  tab.click("Episode 8")
+  expect tab.bounding_box(css(".masthead")).y == 0.0
+}
+
+test "every screen fits a phone" {
+  tab = open_tab("/")
+  tab.resize(390, 800)
+  for screen in ["Records", "Day boundary", "Episodes", "Daily record", "Paste your own records"] {
+    tab.click(screen)
+    expect not tab.overflows_horizontally(css("html"))
+    expect not tab.overflows_horizontally(css("[role=tablist]"))
+  }
+}
+
+test "nothing that's pressed or typed at random breaks the page" {
+  set_time_limit(2m)
+
+  open_station().run_random_steps(80)
 }

@@ -8,7 +8,7 @@ pub table title(kind: Kind, remedy: Remedy) -> Str {
   _        | :swap          => "Swap the two dates"
   _        | :move_earlier  => "Move a day earlier"
   _        | :move_later    => "Move a day later"
-  _        | :spread        => "Spread by the gauge"
+  _        | :spread        => "Spread by gauge"
   _        | :spread_evenly => "Spread evenly"
   _        | :fill          => "Fill from the gauge"
   _        | :replace       => "Use the gauge's figure"

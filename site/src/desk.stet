@@ -44,9 +44,15 @@ fn is_free(episode: Episode) -> Bool {
     and not found.items.any(item => item.episode == episode)
 }
 
-pub fn show(next: Screen) { @screen = next }
+pub fn show(next: Screen) {
+  if next != @screen { Window.scroll("html", 0, 0) }
+  @screen = next
+}
 
-pub fn start_over(at: Screen) { (@screen, @chosen) = (at, none) }
+pub fn start_over(at: Screen) {
+  @chosen = none
+  show(at)
+}
 
 pub fn choose(episode: Episode) { (@chosen, @marked) = (episode, none) }
 

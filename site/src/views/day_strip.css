@@ -1,6 +1,6 @@
 .strip { overflow-x: auto; border: 1px solid var(--border); border-radius: var(--radius) }
 
-table { width: 100%; margin: 0; table-layout: fixed; border-collapse: collapse; font-size: 0.85rem }
+table { width: 100%; min-width: calc(7rem + var(--columns) * 4rem); margin: 0; table-layout: fixed; border-collapse: collapse; font-size: 0.85rem }
 th, td { height: auto; padding: 0.25rem 0; border: 0; text-align: center; font-variant-numeric: tabular-nums }
 tr > :not(:first-child) { border-inline-start: 1px dashed var(--border) }
 thead :is(th, td) { background: var(--muted); font-weight: 600; color: var(--foreground) }
@@ -60,6 +60,12 @@ svg { display: block; width: 100%; height: 2.75rem }
 .glass.unread { --tone: var(--nothing); border-style: dashed; background: var(--hatch) }
 .glass.unread::after { content: none }
 .water { position: absolute; inset: auto 0 0; background: var(--tone) }
+
+@media (max-width: 40rem) {
+  table { min-width: calc(5.6rem + var(--days) * 3.7rem); font-size: 0.78rem }
+  tr > :first-child { width: 5.6rem; padding-inline-start: 0.4rem }
+  .neighbor { display: none }
+}
 
 @media (prefers-reduced-motion: no-preference) {
   .water { transition: height 0.45s ease-out, background-color 0.45s }

@@ -31,7 +31,7 @@ pub view DayStrip(episode: Episode, outcome: [Value]) {
   live columns = columns_for(episode, outcome)
 
   <div class="strip" tabindex="0" role="group" aria-label="The episode's days">
-    <table style.min-width="{7 + @columns.size * 4}rem">
+    <table style.--columns={@columns.size} style.--days={min(episode.size(), most_days)}>
       <thead>
         <tr>
           <td>"mm"</td>

@@ -8,7 +8,7 @@ legend { margin-bottom: 0.6rem; padding: 0; font-size: 0.9rem; font-weight: 600 
   position: relative;
   display: flex;
   align-items: start;
-  gap: 0.5rem;
+  gap: 0.4rem;
   margin: 0;
   padding: 0.6rem;
   border: 1px solid var(--border);
@@ -20,7 +20,7 @@ legend { margin-bottom: 0.6rem; padding: 0; font-size: 0.9rem; font-weight: 600 
 
 .choice:has(:checked) { border-color: var(--tone); background: color-mix(in srgb, var(--tone) 8%, transparent) }
 .choice:has(:disabled) { border-style: dashed; color: var(--muted-foreground); opacity: 1; cursor: default }
-.choice input { flex: none; margin: 0.1rem 0 0; accent-color: var(--tone) }
+.choice input { flex: none; margin: 0.1rem 0 0 }
 
 .choice em {
   position: absolute;

@@ -8,7 +8,8 @@ li button {
   align-items: center;
   gap: 0.7rem;
   width: 100%;
-  padding: 0.5rem 0.6rem;
+  height: 100%;
+  padding: 0 0.6rem;
   border-radius: var(--radius);
   text-align: start;
 }
@@ -19,7 +20,7 @@ li button[aria-current="true"] { background: color-mix(in srgb, var(--tone) 13%,
 .what { display: grid; flex: 1; line-height: 1.3 }
 .what strong { font-weight: 600 }
 .what small { color: var(--muted-foreground) }
-.what .done, li :global(svg) { color: var(--success) }
+.done { color: var(--success) }
 
 .tally { color: var(--muted-foreground); font-size: 0.85rem }
 progress { width: 100%; height: 0.3rem }

@@ -1,3 +1,4 @@
+// Every episode in order of date, and how many are settled.
 import icons { Icon }
 import widgets/shortcuts
 import ../choices
@@ -7,16 +8,28 @@ import ../rules/survey { Item }
 import ../study
 import ../words
 
+const row_pixels = 52
+
 pub view EpisodeList() {
+  var clicked_row: Int? = none
+
   live items = study.found.items
   live settled = @items.size - study.open_count
   live current_row = @items.find_where(item => item.episode == desk.current?.episode)
 
-  // A long list scrolls to keep the current episode in sight, with a few above it.
+  // A long list scrolls to keep the current episode in sight, but never under the pointer.
   task follow_current {
     restart on @current_row
 
-    if @current_row is some(row) { Window.scroll_to_row("episode-list", "{row}", -160.0) }
+    row = @current_row else return
+    if row != replace(edit @clicked_row, none) {
+      Window.scroll("episode-list", 0, max(row - 2, 0) * row_pixels)
+    }
+  }
+
+  fn choose(row: Int) {
+    @clicked_row = row
+    desk.choose(@items[row].episode)
   }
 
   <section class="sheet queue" aria-label="Episode list">
@@ -26,7 +39,9 @@ pub view EpisodeList() {
     </header>
     <progress aria-label="Episodes settled" value={@settled} max={max(@items.size, 1)}></progress>
     <ol id="episode-list">
-      for i, item in @items key i row_height 52 { <Entry number={i + 1} item={item}/> }
+      for i, item in @items key i row_height 52 {
+        <Entry number={i + 1} item={item} on.choose={choose(i)}/>
+      }
     </ol>
     <button class="small" on.click={mark_episode()}>
       <Icon name={icons.plus}/>"Mark an episode"
@@ -44,26 +59,27 @@ fn mark_episode() {
   desk.start_marking(Episode { kind: :mismatch, first: date, last: date })
 }
 
-view Entry(number: Int, item: Item) {
+view Entry(number: Int, item: Item, on.choose) {
   episode = item.episode
   dates = words.date_range(episode.first, episode.last)
 
-  <li data-tone={episode.kind.name}>
+  <li data-tone={episode.kind.name} style.height="{row_pixels}px">
     <button
       class="plain"
-      aria-label="{episode.kind.label}, {dates}"
+      aria-label="{episode.kind.label}, {dates}{if item.decision is none { "" } else { ", settled" }}"
       aria-current={desk.current?.episode == episode}
-      on.click={desk.choose(episode)}
+      on.click={on.choose()}
     >
       <span class="pin" class.settled={item.decision is not none}>"{number}"</span>
       <span class="what">
         <strong>{episode.kind.label}</strong>
         <small>{dates}</small>
-        if item.decision is some(decision) {
-          <small class="done">{choices.title(episode.kind, decision.remedy)}</small>
-        }
       </span>
-      if item.decision is not none { <Icon name={icons.check}/> }
+      if item.decision is some(decision) {
+        <span class="done" data-tip={choices.title(episode.kind, decision.remedy)}>
+          <Icon name={icons.check}/>
+        </span>
+      }
     </button>
   </li>
 }

@@ -30,7 +30,7 @@ test "when an episode is narrowed, the days that it gives up are raised again" {
   tab.click("Change dates or kind")
   tab.type("First day", "2024-07-04")
   tab.click("Look at these days")
-  tab.click("Spread by the gauge")
+  tab.click("Spread by gauge")
   expect tab.texts(css(".sum")) == ["33.3 + 66.7 = 100.0 mm, exactly as recorded."]
   tab.click("Settle")
   expect tab.texts(css(".queue small")).first_items(2) == ["3 Jul 2024", "4–5 Jul 2024"]

@@ -5,12 +5,13 @@
   display: flex;
   gap: 0.5rem;
   padding-block: 1.9rem 1.4rem;
-  overflow-x: auto;
   font-size: 0.75rem;
   color: var(--muted-foreground);
 }
 
-input[type="range"] { width: 100% }
+.slider { display: flex; align-items: center; gap: 0.75rem; color: var(--muted-foreground); font-size: 0.75rem }
+.slider input { flex: 1; min-width: 0 }
+.was::before { background: none; outline: 1px dashed var(--hand); outline-offset: -1px }
 
 .axis {
   display: flex;
@@ -26,7 +27,7 @@ input[type="range"] { width: 100% }
   position: relative;
   display: flex;
   flex: 1;
-  min-width: 44rem;
+  min-width: 0;
   border-block-end: 1px solid var(--border);
   background: linear-gradient(var(--border) 1px, transparent 1px) 0 0 / 100% 25%;
 }
@@ -59,10 +60,15 @@ input[type="range"] { width: 100% }
 
 .band.settled { background: none }
 .band.current { outline: 2px solid var(--tone); border-radius: 3px }
-.band .pin { position: absolute; left: 50%; top: -1.75rem; translate: -50%; pointer-events: auto }
-.band.current .pin { z-index: 1 }
+.band .pin { position: absolute; z-index: 1; left: 50%; top: -1.75rem; translate: -50%; pointer-events: auto }
+.band.current .pin { z-index: 2 }
 .band[data-tone="clog"] { top: 50% }
 .band[data-tone="clog"] .pin { top: auto; bottom: 0.4rem }
+
+@media (max-width: 40rem) {
+  .band .pin { top: -1.4rem; min-width: 1.1rem; height: 1.1rem; padding: 0; font-size: 0.65rem }
+  .band.current { outline-width: 1px }
+}
 
 @media (prefers-reduced-motion: no-preference) {
   .bar { transition: height 0.4s, background-color 0.4s }

@@ -43,7 +43,7 @@ pub view SeasonChart() {
         }
       </div>
       <div class="plot">
-        <span class="half-name upper">"Hand-read, as settled"</span>
+        <span class="half-name upper">"Hand-read"</span>
         <span class="half-name lower">"Automatic"</span>
         for i, day in @shown key day.date {
           <Column day={day} value={@shown_values[i]} top={@top} is_first={i == 0}/>
@@ -55,15 +55,19 @@ pub view SeasonChart() {
       </div>
     </div>
     if @last_start > 0 {
-      <input
-        type="range"
-        aria-label="Slide through the record"
-        aria-valuetext="From {words.long_date(@shown[0].date)}"
-        min="0"
-        max={@last_start}
-        value={@start}
-        on.input={@slid = (@episode, value)}
-      />
+      <div class="slider">
+        {words.long_date(study.found.days[0].date)}
+        <input
+          type="range"
+          aria-label="Slide through the record"
+          aria-valuetext="From {words.long_date(@shown[0].date)}"
+          min="0"
+          max={@last_start}
+          value={@start}
+          on.input={@slid = (@episode, value)}
+        />
+        {words.long_date(study.found.days[study.found.days.size - 1].date)}
+      </div>
     }
   </section>
 }
@@ -79,6 +83,9 @@ view Legend(used: [Value]) {
       if origin is :observer | :automatic | :missing or used.any(value => value.origin == origin) {
         <span class="keyed" data-tone={origin.name}>{origin.label}</span>
       }
+    }
+    if used.any(value => value.origin is not :observer | :missing) {
+      <span class="keyed was">"Was written"</span>
     }
   </div>
 }

@@ -43,7 +43,7 @@ test "the export gives the origin of every value" {
     "30.0",
     "2024-07-02 10:00 to 2024-07-03 09:00",
     "Several days as one",
-    "Spread by the gauge",
+    "Spread by gauge",
     "'=away, at a wedding",
   ]
   expect column_of(text, "rain_mm").join(" ") == "4.0 0.0 33.3 22.3 44.4 0.0 12.4 20.5 NA 0.0"
