@@ -2,7 +2,9 @@
 import ./amounts { Tenths }
 import ./days { Day }
 import ./shares
-import ./values { Origin, Value, is_dry_on_evidence, is_traceable, rain_in, rain_written }
+import ./values {
+  Origin, Value, is_dry_on_evidence, is_traceable, observed_rain_in, rain_in, rain_written,
+}
 
 // The last three are verdicts on the automatic gauge, and leave the observer's readings alone.
 pub type Remedy =
@@ -69,28 +71,31 @@ pub fn apply(remedy: Remedy, span: [Day]) -> List<Value> {
 }
 
 fn swap_ends(span: [Day]) -> List<Value> {
+  claim if succeeds { observed_rain_in(result) == rain_written(span) }
+
   if span.size < 2 { fail Obstacle.one_day }
   last = span.size - 1
-  List.filled_by(span.size, i => {
-    if i == 0 or i == last { values.moved_from(span[last - i]) } else { values.as_written(span[i]) }
-  })
+  var swapped = span.map(values.as_written)
+  swapped[0] = values.moved_from(span[last])
+  swapped[last] = values.moved_from(span[0])
+  swapped
 }
 
 // The move leaves one date with no reading of its own, so the automatic gauge supplies that.
 fn move_earlier(span: [Day]) -> List<Value> {
+  claim if succeeds { observed_rain_in(result) == rain_written(span) }
+
   if span.size < 2 { fail Obstacle.one_day }
   if has_rain(span[0]) { fail Obstacle.first_has_rain }
-  List.filled_by(span.size, i => {
-    if i + 1 < span.size { values.moved_from(span[i + 1]) } else { values.from_gauge(span[i]) }
-  })
+  span[1..].map(values.moved_from) + [values.from_gauge(span[span.size - 1])]
 }
 
 fn move_later(span: [Day]) -> List<Value> {
+  claim if succeeds { observed_rain_in(result) == rain_written(span) }
+
   if span.size < 2 { fail Obstacle.one_day }
   if has_rain(span[span.size - 1]) { fail Obstacle.last_has_rain }
-  List.filled_by(span.size, i => {
-    if i > 0 { values.moved_from(span[i - 1]) } else { values.from_gauge(span[i]) }
-  })
+  [values.from_gauge(span[0])] + span[..span.size - 1].map(values.moved_from)
 }
 
 fn spread_by_gauge(span: [Day]) -> List<Value> {
@@ -123,6 +128,8 @@ fn share_out(total: Tenths, weights: [Tenths], origin: Origin, read_on: Day) -> 
 }
 
 fn fill(span: [Day]) -> List<Value> {
+  claim if succeeds { observed_rain_in(result) == rain_written(span) }
+
   if span.all(day => day.written is not none) { fail Obstacle.nothing_missing }
   if not span.any(day => day.written is none and day.stand_in() is not none) {
     fail why_no_gauge(span)

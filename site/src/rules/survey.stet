@@ -19,6 +19,11 @@ pub data Item { episode: Episode, suggestion: Remedy? = none, decision: Decision
 pub data Survey { days: List<Day>, values: List<Value>, items: List<Item>, lapsed: List<Decision> }
 
 pub fn of(paired: [Day], decided: Ledger) -> Survey {
+  // No decision alters what either gauge said.
+  claim result.days.size == paired.size and result.values.size == paired.size
+  claim every i, day in result.days { day == Day { ..paired[i], trust: day.trust } }
+  claim result.values == series.reconcile(result.days, decided)
+
   clog_items = survey_clogs(paired, decided)
   judged = with_trust(paired, clog_items)
   items = clog_items + survey_readings(judged, decided, clog_items.map(item => item.episode))

@@ -60,3 +60,12 @@ pub spec fn is_dry_on_evidence(value: Value, day: Day, all: [Day]) -> Bool {
 pub fn rain_in(values: [Value]) -> Int { values.sum(value => Int(value.amount else 0)) }
 
 pub fn rain_written(all: [Day]) -> Int { all.sum(day => Int(day.written else 0)) }
+
+// The part of the rain that comes from the observer's readings.
+pub spec fn observed_rain_in(values: [Value]) -> Int {
+  values.sum(value => if value.origin is :automatic | :scaled {
+    0
+  } else {
+    Int(value.amount else 0)
+  })
+}
