@@ -1,3 +1,5 @@
+import random
+
 const july_1 = 19_905
 
 // Three days of hours from midnight on 1 July, which are dry but for those in `wet`.
@@ -56,4 +58,26 @@ test "a doubtful gauge only stands in once it's scaled, and never for a dry day"
   expect Day { ..day, trust: :scaled(60), automatic: 0 }.stand_in() is none
   expect Day { ..day, trust: :suspected }.stand_in() is none
   expect Day { ..day, trust: :rejected }.stand_in() is none
+}
+
+// The model walks the log and drops each hour into a day, where the code goes from days to hours.
+test "each day gets the hours whose middles fall inside it" (boundary: Boundary, seed: u16) {
+  var rng = random.new(seed), text = "", by_date = Map<Int, List<Int>>()
+  minute = rng.below(60)
+  for hour in 0..120 {
+    if rng.below(100) == 0 { continue }
+    tenths = rng.below(50)
+    text.add(
+      "2024-07-0{1 + hour / 24} {hour % 24}:{minute.zero_pad(2)},{tenths / 10}.{tenths % 10}\n"
+    )
+    middle = hour * 60 + minute + if boundary.stamping is :hour_end { -30 } else { 30 }
+    next_reading = (middle + boundary.lead - boundary.reading_time).floor_div(1440) + 1
+    date = july_1 + next_reading - if boundary.dating is :day_before { 1 } else { 0 }
+    by_date.get_or_insert(date, []).push(tenths)
+  }
+
+  logger = hourly.read(text, :day_first)
+  for date, hours in by_date {
+    expect total_of(date, logger, boundary) == if hours.size == 24 { hours.sum() } else { none }
+  }
 }

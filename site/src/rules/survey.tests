@@ -1,3 +1,4 @@
+import random
 import ./amounts { Tenths }
 import ./helpers { days_of }
 
@@ -99,4 +100,47 @@ test "settling one episode leaves the list as it was" (
     after = of(paired, decided)
     expect listed(after) == at_first and after.items[index].decision is not none
   }
+}
+
+// Sixty days of random weather, on which the gauges are within 8% of each other. Days 20 to 29 are
+// wet, so that whatever is planted there leaves a mark.
+fn clean_season(seed: u16) -> List<Day> {
+  var rng = random.new(seed)
+  List.filled_by(60, date => {
+    rain = if 20 <= date < 30 { rng.between(200, 600) } else { max(rng.between(-500, 900), 0) }
+    Day { date, written: rain, automatic: rain * rng.between(92, 108) / 100 }
+  })
+}
+
+test "a season with nothing wrong has no episodes" (seed: u16) {
+  expect of(clean_season(seed), Ledger()).items == []
+}
+
+type Days = Int where 2 <= it <= 6
+
+test "days that were read as one are found, and spread close to the truth" (seed: u16, size: Days) {
+  truth = clean_season(seed)
+  var lumped = copy truth, decided = Ledger()
+  for i in 20..20 + size { lumped[i].written = none }
+
+  lumped[19 + size].written = values.rain_written(truth[20..20 + size])
+  found = of(lumped, decided)
+  expect listed(found) == ["lumped 20-{19 + size}"] and found.items[0].suggestion == :spread
+
+  settle(edit decided, found, 0, :spread)
+  mended = of(lumped, decided).values
+  expect values.rain_in(mended) == values.rain_written(truth)
+  for i, value in mended {
+    (some(amount), some(real)) = (value.amount, truth[i].written) else panic("a day is missing")
+    expect (amount - real).abs() * 5 <= real
+  }
+}
+
+test "a funnel that loses half its rain is found, from its first day to its last" (seed: u16) {
+  var clogged = clean_season(seed)
+  for i in 20..30 {
+    clogged[i].automatic = clogged[i].automatic.map(caught => caught / 2)
+  }
+
+  expect listed(of(clogged, Ledger())) == ["clog 20-29"]
 }
