@@ -67,6 +67,13 @@ test "a gap in a suspected clog can't be filled until the clog is settled" {
   expect tab.is_disabled("Fill from the gauge") and tab.is_disabled("Settle")
   expect tab.is_visible("Settle the suspected clog around these days first.")
   tab.click("Episode 4")
+
+  // The gauge caught 8.0 mm on the sixth day, at 56%.
+  usable = css(".strip .outcome td:nth-of-type(6)")
+  expect tab.texts(usable) == ["14.3"]
+  tab.click("Don't use the gauge")
+  expect tab.texts(usable) == ["missing"]
+  tab.click("Scale the gauge up")
   tab.click("Settle")
   expect tab.texts(css(".episode h2")) == ["No reading · 8 Aug 2024"]
   expect tab.attribute(css(".strip .outcome td:not(.neighbor)"), "data-tone") == "scaled"

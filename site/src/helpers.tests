@@ -32,11 +32,14 @@ pub fn hourly_text() -> Text {
   text
 }
 
+pub fn saved_records(manual: Str, hourly: Str) -> List<u8> {
+  json.fill(`{"station": "Hill Top", "manual": ?, "hourly": ?}`, manual, hourly).into_bytes()
+}
+
 // Opens the page as if these records had been pasted on an earlier visit.
 pub fn open_with(manual: Str, hourly: Str) -> BrowserTab {
   tab = open_tab("/")
-  records = json.fill(`{"station": "Hill Top", "manual": ?, "hourly": ?}`, manual, hourly)
-  tab.store_file("originals/current", records.bytes)
+  tab.store_file("originals/current", saved_records(manual, hourly))
   tab.reload()
   tab
 }

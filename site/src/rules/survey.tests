@@ -42,6 +42,11 @@ test "slips inside a clog are judged by what the gauge was catching" {
   expect listed(of(clogged_fortnight(), Ledger())) == ["clog 3-12", "skipped 5-6", "lumped 9-10"]
 }
 
+test "the gauge is suspected on every day of an open clog, and on no other" {
+  suspected = of(clogged_fortnight(), Ledger()).days.filter(day => day.trust is :suspected)
+  expect suspected.map(day => Int(day.date)) == [3, 4, 5, 6, 7, 8, 9, 10, 11, 12]
+}
+
 test "a gap in a clog is filled only after a verdict, and reopens if that changes" {
   var decided = Ledger()
   before = of(clogged_fortnight(), decided)

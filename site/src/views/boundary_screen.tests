@@ -1,4 +1,5 @@
 import test_tabs { css, open_tab }
+import ../helpers { open_station, open_with }
 
 with test_tabs
 
@@ -50,4 +51,35 @@ test "undoing a change of boundary shows it" {
   tab.click("Episodes")
   tab.click("Undo")
   expect tab.texts(css(".worked strong"))[1] == "24 Jul 04:00"
+}
+
+test "the worked day is the wettest, with its own hours and total" {
+  tab = open_station()
+  tab.click("Day boundary")
+  expect tab.texts(css(".worked strong")) == ["5 Jul 2024", "4 Jul 10:00", "5 Jul 09:00", "40.0 mm"]
+  expect tab.attribute(css(".hour.counted:nth-child(30) > div"), "style") == "height: 100%;"
+  expect tab.attribute(css(".hour:nth-child(6) > div"), "style") == "height: 50%;"
+  expect tab.is_visible("The gauges share too few days to tell.")
+}
+
+test "each bar is the mean difference for its reading time" {
+  // 10 mm falls at 15:00 on every other day, and the observer reads 11 mm the next morning.
+  var manual = "", hourly = ""
+  for day in 5..=16 {
+    manual.add("2024-07-{day},{if day % 2 == 0 { 11 } else { 0 }}\n")
+  }
+
+  for day in 1..=20 {
+    for hour in 0..24 {
+      hourly.add("2024-07-{day} {hour}:00,{if day % 2 == 1 and hour == 15 { 10 } else { 0 }}\n")
+    }
+  }
+
+  // Eleven days are compared. They're 6 mm out in all, or 116 mm if the shower changes its day.
+  tab = open_with(manual, hourly)
+  tab.click("Day boundary")
+  expect tab.texts(css(".fit strong")) == ["0.54 mm a day"]
+  expect tab.attribute(css(".trial.stated > div"), "style") == "height: 5.12%;"
+  afternoon = css("figure:first-child .trial:nth-child(16)")
+  expect tab.attribute(afternoon, "data-tip") == "15:00: 10.54 mm a day"
 }

@@ -1,5 +1,5 @@
 import test_tabs { css, open_tab }
-import ../helpers { hourly_text, manual_text, open_station }
+import ../helpers { hourly_text, manual_text, open_station, saved_records }
 
 with test_tabs
 
@@ -89,7 +89,7 @@ test "a longer record keeps the decisions, and is only loaded if that's confirme
   expect tab.count(css(".day")) == 11 and tab.is_visible("1 of 3 settled")
 }
 
-test "removing the records brings back the example" {
+test "removing the records removes their decisions, and brings back the example" {
   tab = open_station()
   tab.click("Settle")
   tab.click("Records")
@@ -97,4 +97,8 @@ test "removing the records brings back the example" {
   tab.click("Remove them")
   tab.reload()
   expect tab.is_visible("0 of 8 settled") and tab.count(css(".lapsed, .advice")) == 0
+
+  tab.store_file("originals/current", saved_records(manual_text, hourly_text()))
+  tab.reload()
+  expect tab.is_visible("0 of 3 settled")
 }

@@ -90,6 +90,7 @@ test "the totals follow the decisions, and one with missing days is a lower boun
 
   tab.click("See the daily record")
   expect tab.texts(css(".stats dd:first-of-type")) == ["≥ 136.9 mm", "6", "44.4 mm", "1"]
+  expect tab.texts(css(".stats dd:last-of-type"))[2] == "5 Jul 2024"
   expect tab.texts(css(".box")).join(" ") == "4.0 T 33.3 22.3 44.4 0 12.4 20.5 ? 0"
   expect tab.texts(css(".origins span"))
     == ["As written: 5", "Spread by gauge: 3", "Automatic: 1", "Missing: 1"]
@@ -103,5 +104,8 @@ test "only a whole month has an exact total" {
   expect tab.is_visible("Nothing needs settling")
   tab.click("Daily record")
   expect tab.texts(css(".month-row .total")) == ["Total", "≥ 7.0 mm", "45.0 mm"]
+
+  // The month's name has the first column, so the 31st has the 32nd.
+  expect tab.attribute(css(".box", text: "7.0"), "style") == "grid-column-start: 32;"
   expect tab.texts(css(".stats dd:first-of-type"))[0] == "52.0 mm"
 }
