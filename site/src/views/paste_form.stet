@@ -62,7 +62,9 @@ view PasteBox(gauge: Gauge, edit text: Text, read: Outline, loaded: Str, childre
   action open(files: List<File>) {
     restart if running
 
-    contents = await Files.read_text(files.first() else return)
+    // Reading it as text would drop a byte-order mark, which is part of the original.
+    bytes = await Files.read_bytes(files.first() else return)
+    contents = bytes?.into_text()
     @is_file_unreadable = contents is none
     if contents is some(opened) { @text = opened }
   }

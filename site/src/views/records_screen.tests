@@ -50,7 +50,7 @@ test "dates are read in the order that's chosen" {
 }
 
 test "a file comes back byte for byte after its episodes are settled" {
-  original = "{manual_text}\nsigned, the observer  \n".replace("\n", "\r\n")
+  original = "\u{feff}{manual_text}\nsigned, the observer  \n".replace("\n", "\r\n")
   tab = open_tab("/")
   tab.click("Paste your own records")
   tab.add_file("photo.jpg", "image/jpeg", [0xff, 0xd8])
