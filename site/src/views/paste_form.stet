@@ -84,7 +84,13 @@ view PasteBox(gauge: Gauge, edit text: Text, read: Outline, loaded: Str, childre
       </div>
     </header>
     <p class="muted">children()</p>
-    <code_view.CodeField aria-label={gauge.title} placeholder={gauge.sample} value={edit @text}/>
+    // Excel copies a picture along with its cells, which the drop zone would take as a file.
+    <code_view.CodeField
+      aria-label={gauge.title}
+      placeholder={gauge.sample}
+      value={edit @text}
+      on.paste={event.stop_propagation()}
+    />
     if @is_file_unreadable {
       <p class="alert danger" role="alert">
         "That file isn't UTF-8 text. Save it as CSV, or paste its cells here."
