@@ -54,6 +54,11 @@ pub fn apply(remedy: Remedy, span: [Day]) -> List<Value> {
     rain_in(result) == span[span.size - 1].written and rain_in(result) == rain_written(span)
   }
 
+  // Moving readings about, or filling the gaps between them, neither loses nor repeats any rain.
+  claim if succeeds and remedy is :swap | :move_earlier | :move_later | :fill {
+    observed_rain_in(result) == rain_written(span)
+  }
+
   match remedy {
     :keep | :scale_gauge | :reject_gauge | :trust_gauge => span.map(values.as_written)
     :swap => swap_ends(span)
