@@ -58,7 +58,14 @@ const trace_marks: List<Text> = ["t", "tr", "trace"]
 
 // Reads millimeters, a mark for a trace or a mark for no reading. A blank cell is no reading.
 pub fn read_depth(cell: Str) -> Depth? {
-  claim if cell == "" { result == some(Depth.missing) }
+  claim if cell == "" or missing_marks.has(cell.lower_ascii()) { result == some(Depth.missing) }
+
+  // Nothing is read as dry but a zero that's written out, or a mark for a trace.
+  claim if result == some(Depth.measured(0)) {
+    cell.has('0') and every byte in cell.bytes { byte is '0'..='9' | '.' | ',' }
+  }
+
+  claim if result == some(Depth.trace) { cell.lower_ascii() is "t" | "tr" | "trace" }
 
   word = cell.lower_ascii().replace(",", ".")
   if cell == "" or missing_marks.has(word) { return Depth.missing }
@@ -77,4 +84,23 @@ fn read_microns(number: Str) -> Int? {
 
   ten_thousandths = try "{whole}{decimals.pad_end(4, '0').first_bytes(4)}".parse_digits(10)
   (ten_thousandths + 5) / 10
+}
+
+const missing_phrases: List<Text> = [
+  "missing", "no data", "no reading", "not measured", "not observed", "not read", "not recorded",
+]
+
+// Whether the cells after a depth say that it's no reading. Many loggers write 0 and then a flag.
+// A dash, a star or NA may only mean that there's no remark, so rain stands beside one, but it's
+// enough to put a dry reading in doubt.
+pub fn is_disowned(depth: Depth, remarks: [Text]) -> Bool {
+  if depth is :missing or remarks.is_empty() { return false }
+  is_dry = depth is :trace | :measured(0)
+  if is_dry and remarks.any(cell => cell != "" and read_depth(cell) == Depth.missing) {
+    return true
+  }
+
+  if remarks.any(cell => cell.lower_ascii() is "m" | "missing") { return true }
+  said = remarks.join(" ").lower_ascii()
+  missing_phrases.any(phrase => said.contains(phrase))
 }

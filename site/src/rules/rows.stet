@@ -8,6 +8,7 @@ pub table Fault | message: Str {
   no_time       | "has no time of day, such as 09:00"
   no_depth      | "has no depth that can be read as millimeters"
   two_numbers   | "has more than one number, so it's unclear which is the rain"
+  disowned      | "has a depth, and also says that there was no reading"
   too_fine      | "is finer than a tenth of a millimeter"
   too_deep      | "is too deep to be rain, or is a code for no reading"
   conflict      | "repeats another line's date or hour with a different depth, so neither is used"
@@ -56,7 +57,7 @@ fn cells_of(line: Str) -> List<Text> {
   (parsed.first() else return [line]).map(cell => Text(cell.trim()))
 }
 
-// The time may share the date's cell, or have the next one. Words after the depth are remarks.
+// The time may share the date's cell, or have the next one.
 fn read_row(row_cells: [Text], line: Int, order: DateOrder) -> Row {
   (date_cell, joined_time) = split_date_and_time(row_cells[0])
   day = cells.read_date(date_cell, order) else fail Fault.no_date
@@ -68,12 +69,31 @@ fn read_row(row_cells: [Text], line: Int, order: DateOrder) -> Row {
   }
 
   rest = row_cells[if joined_time is none and own_time is not none { 2 } else { 1 }..]
-  depth = cells.read_depth(rest.first() else "") else fail Fault.no_depth
-  if rest.size > 1 and rest[1..].any(cell => cells.read_depth(cell) is some(:measured(_))) {
-    fail Fault.two_numbers
+  Row { line, day, time, depth: depth_in(rest) }
+}
+
+// `rest` are the cells after the date and the time. Words after the depth are remarks.
+fn depth_in(rest: [Text]) -> Depth {
+  claim if succeeds { cells.read_depth(rest.first() else "") == result }
+
+  // A line that has a mark for no reading, in any of its cells, is never dry.
+  claim if succeeds and result is :trace | :measured(0) {
+    every cell in rest { cell == "" or cells.read_depth(cell) != Depth.missing }
   }
 
-  Row { line, day, time, depth }
+  // One that's flagged M or missing has no depth at all.
+  claim if succeeds and result is not :missing {
+    every cell in rest { cell.lower_ascii() is not "m" | "missing" }
+  }
+
+  claim if rest.size == 1 and cells.read_depth(rest[0]) is not none { succeeds }
+
+  depth = cells.read_depth(rest.first() else "") else fail Fault.no_depth
+  if rest.size < 2 { return depth }
+  remarks = rest[1..]
+  if remarks.any(cell => cells.read_depth(cell) is some(:measured(_))) { fail Fault.two_numbers }
+  if cells.is_disowned(depth, remarks) { fail Fault.disowned }
+  depth
 }
 
 fn split_date_and_time(cell: Str) -> (Str, Str?) {

@@ -33,4 +33,18 @@ expect faults("2024-07-03 9:00 PM,1") == [(1, :no_time)]
 expect faults("2024-07-03,1\n2042-07-04,1\n2024-07-05,1") == [(2, :stray_date)]
 expect faults("2024-07-03,1\r2024-07-04,?!") == [(2, :no_depth)]
 
+test "a line that says that there was no reading isn't dry" {
+  depth = each("0", "0.0", "T")
+  remark = each("M", "missing", "NA", "-999", "-", "*", ",m", "ok,M", "Data missing", "not read")
+  expect faults("2024-07-03,{depth},{remark}") == [(1, :disowned)]
+  expect faults("2024-07-03 15:00 {depth} {remark.replace(",", " ")}") == [(1, :disowned)]
+}
+
+test "rain stands beside a mark for no remark, but not beside a flag" {
+  expect faults("2024-07-03,4,NA\n2024-07-04,4,-\n2024-07-05,4,*") == []
+  expect faults("2024-07-03,4,M\n2024-07-04,4,no data") == [(1, :disowned), (2, :disowned)]
+}
+
+expect faults("2024-07-03,0,\n2024-07-04,0,OK\n2024-07-05,0,mist\n2024-07-06,NA,M") == []
+
 test "any text can be read without a panic" (text: Text, order: DateOrder) { _ = read(text, order) }

@@ -109,3 +109,13 @@ test "only a whole month has an exact total" {
   expect tab.attribute(css(".box", text: "7.0"), "style") == "grid-column-start: 32;"
   expect tab.texts(css(".stats dd:first-of-type"))[0] == "52.0 mm"
 }
+
+test "zeros that are flagged as missing can't fill a gap, and are exported as NA" {
+  var hourly = "2024-06-30 12:00,0\n"
+  for hour in 10..34 { hourly.add("2024-07-0{1 + hour / 24} {hour % 24}:00,0,M\n") }
+
+  tab = open_with("2024-07-01,0\n2024-07-03,0.0,missing\n2024-07-04,0", hourly)
+  expect tab.is_disabled("Fill from the gauge") and tab.is_checked("Leave missing")
+  tab.click("Settle")
+  expect column_of(exported(tab), "rain_mm") == ["0.0", "NA", "NA", "0.0"]
+}
