@@ -25,22 +25,59 @@ pub data Row { line: Int, day: DayNumber, time: ClockTime?, depth: Depth }
 pub data Rows { usable: List<Row>, problems: List<Problem> }
 
 // Skips blank lines, comments that begin with #, and headings above the first row.
-pub fn read(text: Str, order: DateOrder) -> Rows {
-  var usable = List<Row>(), problems = List<Problem>()
-  for index, untrimmed in lines_of(text) {
-    line = untrimmed.trim_prefix("\u{feff}").trim()
-    if line.is_empty() or line.starts_with("#") { continue }
-    row_cells = cells_of(line)
-    is_heading = usable.is_empty() and not (row_cells[0].get(0)?.is_digit() else false)
-    if is_heading { continue }
+pub fn read(text: Str, order: DateOrder) -> Rows { read_lines(lines_of(text), order) }
 
-    usable.push(read_row(row_cells, index + 1, order) catch fault {
-      problems.push(Problem { line: index + 1, fault })
-      continue
-    })
+fn read_lines(lines: [Str], order: DateOrder) -> Rows {
+  // No line that could hold a reading is dropped in silence.
+  claim every i, line in lines {
+    is_comment(line) or not has_figure(line) or result.accounts_for(i + 1)
   }
 
-  set_strays_aside(Rows { usable, problems })
+  // Each row is what its own line says.
+  claim every row in result.usable {
+    1 <= row.line <= lines.size and read_line(lines[row.line - 1], row.line, order) == :row(row)
+  }
+
+  var found = Rows { usable: [], problems: [] }
+  for index, line in lines {
+    if is_comment(line) { continue }
+    match read_line(line, index + 1, order) {
+      :row(row) => found.usable.push(row)
+      :refused(fault) => {
+        is_heading = found.usable.is_empty() and not has_figure(line)
+        if not is_heading { found.problems.push(Problem { line: index + 1, fault }) }
+      }
+    }
+  }
+
+  set_strays_aside(found)
+}
+
+spec fn Rows.accounts_for(self, line: Int) -> Bool {
+  @usable.any(row => row.line == line) or @problems.any(problem => problem.line == line)
+}
+
+fn trimmed(line: Str) -> Str { line.trim_prefix("\u{feff}").trim() }
+
+// A blank line counts as one.
+fn is_comment(line: Str) -> Bool { trimmed(line).is_empty() or trimmed(line).starts_with("#") }
+
+const figure_breaks = ascii_set(" \t,;\"-/.:")
+
+// Whether a line begins with a digit, or has a number that could be a day, a year or a depth, as a
+// row with a mistyped date does. A longer number, as in "Station 43003", can be in a heading.
+fn has_figure(line: Str) -> Bool {
+  words = trimmed(line).split_in(figure_breaks).filter(word => not word.is_empty())
+  first = words.first() else return false
+  first[0].is_digit() or words.any(word => word[0].is_digit() and word.size <= 4)
+}
+
+type Line = row(Row) | refused(Fault)
+
+fn read_line(line: Str, number: Int, order: DateOrder) -> Line {
+  claim if result is :row(row) { row.line == number }
+
+  :row(read_row(cells_of(trimmed(line)), number, order) catch fault { return :refused(fault) })
 }
 
 pub fn lines_of(text: Str) -> List<Str> {
@@ -106,22 +143,30 @@ const stray_days = 300
 
 // A mistyped year would stretch the record over years of nothing, so a date that has no neighbor
 // within `stray_days` is refused. Two dates alone don't show which of them is the stray.
-fn set_strays_aside(take rows: Rows) -> Rows {
-  var dates = rows.usable.map(row => row.day).sorted()
+fn stray_dates(usable: [Row]) -> Set<DayNumber> {
+  var dates = usable.map(row => row.day).sorted(), strays = Set<DayNumber>()
   dates.dedup()
-  if dates.size < 3 { return rows }
+  if dates.size < 3 { return strays }
 
-  var strays = Set<DayNumber>()
   for i, date in dates {
     follows_another = i > 0 and date - dates[i - 1] <= stray_days
     precedes_another = i + 1 < dates.size and dates[i + 1] - date <= stray_days
     if not follows_another and not precedes_another { strays.add(date) }
   }
 
-  for row in rows.usable.filter(row => strays.has(row.day)) {
-    rows.problems.push(Problem { line: row.line, fault: :stray_date })
+  strays
+}
+
+fn set_strays_aside(take rows: Rows) -> Rows {
+  claim every line: Int {
+    if (old rows).accounts_for(line) { result.accounts_for(line) }
   }
 
+  claim every row in result.usable { (old rows).usable.has(row) }
+
+  strays = stray_dates(rows.usable)
+  astray = rows.usable.filter(row => strays.has(row.day))
+  rows.problems += astray.map(row => Problem { line: row.line, fault: :stray_date })
   rows.usable.retain(row => not strays.has(row.day))
   rows
 }

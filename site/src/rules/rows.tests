@@ -24,6 +24,13 @@ test "headings, comments and blank lines are skipped, and still count as lines" 
   expect rows.problems == []
 }
 
+test "a mistyped row above the first good one is listed, and isn't taken for a heading" {
+  line = each("l/07/2024,4", "Jul 1 2024,4", "Jul 1 2024 NA", "Monday,4", ",12.5", "20240701,T")
+  expect faults("date,rain_24h\n{line}\n2024-07-02,1") == [(2, :no_date)]
+}
+
+expect read("Jul-3-2024,1", :month_first).usable.map(row => Int(row.day)) == [july_3]
+
 expect faults("3-OCT-2024 09:00,1\n2024-10-03 10:00,1,hail; wind") == []
 expect faults("2024-07-03,1\ntotal,1") == [(2, :no_date)]
 expect faults("2024-06-31,1") == [(1, :no_date)]
