@@ -46,6 +46,9 @@ pub fn read_time(cell: Str) -> ClockTime? {
   (hour, minute) = (try hours.parse_digits(10), try minutes.parse_digits(10))
   if hour > 24 or minute > 59 or hour * 60 + minute > minutes_in_day { return none }
   if seconds is some(digits) and digits.to_float() is none { return none }
+
+  // In "09:00Z 12,0", the 12 isn't part of the zone, and the 0 isn't the depth.
+  if cell.has(' ') { return none }
   ClockTime { minute: hour * 60 + minute, zone: cell[zone_start..] }
 }
 

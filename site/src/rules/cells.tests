@@ -18,7 +18,10 @@ expect read_time("8:30") == ClockTime { minute: 510, zone: "" }
 expect read_time("24:00") == ClockTime { minute: 1440, zone: "" }
 expect read_time("03:00:00.000Z") == ClockTime { minute: 180, zone: "Z" }
 expect read_time("08:30+05:30") == ClockTime { minute: 510, zone: "+05:30" }
-expect ["24:01", "9:60", "9", "9:00pm", "9:00:00 PM"].all(cell => read_time(cell) is none)
+
+expect ["24:01", "9:60", "9", "9:00pm", "9:00:00 PM", "9:00Z 12"].all(
+  cell => read_time(cell) is none
+)
 
 expect read_depth("0") == Depth.measured(0)
 expect read_depth("12,5") == Depth.measured(12_500)

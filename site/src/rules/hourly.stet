@@ -1,7 +1,8 @@
 // The automatic gauge's record, with one depth for each hour.
+import time { DayNumber }
 import ./amounts { Microns }
-import ./cells { DateOrder, Depth, minutes_in_day }
-import ./rows { Fault, Problem, Row }
+import ./cells { ClockTime, DateOrder, Depth, minutes_in_day }
+import ./rows { Fault, Problem, Row, Rows }
 
 pub type Minute = Int where 0 <= it < 60
 
@@ -20,21 +21,104 @@ pub fn Record.at(self, hour: Int) -> Microns? {
 
 data Stamped { line: Int, hour: Int, minute: Minute, zone: Text, depth: Depth }
 
+pub fn read(text: Str, order: DateOrder) -> Record { from_rows(rows.read(text, order)) }
+
+// Whether a depth is this many microns.
+spec fn says(depth: Depth, microns: Int) -> Bool {
+  match depth {
+    :missing => false
+    :trace => microns == 0
+    :measured(given) => given == microns
+  }
+}
+
+spec fn falls_in(hour: Int, day: DayNumber, clock: ClockTime?) -> Bool {
+  clock is some(at) and hour * 60 <= day * 1440 + at.minute < (hour + 1) * 60
+}
+
 // An hour that has any line in doubt is missing. So a log of quarter hours is refused outright,
 // and isn't mistaken for a quarter of the rain.
-pub fn read(text: Str, order: DateOrder) -> Record {
-  found = rows.read(text, order)
+fn from_rows(found: Rows) -> Record {
+  // An hour has a depth only if a line gives it, and no line leaves room for doubt.
+  claim every slot, depth in result.depths {
+    hour = result.first_hour + slot
+    if depth is some(microns) {
+      found.usable.any(row => falls_in(hour, row.day, row.time))
+        and found.usable.all(
+          row => not falls_in(hour, row.day, row.time) or says(row.depth, microns)
+        )
+        and not found.doubted.any(other => falls_in(hour, other.day, other.time))
+    }
+  }
+
   var problems = found.problems
   for row in found.usable {
     if row.time is none { problems.push(Problem { line: row.line, fault: :no_time }) }
   }
 
-  stamped = found.usable.filter_map(stamp)
+  record = lay_out(stamp_all(found.usable), doubted_hours(found), edit problems)
+  Record { ..record, problems: problems.sorted_by(problem => problem.line) }
+}
+
+fn doubted_hours(found: Rows) -> Set<Int> {
+  claim every other in found.doubted {
+    every hour: Int {
+      if falls_in(hour, other.day, other.time) { result.has(hour) }
+    }
+  }
+
+  var hours = Set<Int>()
+  for other in found.doubted {
+    if other.time is some(clock) { hours.add(minutes_at(other.day, clock).floor_div(60)) }
+  }
+
+  hours
+}
+
+fn stamp_all(usable: [Row]) -> List<Stamped> {
+  claim every made in result {
+    any row in usable { falls_in(made.hour, row.day, row.time) }
+  }
+
+  claim every row in usable {
+    row.time is none or any made in result {
+      falls_in(made.hour, row.day, row.time) and made.depth == row.depth
+    }
+  }
+
+  usable.filter_map(stamp)
+}
+
+fn lay_out(stamped: [Stamped], doubted: Set<Int>, edit problems: List<Problem>) -> Record {
+  claim every slot, depth in result.depths {
+    depth is none or any row in stamped { row.hour == result.first_hour + slot }
+  }
+
+  claim every row in stamped {
+    if result.depths.get(row.hour - result.first_hour) is some(some(microns)) {
+      says(row.depth, microns) and not doubted.has(row.hour)
+    }
+  }
+
   var record = blank_record_for(stamped)
   var is_taken = List.filled(record.depths.size, false)
-  for row in stamped {
+  for at, row in stamped {
+    invariant is_taken.size == record.depths.size
+    invariant every i, kept in record.depths {
+      kept is none or any other in stamped { other.hour == record.first_hour + i }
+    }
+
+    invariant every j in 0..at {
+      i = stamped[j].hour - record.first_hour
+      0 <= i < is_taken.size
+        and is_taken[i]
+        and if record.depths[i] is some(microns) {
+          says(stamped[j].depth, microns) and not doubted.has(stamped[j].hour)
+        }
+    }
+
     slot = row.hour - record.first_hour
-    depth = depth_of(row, record.minute, stamped[0].zone) catch fault {
+    depth = depth_of(row, record.minute, stamped[0].zone, doubted.has(row.hour)) catch fault {
       problems.push(Problem { line: row.line, fault })
       (record.depths[slot], is_taken[slot]) = (none, true)
       continue
@@ -48,22 +132,26 @@ pub fn read(text: Str, order: DateOrder) -> Record {
     }
   }
 
-  Record { ..record, problems: problems.sorted_by(problem => problem.line) }
+  record
 }
 
+fn minutes_at(day: DayNumber, clock: ClockTime) -> Int { day * minutes_in_day + clock.minute }
+
 fn stamp(row: Row) -> Stamped? {
-  time = try row.time
-  minutes = row.day * minutes_in_day + time.minute
+  clock = try row.time
+  minutes = minutes_at(row.day, clock)
   Stamped {
     line: row.line,
     hour: minutes.floor_div(60),
     minute: minutes.floor_mod(60),
-    zone: time.zone,
+    zone: clock.zone,
     depth: row.depth,
   }
 }
 
 fn blank_record_for(stamped: [Stamped]) -> Record {
+  claim every depth in result.depths { depth is none }
+
   hours = stamped.map(row => row.hour)
   (some(first_hour), some(last_hour)) = (hours.min(), hours.max()) else return Record {}
   var counts = [0; 60]
@@ -76,9 +164,10 @@ fn blank_record_for(stamped: [Stamped]) -> Record {
   }
 }
 
-fn depth_of(row: Stamped, usual_minute: Minute, usual_zone: Str) -> Microns? {
+fn depth_of(row: Stamped, usual_minute: Minute, usual_zone: Str, is_in_doubt: Bool) -> Microns? {
   claim if succeeds { (result is none) == (row.depth is :missing) }
 
+  if is_in_doubt { fail Fault.in_doubt }
   if row.minute != usual_minute { fail Fault.off_the_hour }
   if row.zone != usual_zone { fail Fault.other_zone }
   match row.depth {

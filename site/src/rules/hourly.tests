@@ -38,4 +38,18 @@ test "an hour in doubt is reported, and is missing" {
   expect faults(record) == [(4, :conflict), (5, :other_zone), (6, :too_deep), (7, :no_time)]
 }
 
+test "a line that can't be read leaves its hour missing, whatever another line says" {
+  bad = each(
+    "2024-07-01 02:00,4O.5",
+    "2024-07-01T02:00,0,M",
+    "2024-07-01;02:00;wet",
+    "2024-07-01 02:30 4,5",
+    `"2024-07-01 02:00","4.5`,
+  )
+  text = each("2024-07-01 02:00,0\n{bad}", "{bad}\n2024-07-01 02:00,0")
+  record = read("2024-07-01 01:00,0\n{text}\n2024-07-01 03:00,0", :day_first)
+  expect record.depths == [0, none, 0]
+  expect record.problems.map(problem => problem.line) == [2, 3]
+}
+
 expect read("", :day_first) == Record {}

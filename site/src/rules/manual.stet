@@ -1,8 +1,8 @@
 // The observer's record, with one reading for each date.
 import time { DayNumber }
 import ./amounts { Tenths }
-import ./cells { DateOrder, Depth }
-import ./rows { Fault, Problem }
+import ./cells { DateOrder }
+import ./rows { Fault, Problem, Row, Rows }
 
 // The wettest day ever measured had 1,825 mm.
 const deepest_microns = 2_000_000
@@ -15,19 +15,73 @@ pub data Entry { line: Int, amount: Tenths?, is_trace: Bool = false }
 
 pub data Record { entries: Map<DayNumber, Entry>, problems: List<Problem> }
 
+pub fn read(text: Str, order: DateOrder) -> Record { from_rows(rows.read(text, order)) }
+
+// Whether a row gives this many tenths.
+spec fn says(row: Row, tenths: Int) -> Bool {
+  match row.depth {
+    :missing => false
+    :trace => tenths == 0
+    :measured(microns) => microns == tenths * 100
+  }
+}
+
+// Whether a date has rows, and they all give this many tenths.
+spec fn all_say(usable: [Row], date: DayNumber, tenths: Int) -> Bool {
+  usable.any(row => row.day == date) and usable.all(row => row.day != date or says(row, tenths))
+}
+
+spec fn is_doubted(found: Rows, date: DayNumber) -> Bool {
+  found.doubted.any(stamp => stamp.day == date)
+}
+
 // A date whose lines disagree has no reading, since nothing says which of them is right.
-pub fn read(text: Str, order: DateOrder) -> Record {
-  found = rows.read(text, order)
+fn from_rows(found: Rows) -> Record {
+  // A date has a reading only if a line gives it, and no line leaves room for doubt.
+  claim every date, entry in result.entries {
+    if entry.amount is some(tenths) {
+      all_say(found.usable, date, tenths) and not is_doubted(found, date)
+    }
+  }
+
+  // Any such reading is used, unless it's 999.9 or over 2,000 mm.
+  claim every row in found.usable {
+    every tenths in 0..=20_000 {
+      if tenths != 9999
+          and all_say(found.usable, row.day, tenths)
+          and not is_doubted(found, row.day) {
+        result.entries.get(row.day)?.amount == tenths
+      }
+    }
+  }
+
+  doubted = Set.of(found.doubted.map(stamp => stamp.day))
   var entries = Map<DayNumber, Entry>(), problems = found.problems
-  for row in found.usable {
-    entry = entry_for(row.line, row.depth) catch fault {
+  for at, row in found.usable {
+    invariant every i in 0..at { entries.has(found.usable[i].day) }
+    invariant every date, kept in entries {
+      if kept.amount is some(tenths) {
+        all_say(found.usable[..at], date, tenths) and not doubted.has(date)
+      }
+    }
+
+    invariant every date, kept in entries {
+      every tenths in 0..=20_000 {
+        if tenths != 9999 and all_say(found.usable, date, tenths) and not doubted.has(date) {
+          kept.amount == tenths
+        }
+      }
+    }
+
+    entry = entry_for(row, doubted.has(row.day)) catch fault {
       problems.push(Problem { line: row.line, fault })
-      Entry { line: row.line, amount: none }
+      entries.get_or_insert(row.day, Entry { line: row.line, amount: none }).withdraw()
+      continue
     }
 
     edit first = entries.get_or_insert(row.day, entry)
     if first.amount != entry.amount {
-      first = Entry { line: first.line, amount: none }
+      first.withdraw()
       problems.push(Problem { line: row.line, fault: :conflict })
     }
   }
@@ -35,10 +89,14 @@ pub fn read(text: Str, order: DateOrder) -> Record {
   Record { entries, problems: problems.sorted_by(problem => problem.line) }
 }
 
-fn entry_for(line: Int, depth: Depth) -> Entry {
-  claim if succeeds { (result.amount is none) == (depth is :missing) }
+fn Entry.withdraw(edit self) { (@amount, @is_trace) = (none, false) }
 
-  match depth {
+fn entry_for(row: Row, is_in_doubt: Bool) -> Entry {
+  claim if succeeds { (result.amount is none) == (row.depth is :missing) }
+
+  if is_in_doubt { fail Fault.in_doubt }
+  line = row.line
+  match row.depth {
     :missing => Entry { line, amount: none }
     :trace => Entry { line, amount: 0, is_trace: true }
     :measured(microns) => {

@@ -25,6 +25,23 @@ test "a date may be repeated only with the same depth" {
     == [(4, Fault.conflict), (5, Fault.conflict)]
 }
 
+test "a line that can't be read leaves its date missing, whatever another line says" {
+  garbled = each("4O.5", "40,5", "0,M", "40.5,5\" funnel", "9:00 PM,40.5")
+  separator = each(",", " ")
+  bad = "2024-07-02{separator}{garbled}"
+  text = each("2024-07-02,0\n{bad}", "{bad}\n2024-07-02,T")
+  record = read("2024-07-01,0\n{text}\n2024-07-03,0", :day_first)
+  expect amounts_in(record, 3) == [0, none, 0]
+  expect record.problems.map(problem => problem.line) == [2, 3]
+}
+
+// The page's list has a row for each line, and can't have two for one.
+test "a line with two faults is listed once" {
+  record = read("2024-07-01,0\n2024-07-01,1.25", :day_first)
+  expect amounts_in(record, 1) == [none]
+  expect record.problems == [Problem { line: 2, fault: :too_fine }]
+}
+
 type Reading = Int where 0 <= it <= 9000
 
 test "what's written reads back the same" (readings: List<Reading?>) {

@@ -12,6 +12,7 @@ pub table Fault | message: Str {
   too_fine      | "is finer than a tenth of a millimeter"
   too_deep      | "is too deep to be rain, or is a code for no reading"
   conflict      | "repeats another line's date or hour with a different depth, so neither is used"
+  in_doubt      | "shares its date or hour with a line that can't be used"
   off_the_hour  | "isn't a whole number of hours from the other lines"
   other_zone    | "names a different time zone from the first line"
   stray_date    | "is dated far from every other line"
@@ -22,7 +23,11 @@ pub data Problem { line: Int, fault: Fault }
 
 pub data Row { line: Int, day: DayNumber, time: ClockTime?, depth: Depth }
 
-pub data Rows { usable: List<Row>, problems: List<Problem> }
+pub data Stamp { day: DayNumber, time: ClockTime? }
+
+// `doubted` has the stamps of the lines that can't be read, where those can be made out. Such a
+// line may hold the true reading, so another line for the same time can't be relied on.
+pub data Rows { usable: List<Row>, problems: List<Problem>, doubted: List<Stamp> }
 
 // Skips blank lines, comments that begin with #, and headings above the first row.
 pub fn read(text: Str, order: DateOrder) -> Rows { read_lines(lines_of(text), order) }
@@ -38,7 +43,14 @@ fn read_lines(lines: [Str], order: DateOrder) -> Rows {
     1 <= row.line <= lines.size and read_line(lines[row.line - 1], row.line, order) == :row(row)
   }
 
-  var found = Rows { usable: [], problems: [] }
+  // A line that's refused puts its date, or its hour, in doubt.
+  claim every i, line in lines {
+    if not is_comment(line) and read_line(line, i + 1, order) is :refused(_) {
+      if stamp_of(line, order) is some(stamp) { result.doubted.has(stamp) }
+    }
+  }
+
+  var found = Rows { usable: [], problems: [], doubted: [] }
   for index, line in lines {
     if is_comment(line) { continue }
     match read_line(line, index + 1, order) {
@@ -46,6 +58,7 @@ fn read_lines(lines: [Str], order: DateOrder) -> Rows {
       :refused(fault) => {
         is_heading = found.usable.is_empty() and not has_figure(line)
         if not is_heading { found.problems.push(Problem { line: index + 1, fault }) }
+        if stamp_of(line, order) is some(stamp) { found.doubted.push(stamp) }
       }
     }
   }
@@ -78,6 +91,18 @@ fn read_line(line: Str, number: Int, order: DateOrder) -> Line {
   claim if result is :row(row) { row.line == number }
 
   :row(read_row(cells_of(trimmed(line)), number, order) catch fault { return :refused(fault) })
+}
+
+const stamp_breaks = ascii_set(" \t,;\"")
+
+// The date and time that a line begins with, however garbled its separators and quotes are.
+fn stamp_of(line: Str, order: DateOrder) -> Stamp? {
+  words = trimmed(line).split_in(stamp_breaks).filter(word => not word.is_empty())
+  (date, joined_time) = split_date_and_time(try words.first())
+  Stamp {
+    day: try cells.read_date(date, order),
+    time: cells.read_time(joined_time else words.get(1) else ""),
+  }
 }
 
 pub fn lines_of(text: Str) -> List<Str> {
@@ -163,6 +188,7 @@ fn set_strays_aside(take rows: Rows) -> Rows {
   }
 
   claim every row in result.usable { (old rows).usable.has(row) }
+  claim result.doubted == (old rows).doubted
 
   strays = stray_dates(rows.usable)
   astray = rows.usable.filter(row => strays.has(row.day))
