@@ -1,8 +1,41 @@
 import ./amounts { Tenths }
 import ./days { Day }
+import ./rows { Problem }
 
 // Days that are dated from 0, given each gauge's depths.
 pub fn days_of(written: [Tenths?], automatic: [Tenths?]) -> List<Day> {
   expect written.size == automatic.size
   List.filled_by(written.size, i => Day { date: i, written: written[i], automatic: automatic[i] })
+}
+
+// What may follow a stamp, and what it means. A model looks that up here, and reads no text.
+pub table Cell    | text: Str      | tenths: Int? | is_readable: Bool {
+  dry             | "0"            | 0            | true
+  dry_with_remark | "0.0,clear"    | 0            | true
+  trace           | "T"            | 0            | true
+  wet             | "40.5"         | 405          | true
+  wet_with_dash   | "40.50,-"      | 405          | true
+  blank           | ""             | none         | true
+  coded           | "-999"         | none         | true
+  flagged_dry     | "0,M"          | none         | false
+  flagged_wet     | "40.5,missing" | none         | false
+  mistyped        | "4O.5"         | none         | false
+  unclosed        | "\"0"          | none         | false
+}
+
+// With only four dates or hours, lines often repeat one.
+pub type Slot = Int where 0 <= it < 4
+
+pub fn agreed_tenths(lines: [(Slot, Cell)], slot: Int) -> Int? {
+  given = lines.filter(line => line.0 == slot).map(line => line.1.tenths)
+  first = try given.first()
+  if given.all(tenths => tenths == first) { first } else { none }
+}
+
+// Each line that can't be read is listed, and no line is listed twice.
+pub fn expect_listed(lines: [(Slot, Cell)], problems: [Problem]) {
+  for i, line in lines {
+    times = problems.count(problem => problem.line == i + 1)
+    expect times == 1 or (times == 0 and line.1.is_readable)
+  }
 }

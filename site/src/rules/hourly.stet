@@ -21,14 +21,12 @@ pub fn Record.at(self, hour: Int) -> Microns? {
 
 data Stamped { line: Int, hour: Int, minute: Minute, zone: Text, depth: Depth }
 
-pub fn read(text: Str, order: DateOrder) -> Record { from_rows(rows.read(text, order)) }
-
 // Whether a depth is this many microns.
 spec fn says(depth: Depth, microns: Int) -> Bool {
   match depth {
     :missing => false
     :trace => microns == 0
-    :measured(given) => given == microns
+    :measured(written) => written == microns
   }
 }
 
@@ -38,19 +36,22 @@ spec fn falls_in(hour: Int, day: DayNumber, clock: ClockTime?) -> Bool {
 
 // An hour that has any line in doubt is missing. So a log of quarter hours is refused outright,
 // and isn't mistaken for a quarter of the rain.
-fn from_rows(found: Rows) -> Record {
+pub fn read(text: Str, order: DateOrder) -> Record {
+  spec given = rows.read(text, order)
+
   // An hour has a depth only if a line gives it, and no line leaves room for doubt.
   claim every slot, depth in result.depths {
     hour = result.first_hour + slot
     if depth is some(microns) {
-      found.usable.any(row => falls_in(hour, row.day, row.time))
-        and found.usable.all(
+      given.usable.any(row => falls_in(hour, row.day, row.time))
+        and given.usable.all(
           row => not falls_in(hour, row.day, row.time) or says(row.depth, microns)
         )
-        and not found.doubted.any(other => falls_in(hour, other.day, other.time))
+        and not given.doubted.any(other => falls_in(hour, other.day, other.time))
     }
   }
 
+  found = rows.read(text, order)
   var problems = found.problems
   for row in found.usable {
     if row.time is none { problems.push(Problem { line: row.line, fault: :no_time }) }

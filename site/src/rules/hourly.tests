@@ -1,3 +1,5 @@
+import ./helpers { Cell, Slot, agreed_tenths, expect_listed }
+
 const july_1 = 19_905
 
 fn faults(record: Record) -> List<(Int, Fault)> {
@@ -53,3 +55,15 @@ test "a line that can't be read leaves its hour missing, whatever another line s
 }
 
 expect read("", :day_first) == Record {}
+
+test "an hour has a depth just when all of its lines give the same one" (
+  lines: List<(Slot, Cell)>,
+) {
+  text = lines.map(line => "2024-07-01 0{line.0}:00,{line.1.text}\n").join("")
+  record = read(text, :day_first)
+  for slot in 0..4 {
+    expect record.at(july_1 * 24 + slot) == agreed_tenths(lines, slot).map(tenths => tenths * 100)
+  }
+
+  expect_listed(lines, record.problems)
+}

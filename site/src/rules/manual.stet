@@ -15,8 +15,6 @@ pub data Entry { line: Int, amount: Tenths?, is_trace: Bool = false }
 
 pub data Record { entries: Map<DayNumber, Entry>, problems: List<Problem> }
 
-pub fn read(text: Str, order: DateOrder) -> Record { from_rows(rows.read(text, order)) }
-
 // Whether a row gives this many tenths.
 spec fn says(row: Row, tenths: Int) -> Bool {
   match row.depth {
@@ -36,38 +34,41 @@ spec fn is_doubted(found: Rows, date: DayNumber) -> Bool {
 }
 
 // A date whose lines disagree has no reading, since nothing says which of them is right.
-fn from_rows(found: Rows) -> Record {
+pub fn read(text: Str, order: DateOrder) -> Record {
+  spec given = rows.read(text, order)
+
   // A date has a reading only if a line gives it, and no line leaves room for doubt.
   claim every date, entry in result.entries {
     if entry.amount is some(tenths) {
-      all_say(found.usable, date, tenths) and not is_doubted(found, date)
+      all_say(given.usable, date, tenths) and not is_doubted(given, date)
     }
   }
 
   // Any such reading is used, unless it's 999.9 or over 2,000 mm.
-  claim every row in found.usable {
+  claim every row in given.usable {
     every tenths in 0..=20_000 {
       if tenths != 9999
-          and all_say(found.usable, row.day, tenths)
-          and not is_doubted(found, row.day) {
+          and all_say(given.usable, row.day, tenths)
+          and not is_doubted(given, row.day) {
         result.entries.get(row.day)?.amount == tenths
       }
     }
   }
 
+  found = rows.read(text, order)
   doubted = Set.of(found.doubted.map(stamp => stamp.day))
   var entries = Map<DayNumber, Entry>(), problems = found.problems
   for at, row in found.usable {
-    invariant every i in 0..at { entries.has(found.usable[i].day) }
+    invariant every i in 0..at { entries.has(given.usable[i].day) }
     invariant every date, kept in entries {
       if kept.amount is some(tenths) {
-        all_say(found.usable[..at], date, tenths) and not doubted.has(date)
+        all_say(given.usable[..at], date, tenths) and not doubted.has(date)
       }
     }
 
     invariant every date, kept in entries {
       every tenths in 0..=20_000 {
-        if tenths != 9999 and all_say(found.usable, date, tenths) and not doubted.has(date) {
+        if tenths != 9999 and all_say(given.usable, date, tenths) and not doubted.has(date) {
           kept.amount == tenths
         }
       }

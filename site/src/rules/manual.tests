@@ -1,3 +1,5 @@
+import ./helpers { Cell, Slot, agreed_tenths, expect_listed }
+
 const july_1 = 19_905
 
 fn amounts_in(record: Record, days: Int) -> List<Tenths?> {
@@ -53,4 +55,14 @@ test "what's written reads back the same" (readings: List<Reading?>) {
 
   expect amounts_in(read(text, :day_first), readings.size)
     == readings.map(it => it.map(n => Tenths(n)))
+}
+
+test "a date has a reading just when all of its lines give the same one" (
+  lines: List<(Slot, Cell)>,
+) {
+  text = lines.map(line => "2024-07-0{1 + line.0},{line.1.text}\n").join("")
+  record = read(text, :day_first)
+  for slot, amount in amounts_in(record, 4) { expect amount == agreed_tenths(lines, slot) }
+
+  expect_listed(lines, record.problems)
 }

@@ -30,9 +30,9 @@ pub data Stamp { day: DayNumber, time: ClockTime? }
 pub data Rows { usable: List<Row>, problems: List<Problem>, doubted: List<Stamp> }
 
 // Skips blank lines, comments that begin with #, and headings above the first row.
-pub fn read(text: Str, order: DateOrder) -> Rows { read_lines(lines_of(text), order) }
+pub fn read(text: Str, order: DateOrder) -> Rows {
+  spec lines = lines_of(text)
 
-fn read_lines(lines: [Str], order: DateOrder) -> Rows {
   // No line that could hold a reading is dropped in silence.
   claim every i, line in lines {
     is_comment(line) or not has_figure(line) or result.accounts_for(i + 1)
@@ -51,7 +51,11 @@ fn read_lines(lines: [Str], order: DateOrder) -> Rows {
   }
 
   var found = Rows { usable: [], problems: [], doubted: [] }
-  for index, line in lines {
+  for index, line in lines_of(text) {
+    invariant every i in 0..index {
+      is_comment(lines[i]) or not has_figure(lines[i]) or found.accounts_for(i + 1)
+    }
+
     if is_comment(line) { continue }
     match read_line(line, index + 1, order) {
       :row(row) => found.usable.push(row)
@@ -85,10 +89,23 @@ fn has_figure(line: Str) -> Bool {
   first[0].is_digit() or words.any(word => word[0].is_digit() and word.size <= 4)
 }
 
+// Whether a line's cells bear out a depth. One of them has to give it, and none may be the flag M
+// or missing. A dry depth also takes that none is any other mark for no reading.
+spec fn bear_out(row_cells: [Text], depth: Depth) -> Bool {
+  if depth is :missing { return true }
+  row_cells.any(cell => cells.read_depth(cell) == depth) and every i, cell in row_cells {
+    is_stamp = i == 0 or (i == 1 and cells.read_time(cell) is not none)
+    is_flag = cell.lower_ascii() is "m" | "missing"
+    is_mark = cell != "" and cells.read_depth(cell) == Depth.missing
+    is_stamp or not (is_flag or (is_mark and depth is :trace | :measured(0)))
+  }
+}
+
 type Line = row(Row) | refused(Fault)
 
 fn read_line(line: Str, number: Int, order: DateOrder) -> Line {
   claim if result is :row(row) { row.line == number }
+  claim if result is :row(row) { bear_out(cells_of(trimmed(line)), row.depth) }
 
   :row(read_row(cells_of(trimmed(line)), number, order) catch fault { return :refused(fault) })
 }
@@ -121,6 +138,8 @@ fn cells_of(line: Str) -> List<Text> {
 
 // The time may share the date's cell, or have the next one.
 fn read_row(row_cells: [Text], line: Int, order: DateOrder) -> Row {
+  claim if succeeds { bear_out(row_cells, result.depth) }
+
   (date_cell, joined_time) = split_date_and_time(row_cells[0])
   day = cells.read_date(date_cell, order) else fail Fault.no_date
   own_time = cells.read_time(row_cells.get(1) else "")
