@@ -2,7 +2,7 @@
 import time { DayNumber }
 import ./catches { Ratio }
 import ./days { Catch, Day, Trust }
-import ./episodes { Episode, Finding }
+import ./episodes { Episode, Finding, any_covers }
 import ./remedies { Remedy }
 
 // These are percentages of the gauge's usual catch. A day between the two says nothing either way.
@@ -14,35 +14,50 @@ const longest_reach = 7
 
 // Days in `slips` say nothing about the funnel, and those in `taken` are left out.
 pub fn find(all: [Day], slips: [Episode], taken: [Episode]) -> List<Finding> {
+  claim every found in result { found.episode.kind is :clog }
+  claim every found in result { not taken.any(other => other.overlaps(found.episode)) }
+
+  // A verdict on some of a clog's days doesn't clear the others.
+  spec stretches = low_stretches(all, slips)
+  claim every date: Int {
+    any_covers(result.map(found => found.episode), date)
+      == (any_covers(stretches, date) and not any_covers(taken, date))
+  }
+
+  parts = episodes.parts_outside(low_stretches(all, slips), taken)
+  findings = parts.map(clog => Finding { episode: clog, suggestion: suggestion_for(clog, all) })
+  prove findings.map(found => found.episode) == parts
+  findings
+}
+
+fn suggestion_for(clog: Episode, all: [Day]) -> Remedy? {
+  if scale_for(try clog.days_in(all)) is none { :reject_gauge } else { :scale_gauge }
+}
+
+fn low_stretches(all: [Day], slips: [Episode]) -> List<Episode> {
+  claim every clog in result { clog.kind is :clog }
+
   usual = catches.usual(all)
   telling = catches.ratios(all).filter(ratio => not slips.any(slip => slip.covers(ratio.date)))
-  runs = telling.split_where(ratio => {
-    ratio.percent * 100 >= usual * recovered_catch or taken.any(other => other.covers(ratio.date))
-  })
-
+  runs = telling.split_where(ratio => ratio.percent * 100 >= usual * recovered_catch)
   runs.filter_map(run => {
     low = run.filter(ratio => ratio.percent * 100 < usual * low_catch)
     if low.size < least_low_days { return none }
-    clog = Episode {
+    Episode {
       kind: :clog,
-      first: reach(all, low[0].date, -1, telling, taken),
-      last: reach(all, low[low.size - 1].date, 1, telling, taken),
+      first: reach(all, low[0].date, -1, telling),
+      last: reach(all, low[low.size - 1].date, 1, telling),
     }
-
-    if taken.any(other => other.clashes_with(clog)) { return none }
-    can_scale = scale_for(try clog.days_in(all)) is not none
-    Finding { episode: clog, suggestion: if can_scale { :scale_gauge } else { :reject_gauge } }
   })
 }
 
 // Nothing shows that the funnel was clear just before the first low day or just after the last.
 // So a clog reaches out to the missing readings there, which would be filled from the gauge.
-fn reach(all: [Day], from: Int, step: Int, telling: [Ratio], taken: [Episode]) -> DayNumber {
+fn reach(all: [Day], from: Int, step: Int, telling: [Ratio]) -> DayNumber {
   var farthest = from
   for distance in 1..=longest_reach {
     day = all.get(from + distance * step - all[0].date) else break
     if telling.any(ratio => ratio.date == day.date) { break }
-    if taken.any(other => other.covers(day.date)) { break }
     if day.written is none { farthest = day.date }
   }
 

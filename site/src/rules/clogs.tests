@@ -39,6 +39,12 @@ test "slips aren't evidence, and a stretch that's taken isn't found again" {
   expect clogs_in(percents, taken: [Episode { kind: :clog, first: 3, last: 6 }]) == []
 }
 
+test "the days of a clog that aren't taken are still found, however few they are" {
+  percents: List<Int?> = [100, 100, 100, 50, 50, 50, 10, 100, 100]
+  expect clogs_in(percents, taken: [Episode { kind: :clog, first: 4, last: 5 }])
+    == ["scale_gauge 3-3", "reject_gauge 6-6"]
+}
+
 test "the scale is the median catch, so one wild day doesn't move it" {
   span = catching([50, 60, 400, 54, 56])
   expect trust_after(:scale_gauge, span) == :scaled(56)

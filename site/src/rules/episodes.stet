@@ -27,6 +27,10 @@ pub fn Episode.size(self) -> Int { @last - @first + 1 }
 
 pub fn Episode.covers(self, date: Int) -> Bool { @first <= date <= @last }
 
+pub fn Episode.overlaps(self, other: Episode) -> Bool {
+  @first <= other.last and other.first <= @last
+}
+
 // A clog is about the automatic gauge and the other kinds are about the observer's readings, so a
 // day may be in one episode of each sort.
 pub fn Episode.clashes_with(self, other: Episode) -> Bool {
@@ -37,6 +41,61 @@ pub fn Episode.clashes_with(self, other: Episode) -> Bool {
 pub fn Episode.days_in(self, all: [Day]) -> [Day]? {
   start = (try all.first()).date
   all.slice(@first - start, @last - start + 1)
+}
+
+// What's left of some episodes without the days in `taken`.
+pub fn parts_outside(wholes: [Episode], taken: [Episode]) -> List<Episode> {
+  claim every left in result { wholes.any(whole => whole.kind == left.kind) }
+  claim every left in result { not taken.any(other => other.overlaps(left)) }
+  claim every date: Int {
+    any_covers(result, date) == (any_covers(wholes, date) and not any_covers(taken, date))
+  }
+
+  var parts = wholes.list()
+  for at, other in taken {
+    invariant every left in parts { wholes.any(whole => whole.kind == left.kind) }
+    invariant every left in parts {
+      every i in 0..at { not taken[i].overlaps(left) }
+    }
+
+    invariant every date: Int {
+      any_covers(parts, date) == (any_covers(wholes, date) and not any_covers(taken[..at], date))
+    }
+
+    parts = cut_out(parts, other)
+  }
+
+  parts
+}
+
+pub spec fn any_covers(some_episodes: [Episode], date: Int) -> Bool {
+  some_episodes.any(episode => episode.first <= date <= episode.last)
+}
+
+fn cut_out(wholes: [Episode], cut: Episode) -> List<Episode> {
+  claim every left in result {
+    not cut.overlaps(left)
+      and wholes.any(
+        whole => whole.kind == left.kind and whole.first <= left.first and left.last <= whole.last
+      )
+  }
+
+  claim every date: Int {
+    any_covers(result, date) == (any_covers(wholes, date) and not cut.covers(date))
+  }
+
+  var parts = List<Episode>()
+  for whole in wholes {
+    if whole.first < cut.first {
+      parts.push(Episode { ..whole, last: min(whole.last, cut.first - 1) })
+    }
+
+    if whole.last > cut.last {
+      parts.push(Episode { ..whole, first: max(whole.first, cut.last + 1) })
+    }
+  }
+
+  parts
 }
 
 // An episode that a search has found, with the remedy that the figures point to, if they do.

@@ -1,5 +1,6 @@
 import random
 import ./amounts { Tenths }
+import ./days { Trust }
 import ./helpers { days_of }
 
 fn listed(found: Survey) -> List<Text> {
@@ -60,6 +61,19 @@ test "a gap in a clog is filled only after a verdict, and reopens if that change
   rejected = of(clogged_fortnight(), decided)
   expect rejected.values[5..7].map(value => value.amount) == [none, none]
   expect rejected.items[1].decision is none and rejected.lapsed.size == 1
+}
+
+test "a verdict on part of a clog leaves the rest of it open" {
+  first = each(3..=12)
+  last = each(first..=12)
+  part_of_clog = Episode { kind: :clog, first, last }
+  var decided = Ledger()
+  seen = ledger.seen_in(clogged_fortnight()[first..last + 1])
+  decided.settle(Decision { episode: part_of_clog, remedy: :reject_gauge, seen })
+  for day in of(clogged_fortnight(), decided).days {
+    outside: Trust = if 3 <= day.date <= 12 { :suspected } else { :sound }
+    expect day.trust == if first <= day.date <= last { :rejected } else { outside }
+  }
 }
 
 // With few depths to choose from, the gauges often agree, and slips arise by chance.
