@@ -69,6 +69,8 @@ pub fn scale_for(span: [Day]) -> Catch? { Catch.of(try catches.typical(span)) }
 // How far the gauge is relied on in a clog, given the verdict on it, if there's been one.
 pub fn trust_after(verdict: Remedy?, span: [Day]) -> Trust {
   claim (result is :sound) == (verdict == Remedy.trust_gauge)
+  claim (result is :suspected) == (verdict is none)
+  claim if result is :scaled(_) { verdict == Remedy.scale_gauge }
 
   match verdict else return :suspected {
     :trust_gauge => :sound

@@ -29,6 +29,8 @@ pub data Day {
 // catch nothing in real rain, so its zero never counts as a dry day.
 pub fn Day.stand_in(self) -> Tenths? {
   claim if result == 0 { @automatic == 0 and @trust is :sound }
+  claim if @trust is :suspected | :rejected { result is none }
+  claim if @trust is :sound { result == @automatic }
 
   caught = try @automatic
   match @trust {

@@ -10,6 +10,8 @@ const longest_doubtful_lump = 10
 
 // Days in `taken` are left out, and a clog in it excuses a low figure from the gauge.
 pub fn find(pairs: [Pair], taken: [Episode]) -> List<Finding> {
+  claim every finding in result { finding.episode.kind is not :clog }
+
   var found = List<Finding>(), at = 0
   while at < pairs.size {
     finding = if is_free(pairs[at], taken) { starting_at(pairs[at..], taken) } else { none }

@@ -24,6 +24,8 @@ data Candidate { finding: Finding, gain: Int }
 
 // Days in `taken` are left out.
 pub fn find(pairs: [Pair], taken: [Episode]) -> List<Finding> {
+  claim every finding in result { finding.episode.kind is not :clog }
+
   var claimed = taken.list(), found = List<Finding>()
   for candidate in candidates(pairs).sorted_by(it => (-it.gain, it.finding.episode.size())) {
     if claimed.any(other => other.clashes_with(candidate.finding.episode)) { continue }
@@ -35,6 +37,8 @@ pub fn find(pairs: [Pair], taken: [Episode]) -> List<Finding> {
 }
 
 fn candidates(pairs: [Pair]) -> List<Candidate> {
+  claim every made in result { made.finding.episode.kind is not :clog }
+
   var all = List<Candidate>()
   for first in 0..pairs.size {
     if not could_begin_slip(pairs[first]) { continue }

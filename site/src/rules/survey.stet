@@ -2,7 +2,7 @@
 // automatic gauge can be relied on when the observer's readings are judged.
 import ./catches
 import ./clogs
-import ./days { Day }
+import ./days { Day, Trust }
 import ./episodes { Episode, Finding }
 import ./ledger { Decision, Ledger }
 import ./leftovers
@@ -24,6 +24,29 @@ pub fn of(paired: [Day], decided: Ledger) -> Survey {
   claim every i, day in result.days { day == Day { ..paired[i], trust: day.trust } }
   claim result.values == series.reconcile(result.days, decided)
 
+  // The gauge is distrusted on every day of a clog, unless the verdict is that it's not one.
+  claim every item in result.items {
+    every day in result.days {
+      if item.is_clog_on(day.date) { fits(item.decision?.remedy, day.trust) }
+    }
+  }
+
+  // In a clog that's open or rejected, no value comes from the gauge, or is shared out by it.
+  claim every item in result.items {
+    every i, day in result.days {
+      if item.is_clog_on(day.date) and item.decision?.remedy is none | some(:reject_gauge) {
+        result.values[i].origin is not :automatic | :scaled | :spread
+      }
+    }
+  }
+
+  // Each verdict on a clog is in force for as long as its days have the same figures.
+  claim every decision in decided.decisions {
+    if decision.episode.kind is :clog and decision.stands_on(paired) {
+      result.items.has(settled(decision))
+    }
+  }
+
   clog_items = survey_clogs(paired, decided)
   judged = with_trust(paired, clog_items)
   items = clog_items + survey_readings(judged, decided, clog_items.map(item => item.episode))
@@ -35,7 +58,38 @@ pub fn of(paired: [Day], decided: Ledger) -> Survey {
   }
 }
 
+spec fn Item.is_clog_on(self, date: Int) -> Bool {
+  @episode.kind is :clog and @episode.first <= date <= @episode.last
+}
+
+// Whether a day's trust is what a verdict on its clog calls for.
+spec fn fits(verdict: Remedy?, trust: Trust) -> Bool {
+  remedy = verdict else return trust is :suspected
+  match remedy {
+    :trust_gauge => trust is :sound
+    :scale_gauge => trust is :scaled(_) | :rejected
+    else => trust is :rejected
+  }
+}
+
+// No day has two different verdicts.
+spec fn are_consistent(clog_items: [Item]) -> Bool {
+  every one in clog_items {
+    every other in clog_items {
+      not one.episode.overlaps(other.episode) or one.decision?.remedy == other.decision?.remedy
+    }
+  }
+}
+
 fn survey_clogs(paired: [Day], decided: Ledger) -> List<Item> {
+  claim are_consistent(result)
+  claim every item in result { item.episode.kind is :clog }
+  claim every decision in decided.decisions {
+    if decision.episode.kind is :clog and decision.stands_on(paired) {
+      result.has(settled(decision))
+    }
+  }
+
   standing = decided.decisions.filter(it => it.episode.kind is :clog and it.stands_on(paired))
   likely_slips = slips.find(expectations(paired, []), []).map(finding => finding.episode)
   found = clogs.find(paired, likely_slips, standing.map(decision => decision.episode))
@@ -43,6 +97,8 @@ fn survey_clogs(paired: [Day], decided: Ledger) -> List<Item> {
 }
 
 fn survey_readings(judged: [Day], decided: Ledger, clogged: [Episode]) -> List<Item> {
+  claim every item in result { item.episode.kind is not :clog }
+
   standing = decided.decisions.filter(decision => series.outcome(decision, judged) is not none)
   taken = standing.map(decision => decision.episode)
   pairs = expectations(judged, clogged)
@@ -59,18 +115,23 @@ fn open(finding: Finding) -> Item {
 
 // The gauges' own figures pass through untouched.
 fn with_trust(paired: [Day], clog_items: [Item]) -> List<Day> {
+  proved require are_consistent(clog_items)
   claim result.size == paired.size
   claim every i, day in result { day == Day { ..paired[i], trust: day.trust } }
-
-  var judged = paired.list()
-  for item in clog_items {
-    span = item.episode.days_in(paired) else continue
-    trust = clogs.trust_after(item.decision?.remedy, span)
-    first = item.episode.first - paired[0].date
-    for i in first..first + span.size { judged[i].trust = trust }
+  claim every item in clog_items {
+    every day in result {
+      if item.episode.covers(day.date) { fits(item.decision?.remedy, day.trust) }
+    }
   }
 
-  judged
+  trusts = clog_items.map(item => {
+    clogs.trust_after(item.decision?.remedy, item.episode.days_in(paired) else [])
+  })
+
+  paired.map(day => {
+    at = clog_items.find_where(item => item.episode.covers(day.date)) else return day
+    Day { ..day, trust: trusts[at] }
+  })
 }
 
 // What the observer should have read on each day, allowing for what the gauge was then catching.
