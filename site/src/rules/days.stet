@@ -60,9 +60,13 @@ pub fn total_of(date: DayNumber, logger: hourly.Record, boundary: Boundary) -> T
   nearest_tenth(microns)
 }
 
+pub spec fn are_consecutive(all: [Day]) -> Bool {
+  every i in 0..all.size { all[i].date == all[0].date + i }
+}
+
 // Every date from the first that either gauge has to the last, whether or not it has a reading.
 pub fn pair_up(observer: manual.Record, logger: hourly.Record, boundary: Boundary) -> List<Day> {
-  claim every i in 0..result.size { result[i].date == result[0].date + i }
+  claim are_consecutive(result)
   claim every day in result {
     day.written == observer.entries.get(day.date)?.amount
       and day.automatic == total_of(day.date, logger, boundary)

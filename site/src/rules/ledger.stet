@@ -17,6 +17,11 @@ pub fn seen_in(span: [Day]) -> List<Seen> {
 // A decision only stands while its days have the figures that it was made on. It lapses if a new
 // record, another boundary or a verdict on a clog changes them, and returns if they change back.
 pub fn Decision.stands_on(self, all: [Day]) -> Bool {
+  claim result
+    == (@episode.days_in(all) is some(now) and @seen.size == now.size and every i, day in now {
+      @seen[i].written == day.written and @seen[i].automatic == day.stand_in()
+    })
+
   span = @episode.days_in(all) else return false
   seen_in(span) == @seen
 }

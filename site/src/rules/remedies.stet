@@ -35,6 +35,41 @@ pub table Obstacle | message: Str {
   no_catch         | "The gauge didn't catch from 20% to 99% of the rain on these days."
 }
 
+// Whether a remedy can be chosen for these days.
+pub spec fn is_possible(remedy: Remedy, span: [Day]) -> Bool {
+  (some(first), some(last)) = (span.first(), span.last()) else return false
+  total = last.written else 0
+  is_lump = span.size > 1 and span[..span.size - 1].all(day => (day.written else 0) == 0)
+  has_gauge = span.all(day => day.stand_in() is not none)
+  match remedy {
+    :swap => span.size > 1
+    :move_earlier => span.size > 1 and (first.written else 0) == 0
+    :move_later => span.size > 1 and total == 0
+    :spread => is_lump and total > 0 and has_gauge and span.any(day => day.stand_in() != 0)
+    :spread_evenly => is_lump and total >= span.size
+    :fill => span.any(day => day.written is none and day.stand_in() is not none)
+    :replace => has_gauge
+    :keep | :discard | :scale_gauge | :reject_gauge | :trust_gauge => true
+  }
+}
+
+// Whether the value for the day at `i` is the one that the page's wording of a remedy promises.
+spec fn is_as_offered(remedy: Remedy, span: [Day], i: Int, value: Value) -> Bool {
+  day = span.get(i) else return false
+  last = span.size - 1
+  match remedy {
+    :swap if i == 0 or i == last => value == values.moved_from(span[last - i])
+    :move_earlier if i < last => value == values.moved_from(span[i + 1])
+    :move_later if i > 0 => value == values.moved_from(span[i - 1])
+    :move_earlier | :move_later | :replace => value == values.from_gauge(day)
+    :fill if day.written is none => value == values.from_gauge(day)
+    :spread => value.origin is :spread and value.source == span[last].date
+    :spread_evenly => value.origin is :spread_evenly and value.source == span[last].date
+    :discard => value.amount is none
+    else => value == values.as_written(day)
+  }
+}
+
 // The values for an episode's days, one for each.
 pub fn apply(remedy: Remedy, span: [Day]) -> List<Value> {
   require not span.is_empty()
@@ -58,6 +93,19 @@ pub fn apply(remedy: Remedy, span: [Day]) -> List<Value> {
   claim if succeeds and remedy is :swap | :move_earlier | :move_later | :fill {
     observed_rain_in(result) == rain_written(span)
   }
+
+  // Only replacing or discarding readings sets their rain aside.
+  claim if succeeds {
+    observed_rain_in(result)
+      == if remedy is :replace | :discard { 0 } else { values.exact_rain_written(span) }
+  }
+
+  claim if succeeds and days.are_consecutive(span) { values.use_no_reading_twice(result) }
+  claim if succeeds {
+    every i, value in result { is_as_offered(remedy, span, i, value) }
+  }
+
+  claim succeeds == is_possible(remedy, span)
 
   match remedy {
     :keep | :scale_gauge | :reject_gauge | :trust_gauge => span.map(values.as_written)

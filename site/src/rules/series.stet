@@ -1,13 +1,36 @@
 // The reconciled record: the observer's readings, as the decisions that stand have mended them.
 import ./days { Day }
+import ./episodes { Episode }
 import ./ledger { Decision, Ledger }
 import ./remedies
-import ./values { Value, is_dry_on_evidence, is_traceable, rain_in }
+import ./values {
+  Value, is_dry_on_evidence, is_traceable, observed_rain_in, rain_in, exact_rain_written,
+  use_no_reading_twice,
+}
 
 // The values that a decision gives its days, or none if it has lapsed or is about a clog.
 pub fn outcome(decision: Decision, all: [Day]) -> List<Value>? {
+  spec span = decision.episode.days_in(all) else []
+  claim (result is not none)
+    == (decision.episode.kind is not :clog
+      and decision.stands_on(all)
+      and remedies.is_possible(decision.remedy, span))
+  claim if result is some(given) { given == remedies.apply(decision.remedy, span) }
+
   if decision.episode.kind is :clog or not decision.stands_on(all) { return none }
   remedies.apply(decision.remedy, try decision.episode.days_in(all)) catch _ { none }
+}
+
+// The rain that a decision takes out of the record, because the researcher chose not to believe it.
+spec fn rain_set_aside(decision: Decision, all: [Day]) -> Int {
+  if decision.remedy is not :replace | :discard or outcome(decision, all) is none { return 0 }
+  exact_rain_written(decision.episode.days_in(all) else [])
+}
+
+// Whether a series has the values that a decision gives, if it gives any.
+spec fn carries_out(series: [Value], decision: Decision, all: [Day]) -> Bool {
+  (some(given), some(start)) = (outcome(decision, all), all.first()) else return true
+  every i, value in given { series.get(decision.episode.first - start.date + i) == value }
 }
 
 pub fn reconcile(all: [Day], ledger: Ledger) -> List<Value> {
@@ -17,10 +40,12 @@ pub fn reconcile(all: [Day], ledger: Ledger) -> List<Value> {
     if value.amount == 0 { is_dry_on_evidence(value, all[i], all) }
   }
 
-  // Nothing changes without a decision, so a missing reading stays missing until there is one.
+  // Nothing changes without a standing decision, so a missing reading stays missing until then.
   claim every i, value in result {
     value == values.as_written(all[i])
-      or (any decision in ledger.decisions { decision.episode.covers(all[0].date + i) })
+      or (any decision in ledger.decisions {
+        decision.episode.covers(all[0].date + i) and outcome(decision, all) is not none
+      })
   }
 
   // Each spread that's in force still adds up, whatever else has been decided.
@@ -31,12 +56,79 @@ pub fn reconcile(all: [Day], ledger: Ledger) -> List<Value> {
     }
   }
 
+  // Every decision that stands takes effect, and no other decision disturbs it.
+  claim every decision in ledger.decisions { carries_out(result, decision, all) }
+
+  // All of the observer's rain is in the series, once, but for what was set aside on purpose.
+  claim observed_rain_in(result) + ledger.decisions.sum(decision => rain_set_aside(decision, all))
+    == exact_rain_written(all)
+  claim if days.are_consecutive(all) { use_no_reading_twice(result) }
+
   var series = all.map(values.as_written)
-  for decision in ledger.decisions {
+  for at, decision in ledger.decisions {
+    spec done = ledger.decisions[..at]
+
+    invariant series.size == all.size
+    invariant every i, value in series {
+      value == values.as_written(all[i]) or any other in done {
+        other.episode.covers(all[0].date + i)
+          and outcome(other, all) is not none
+          and (not days.are_consecutive(all) or other.episode.covers(value.source))
+      }
+    }
+
+    invariant every other in done { carries_out(series, other, all) }
+    invariant observed_rain_in(series) + done.sum(other => rain_set_aside(other, all))
+      == exact_rain_written(all)
+    invariant if days.are_consecutive(all) { use_no_reading_twice(series) }
+
     given = outcome(decision, all) else continue
     first = decision.episode.first - all[0].date
+
+    // No two decisions share a day, so these are still as the observer wrote them.
+    spec end = first + given.size
+    prove every i in first..end { series[i] == values.as_written(all[i]) }
+    proof rain_after_mending(series, all, first, given)
+    prove rain_set_aside(decision, all) + observed_rain_in(given)
+      == exact_rain_written(all[first..end])
+    proof no_reading_twice_after_mending(series, first, given, decision.episode)
     series.replace_range(first, first + given.size, given)
   }
 
   series
+}
+
+proof fn rain_after_mending(series: [Value], all: [Day], first: Int, given: [Value]) {
+  spec end = first + given.size
+
+  require 0 <= first and end <= series.size and series.size == all.size
+  require every i in first..end { series[i] == values.as_written(all[i]) }
+
+  claim observed_rain_in(series[..first] + given + series[end..])
+    == observed_rain_in(series) - exact_rain_written(all[first..end]) + observed_rain_in(given)
+
+  prove series[first..end] == all[first..end].map(values.as_written)
+  prove observed_rain_in(series[first..end]) == exact_rain_written(all[first..end])
+  prove series == series[..first] + series[first..end] + series[end..]
+}
+
+// An episode's values come from its own days, and no others do.
+proof fn no_reading_twice_after_mending(
+  series: [Value],
+  first: Int,
+  given: [Value],
+  episode: Episode,
+) {
+  spec end = first + given.size
+
+  require 0 <= first and end <= series.size
+
+  spec are_apart = given.all(value => not values.is_observed(value) or episode.covers(value.source))
+    and every i, value in series {
+      first <= i < end or not values.is_observed(value) or not episode.covers(value.source)
+    }
+
+  claim if are_apart and use_no_reading_twice(series) and use_no_reading_twice(given) {
+    use_no_reading_twice(series[..first] + given + series[end..])
+  }
 }

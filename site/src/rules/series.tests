@@ -49,3 +49,23 @@ test "a decision lapses when its figures change, and survives a change elsewhere
   changed[1].automatic = 31
   expect amounts_in(changed, decided)[..3] == [99, none, 100]
 }
+
+type Place = Int where 0 <= it < 7
+
+// Any remedy is tried on any days, so decisions overlap, replace each other and are refused.
+test "each reading ends up in the series once, unless it's set aside" (
+  steps: List<(Place, Place, Remedy)>,
+) {
+  var decided = Ledger()
+  for (one, other, remedy) in steps {
+    decided.settle(decide(week(), :lumped, min(one, other), max(one, other), remedy))
+    observed = reconcile(week(), decided).filter(value => value.origin is not :automatic | :scaled)
+    for day in week() {
+      is_set_aside = decided.decisions.any(
+        it => it.remedy is :replace | :discard and it.episode.covers(day.date)
+      )
+      expect rain_in(observed.filter(value => value.source == day.date))
+        == if is_set_aside { 0 } else { day.written else 0 }
+    }
+  }
+}

@@ -47,6 +47,17 @@ pub fn of(paired: [Day], decided: Ledger) -> Survey {
     }
   }
 
+  // An episode about readings is shown as settled just when its decision is in force.
+  claim every item in result.items {
+    if item.episode.kind is not :clog and item.decision is some(decision) {
+      decided.decisions.has(decision) and series.outcome(decision, result.days) is not none
+    }
+  }
+
+  claim every decision in decided.decisions {
+    if series.outcome(decision, result.days) is not none { result.items.has(settled(decision)) }
+  }
+
   clog_items = survey_clogs(paired, decided)
   judged = with_trust(paired, clog_items)
   items = clog_items + survey_readings(judged, decided, clog_items.map(item => item.episode))
@@ -98,6 +109,15 @@ fn survey_clogs(paired: [Day], decided: Ledger) -> List<Item> {
 
 fn survey_readings(judged: [Day], decided: Ledger, clogged: [Episode]) -> List<Item> {
   claim every item in result { item.episode.kind is not :clog }
+  claim every item in result {
+    if item.decision is some(decision) {
+      decided.decisions.has(decision) and series.outcome(decision, judged) is not none
+    }
+  }
+
+  claim every decision in decided.decisions {
+    if series.outcome(decision, judged) is not none { result.has(settled(decision)) }
+  }
 
   standing = decided.decisions.filter(decision => series.outcome(decision, judged) is not none)
   taken = standing.map(decision => decision.episode)

@@ -23,11 +23,15 @@ pub fn as_written(day: Day) -> Value { reading_of(day, :observer) }
 pub fn moved_from(day: Day) -> Value { reading_of(day, :moved) }
 
 fn reading_of(day: Day, origin: Origin) -> Value {
+  claim result.amount == day.written and result.source == day.date
+
   amount = day.written else return missing(day)
   Value { amount, origin, source: day.date, is_trace: day.is_trace }
 }
 
 pub fn from_gauge(day: Day) -> Value {
+  claim result.amount == day.stand_in()
+
   amount = day.stand_in() else return missing(day)
   Value { amount, origin: if day.trust is :sound { :automatic } else { :scaled }, source: day.date }
 }
@@ -62,6 +66,9 @@ pub fn rain_in(values: [Value]) -> Int { values.sum(value => Int(value.amount el
 
 pub fn rain_written(all: [Day]) -> Int { all.sum(day => Int(day.written else 0)) }
 
+// The same sum for claims about a whole record, where it can't overflow.
+pub spec fn exact_rain_written(all: [Day]) -> Int { all.sum(day => Int(day.written else 0)) }
+
 // The part of the rain that comes from the observer's readings.
 pub spec fn observed_rain_in(values: [Value]) -> Int {
   values.sum(value => if value.origin is :automatic | :scaled {
@@ -69,4 +76,20 @@ pub spec fn observed_rain_in(values: [Value]) -> Int {
   } else {
     Int(value.amount else 0)
   })
+}
+
+pub spec fn is_observed(value: Value) -> Bool {
+  value.origin is :observer | :moved | :spread | :spread_evenly
+}
+
+// Whether no reading of the observer's is behind two values, unless they're both shares of it.
+pub spec fn use_no_reading_twice(values: [Value]) -> Bool {
+  every later in 0..values.size {
+    every earlier in 0..later {
+      (one, other) = (values[earlier], values[later])
+      if is_observed(one) and is_observed(other) and one.source == other.source {
+        one.origin is :spread | :spread_evenly and other.origin == one.origin
+      }
+    }
+  }
 }
