@@ -1,11 +1,13 @@
 // The daily record as it leaves the page, with the origin of every value.
 import csv
-import time { Date }
+import time { Date, DayNumber }
 import ./choices
-import ./rules/amounts { Tenths, millimeters }
+import ./rules/amounts { Tenths, millimeters, tenths_in }
 import ./rules/boundary { Boundary }
 import ./rules/days { Day }
 import ./rules/hourly { Minute }
+import ./rules/ledger { Decision, Ledger }
+import ./rules/series
 import ./rules/survey { Item, Survey }
 import ./rules/values { Value }
 import ./words
@@ -50,6 +52,7 @@ pub fn Line.is_open(self) -> Bool { @items.any(item => item.decision is none) }
 // A spreadsheet adds up a blank as zero, so a missing depth is written as NA.
 fn depth_cell(amount: Tenths?) -> Text {
   claim (result == "NA") == (amount is none)
+  claim tenths_in(result) == amount
 
   millimeters(amount else return "NA")
 }
@@ -59,29 +62,127 @@ const headings: List<Text> = [
   "automatic_mm", "logger_hours", "episode", "decision", "note",
 ]
 
+// Whether a cell is NA for a missing depth, and otherwise reads back as the same tenths.
+spec fn spells(cell: [u8], amount: Tenths?) -> Bool {
+  if amount is some(tenths) { tenths_in(cell) == tenths } else { cell == "NA" }
+}
+
+// Whether a row has a day's date, its value with its origin, and both gauges' figures.
+spec fn tells(row: [Text], day: Day, value: Value) -> Bool {
+  row.size == 12
+    and row[0] == iso_date(day.date)
+    and spells(row[1], value.amount)
+    and (row[2] == "yes") == value.is_trace
+    and row[3] == value.origin.name
+    and (value.amount is none or row[4] == iso_date(value.source))
+    and spells(row[6], day.written)
+    and spells(row[7], day.automatic)
+}
+
+// Whether a CSV reader finds these cells in a file, once any ' that guards a formula is taken off.
+spec fn holds_table(file: [u8], rows: [List<Text>]) -> Bool {
+  cells = csv.table_of(file, ',')
+  cells.size == rows.size and every i, row in rows {
+    cells[i].size == row.size
+      and every j, cell in row { csv.reads_back_as(cells[i][j], cell, true) }
+  }
+}
+
 pub fn as_csv(found: Survey, boundary: Boundary, minute: Minute) -> Text {
+  claim holds_table(result, as_table(found, boundary, minute))
+
+  write(as_table(found, boundary, minute))
+}
+
+fn as_table(found: Survey, boundary: Boundary, minute: Minute) -> List<List<Text>> {
+  claim result.size == found.days.size + 1 and result[0].size == 12
+  claim result[0][..8] == [
+    "date", "rain_mm", "trace", "origin", "source_date", "explanation", "hand_read_mm",
+    "automatic_mm",
+  ]
+  claim every i in 1..result.size { tells(result[i], found.days[i - 1], found.values[i - 1]) }
+
+  [headings] + lines(found).map(line => row_for(line, boundary, minute))
+}
+
+spec fn rain_in_rows(rows: [List<Text>]) -> Int {
+  rows.sum(row => tenths_in(row.get(1) else "") else 0)
+}
+
+// In the file, a spread's cells of rain_mm add up to the hand_read_mm of its last day.
+pub proof fn spreads_add_up(
+  found: Survey,
+  decided: Ledger,
+  decision: Decision,
+  boundary: Boundary,
+  minute: Minute,
+  rows: [List<Text>],
+) {
+  require series.reconcile(found.days, decided) == found.values
+  require as_table(found, boundary, minute) == rows
+  require decided.decisions.has(decision) and decision.remedy is :spread | :spread_evenly
+  require series.outcome(decision, found.days) is not none
+
+  spec first = decision.episode.first - found.days[0].date
+  spec last = decision.episode.last - found.days[0].date
+  claim rain_in_rows(rows[first + 1..last + 2]) == tenths_in(rows[last + 1][6])
+
+  prove 0 <= first <= last < found.days.size and found.values.size == found.days.size
+  prove rows.size == found.days.size + 1
+  prove every i in 1..rows.size { tells(rows[i], found.days[i - 1], found.values[i - 1]) }
+  prove found.values[first..last + 1].sum(value => Int(value.amount else 0))
+    == found.days[last].written
+  prove found.days[last].written == tenths_in(rows[last + 1][6])
+  sums_agree(rows[first + 1..last + 2], found.values[first..last + 1])
+}
+
+proof fn sums_agree(rows: [List<Text>], given: [Value]) {
+  require rows.size == given.size
+  require every i, row in rows { spells(row.get(1) else "", given[i].amount) }
+  claim rain_in_rows(rows) == given.sum(value => Int(value.amount else 0))
+
+  if rows.size > 0 { sums_agree(rows[1..], given[1..]) }
+}
+
+fn row_for(line: Line, boundary: Boundary, minute: Minute) -> List<Text> {
+  claim tells(result, line.day, line.value)
+
+  first_hour = boundary.first_hour(line.day.date, minute)
+  [
+    iso_date(line.day.date),
+    depth_cell(line.value.amount),
+    if line.value.is_trace { "yes" } else { "" },
+    line.value.origin.name,
+    if line.value.amount is none { "" } else { iso_date(line.value.source) },
+    line.explanation,
+    depth_cell(line.day.written),
+    depth_cell(line.day.automatic),
+    "{stamp(first_hour, minute)} to {stamp(first_hour + 23, minute)}",
+    line.items.map(item => Text(item.episode.kind.label)).join("; "),
+    line.items.map(decision_cell).join("; "),
+    line.items.filter_map(item => item.decision?.note).filter(note => note != "").join("; "),
+  ]
+}
+
+fn write(rows: [List<Text>]) -> Text {
+  proved require every row in rows { row.size == 12 }
+  claim holds_table(result, rows)
+
   var out = csv.Writer.for_people(',')
-  out.write_row(headings)
-  for line in lines(found) {
-    first_hour = boundary.first_hour(line.day.date, minute)
-    out.write_row([
-      "{Date.from_day_number(line.day.date)}",
-      depth_cell(line.value.amount),
-      if line.value.is_trace { "yes" } else { "" },
-      line.value.origin.name,
-      if line.value.amount is none { "" } else { "{Date.from_day_number(line.value.source)}" },
-      line.explanation,
-      depth_cell(line.day.written),
-      depth_cell(line.day.automatic),
-      "{stamp(first_hour, minute)} to {stamp(first_hour + 23, minute)}",
-      line.items.map(item => Text(item.episode.kind.label)).join("; "),
-      line.items.map(decision_cell).join("; "),
-      line.items.filter_map(item => item.decision?.note).filter(note => note != "").join("; "),
-    ])
+  for at, row in rows {
+    invariant out.escapes_formulas() and out.separator_byte() == ','
+    invariant csv.is_written_table(out.pending_text(), rows[..at], ',', true)
+
+    spec before = out.pending_text()
+    out.write_row(row)
+    proof csv.written_table_grows(out.pending_text(), before, rows, at, out)
   }
 
+  proof csv.written_table_reads_back(out.pending_text(), rows, ',', true)
   out.take_text()
 }
+
+fn iso_date(day: DayNumber) -> Text { "{Date.from_day_number(day)}" }
 
 fn stamp(hour: Int, minute: Minute) -> Text {
   "{Date.from_day_number(hour.floor_div(24))} {words.clock(hour.floor_mod(24) * 60 + minute)}"

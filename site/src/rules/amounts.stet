@@ -7,9 +7,18 @@ pub type Tenths = Int where 0 <= it <= 1_000_000
 // so rounding each hour to a tenth would bias the day's total.
 pub type Microns = Int where 0 <= it <= 500_000
 
+// What a reader makes of digits, a point and one more digit.
+pub spec fn tenths_in(written: [u8]) -> Int? {
+  if written.size < 3 or written[written.size - 2] != '.' { return none }
+  whole = written[..written.size - 2].parse_digits(10) else return none
+  tenth = written[written.size - 1..].parse_digits(10) else return none
+  whole * 10 + tenth
+}
+
 // Writes tenths as millimeters, such as "12.5".
 pub fn millimeters(tenths: Int) -> Text {
   require tenths >= 0
+  claim tenths_in(result) == tenths
 
   "{tenths / 10}.{tenths % 10}"
 }

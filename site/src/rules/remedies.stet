@@ -3,7 +3,7 @@ import ./amounts { Tenths }
 import ./days { Day }
 import ./shares
 import ./values {
-  Origin, Value, is_dry_on_evidence, is_traceable, observed_rain_in, rain_in, rain_written,
+  Origin, Value, exact_rain_in, is_dry_on_evidence, is_traceable, observed_rain_in, rain_written,
 }
 
 // The last three are verdicts on the automatic gauge, and leave the observer's readings alone.
@@ -86,7 +86,8 @@ pub fn apply(remedy: Remedy, span: [Day]) -> List<Value> {
 
   // Spread rain adds up to the reading, which was all the rain that was written on these days.
   claim if succeeds and remedy is :spread | :spread_evenly {
-    rain_in(result) == span[span.size - 1].written and rain_in(result) == rain_written(span)
+    exact_rain_in(result) == span[span.size - 1].written
+      and exact_rain_in(result) == rain_written(span)
   }
 
   // Moving readings about, or filling the gaps between them, neither loses nor repeats any rain.

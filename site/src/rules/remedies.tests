@@ -66,7 +66,7 @@ test "moving or spreading readings neither loses nor repeats any of their rain" 
   if span.is_empty() { return }
   for remedy in [Remedy.swap, :move_earlier, :move_later, :spread, :spread_evenly, :fill] {
     given = apply(remedy, span) catch _ { continue }
-    expect rain_in(given.filter(value => value.origin is not :automatic | :scaled))
+    expect values.rain_in(given.filter(value => value.origin is not :automatic | :scaled))
       == rain_written(span)
   }
 }

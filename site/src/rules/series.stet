@@ -4,7 +4,7 @@ import ./episodes { Episode }
 import ./ledger { Decision, Ledger }
 import ./remedies
 import ./values {
-  Value, is_dry_on_evidence, is_traceable, observed_rain_in, rain_in, exact_rain_written,
+  Value, is_dry_on_evidence, is_traceable, observed_rain_in, exact_rain_written,
   use_no_reading_twice,
 }
 
@@ -52,7 +52,7 @@ pub fn reconcile(all: [Day], ledger: Ledger) -> List<Value> {
   claim every decision in ledger.decisions {
     if decision.remedy is :spread | :spread_evenly and outcome(decision, all) is not none {
       (first, last) = (decision.episode.first - all[0].date, decision.episode.last - all[0].date)
-      rain_in(result[first..last + 1]) == all[last].written
+      values.exact_rain_in(result[first..last + 1]) == all[last].written
     }
   }
 

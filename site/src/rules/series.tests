@@ -64,7 +64,7 @@ test "each reading ends up in the series once, unless it's set aside" (
       is_set_aside = decided.decisions.any(
         it => it.remedy is :replace | :discard and it.episode.covers(day.date)
       )
-      expect rain_in(observed.filter(value => value.source == day.date))
+      expect values.rain_in(observed.filter(value => value.source == day.date))
         == if is_set_aside { 0 } else { day.written else 0 }
     }
   }

@@ -66,7 +66,9 @@ pub fn rain_in(values: [Value]) -> Int { values.sum(value => Int(value.amount el
 
 pub fn rain_written(all: [Day]) -> Int { all.sum(day => Int(day.written else 0)) }
 
-// The same sum for claims about a whole record, where it can't overflow.
+// The same two sums for claims about a whole record, where they can't overflow.
+pub spec fn exact_rain_in(values: [Value]) -> Int { values.sum(value => Int(value.amount else 0)) }
+
 pub spec fn exact_rain_written(all: [Day]) -> Int { all.sum(day => Int(day.written else 0)) }
 
 // The part of the rain that comes from the observer's readings.
