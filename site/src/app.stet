@@ -6,6 +6,7 @@ import widgets/shortcuts
 import widgets/tabs
 import widgets/tooltips
 import ./desk { Screen }
+import ./intake
 import ./keys
 import ./originals
 import ./study
@@ -18,8 +19,16 @@ import ./views/series_screen { SeriesScreen }
 
 const config = site.Config { base: "./" }
 
-// The researcher's records are never removed without a yes.
+// The researcher's records are never removed or replaced without a yes.
 claim before originals.remove() { dialog.confirm returned true }
+
+claim before originals.load(_) {
+  dialog.confirm returned true or originals.may_have_own returned false
+}
+
+// Only these two actions do either, so settling, undoing and a new boundary leave the texts alone.
+claim never uses originals.load except [intake.use_draft]
+claim never uses originals.remove except [intake.remove_records]
 
 view Page() {
   var listener = shortcuts.Listener()

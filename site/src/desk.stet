@@ -74,6 +74,8 @@ pub fn stop_marking() { @marking = none }
 
 // Goes on to the next open episode, or back to the first if there's none later.
 pub fn settle(episode: Episode, remedy: Remedy, note: Str) {
+  claim never uses Storage.set_file
+
   study.settle(episode, remedy, note)
   next: read Item? = study.found.items.first_where(item => {
     item.decision is none and item.episode.first >= episode.first
@@ -84,6 +86,8 @@ pub fn settle(episode: Episode, remedy: Remedy, note: Str) {
 }
 
 pub fn reopen(episode: Episode) {
+  claim never uses Storage.set_file
+
   study.reopen(episode)
   choose_marked(episode)
   Window.focus("episode-heading")
@@ -99,12 +103,16 @@ pub fn step(by: Int) {
 }
 
 pub fn undo() {
+  claim never uses Storage.set_file
+
   (decisions, stated) = (copy study.decisions, copy study.day_boundary)
   study.undo()
   show_change_since(decisions, stated)
 }
 
 pub fn redo() {
+  claim never uses Storage.set_file
+
   (decisions, stated) = (copy study.decisions, copy study.day_boundary)
   study.redo()
   show_change_since(decisions, stated)

@@ -25,7 +25,7 @@ pub view Intake() {
 action use_draft() {
   skip if running
 
-  if not originals.is_example {
+  if originals.may_have_own() {
     is_sure = await dialog.confirm(
       "Load these in place of the current records?",
       detail: "Your decisions are kept wherever their days still have the same figures.",

@@ -41,6 +41,11 @@ fn example_originals() -> Originals {
   }
 }
 
+// Records that can't be read are still the researcher's, and so are any that are yet to be read.
+pub fn may_have_own() -> Bool {
+  @saved.is_loading or @saved.all.has(saved_key) or @saved.unreadable.has(saved_key)
+}
+
 pub fn load(records: Originals) { @saved.set(saved_key, records) }
 
 pub fn remove() { @saved.remove(saved_key) }

@@ -1,4 +1,5 @@
 // The researcher's own work, which is the day boundary and the decisions, and what follows from it.
+// The originals are saved by Storage.set_file, so a change that never uses that leaves them alone.
 import json { Json }
 import storage
 import extra/undo { History }
@@ -34,6 +35,8 @@ live saved = storage.slot(
 task forget_history_of_other_records {
   restart on originals.texts
 
+  claim never uses Storage.set_file
+
   @history.clear()
 }
 
@@ -51,17 +54,29 @@ pub live open_count = @found.items.count(item => item.decision is none)
 pub live trials = fit.trials(originals.observer, originals.logger, @day_boundary)
 pub live better_boundary = fit.clearly_better(@trials, @day_boundary)
 
-pub fn set_boundary(stated: Boundary) { take_step(it => it.boundary = copy stated) }
+pub fn set_boundary(stated: Boundary) {
+  claim never uses Storage.set_file
+
+  take_step(it => it.boundary = copy stated)
+}
 
 pub fn settle(episode: Episode, remedy: Remedy, note: Str) {
+  claim never uses Storage.set_file
+
   span = @found.days_of(episode) else return
   decision = Decision { episode, remedy, seen: ledger.seen_in(span), note }
   take_step(it => it.ledger.settle(decision))
 }
 
-pub fn reopen(episode: Episode) { take_step(it => it.ledger.reopen(episode)) }
+pub fn reopen(episode: Episode) {
+  claim never uses Storage.set_file
+
+  take_step(it => it.ledger.reopen(episode))
+}
 
 pub fn forget_lapsed() {
+  claim never uses Storage.set_file
+
   lapsed = @found.lapsed.map(decision => decision.episode)
   take_step(it => for episode in lapsed { it.ledger.reopen(episode) })
 }
@@ -69,11 +84,15 @@ pub fn forget_lapsed() {
 pub fn remove_own_work() { @saved.change(both => both.on_own = blank_work(Boundary {})) }
 
 pub fn undo() {
+  claim never uses Storage.set_file
+
   var earlier = copy @work
   if @history.undo(edit earlier) { change(it => it = copy earlier) }
 }
 
 pub fn redo() {
+  claim never uses Storage.set_file
+
   var later = copy @work
   if @history.redo(edit later) { change(it => it = copy later) }
 }

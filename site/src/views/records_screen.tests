@@ -102,3 +102,45 @@ test "removing the records removes their decisions, and brings back the example"
   tab.reload()
   expect tab.is_visible("0 of 3 settled")
 }
+
+test "saved records that can't be read aren't replaced without a yes" {
+  damaged = saved_records(manual_text, hourly_text())[..500].list()
+  tab = open_tab("/")
+  tab.store_file("originals/current", damaged)
+  tab.reload()
+  tab.click("Paste your own records")
+  tab.paste("Hand-read record", manual_text)
+  tab.paste("Automatic record", hourly_text())
+  tab.click("Use these records")
+  expect tab.is_visible("Load them")
+  tab.press("escape")
+  expect tab.stored_file("originals/current")?.body == damaged
+}
+
+test "records that another tab loads during a paste aren't replaced without a yes" {
+  (slow, quick) = (open_tab("/"), open_tab("/"))
+  for (tab, manual) in [(slow, "2024-07-01,9"), (quick, manual_text)] {
+    tab.click("Paste your own records")
+    tab.paste("Hand-read record", manual)
+    tab.paste("Automatic record", hourly_text())
+  }
+
+  quick.click("Use these records")
+  slow.click("Use these records")
+  expect slow.is_visible("Load them")
+  slow.press("escape")
+  quick.click("Episodes")
+  expect quick.is_visible("0 of 3 settled")
+}
+
+test "settling, undoing and a new boundary leave the saved records as they were" {
+  tab = open_station()
+  for step in ["Settle", "Settle", "Undo", "Redo", "Reopen", "Day boundary"] { tab.click(step) }
+
+  tab.type("The gauge is read at", "18:00")
+  tab.click("Forget")
+  tab.click("Records")
+  tab.click("Remove from this browser")
+  tab.press("escape")
+  expect tab.stored_file("originals/current")?.body == saved_records(manual_text, hourly_text())
+}
