@@ -1,3 +1,5 @@
+import ./amounts
+
 fn date_text(cell: Str, order: DateOrder = :day_first) -> Text {
   "{Date.from_day_number(read_date(cell, order) else return "unreadable")}"
 }
@@ -28,6 +30,10 @@ expect read_depth("12,5") == Depth.measured(12_500)
 expect read_depth(".254") == Depth.measured(254)
 expect read_depth("0.59999999999") == Depth.measured(600)
 expect read_depth("Tr") == Depth.trace
+
+test "each depth that the page writes reads back the same" (tenths: amounts.Tenths) {
+  expect read_depth(amounts.millimeters(tenths)) == Depth.measured(tenths * 100)
+}
 
 test "a mark for no reading is never read as zero" {
   cell = each("", "-", "NA", "NaN", "M", "*", "-999", "-99.9", "-9999.0")

@@ -69,6 +69,7 @@ pub fn pair_up(observer: manual.Record, logger: hourly.Record, boundary: Boundar
   claim are_consecutive(result)
   claim every day in result {
     day.written == observer.entries.get(day.date)?.amount
+      and day.is_trace == (observer.entries.get(day.date)?.is_trace else false)
       and day.automatic == total_of(day.date, logger, boundary)
   }
 

@@ -55,6 +55,11 @@ pub fn read(text: Str, order: DateOrder) -> Record {
     }
   }
 
+  // The page shows a trace as dry, so a missing reading is never marked as one.
+  claim every _, entry in result.entries {
+    if entry.is_trace { entry.amount == 0 }
+  }
+
   found = rows.read(text, order)
   doubted = Set.of(found.doubted.map(stamp => stamp.day))
   var entries = Map<DayNumber, Entry>(), problems = found.problems

@@ -40,6 +40,18 @@ test "a paste that can't be used says why, and waits while another screen is ope
   expect tab.is_disabled("Use these records")
 }
 
+test "a mistyped first row is listed, and so are both lines for a date in doubt" {
+  tab = open_tab("/")
+  tab.click("Paste your own records")
+  tab.paste("Hand-read record", "date,mm\nl/07/2024,4\n2024-07-02,0\n2024-07-02,4O.5")
+  expect tab.texts(css(".summary")) == ["0 days read, 1 missing, 2 Jul 2024"]
+  expect tab.texts(css(".problems li")) == [
+    "Line 2 doesn't begin with a date such as 2024-07-03: l/07/2024,4",
+    "Line 3 shares its date or hour with a line that can't be used: 2024-07-02,0",
+    "Line 4 has no depth that can be read as millimeters: 2024-07-02,4O.5",
+  ]
+}
+
 test "dates are read in the order that's chosen" {
   tab = open_tab("/")
   tab.click("Paste your own records")
