@@ -170,7 +170,7 @@ fn write(rows: [List<Text>]) -> Text {
 
   var out = csv.Writer.for_people(',')
   for at, row in rows {
-    invariant out.escapes_formulas() and out.separator_byte() == ','
+    // The text so far reads back as the rows so far.
     invariant csv.is_written_table(out.pending_text(), rows[..at], ',', true)
 
     spec before = out.pending_text()

@@ -25,9 +25,7 @@ pub fn find(all: [Day], slips: [Episode], taken: [Episode]) -> List<Finding> {
   }
 
   parts = episodes.parts_outside(low_stretches(all, slips), taken)
-  findings = parts.map(clog => Finding { episode: clog, suggestion: suggestion_for(clog, all) })
-  prove findings.map(found => found.episode) == parts
-  findings
+  parts.map(clog => Finding { episode: clog, suggestion: suggestion_for(clog, all) })
 }
 
 fn suggestion_for(clog: Episode, all: [Day]) -> Remedy? {

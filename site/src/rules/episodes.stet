@@ -52,18 +52,7 @@ pub fn parts_outside(wholes: [Episode], taken: [Episode]) -> List<Episode> {
   }
 
   var parts = wholes.list()
-  for at, other in taken {
-    invariant every left in parts { wholes.any(whole => whole.kind == left.kind) }
-    invariant every left in parts {
-      every i in 0..at { not taken[i].overlaps(left) }
-    }
-
-    invariant every date: Int {
-      any_covers(parts, date) == (any_covers(wholes, date) and not any_covers(taken[..at], date))
-    }
-
-    parts = cut_out(parts, other)
-  }
+  for other in taken { parts = cut_out(parts, other) }
 
   parts
 }

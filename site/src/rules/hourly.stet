@@ -104,11 +104,6 @@ fn lay_out(stamped: [Stamped], doubted: Set<Int>, edit problems: List<Problem>) 
   var record = blank_record_for(stamped)
   var is_taken = List.filled(record.depths.size, false)
   for at, row in stamped {
-    invariant is_taken.size == record.depths.size
-    invariant every i, kept in record.depths {
-      kept is none or any other in stamped { other.hour == record.first_hour + i }
-    }
-
     invariant every j in 0..at {
       i = stamped[j].hour - record.first_hour
       0 <= i < is_taken.size

@@ -52,6 +52,7 @@ pub fn read(text: Str, order: DateOrder) -> Rows {
 
   var found = Rows { usable: [], problems: [], doubted: [] }
   for index, line in lines_of(text) {
+    // Each line so far that could hold a reading is a row or a problem.
     invariant every i in 0..index {
       is_comment(lines[i]) or not has_figure(lines[i]) or found.accounts_for(i + 1)
     }

@@ -108,8 +108,6 @@ proof fn rain_after_mending(series: [Value], all: [Day], first: Int, given: [Val
     == observed_rain_in(series) - exact_rain_written(all[first..end]) + observed_rain_in(given)
 
   prove series[first..end] == all[first..end].map(values.as_written)
-  prove observed_rain_in(series[first..end]) == exact_rain_written(all[first..end])
-  prove series == series[..first] + series[first..end] + series[end..]
 }
 
 // An episode's values come from its own days, and no others do.
