@@ -32,7 +32,7 @@ fn suggestion_for(clog: Episode, all: [Day]) -> Remedy? {
   if scale_for(try clog.days_in(all)) is none { :reject_gauge } else { :scale_gauge }
 }
 
-fn low_stretches(all: [Day], slips: [Episode]) -> List<Episode> {
+pub fn low_stretches(all: [Day], slips: [Episode]) -> List<Episode> {
   claim every clog in result { clog.kind is :clog }
 
   usual = catches.usual(all)

@@ -43,6 +43,13 @@ pub fn read(text: Str, order: DateOrder) -> Rows {
     1 <= row.line <= lines.size and read_line(lines[row.line - 1], row.line, order) == :row(row)
   }
 
+  // A good line is only left out along with all the others for its date, so none is outvoted.
+  claim every i, line in lines {
+    if not is_comment(line) and read_line(line, i + 1, order) is :row(row) {
+      result.usable.has(row) or result.usable.all(other => other.day != row.day)
+    }
+  }
+
   // A line that's refused puts its date, or its hour, in doubt.
   claim every i, line in lines {
     if not is_comment(line) and read_line(line, i + 1, order) is :refused(_) {
@@ -55,6 +62,14 @@ pub fn read(text: Str, order: DateOrder) -> Rows {
     // Each line so far that could hold a reading is a row or a problem.
     invariant every i in 0..index {
       is_comment(lines[i]) or not has_figure(lines[i]) or found.accounts_for(i + 1)
+    }
+
+    // Each good one is a row, and each of the others has put its stamp in doubt.
+    invariant every i in 0..index {
+      is_comment(lines[i]) or match read_line(lines[i], i + 1, order) {
+        :row(row) => found.usable.has(row)
+        :refused(_) => if stamp_of(lines[i], order) is some(stamp) { found.doubted.has(stamp) }
+      }
     }
 
     if is_comment(line) { continue }
@@ -208,6 +223,10 @@ fn set_strays_aside(take rows: Rows) -> Rows {
   }
 
   claim every row in result.usable { (old rows).usable.has(row) }
+  claim every row in (old rows).usable {
+    result.usable.has(row) or result.usable.all(other => other.day != row.day)
+  }
+
   claim result.doubted == (old rows).doubted
 
   strays = stray_dates(rows.usable)

@@ -24,6 +24,12 @@ pub fn of(paired: [Day], decided: Ledger) -> Survey {
   claim every i, day in result.days { day == Day { ..paired[i], trust: day.trust } }
   claim result.values == series.reconcile(result.days, decided)
 
+  // Every day of a clog that the search finds is in a listed clog, whatever has been decided.
+  spec stretches = clogs.low_stretches(paired, likely_slips(paired))
+  claim every date: Int {
+    if episodes.any_covers(stretches, date) { result.items.any(item => item.is_clog_on(date)) }
+  }
+
   // The gauge is distrusted on every day of a clog, unless the verdict is that it's not one.
   claim every item in result.items {
     every day in result.days {
@@ -93,6 +99,11 @@ spec fn are_consistent(clog_items: [Item]) -> Bool {
 }
 
 fn survey_clogs(paired: [Day], decided: Ledger) -> List<Item> {
+  spec stretches = clogs.low_stretches(paired, likely_slips(paired))
+  claim every date: Int {
+    if episodes.any_covers(stretches, date) { result.any(item => item.is_clog_on(date)) }
+  }
+
   claim are_consistent(result)
   claim every item in result { item.episode.kind is :clog }
   claim every decision in decided.decisions {
@@ -102,9 +113,12 @@ fn survey_clogs(paired: [Day], decided: Ledger) -> List<Item> {
   }
 
   standing = decided.decisions.filter(it => it.episode.kind is :clog and it.stands_on(paired))
-  likely_slips = slips.find(expectations(paired, []), []).map(finding => finding.episode)
-  found = clogs.find(paired, likely_slips, standing.map(decision => decision.episode))
+  found = clogs.find(paired, likely_slips(paired), standing.map(decision => decision.episode))
   standing.map(settled) + found.map(open)
+}
+
+fn likely_slips(paired: [Day]) -> List<Episode> {
+  slips.find(expectations(paired, []), []).map(finding => finding.episode)
 }
 
 fn survey_readings(judged: [Day], decided: Ledger, clogged: [Episode]) -> List<Item> {
