@@ -37,6 +37,12 @@ test "a line that can't be read leaves its date missing, whatever another line s
   expect record.problems.map(problem => problem.line) == [2, 3]
 }
 
+test "a zero beside something that isn't understood is missing, and is listed" {
+  rest = each("0,ERR", "0,#N/A", "0.0,(M)", "T,gauge broken", "0,-6999", "0,5mm", "09:00Z;12,0")
+  record = read("2024-07-01,{rest}", :day_first)
+  expect amounts_in(record, 1) == [none] and record.problems.size == 1
+}
+
 // The page's list has a row for each line, and can't have two for one.
 test "a line with two faults is listed once" {
   record = read("2024-07-01,0\n2024-07-01,1.25", :day_first)
