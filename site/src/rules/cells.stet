@@ -89,6 +89,15 @@ fn read_microns(number: Str) -> Int? {
   (ten_thousandths + 5) / 10
 }
 
+// Loggers and observers have endless ways to say that a zero is no reading, so it's the remarks
+// that leave one standing that are listed.
+const harmless_remarks: List<Text> = [
+  "", "ok", "good", "valid", "dry", "no rain", "clear", "fine", "fair", "sunny", "cloudy",
+  "overcast", "dew", "fog", "haze", "mist", "drizzle", "t", "tr", "trace",
+]
+
+pub fn is_harmless(remark: Str) -> Bool { harmless_remarks.has(remark.lower_ascii()) }
+
 const missing_phrases: List<Text> = [
   "missing", "no data", "no reading", "not measured", "not observed", "not read", "not recorded",
 ]

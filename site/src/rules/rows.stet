@@ -106,14 +106,15 @@ fn has_figure(line: Str) -> Bool {
 }
 
 // Whether a line's cells bear out a depth. One of them has to give it, and none may be the flag M
-// or missing. A dry depth also takes that none is any other mark for no reading.
+// or missing. A dry depth also takes that the rest are harmless, and none is a mark for no reading.
 spec fn bear_out(row_cells: [Text], depth: Depth) -> Bool {
   if depth is :missing { return true }
   row_cells.any(cell => cells.read_depth(cell) == depth) and every i, cell in row_cells {
     is_stamp = i == 0 or (i == 1 and cells.read_time(cell) is not none)
     is_flag = cell.lower_ascii() is "m" | "missing"
     is_mark = cell != "" and cells.read_depth(cell) == Depth.missing
-    is_stamp or not (is_flag or (is_mark and depth is :trace | :measured(0)))
+    is_unknown = cells.read_depth(cell) != depth and not cells.is_harmless(cell)
+    is_stamp or not (is_flag or ((is_mark or is_unknown) and depth is :trace | :measured(0)))
   }
 }
 
@@ -176,6 +177,11 @@ fn depth_in(rest: [Text]) -> Depth {
   // A line that has a mark for no reading, in any of its cells, is never dry.
   claim if succeeds and result is :trace | :measured(0) {
     every cell in rest { cell == "" or cells.read_depth(cell) != Depth.missing }
+  }
+
+  // Nor is one that says anything else, unless that's known to be harmless.
+  claim if succeeds and result is :trace | :measured(0) {
+    every i in 1..rest.size { cells.is_harmless(rest[i]) }
   }
 
   // One that's flagged M or missing has no depth at all.

@@ -54,4 +54,13 @@ test "rain stands beside a mark for no remark, but not beside a flag" {
 
 expect faults("2024-07-03,0,\n2024-07-04,0,OK\n2024-07-05,0,mist\n2024-07-06,NA,M") == []
 
+test "however its separators are mixed, a line gives its whole depth or none" {
+  gaps = [",", ";", "\t", " "]
+  (first, second) = (gaps[each(0..4)], gaps[each(0..4)])
+  line = "2024-07-03{first}09:00{each("", "Z", "+05:30")}{second}12,0"
+  rows = read(line, :day_first)
+  expect rows.usable.all(row => row.depth == :measured(12_000))
+  expect rows.usable.size + rows.problems.size == 1
+}
+
 test "any text can be read without a panic" (text: Text, order: DateOrder) { _ = read(text, order) }
