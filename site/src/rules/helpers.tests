@@ -19,6 +19,7 @@ pub table Cell    | text: Str      | tenths: Int? | is_readable: Bool {
   coded           | "-999"         | none         | true
   flagged_dry     | "0,M"          | none         | false
   flagged_wet     | "40.5,missing" | none         | false
+  unknown_flag    | "0,ERR"        | none         | false
   mistyped        | "4O.5"         | none         | false
   unclosed        | "\"0"          | none         | false
 }

@@ -9,6 +9,7 @@ pub table Fault | message: Str {
   no_depth      | "has no depth that can be read as millimeters"
   two_numbers   | "has more than one number, so it's unclear which is the rain"
   disowned      | "has a depth, and also says that there was no reading"
+  doubtful_dry  | "is dry, but has a flag or a remark that might mean that there was no reading"
   too_fine      | "is finer than a tenth of a millimeter"
   too_deep      | "is too deep to be rain, or is a code for no reading"
   conflict      | "repeats another line's date or hour with a different depth, so neither is used"
@@ -196,6 +197,10 @@ fn depth_in(rest: [Text]) -> Depth {
   remarks = rest[1..]
   if remarks.any(cell => cells.read_depth(cell) is some(:measured(_))) { fail Fault.two_numbers }
   if cells.is_disowned(depth, remarks) { fail Fault.disowned }
+  if depth is :trace | :measured(0) and not remarks.all(cell => cells.is_harmless(cell)) {
+    fail Fault.doubtful_dry
+  }
+
   depth
 }
 
