@@ -76,6 +76,12 @@ test "a verdict on part of a clog leaves the rest of it open" {
   }
 }
 
+test "a gauge that was last seen blocked can't call the eighth day of a gap dry" {
+  written = List<Tenths?>.filled(10, 200) + List<Tenths?>.filled(8, none)
+  automatic = List<Tenths?>.filled(6, 200) + List<Tenths?>.filled(12, 0)
+  expect of(days_of(written, automatic), Ledger()).days[17].stand_in() is none
+}
+
 // With few depths to choose from, the gauges often agree, and slips arise by chance.
 table Depth | amount: Tenths? {
   absent    | none
