@@ -169,3 +169,30 @@ test "a funnel that loses half its rain is found, from its first day to its last
 
   expect listed(of(clogged, Ledger())) == ["clog 20-29"]
 }
+
+type Absence = Int where 0 <= it <= 400
+
+// The funnel is seen to be clear, then blocked for five days, and then clear again. The observer is
+// away for any time on either side of those five.
+test "the gauge isn't trusted for a gap between a clog and a day that shows it clear" (
+  before: Absence,
+  after: Absence,
+) {
+  var written = List<Tenths?>(), automatic = List<Tenths?>()
+  stretches: List<(Int, Tenths?, Tenths)> = [
+    (8, 200, 200),
+    (before, none, 0),
+    (5, 200, 0),
+    (after, none, 0),
+    (8, 200, 200),
+  ]
+  for (size, reading, caught) in stretches {
+    written.grow_by(size, reading)
+    automatic.grow_by(size, caught)
+  }
+
+  for day in of(days_of(written, automatic), Ledger()).days {
+    if day.written is none { expect day.stand_in() is none }
+    if day.automatic == 200 { expect day.trust is :sound }
+  }
+}
