@@ -38,25 +38,32 @@ pub fn low_stretches(all: [Day], slips: [Episode]) -> List<Episode> {
   usual = catches.usual(all)
   telling = catches.ratios(all).filter(ratio => not slips.any(slip => slip.covers(ratio.date)))
   runs = telling.split_where(ratio => ratio.percent * 100 >= usual * recovered_catch)
-  runs.filter_map(run => {
+  runs.flat_map(run => {
     low = run.filter(ratio => ratio.percent * 100 < usual * low_catch)
-    if low.size < least_low_days { return none }
-    Episode {
-      kind: :clog,
-      first: reach(all, low[0].date, -1, telling),
-      last: reach(all, low[low.size - 1].date, 1, telling),
-    }
+    if low.size < least_low_days { return [] }
+
+    // The clog's own catch says little about distant days, so those get a verdict of their own.
+    near = around(low, longest_reach, all, telling)
+    [near] + episodes.parts_outside([around(low, all.size, all, telling)], [near])
   })
+}
+
+fn around(low: [Ratio], most_days: Int, all: [Day], telling: [Ratio]) -> Episode {
+  Episode {
+    kind: :clog,
+    first: reach(all, low[0].date, -1, most_days, telling),
+    last: reach(all, low[low.size - 1].date, 1, most_days, telling),
+  }
 }
 
 // Nothing shows that the funnel was clear just before the first low day or just after the last.
 // So a clog reaches out to the missing readings there, which would be filled from the gauge.
-fn reach(all: [Day], from: Int, step: Int, telling: [Ratio]) -> DayNumber {
+fn reach(all: [Day], from: Int, step: Int, most_days: Int, telling: [Ratio]) -> DayNumber {
   var farthest = from
-  for distance in 1..=longest_reach {
+  for distance in 1..=most_days {
     day = all.get(from + distance * step - all[0].date) else break
     if telling.any(ratio => ratio.date == day.date) { break }
-    if day.written is none { farthest = day.date }
+    if day.written is none and day.automatic is not none { farthest = day.date }
   }
 
   farthest

@@ -33,6 +33,12 @@ test "missing readings at the ends are part of the clog" {
   expect clogs_in([100, 100, none, 50, 50, 50, 50, 50, none, none, 100, 100]) == ["scale_gauge 2-9"]
 }
 
+test "missing readings over a week away are a clog of their own, which isn't scaled" {
+  percents: List<Int?> = [100, 50, 50, 50, 50]
+  expect clogs_in(percents + List<Int?>.filled(10, none))
+    == ["scale_gauge 1-11", "reject_gauge 12-14"]
+}
+
 test "slips aren't evidence, and a stretch that's taken isn't found again" {
   percents: List<Int?> = [100, 100, 100, 50, 50, 50, 50, 100, 100]
   expect clogs_in(percents, slips: [Episode { kind: :wrong_date, first: 3, last: 4 }]) == []
