@@ -1,5 +1,5 @@
 import test_tabs { BrowserTab, css }
-import ../helpers { open_station }
+import ../helpers { hourly_text, manual_text, open_station, saved_records }
 
 with test_tabs
 
@@ -62,6 +62,33 @@ test "rejecting the gauge takes back a value that came from it" {
   expect tab.has_text(css(".lapsed"), "fill from the gauge, 7 Jul 2024")
   tab.click("Daily record")
   expect tab.texts(css(".box"))[6] == "?"
+}
+
+test "a marked clog stays open when its verdict is reopened, lapses or is forgotten" {
+  tab = open_station()
+  tab.click("No reading, 7 Jul 2024")
+  tab.click("Settle")
+  mark(tab, "Clogged funnel", "2024-07-06", "2024-07-08")
+  for step in ["Look at these days", "Don't use the gauge", "Settle"] { tab.click(step) }
+
+  way = each("reopened", "lapsed", "forgotten")
+  if way == "reopened" {
+    tab.click("Clogged funnel, 6–8 Jul 2024, settled")
+    tab.click("Reopen")
+  } else {
+    corrected = manual_text.replace("20.5", "20.6")
+    tab.store_file("originals/current", saved_records(corrected, hourly_text()))
+    if way == "forgotten" { tab.click("Forget") }
+  }
+
+  tab.reload()
+  tab.click("Daily record")
+  expect tab.texts(css(".box"))[6] == "?"
+  tab.click("Episodes")
+  for step in ["Clogged funnel, 6–8 Jul 2024", "It's not a clog", "Settle"] { tab.click(step) }
+
+  tab.click("Daily record")
+  expect tab.texts(css(".box"))[6] == if way == "forgotten" { "?" } else { "12.4" }
 }
 
 test "a marked episode that's reopened stays on the desk" {
