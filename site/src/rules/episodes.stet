@@ -43,6 +43,10 @@ pub fn Episode.days_in(self, all: [Day]) -> [Day]? {
   all.slice(@first - start, @last - start + 1)
 }
 
+pub spec fn is_within(all: [Day], date: Int) -> Bool {
+  not all.is_empty() and all[0].date <= date <= all[all.size - 1].date
+}
+
 // What's left of some episodes without the days in `taken`.
 pub fn parts_outside(wholes: [Episode], taken: [Episode]) -> List<Episode> {
   claim every left in result { wholes.any(whole => whole.kind == left.kind) }

@@ -2,7 +2,7 @@
 import json { Json }
 import ./amounts { Tenths }
 import ./days { Day }
-import ./episodes { Episode }
+import ./episodes { Episode, any_covers }
 import ./remedies { Remedy }
 
 // What the two gauges said about a day when a decision was made.
@@ -26,6 +26,8 @@ pub fn Decision.stands_on(self, all: [Day]) -> Bool {
   seen_in(span) == @seen
 }
 
+fn Decision.distrusts_gauge(self) -> Bool { @episode.kind is :clog and @remedy is not :trust_gauge }
+
 pub type Ledger { pub readonly decisions: List<Decision> = [] }
   // No day's reading is decided twice, and nor is its gauge.
   // allow(slow-guard): A person makes each decision by hand, so there are hundreds at most.
@@ -39,11 +41,26 @@ pub Ledger is Json
 
 pub fn Ledger.new() -> Ledger { Ledger {} }
 
+// The days that the researcher has called clogged, whatever has become of their figures.
+pub fn Ledger.clogs(self) -> List<Episode> {
+  @decisions.filter(decision => decision.distrusts_gauge()).map(decision => decision.episode)
+}
+
 // The new decision takes the place of any that it clashes with.
 pub fn Ledger.settle(edit self, take decision: Decision) {
   claim @decisions.last() == decision
   claim every other in old @decisions {
     other.episode.clashes_with(decision.episode) or @decisions.has(other)
+  }
+
+  // Only a verdict on a day changes whether it's called clogged.
+  claim every date: Int {
+    any_covers(@clogs(), date)
+      == if decision.episode.kind is :clog and decision.episode.covers(date) {
+        decision.remedy is not :trust_gauge
+      } else {
+        any_covers((old self).clogs(), date)
+      }
   }
 
   @decisions.retain(other => not other.episode.clashes_with(decision.episode))
@@ -52,6 +69,9 @@ pub fn Ledger.settle(edit self, take decision: Decision) {
 
 pub fn Ledger.reopen(edit self, episode: Episode) {
   claim @decisions == (old @decisions).filter(decision => decision.episode != episode)
+  claim every date: Int {
+    any_covers(@clogs(), date) == any_covers((old self).clogs(), date)
+  }
 
   @decisions.retain(decision => decision.episode != episode)
 }

@@ -30,6 +30,13 @@ pub fn of(paired: [Day], decided: Ledger) -> Survey {
     if episodes.any_covers(stretches, date) { result.items.any(item => item.is_clog_on(date)) }
   }
 
+  // So is every day of the record that the researcher has called clogged.
+  claim every date: Int {
+    if episodes.any_covers(decided.clogs(), date) and episodes.is_within(paired, date) {
+      result.items.any(item => item.is_clog_on(date))
+    }
+  }
+
   // The gauge is distrusted on every day of a clog, unless the verdict is that it's not one.
   claim every item in result.items {
     every day in result.days {
