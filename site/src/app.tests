@@ -111,6 +111,16 @@ test "two tabs keep each other's decisions, and neither can undo the other's" {
   expect first.is_visible("1 of 8 settled") and second.is_disabled("Undo")
 }
 
+test "work that was saved with no list of open clogs still stands" {
+  boundary = `{"reading_time":540,"dating":"day_of_reading","stamping":"hour_end","lead":0}`
+  decision = `{"episode":{"kind":"skipped","first":19911,"last":19911},"remedy":"fill","seen":[{"automatic":124}]}`
+  work = `{"boundary":` + boundary + `,"ledger":{"decisions":[` + decision + `]}}`
+  tab = open_station()
+  tab.store(:unsent, "work", `{"on_example":` + work + `,"on_own":` + work + `}`)
+  tab.reload()
+  expect tab.is_visible("1 of 3 settled")
+}
+
 test "a decision that can't be saved isn't lost in silence" {
   tab = open_tab("/")
   tab.click("Settle")

@@ -24,8 +24,28 @@ pub fn find(all: [Day], slips: [Episode], taken: [Episode]) -> List<Finding> {
       == (any_covers(stretches, date) and not any_covers(taken, date))
   }
 
-  parts = episodes.parts_outside(low_stretches(all, slips), taken)
-  parts.map(clog => Finding { episode: clog, suggestion: suggestion_for(clog, all) })
+  episodes.parts_outside(low_stretches(all, slips), taken).map(clog => finding_for(clog, all))
+}
+
+pub fn finding_for(clog: Episode, all: [Day]) -> Finding {
+  Finding { episode: clog, suggestion: suggestion_for(clog, all) }
+}
+
+// The parts of some clogs that the record covers, since a new one may be shorter.
+pub fn within(all: [Day], marked: [Episode]) -> List<Episode> {
+  claim every clog in result { clog.kind is :clog }
+  claim every date: Int {
+    any_covers(result, date) == (any_covers(marked, date) and episodes.is_within(all, date))
+  }
+
+  (some(start), some(end)) = (all.first(), all.last()) else return []
+  var parts = List<Episode>()
+  for clog in marked {
+    (first, last) = (max(clog.first, start.date), min(clog.last, end.date))
+    if first <= last { parts.push(Episode { kind: :clog, first, last }) }
+  }
+
+  parts
 }
 
 fn suggestion_for(clog: Episode, all: [Day]) -> Remedy? {

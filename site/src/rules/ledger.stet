@@ -28,7 +28,9 @@ pub fn Decision.stands_on(self, all: [Day]) -> Bool {
 
 fn Decision.distrusts_gauge(self) -> Bool { @episode.kind is :clog and @remedy is not :trust_gauge }
 
-pub type Ledger { pub readonly decisions: List<Decision> = [] }
+// `open_clogs` have had a verdict against the gauge, which was then taken back or forgotten. The
+// search may not find them, so they're kept until there's another.
+pub type Ledger { pub readonly decisions: List<Decision> = [], open_clogs: List<Episode> = [] }
   // No day's reading is decided twice, and nor is its gauge.
   // allow(slow-guard): A person makes each decision by hand, so there are hundreds at most.
   claim every later in 0..@decisions.size {
@@ -42,8 +44,15 @@ pub Ledger is Json
 pub fn Ledger.new() -> Ledger { Ledger {} }
 
 // The days that the researcher has called clogged, whatever has become of their figures.
-pub fn Ledger.clogs(self) -> List<Episode> {
-  @decisions.filter(decision => decision.distrusts_gauge()).map(decision => decision.episode)
+pub fn Ledger.clogs(self) -> List<Episode> { @open_clogs + clogs_in(@decisions) }
+
+fn clogs_in(decisions: [Decision]) -> List<Episode> {
+  claim every date: Int {
+    any_covers(result, date)
+      == decisions.any(it => it.distrusts_gauge() and it.episode.covers(date))
+  }
+
+  decisions.filter(decision => decision.distrusts_gauge()).map(decision => decision.episode)
 }
 
 // The new decision takes the place of any that it clashes with.
@@ -63,6 +72,11 @@ pub fn Ledger.settle(edit self, take decision: Decision) {
       }
   }
 
+  if decision.episode.kind is :clog {
+    replaced = @decisions.filter(other => other.episode.clashes_with(decision.episode))
+    @open_clogs = episodes.parts_outside(@open_clogs + clogs_in(replaced), [decision.episode])
+  }
+
   @decisions.retain(other => not other.episode.clashes_with(decision.episode))
   @decisions.push(decision)
 }
@@ -73,5 +87,6 @@ pub fn Ledger.reopen(edit self, episode: Episode) {
     any_covers(@clogs(), date) == any_covers((old self).clogs(), date)
   }
 
+  @open_clogs += clogs_in(@decisions.filter(decision => decision.episode == episode))
   @decisions.retain(decision => decision.episode != episode)
 }

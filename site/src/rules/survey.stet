@@ -111,6 +111,12 @@ fn survey_clogs(paired: [Day], decided: Ledger) -> List<Item> {
     if episodes.any_covers(stretches, date) { result.any(item => item.is_clog_on(date)) }
   }
 
+  claim every date: Int {
+    if episodes.any_covers(decided.clogs(), date) and episodes.is_within(paired, date) {
+      result.any(item => item.is_clog_on(date))
+    }
+  }
+
   claim are_consistent(result)
   claim every item in result { item.episode.kind is :clog }
   claim every decision in decided.decisions {
@@ -120,8 +126,12 @@ fn survey_clogs(paired: [Day], decided: Ledger) -> List<Item> {
   }
 
   standing = decided.decisions.filter(it => it.episode.kind is :clog and it.stands_on(paired))
-  found = clogs.find(paired, likely_slips(paired), standing.map(decision => decision.episode))
-  standing.map(settled) + found.map(open)
+  taken = standing.map(decision => decision.episode)
+  marked = episodes.parts_outside(clogs.within(paired, decided.clogs()), taken)
+  found = clogs.find(paired, likely_slips(paired), taken + marked)
+  standing.map(settled)
+    + marked.map(clog => open(clogs.finding_for(clog, paired)))
+    + found.map(open)
 }
 
 fn likely_slips(paired: [Day]) -> List<Episode> {

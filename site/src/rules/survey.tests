@@ -82,6 +82,33 @@ test "a gauge that was last seen blocked can't call the eighth day of a gap dry"
   expect of(days_of(written, automatic), Ledger()).days[17].stand_in() is none
 }
 
+type Place = Int where 0 <= it < 17
+
+// The page keys its list by episode, so none may be there twice.
+test "clogs never overlap, however they're marked, reopened and cut short" (
+  steps: List<(Place, Place, Bool, Bool)>,
+  start: Place,
+) {
+  var decided = Ledger()
+  for (one, other, is_rejected, is_reopened) in steps {
+    episode = Episode { kind: :clog, first: min(one, other), last: max(one, other) }
+    seen = ledger.seen_in(clogged_fortnight()[episode.first..episode.last + 1])
+    decided.settle(Decision {
+      episode,
+      remedy: if is_rejected { :reject_gauge } else { :trust_gauge },
+      seen,
+    })
+
+    if is_reopened { decided.reopen(episode) }
+  }
+
+  found = of(clogged_fortnight()[start..], decided)
+  for i, item in found.items {
+    expect found.days_of(item.episode) is not none
+    expect not found.items[..i].any(other => other.episode.clashes_with(item.episode))
+  }
+}
+
 // With few depths to choose from, the gauges often agree, and slips arise by chance.
 table Depth | amount: Tenths? {
   absent    | none

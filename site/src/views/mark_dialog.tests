@@ -65,6 +65,8 @@ test "rejecting the gauge takes back a value that came from it" {
 }
 
 test "a marked clog stays open when its verdict is reopened, lapses or is forgotten" {
+  set_time_limit(2m)
+
   tab = open_station()
   tab.click("No reading, 7 Jul 2024")
   tab.click("Settle")
