@@ -50,6 +50,13 @@ test "a decision lapses when its figures change, and survives a change elsewhere
   expect amounts_in(changed, decided)[..3] == [99, none, 100]
 }
 
+test "a zero that's marked as missing isn't dry again when the gauge's figure changes" {
+  var decided = Ledger(), changed = week()
+  decided.settle(decide(week(), :mismatch, 6, 6, :discard))
+  changed[6].automatic = 2
+  expect amounts_in(changed, decided)[6] is none
+}
+
 type Place = Int where 0 <= it < 7
 
 // Any remedy is tried on any days, so decisions overlap, replace each other and are refused.
