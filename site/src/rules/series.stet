@@ -33,6 +33,15 @@ spec fn carries_out(series: [Value], decision: Decision, all: [Day]) -> Bool {
   every i, value in given { series.get(decision.episode.first - start.date + i) == value }
 }
 
+// Whether a decision marks these very entries as missing.
+spec fn strikes_out(decision: Decision, all: [Day]) -> Bool {
+  span = decision.episode.days_in(all) else return false
+  decision.episode.kind is not :clog
+    and decision.remedy is :discard
+    and decision.seen.size == span.size
+    and every i, day in span { decision.seen[i].written == day.written }
+}
+
 pub fn reconcile(all: [Day], ledger: Ledger) -> List<Value> {
   claim result.size == all.size
   claim every i, value in result { is_traceable(value, all[i], all) }
@@ -58,6 +67,15 @@ pub fn reconcile(all: [Day], ledger: Ledger) -> List<Value> {
 
   // Every decision that stands takes effect, and no other decision disturbs it.
   claim every decision in ledger.decisions { carries_out(result, decision, all) }
+
+  // An entry that's been marked as missing stays missing, whatever the gauge comes to say.
+  claim every decision in ledger.decisions {
+    if strikes_out(decision, all) {
+      every i, value in result {
+        if decision.episode.covers(all[0].date + i) { value.amount is none }
+      }
+    }
+  }
 
   // All of the observer's rain is in the series, once, but for what was set aside on purpose.
   claim observed_rain_in(result) + ledger.decisions.sum(decision => rain_set_aside(decision, all))
