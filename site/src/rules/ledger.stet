@@ -16,13 +16,19 @@ pub fn seen_in(span: [Day]) -> List<Seen> {
 
 // A decision only stands while its days have the figures that it was made on. It lapses if a new
 // record, another boundary or a verdict on a clog changes them, and returns if they change back.
+// Marking entries as missing takes nothing from the gauge, so that only depends on the entries.
 pub fn Decision.stands_on(self, all: [Day]) -> Bool {
   claim result
     == (@episode.days_in(all) is some(now) and @seen.size == now.size and every i, day in now {
-      @seen[i].written == day.written and @seen[i].automatic == day.stand_in()
+      @seen[i].written == day.written
+        and (@remedy is :discard or @seen[i].automatic == day.stand_in())
     })
 
   span = @episode.days_in(all) else return false
+  if @remedy is :discard {
+    return span.map(day => day.written) == @seen.map(seen => seen.written)
+  }
+
   seen_in(span) == @seen
 }
 

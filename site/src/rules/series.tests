@@ -55,6 +55,8 @@ test "a zero that's marked as missing isn't dry again when the gauge's figure ch
   decided.settle(decide(week(), :mismatch, 6, 6, :discard))
   changed[6].automatic = 2
   expect amounts_in(changed, decided)[6] is none
+  changed[6].written = 3
+  expect amounts_in(changed, decided)[6] == 3
 }
 
 type Place = Int where 0 <= it < 7
