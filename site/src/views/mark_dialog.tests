@@ -93,6 +93,17 @@ test "a marked clog stays open when its verdict is reopened, lapses or is forgot
   expect tab.texts(css(".box"))[6] == if way == "forgotten" { "?" } else { "12.4" }
 }
 
+test "a zero on a day that's marked as having no reading can be made missing" {
+  tab = open_station()
+  mark(tab, "No reading", "2024-07-06", "2024-07-07")
+  tab.click("Look at these days")
+  tab.click(css(".choice:last-child input"))
+  expect tab.has_text(css(".choice:last-child strong"), "missing")
+  tab.click("Settle")
+  tab.click("Daily record")
+  expect tab.texts(css(".box"))[5..7] == ["?", "?"]
+}
+
 test "a marked episode that's reopened stays on the desk" {
   tab = open_station()
   mark(tab, "Gauges disagree", "2024-07-01", "2024-07-01")
