@@ -11,11 +11,14 @@ pub table Kind | label: Str {
   mismatch     | "Gauges disagree"
 }
 
-pub fn Kind.remedies(self) -> List<Remedy> {
+// A stretch that's marked by hand as having no reading may have entries all the same. Keeping those
+// wouldn't leave it missing.
+pub fn Kind.remedies(self, span: [Day]) -> List<Remedy> {
   match self {
     :wrong_date => [:swap, :move_earlier, :move_later, :keep]
     :lumped => [:spread, :spread_evenly, :fill, :discard, :keep]
     :clog => [:scale_gauge, :reject_gauge, :trust_gauge]
+    :skipped if span.any(day => day.written is not none) => [:fill, :discard]
     :skipped => [:fill, :keep]
     :mismatch => [:keep, :replace, :discard]
   }

@@ -146,7 +146,7 @@ test "settling one episode leaves the list as it was" (
     index = Int(pick) % found.items.size
     episode = found.items[index].episode
     span = found.days_of(episode) else panic("the episode is outside the record")
-    choices = episode.kind.remedies().filter(remedy => obstacle(remedy, span) is none)
+    choices = episode.kind.remedies(span).filter(remedy => obstacle(remedy, span) is none)
     settle(edit decided, found, index, choices[Int(pick) / 16 % choices.size])
 
     after = of(paired, decided)

@@ -12,7 +12,7 @@ pub view DecisionForm(item: Item, span: [Day], picked: Remedy?, edit note: Text,
     <fieldset>
       <legend>"How should this be settled?"</legend>
       <div class="choices">
-        for remedy in item.episode.kind.remedies() {
+        for remedy in item.episode.kind.remedies(span) {
           <Choice
             item={item}
             span={span}
