@@ -15,6 +15,12 @@ test "a total is spread in the gauge's proportions, or evenly" {
   expect apply(:spread, span).all(value => value.origin is :spread and value.source == 2)
 }
 
+test "a share that's too small to show is a trace, unless the gauge was dry" {
+  given = apply(:spread, days_of([none, none, none, 300], [2, 0, 600, 700]))
+  expect given.map(value => value.amount) == [0, 0, 139, 161]
+  expect given.map(value => value.is_trace) == [true, false, false, false]
+}
+
 test "a spread that would lose rain or invent a dry day is refused" {
   expect apply(:spread, days_of([5, 100], [50, 50])) fails :earlier_rain
   expect apply(:spread, days_of([none, 100], [none, 50])) fails :no_gauge
