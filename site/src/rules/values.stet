@@ -53,12 +53,11 @@ pub spec fn is_traceable(value: Value, day: Day, all: [Day]) -> Bool {
 }
 
 // Whether somebody measured what a dry value says. It takes an observer's 0.0, or 24 dry hours from
-// a gauge that's above suspicion, or a share of a total that the gauge's own figure for the day
-// makes too small to show.
+// a gauge that's above suspicion. A share that's too small to show isn't dry, so it's a trace.
 pub spec fn is_dry_on_evidence(value: Value, day: Day, all: [Day]) -> Bool {
   (any other in all { other.date == value.source and other.written == 0 })
     or (day.automatic == 0 and day.trust is :sound)
-    or (value.origin is :spread and day.stand_in() is not none)
+    or (value.origin is :spread and value.is_trace and (day.stand_in() else 0) > 0)
 }
 
 // The rain in some values. Missing ones add nothing, so show it only beside a count of those.
