@@ -178,7 +178,13 @@ fn total_to_spread(span: [Day]) -> Tenths {
 fn share_out(total: Tenths, weights: [Tenths], origin: Origin, read_on: Day) -> List<Value> {
   proved require weights.sum() > 0
 
-  shares.split(total, weights).map(amount => Value { amount, origin, source: read_on.date })
+  amounts = shares.split(total, weights)
+  List.filled_by(amounts.size, i => Value {
+    amount: amounts[i],
+    origin,
+    source: read_on.date,
+    is_trace: amounts[i] == 0 and weights[i] > 0,
+  })
 }
 
 fn fill(span: [Day]) -> List<Value> {
