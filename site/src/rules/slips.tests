@@ -17,6 +17,11 @@ test "a reading under a nearby date is a swap" {
   expect slips_in([150, 600], [580, 160]) == ["swap 0-1"]
 }
 
+test "a reading under a nearby date is a swap when its own date is blank, too" {
+  expect slips_in([100, 420, none, 100], [100, 0, 410, 100]) == ["swap 1-2"]
+  expect slips_in([none, 0, 420], [410, 0, 0]) == ["swap 0-2"]
+}
+
 test "a run that's a day out is one episode" {
   expect slips_in([0, 0, 200, 600, 90, 0], [0, 210, 570, 100, 0, 0]) == ["move_earlier 1-4"]
   expect slips_in([0, 200, 600, 90, 0, 0], [0, 0, 210, 570, 100, 0]) == ["move_later 1-4"]
