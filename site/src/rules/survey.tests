@@ -223,3 +223,19 @@ test "the gauge isn't trusted for a gap between a clog and a day that shows it c
     if day.automatic == 200 { expect day.trust is :sound }
   }
 }
+
+type Storm = Int where 100 <= it <= 3000
+
+test "the suggestions put a misdated storm on its own day, once" (seed: u16, storm: Storm) {
+  var paired = clean_season(seed), decided = Ledger()
+  for i in 36..50 { (paired[i].written, paired[i].automatic) = (0, 0) }
+
+  paired[43].automatic = storm
+  paired[43].written = each(some(Tenths(0)), none)
+  paired[43 + each(-3, -2, -1, 1, 2, 3)].written = storm
+  found = of(paired, decided)
+  for i, item in found.items { settle(edit decided, found, i, item.suggestion else :keep) }
+
+  mended = of(paired, decided).values
+  expect mended[43].amount == storm and values.rain_in(mended) == values.rain_written(paired)
+}
