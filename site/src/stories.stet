@@ -66,7 +66,7 @@ fn gap(span: [Day]) -> Text {
 
 // Why the search suggests a remedy.
 pub table reason_for(suggestion: Remedy) -> Str {
-  :swap                         => "The first and last readings each match the other's day."
+  :swap                         => "The first and last entries each fit the other's day."
   :move_earlier                 => "Each reading matches the day before, as if it was entered a day late."
   :move_later                   => "Each reading matches the day after, as if it was entered a day early."
   :spread                       => "It looks as if the gauge wasn't emptied until the last day."

@@ -82,10 +82,12 @@ fn as_lump(span: [Pair]) -> Candidate? {
   candidate(span, :lumped, :spread, gain)
 }
 
-// Two readings that each match the other's day.
+// Two entries that each fit the other's day. A blank fits one that had no rain to enter, so it's
+// scored as a zero would be. It's still missing once it's been moved.
 fn as_swap(span: [Pair]) -> Candidate? {
   if span.size > longest_swap { return none }
-  (first, last) = (span[0], span[span.size - 1])
+  first = Pair { ..span[0], written: span[0].written else 0 }
+  last = Pair { ..span[span.size - 1], written: span[span.size - 1].written else 0 }
   after = (try misfit_if_moved(first, last)) + (try misfit_if_moved(last, first))
   as_move(span, :swap, misfit(first) + misfit(last), after)
 }
