@@ -83,13 +83,13 @@ test "the table shows each day's value beside both gauges" {
 test "the totals follow the decisions, and one with missing days is a lower bound" {
   tab = open_station()
   tab.click("Daily record")
-  expect tab.texts(css(".stats dd:first-of-type")) == ["≥ 124.5 mm", "3", "100.0 mm", "4"]
+  expect tab.texts(css(".stats dd:first-of-type")) == ["≥ 124.5 mm", "≥ 3", "100.0 mm", "4"]
   expect tab.count(css(".box.open")) == 5
   tab.click("Go to the next one")
   for _ in 0..3 { tab.click("Settle") }
 
   tab.click("See the daily record")
-  expect tab.texts(css(".stats dd:first-of-type")) == ["≥ 136.9 mm", "6", "44.4 mm", "1"]
+  expect tab.texts(css(".stats dd:first-of-type")) == ["≥ 136.9 mm", "≥ 6", "44.4 mm", "1"]
   expect tab.texts(css(".stats dd:last-of-type"))[2] == "5 Jul 2024"
   expect tab.texts(css(".box")).join(" ") == "4.0 T 33.3 22.3 44.4 0 12.4 20.5 ? 0"
   expect tab.texts(css(".origins span"))
@@ -107,7 +107,7 @@ test "only a whole month has an exact total" {
 
   // The month's name has the first column, so the 31st has the 32nd.
   expect tab.attribute(css(".box", text: "7.0"), "style") == "grid-column-start: 32;"
-  expect tab.texts(css(".stats dd:first-of-type"))[0] == "52.0 mm"
+  expect tab.texts(css(".stats dd:first-of-type"))[..2] == ["52.0 mm", "1"]
 }
 
 test "zeros that are flagged as missing can't fill a gap, and are exported as NA" {
