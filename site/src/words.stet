@@ -1,7 +1,7 @@
 // Dates and depths, as the page writes them.
 import time { Date, DayNumber }
 import ./rules/amounts { millimeters }
-import ./rules/totals { Total }
+import ./rules/totals { Figure, Total }
 
 pub fn month_of(day: DayNumber) -> Text {
   time.month_names[Date.from_day_number(day).month - 1].first_bytes(3)
@@ -32,11 +32,18 @@ pub fn depth(tenths: Int?, is_trace: Bool = false) -> Text {
 }
 
 pub fn total(sum: Total) -> Text {
-  if sum.missing_days == 0 { return mm(sum.rain) }
-  if sum.rain == 0 { "unknown" } else { "≥ {mm(sum.rain)}" }
+  spell(sum.rain, mm)
 }
 
-expect total(Total { rain: 0, rainy_days: 0, missing_days: 30 }) == "unknown"
+fn spell(figure: Figure, write: fn(Int) -> Text) -> Text {
+  match figure {
+    :exactly(number) => write(number)
+    :at_least(0) => "unknown"
+    :at_least(number) => "≥ {write(number)}"
+  }
+}
+
+expect total(totals.of([], 30)) == "unknown"
 expect date_range(19_907, 19_907) == "3 Jul 2024"
 expect date_range(19_907, 19_910) == "3–6 Jul 2024"
 expect date_range(19_900, 19_910) == "26 Jun – 6 Jul 2024"

@@ -4,23 +4,34 @@ import ./values { Value, rain_in }
 // India's weather service calls a day rainy from 2.5 mm.
 const least_rainy = 25
 
-pub data Total { rain: Int, rainy_days: Int, missing_days: Int }
+// A figure for a period isn't a plain number, so that it can't be shown as exact by mistake.
+pub type Figure = exactly(Int) | at_least(Int)
+
+pub data Total { rain: Figure, rainy_days: Figure, missing_days: Int }
 
 // `days` is the length of the period, which the record may not cover.
 pub fn of(present: [Value], days: Int) -> Total {
   require days >= present.size
-  claim (result.missing_days == 0)
-    == (present.size == days and present.all(value => value.amount is not none))
 
+  spec is_whole = present.size == days and present.all(value => value.amount is not none)
+  claim (result.missing_days == 0) == is_whole
+  claim (result.rain is :exactly(_)) == is_whole and (result.rainy_days is :exactly(_)) == is_whole
+
+  missing_days = days - present.count(value => value.amount is not none)
+  rainy_days = present.count(value => value.amount is some(amount) and amount >= least_rainy)
   Total {
-    rain: rain_in(present),
-    rainy_days: present.count(value => value.amount is some(amount) and amount >= least_rainy),
-    missing_days: days - present.count(value => value.amount is not none),
+    rain: figure(rain_in(present), missing_days),
+    rainy_days: figure(rainy_days, missing_days),
+    missing_days,
   }
+}
+
+fn figure(counted: Int, missing_days: Int) -> Figure {
+  if missing_days == 0 { :exactly(counted) } else { :at_least(counted) }
 }
 
 test "days that are missing, or outside the record, are counted as missing" {
   amounts: List<Int?> = [0, 24, 25, none]
   present = amounts.map(amount => Value { amount, origin: :observer, source: 0 })
-  expect of(present, 6) == Total { rain: 49, rainy_days: 1, missing_days: 3 }
+  expect of(present, 6) == Total { rain: :at_least(49), rainy_days: :at_least(1), missing_days: 3 }
 }

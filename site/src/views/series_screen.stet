@@ -47,7 +47,7 @@ view Figures() {
     <div>
       <dt>"Rainy days"</dt><dd>{@total.rainy_days.with_commas()}</dd><dd>"with 2.5 mm or more"</dd>
     </div>
-    if @wettest is some(at) and @total.rain > 0 {
+    if @wettest is some(at) and (study.found.values[at].amount else 0) > 0 {
       <div>
         <dt>"Wettest day"</dt>
         <dd>{words.depth(study.found.values[at].amount)}</dd>
