@@ -31,9 +31,9 @@ pub fn depth(tenths: Int?, is_trace: Bool = false) -> Text {
   mm(tenths else return "missing")
 }
 
-pub fn total(sum: Total) -> Text {
-  spell(sum.rain, mm)
-}
+pub fn total(sum: Total) -> Text { spell(sum.rain, mm) }
+
+pub fn rainy_days(sum: Total) -> Text { spell(sum.rainy_days, days => days.with_commas()) }
 
 fn spell(figure: Figure, write: fn(Int) -> Text) -> Text {
   match figure {

@@ -45,7 +45,7 @@ view Figures() {
       <dd>"over {study.found.days.size.with_noun("day", "days")}"</dd>
     </div>
     <div>
-      <dt>"Rainy days"</dt><dd>{@total.rainy_days.with_commas()}</dd><dd>"with 2.5 mm or more"</dd>
+      <dt>"Rainy days"</dt><dd>{words.rainy_days(@total)}</dd><dd>"with 2.5 mm or more"</dd>
     </div>
     if @wettest is some(at) and (study.found.values[at].amount else 0) > 0 {
       <div>
