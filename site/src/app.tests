@@ -131,6 +131,22 @@ test "a decision that can't be saved isn't lost in silence" {
   expect tab.is_visible("3 of 8 settled") and tab.has_text(css(".unsaved"), "couldn't save")
 }
 
+test "saved records or decisions that can't be read aren't dropped in silence" {
+  tab = open_station()
+  tab.click("Settle")
+  expect tab.count(css(".unreadable")) == 0
+  lost = each("decisions", "records")
+  if lost == "decisions" {
+    tab.store(:unsent, "work", `{"on_example":`)
+  } else {
+    tab.store_file("originals/current", `{"station":`.bytes)
+  }
+
+  tab.reload()
+  expect tab.count(css(".unreadable")) == 1
+  expect tab.has_text(css(".unreadable"), "saved {lost} can't be read")
+}
+
 test "the page opens at its top, and a short list doesn't scroll it" {
   tab = open_tab("/")
   tab.resize(1360, 900)
