@@ -13,7 +13,7 @@ import ./study
 import ./views/boundary_screen { BoundaryScreen }
 import ./views/episodes_screen { EpisodesScreen }
 import ./views/fit_chart { BoundaryAdvice }
-import ./views/notices { ExampleNotice, LapsedNotice, UnsavedNotice }
+import ./views/notices { ExampleNotice, LapsedNotice, UnreadableNotice, UnsavedNotice }
 import ./views/records_screen { RecordsScreen }
 import ./views/series_screen { SeriesScreen }
 
@@ -66,6 +66,7 @@ view Page() {
 
 view Screens() {
   <UnsavedNotice/>
+  <UnreadableNotice/>
   <ExampleNotice/>
   <BoundaryAdvice/>
   <LapsedNotice/>

@@ -22,6 +22,7 @@ const saved_key = "current"
 
 pub live is_loading = @saved.is_loading
 pub live has_save_failed = @saved.has_failed
+pub live is_unreadable = @saved.unreadable.has(saved_key)
 pub live is_example = not @saved.all.has(saved_key)
 pub live texts: Originals = @saved.all.get(saved_key) else example_originals()
 pub live observer = manual.read(@texts.manual, @texts.order)
@@ -43,7 +44,7 @@ fn example_originals() -> Originals {
 
 // Records that can't be read are still the researcher's, and so are any that are yet to be read.
 pub fn may_have_own() -> Bool {
-  @saved.is_loading or @saved.all.has(saved_key) or @saved.unreadable.has(saved_key)
+  @saved.is_loading or @saved.all.has(saved_key) or @is_unreadable
 }
 
 pub fn load(records: Originals) { @saved.set(saved_key, records) }

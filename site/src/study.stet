@@ -43,6 +43,7 @@ task forget_history_of_other_records {
 live work = if originals.is_example { @saved.value.on_example } else { @saved.value.on_own }
 
 pub live has_save_failed = @saved.has_failed or originals.has_save_failed
+pub live is_unreadable = @saved.is_unreadable
 pub live can_undo = @history.can_undo()
 pub live can_redo = @history.can_redo()
 pub live decisions = @work.ledger.decisions

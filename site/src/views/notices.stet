@@ -28,6 +28,19 @@ pub view UnsavedNotice() {
   }
 }
 
+pub view UnreadableNotice() {
+  if originals.is_unreadable {
+    <div class="notice unreadable" data-tone="mismatch" role="alert">
+      <p>"Your saved records can't be read. Paste the same ones again to go on with your work."</p>
+    </div>
+  }
+  if study.is_unreadable {
+    <div class="notice unreadable" data-tone="mismatch" role="alert">
+      <p>"Your saved decisions can't be read, so they and the day boundary have started afresh."</p>
+    </div>
+  }
+}
+
 pub view LapsedNotice() {
   lapsed = study.found.lapsed
 
