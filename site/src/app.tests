@@ -1,5 +1,5 @@
 import test_tabs { css, open_tab }
-import ./helpers { open_station }
+import ./helpers { open_station, open_with }
 
 with test_tabs
 
@@ -145,6 +145,11 @@ test "saved records or decisions that can't be read aren't dropped in silence" {
   tab.reload()
   expect tab.count(css(".unreadable")) == 1
   expect tab.has_text(css(".unreadable"), "saved {lost} can't be read")
+}
+
+test "saved records that no longer give a single day say so" {
+  tab = open_with("2024-07-01,0,ERR", "2024-07-01 01:00,0")
+  expect tab.has_text(css("main"), "No day can be read")
 }
 
 test "the page opens at its top, and a short list doesn't scroll it" {
