@@ -152,6 +152,16 @@ test "saved records that no longer give a single day say so" {
   expect tab.has_text(css("main"), "No day can be read")
 }
 
+test "every screen can be drawn, however little the saved records give" {
+  set_time_limit(2m)
+
+  tab = open_with(each("", "2024-07-01,NA", "2024-07-01,4"), each("", "2024-07-01 01:00,0"))
+  for screen in Screen.all {
+    tab.click(screen.label)
+    expect tab.count(css("main h2")) > 0
+  }
+}
+
 test "the page opens at its top, and a short list doesn't scroll it" {
   tab = open_tab("/")
   tab.resize(1360, 900)
