@@ -73,11 +73,20 @@ view Screens() {
   <tabs.Panel id="screens" class="screen">
     match desk.screen {
       :records => <RecordsScreen/>
+      _ if study.found.days.is_empty() => <NoDays/>
       :boundary => <BoundaryScreen/>
       :episodes => <EpisodesScreen/>
       :series => <SeriesScreen/>
     }
   </tabs.Panel>
+}
+
+// The paste form refuses such records, but saved ones may have been let in by earlier rules.
+view NoDays() {
+  <section class="sheet">
+    <h2>"No day can be read from these records"</h2>
+    <p class="muted">"The Records tab lists the lines that can't be used."</p>
+  </section>
 }
 
 view UndoButtons() {
