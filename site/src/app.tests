@@ -47,6 +47,15 @@ test "a choice is previewed, and changes the record only once it's settled" {
   expect tab.count(css(".upper.gap")) == 6 and tab.is_visible("0 of 8 settled")
 }
 
+test "a note that's being written waits while another episode is looked at" {
+  tab = open_station()
+  tab.type("Note", "Away, says the register.")
+  tab.click("Episode 2")
+  expect tab.value("Note") == ""
+  tab.click("Episode 1")
+  expect tab.value("Note") == "Away, says the register."
+}
+
 test "a double click settles one episode, and not the next one too" {
   tab = open_tab("/")
   tab.double_click("Settle")
