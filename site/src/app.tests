@@ -1,5 +1,5 @@
 import test_tabs { css, open_tab }
-import ./helpers { open_station, open_with }
+import ./helpers { hourly_text, manual_text, open_station, open_with, saved_records }
 
 with test_tabs
 
@@ -54,6 +54,37 @@ test "a note that's being written waits while another episode is looked at" {
   expect tab.value("Note") == ""
   tab.click("Episode 1")
   expect tab.value("Note") == "Away, says the register."
+}
+
+type Detour = other_screen | undo | reopen | new_dates | lapse
+
+test "a note is still there after any detour that ends on its open episode" {
+  set_time_limit(2m)
+
+  tab = open_station()
+  tab.type("Note", "Away.")
+  detour = each(Detour.other_screen, :undo, :reopen, :new_dates, :lapse)
+  if detour is :reopen | :new_dates | :lapse {
+    tab.click("Settle")
+    tab.reload()
+  }
+
+  match detour {
+    :other_screen => for step in ["Daily record", "Episodes"] { tab.click(step) }
+    :undo => for step in ["Settle", "Undo"] { tab.click(step) }
+    :reopen => for step in ["Episode 1", "Reopen", "Episode 2", "Episode 1"] { tab.click(step) }
+    :new_dates => {
+      for step in ["Episode 1", "Reopen", "Change dates or kind"] { tab.click(step) }
+      tab.type("First day", "2024-07-04")
+      tab.click("Look at these days")
+    }
+    :lapse => {
+      corrected = manual_text.replace("100.0", "99.0")
+      tab.store_file("originals/current", saved_records(corrected, hourly_text()))
+    }
+  }
+
+  expect tab.value("Note") == "Away."
 }
 
 test "a double click settles one episode, and not the next one too" {
