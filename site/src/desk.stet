@@ -1,5 +1,6 @@
 // What the researcher is looking at. None of it is saved.
 import time { DayNumber }
+import ./originals
 import ./rules/boundary { Boundary }
 import ./rules/episodes { Episode }
 import ./rules/ledger { Decision }
@@ -22,6 +23,15 @@ var marked: Episode? = none
 
 // What the dialog for marking an episode starts from, while it's open.
 pub var marking: Episode? = none
+
+// The notes that have been typed on episodes, which wait while the researcher looks elsewhere.
+var notes = Map<Episode, Text>()
+
+task keep_practice_notes_apart {
+  restart on originals.is_example
+
+  @notes.clear()
+}
 
 // The episode that was chosen, or else the first that's open.
 pub live current: Item? = study.found.items.first_where(item => item.episode == @chosen)
@@ -56,7 +66,18 @@ pub fn start_over(at: Screen) {
 
 pub fn choose(episode: Episode) { (@chosen, @marked) = (episode, none) }
 
-pub fn choose_marked(episode: Episode) { (@chosen, @marked, @marking) = (episode, episode, none) }
+// An episode that's been redrawn takes its note along.
+pub fn choose_marked(episode: Episode) {
+  if @marking is some(start) and note_on(episode).is_empty() { write_note(episode, note_on(start)) }
+  (@chosen, @marked, @marking) = (episode, episode, none)
+}
+
+// Settling an episode replaces a decision on it that has lapsed, so it starts from that one's note.
+pub fn note_on(episode: Episode) -> Text {
+  @notes.get(episode) else study.decisions.first_where(it => it.episode == episode)?.note else ""
+}
+
+pub fn write_note(episode: Episode, take note: Text) { @notes[episode] = note }
 
 // Chooses the episode that a day is in, or offers to mark one there.
 pub fn choose_day(date: DayNumber) {
@@ -73,10 +94,10 @@ pub fn start_marking(start: Episode) { @marking = start }
 pub fn stop_marking() { @marking = none }
 
 // Goes on to the next open episode, or back to the first if there's none later.
-pub fn settle(episode: Episode, remedy: Remedy, note: Str) {
+pub fn settle(episode: Episode, remedy: Remedy) {
   claim never uses Storage.set_file
 
-  study.settle(episode, remedy, note)
+  study.settle(episode, remedy, note_on(episode).trim())
   next: read Item? = study.found.items.first_where(item => {
     item.decision is none and item.episode.first >= episode.first
   })
@@ -85,11 +106,12 @@ pub fn settle(episode: Episode, remedy: Remedy, note: Str) {
   Window.focus("episode-heading")
 }
 
-pub fn reopen(episode: Episode) {
+pub fn reopen(decision: Decision) {
   claim never uses Storage.set_file
 
-  study.reopen(episode)
-  choose_marked(episode)
+  write_note(decision.episode, decision.note)
+  study.reopen(decision.episode)
+  choose_marked(decision.episode)
   Window.focus("episode-heading")
 }
 

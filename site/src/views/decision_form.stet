@@ -7,8 +7,8 @@ import ../rules/ledger { Decision }
 import ../rules/remedies { Remedy }
 import ../rules/survey { Item }
 
-pub view DecisionForm(item: Item, span: [Day], picked: Remedy?, edit note: Text, on.pick: Remedy) {
-  <form on.submit={if picked is some(remedy) { desk.settle(item.episode, remedy, @note.trim()) }}>
+pub view DecisionForm(item: Item, span: [Day], picked: Remedy?, on.pick: Remedy) {
+  <form on.submit={if picked is some(remedy) { desk.settle(item.episode, remedy) }}>
     <fieldset>
       <legend>"How should this be settled?"</legend>
       <div class="choices">
@@ -24,7 +24,12 @@ pub view DecisionForm(item: Item, span: [Day], picked: Remedy?, edit note: Text,
       </div>
     </fieldset>
     <div class="finish">
-      <input aria-label="Note" placeholder="A note for the export (optional)" value={edit @note}/>
+      <input
+        aria-label="Note"
+        placeholder="A note for the export (optional)"
+        value={desk.note_on(item.episode)}
+        on.input={desk.write_note(item.episode, value)}
+      />
       <button class="primary" disabled={picked is none}><Icon name={icons.check}/>"Settle"</button>
     </div>
   </form>
@@ -61,6 +66,6 @@ pub view Verdict(decision: Decision) {
       <small>{choices.effect(kind, decision.remedy)}</small>
       if not decision.note.is_empty() { <q>{decision.note}</q> }
     </div>
-    <button on.click={desk.reopen(decision.episode)}>"Reopen"</button>
+    <button on.click={desk.reopen(decision)}>"Reopen"</button>
   </div>
 }

@@ -16,9 +16,8 @@ import ./day_strip { DayStrip }
 import ./decision_form { DecisionForm, Verdict }
 
 pub view EpisodePanel(item: Item) {
-  // An episode that's reopened starts from the choice and the note that it had.
+  // An episode that's reopened starts from the choice that it had.
   var picked: Remedy? = item.decision?.remedy
-  var note: Text = item.decision?.note else ""
 
   live span = study.found.days_of(item.episode) else []
   live usual_catch = catches.usual(study.found.days)
@@ -57,13 +56,7 @@ pub view EpisodePanel(item: Item) {
     if item.decision is some(decision) {
       <Verdict decision={decision}/>
     } else {
-      <DecisionForm
-        item={item}
-        span={@span}
-        picked={@remedy}
-        note={edit @note}
-        on.pick={@picked = value}
-      />
+      <DecisionForm item={item} span={@span} picked={@remedy} on.pick={@picked = value}/>
     }
   </article>
 }
