@@ -21,7 +21,8 @@ pub view EpisodePanel(item: Item) {
 
   live span = study.found.days_of(item.episode) else []
   live usual_catch = catches.usual(study.found.days)
-  live remedy = item.decision?.remedy else if_possible(@picked else item.suggestion, @span)
+  live remedy =
+    item.decision?.remedy else if_possible(item.episode.kind, @picked else item.suggestion, @span)
   live outcome = @remedy.map(chosen => preview(item.episode.kind, chosen, @span))
 
   episode = item.episode
@@ -61,8 +62,9 @@ pub view EpisodePanel(item: Item) {
   </article>
 }
 
-fn if_possible(wanted: Remedy?, span: [Day]) -> Remedy? {
+fn if_possible(kind: Kind, wanted: Remedy?, span: [Day]) -> Remedy? {
   remedy = try wanted
+  if not kind.remedies(span).has(remedy) { return none }
   if span.is_empty() or survey.obstacle(remedy, span) is not none { none } else { remedy }
 }
 
@@ -79,4 +81,10 @@ fn preview(kind: Kind, remedy: Remedy, span: [Day]) -> List<Value> {
 fn addition(shares: [Value]) -> Text {
   terms = shares.filter_map(share => share.amount.map(millimeters))
   "{terms.join(" + ")} = {words.mm(values.rain_in(shares))}"
+}
+
+test "a choice that isn't offered for these days isn't left picked" {
+  day = Day { date: 0, written: none, automatic: 0 }
+  expect if_possible(:skipped, :keep, [day]) == Remedy.keep
+  expect if_possible(:skipped, :keep, [Day { ..day, written: 0 }]) is none
 }
