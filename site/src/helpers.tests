@@ -1,4 +1,5 @@
 // A small station for the page's tests, whose answers can be worked out by hand.
+import csv
 import json
 import test_tabs { BrowserTab, open_tab }
 
@@ -17,9 +18,17 @@ pub const manual_text = """
   2024-07-10,0.0
   """
 
-// Each day's rain falls in the hour that ends at 15:00 on the day before it's read.
 pub fn hourly_text() -> Text {
-  afternoons = ["4.2", "0", "30", "20", "40", "0", "12.4", "20", "NA", "0"]
+  hours_of(["4.2", "0", "30", "20", "40", "0", "12.4", "20", "NA", "0"])
+}
+
+// A hand-read record from 1 July 2024 onward.
+pub fn days_of(readings: [Str]) -> Text {
+  List.filled_by(readings.size, i => "2024-07-{(i + 1).zero_pad(2)},{readings[i]}\n").join("")
+}
+
+// Each day's rain falls in the hour that ends at 15:00 on the day before it's read.
+pub fn hours_of(afternoons: [Str]) -> Text {
   var text = ""
   for i, rain in afternoons {
     for hour in 10..34 {
@@ -45,3 +54,22 @@ pub fn open_with(manual: Str, hourly: Str) -> BrowserTab {
 }
 
 pub fn open_station() -> BrowserTab { open_with(manual_text, hourly_text()) }
+
+pub fn mark(tab: BrowserTab, kind: Str, first: Str, last: Str) {
+  tab.click("Mark an episode")
+  tab.type("What happened", kind)
+  tab.type("First day", first)
+  tab.type("Last day", last)
+}
+
+pub fn exported(tab: BrowserTab) -> Text {
+  tab.click("Daily record")
+  tab.click("Export CSV")
+  tab.downloads().last()?.body.utf8_lossy() else panic("nothing was downloaded")
+}
+
+pub fn column_of(text: Str, name: Str) -> List<Text> {
+  all = csv.rows(text, ',')
+  at = all[0].find(name) else panic("there's no such column")
+  all[1..].map(row => row[at])
+}

@@ -1,14 +1,7 @@
-import test_tabs { BrowserTab, css }
-import ../helpers { hourly_text, manual_text, open_station, saved_records }
+import test_tabs { css }
+import ../helpers { hourly_text, manual_text, mark, open_station, saved_records }
 
 with test_tabs
-
-fn mark(tab: BrowserTab, kind: Str, first: Str, last: Str) {
-  tab.click("Mark an episode")
-  tab.type("What happened", kind)
-  tab.type("First day", first)
-  tab.type("Last day", last)
-}
 
 test "a day on the chart opens its episode, or starts a new one" {
   tab = open_station()

@@ -1,20 +1,8 @@
 import csv
-import test_tabs { BrowserTab, css, open_tab }
-import ../helpers { open_station, open_with }
+import test_tabs { css, open_tab }
+import ../helpers { column_of, exported, open_station, open_with }
 
 with test_tabs
-
-fn exported(tab: BrowserTab) -> Text {
-  tab.click("Daily record")
-  tab.click("Export CSV")
-  tab.downloads().last()?.body.utf8_lossy() else panic("nothing was downloaded")
-}
-
-fn column_of(text: Str, name: Str) -> List<Text> {
-  all = csv.rows(text, ',')
-  at = all[0].find(name) else panic("there's no such column")
-  all[1..].map(row => row[at])
-}
 
 test "before anything is settled, the export is the observer's, and its gaps are NA" {
   tab = open_station()

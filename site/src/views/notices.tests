@@ -1,0 +1,60 @@
+import test_tabs { BrowserTab, css }
+import ../helpers { column_of, days_of, exported, hours_of, mark, open_with }
+
+with test_tabs
+
+fn read_at(tab: BrowserTab, time: Str) {
+  tab.click("Day boundary")
+  tab.type("The gauge is read at", time)
+}
+
+// A reading is spread back over two written zeros, and then the boundary changes.
+fn open_with_lapsed_spread() -> BrowserTab {
+  tab = open_with(days_of(["5", "0", "0", "3", "5"]), hours_of(["5", "1", "1", "1", "5"]))
+  mark(tab, "Several days as one", "2024-07-02", "2024-07-04")
+  for step in ["Look at these days", "Spread by gauge", "Settle"] { tab.click(step) }
+
+  read_at(tab, "16:00")
+  tab
+}
+
+fn rain_and_decisions(tab: BrowserTab) -> (Text, Text) {
+  text = exported(tab)
+  (column_of(text, "rain_mm").join(" "), column_of(text, "decision").join(","))
+}
+
+test "a lapsed decision's days are unsettled until it comes back or is forgotten" {
+  set_time_limit(2m)
+
+  tab = open_with_lapsed_spread()
+  expect rain_and_decisions(tab) == ("5.0 0.0 0.0 3.0 5.0", ",UNSETTLED,UNSETTLED,UNSETTLED,")
+  expect tab.texts(css(".box.open")) == ["0", "0", "3.0"]
+  expect tab.texts(css(".day-table .badge")) == ["Open", "Open", "Open"]
+  tab.click("Episodes")
+  expect not tab.has_text(css("main"), "record is ready") and tab.count(css(".band")) == 1
+
+  read_at(tab, "09:00")
+  expect rain_and_decisions(tab)
+    == ("5.0 1.0 1.0 1.0 5.0", ",Spread by gauge,Spread by gauge,Spread by gauge,")
+
+  read_at(tab, "16:00")
+  tab.click("Forget")
+  expect rain_and_decisions(tab) == ("5.0 0.0 0.0 3.0 5.0", ",,,,")
+  tab.click("Episodes")
+  expect tab.has_text(css("main"), "record is ready") and tab.count(css(".band")) == 0
+}
+
+test "settling one day of a lapsed decision leaves its other days unsettled" {
+  set_time_limit(2m)
+
+  tab = open_with_lapsed_spread()
+  tab.click("Episodes")
+  mark(tab, "Gauges disagree", "2024-07-03", "2024-07-03")
+  for step in ["Look at these days", "Keep as written", "Settle"] { tab.click(step) }
+
+  tab.reload()
+  expect not tab.has_text(css("main"), "record is ready")
+  expect rain_and_decisions(tab) == ("5.0 0.0 0.0 3.0 5.0", ",UNSETTLED,Keep as written,UNSETTLED,")
+  tab.click("Forget")
+  expect rain_and_decisions(tab).1 == ",,Keep as written,,"
+}
