@@ -19,6 +19,11 @@ pub fn lines(found: Survey) -> List<Line> {
   claim result.size == found.days.size
   claim every i, line in result { line.day == found.days[i] and line.value == found.values[i] }
 
+  // No day of a lapsed decision looks as though nothing were open.
+  claim every line in result {
+    if found.has_lapsed_on(line.day.date) { line.is_open() }
+  }
+
   List.filled_by(found.days.size, i => {
     (day, value) = (found.days[i], found.values[i])
     source = found.days[value.source - found.days[0].date]
@@ -101,6 +106,9 @@ fn as_table(found: Survey, boundary: Boundary, minute: Minute) -> List<List<Text
     "automatic_mm",
   ]
   claim every i in 1..result.size { tells(result[i], found.days[i - 1], found.values[i - 1]) }
+  claim every i in 1..result.size {
+    if found.has_lapsed_on(found.days[i - 1].date) { result[i][10].contains("UNSETTLED") }
+  }
 
   [headings] + lines(found).map(line => row_for(line, boundary, minute))
 }
@@ -146,6 +154,7 @@ proof fn sums_agree(rows: [List<Text>], given: [Value]) {
 
 fn row_for(line: Line, boundary: Boundary, minute: Minute) -> List<Text> {
   claim tells(result, line.day, line.value)
+  claim if line.is_open() { result[10].contains("UNSETTLED") }
 
   first_hour = boundary.first_hour(line.day.date, minute)
   [

@@ -39,3 +39,48 @@ test "a spread adds up in the file, whatever its note holds" (
   expect pasted.entries.values().sum(entry => Int(entry.amount else panic("a share is missing")))
     == total
 }
+
+type Place = Int where 0 <= it < 6
+type Step = decide(Place, Place, is_clog: Bool) | nudge(Place) | forget
+
+// The gauges always agree, so the search raises nothing, and only a lapse can leave a day open.
+test "a day is UNSETTLED just when the last decision on it is no longer in force" (
+  steps: List<Step>,
+) {
+  var paired = List.filled_by(6, i => Day { date: july_1 + i, written: 100, automatic: 100 })
+  var decided = Ledger(), latest = Map<(Int, Bool), Decision>()
+  for step in steps {
+    match step {
+      :decide(one, other, is_clog) => {
+        (first, last) = (min(one, other), max(one, other))
+        decision = Decision {
+          episode: Episode {
+            kind: if is_clog { :clog } else { :mismatch },
+            first: july_1 + first,
+            last: july_1 + last,
+          },
+          remedy: if is_clog { :trust_gauge } else { :keep },
+          seen: ledger.seen_in(paired[first..last + 1]),
+        }
+
+        for i in first..=last { latest[(i, is_clog)] = decision }
+
+        decided.settle(decision)
+      }
+      :nudge(i) => paired[i].automatic = if paired[i].automatic == 100 { 101 } else { 100 }
+      :forget => {
+        found = survey.of(paired, decided)
+        for decision in found.lapsed { decided.reopen(decision.episode) }
+
+        latest.retain((_, decision) => found.items.any(item => item.decision == decision))
+      }
+    }
+
+    found = survey.of(paired, decided)
+    for i, row in csv.rows(as_csv(found, Boundary {}, 0), ',')[1..] {
+      expect row[10].contains("UNSETTLED") == latest.any((key, decision) => {
+        key.0 == i and not found.items.any(item => item.decision == decision)
+      })
+    }
+  }
+}

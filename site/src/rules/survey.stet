@@ -71,6 +71,11 @@ pub fn of(paired: [Day], decided: Ledger) -> Survey {
     if series.outcome(decision, result.days) is not none { result.items.has(settled(decision)) }
   }
 
+  // No decision drops out of sight.
+  claim every decision in decided.decisions {
+    result.items.any(item => item.decision == decision) != result.lapsed.has(decision)
+  }
+
   clog_items = survey_clogs(paired, decided)
   judged = with_trust(paired, clog_items)
   items = clog_items + survey_readings(judged, decided, clog_items.map(item => item.episode))
@@ -80,6 +85,10 @@ pub fn of(paired: [Day], decided: Ledger) -> Survey {
     items: items.sorted_by(item => item.episode.first),
     lapsed: decided.decisions.filter(decision => not items.any(item => item.decision == decision)),
   }
+}
+
+pub spec fn Survey.has_lapsed_on(self, date: Int) -> Bool {
+  @lapsed.any(decision => decision.episode.first <= date <= decision.episode.last)
 }
 
 spec fn Item.is_clog_on(self, date: Int) -> Bool {
