@@ -27,12 +27,7 @@ pub fn lines(found: Survey) -> List<Line> {
   List.filled_by(found.days.size, i => {
     (day, value) = (found.days[i], found.values[i])
     source = found.days[value.source - found.days[0].date]
-    Line {
-      day,
-      value,
-      explanation: explain(value, source),
-      items: found.items.filter(item => item.episode.covers(day.date)),
-    }
+    Line { day, value, explanation: explain(value, source), items: found.items_on(day.date) }
   })
 }
 
@@ -157,6 +152,8 @@ fn row_for(line: Line, boundary: Boundary, minute: Minute) -> List<Text> {
   claim if line.is_open() { result[10].contains("UNSETTLED") }
 
   first_hour = boundary.first_hour(line.day.date, minute)
+  verdicts = line.items.map(decision_cell)
+  proof joined_contains(verdicts, "; ", "UNSETTLED")
   [
     iso_date(line.day.date),
     depth_cell(line.value.amount),
@@ -168,9 +165,27 @@ fn row_for(line: Line, boundary: Boundary, minute: Minute) -> List<Text> {
     depth_cell(line.day.automatic),
     "{stamp(first_hour, minute)} to {stamp(first_hour + 23, minute)}",
     line.items.map(item => Text(item.episode.kind.label)).join("; "),
-    line.items.map(decision_cell).join("; "),
+    verdicts.join("; "),
     line.items.filter_map(item => item.decision?.note).filter(note => note != "").join("; "),
   ]
+}
+
+proof fn joined_contains(parts: [Text], separator: [u8], part: [u8]) {
+  claim if parts.any(it => it == part) { parts.join(separator).contains(part) }
+
+  if parts.size > 1 {
+    joined_contains(parts[..parts.size - 1], separator, part)
+    spec start = parts[..parts.size - 1].join(separator)
+    spec whole = parts.join(separator)
+    prove whole == start + separator + parts[parts.size - 1]
+    prove every at in 0..start.size + 1 {
+      if appears_at(start, part, at) { appears_at(whole, part, at) }
+    }
+
+    prove appears_at(whole, parts[parts.size - 1], start.size + separator.size)
+  } else if parts.size == 1 {
+    prove appears_at(parts.join(separator), parts[0], 0)
+  }
 }
 
 fn write(rows: [List<Text>]) -> Text {

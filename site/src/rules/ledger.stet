@@ -34,9 +34,19 @@ pub fn Decision.stands_on(self, all: [Day]) -> Bool {
 
 fn Decision.distrusts_gauge(self) -> Bool { @episode.kind is :clog and @remedy is not :trust_gauge }
 
+fn Decision.parts_outside(self, taken: Episode) -> List<Decision> {
+  if not @episode.clashes_with(taken) { return [self] }
+  episodes.parts_outside([@episode], [taken]).map(episode => Decision { ..self, episode, seen: [] })
+}
+
 // `open_clogs` have had a verdict against the gauge, which was then taken back or forgotten. The
 // search may not find them, so they're kept until there's another.
-pub type Ledger { pub readonly decisions: List<Decision> = [], open_clogs: List<Episode> = [] }
+// `remnants` are the other days of decisions that were replaced in part. They never stand again.
+pub type Ledger {
+  pub readonly decisions: List<Decision> = [],
+  open_clogs: List<Episode> = [],
+  pub readonly remnants: List<Decision> = [],
+}
   // No day's reading is decided twice, and nor is its gauge.
   // allow(slow-guard): A person makes each decision by hand, so there are hundreds at most.
   claim every later in 0..@decisions.size {
@@ -61,11 +71,20 @@ fn clogs_in(decisions: [Decision]) -> List<Episode> {
   decisions.filter(decision => decision.distrusts_gauge()).map(decision => decision.episode)
 }
 
+spec fn Ledger.speaks_of(self, date: Int) -> Bool {
+  @decisions.any(it => it.episode.covers(date)) or @remnants.any(it => it.episode.covers(date))
+}
+
 // The new decision takes the place of any that it clashes with.
 pub fn Ledger.settle(edit self, take decision: Decision) {
   claim @decisions.last() == decision
   claim every other in old @decisions {
     other.episode.clashes_with(decision.episode) or @decisions.has(other)
+  }
+
+  // The other days of a decision that's replaced aren't forgotten.
+  claim every date: Int {
+    if (old self).speaks_of(date) { @speaks_of(date) }
   }
 
   // Only a verdict on a day changes whether it's called clogged.
@@ -78,8 +97,9 @@ pub fn Ledger.settle(edit self, take decision: Decision) {
       }
   }
 
+  replaced = @decisions.filter(other => other.episode.clashes_with(decision.episode))
+  @remnants = (@remnants + replaced).flat_map(other => other.parts_outside(decision.episode))
   if decision.episode.kind is :clog {
-    replaced = @decisions.filter(other => other.episode.clashes_with(decision.episode))
     @open_clogs = episodes.parts_outside(@open_clogs + clogs_in(replaced), [decision.episode])
   }
 
@@ -95,4 +115,5 @@ pub fn Ledger.reopen(edit self, episode: Episode) {
 
   @open_clogs += clogs_in(@decisions.filter(decision => decision.episode == episode))
   @decisions.retain(decision => decision.episode != episode)
+  @remnants.retain(remnant => remnant.episode != episode)
 }

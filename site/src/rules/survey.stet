@@ -73,8 +73,10 @@ pub fn of(paired: [Day], decided: Ledger) -> Survey {
 
   // No decision drops out of sight.
   claim every decision in decided.decisions {
-    result.items.any(item => item.decision == decision) != result.lapsed.has(decision)
+    result.items.any(item => item.decision == decision) or result.lapsed.has(decision)
   }
+
+  claim every remnant in decided.remnants { result.lapsed.has(remnant) }
 
   clog_items = survey_clogs(paired, decided)
   judged = with_trust(paired, clog_items)
@@ -83,8 +85,23 @@ pub fn of(paired: [Day], decided: Ledger) -> Survey {
     days: judged,
     values: series.reconcile(judged, decided),
     items: items.sorted_by(item => item.episode.first),
-    lapsed: decided.decisions.filter(decision => not items.any(item => item.decision == decision)),
+    lapsed: decided.decisions.filter(decision => not items.any(item => item.decision == decision))
+      + decided.remnants,
   }
+}
+
+// The episodes that a day is in. One whose decision has lapsed is open, even if no search raises
+// it.
+pub fn Survey.items_on(self, date: Int) -> List<Item> {
+  claim if @has_lapsed_on(date) { result.any(item => item.decision is none) }
+
+  listed = @items.filter(item => item.episode.covers(date))
+  unlisted = @lapsed.filter(decision => {
+    decision.episode.covers(date)
+      and not listed.any(it => it.decision is none and it.episode.clashes_with(decision.episode))
+  })
+
+  listed + unlisted.map(decision => Item { episode: decision.episode })
 }
 
 pub spec fn Survey.has_lapsed_on(self, date: Int) -> Bool {

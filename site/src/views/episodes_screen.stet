@@ -12,8 +12,10 @@ pub view EpisodesScreen() {
     <EpisodeList/>
     if desk.current is some(item) {
       <EpisodePanel key={item.episode} item={item}/>
-    } else {
+    } else if study.found.lapsed.is_empty() {
       <AllSettled/>
+    } else {
+      <OnlyLapsed/>
     }
   </div>
   if desk.marking is some(start) { <MarkDialog start={start}/> }
@@ -31,5 +33,13 @@ view AllSettled() {
     </h2>
     <p class="muted">"The daily record is ready, with the origin of every value."</p>
     <button class="primary" on.click={desk.show(:series)}>"See the daily record"</button>
+  </section>
+}
+
+view OnlyLapsed() {
+  <section class="sheet all-settled">
+    <Icon name={icons.cloud_alert}/>
+    <h2 id="episode-heading" tabindex="-1">"A lapsed decision is still unsettled"</h2>
+    <p class="muted">"Mark an episode on its days and settle them again, or forget it."</p>
   </section>
 }

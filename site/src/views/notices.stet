@@ -48,7 +48,7 @@ pub view LapsedNotice() {
 
   <div class="notice lapsed" data-tone="clog" role="status">
     <p>
-      "{lapsed.size.with_noun("decision is", "decisions are")} set aside, because the figures have changed since: {lapsed.first_items(3).map(describe).join("; ")}{if lapsed.size > 3 { "; and more" } else { "" }}."
+      "{lapsed.size.with_noun("decision is", "decisions are")} set aside, because the figures have changed since: {lapsed.first_items(3).map(describe).join("; ")}{if lapsed.size > 3 { "; and more" } else { "" }}. Those days are unsettled."
     </p>
     <button class="small" on.click={study.forget_lapsed()}>"Forget"</button>
   </div>

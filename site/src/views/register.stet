@@ -18,7 +18,7 @@ pub view Register(lines: [Line]) {
         <span class="keyed" data-tone={origin.name}>"{origin.label}: {count.with_commas()}"</span>
       }
     }
-    if lines.any(line => line.is_open()) { <span>"Underlined days are in an open episode."</span> }
+    if lines.any(line => line.is_open()) { <span>"Underlined days are unsettled."</span> }
   </div>
   <div class="register" tabindex="0" role="group" aria-label="The record, month by month">
     <div class="month-row heading" aria-hidden="true">

@@ -29,6 +29,11 @@ pub view SeasonChart() {
   live shown_values = study.found.values[@start..].first_items(most_days).list()
   live top = round_top(scale.tallest(@shown, @shown_values))
 
+  // One that the search raises again has its band already.
+  live lapsed_episodes: List<Episode> = study.found.lapsed
+    .map(decision => decision.episode)
+    .filter(lapsed => not study.found.items.any(item => item.episode == lapsed))
+
   <section class="sheet season" aria-label="Both gauges, day by day">
     <header>
       <h2>{words.date_range(@shown[0].date, @shown[@shown.size - 1].date)}</h2>
@@ -47,6 +52,9 @@ pub view SeasonChart() {
         <span class="half-name lower">"Automatic"</span>
         for i, day in @shown key day.date {
           <Column day={day} value={@shown_values[i]} top={@top} is_first={i == 0}/>
+        }
+        for episode in @lapsed_episodes key episode {
+          <Band number={none} item={Item { episode }} shown={@shown}/>
         }
         for i, item in study.found.items key item.episode {
           <Band number={i + 1} item={item} shown={@shown}/>
