@@ -24,6 +24,31 @@ pub table Cell    | text: Str      | tenths: Int? | is_readable: Bool {
   unclosed        | "\"0"          | none         | false
 }
 
+// Words that loggers and observers write after a depth. Joined at random, they make up remarks.
+pub table Word | text: Str {
+  ok           | "OK"
+  no           | "no"
+  rain         | "rain"
+  negation     | "Not"
+  read         | "read"
+  data         | "data"
+  missing      | "missing"
+  yesterday    | "yesterday"
+  flag         | "M"
+  error        | "ERR"
+  empty        | "NA"
+  dash         | "-"
+  code         | "-999"
+  number       | "12"
+}
+
+// The lists that are drawn are long, and the remarks that matter are short.
+pub type Remark = (Word, Word?, Word?)
+
+pub fn words_of(remark: Remark) -> List<Text> {
+  [some(remark.0), remark.1, remark.2].filter_map(word => Text((try word).text))
+}
+
 // With only four dates or hours, lines often repeat one.
 pub type Slot = Int where 0 <= it < 4
 

@@ -1,4 +1,4 @@
-import ./helpers { Cell, Slot, agreed_tenths, expect_listed }
+import ./helpers { Cell, Remark, Slot, agreed_tenths, expect_listed, words_of }
 
 const july_1 = 19_905
 
@@ -66,4 +66,16 @@ test "an hour has a depth just when all of its lines give the same one" (
   }
 
   expect_listed(lines, record.problems)
+}
+
+test "an hour's rain stands beside just the remarks that its zero would" (
+  first: Remark,
+  second: Remark?,
+) {
+  gap = each(",", " ")
+  said = [some(first), second].filter_map(remark => words_of(try remark).join(" ")).join(gap)
+  record =
+    read("2024-07-01T01:00{gap}0{gap}{said}\n2024-07-01T02:00{gap}4.2{gap}{said}", :day_first)
+  listed = record.problems.map(problem => problem.line)
+  expect (record.depths == [0, 4200] and listed == []) or (record.depths == [] and listed == [1, 2])
 }
