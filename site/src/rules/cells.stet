@@ -104,8 +104,8 @@ const missing_phrases: List<Text> = [
 ]
 
 // Whether the cells after a depth say that it's no reading. Many loggers write 0 and then a flag.
-// A dash, a star or NA may only mean that there's no remark, so rain stands beside one, but it's
-// enough to put a dry reading in doubt.
+// A dash, a star or NA may only mean that there's no remark, so an observer's rain stands beside
+// one, but it's enough to put a dry reading in doubt.
 pub fn is_disowned(depth: Depth, remarks: [Text]) -> Bool {
   if depth is :missing or remarks.is_empty() { return false }
   is_dry = depth is :trace | :measured(0)

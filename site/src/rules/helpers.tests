@@ -1,5 +1,6 @@
 import ./amounts { Tenths }
 import ./days { Day }
+import ./gauges { Gauge }
 import ./rows { Problem }
 
 // Days that are dated from 0, given each gauge's depths.
@@ -52,16 +53,21 @@ pub fn words_of(remark: Remark) -> List<Text> {
 // With only four dates or hours, lines often repeat one.
 pub type Slot = Int where 0 <= it < 4
 
-pub fn agreed_tenths(lines: [(Slot, Cell)], slot: Int) -> Int? {
-  given = lines.filter(line => line.0 == slot).map(line => line.1.tenths)
+// Only an observer's rain stands beside a dash.
+fn Cell.as_read_from(self, gauge: Gauge) -> Cell {
+  if self is :wet_with_dash and gauge is :automatic { :flagged_wet } else { self }
+}
+
+pub fn agreed_tenths(lines: [(Slot, Cell)], slot: Int, gauge: Gauge) -> Int? {
+  given = lines.filter(line => line.0 == slot).map(line => line.1.as_read_from(gauge).tenths)
   first = try given.first()
   if given.all(tenths => tenths == first) { first } else { none }
 }
 
 // Each line that can't be read is listed, and no line is listed twice.
-pub fn expect_listed(lines: [(Slot, Cell)], problems: [Problem]) {
+pub fn expect_listed(lines: [(Slot, Cell)], problems: [Problem], gauge: Gauge) {
   for i, line in lines {
     times = problems.count(problem => problem.line == i + 1)
-    expect times == 1 or (times == 0 and line.1.is_readable)
+    expect times == 1 or (times == 0 and line.1.as_read_from(gauge).is_readable)
   }
 }

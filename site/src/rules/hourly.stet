@@ -37,7 +37,7 @@ spec fn falls_in(hour: Int, day: DayNumber, clock: ClockTime?) -> Bool {
 // An hour that has any line in doubt is missing. So a log of quarter hours is refused outright,
 // and isn't mistaken for a quarter of the rain.
 pub fn read(text: Str, order: DateOrder) -> Record {
-  spec given = rows.read(text, order)
+  spec given = rows.read(text, order, :automatic)
 
   // An hour has a depth only if a line gives it, and no line leaves room for doubt.
   claim every slot, depth in result.depths {
@@ -51,7 +51,7 @@ pub fn read(text: Str, order: DateOrder) -> Record {
     }
   }
 
-  found = rows.read(text, order)
+  found = rows.read(text, order, :automatic)
   var problems = found.problems
   for row in found.usable {
     if row.time is none { problems.push(Problem { line: row.line, fault: :no_time }) }

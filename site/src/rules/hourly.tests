@@ -62,10 +62,11 @@ test "an hour has a depth just when all of its lines give the same one" (
   text = lines.map(line => "2024-07-01 0{line.0}:00,{line.1.text}\n").join("")
   record = read(text, :day_first)
   for slot in 0..4 {
-    expect record.at(july_1 * 24 + slot) == agreed_tenths(lines, slot).map(tenths => tenths * 100)
+    expect record.at(july_1 * 24 + slot)
+      == agreed_tenths(lines, slot, :automatic).map(tenths => tenths * 100)
   }
 
-  expect_listed(lines, record.problems)
+  expect_listed(lines, record.problems, :automatic)
 }
 
 test "an hour's rain stands beside just the remarks that its zero would" (

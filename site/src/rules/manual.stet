@@ -35,7 +35,7 @@ spec fn is_doubted(found: Rows, date: DayNumber) -> Bool {
 
 // A date whose lines disagree has no reading, since nothing says which of them is right.
 pub fn read(text: Str, order: DateOrder) -> Record {
-  spec given = rows.read(text, order)
+  spec given = rows.read(text, order, :hand_read)
 
   // A date has a reading only if a line gives it, and no line leaves room for doubt.
   claim every date, entry in result.entries {
@@ -60,7 +60,7 @@ pub fn read(text: Str, order: DateOrder) -> Record {
     if entry.is_trace { entry.amount == 0 }
   }
 
-  found = rows.read(text, order)
+  found = rows.read(text, order, :hand_read)
   doubted = Set.of(found.doubted.map(stamp => stamp.day))
   var entries = Map<DayNumber, Entry>(), problems = found.problems
   for at, row in found.usable {

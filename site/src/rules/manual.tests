@@ -68,7 +68,9 @@ test "a date has a reading just when all of its lines give the same one" (
 ) {
   text = lines.map(line => "2024-07-0{1 + line.0},{line.1.text}\n").join("")
   record = read(text, :day_first)
-  for slot, amount in amounts_in(record, 4) { expect amount == agreed_tenths(lines, slot) }
+  for slot, amount in amounts_in(record, 4) {
+    expect amount == agreed_tenths(lines, slot, :hand_read)
+  }
 
-  expect_listed(lines, record.problems)
+  expect_listed(lines, record.problems, :hand_read)
 }

@@ -2,6 +2,7 @@
 import csv
 import time { DayNumber }
 import ./cells { ClockTime, DateOrder, Depth }
+import ./gauges { Gauge }
 
 pub table Fault | message: Str {
   no_date       | "doesn't begin with a date such as 2024-07-03"
@@ -10,6 +11,7 @@ pub table Fault | message: Str {
   two_numbers   | "has more than one number, so it's unclear which is the rain"
   disowned      | "has a depth, and also says that there was no reading"
   doubtful_dry  | "is dry, but has a flag or a remark that might mean that there was no reading"
+  doubtful_rain | "has a flag or a remark that might mean that its rain is wrong"
   too_fine      | "is finer than a tenth of a millimeter"
   too_deep      | "is too deep to be rain, or is a code for no reading"
   conflict      | "repeats another line's date or hour with a different depth, so neither is used"
@@ -31,7 +33,7 @@ pub data Stamp { day: DayNumber, time: ClockTime? }
 pub data Rows { usable: List<Row>, problems: List<Problem>, doubted: List<Stamp> }
 
 // Skips blank lines, comments that begin with #, and headings above the first row.
-pub fn read(text: Str, order: DateOrder) -> Rows {
+pub fn read(text: Str, order: DateOrder, gauge: Gauge) -> Rows {
   spec lines = lines_of(text)
 
   // No line that could hold a reading is dropped in silence.
@@ -41,19 +43,20 @@ pub fn read(text: Str, order: DateOrder) -> Rows {
 
   // Each row is what its own line says.
   claim every row in result.usable {
-    1 <= row.line <= lines.size and read_line(lines[row.line - 1], row.line, order) == :row(row)
+    1 <= row.line <= lines.size
+      and read_line(lines[row.line - 1], row.line, order, gauge) == :row(row)
   }
 
   // A good line is only left out along with all the others for its date, so none is outvoted.
   claim every i, line in lines {
-    if not is_comment(line) and read_line(line, i + 1, order) is :row(row) {
+    if not is_comment(line) and read_line(line, i + 1, order, gauge) is :row(row) {
       result.usable.has(row) or result.usable.all(other => other.day != row.day)
     }
   }
 
   // A line that's refused puts its date, or its hour, in doubt.
   claim every i, line in lines {
-    if not is_comment(line) and read_line(line, i + 1, order) is :refused(_) {
+    if not is_comment(line) and read_line(line, i + 1, order, gauge) is :refused(_) {
       if stamp_of(line, order) is some(stamp) { result.doubted.has(stamp) }
     }
   }
@@ -67,14 +70,14 @@ pub fn read(text: Str, order: DateOrder) -> Rows {
 
     // Each good one is a row, and each of the others has put its stamp in doubt.
     invariant every i in 0..index {
-      is_comment(lines[i]) or match read_line(lines[i], i + 1, order) {
+      is_comment(lines[i]) or match read_line(lines[i], i + 1, order, gauge) {
         :row(row) => found.usable.has(row)
         :refused(_) => if stamp_of(lines[i], order) is some(stamp) { found.doubted.has(stamp) }
       }
     }
 
     if is_comment(line) { continue }
-    match read_line(line, index + 1, order) {
+    match read_line(line, index + 1, order, gauge) {
       :row(row) => found.usable.push(row)
       :refused(fault) => {
         is_heading = found.usable.is_empty() and not has_figure(line)
@@ -107,25 +110,32 @@ fn has_figure(line: Str) -> Bool {
 }
 
 // Whether a line's cells bear out a depth. One of them has to give it, and none may be the flag M
-// or missing. A dry depth also takes that the rest are harmless, and none is a mark for no reading.
-spec fn bear_out(row_cells: [Text], depth: Depth) -> Bool {
+// or missing. A dry depth, and any that a logger gives, also takes that the rest are harmless.
+spec fn bear_out(row_cells: [Text], depth: Depth, gauge: Gauge) -> Bool {
   if depth is :missing { return true }
   row_cells.any(cell => cells.read_depth(cell) == depth) and every i, cell in row_cells {
     is_stamp = i == 0 or (i == 1 and cells.read_time(cell) is not none)
     is_flag = cell.lower_ascii() is "m" | "missing"
     is_mark = cell != "" and cells.read_depth(cell) == Depth.missing
     is_unknown = cells.read_depth(cell) != depth and not cells.is_harmless(cell)
-    is_stamp or not (is_flag or ((is_mark or is_unknown) and depth is :trace | :measured(0)))
+    is_stamp or not (is_flag or ((is_mark or is_unknown) and is_fragile(depth, gauge)))
   }
+}
+
+// Whether a remark that isn't known to be harmless cancels a depth.
+fn is_fragile(depth: Depth, gauge: Gauge) -> Bool {
+  depth is :trace | :measured(0) or (gauge is :automatic and depth is not :missing)
 }
 
 type Line = row(Row) | refused(Fault)
 
-fn read_line(line: Str, number: Int, order: DateOrder) -> Line {
+fn read_line(line: Str, number: Int, order: DateOrder, gauge: Gauge) -> Line {
   claim if result is :row(row) { row.line == number }
-  claim if result is :row(row) { bear_out(cells_of(trimmed(line)), row.depth) }
+  claim if result is :row(row) { bear_out(cells_of(trimmed(line)), row.depth, gauge) }
 
-  :row(read_row(cells_of(trimmed(line)), number, order) catch fault { return :refused(fault) })
+  :row(read_row(cells_of(trimmed(line)), number, order, gauge) catch fault {
+    return :refused(fault)
+  })
 }
 
 const stamp_breaks = ascii_set(" \t,;\"")
@@ -155,8 +165,8 @@ fn cells_of(line: Str) -> List<Text> {
 }
 
 // The time may share the date's cell, or have the next one.
-fn read_row(row_cells: [Text], line: Int, order: DateOrder) -> Row {
-  claim if succeeds { bear_out(row_cells, result.depth) }
+fn read_row(row_cells: [Text], line: Int, order: DateOrder, gauge: Gauge) -> Row {
+  claim if succeeds { bear_out(row_cells, result.depth, gauge) }
 
   (date_cell, joined_time) = split_date_and_time(row_cells[0])
   day = cells.read_date(date_cell, order) else fail Fault.no_date
@@ -168,11 +178,11 @@ fn read_row(row_cells: [Text], line: Int, order: DateOrder) -> Row {
   }
 
   rest = row_cells[if joined_time is none and own_time is not none { 2 } else { 1 }..]
-  Row { line, day, time, depth: depth_in(rest) }
+  Row { line, day, time, depth: depth_in(rest, gauge) }
 }
 
 // `rest` are the cells after the date and the time. Words after the depth are remarks.
-fn depth_in(rest: [Text]) -> Depth {
+fn depth_in(rest: [Text], gauge: Gauge) -> Depth {
   claim if succeeds { cells.read_depth(rest.first() else "") == result }
 
   // A line that has a mark for no reading, in any of its cells, is never dry.
@@ -182,6 +192,11 @@ fn depth_in(rest: [Text]) -> Depth {
 
   // Nor is one that says anything else, unless that's known to be harmless.
   claim if succeeds and result is :trace | :measured(0) {
+    every i in 1..rest.size { cells.is_harmless(rest[i]) }
+  }
+
+  // A logger's rain is held to the same rule.
+  claim if succeeds and gauge is :automatic and result is not :missing {
     every i in 1..rest.size { cells.is_harmless(rest[i]) }
   }
 
@@ -197,8 +212,8 @@ fn depth_in(rest: [Text]) -> Depth {
   remarks = rest[1..]
   if remarks.any(cell => cells.read_depth(cell) is some(:measured(_))) { fail Fault.two_numbers }
   if cells.is_disowned(depth, remarks) { fail Fault.disowned }
-  if depth is :trace | :measured(0) and not remarks.all(cell => cells.is_harmless(cell)) {
-    fail Fault.doubtful_dry
+  if is_fragile(depth, gauge) and not remarks.all(cell => cells.is_harmless(cell)) {
+    fail if depth is :trace | :measured(0) { Fault.doubtful_dry } else { Fault.doubtful_rain }
   }
 
   depth

@@ -1,7 +1,7 @@
 const july_3 = 19_907
 
 fn faults(text: Str) -> List<(Int, Fault)> {
-  read(text, :day_first).problems.map(problem => (problem.line, problem.fault))
+  read(text, :day_first, :hand_read).problems.map(problem => (problem.line, problem.fault))
 }
 
 test "cells may be separated in any of the usual ways" {
@@ -14,12 +14,13 @@ test "cells may be separated in any of the usual ways" {
     `"2024-07-03 09:00","12.5"`,
   )
   time = ClockTime { minute: 540, zone: "" }
-  expect read(line, :day_first).usable
+  expect read(line, :day_first, :hand_read).usable
     == [Row { line: 1, day: july_3, time, depth: :measured(12_500) }]
 }
 
 test "headings, comments and blank lines are skipped, and still count as lines" {
-  rows = read("\u{feff}Station 43003\r\ndate,mm\r\n\r\n# wet\r\n2024-07-03,\r\n", :day_first)
+  rows =
+    read("\u{feff}Station 43003\r\ndate,mm\r\n\r\n# wet\r\n2024-07-03,\r\n", :day_first, :hand_read)
   expect rows.usable == [Row { line: 5, day: july_3, time: none, depth: :missing }]
   expect rows.problems == []
 }
@@ -29,7 +30,7 @@ test "a mistyped row above the first good one is listed, and isn't taken for a h
   expect faults("date,rain_24h\n{line}\n2024-07-02,1") == [(2, :no_date)]
 }
 
-expect read("Jul-3-2024,1", :month_first).usable.map(row => Int(row.day)) == [july_3]
+expect read("Jul-3-2024,1", :month_first, :hand_read).usable.map(row => Int(row.day)) == [july_3]
 
 expect faults("3-OCT-2024 09:00,1\n2024-10-03 10:00,1,hail; wind") == []
 expect faults("2024-07-03,1\ntotal,1") == [(2, :no_date)]
@@ -58,9 +59,11 @@ test "however its separators are mixed, a line gives its whole depth or none" {
   gaps = [",", ";", "\t", " "]
   (first, second) = (gaps[each(0..4)], gaps[each(0..4)])
   line = "2024-07-03{first}09:00{each("", "Z", "+05:30")}{second}12,0"
-  rows = read(line, :day_first)
+  rows = read(line, :day_first, :hand_read)
   expect rows.usable.all(row => row.depth == :measured(12_000))
   expect rows.usable.size + rows.problems.size == 1
 }
 
-test "any text can be read without a panic" (text: Text, order: DateOrder) { _ = read(text, order) }
+test "any text can be read without a panic" (text: Text, order: DateOrder, gauge: Gauge) {
+  _ = read(text, order, gauge)
+}

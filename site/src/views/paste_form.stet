@@ -4,15 +4,11 @@ import uploads
 import extra/code_view
 import ../originals { Originals }
 import ../rules/cells { DateOrder }
+import ../rules/gauges { Gauge }
 import ../rules/hourly
 import ../rules/manual
 import ../rules/outline { Outline }
 import ./record_summary { RecordSummary }
-
-pub table Gauge | title: Str         | unit: Str | tone: Str   | sample: Str {
-  hand_read     | "Hand-read record" | "day"     | "observer"  | "2024-07-03, 12.5\n2024-07-04, NA\n2024-07-05, T"
-  automatic     | "Automatic record" | "hour"    | "automatic" | "2024-07-03 09:00, 0.2\n2024-07-03 10:00, 4.6"
-}
 
 pub view PasteForm(edit draft: Originals, on.use, on.cancel) {
   live daily = outline.of_manual(manual.read(@draft.manual, @draft.order))

@@ -4,8 +4,8 @@ import extra/code_view
 import ../downloads
 import ../intake { Intake }
 import ../originals
+import ../rules/gauges { Gauge }
 import ../rules/outline { Outline }
-import ./paste_form { Gauge }
 import ./record_summary { RecordSummary }
 
 pub view RecordsScreen() {
