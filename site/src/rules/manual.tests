@@ -74,3 +74,12 @@ test "a date has a reading just when all of its lines give the same one" (
 
   expect_listed(lines, record.problems, :hand_read)
 }
+
+test "only a whole remark that says so cancels an observer's rain" {
+  gap = each(",", " ")
+  cells = ["12,funnel cracked", "25,includes missing day", "0,not read yesterday", "25,Not read"]
+  text = List.filled_by(4, i => "2024-07-0{i + 1},{cells[i]}\n").join("").replace(",", gap)
+  record = read(text, :day_first)
+  expect amounts_in(record, 4) == [120, 250, none, none]
+  expect record.problems.map(problem => problem.line) == [3, 4]
+}
