@@ -1,4 +1,4 @@
-import ./helpers { Cell, Slot, agreed_tenths, expect_listed }
+import ./helpers { Cell, Remark, Slot, agreed_tenths, expect_listed, words_of }
 
 const july_1 = 19_905
 
@@ -82,4 +82,33 @@ test "only a whole remark that says so cancels an observer's rain" {
   record = read(text, :day_first)
   expect amounts_in(record, 4) == [120, 250, none, none]
   expect record.problems.map(problem => problem.line) == [3, 4]
+}
+
+// These are copied from README.md.
+const cancelling: List<Text> = [
+  "m", "missing", "no data", "no reading", "not read", "not recorded", "not measured",
+  "not observed",
+]
+
+test "each way of saying that there was no reading cancels rain, in any letter case" {
+  said = cancelling[each(0..cancelling.size)]
+  line = "2024-07-01{each(",25,", " 25 ", ";25;hail; ")}{each(copy said, said.upper_ascii())}"
+  expect read(line, :day_first).problems == [Problem { line: 1, fault: :disowned }]
+}
+
+test "an observer's rain is lost just to a number, or a whole remark for no reading" (
+  first: Remark,
+  second: Remark?,
+) {
+  given = [some(first), second].filter_map(remark => words_of(try remark))
+  in_cells = given.map(words => words.join(" "))
+  is_lost = in_cells.any(remark => remark == "12" or cancelling.has(remark.lower_ascii()))
+  expect amounts_in(read("2024-07-01,25,{in_cells.join(",")}", :day_first), 1)[0]
+    == if is_lost { none } else { 250 }
+
+  spaced = in_cells.join(" ")
+  is_lost_by_spaces =
+    cancelling.has(spaced.lower_ascii()) or given.any(words => words.has("M") or words.has("12"))
+  expect amounts_in(read("2024-07-01 25 {spaced}", :day_first), 1)[0]
+    == if is_lost_by_spaces { none } else { 250 }
 }
