@@ -89,31 +89,3 @@ fn read_microns(number: Str) -> Int? {
   ten_thousandths = try "{whole}{decimals.pad_end(4, '0').first_bytes(4)}".parse_digits(10)
   (ten_thousandths + 5) / 10
 }
-
-// Loggers and observers have endless ways to say that a zero is no reading, so it's the remarks
-// that leave one standing that are listed.
-const harmless_remarks: List<Text> = [
-  "", "ok", "good", "valid", "dry", "no rain", "clear", "fine", "fair", "sunny", "cloudy",
-  "overcast", "dew", "fog", "haze", "mist", "drizzle", "t", "tr", "trace",
-]
-
-pub fn is_harmless(remark: Str) -> Bool { harmless_remarks.has(remark.lower_ascii()) }
-
-const missing_phrases: List<Text> = [
-  "missing", "no data", "no reading", "not measured", "not observed", "not read", "not recorded",
-]
-
-// Whether the cells after a depth say that it's no reading. Many loggers write 0 and then a flag.
-// A dash, a star or NA may only mean that there's no remark, so an observer's rain stands beside
-// one, but it's enough to put a dry reading in doubt.
-pub fn is_disowned(depth: Depth, remarks: [Text]) -> Bool {
-  if depth is :missing or remarks.is_empty() { return false }
-  is_dry = depth is :trace | :measured(0)
-  if is_dry and remarks.any(cell => cell != "" and read_depth(cell) == Depth.missing) {
-    return true
-  }
-
-  if remarks.any(cell => cell.lower_ascii() is "m" | "missing") { return true }
-  said = remarks.join(" ").lower_ascii()
-  missing_phrases.any(phrase => said.contains(phrase))
-}

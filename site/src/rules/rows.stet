@@ -3,6 +3,7 @@ import csv
 import time { DayNumber }
 import ./cells { ClockTime, DateOrder, Depth }
 import ./gauges { Gauge }
+import ./remarks
 
 pub table Fault | message: Str {
   no_date       | "doesn't begin with a date such as 2024-07-03"
@@ -109,22 +110,20 @@ fn has_figure(line: Str) -> Bool {
   first[0].is_digit() or words.any(word => word[0].is_digit() and word.size <= 4)
 }
 
-// Whether a line's cells bear out a depth. One of them has to give it, and none may be the flag M
-// or missing. A dry depth, and any that a logger gives, also takes that the rest are harmless.
+// Whether a line's cells bear out a depth. One of them has to give it, and no other may say that
+// there was no reading. A dry depth, or a logger's, also takes that the others are harmless.
 spec fn bear_out(row_cells: [Text], depth: Depth, gauge: Gauge) -> Bool {
   if depth is :missing { return true }
+  is_fragile = depth is :trace | :measured(0) or gauge is :automatic
   row_cells.any(cell => cells.read_depth(cell) == depth) and every i, cell in row_cells {
     is_stamp = i == 0 or (i == 1 and cells.read_time(cell) is not none)
-    is_flag = cell.lower_ascii() is "m" | "missing"
+    is_flag = remarks.says_no_reading(cell)
     is_mark = cell != "" and cells.read_depth(cell) == Depth.missing
-    is_unknown = cells.read_depth(cell) != depth and not cells.is_harmless(cell)
-    is_stamp or not (is_flag or ((is_mark or is_unknown) and is_fragile(depth, gauge)))
+    is_unknown = not remarks.is_harmless(cell)
+    is_stamp
+      or cells.read_depth(cell) == depth
+      or not (is_flag or (is_fragile and (is_mark or is_unknown)))
   }
-}
-
-// Whether a remark that isn't known to be harmless cancels a depth.
-fn is_fragile(depth: Depth, gauge: Gauge) -> Bool {
-  depth is :trace | :measured(0) or (gauge is :automatic and depth is not :missing)
 }
 
 type Line = row(Row) | refused(Fault)
@@ -158,10 +157,17 @@ const separators = ascii_set("\t;,")
 
 // Whichever separator follows the date is the line's, since a later comma may be a decimal mark.
 fn cells_of(line: Str) -> List<Text> {
-  at = line.find_in(separators) else return line.words().list().map(word => Text(word))
+  at = line.find_in(separators) else return spaced_cells_of(line)
   separator = csv.Separator(line[at])
   parsed = csv.rows(line, separator) catch _ { return [line] }
   (parsed.first() else return [line]).map(cell => Text(cell.trim()))
+}
+
+fn spaced_cells_of(line: Str) -> List<Text> {
+  words = line.words().list().map(word => Text(word))
+  has_time = cells.read_time(words.get(1) else "") is not none
+  figures = words.first_items(if has_time { 3 } else { 2 })
+  figures.list() + remarks.in_words(words[figures.size..])
 }
 
 // The time may share the date's cell, or have the next one.
@@ -190,33 +196,35 @@ fn depth_in(rest: [Text], gauge: Gauge) -> Depth {
     every cell in rest { cell == "" or cells.read_depth(cell) != Depth.missing }
   }
 
-  // Nor is one that says anything else, unless that's known to be harmless.
-  claim if succeeds and result is :trace | :measured(0) {
-    every i in 1..rest.size { cells.is_harmless(rest[i]) }
-  }
-
-  // A logger's rain is held to the same rule.
-  claim if succeeds and gauge is :automatic and result is not :missing {
-    every i in 1..rest.size { cells.is_harmless(rest[i]) }
-  }
-
-  // One that's flagged M or missing has no depth at all.
+  // Nor is one that says anything else, unless that's known to be harmless. A logger's rain is held
+  // to the same rule.
   claim if succeeds and result is not :missing {
-    every cell in rest { cell.lower_ascii() is not "m" | "missing" }
+    if result is :trace | :measured(0) or gauge is :automatic {
+      every i in 1..rest.size { remarks.is_harmless(rest[i]) }
+    }
+  }
+
+  // One that's flagged M, or has a phrase for no reading, has no depth at all.
+  claim if succeeds and result is not :missing {
+    every i in 1..rest.size { not remarks.says_no_reading(rest[i]) }
   }
 
   claim if rest.size == 1 and cells.read_depth(rest[0]) is not none { succeeds }
 
-  depth = cells.read_depth(rest.first() else "") else fail Fault.no_depth
-  if rest.size < 2 { return depth }
-  remarks = rest[1..]
-  if remarks.any(cell => cells.read_depth(cell) is some(:measured(_))) { fail Fault.two_numbers }
-  if cells.is_disowned(depth, remarks) { fail Fault.disowned }
-  if is_fragile(depth, gauge) and not remarks.all(cell => cells.is_harmless(cell)) {
-    fail if depth is :trace | :measured(0) { Fault.doubtful_dry } else { Fault.doubtful_rain }
+  // An observer's rain is lost to nothing but such a remark, or a second depth.
+  claim if gauge is :hand_read and cells.read_depth(rest.first() else "") is some(:measured(rain)) {
+    rain == 0
+      or succeeds
+      or rest[1..].any(cell => remarks.says_no_reading(cell) or remarks.is_depth(cell))
   }
 
-  depth
+  depth = cells.read_depth(rest.first() else "") else fail Fault.no_depth
+  if rest.size < 2 { return depth }
+  if rest[1..].any(remark => remarks.is_depth(remark)) { fail Fault.two_numbers }
+  doubts = rest[1..].filter(remark => remarks.cancels(remark, depth, gauge))
+  if doubts.is_empty() { return depth }
+  if doubts.any(remark => remarks.hints_at_no_reading(remark)) { fail Fault.disowned }
+  fail if depth is :trace | :measured(0) { Fault.doubtful_dry } else { Fault.doubtful_rain }
 }
 
 fn split_date_and_time(cell: Str) -> (Str, Str?) {

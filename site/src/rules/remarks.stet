@@ -1,0 +1,57 @@
+// What the words after a depth do to it.
+import unicode
+import ./cells { Depth }
+import ./gauges { Gauge }
+
+// Letter case and surrounding spaces make no difference to a remark.
+pub fn key_of(remark: Str) -> Text {
+  if remark.is_ascii() { remark.lower_ascii().trim() } else { unicode.lower(unicode.trim(remark)) }
+}
+
+// Loggers and observers have endless ways to say that a zero is no reading, so it's the remarks
+// that leave one standing that are listed.
+const harmless_remarks: List<Text> = [
+  "", "ok", "good", "valid", "dry", "no rain", "clear", "fine", "fair", "sunny", "cloudy",
+  "overcast", "dew", "fog", "haze", "mist", "drizzle", "t", "tr", "trace",
+]
+
+pub fn is_harmless(remark: Str) -> Bool { harmless_remarks.has(remark.lower_ascii()) }
+
+const missing_phrases: List<Text> = [
+  "missing", "no data", "no reading", "not measured", "not observed", "not read", "not recorded",
+]
+
+// Only a whole remark counts, since "not read yesterday" is about another day.
+pub fn says_no_reading(remark: Str) -> Bool {
+  claim if remark.lower_ascii() is "m" | "missing" { result }
+
+  key = key_of(remark)
+  key == "m" or missing_phrases.has(key)
+}
+
+// This only chooses how a line that's refused is described.
+pub fn hints_at_no_reading(remark: Str) -> Bool {
+  key = key_of(remark)
+  cells.read_depth(key) == Depth.missing or missing_phrases.any(phrase => key.contains(phrase))
+}
+
+pub fn is_depth(remark: Str) -> Bool { cells.read_depth(remark) is some(:measured(_)) }
+
+// A code for no reading, such as -999, is one too.
+fn is_number(remark: Str) -> Bool {
+  remark.bytes.any(byte => byte.is_digit()) and remark.replace(",", ".").to_float() is not none
+}
+
+// Whether a remark costs a line its depth. An observer's rain stands beside one that isn't known.
+pub fn cancels(remark: Str, depth: Depth, gauge: Gauge) -> Bool {
+  if depth is :missing { return false }
+  is_fragile = depth is :trace | :measured(0) or gauge is :automatic
+  (is_fragile and not is_harmless(remark)) or is_depth(remark) or says_no_reading(remark)
+}
+
+// Where spaces separate the cells, the words after a depth are one remark. But an M or a number is
+// a cell of its own, and then the other words don't matter.
+pub fn in_words(words: [Text]) -> List<Text> {
+  flags = words.filter(word => key_of(word) == "m" or is_number(word))
+  if flags.is_empty() and not words.is_empty() { [words.join(" ")] } else { flags }
+}
