@@ -112,3 +112,14 @@ test "an observer's rain is lost just to a number, or a whole remark for no read
   expect amounts_in(read("2024-07-01 25 {spaced}", :day_first), 1)[0]
     == if is_lost_by_spaces { none } else { 250 }
 }
+
+test "readings at two times of one date make it missing, and both are listed" {
+  record = read("2024-07-02 08:30,5\n2024-07-02 17:30,5", :day_first)
+  expect amounts_in(record, 2) == [none, none]
+  expect record.problems.map(problem => problem.line) == [1, 2]
+}
+
+test "an equal line at the same time, or at none, is a repeat" {
+  record = read("2024-07-02 08:30,5\n2024-07-02{each(" 08:30", "T8:30:00", "")},5", :day_first)
+  expect amounts_in(record, 2) == [none, 50] and record.problems == []
+}
