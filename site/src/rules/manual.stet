@@ -33,6 +33,16 @@ spec fn is_doubted(found: Rows, date: DayNumber) -> Bool {
   found.doubted.any(stamp => stamp.day == date)
 }
 
+fn is_timed_reading(row: Row) -> Bool { row.time is not none and row.depth is not :missing }
+
+spec fn is_read_twice(usable: [Row], date: DayNumber) -> Bool {
+  any one in usable {
+    one.day == date and is_timed_reading(one) and any other in usable {
+      other.day == date and is_timed_reading(other) and other.time != one.time
+    }
+  }
+}
+
 // A date whose lines disagree has no reading, since nothing says which of them is right.
 pub fn read(text: Str, order: DateOrder) -> Record {
   spec given = rows.read(text, order, :hand_read)
@@ -42,6 +52,11 @@ pub fn read(text: Str, order: DateOrder) -> Record {
     if entry.amount is some(tenths) {
       all_say(given.usable, date, tenths) and not is_doubted(given, date)
     }
+  }
+
+  // One reading never stands for two that were taken at different times.
+  claim every date, entry in result.entries {
+    entry.amount is none or not is_read_twice(given.usable, date)
   }
 
   // Any such reading is used, unless it's 999.9 or over 2,000 mm.

@@ -123,3 +123,28 @@ test "an equal line at the same time, or at none, is a repeat" {
   record = read("2024-07-02 08:30,5\n2024-07-02{each(" 08:30", "T8:30:00", "")},5", :day_first)
   expect amounts_in(record, 2) == [none, 50] and record.problems == []
 }
+
+table When | text: Str {
+  unstated | ""
+  morning  | " 08:30"
+  evening  | " 17:30"
+}
+
+test "a date with two stated times is missing, with all of its lines listed" (
+  lines: List<(Slot, Cell, When)>,
+) {
+  readable = lines.filter(line => line.1.is_readable).first_items(6)
+  text = readable.map(line => "2024-07-0{1 + line.0}{line.2.text},{line.1.text}\n").join("")
+  record = read(text, :day_first)
+  untimed = readable.map(line => (line.0, line.1))
+  for slot, amount in amounts_in(record, 4) {
+    times = readable.filter(line => line.0 == slot and line.1.tenths is not none).map(it => it.2)
+    is_twice = times.has(:morning) and times.has(:evening)
+    expect amount == if is_twice { none } else { agreed_tenths(untimed, slot, :hand_read) }
+    for i, line in readable {
+      if is_twice and line.0 == slot { expect record.problems.any(it => it.line == i + 1) }
+    }
+  }
+
+  expect_listed(untimed, record.problems, :hand_read)
+}
