@@ -64,7 +64,8 @@ pub fn read(text: Str, order: DateOrder) -> Record {
     every tenths in 0..=20_000 {
       if tenths != 9999
           and all_say(given.usable, row.day, tenths)
-          and not is_doubted(given, row.day) {
+          and not is_doubted(given, row.day)
+          and not is_read_twice(given.usable, row.day) {
         result.entries.get(row.day)?.amount == tenths
       }
     }
@@ -77,24 +78,30 @@ pub fn read(text: Str, order: DateOrder) -> Record {
 
   found = rows.read(text, order, :hand_read)
   doubted = Set.of(found.doubted.map(stamp => stamp.day))
+  read_twice = dates_read_twice(found.usable)
   var entries = Map<DayNumber, Entry>(), problems = found.problems
   for at, row in found.usable {
     invariant every i in 0..at { entries.has(given.usable[i].day) }
     invariant every date, kept in entries {
       if kept.amount is some(tenths) {
-        all_say(given.usable[..at], date, tenths) and not doubted.has(date)
+        all_say(given.usable[..at], date, tenths)
+          and not doubted.has(date)
+          and not read_twice.has(date)
       }
     }
 
     invariant every date, kept in entries {
       every tenths in 0..=20_000 {
-        if tenths != 9999 and all_say(given.usable, date, tenths) and not doubted.has(date) {
+        if tenths != 9999
+            and all_say(given.usable, date, tenths)
+            and not doubted.has(date)
+            and not read_twice.has(date) {
           kept.amount == tenths
         }
       }
     }
 
-    entry = entry_for(row, doubted.has(row.day)) catch fault {
+    entry = entry_for(row, doubted.has(row.day), read_twice.has(row.day)) catch fault {
       problems.push(Problem { line: row.line, fault })
       entries.get_or_insert(row.day, Entry { line: row.line, amount: none }).withdraw()
       continue
@@ -110,12 +117,30 @@ pub fn read(text: Str, order: DateOrder) -> Record {
   Record { entries, problems: problems.sorted_by(problem => problem.line) }
 }
 
+// The later reading may be more rain, or the same rain again, so they aren't added.
+fn dates_read_twice(usable: [Row]) -> Set<DayNumber> {
+  claim every date: DayNumber { result.has(date) == is_read_twice(usable, date) }
+
+  timed = usable.filter(is_timed_reading)
+  last_times = Map.of(timed, row => (row.day, row.time))
+  earlier = timed.filter(row => last_times.get(row.day) != some(row.time))
+  prove every row in earlier {
+    any other in usable {
+      other.day == row.day and is_timed_reading(other) and other.time != row.time
+    }
+  }
+
+  prove every row in earlier { is_read_twice(usable, row.day) }
+  Set.of(earlier.map(row => row.day))
+}
+
 fn Entry.withdraw(edit self) { (@amount, @is_trace) = (none, false) }
 
-fn entry_for(row: Row, is_in_doubt: Bool) -> Entry {
+fn entry_for(row: Row, is_in_doubt: Bool, has_two_times: Bool) -> Entry {
   claim if succeeds { (result.amount is none) == (row.depth is :missing) }
 
   if is_in_doubt { fail Fault.in_doubt }
+  if has_two_times { fail Fault.two_times }
   line = row.line
   match row.depth {
     :missing => Entry { line, amount: none }

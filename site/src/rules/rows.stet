@@ -16,6 +16,7 @@ pub table Fault | message: Str {
   too_fine      | "is finer than a tenth of a millimeter"
   too_deep      | "is too deep to be rain, or is a code for no reading"
   conflict      | "repeats another line's date or hour with a different depth, so neither is used"
+  two_times     | "is for a date that has readings at different times, so none of them is used"
   in_doubt      | "shares its date or hour with a line that can't be used"
   off_the_hour  | "isn't a whole number of hours from the other lines"
   other_zone    | "names a different time zone from the first line"
