@@ -148,3 +148,10 @@ test "a date with two stated times is missing, with all of its lines listed" (
 
   expect_listed(untimed, record.problems, :hand_read)
 }
+
+test "a date that a spreadsheet shows as hashes is listed, and blocks nothing" {
+  text = "2024-07-01,4\n########,7\n# checked, 7 July\n########\n2024-07-03,0"
+  record = read(text, :day_first)
+  expect amounts_in(record, 3) == [40, none, 0]
+  expect record.problems == [Problem { line: 2, fault: :no_date }]
+}
