@@ -99,16 +99,33 @@ spec fn Rows.accounts_for(self, line: Int) -> Bool {
 fn trimmed(line: Str) -> Str { line.trim_prefix("\u{feff}").trim() }
 
 // A blank line counts as one.
-fn is_comment(line: Str) -> Bool { trimmed(line).is_empty() or trimmed(line).starts_with("#") }
+fn is_comment(line: Str) -> Bool {
+  trimmed(line).is_empty() or (trimmed(line).starts_with("#") and not has_hidden_date(line))
+}
+
+// A spreadsheet fills a cell with # when its date or its time is too wide to show.
+fn is_hidden(cell: Str) -> Bool { cell.size >= 3 and cell.bytes.all(byte => byte == '#') }
+
+// Whether a line has hashes in place of a date, and then a depth.
+fn has_hidden_date(line: Str) -> Bool {
+  row_cells = cells_of(trimmed(line))
+  [first, second, ..] = row_cells else return false
+  has_time = is_hidden(second) or cells.read_time(second) is not none
+  depth = cells.read_depth(if has_time { row_cells.get(2) else "" } else { second })
+  is_hidden(first) and depth is some(:measured(_) | :trace)
+}
 
 const figure_breaks = ascii_set(" \t,;\"-/.:")
 
 // Whether a line begins with a digit, or has a number that could be a day, a year or a depth, as a
-// row with a mistyped date does. A longer number, as in "Station 43003", can be in a heading.
+// row with a mistyped or hidden date does. A longer one, as in "Station 43003", can be in a
+// heading.
 fn has_figure(line: Str) -> Bool {
   words = trimmed(line).split_in(figure_breaks).filter(word => not word.is_empty())
   first = words.first() else return false
-  first[0].is_digit() or words.any(word => word[0].is_digit() and word.size <= 4)
+  first[0].is_digit()
+    or words.any(word => word[0].is_digit() and word.size <= 4)
+    or has_hidden_date(line)
 }
 
 // Whether a line's cells bear out a depth. One of them has to give it, and no other may say that
