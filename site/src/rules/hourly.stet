@@ -2,6 +2,7 @@
 import time { DayNumber }
 import ./amounts { Microns }
 import ./cells { ClockTime, DateOrder, Depth, minutes_in_day }
+import ./remarks { Count }
 import ./rows { Fault, Problem, Row, Rows }
 
 pub type Minute = Int where 0 <= it < 60
@@ -13,6 +14,7 @@ pub data Record {
   minute: Minute = 0,
   depths: List<Microns?> = [],
   problems: List<Problem> = [],
+  costly: List<Count> = [],
 }
 
 pub fn Record.at(self, hour: Int) -> Microns? {
@@ -58,7 +60,7 @@ pub fn read(text: Str, order: DateOrder) -> Record {
   }
 
   record = lay_out(stamp_all(found.usable), doubted_hours(found), edit problems)
-  Record { ..record, problems: problems.sorted_by(problem => problem.line) }
+  Record { ..record, problems: problems.sorted_by(problem => problem.line), costly: found.costly }
 }
 
 fn doubted_hours(found: Rows) -> Set<Int> {

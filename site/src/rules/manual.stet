@@ -2,6 +2,7 @@
 import time { DayNumber }
 import ./amounts { Tenths }
 import ./cells { DateOrder }
+import ./remarks { Count }
 import ./rows { Fault, Problem, Row, Rows }
 
 // The wettest day ever measured had 1,825 mm.
@@ -13,7 +14,7 @@ const doubtful_microns = 999_900
 // What the observer wrote on one line. A trace is too little to measure, and counts as 0.0.
 pub data Entry { line: Int, amount: Tenths?, is_trace: Bool = false }
 
-pub data Record { entries: Map<DayNumber, Entry>, problems: List<Problem> }
+pub data Record { entries: Map<DayNumber, Entry>, problems: List<Problem>, costly: List<Count> = [] }
 
 // Whether a row gives this many tenths.
 spec fn says(row: Row, tenths: Int) -> Bool {
@@ -114,7 +115,7 @@ pub fn read(text: Str, order: DateOrder) -> Record {
     }
   }
 
-  Record { entries, problems: problems.sorted_by(problem => problem.line) }
+  Record { entries, problems: problems.sorted_by(problem => problem.line), costly: found.costly }
 }
 
 // The later reading may be more rain, or the same rain again, so they aren't added.

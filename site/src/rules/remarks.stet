@@ -55,3 +55,25 @@ pub fn in_words(words: [Text]) -> List<Text> {
   flags = words.filter(word => key_of(word) == "m" or is_number(word))
   if flags.is_empty() and not words.is_empty() { [words.join(" ")] } else { flags }
 }
+
+// `remark` is spelled as it was first met.
+pub data Count { key id: Text, remark: Text, lines: Int = 0 }
+
+// How many lines each different remark is on.
+pub type Tally { counts: Map<Text, Count> = Map() }
+
+pub fn Tally.new() -> Tally { Tally {} }
+
+pub fn Tally.add_line(edit self, said: [Text]) {
+  var met = Set<Text>()
+  for remark in said {
+    id = key_of(remark)
+    if met.has(id) { continue }
+    @counts.get_or_insert(id, Count { id, remark }).lines += 1
+    met.add(id)
+  }
+}
+
+pub fn Tally.commonest_first(self) -> List<Count> {
+  @counts.values().sorted_by(count => -count.lines)
+}

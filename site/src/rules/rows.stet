@@ -3,7 +3,7 @@ import csv
 import time { DayNumber }
 import ./cells { ClockTime, DateOrder, Depth }
 import ./gauges { Gauge }
-import ./remarks
+import ./remarks { Count, Tally }
 
 pub table Fault | message: Str {
   no_date       | "doesn't begin with a date such as 2024-07-03"
@@ -32,7 +32,13 @@ pub data Stamp { day: DayNumber, time: ClockTime? }
 
 // `doubted` has the stamps of the lines that can't be read, where those can be made out. Such a
 // line may hold the true reading, so another line for the same time can't be relied on.
-pub data Rows { usable: List<Row>, problems: List<Problem>, doubted: List<Stamp> }
+// `costly` has the remarks that cancel a depth, commonest first.
+pub data Rows {
+  usable: List<Row>,
+  problems: List<Problem>,
+  doubted: List<Stamp>,
+  costly: List<Count> = [],
+}
 
 // Skips blank lines, comments that begin with #, and headings above the first row.
 pub fn read(text: Str, order: DateOrder, gauge: Gauge) -> Rows {
@@ -46,24 +52,24 @@ pub fn read(text: Str, order: DateOrder, gauge: Gauge) -> Rows {
   // Each row is what its own line says.
   claim every row in result.usable {
     1 <= row.line <= lines.size
-      and read_line(lines[row.line - 1], row.line, order, gauge) == :row(row)
+      and read_line(cells_of(lines[row.line - 1]), row.line, order, gauge) == :row(row)
   }
 
   // A good line is only left out along with all the others for its date, so none is outvoted.
   claim every i, line in lines {
-    if not is_comment(line) and read_line(line, i + 1, order, gauge) is :row(row) {
+    if not is_comment(line) and read_line(cells_of(line), i + 1, order, gauge) is :row(row) {
       result.usable.has(row) or result.usable.all(other => other.day != row.day)
     }
   }
 
   // A line that's refused puts its date, or its hour, in doubt.
   claim every i, line in lines {
-    if not is_comment(line) and read_line(line, i + 1, order, gauge) is :refused(_) {
+    if not is_comment(line) and read_line(cells_of(line), i + 1, order, gauge) is :refused(_) {
       if stamp_of(line, order) is some(stamp) { result.doubted.has(stamp) }
     }
   }
 
-  var found = Rows { usable: [], problems: [], doubted: [] }
+  var found = Rows { usable: [], problems: [], doubted: [] }, tally = Tally()
   for index, line in lines_of(text) {
     // Each line so far that could hold a reading is a row or a problem.
     invariant every i in 0..index {
@@ -72,14 +78,16 @@ pub fn read(text: Str, order: DateOrder, gauge: Gauge) -> Rows {
 
     // Each good one is a row, and each of the others has put its stamp in doubt.
     invariant every i in 0..index {
-      is_comment(lines[i]) or match read_line(lines[i], i + 1, order, gauge) {
+      is_comment(lines[i]) or match read_line(cells_of(lines[i]), i + 1, order, gauge) {
         :row(row) => found.usable.has(row)
         :refused(_) => if stamp_of(lines[i], order) is some(stamp) { found.doubted.has(stamp) }
       }
     }
 
     if is_comment(line) { continue }
-    match read_line(line, index + 1, order, gauge) {
+    row_cells = cells_of(line)
+    tally.add_line(costly_remarks(row_cells, order, gauge))
+    match read_line(row_cells, index + 1, order, gauge) {
       :row(row) => found.usable.push(row)
       :refused(fault) => {
         is_heading = found.usable.is_empty() and not has_figure(line)
@@ -89,6 +97,7 @@ pub fn read(text: Str, order: DateOrder, gauge: Gauge) -> Rows {
     }
   }
 
+  found.costly = tally.commonest_first()
   set_strays_aside(found)
 }
 
@@ -108,7 +117,7 @@ fn is_hidden(cell: Str) -> Bool { cell.size >= 3 and cell.bytes.all(byte => byte
 
 // Whether a line has hashes in place of a date, and then a depth.
 fn has_hidden_date(line: Str) -> Bool {
-  row_cells = cells_of(trimmed(line))
+  row_cells = cells_of(line)
   [first, second, ..] = row_cells else return false
   has_time = is_hidden(second) or cells.read_time(second) is not none
   depth = cells.read_depth(if has_time { row_cells.get(2) else "" } else { second })
@@ -146,13 +155,11 @@ spec fn bear_out(row_cells: [Text], depth: Depth, gauge: Gauge) -> Bool {
 
 type Line = row(Row) | refused(Fault)
 
-fn read_line(line: Str, number: Int, order: DateOrder, gauge: Gauge) -> Line {
+fn read_line(row_cells: [Text], number: Int, order: DateOrder, gauge: Gauge) -> Line {
   claim if result is :row(row) { row.line == number }
-  claim if result is :row(row) { bear_out(cells_of(trimmed(line)), row.depth, gauge) }
+  claim if result is :row(row) { bear_out(row_cells, row.depth, gauge) }
 
-  :row(read_row(cells_of(trimmed(line)), number, order, gauge) catch fault {
-    return :refused(fault)
-  })
+  :row(read_row(row_cells, number, order, gauge) catch fault { return :refused(fault) })
 }
 
 const stamp_breaks = ascii_set(" \t,;\"")
@@ -174,7 +181,8 @@ pub fn lines_of(text: Str) -> List<Str> {
 const separators = ascii_set("\t;,")
 
 // Whichever separator follows the date is the line's, since a later comma may be a decimal mark.
-fn cells_of(line: Str) -> List<Text> {
+fn cells_of(whole_line: Str) -> List<Text> {
+  line = trimmed(whole_line)
   at = line.find_in(separators) else return spaced_cells_of(line)
   separator = csv.Separator(line[at])
   parsed = csv.rows(line, separator) catch _ { return [line] }
@@ -188,10 +196,22 @@ fn spaced_cells_of(line: Str) -> List<Text> {
   figures.list() + remarks.in_words(words[figures.size..])
 }
 
-// The time may share the date's cell, or have the next one.
 fn read_row(row_cells: [Text], line: Int, order: DateOrder, gauge: Gauge) -> Row {
   claim if succeeds { bear_out(row_cells, result.depth, gauge) }
 
+  (stamp, rest) = split_stamp(row_cells, order)
+  Row { line, day: stamp.day, time: stamp.time, depth: depth_in(rest, gauge) }
+}
+
+fn costly_remarks(row_cells: [Text], order: DateOrder, gauge: Gauge) -> List<Text> {
+  if row_cells.size < 3 { return [] }
+  (_, rest) = split_stamp(row_cells, order) catch _ { return [] }
+  depth = cells.read_depth(rest.first() else return []) else return []
+  rest[1..].filter(remark => remarks.cancels(remark, depth, gauge))
+}
+
+// The time may share the date's cell, or have the next one.
+fn split_stamp(row_cells: [Text], order: DateOrder) -> (Stamp, [Text]) {
   (date_cell, joined_time) = split_date_and_time(row_cells[0])
   day = cells.read_date(date_cell, order) else fail Fault.no_date
   own_time = cells.read_time(row_cells.get(1) else "")
@@ -202,7 +222,7 @@ fn read_row(row_cells: [Text], line: Int, order: DateOrder, gauge: Gauge) -> Row
   }
 
   rest = row_cells[if joined_time is none and own_time is not none { 2 } else { 1 }..]
-  Row { line, day, time, depth: depth_in(rest, gauge) }
+  (Stamp { day, time }, rest)
 }
 
 // `rest` are the cells after the date and the time. Words after the depth are remarks.

@@ -89,3 +89,23 @@ test "any other line that begins with # is a comment" {
   line = each("###", "####,", "####,NA", "####,####", "##,7", "### Season 2024", "#2024-07-03,7")
   expect faults("2024-07-02,1\n{line}") == []
 }
+
+fn costly(lines: [Str], gauge: Gauge) -> List<(Text, Int)> {
+  text = lines.map(line => "2024-07-03 09:00,{line}\n").join("")
+  read(text, :day_first, gauge).costly.map(count => (count.remark, count.lines))
+}
+
+test "each remark that cancels a depth is counted once for each line, commonest first" {
+  lines: List<Str> = [
+    "0,ERR,ok",
+    "0,Écluse",
+    "T, écluse\u{a0},ÉCLUSE",
+    "4,hail,écluse",
+    "NA,away",
+    "wet,away",
+    "4,M",
+    "12,5",
+  ]
+  expect costly(lines, :hand_read) == [("Écluse", 2), ("ERR", 1), ("M", 1), ("5", 1)]
+  expect costly(lines, :automatic) == [("Écluse", 3), ("ERR", 1), ("hail", 1), ("M", 1), ("5", 1)]
+}

@@ -6,7 +6,9 @@ import ../intake { Intake }
 import ../originals
 import ../rules/gauges { Gauge }
 import ../rules/outline { Outline }
+import ../rules/remarks { Count }
 import ./record_summary { RecordSummary }
+import ./remark_list { RemarkList }
 
 pub view RecordsScreen() {
   if intake.is_pasting { <Intake/> } else { <Loaded/> }
@@ -35,12 +37,12 @@ view Loaded() {
     </header>
   </section>
   <div class="pair">
-    <Original gauge={:hand_read} text={originals.texts.manual} read={@daily}/>
-    <Original gauge={:automatic} text={originals.texts.hourly} read={@by_hour}/>
+    <Original gauge={:hand_read} text={originals.texts.manual} read={@daily} costly={originals.observer.costly}/>
+    <Original gauge={:automatic} text={originals.texts.hourly} read={@by_hour} costly={originals.logger.costly}/>
   </div>
 }
 
-view Original(gauge: Gauge, text: Str, read: Outline) {
+view Original(gauge: Gauge, text: Str, read: Outline, costly: [Count]) {
   <section class="sheet" data-gauge={gauge.name}>
     <header>
       <h2 class="keyed" data-tone={gauge.tone}>{gauge.title}</h2>
@@ -53,6 +55,7 @@ view Original(gauge: Gauge, text: Str, read: Outline) {
       </button>
     </header>
     <RecordSummary read={read} text={text} unit={gauge.unit}/>
+    <RemarkList costly={costly}/>
     <code_view.Code text={text} title="Read only"/>
   </section>
 }
