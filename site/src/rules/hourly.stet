@@ -3,7 +3,7 @@ import time { DayNumber }
 import ./amounts { Microns }
 import ./cells { ClockTime, DateOrder, Depth, minutes_in_day }
 import ./remarks { Count }
-import ./rows { Fault, Problem, Row, Rows }
+import ./rows { Fault, Problem, Row, Rows, Terms }
 
 pub type Minute = Int where 0 <= it < 60
 
@@ -38,8 +38,8 @@ spec fn falls_in(hour: Int, day: DayNumber, clock: ClockTime?) -> Bool {
 
 // An hour that has any line in doubt is missing. So a log of quarter hours is refused outright,
 // and isn't mistaken for a quarter of the rain.
-pub fn read(text: Str, order: DateOrder) -> Record {
-  spec given = rows.read(text, order, :automatic)
+pub fn read(text: Str, order: DateOrder, called_harmless: Set<Text> = Set()) -> Record {
+  spec given = rows.read(text, Terms { order, gauge: :automatic, called_harmless })
 
   // An hour has a depth only if a line gives it, and no line leaves room for doubt.
   claim every slot, depth in result.depths {
@@ -53,7 +53,7 @@ pub fn read(text: Str, order: DateOrder) -> Record {
     }
   }
 
-  found = rows.read(text, order, :automatic)
+  found = rows.read(text, Terms { order, gauge: :automatic, called_harmless })
   var problems = found.problems
   for row in found.usable {
     if row.time is none { problems.push(Problem { line: row.line, fault: :no_time }) }

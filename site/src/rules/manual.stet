@@ -3,7 +3,7 @@ import time { DayNumber }
 import ./amounts { Tenths }
 import ./cells { DateOrder }
 import ./remarks { Count }
-import ./rows { Fault, Problem, Row, Rows }
+import ./rows { Fault, Problem, Row, Rows, Terms }
 
 // The wettest day ever measured had 1,825 mm.
 const deepest_microns = 2_000_000
@@ -45,8 +45,8 @@ spec fn is_read_twice(usable: [Row], date: DayNumber) -> Bool {
 }
 
 // A date whose lines disagree has no reading, since nothing says which of them is right.
-pub fn read(text: Str, order: DateOrder) -> Record {
-  spec given = rows.read(text, order, :hand_read)
+pub fn read(text: Str, order: DateOrder, called_harmless: Set<Text> = Set()) -> Record {
+  spec given = rows.read(text, Terms { order, gauge: :hand_read, called_harmless })
 
   // A date has a reading only if a line gives it, and no line leaves room for doubt.
   claim every date, entry in result.entries {
@@ -77,7 +77,7 @@ pub fn read(text: Str, order: DateOrder) -> Record {
     if entry.is_trace { entry.amount == 0 }
   }
 
-  found = rows.read(text, order, :hand_read)
+  found = rows.read(text, Terms { order, gauge: :hand_read, called_harmless })
   doubted = Set.of(found.doubted.map(stamp => stamp.day))
   read_twice = dates_read_twice(found.usable)
   var entries = Map<DayNumber, Entry>(), problems = found.problems

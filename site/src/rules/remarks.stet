@@ -39,10 +39,21 @@ pub fn is_depth(remark: Str) -> Bool { cells.read_depth(remark) is some(:measure
 
 // A code for no reading, such as -999, is one too.
 fn is_number(remark: Str) -> Bool {
-  remark.bytes.any(byte => byte.is_digit()) and remark.replace(",", ".").to_float() is not none
+  remark.bytes.any(byte => byte.is_digit())
+    and key_of(remark).replace(",", ".").to_float() is not none
 }
 
-// Whether a remark costs a line its depth. An observer's rain stands beside one that isn't known.
+pub fn can_be_harmless(remark: Str) -> Bool {
+  not (says_no_reading(remark) or is_depth(remark) or is_number(remark))
+}
+
+// `called_harmless` has the keys of the remarks that the researcher has vouched for.
+pub fn is_waived(remark: Str, called_harmless: Set<Text>) -> Bool {
+  called_harmless.has(key_of(remark)) and can_be_harmless(remark)
+}
+
+// Whether a remark costs a line its depth, unless it's waived. An observer's rain stands beside one
+// that isn't known.
 pub fn cancels(remark: Str, depth: Depth, gauge: Gauge) -> Bool {
   if depth is :missing { return false }
   is_fragile = depth is :trace | :measured(0) or gauge is :automatic

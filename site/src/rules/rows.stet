@@ -32,7 +32,7 @@ pub data Stamp { day: DayNumber, time: ClockTime? }
 
 // `doubted` has the stamps of the lines that can't be read, where those can be made out. Such a
 // line may hold the true reading, so another line for the same time can't be relied on.
-// `costly` has the remarks that cancel a depth, commonest first.
+// `costly` has the remarks that cancel a depth, or would if they weren't waived, commonest first.
 pub data Rows {
   usable: List<Row>,
   problems: List<Problem>,
@@ -40,8 +40,11 @@ pub data Rows {
   costly: List<Count> = [],
 }
 
+// How a record is to be read. `called_harmless` has remarks by their keys.
+pub data Terms { order: DateOrder, gauge: Gauge, called_harmless: Set<Text> = Set() }
+
 // Skips blank lines, comments that begin with #, and headings above the first row.
-pub fn read(text: Str, order: DateOrder, gauge: Gauge) -> Rows {
+pub fn read(text: Str, terms: Terms) -> Rows {
   spec lines = lines_of(text)
 
   // No line that could hold a reading is dropped in silence.
@@ -52,20 +55,20 @@ pub fn read(text: Str, order: DateOrder, gauge: Gauge) -> Rows {
   // Each row is what its own line says.
   claim every row in result.usable {
     1 <= row.line <= lines.size
-      and read_line(cells_of(lines[row.line - 1]), row.line, order, gauge) == :row(row)
+      and read_line(cells_of(lines[row.line - 1]), row.line, terms) == :row(row)
   }
 
   // A good line is only left out along with all the others for its date, so none is outvoted.
   claim every i, line in lines {
-    if not is_comment(line) and read_line(cells_of(line), i + 1, order, gauge) is :row(row) {
+    if not is_comment(line) and read_line(cells_of(line), i + 1, terms) is :row(row) {
       result.usable.has(row) or result.usable.all(other => other.day != row.day)
     }
   }
 
   // A line that's refused puts its date, or its hour, in doubt.
   claim every i, line in lines {
-    if not is_comment(line) and read_line(cells_of(line), i + 1, order, gauge) is :refused(_) {
-      if stamp_of(line, order) is some(stamp) { result.doubted.has(stamp) }
+    if not is_comment(line) and read_line(cells_of(line), i + 1, terms) is :refused(_) {
+      if stamp_of(line, terms.order) is some(stamp) { result.doubted.has(stamp) }
     }
   }
 
@@ -78,21 +81,23 @@ pub fn read(text: Str, order: DateOrder, gauge: Gauge) -> Rows {
 
     // Each good one is a row, and each of the others has put its stamp in doubt.
     invariant every i in 0..index {
-      is_comment(lines[i]) or match read_line(cells_of(lines[i]), i + 1, order, gauge) {
+      is_comment(lines[i]) or match read_line(cells_of(lines[i]), i + 1, terms) {
         :row(row) => found.usable.has(row)
-        :refused(_) => if stamp_of(lines[i], order) is some(stamp) { found.doubted.has(stamp) }
+        :refused(_) => if stamp_of(lines[i], terms.order) is some(stamp) {
+          found.doubted.has(stamp)
+        }
       }
     }
 
     if is_comment(line) { continue }
     row_cells = cells_of(line)
-    tally.add_line(costly_remarks(row_cells, order, gauge))
-    match read_line(row_cells, index + 1, order, gauge) {
+    tally.add_line(costly_remarks(row_cells, terms))
+    match read_line(row_cells, index + 1, terms) {
       :row(row) => found.usable.push(row)
       :refused(fault) => {
         is_heading = found.usable.is_empty() and not has_figure(line)
         if not is_heading { found.problems.push(Problem { line: index + 1, fault }) }
-        if stamp_of(line, order) is some(stamp) { found.doubted.push(stamp) }
+        if stamp_of(line, terms.order) is some(stamp) { found.doubted.push(stamp) }
       }
     }
   }
@@ -137,29 +142,33 @@ fn has_figure(line: Str) -> Bool {
     or has_hidden_date(line)
 }
 
-// Whether a line's cells bear out a depth. One of them has to give it, and no other may say that
-// there was no reading. A dry depth, or a logger's, also takes that the others are harmless.
-spec fn bear_out(row_cells: [Text], depth: Depth, gauge: Gauge) -> Bool {
+// Whether a line's cells bear out a depth. One of them has to give it, and no other may be a second
+// depth or say that there was no reading. A dry depth, or a logger's, also takes that the others
+// are harmless, or that the researcher has called them so.
+spec fn bear_out(row_cells: [Text], depth: Depth, terms: Terms) -> Bool {
   if depth is :missing { return true }
-  is_fragile = depth is :trace | :measured(0) or gauge is :automatic
+  is_fragile = depth is :trace | :measured(0) or terms.gauge is :automatic
   row_cells.any(cell => cells.read_depth(cell) == depth) and every i, cell in row_cells {
     is_stamp = i == 0 or (i == 1 and cells.read_time(cell) is not none)
     is_flag = remarks.says_no_reading(cell)
     is_mark = cell != "" and cells.read_depth(cell) == Depth.missing
     is_unknown = not remarks.is_harmless(cell)
+    is_called = terms.called_harmless.has(remarks.key_of(cell))
     is_stamp
       or cells.read_depth(cell) == depth
-      or not (is_flag or (is_fragile and (is_mark or is_unknown)))
+      or not (is_flag
+        or remarks.is_depth(cell)
+        or (is_fragile and (is_mark or is_unknown) and not is_called))
   }
 }
 
 type Line = row(Row) | refused(Fault)
 
-fn read_line(row_cells: [Text], number: Int, order: DateOrder, gauge: Gauge) -> Line {
+fn read_line(row_cells: [Text], number: Int, terms: Terms) -> Line {
   claim if result is :row(row) { row.line == number }
-  claim if result is :row(row) { bear_out(row_cells, row.depth, gauge) }
+  claim if result is :row(row) { bear_out(row_cells, row.depth, terms) }
 
-  :row(read_row(row_cells, number, order, gauge) catch fault { return :refused(fault) })
+  :row(read_row(row_cells, number, terms) catch fault { return :refused(fault) })
 }
 
 const stamp_breaks = ascii_set(" \t,;\"")
@@ -196,18 +205,18 @@ fn spaced_cells_of(line: Str) -> List<Text> {
   figures.list() + remarks.in_words(words[figures.size..])
 }
 
-fn read_row(row_cells: [Text], line: Int, order: DateOrder, gauge: Gauge) -> Row {
-  claim if succeeds { bear_out(row_cells, result.depth, gauge) }
+fn read_row(row_cells: [Text], line: Int, terms: Terms) -> Row {
+  claim if succeeds { bear_out(row_cells, result.depth, terms) }
 
-  (stamp, rest) = split_stamp(row_cells, order)
-  Row { line, day: stamp.day, time: stamp.time, depth: depth_in(rest, gauge) }
+  (stamp, rest) = split_stamp(row_cells, terms.order)
+  Row { line, day: stamp.day, time: stamp.time, depth: depth_in(rest, terms) }
 }
 
-fn costly_remarks(row_cells: [Text], order: DateOrder, gauge: Gauge) -> List<Text> {
+fn costly_remarks(row_cells: [Text], terms: Terms) -> List<Text> {
   if row_cells.size < 3 { return [] }
-  (_, rest) = split_stamp(row_cells, order) catch _ { return [] }
+  (_, rest) = split_stamp(row_cells, terms.order) catch _ { return [] }
   depth = cells.read_depth(rest.first() else return []) else return []
-  rest[1..].filter(remark => remarks.cancels(remark, depth, gauge))
+  rest[1..].filter(remark => remarks.cancels(remark, depth, terms.gauge))
 }
 
 // The time may share the date's cell, or have the next one.
@@ -226,19 +235,25 @@ fn split_stamp(row_cells: [Text], order: DateOrder) -> (Stamp, [Text]) {
 }
 
 // `rest` are the cells after the date and the time. Words after the depth are remarks.
-fn depth_in(rest: [Text], gauge: Gauge) -> Depth {
+fn depth_in(rest: [Text], terms: Terms) -> Depth {
   claim if succeeds { cells.read_depth(rest.first() else "") == result }
 
-  // A line that has a mark for no reading, in any of its cells, is never dry.
+  // A line that has a mark for no reading is never dry, unless that's been called harmless.
   claim if succeeds and result is :trace | :measured(0) {
-    every cell in rest { cell == "" or cells.read_depth(cell) != Depth.missing }
+    every cell in rest {
+      cell == ""
+        or cells.read_depth(cell) != Depth.missing
+        or terms.called_harmless.has(remarks.key_of(cell))
+    }
   }
 
   // Nor is one that says anything else, unless that's known to be harmless. A logger's rain is held
   // to the same rule.
   claim if succeeds and result is not :missing {
-    if result is :trace | :measured(0) or gauge is :automatic {
-      every i in 1..rest.size { remarks.is_harmless(rest[i]) }
+    if result is :trace | :measured(0) or terms.gauge is :automatic {
+      every i in 1..rest.size {
+        remarks.is_harmless(rest[i]) or terms.called_harmless.has(remarks.key_of(rest[i]))
+      }
     }
   }
 
@@ -250,7 +265,8 @@ fn depth_in(rest: [Text], gauge: Gauge) -> Depth {
   claim if rest.size == 1 and cells.read_depth(rest[0]) is not none { succeeds }
 
   // An observer's rain is lost to nothing but such a remark, or a second depth.
-  claim if gauge is :hand_read and cells.read_depth(rest.first() else "") is some(:measured(rain)) {
+  claim if terms.gauge is :hand_read
+      and cells.read_depth(rest.first() else "") is some(:measured(rain)) {
     rain == 0
       or succeeds
       or rest[1..].any(cell => remarks.says_no_reading(cell) or remarks.is_depth(cell))
@@ -259,7 +275,11 @@ fn depth_in(rest: [Text], gauge: Gauge) -> Depth {
   depth = cells.read_depth(rest.first() else "") else fail Fault.no_depth
   if rest.size < 2 { return depth }
   if rest[1..].any(remark => remarks.is_depth(remark)) { fail Fault.two_numbers }
-  doubts = rest[1..].filter(remark => remarks.cancels(remark, depth, gauge))
+  doubts = rest[1..].filter(remark => {
+    remarks.cancels(remark, depth, terms.gauge)
+      and not remarks.is_waived(remark, terms.called_harmless)
+  })
+
   if doubts.is_empty() { return depth }
   if doubts.any(remark => remarks.hints_at_no_reading(remark)) { fail Fault.disowned }
   fail if depth is :trace | :measured(0) { Fault.doubtful_dry } else { Fault.doubtful_rain }

@@ -1,7 +1,10 @@
+import ./helpers { Remark, words_of }
+
 const july_3 = 19_907
+const by_hand = Terms { order: :day_first, gauge: :hand_read }
 
 fn faults(text: Str) -> List<(Int, Fault)> {
-  read(text, :day_first, :hand_read).problems.map(problem => (problem.line, problem.fault))
+  read(text, by_hand).problems.map(problem => (problem.line, problem.fault))
 }
 
 test "cells may be separated in any of the usual ways" {
@@ -14,13 +17,12 @@ test "cells may be separated in any of the usual ways" {
     `"2024-07-03 09:00","12.5"`,
   )
   time = ClockTime { minute: 540, zone: "" }
-  expect read(line, :day_first, :hand_read).usable
+  expect read(line, by_hand).usable
     == [Row { line: 1, day: july_3, time, depth: :measured(12_500) }]
 }
 
 test "headings, comments and blank lines are skipped, and still count as lines" {
-  rows =
-    read("\u{feff}Station 43003\r\ndate,mm\r\n\r\n# wet\r\n2024-07-03,\r\n", :day_first, :hand_read)
+  rows = read("\u{feff}Station 43003\r\ndate,mm\r\n\r\n# wet\r\n2024-07-03,\r\n", by_hand)
   expect rows.usable == [Row { line: 5, day: july_3, time: none, depth: :missing }]
   expect rows.problems == []
 }
@@ -30,7 +32,9 @@ test "a mistyped row above the first good one is listed, and isn't taken for a h
   expect faults("date,rain_24h\n{line}\n2024-07-02,1") == [(2, :no_date)]
 }
 
-expect read("Jul-3-2024,1", :month_first, :hand_read).usable.map(row => Int(row.day)) == [july_3]
+expect read("Jul-3-2024,1", Terms { ..by_hand, order: :month_first }).usable
+    .map(row => Int(row.day))
+  == [july_3]
 
 expect faults("3-OCT-2024 09:00,1\n2024-10-03 10:00,1,hail; wind") == []
 expect faults("2024-07-03,1\ntotal,1") == [(2, :no_date)]
@@ -59,14 +63,12 @@ test "however its separators are mixed, a line gives its whole depth or none" {
   gaps = [",", ";", "\t", " "]
   (first, second) = (gaps[each(0..4)], gaps[each(0..4)])
   line = "2024-07-03{first}09:00{each("", "Z", "+05:30")}{second}12,0"
-  rows = read(line, :day_first, :hand_read)
+  rows = read(line, by_hand)
   expect rows.usable.all(row => row.depth == :measured(12_000))
   expect rows.usable.size + rows.problems.size == 1
 }
 
-test "any text can be read without a panic" (text: Text, order: DateOrder, gauge: Gauge) {
-  _ = read(text, order, gauge)
-}
+test "any text can be read without a panic" (text: Text, terms: Terms) { _ = read(text, terms) }
 
 type Width = Int where 3 <= it <= 20
 
@@ -92,7 +94,7 @@ test "any other line that begins with # is a comment" {
 
 fn costly(lines: [Str], gauge: Gauge) -> List<(Text, Int)> {
   text = lines.map(line => "2024-07-03 09:00,{line}\n").join("")
-  read(text, :day_first, gauge).costly.map(count => (count.remark, count.lines))
+  read(text, Terms { order: :day_first, gauge }).costly.map(count => (count.remark, count.lines))
 }
 
 test "each remark that cancels a depth is counted once for each line, commonest first" {
@@ -109,3 +111,32 @@ test "each remark that cancels a depth is counted once for each line, commonest 
   expect costly(lines, :hand_read) == [("Écluse", 2), ("ERR", 1), ("M", 1), ("5", 1)]
   expect costly(lines, :automatic) == [("Écluse", 3), ("ERR", 1), ("hail", 1), ("M", 1), ("5", 1)]
 }
+
+test "a line is read as if the remarks that are called harmless weren't there" (
+  gauge: Gauge,
+  given: List<(Remark, Bool)>,
+) {
+  said = given.first_items(3).map(pair => (words_of(pair.0).join(" "), pair.1))
+  called_harmless = Set.of(said.filter(pair => pair.1).map(pair => pair.0.lower_ascii()))
+  left = said.filter(pair => {
+    pair.0.lower_ascii() is "m" | "missing" | "no data" | "not read" | "12" | "-999"
+      or not called_harmless.has(pair.0.lower_ascii())
+  })
+
+  start = "2024-07-03 09:00,{each("0", "T", "4.2", "NA", "-", "", "M")}"
+  terms = Terms { order: :day_first, gauge }
+  whole = read(start + said.map(pair => ", {pair.0}").join(""), Terms { ..terms, called_harmless })
+  bare = read(start + left.map(pair => ",{pair.0}").join(""), terms)
+  expect (whole.usable, whole.problems, whole.doubted) == (bare.usable, bare.problems, bare.doubted)
+}
+
+test "a flag, a phrase for no reading, a number or a code can't be called harmless" {
+  remark =
+    each("M", "m\u{a0}", "Missing", "No Data", "not observed", "0", "12,5", "-3", "-999", "+1")
+  terms = Terms { ..by_hand, called_harmless: Set.of([remarks.key_of(remark)]) }
+  expect not remarks.can_be_harmless(remark) and read("2024-07-03;0;{remark}", terms).usable == []
+}
+
+expect ["NA", "-", "NaN", "G", "Pune 2", "not read yesterday"].all(
+  it => remarks.can_be_harmless(it)
+)
