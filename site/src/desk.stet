@@ -4,6 +4,7 @@ import ./originals
 import ./rules/boundary { Boundary }
 import ./rules/episodes { Episode }
 import ./rules/ledger { Decision }
+import ./rules/remarks { Harmless }
 import ./rules/remedies { Remedy }
 import ./rules/survey { Item }
 import ./study
@@ -127,20 +128,23 @@ pub fn step(by: Int) {
 pub fn undo() {
   claim never uses Storage.set_file
 
-  (decisions, stated) = (copy study.decisions, copy study.day_boundary)
+  (decisions, stated, harmless) =
+    (copy study.decisions, copy study.day_boundary, copy study.harmless)
   study.undo()
-  show_change_since(decisions, stated)
+  show_change_since(decisions, stated, harmless)
 }
 
 pub fn redo() {
   claim never uses Storage.set_file
 
-  (decisions, stated) = (copy study.decisions, copy study.day_boundary)
+  (decisions, stated, harmless) =
+    (copy study.decisions, copy study.day_boundary, copy study.harmless)
   study.redo()
-  show_change_since(decisions, stated)
+  show_change_since(decisions, stated, harmless)
 }
 
-fn show_change_since(before: [Decision], stated: Boundary) {
+fn show_change_since(before: [Decision], stated: Boundary, harmless: Harmless) {
+  if harmless != study.harmless { @screen = :records }
   if stated != study.day_boundary { @screen = :boundary }
   now = study.decisions
   changed = before.filter(it => not now.has(it)) + now.filter(it => not before.has(it))

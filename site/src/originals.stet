@@ -4,8 +4,6 @@ import json { Json }
 import storage
 import ./rules/cells { DateOrder }
 import ./rules/example
-import ./rules/hourly
-import ./rules/manual
 
 pub data Originals {
   station: Text = "",
@@ -25,8 +23,6 @@ pub live has_save_failed = @saved.has_failed
 pub live is_unreadable = @saved.unreadable.has(saved_key)
 pub live is_example = not @saved.all.has(saved_key)
 pub live texts: Originals = @saved.all.get(saved_key) else example_originals()
-pub live observer = manual.read(@texts.manual, @texts.order)
-pub live logger = hourly.read(@texts.hourly, @texts.order)
 
 pub live station: Text = if @texts.station.is_blank() {
   "Your station"

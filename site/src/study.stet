@@ -1,4 +1,5 @@
-// The researcher's own work, which is the day boundary and the decisions, and what follows from it.
+// The researcher's own work, which is the day boundary, the decisions and the remarks that they've
+// called harmless, and what follows from it.
 // The originals are saved by Storage.set_file, so a change that never uses that leaves them alone.
 import json { Json }
 import storage
@@ -9,11 +10,15 @@ import ./rules/days
 import ./rules/episodes { Episode }
 import ./rules/example
 import ./rules/fit
+import ./rules/gauges { Gauge }
+import ./rules/hourly
 import ./rules/ledger { Decision, Ledger }
+import ./rules/manual
+import ./rules/remarks { Harmless }
 import ./rules/remedies { Remedy }
 import ./rules/survey
 
-data Work { boundary: Boundary, ledger: Ledger }
+data Work { boundary: Boundary, ledger: Ledger, harmless: Harmless = Harmless() }
 
 // Practice on the example is kept apart, so that it can never be applied to real records.
 data Saved { on_example: Work, on_own: Work }
@@ -48,11 +53,18 @@ pub live can_undo = @history.can_undo()
 pub live can_redo = @history.can_redo()
 pub live decisions = @work.ledger.decisions
 pub live day_boundary = @work.boundary
+pub live harmless = @work.harmless
 
-live paired = days.pair_up(originals.observer, originals.logger, @day_boundary)
+// Reading years of hours takes seconds, so each record only follows its own remarks.
+live harmless_by_hand = @harmless.of(:hand_read)
+live harmless_by_hour = @harmless.of(:automatic)
+pub live observer = manual.read(originals.texts.manual, originals.texts.order, @harmless_by_hand)
+pub live logger = hourly.read(originals.texts.hourly, originals.texts.order, @harmless_by_hour)
+
+live paired = days.pair_up(@observer, @logger, @day_boundary)
 pub live found = survey.of(@paired, @work.ledger)
 pub live open_count = @found.items.count(item => item.decision is none)
-pub live trials = fit.trials(originals.observer, originals.logger, @day_boundary)
+pub live trials = fit.trials(@observer, @logger, @day_boundary)
 pub live better_boundary = fit.clearly_better(@trials, @day_boundary)
 
 pub fn set_boundary(stated: Boundary) {
@@ -80,6 +92,12 @@ pub fn forget_lapsed() {
 
   lapsed = @found.lapsed.map(decision => decision.episode)
   take_step(it => for episode in lapsed { it.ledger.reopen(episode) })
+}
+
+pub fn set_harmless(gauge: Gauge, remark_key: Str, is_harmless: Bool) {
+  claim never uses Storage.set_file
+
+  take_step(it => it.harmless.set(gauge, remark_key, is_harmless))
 }
 
 pub fn remove_own_work() { @saved.change(both => both.on_own = blank_work(Boundary {})) }

@@ -14,7 +14,11 @@ const doubtful_microns = 999_900
 // What the observer wrote on one line. A trace is too little to measure, and counts as 0.0.
 pub data Entry { line: Int, amount: Tenths?, is_trace: Bool = false }
 
-pub data Record { entries: Map<DayNumber, Entry>, problems: List<Problem>, costly: List<Count> = [] }
+pub data Record {
+  entries: Map<DayNumber, Entry>,
+  problems: List<Problem>,
+  costly: List<Count> = [],
+}
 
 // Whether a row gives this many tenths.
 spec fn says(row: Row, tenths: Int) -> Bool {

@@ -1,4 +1,5 @@
 // What the words after a depth do to it.
+import json { Json }
 import unicode
 import ./cells { Depth }
 import ./gauges { Gauge }
@@ -87,4 +88,50 @@ pub fn Tally.add_line(edit self, said: [Text]) {
 
 pub fn Tally.commonest_first(self) -> List<Count> {
   @counts.values().sorted_by(count => -count.lines)
+}
+
+// The keys of the remarks that have been called harmless in each record.
+pub type Harmless { hand_read: Set<Text> = Set(), automatic: Set<Text> = Set() }
+
+pub Harmless is Json
+
+pub fn Harmless.new() -> Harmless { Harmless {} }
+
+pub fn Harmless.of(self, gauge: Gauge) -> read Set<Text> {
+  if gauge is :hand_read { @hand_read } else { @automatic }
+}
+
+pub fn Harmless.set(edit self, gauge: Gauge, id: Str, is_harmless: Bool) {
+  claim @of(gauge).has(id) == is_harmless
+
+  // No other remark changes, and nor does the other record.
+  claim every other_gauge: Gauge {
+    every other: Text {
+      (other_gauge == gauge and other == id)
+        or @of(other_gauge).has(other) == (old self).of(other_gauge).has(other)
+    }
+  }
+
+  edit ids = if gauge is :hand_read { @hand_read } else { @automatic }
+  if is_harmless { ids.add(id) } else { ids.swap_remove(id) }
+}
+
+// `more` counts the costly remarks that there's no room for.
+pub data Listing { shown: List<Count>, more: Int }
+
+// A remark that's been called harmless is always shown, even once no line has it, so that the
+// choice can be taken back.
+pub fn listing(costly: [Count], called_harmless: Set<Text>, most: Int) -> Listing {
+  var shown = List<Count>(), still_costly = 0
+  for count in costly {
+    is_called = called_harmless.has(count.id)
+    if is_called or still_costly < most { shown.push(count) }
+    if not is_called { still_costly += 1 }
+  }
+
+  for id in called_harmless {
+    if not shown.any(count => count.id == id) { shown.push(Count { id, remark: id }) }
+  }
+
+  Listing { shown, more: max(still_costly - most, 0) }
 }

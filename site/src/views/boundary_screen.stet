@@ -1,6 +1,5 @@
 // Where the observer's day ends, and which of the logger's hours that gives it.
 import time { DayNumber, TimeOfDay }
-import ../originals
 import ../rules/boundary { Boundary, Dating, Lead, Stamping }
 import ../rules/days
 import ../study
@@ -79,11 +78,11 @@ fn describe_lead(lead: Lead) -> Text {
 
 // The hours that make up one date, with a day's worth on either side of them.
 view WorkedDay(date: DayNumber) {
-  live first = study.day_boundary.first_hour(date, originals.logger.minute)
-  live depths = List.filled_by(72, i => originals.logger.at(@first - 24 + i))
+  live first = study.day_boundary.first_hour(date, study.logger.minute)
+  live depths = List.filled_by(72, i => study.logger.at(@first - 24 + i))
   live wettest = max(@depths.map(depth => depth else 0).max() else 0, 1000)
-  live total = days.total_of(date, originals.logger, study.day_boundary)
-  live slack = study.day_boundary.slack(originals.logger.minute)
+  live total = days.total_of(date, study.logger, study.day_boundary)
+  live slack = study.day_boundary.slack(study.logger.minute)
 
   <section class="sheet worked">
     <h2>"How hours become a day"</h2>
@@ -110,6 +109,6 @@ view WorkedDay(date: DayNumber) {
 }
 
 fn stamp(hour: Int) -> Text {
-  minute = hour.floor_mod(24) * 60 + originals.logger.minute
+  minute = hour.floor_mod(24) * 60 + study.logger.minute
   "{words.short_date(hour.floor_div(24))} {words.clock(minute)}"
 }

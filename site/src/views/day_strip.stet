@@ -1,6 +1,5 @@
 // An episode under the magnifying glass. Each day has a column, with the logger's hours falling
 // from the top, and below them what each gauge held. Its neighbors are drawn faintly beside it.
-import ../originals
 import ../rules/amounts { Microns, millimeters }
 import ../rules/days { Day }
 import ../rules/episodes { Episode }
@@ -20,7 +19,7 @@ fn columns_for(episode: Episode, outcome: [Value]) -> List<Column> {
     (episode.first - margin, min(episode.last + margin, episode.first + most_days - 1))
   study.found.days.filter(day => first <= day.date <= last).map(day => Column {
     day,
-    hours: days.hours_of(day.date, originals.logger, study.day_boundary),
+    hours: days.hours_of(day.date, study.logger, study.day_boundary),
     is_neighbor: not episode.covers(day.date),
     outcome: outcome.get(day.date - episode.first),
   })

@@ -7,6 +7,7 @@ import ../originals
 import ../rules/gauges { Gauge }
 import ../rules/outline { Outline }
 import ../rules/remarks { Count }
+import ../study
 import ./record_summary { RecordSummary }
 import ./remark_list { RemarkList }
 
@@ -15,8 +16,8 @@ pub view RecordsScreen() {
 }
 
 view Loaded() {
-  live daily = outline.of_manual(originals.observer)
-  live by_hour = outline.of_hourly(originals.logger)
+  live daily = outline.of_manual(study.observer)
+  live by_hour = outline.of_hourly(study.logger)
 
   <section class="sheet">
     <header>
@@ -37,8 +38,18 @@ view Loaded() {
     </header>
   </section>
   <div class="pair">
-    <Original gauge={:hand_read} text={originals.texts.manual} read={@daily} costly={originals.observer.costly}/>
-    <Original gauge={:automatic} text={originals.texts.hourly} read={@by_hour} costly={originals.logger.costly}/>
+    <Original
+      gauge={:hand_read}
+      text={originals.texts.manual}
+      read={@daily}
+      costly={study.observer.costly}
+    />
+    <Original
+      gauge={:automatic}
+      text={originals.texts.hourly}
+      read={@by_hour}
+      costly={study.logger.costly}
+    />
   </div>
 }
 
@@ -55,7 +66,7 @@ view Original(gauge: Gauge, text: Str, read: Outline, costly: [Count]) {
       </button>
     </header>
     <RecordSummary read={read} text={text} unit={gauge.unit}/>
-    <RemarkList costly={costly}/>
+    <RemarkList gauge={gauge} costly={costly}/>
     <code_view.Code text={text} title="Read only"/>
   </section>
 }

@@ -1,5 +1,5 @@
 import test_tabs { BrowserTab, css }
-import ../helpers { days_of, hours_of, open_station, open_with }
+import ../helpers { column_of, days_of, exported, hours_of, open_station, open_with, saved_records }
 
 with test_tabs
 
@@ -29,4 +29,70 @@ test "records with no such remark have no list" {
   tab = open_station()
   tab.click("Records")
   expect tab.count(css(".remarks")) == 0
+}
+
+fn gauges_in_export(tab: BrowserTab) -> (Text, Text) {
+  text = exported(tab)
+  (column_of(text, "hand_read_mm").join(" "), column_of(text, "automatic_mm").join(" "))
+}
+
+test "NA can be called harmless in one record alone, and one Undo takes that back" {
+  set_time_limit(2m)
+
+  hand = days_of(["10,NA", "0,NA", "NA,NA", "0,NA,ERR", "0,M", "3"])
+  tab = open_with(hand, hours_of(["10", "0", "0", "0", "0"]).replace("\n", ",NA\n"))
+  expect listed(tab, "hand_read") == ["NA: 2 lines", "ERR: 1 line", "M: 1 line"]
+  expect tab.count(css("[data-gauge=hand_read] .remarks button")) == 2
+  tab.click("Call harmless: NA, in the hand-read record")
+  expect tab.is_focused("Take back: NA, in the hand-read record")
+  expect tab.is_visible("Call harmless: NA, in the automatic record")
+  expect gauges_in_export(tab) == ("10.0 0.0 NA NA NA 3.0", "NA NA NA NA NA NA")
+
+  tab.click("Undo")
+  expect tab.is_visible("Call harmless: NA, in the hand-read record") and tab.is_disabled("Undo")
+  expect gauges_in_export(tab).0 == "10.0 NA NA NA NA 3.0"
+  tab.click("Redo")
+  expect tab.is_visible("Take back: NA, in the hand-read record")
+}
+
+test "a harmless remark stays listed, however rare, and makes room for another" {
+  readings = List.filled_by(22, i => "0,note {i}")
+  tab = open_with(days_of(readings.map(it => it[..])), hours_of(["0"]))
+  tab.click("Records")
+  tab.click("Call harmless: note 19, in the hand-read record")
+  expect listed(tab, "hand_read").size == 21 and tab.is_visible("…and 1 more.")
+
+  tab.store_file("originals/current", saved_records(days_of(["0"]), hours_of(["0"])))
+  tab.reload()
+  expect listed(tab, "hand_read") == ["note 19: 0 lines"]
+  tab.click("Take back: note 19, in the hand-read record")
+  expect listed(tab, "hand_read") == []
+}
+
+test "removing the records forgets which remarks were harmless" {
+  (hand, hours) = (days_of(["0,Pune", "4"]), hours_of(["0", "4"]))
+  tab = open_with(hand, hours)
+  for step in [
+    "Records",
+    "Call harmless: Pune, in the hand-read record",
+    "Remove from this browser",
+    "Remove them",
+  ] {
+    tab.click(step)
+  }
+
+  tab.store_file("originals/current", saved_records(hand, hours))
+  tab.reload()
+  tab.click("Records")
+  expect tab.is_visible("Call harmless: Pune, in the hand-read record")
+}
+
+test "remarks that two tabs call harmless are both kept" {
+  first = open_with(days_of(["0,Pune", "0,G", "4"]), hours_of(["0", "0", "4"]))
+  second = test_tabs.open_tab("/")
+  for tab in [first, second] { tab.click("Records") }
+
+  first.click("Call harmless: Pune, in the hand-read record")
+  second.click("Call harmless: G, in the hand-read record")
+  for tab in [first, second] { expect tab.count(css(".remarks .badge")) == 2 }
 }

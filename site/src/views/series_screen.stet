@@ -63,6 +63,6 @@ view Figures() {
 }
 
 fn export_series() {
-  text = report.as_csv(study.found, study.day_boundary, originals.logger.minute)
+  text = report.as_csv(study.found, study.day_boundary, study.logger.minute)
   downloads.offer("daily record", text)
 }
