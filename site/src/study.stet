@@ -55,6 +55,9 @@ pub live decisions = @work.ledger.decisions
 pub live day_boundary = @work.boundary
 pub live harmless = @work.harmless
 
+// What records will be read with once they're pasted, even if the example is open now.
+pub live own_harmless = @saved.value.on_own.harmless
+
 // Reading years of hours takes seconds, so each record only follows its own remarks.
 live harmless_by_hand = @harmless.of(:hand_read)
 live harmless_by_hour = @harmless.of(:automatic)

@@ -71,6 +71,11 @@ pub fn in_words(words: [Text]) -> List<Text> {
 // `remark` is spelled as it was first met.
 pub data Count { key id: Text, remark: Text, lines: Int = 0 }
 
+// The keys of all those that could be called harmless.
+pub fn callable(costly: [Count]) -> Set<Text> {
+  Set.of(costly.filter(count => can_be_harmless(count.remark)).map(count => count.id))
+}
+
 // How many lines each different remark is on.
 pub type Tally { counts: Map<Text, Count> = Map() }
 

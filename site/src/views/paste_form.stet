@@ -8,13 +8,31 @@ import ../rules/gauges { Gauge }
 import ../rules/hourly
 import ../rules/manual
 import ../rules/outline { Outline }
+import ../rules/remarks
+import ../study
 import ./record_summary { RecordSummary }
 
 pub view PasteForm(edit draft: Originals, on.use, on.cancel) {
-  live daily = outline.of_manual(manual.read(@draft.manual, @draft.order))
-  live by_hour = outline.of_hourly(hourly.read(@draft.hourly, @draft.order))
+  live observer = manual.read(@draft.manual, @draft.order, study.own_harmless.of(:hand_read))
+  live logger = hourly.read(@draft.hourly, @draft.order, study.own_harmless.of(:automatic))
+  live daily = outline.of_manual(@observer)
+  live by_hour = outline.of_hourly(@logger)
 
-  objection = outline.objection(@daily, @by_hour)
+  // A remark can only be called harmless once its record is loaded, so none may keep a record out.
+  live hand_remarks = remarks.callable(@observer.costly)
+  live logger_remarks = remarks.callable(@logger.costly)
+  live daily_at_best = outline.of_manual(manual.read(@draft.manual, @draft.order, @hand_remarks))
+  live by_hour_at_best = if @logger_remarks.is_empty() {
+    @by_hour
+  } else {
+    outline.of_hourly(hourly.read(@draft.hourly, @draft.order, @logger_remarks))
+  }
+
+  objection = if outline.objection(@daily, @by_hour) is none {
+    none
+  } else {
+    outline.objection(@daily_at_best, @by_hour_at_best)
+  }
 
   <form on.submit={if objection is none { on.use() }}>
     <div class="pair">
@@ -35,6 +53,12 @@ pub view PasteForm(edit draft: Originals, on.use, on.cancel) {
         "One line an hour, dry hours too: a date and time, then the millimeters that fell in that hour."
       </PasteBox>
     </div>
+    if @hand_remarks.any(id => not study.own_harmless.of(:hand_read).has(id))
+        or @logger_remarks.any(id => not study.own_harmless.of(:automatic).has(id)) {
+      <p class="alert">
+        "Some lines are lost to a remark. Once the records are loaded, you can call it harmless on the Records tab."
+      </p>
+    }
     <div class="sheet finish">
       <label>
         "Station" <input placeholder="Optional" maxlength="80" value={edit @draft.station}/>

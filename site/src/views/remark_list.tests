@@ -1,4 +1,4 @@
-import test_tabs { BrowserTab, css }
+import test_tabs { BrowserTab, css, open_tab }
 import ../helpers { column_of, days_of, exported, hours_of, open_station, open_with, saved_records }
 
 with test_tabs
@@ -89,10 +89,78 @@ test "removing the records forgets which remarks were harmless" {
 
 test "remarks that two tabs call harmless are both kept" {
   first = open_with(days_of(["0,Pune", "0,G", "4"]), hours_of(["0", "0", "4"]))
-  second = test_tabs.open_tab("/")
+  second = open_tab("/")
   for tab in [first, second] { tab.click("Records") }
 
   first.click("Call harmless: Pune, in the hand-read record")
   second.click("Call harmless: G, in the hand-read record")
   for tab in [first, second] { expect tab.count(css(".remarks .badge")) == 2 }
+}
+
+fn paste(hand: Str, hours: Str) -> BrowserTab {
+  tab = open_tab("/")
+  tab.click("Paste your own records")
+  tab.paste("Hand-read record", hand)
+  tab.paste("Automatic record", hours)
+  tab
+}
+
+test "a logger that names its station on every line can be loaded, and then vouched for" {
+  set_time_limit(2m)
+
+  hours = hours_of(["10", "60", "20", "10", "5"]).replace("\n", ",Pune\n")
+  tab = paste(days_of(["10", "NA", "NA", "90", "5"]), hours)
+  expect tab.has_text(css("form"), "you can call it harmless")
+  tab.click("Use these records")
+  expect listed(tab, "automatic") == ["Pune: 120 lines"]
+  expect gauges_in_export(tab).1 == "NA NA NA NA NA"
+
+  for step in [
+    "Records",
+    "Call harmless: Pune, in the automatic record",
+    "Episodes",
+    "Spread by gauge",
+    "Settle",
+  ] {
+    tab.click(step)
+  }
+
+  for _ in 0..2 {
+    expect column_of(exported(tab), "rain_mm") == ["10.0", "60.0", "20.0", "10.0", "5.0"]
+    expect listed(tab, "automatic") == ["Pune: 120 lines"] and downloaded(tab) == hours
+    tab.reload()
+  }
+
+  for step in ["Records", "Take back: Pune, in the automatic record"] { tab.click(step) }
+
+  expect tab.has_text(css(".lapsed"), "spread by gauge, 2–4 Jul 2024") and downloaded(tab) == hours
+  expect column_of(exported(tab), "rain_mm") == ["10.0", "NA", "NA", "90.0", "5.0"]
+}
+
+fn downloaded(tab: BrowserTab) -> Text {
+  tab.click("Download the automatic record")
+  tab.downloads().last()?.body.utf8_lossy() else panic("nothing was downloaded")
+}
+
+test "a paste that no harmless remark could save is still refused" {
+  (line, objection) = each(
+    ("2024-07-01 01:00,0,Pune,M", "The automatic record has no hours yet."),
+    ("2023-07-01 01:00,0,Pune", "The two records have no dates in common."),
+  )
+  tab = paste("2024-07-01,0,Pune", line)
+  expect tab.is_visible(objection) and tab.is_disabled("Use these records")
+}
+
+test "the next records are previewed and read with the same harmless remarks" {
+  tab = open_with(days_of(["0,Pune", "4"]), hours_of(["0", "4"]))
+  for step in ["Records", "Call harmless: Pune, in the hand-read record", "Load other records"] {
+    tab.click(step)
+  }
+
+  tab.paste("Hand-read record", days_of(["0,Pune", "4", "0,PUNE"]))
+  expect tab.texts(css(".summary")) == ["3 days read, 0 missing, 1–3 Jul 2024"]
+  expect not tab.has_text(css("form"), "you can call it harmless")
+  for step in ["Reuse the loaded one", "Use these records", "Load them"] { tab.click(step) }
+
+  expect gauges_in_export(tab).0 == "0.0 4.0 0.0"
 }
