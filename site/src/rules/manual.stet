@@ -119,6 +119,15 @@ pub fn read(text: Str, order: DateOrder, called_harmless: Set<Text> = Set()) -> 
     }
   }
 
+  // A reading that's lost to a remark is a missing day, and doesn't shorten the record.
+  for (date, line) in found.cancelled_at_ends() {
+    invariant every _, kept in entries {
+      if kept.is_trace { kept.amount == 0 }
+    }
+
+    _ = entries.get_or_insert(date, Entry { line, amount: none })
+  }
+
   Record { entries, problems: problems.sorted_by(problem => problem.line), costly: found.costly }
 }
 

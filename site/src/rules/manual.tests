@@ -155,3 +155,10 @@ test "a date that a spreadsheet shows as hashes is listed, and blocks nothing" {
   expect amounts_in(record, 3) == [40, none, 0]
   expect record.problems == [Problem { line: 2, fault: :no_date }]
 }
+
+test "the record reaches to a reading that's lost to a remark, unless its date is a stray" {
+  text = "2024-07-01,0,ERR\n2024-07-02,4\n2024-07-03,4,M\n2024-07-09,signed\n2042-07-04,0,ERR"
+  record = read(text, :day_first)
+  expect record.entries.keys().sorted() == [july_1, july_1 + 1, july_1 + 2]
+  expect amounts_in(record, 3) == [none, 40, none]
+}

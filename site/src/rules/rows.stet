@@ -33,11 +33,13 @@ pub data Stamp { day: DayNumber, time: ClockTime? }
 // `doubted` has the stamps of the lines that can't be read, where those can be made out. Such a
 // line may hold the true reading, so another line for the same time can't be relied on.
 // `costly` has the remarks that cancel a depth, or would if they weren't waived, commonest first.
+// `cancelled` has each date on which such a remark refused a line, with that line's number.
 pub data Rows {
   usable: List<Row>,
   problems: List<Problem>,
   doubted: List<Stamp>,
   costly: List<Count> = [],
+  cancelled: Map<DayNumber, Int> = Map(),
 }
 
 // How a record is to be read. `called_harmless` has remarks by their keys.
@@ -91,13 +93,17 @@ pub fn read(text: Str, terms: Terms) -> Rows {
 
     if is_comment(line) { continue }
     row_cells = cells_of(line)
-    tally.add_line(costly_remarks(row_cells, terms))
+    costly = costly_remarks(row_cells, terms)
+    tally.add_line(costly)
     match read_line(row_cells, index + 1, terms) {
       :row(row) => found.usable.push(row)
       :refused(fault) => {
         is_heading = found.usable.is_empty() and not has_figure(line)
         if not is_heading { found.problems.push(Problem { line: index + 1, fault }) }
-        if stamp_of(line, terms.order) is some(stamp) { found.doubted.push(stamp) }
+        if stamp_of(line, terms.order) is some(stamp) {
+          found.doubted.push(stamp)
+          if not costly.is_empty() { found.cancelled[stamp.day] = index + 1 }
+        }
       }
     }
   }
@@ -307,6 +313,15 @@ fn stray_dates(usable: [Row]) -> Set<DayNumber> {
   }
 
   strays
+}
+
+// The cancelled dates that come before or after all of the rows, and aren't strays.
+pub fn Rows.cancelled_at_ends(self) -> List<(DayNumber, Int)> {
+  dates = @usable.map(row => row.day)
+  (some(first), some(last)) = (dates.min(), dates.max()) else return []
+  @cancelled.map((date, line) => (date, line)).filter(((date, _)) => {
+    first - stray_days <= date < first or last < date <= last + stray_days
+  })
 }
 
 fn set_strays_aside(take rows: Rows) -> Rows {

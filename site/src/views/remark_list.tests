@@ -39,18 +39,18 @@ fn gauges_in_export(tab: BrowserTab) -> (Text, Text) {
 test "NA can be called harmless in one record alone, and one Undo takes that back" {
   set_time_limit(2m)
 
-  hand = days_of(["10,NA", "0,NA", "NA,NA", "0,NA,ERR", "0,M", "3"])
+  hand = days_of(["10,NA", "0,NA", "NA,NA", "0,NA,ERR", "0,M"])
   tab = open_with(hand, hours_of(["10", "0", "0", "0", "0"]).replace("\n", ",NA\n"))
   expect listed(tab, "hand_read") == ["NA: 2 lines", "ERR: 1 line", "M: 1 line"]
   expect tab.count(css("[data-gauge=hand_read] .remarks button")) == 2
   tab.click("Call harmless: NA, in the hand-read record")
   expect tab.is_focused("Take back: NA, in the hand-read record")
   expect tab.is_visible("Call harmless: NA, in the automatic record")
-  expect gauges_in_export(tab) == ("10.0 0.0 NA NA NA 3.0", "NA NA NA NA NA NA")
+  expect gauges_in_export(tab) == ("10.0 0.0 NA NA NA", "NA NA NA NA NA")
 
   tab.click("Undo")
   expect tab.is_visible("Call harmless: NA, in the hand-read record") and tab.is_disabled("Undo")
-  expect gauges_in_export(tab).0 == "10.0 NA NA NA NA 3.0"
+  expect gauges_in_export(tab).0 == "10.0 NA NA NA NA"
   tab.click("Redo")
   expect tab.is_visible("Take back: NA, in the hand-read record")
 }
