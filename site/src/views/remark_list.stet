@@ -24,17 +24,16 @@ pub view RemarkList(gauge: Gauge, costly: [Count]) {
 
 view Entry(gauge: Gauge, count: Count) {
   is_harmless = study.harmless.of(gauge).has(count.id)
-  remark = count.remark.first_chars(60)
   verb = if is_harmless { "Take back" } else { "Call harmless" }
 
   <li>
-    <code>{remark}</code>
+    <code>{count.remark}</code>
     <span class="muted">{count.lines.with_noun("line", "lines")}</span>
     if is_harmless { <span class="badge success">"Harmless"</span> }
     if remarks.can_be_harmless(count.remark) {
       <button
         class="small end"
-        aria-label="{verb}: {remark}, in the {gauge.title.lower_ascii()}"
+        aria-label="{verb}: {count.remark}, in the {gauge.title.lower_ascii()}"
         on.click={study.set_harmless(gauge, count.id, not is_harmless)}
       >
         {verb}
