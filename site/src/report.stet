@@ -170,21 +170,14 @@ fn row_for(line: Line, boundary: Boundary, minute: Minute) -> List<Text> {
   ]
 }
 
+// A joined text contains each of its parts.
 proof fn joined_contains(parts: [Text], separator: [u8], part: [u8]) {
   claim if parts.any(it => it == part) { parts.join(separator).contains(part) }
 
   if parts.size > 1 {
     joined_contains(parts[..parts.size - 1], separator, part)
     spec start = parts[..parts.size - 1].join(separator)
-    spec whole = parts.join(separator)
-    prove whole == start + separator + parts[parts.size - 1]
-    prove every at in 0..start.size + 1 {
-      if appears_at(start, part, at) { appears_at(whole, part, at) }
-    }
-
-    prove appears_at(whole, parts[parts.size - 1], start.size + separator.size)
-  } else if parts.size == 1 {
-    prove appears_at(parts.join(separator), parts[0], 0)
+    prove appears_at(parts.join(separator), parts[parts.size - 1], start.size + separator.size)
   }
 }
 

@@ -35,6 +35,12 @@ pub fn Decision.stands_on(self, all: [Day]) -> Bool {
 fn Decision.distrusts_gauge(self) -> Bool { @episode.kind is :clog and @remedy is not :trust_gauge }
 
 fn Decision.parts_outside(self, taken: Episode) -> List<Decision> {
+  claim every date: Int {
+    if @episode.covers(date) and not (@episode.clashes_with(taken) and taken.covers(date)) {
+      result.any(it => it.episode.covers(date) and it.episode.kind == @episode.kind)
+    }
+  }
+
   if not @episode.clashes_with(taken) { return [self] }
   episodes.parts_outside([@episode], [taken]).map(episode => Decision { ..self, episode, seen: [] })
 }
@@ -71,8 +77,10 @@ fn clogs_in(decisions: [Decision]) -> List<Episode> {
   decisions.filter(decision => decision.distrusts_gauge()).map(decision => decision.episode)
 }
 
-spec fn Ledger.speaks_of(self, date: Int) -> Bool {
-  @decisions.any(it => it.episode.covers(date)) or @remnants.any(it => it.episode.covers(date))
+// Whether anything is kept about a day's gauge, or else about its reading.
+spec fn Ledger.speaks_of(self, date: Int, is_clog: Bool) -> Bool {
+  @decisions.any(it => it.episode.covers(date) and (it.episode.kind is :clog) == is_clog)
+    or @remnants.any(it => it.episode.covers(date) and (it.episode.kind is :clog) == is_clog)
 }
 
 // The new decision takes the place of any that it clashes with.
@@ -84,7 +92,9 @@ pub fn Ledger.settle(edit self, take decision: Decision) {
 
   // The other days of a decision that's replaced aren't forgotten.
   claim every date: Int {
-    if (old self).speaks_of(date) { @speaks_of(date) }
+    every is_clog: Bool {
+      if (old self).speaks_of(date, is_clog) { @speaks_of(date, is_clog) }
+    }
   }
 
   // Only a verdict on a day changes whether it's called clogged.

@@ -87,6 +87,10 @@ pub fn read(text: Str, order: DateOrder, called_harmless: Set<Text> = Set()) -> 
   var entries = Map<DayNumber, Entry>(), problems = found.problems
   for at, row in found.usable {
     invariant every i in 0..at { entries.has(given.usable[i].day) }
+    invariant every _, kept in entries {
+      if kept.is_trace { kept.amount == 0 }
+    }
+
     invariant every date, kept in entries {
       if kept.amount is some(tenths) {
         all_say(given.usable[..at], date, tenths)
@@ -120,10 +124,9 @@ pub fn read(text: Str, order: DateOrder, called_harmless: Set<Text> = Set()) -> 
   }
 
   // A reading that's lost to a remark is a missing day, and doesn't shorten the record.
+  spec from_rows = entries
   for (date, line) in found.cancelled_at_ends() {
-    invariant every _, kept in entries {
-      if kept.is_trace { kept.amount == 0 }
-    }
+    invariant every row in given.usable { entries.get(row.day) == from_rows.get(row.day) }
 
     _ = entries.get_or_insert(date, Entry { line, amount: none })
   }

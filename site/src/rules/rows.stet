@@ -81,7 +81,13 @@ pub fn read(text: Str, terms: Terms) -> Rows {
       is_comment(lines[i]) or not has_figure(lines[i]) or found.accounts_for(i + 1)
     }
 
-    // Each good one is a row, and each of the others has put its stamp in doubt.
+    // Each row so far is what its own line says.
+    invariant every row in found.usable {
+      1 <= row.line <= index
+        and read_line(cells_of(lines[row.line - 1]), row.line, terms) == :row(row)
+    }
+
+    // Each good line is a row, and each of the others has put its stamp in doubt.
     invariant every i in 0..index {
       is_comment(lines[i]) or match read_line(cells_of(lines[i]), i + 1, terms) {
         :row(row) => found.usable.has(row)
@@ -263,9 +269,11 @@ fn depth_in(rest: [Text], terms: Terms) -> Depth {
     }
   }
 
-  // One that's flagged M, or has a phrase for no reading, has no depth at all.
+  // One that's flagged M, or has a phrase for no reading or a second depth, has no depth at all.
   claim if succeeds and result is not :missing {
-    every i in 1..rest.size { not remarks.says_no_reading(rest[i]) }
+    every i in 1..rest.size {
+      not remarks.says_no_reading(rest[i]) and not remarks.is_depth(rest[i])
+    }
   }
 
   claim if rest.size == 1 and cells.read_depth(rest[0]) is not none { succeeds }
