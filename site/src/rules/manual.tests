@@ -162,3 +162,7 @@ test "the record reaches to a reading that's lost to a remark, unless its date i
   expect record.entries.keys().sorted() == [july_1, july_1 + 1, july_1 + 2]
   expect amounts_in(record, 3) == [none, 40, none]
 }
+
+test "rain stands beside a code for no reading" {
+  expect amounts_in(read("2024-07-01,25,-999", :day_first), 1) == [250]
+}

@@ -129,10 +129,13 @@ fn is_comment(line: Str) -> Bool {
   trimmed(line).is_empty() or (trimmed(line).starts_with("#") and not has_hidden_date(line))
 }
 
-// A spreadsheet fills a cell with # when its date or its time is too wide to show.
-fn is_hidden(cell: Str) -> Bool { cell.size >= 3 and cell.bytes.all(byte => byte == '#') }
+// A spreadsheet fills a cell with # when its date or its time is too wide to show, and with an
+// error when its formula fails.
+fn is_hidden(cell: Str) -> Bool {
+  cell is "#N/A" | "#VALUE!" | "#REF!" or (cell.size >= 3 and cell.bytes.all(byte => byte == '#'))
+}
 
-// Whether a line has hashes in place of a date, and then a depth.
+// Whether a line has hashes or an error in place of a date, and then a depth.
 fn has_hidden_date(line: Str) -> Bool {
   row_cells = cells_of(line)
   [first, second, ..] = row_cells else return false

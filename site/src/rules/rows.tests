@@ -72,23 +72,34 @@ test "any text can be read without a panic" (text: Text, terms: Terms) { _ = rea
 
 type Width = Int where 3 <= it <= 20
 
-test "a line that gives a depth is listed once its date turns to hashes, wherever it stands" (
+test "a line that gives a depth is listed once its date is hashes or an error, wherever it stands" (
   width: Width,
   tenths: u16?,
   is_first: Bool,
 ) {
   (gap, quote) = each((",", ""), (" ; ", ""), ("\t", ""), (" ", ""), (",", "\""))
-  hashes = "#".repeat(width)
-  time = each(none, some("09:00"), some(hashes[..]))
+  hidden: Text = each("#".repeat(width), "#N/A", "#VALUE!", "#REF!")
+  time = each(none, some("09:00"), some(hidden[..]))
   depth = if tenths is some(amount) { "{amount / 10}.{amount % 10}" } else { "T" }
-  given = [some(hashes[..]), time, some(depth[..])].filter_map(cell => "{quote}{try cell}{quote}")
+  given = [some(hidden[..]), time, some(depth[..])].filter_map(cell => "{quote}{try cell}{quote}")
   line = given.join(gap)
   text = if is_first { "{line}\n2024-07-02,1" } else { "2024-07-02,1\n{line}" }
   expect faults(text) == [(if is_first { 1 } else { 2 }, Fault.no_date)]
 }
 
 test "any other line that begins with # is a comment" {
-  line = each("###", "####,", "####,NA", "####,####", "##,7", "### Season 2024", "#2024-07-03,7")
+  line = each(
+    "###",
+    "####,",
+    "####,NA",
+    "####,####",
+    "##,7",
+    "### Season 2024",
+    "#2024-07-03,7",
+    "#N/A",
+    "#REF!,#REF!",
+    "#N/A means away,7",
+  )
   expect faults("2024-07-02,1\n{line}") == []
 }
 
