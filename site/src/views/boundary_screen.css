@@ -19,6 +19,21 @@
   white-space: nowrap;
 }
 
+/* Near the end there's no room for a label after its tick, so it goes before it. */
+.hour:nth-last-child(-n + 12) span {
+  right: calc(100% - 1px);
+  padding-inline: 0 0.25rem;
+  border-inline-start: 0;
+  border-inline-end: 1px solid var(--muted-foreground);
+  text-align: end;
+}
+
 @media (max-width: 60rem) {
   .boundary { grid-template-columns: minmax(0, 1fr) }
+}
+
+/* The time goes under the date, so that two labels fit between ticks. */
+@media (max-width: 40rem) {
+  .hours { margin-bottom: 2.2rem }
+  .hour span { width: 3.9em; line-height: 1.25; white-space: normal }
 }

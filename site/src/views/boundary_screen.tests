@@ -83,3 +83,25 @@ test "each bar is the mean difference for its reading time" {
   afternoon = css("figure:first-child .trial:nth-child(16)")
   expect tab.attribute(afternoon, "data-tip") == "15:00: 10.54 mm a day"
 }
+
+// These readings put the last midnight 1, 12, 13 and 24 hours from the end of the picture.
+test "every time label is whole and clear of the next, wherever midnight falls" {
+  set_time_limit(2m)
+
+  tab = open_station()
+  tab.click("Day boundary")
+  for hour in [0, 11, 12, 23] {
+    tab.type("The gauge is read at", "{hour.zero_pad(2)}:00")
+    tab.press("enter")
+    for width in [340, 660, 980, 1360] {
+      tab.resize(width, 800)
+      frame = tab.bounding_box(css(".worked .hours"))
+      var edge = frame.x
+      for place in [24 - hour, 48 - hour, 72 - hour] {
+        label = tab.bounding_box(css(".hour:nth-child({place}) span"))
+        expect edge <= label.x and label.x + label.width <= frame.x + frame.width
+        edge = label.x + label.width
+      }
+    }
+  }
+}
