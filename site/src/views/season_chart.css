@@ -65,6 +65,14 @@
 .band[data-tone="clog"] { top: 50% }
 .band[data-tone="clog"] .pin { top: auto; bottom: 0.4rem }
 
+/* A narrow plot has no empty corner, so the names go above its pins and below its months. */
+@media (max-width: 60rem) {
+  .frame { padding-block: 3.1rem 2.6rem }
+  .half-name { left: 0 }
+  .half-name.upper { top: -3rem }
+  .half-name.lower { bottom: -2.6rem }
+}
+
 @media (max-width: 40rem) {
   .band .pin { top: -1.4rem; min-width: 1.1rem; height: 1.1rem; padding: 0; font-size: 0.65rem }
   .band.current { outline-width: 1px }

@@ -40,3 +40,17 @@ test "a long record slides, and goes to the episode that's chosen" {
   expect tab.texts(css(".season h2")) == ["4 Jul – 3 Dec 2024"]
   expect tab.is_visible("These are the first 62 of 355 days.")
 }
+
+test "on a phone, the gauges' names are clear of the bars, the bands, the pins and the months" {
+  tab = open_station()
+  for (width, height) in [(390, 800), (844, 390)] {
+    tab.resize(width, height)
+    (frame, plot) = (tab.bounding_box(css(".frame")), tab.bounding_box(css(".plot")))
+    (pin, month) = (tab.bounding_box(css(".band.current .pin")), tab.bounding_box(css(".month")))
+    upper = tab.bounding_box(css(".half-name.upper"))
+    lower = tab.bounding_box(css(".half-name.lower"))
+    expect frame.y <= upper.y and upper.y + upper.height <= min(pin.y, plot.y)
+    expect max(month.y + month.height, plot.y + plot.height) <= lower.y
+    expect lower.y + lower.height <= frame.y + frame.height
+  }
+}
