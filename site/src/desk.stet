@@ -2,6 +2,7 @@
 import time { DayNumber }
 import ./originals
 import ./rules/boundary { Boundary }
+import ./rules/days { Allowance }
 import ./rules/episodes { Episode }
 import ./rules/ledger { Decision }
 import ./rules/remarks { Harmless }
@@ -128,24 +129,24 @@ pub fn step(by: Int) {
 pub fn undo() {
   claim never uses Storage.set_file
 
-  (decisions, stated, harmless) =
-    (copy study.decisions, copy study.day_boundary, copy study.harmless)
+  (decisions, stated, allowance, harmless) =
+    (copy study.decisions, copy study.day_boundary, study.allowance, copy study.harmless)
   study.undo()
-  show_change_since(decisions, stated, harmless)
+  show_change_since(decisions, stated, allowance, harmless)
 }
 
 pub fn redo() {
   claim never uses Storage.set_file
 
-  (decisions, stated, harmless) =
-    (copy study.decisions, copy study.day_boundary, copy study.harmless)
+  (decisions, stated, allowance, harmless) =
+    (copy study.decisions, copy study.day_boundary, study.allowance, copy study.harmless)
   study.redo()
-  show_change_since(decisions, stated, harmless)
+  show_change_since(decisions, stated, allowance, harmless)
 }
 
-fn show_change_since(before: [Decision], stated: Boundary, harmless: Harmless) {
+fn show_change_since(before: [Decision], stated: Boundary, allowance: Allowance, harmless: Harmless) {
   if harmless != study.harmless { @screen = :records }
-  if stated != study.day_boundary { @screen = :boundary }
+  if stated != study.day_boundary or allowance != study.allowance { @screen = :boundary }
   now = study.decisions
   changed = before.filter(it => not now.has(it)) + now.filter(it => not before.has(it))
   if changed.first() is some(decision) { (@screen, @chosen) = (:episodes, decision.episode) }

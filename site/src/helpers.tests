@@ -27,11 +27,15 @@ pub fn days_of(readings: [Str]) -> Text {
   List.filled_by(readings.size, i => "2024-07-{(i + 1).zero_pad(2)},{readings[i]}\n").join("")
 }
 
-// Each day's rain falls in the hour that ends at 15:00 on the day before it's read.
+// Each day's rain falls in the hour that ends at 15:00 on the day before it's read. A day
+// such as "20 lost 2" has no lines for two of its other hours.
 pub fn hours_of(afternoons: [Str]) -> Text {
   var text = ""
-  for i, rain in afternoons {
+  for i, afternoon in afternoons {
+    (rain, lost) = afternoon.cut_text(" lost ")
+    lost_hours = (lost else "0").to_int() else panic("that isn't a number of hours")
     for hour in 10..34 {
+      if 16 <= hour < 16 + lost_hours { continue }
       day = i + hour / 24
       date = if day == 0 { "2024-06-30" } else { "2024-07-{day.zero_pad(2)}" }
       text.add("{date} {(hour % 24).zero_pad(2)}:00,{if hour == 15 { rain } else { "0" }}\n")
@@ -54,6 +58,19 @@ pub fn open_with(manual: Str, hourly: Str) -> BrowserTab {
 }
 
 pub fn open_station() -> BrowserTab { open_with(manual_text, hourly_text()) }
+
+pub fn allow(tab: BrowserTab, hours: Int) {
+  tab.click("Day boundary")
+  tab.type("Allowance for each day", hours.with_noun("hour", "hours"))
+}
+
+// Opens the episodes of some days from 1 July 2024 onward, with an allowance of 2 hours.
+pub fn open_allowing_two(readings: [Str], afternoons: [Str]) -> BrowserTab {
+  tab = open_with(days_of(readings), hours_of(afternoons))
+  allow(tab, 2)
+  tab.click("Episodes")
+  tab
+}
 
 pub fn mark(tab: BrowserTab, kind: Str, first: Str, last: Str) {
   tab.click("Mark an episode")

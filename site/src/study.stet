@@ -1,12 +1,12 @@
-// The researcher's own work, which is the day boundary, the decisions and the remarks that they've
-// called harmless, and what follows from it.
+// The researcher's own work, which is the day boundary, the allowance of lost hours, the decisions
+// and the remarks that they've called harmless, and what follows from it.
 // The originals are saved by Storage.set_file, so a change that never uses that leaves them alone.
 import json { Json }
 import storage
 import extra/undo { History }
 import ./originals
 import ./rules/boundary { Boundary }
-import ./rules/days
+import ./rules/days { Allowance }
 import ./rules/episodes { Episode }
 import ./rules/example
 import ./rules/fit
@@ -18,7 +18,7 @@ import ./rules/remarks { Harmless }
 import ./rules/remedies { Remedy }
 import ./rules/survey
 
-data Work { boundary: Boundary, ledger: Ledger, harmless: Harmless = Harmless() }
+data Work { boundary: Boundary, ledger: Ledger, harmless: Harmless = Harmless(), allowance: Allowance = 0 }
 
 // Practice on the example is kept apart, so that it can never be applied to real records.
 data Saved { on_example: Work, on_own: Work }
@@ -53,6 +53,7 @@ pub live can_undo = @history.can_undo()
 pub live can_redo = @history.can_redo()
 pub live decisions = @work.ledger.decisions
 pub live day_boundary = @work.boundary
+pub live allowance = @work.allowance
 pub live harmless = @work.harmless
 
 // What records will be read with once they're pasted, even if the example is open now.
@@ -64,7 +65,7 @@ live harmless_by_hour = @harmless.of(:automatic)
 pub live observer = manual.read(originals.texts.manual, originals.texts.order, @harmless_by_hand)
 pub live logger = hourly.read(originals.texts.hourly, originals.texts.order, @harmless_by_hour)
 
-live paired = days.pair_up(@observer, @logger, @day_boundary)
+live paired = days.pair_up(@observer, @logger, @day_boundary, @allowance)
 pub live found = survey.of(@paired, @work.ledger)
 pub live open_count = @found.items.count(item => item.decision is none)
 pub live trials = fit.trials(@observer, @logger, @day_boundary)
@@ -74,6 +75,12 @@ pub fn set_boundary(stated: Boundary) {
   claim never uses Storage.set_file
 
   take_step(it => it.boundary = copy stated)
+}
+
+pub fn set_allowance(hours: Allowance) {
+  claim never uses Storage.set_file
+
+  take_step(it => it.allowance = hours)
 }
 
 pub fn settle(episode: Episode, remedy: Remedy, note: Str) {

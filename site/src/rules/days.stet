@@ -14,6 +14,16 @@ pub type Catch = Int where least_catch <= it <= 99
 // How far the automatic gauge can be relied on for a day.
 pub type Trust = sound | suspected | rejected | scaled(percent: Catch)
 
+pub const largest_allowance = 6
+
+// How many of its hours a day may lose, and still be used.
+pub type Allowance = Int where 0 <= it <= largest_allowance
+
+pub type SomeHours = Int where 1 <= it <= 23
+
+// What the logger has of a day on which it reported some hours and lost the others.
+pub data Partial { lost_hours: SomeHours, caught: Tenths }
+
 // `written` is the observer's reading, and `line` is where it was pasted. `automatic` is the
 // logger's total, which there only is if all 24 of the day's hours were reported.
 pub data Day {
@@ -23,6 +33,24 @@ pub data Day {
   is_trace: Bool = false,
   line: Int? = none,
   trust: Trust = :sound,
+  partial: Partial? = none,
+  allowance: Allowance = 0,
+}
+
+pub fn Day.lost_hours(self) -> Int {
+  claim 0 <= result <= 24 and (result == 0) == (@automatic is not none)
+
+  if @automatic is not none { 0 } else { @partial?.lost_hours else 24 }
+}
+
+pub fn Day.is_short(self) -> Bool { 1 <= @lost_hours() <= @allowance }
+
+// The least rain that the gauge caught on a short day.
+pub fn Day.floor(self) -> Tenths? {
+  claim (result is not none) == @is_short()
+  claim result is none or @automatic is none
+
+  if @is_short() { @partial?.caught } else { none }
 }
 
 // The automatic gauge's depth, where it's fit to stand in for the observer's. A clogged funnel may
@@ -60,17 +88,41 @@ pub fn total_of(date: DayNumber, logger: hourly.Record, boundary: Boundary) -> T
   nearest_tenth(microns)
 }
 
+pub fn partial_of(date: DayNumber, logger: hourly.Record, boundary: Boundary) -> Partial? {
+  spec start = boundary.first_hour(date, logger.minute)
+  spec lost = range_list(start, start + 24).count(hour => logger.at(hour) is none)
+  claim result?.lost_hours == if 0 < lost < 24 { some(lost) } else { none }
+  claim if result?.caught is some(caught) {
+    -50 < caught * 100 - range_list(start, start + 24).sum(hour => logger.at(hour) else 0) <= 50
+  }
+
+  first = boundary.first_hour(date, logger.minute)
+  var microns = 0, lost_hours = 0
+  for hour in first..first + 24 {
+    if logger.at(hour) is some(depth) { microns += depth } else { lost_hours += 1 }
+  }
+
+  Partial { lost_hours: try SomeHours.of(lost_hours), caught: nearest_tenth(microns) }
+}
+
 pub spec fn are_consecutive(all: [Day]) -> Bool {
   every i in 0..all.size { all[i].date == all[0].date + i }
 }
 
 // Every date from the first that either gauge has to the last, whether or not it has a reading.
-pub fn pair_up(observer: manual.Record, logger: hourly.Record, boundary: Boundary) -> List<Day> {
+pub fn pair_up(
+  observer: manual.Record,
+  logger: hourly.Record,
+  boundary: Boundary,
+  allowance: Allowance,
+) -> List<Day> {
   claim are_consecutive(result)
   claim every day in result {
     day.written == observer.entries.get(day.date)?.amount
       and day.is_trace == (observer.entries.get(day.date)?.is_trace else false)
       and day.automatic == total_of(day.date, logger, boundary)
+      and day.partial == partial_of(day.date, logger, boundary)
+      and day.allowance == allowance
   }
 
   claim every date, _ in observer.entries {
@@ -87,6 +139,8 @@ pub fn pair_up(observer: manual.Record, logger: hourly.Record, boundary: Boundar
       automatic: total_of(first + i, logger, boundary),
       is_trace: entry?.is_trace else false,
       line: entry?.line,
+      partial: partial_of(first + i, logger, boundary),
+      allowance,
     }
   })
 }

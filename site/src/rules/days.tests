@@ -31,12 +31,31 @@ test "a day with 23 dry hours and a missing one isn't dry" {
   expect totals(logger_with([(20, none)]), Boundary {}) == [none, none, 0, none]
 }
 
+test "a short day's floor is the sum of its reported hours, rounded once" {
+  logger = logger_with([(18, none), (19, none), (20, 254), (21, 254), (22, 254), (23, 254)])
+  observer = manual.read("2024-07-02,1", :day_first)
+  allowance: Allowance = each(0..=6)
+  day = pair_up(observer, logger, Boundary {}, allowance)[0]
+  expect day.automatic is none and day.lost_hours() == 2
+  expect day.floor() == if allowance >= 2 { 10 } else { none }
+}
+
+test "short days don't lengthen the record" {
+  logger = logger_with([(20, none)])
+  expect pair_up(manual.read("2024-07-03,1", :day_first), logger, Boundary {}, 6).size == 1
+}
+
 test "the days run from either gauge's first to either's last" {
   observer = manual.read("2024-07-03,T\n2024-07-05,2.5", :day_first)
-  expect pair_up(observer, logger_with([(20, 1000)]), Boundary {}) == [
+  expect pair_up(observer, logger_with([(20, 1000)]), Boundary {}, 0) == [
     Day { date: july_1 + 1, written: none, automatic: 10 },
     Day { date: july_1 + 2, written: 0, automatic: 0, is_trace: true, line: 1 },
-    Day { date: july_1 + 3, written: none, automatic: none },
+    Day {
+      date: july_1 + 3,
+      written: none,
+      automatic: none,
+      partial: Partial { lost_hours: 10, caught: 0 },
+    },
     Day { date: july_1 + 4, written: 25, automatic: none, line: 2 },
   ]
 }
@@ -61,7 +80,11 @@ test "a doubtful gauge only stands in once it's scaled, and never for a dry day"
 }
 
 // The model walks the log and drops each hour into a day, where the code goes from days to hours.
-test "each day gets the hours whose middles fall inside it" (boundary: Boundary, seed: u16) {
+test "each day gets the hours whose middles fall inside it" (
+  boundary: Boundary,
+  allowance: Allowance,
+  seed: u16,
+) {
   var rng = random.new(seed), text = "", by_date = Map<Int, List<Int>>()
   minute = rng.below(60)
   for hour in 0..120 {
@@ -79,5 +102,12 @@ test "each day gets the hours whose middles fall inside it" (boundary: Boundary,
   logger = hourly.read(text, :day_first)
   for date, hours in by_date {
     expect total_of(date, logger, boundary) == if hours.size == 24 { hours.sum() } else { none }
+  }
+
+  observer = manual.read("2024-06-27,0\n2024-07-10,0", :day_first)
+  for day in pair_up(observer, logger, boundary, allowance) {
+    hours = by_date.get(day.date) else []
+    expect day.lost_hours() == 24 - hours.size
+    expect day.floor() == if 24 - allowance <= hours.size < 24 { hours.sum() } else { none }
   }
 }

@@ -8,7 +8,7 @@ test "just the troubles that were planted are found" {
   (observer, logger) =
     (manual.read(manual_text(), :day_first), hourly.read(hourly_text(), :day_first))
   expect observer.problems == [] and logger.problems == []
-  found = survey.of(days.pair_up(observer, logger, usual_boundary), Ledger())
+  found = survey.of(days.pair_up(observer, logger, usual_boundary, 0), Ledger())
   expect found.days.size == 122
   expect found.items.map(item => {
     (first, last) =

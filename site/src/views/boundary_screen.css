@@ -1,5 +1,6 @@
 .boundary { display: grid; grid-template-columns: 21rem minmax(0, 1fr); align-items: start; gap: 1rem }
-.boundary label + h2 { margin-top: 0.75rem }
+.boundary :is(label, small) + h2 { margin-top: 0.75rem }
+.day-counts { margin: 0; font-weight: 600 }
 .worked p { margin: 0 }
 
 .hours { display: flex; height: 7rem; margin-bottom: 1.4rem; overflow-x: clip; border-top: 1px solid var(--muted-foreground) }

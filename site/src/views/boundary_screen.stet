@@ -1,7 +1,7 @@
 // Where the observer's day ends, and which of the logger's hours that gives it.
 import time { DayNumber, TimeOfDay }
 import ../rules/boundary { Boundary, Dating, Lead, Stamping }
-import ../rules/days
+import ../rules/days { largest_allowance }
 import ../study
 import ../words
 import ./fit_chart { FitChart }
@@ -67,7 +67,29 @@ view Settings(stated: Boundary) {
       </select>
     </label>
     <small class="muted">"A logger on UTC is 5:30 behind an observer in India."</small>
+    <LostHours/>
   </section>
+}
+
+view LostHours() {
+  live whole_days = study.found.days.count(day => day.automatic is not none)
+  live short_days = study.found.days.count(day => day.is_short())
+
+  <h2>"Lost hours"</h2>
+  <label>
+    "Allowance for each day"
+    <select value={study.allowance} on.change={study.set_allowance(value)}>
+      for hours in 0..=largest_allowance {
+        <option value={hours}>{hours.with_noun("hour", "hours")}</option>
+      }
+    </select>
+  </label>
+  <p class="day-counts" role="status">
+    "{@whole_days.with_noun("whole day", "whole days")} and {@short_days.with_noun("short day", "short days")}"
+  </p>
+  <small class="muted">
+    "A short day lost some hours, but no more than this. It has no total. The sum of its other hours is its floor, which is shown with ≥."
+  </small>
 }
 
 fn describe_lead(lead: Lead) -> Text {

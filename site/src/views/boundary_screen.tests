@@ -1,5 +1,5 @@
 import test_tabs { css, open_tab }
-import ../helpers { open_station, open_with }
+import ../helpers { allow, days_of, hours_of, open_station, open_with }
 
 with test_tabs
 
@@ -104,4 +104,24 @@ test "every time label is whole and clear of the next, wherever midnight falls" 
       }
     }
   }
+}
+
+test "the allowance decides which days are short, and is undone and saved" {
+  logged = hours_of(["10", "60 lost 1", "20 lost 2", "10 lost 7", "5", "5"])
+  tab = open_with(days_of(["10", "60", "20", "10", "5", "5", "5"]), logged)
+  tab.click("Day boundary")
+  expect tab.value("Allowance for each day") == "0" and tab.count(css("option[value='7']")) == 0
+  expect tab.is_visible("3 whole days and 0 short days")
+  allow(tab, 1)
+  expect tab.is_visible("3 whole days and 1 short day")
+  allow(tab, 6)
+  expect tab.is_visible("3 whole days and 2 short days")
+
+  for step in ["Episodes", "Undo"] { tab.click(step) }
+  expect tab.value("Allowance for each day") == "1"
+  for step in ["Episodes", "Redo"] { tab.click(step) }
+  expect tab.value("Allowance for each day") == "6"
+  tab.reload()
+  tab.click("Day boundary")
+  expect tab.is_visible("3 whole days and 2 short days")
 }
