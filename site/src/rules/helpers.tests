@@ -1,5 +1,5 @@
 import ./amounts { Tenths }
-import ./days { Day }
+import ./days { Day, Partial, SomeHours }
 import ./gauges { Gauge }
 import ./rows { Problem }
 
@@ -7,6 +7,17 @@ import ./rows { Problem }
 pub fn days_of(written: [Tenths?], automatic: [Tenths?]) -> List<Day> {
   expect written.size == automatic.size
   List.filled_by(written.size, i => Day { date: i, written: written[i], automatic: automatic[i] })
+}
+
+// The same days with an allowance of 2 hours, once some have each lost a number of dry hours.
+pub fn losing(whole: [Day], losses: [(Int, SomeHours)]) -> List<Day> {
+  var all = whole.map(day => Day { ..day, allowance: 2 })
+  for (at, lost_hours) in losses {
+    caught = all[at].automatic else panic("only a whole day can lose hours")
+    all[at] = Day { ..all[at], automatic: none, partial: Partial { lost_hours, caught } }
+  }
+
+  all
 }
 
 // What may follow a stamp, and what it means. A model looks that up here, and reads no text.

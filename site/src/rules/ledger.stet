@@ -1,27 +1,37 @@
 // The researcher's decisions. They're kept apart from the original records, and only refer to them.
 import json { Json }
 import ./amounts { Tenths }
-import ./days { Day }
+import ./days { Day, Partial }
 import ./episodes { Episode, any_covers }
 import ./remedies { Remedy }
 
-// What the two gauges said about a day when a decision was made.
-pub data Seen { written: Tenths?, automatic: Tenths? }
+// What the two gauges said about a day when a decision was made. `short` is none unless the day
+// was short, and is kept even if a clog made its floor unusable.
+pub data Seen { written: Tenths?, automatic: Tenths?, short: Partial? = none, usable_floor: Tenths? = none }
 
 pub data Decision { episode: Episode, remedy: Remedy, seen: List<Seen>, note: Text = "" }
 
 pub fn seen_in(span: [Day]) -> List<Seen> {
-  span.map(day => Seen { written: day.written, automatic: day.stand_in() })
+  span.map(day => Seen { written: day.written, automatic: day.stand_in(), short: if day.is_short() { day.partial } else { none }, usable_floor: day.usable_floor() })
+}
+
+// Whether the logger still says of a day what it did.
+spec fn Seen.matches_gauge(self, day: Day) -> Bool {
+  @automatic == day.stand_in()
+    and @usable_floor == day.usable_floor()
+    and @short?.caught == day.floor()
+    and (@short is none or @short?.lost_hours == day.lost_hours())
 }
 
 // A decision only stands while its days have the figures that it was made on. It lapses if a new
-// record, another boundary or a verdict on a clog changes them, and returns if they change back.
+// record, another boundary or allowance, or a verdict on a clog changes them, and returns if they
+// change back.
 // Marking entries as missing takes nothing from the gauge, so that only depends on the entries.
 pub fn Decision.stands_on(self, all: [Day]) -> Bool {
   claim result
     == (@episode.days_in(all) is some(now) and @seen.size == now.size and every i, day in now {
       @seen[i].written == day.written
-        and (@remedy is :discard or @seen[i].automatic == day.stand_in())
+        and (@remedy is :discard or @seen[i].matches_gauge(day))
     })
 
   span = @episode.days_in(all) else return false

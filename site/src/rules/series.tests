@@ -1,6 +1,6 @@
 import ./amounts { Tenths }
 import ./episodes { Episode, Kind }
-import ./helpers { days_of }
+import ./helpers { days_of, losing }
 import ./remedies { Remedy }
 
 fn decide(all: [Day], kind: Kind, first: Int, last: Int, remedy: Remedy) -> Decision {
@@ -57,6 +57,37 @@ test "a zero that's marked as missing isn't dry again when the gauge's figure ch
   expect amounts_in(changed, decided)[6] is none
   changed[6].written = 3
   expect amounts_in(changed, decided)[6] == 3
+}
+
+test "a decision lapses when a short day changes in any way, unless it marks entries as missing" {
+  short = losing(week(), [(1, 2)])
+  changes: List<List<Day>> = [
+    week(),
+    short.map(day => Day { ..day, allowance: 1 }),
+    short.map(day => Day {
+      ..day,
+      partial: day.partial.map(it => days.Partial { ..it, caught: 31 }),
+    }),
+    losing(week(), [(1, 1)]),
+  ]
+  changed = changes[each(0..4)]
+  remedy = each(Remedy.spread_evenly, :keep, :discard, :reject_gauge)
+  kind = if remedy is :reject_gauge { Kind.clog } else { :lumped }
+  expect decide(short, kind, 1, 2, remedy).stands_on(changed) == (remedy is :discard)
+  expect decide(changed, kind, 1, 2, remedy).stands_on(short) == (remedy is :discard)
+  expect decide(short, kind, 1, 2, remedy).stands_on(short.map(day => Day { ..day, allowance: 3 }))
+}
+
+test "a decision doesn't lapse over the hours of a day that isn't short" {
+  expect decide(losing(week(), [(1, 3)]), :lumped, 1, 2, :keep).stands_on(losing(week(), [(1, 4)]))
+}
+
+test "a decision lapses when a verdict on a clog changes whether a floor can be used" {
+  sound = losing(week(), [(5, 1)])
+  var rejected = copy sound
+  rejected[5].trust = :rejected
+  expect not decide(sound, :skipped, 5, 5, :keep).stands_on(rejected)
+  expect not decide(rejected, :skipped, 5, 5, :keep).stands_on(sound)
 }
 
 type Place = Int where 0 <= it < 7

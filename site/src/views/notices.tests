@@ -1,5 +1,5 @@
 import test_tabs { BrowserTab, css }
-import ../helpers { column_of, days_of, exported, hours_of, mark, open_with }
+import ../helpers { allow, column_of, days_of, exported, hours_of, mark, open_with }
 
 with test_tabs
 
@@ -57,4 +57,15 @@ test "settling one day of a lapsed decision leaves its other days unsettled" {
   expect rain_and_decisions(tab) == ("5.0 0.0 0.0 3.0 5.0", ",UNSETTLED,Keep as written,UNSETTLED,")
   tab.click("Forget")
   expect rain_and_decisions(tab).1 == ",,Keep as written,,"
+}
+
+test "an even spread lapses once one of its days is short, and comes back when it isn't" {
+  logged = hours_of(["10", "60", "20 lost 2", "10", "5"])
+  tab = open_with(days_of(["10", "NA", "NA", "99", "5"]), logged)
+  for step in ["Spread evenly", "Settle"] { tab.click(step) }
+
+  allow(tab, 2)
+  expect rain_and_decisions(tab) == ("10.0 NA NA 99.0 5.0", ",UNSETTLED,UNSETTLED,UNSETTLED,")
+  allow(tab, 1)
+  expect rain_and_decisions(tab).0 == "10.0 33.0 33.0 33.0 5.0"
 }
