@@ -59,7 +59,8 @@ fn depth_cell(amount: Tenths?) -> Text {
 
 const headings: List<Text> = [
   "date", "rain_mm", "trace", "origin", "source_date", "explanation", "hand_read_mm",
-  "automatic_mm", "logger_hours", "episode", "decision", "note",
+  "automatic_mm", "logger_hours", "episode", "decision", "note", "hours_reported",
+  "automatic_at_least_mm",
 ]
 
 // Whether a cell is NA for a missing depth, and otherwise reads back as the same tenths.
@@ -69,7 +70,7 @@ spec fn spells(cell: [u8], amount: Tenths?) -> Bool {
 
 // Whether a row has a day's date, its value with its origin, and both gauges' figures.
 spec fn tells(row: [Text], day: Day, value: Value) -> Bool {
-  row.size == 12
+  row.size == 14
     and row[0] == iso_date(day.date)
     and spells(row[1], value.amount)
     and (row[2] == "yes") == value.is_trace
@@ -77,6 +78,8 @@ spec fn tells(row: [Text], day: Day, value: Value) -> Bool {
     and (value.amount is none or row[4] == iso_date(value.source))
     and spells(row[6], day.written)
     and spells(row[7], day.automatic)
+    and row[12].parse_digits(10) == 24 - day.lost_hours()
+    and spells(row[13], day.floor())
 }
 
 // Whether a CSV reader finds these cells in a file, once any ' that guards a formula is taken off.
@@ -95,11 +98,12 @@ pub fn as_csv(found: Survey, boundary: Boundary, minute: Minute) -> Text {
 }
 
 fn as_table(found: Survey, boundary: Boundary, minute: Minute) -> List<List<Text>> {
-  claim result.size == found.days.size + 1 and result[0].size == 12
+  claim result.size == found.days.size + 1 and result[0].size == 14
   claim result[0][..8] == [
     "date", "rain_mm", "trace", "origin", "source_date", "explanation", "hand_read_mm",
     "automatic_mm",
   ]
+  claim result[0][12..] == ["hours_reported", "automatic_at_least_mm"]
   claim every i in 1..result.size { tells(result[i], found.days[i - 1], found.values[i - 1]) }
   claim every i in 1..result.size {
     if found.has_lapsed_on(found.days[i - 1].date) { result[i][10].contains("UNSETTLED") }
@@ -167,6 +171,8 @@ fn row_for(line: Line, boundary: Boundary, minute: Minute) -> List<Text> {
     line.items.map(item => Text(item.episode.kind.label)).join("; "),
     verdicts.join("; "),
     line.items.filter_map(item => item.decision?.note).filter(note => note != "").join("; "),
+    "{24 - line.day.lost_hours()}",
+    depth_cell(line.day.floor()),
   ]
 }
 
@@ -182,7 +188,7 @@ proof fn joined_contains(parts: [Text], separator: [u8], part: [u8]) {
 }
 
 fn write(rows: [List<Text>]) -> Text {
-  proved require every row in rows { row.size == 12 }
+  proved require every row in rows { row.size == 14 }
   claim holds_table(result, rows)
 
   var out = csv.Writer.for_people(',')

@@ -32,7 +32,7 @@ test "a spread adds up in the file, whatever its note holds" (
   })
 
   read = csv.rows(as_csv(survey.of(span, decided), Boundary {}, 0), ',')
-  expect read.size == span.size + 1 and read.all(row => row.size == 12)
+  expect read.size == span.size + 1 and read.all(row => row.size == 14)
 
   pasted = manual.read(read.map(row => "{row[0]},{row[1]}\n").join(""), :day_first)
   expect pasted.problems == [] and pasted.entries.keys() == span.map(day => day.date)

@@ -1,6 +1,6 @@
 import csv
 import test_tabs { css, open_tab }
-import ../helpers { column_of, exported, open_station, open_with }
+import ../helpers { column_of, exported, open_allowing_two, open_station, open_with }
 
 with test_tabs
 
@@ -33,6 +33,8 @@ test "the export gives the origin of every value" {
     "Several days as one",
     "Spread by gauge",
     "'=away, at a wedding",
+    "24",
+    "NA",
   ]
   expect column_of(text, "rain_mm").join(" ") == "4.0 0.0 33.3 22.3 44.4 0.0 12.4 20.5 NA 0.0"
   expect column_of(text, "hand_read_mm").join(" ") == "4.0 0.0 NA NA 100.0 0.0 NA 20.5 NA 0.0"
@@ -106,4 +108,13 @@ test "zeros that are flagged as missing can't fill a gap, and are exported as NA
   expect tab.is_disabled("Fill from the gauge") and tab.is_checked("Leave missing")
   tab.click("Settle")
   expect column_of(exported(tab), "rain_mm") == ["0.0", "NA", "NA", "0.0"]
+}
+
+test "the export gives each day's hours, and keeps a floor out of the totals' column" {
+  tab = open_allowing_two(["60", "20", "0", "8", "5"], ["60", "20 lost 2", "0 lost 1", "8 lost 3"])
+  text = exported(tab)
+  expect csv.rows(text, ',')[0][12..] == ["hours_reported", "automatic_at_least_mm"]
+  expect column_of(text, "automatic_mm") == ["60.0", "NA", "NA", "NA", "NA"]
+  expect column_of(text, "hours_reported") == ["24", "22", "23", "21", "0"]
+  expect column_of(text, "automatic_at_least_mm") == ["NA", "20.0", "0.0", "NA", "NA"]
 }
