@@ -22,6 +22,12 @@
     color-mix(in srgb, var(--nothing) 55%, transparent) 0 1px,
     transparent 1px 4px
   );
+
+  /* A floor is striped, where a total is solid. */
+  --stripes: repeating-linear-gradient(
+    var(--automatic) 0 2px,
+    color-mix(in srgb, var(--automatic) 18%, transparent) 2px 5px
+  );
 }
 
 html, body { background: var(--paper) }
@@ -31,7 +37,7 @@ h3 { margin: 0; font-family: var(--font-sans); font-size: 0.95rem }
 
 /* An episode's kind or a value's origin sets the --tone that its marks are drawn in. */
 [data-tone="observer"] { --tone: var(--hand) }
-[data-tone="automatic"] { --tone: var(--automatic) }
+[data-tone="automatic"], [data-tone="at_least"] { --tone: var(--automatic) }
 [data-tone="wrong_date"], [data-tone="moved"] { --tone: var(--moved) }
 [data-tone="lumped"], [data-tone^="spread"] { --tone: var(--spread) }
 [data-tone="clog"], [data-tone="scaled"] { --tone: var(--clog) }
@@ -84,6 +90,7 @@ h3 { margin: 0; font-family: var(--font-sans); font-size: 0.95rem }
 /* A legend's entry, or any other word with a swatch before it. */
 .keyed { display: inline-flex; align-items: center; gap: 0.4em; white-space: nowrap }
 .keyed::before { content: ""; flex: none; width: 0.75em; height: 0.75em; border-radius: 2px; background: var(--tone) }
+.keyed[data-tone="at_least"]::before { background: var(--stripes) }
 .keyed[data-tone="missing"]::before { background: var(--hatch); outline: 1px solid var(--nothing); outline-offset: -1px }
 
 /* An episode's number. */

@@ -1,6 +1,7 @@
 // Dates and depths, as the page writes them.
 import time { Date, DayNumber }
 import ./rules/amounts { millimeters }
+import ./rules/days { Day }
 import ./rules/totals { Figure, Total }
 
 pub fn month_of(day: DayNumber) -> Text {
@@ -26,14 +27,18 @@ pub fn clock(minute_of_day: Int) -> Text {
 pub fn mm(tenths: Int) -> Text { "{millimeters(tenths).with_commas()} mm" }
 
 // A missing depth is never written as a number.
-pub fn depth(tenths: Int?, is_trace: Bool = false) -> Text {
+pub fn depth(tenths: Int?, is_trace: Bool = false, is_floor: Bool = false) -> Text {
   if is_trace { return "trace" }
-  mm(tenths else return "missing")
+  floor_sign(is_floor) + mm(tenths else return "missing")
 }
+
+pub fn floor_sign(is_floor: Bool) -> Text { if is_floor { "≥ " } else { "" } }
+
+pub fn logged(day: Day) -> Text { depth(day.logged(), is_floor: day.is_short()) }
 
 pub fn total(sum: Total) -> Text { spell(sum.rain, mm) }
 
-pub fn rainy_days(sum: Total) -> Text { spell(sum.rainy_days, days => days.with_commas()) }
+pub fn rainy_days(sum: Total) -> Text { spell(sum.rainy_days, count => count.with_commas()) }
 
 fn spell(figure: Figure, write: fn(Int) -> Text) -> Text {
   match figure {

@@ -53,6 +53,9 @@ pub fn Day.floor(self) -> Tenths? {
   if @is_short() { @partial?.caught } else { none }
 }
 
+// The logger's total, or else its floor. Whatever shows this has to say which it is.
+pub fn Day.logged(self) -> Tenths? { @automatic else @floor() }
+
 // A floor is never scaled, so it's only of use where the gauge is sound.
 pub fn Day.usable_floor(self) -> Tenths? { if @trust is :sound { @floor() } else { none } }
 

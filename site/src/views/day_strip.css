@@ -60,6 +60,8 @@ svg { display: block; width: 100%; height: 2.75rem }
 .glass.unread { --tone: var(--nothing); border-style: dashed; background: var(--hatch) }
 .glass.unread::after { content: none }
 .water { position: absolute; inset: auto 0 0; background: var(--tone) }
+.glass[data-tone="at_least"] { border-style: dashed }
+.glass[data-tone="at_least"] .water { background: var(--stripes) }
 
 @media (max-width: 40rem) {
   table { min-width: calc(5.6rem + var(--days) * 3.7rem); font-size: 0.78rem }

@@ -96,7 +96,7 @@ view GlassesRow(columns: [Column]) {
     <th></th>
     for column in columns key column.day.date {
       <td class.neighbor={column.is_neighbor}>
-        <Glass amount={column.day.automatic} tallest={tallest} tone="automatic"/>
+        <Glass amount={column.day.logged()} tallest={tallest} tone={scale.logged_tone(column.day)}/>
         <Glass amount={column.day.written} tallest={tallest} tone="observer"/>
         if column.outcome is some(value) {
           <span class="becomes">"›"</span>
@@ -117,7 +117,11 @@ view GaugeRows(columns: [Column]) {
   <tr class="automatic">
     <th scope="row"><span class="keyed" data-tone="automatic">"Automatic"</span></th>
     for column in columns key column.day.date {
-      <Figure amount={column.day.automatic} class.neighbor={column.is_neighbor}/>
+      <Figure
+        amount={column.day.logged()}
+        is_floor={column.day.is_short()}
+        class.neighbor={column.is_neighbor}
+      />
     }
   </tr>
   <tr class="written">
@@ -147,8 +151,12 @@ view OutcomeRow(columns: [Column], name: Str) {
   </tr>
 }
 
-view Figure(amount: Int?, is_trace: Bool = false, ...td) {
+view Figure(amount: Int?, is_trace: Bool = false, is_floor: Bool = false, ...td) {
   <td class.absent={amount is none} ...>
-    if is_trace { "trace" } else { {amount.map(millimeters) else "missing"} }
+    if is_trace {
+      "trace"
+    } else {
+      "{words.floor_sign(is_floor)}{amount.map(millimeters) else "missing"}"
+    }
   </td>
 }

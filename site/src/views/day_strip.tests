@@ -1,5 +1,5 @@
 import test_tabs { BrowserTab, css }
-import ../helpers { open_station }
+import ../helpers { open_allowing_two, open_station }
 
 with test_tabs
 
@@ -32,4 +32,13 @@ test "a day with an unreported hour shows it, and can't be filled" {
   tab.click("No reading, 9 Jul 2024")
   expect tab.count(css(".unreported")) == 1
   expect tab.is_disabled("Fill from the gauge") and tab.is_checked("Leave missing")
+}
+
+test "a floor has its sign, and a glass of its own" {
+  tab = open_allowing_two(
+    ["10", "NA", "NA", "99", "5"],
+    ["10", "60 lost 3", "20 lost 2", "10", "5"],
+  )
+  expect row(tab, ".strip .automatic td") == "10.0|missing|≥ 20.0|10.0|5.0"
+  expect tab.attribute(css(".glass[data-tone='at_least'] .water"), "style") == "height: 20.2%;"
 }

@@ -17,6 +17,7 @@ data DayRow {
   explanation: Text,
   written: Millimeters?,
   automatic: Millimeters?,
+  is_short: Bool,
   status: Text,
 }
 
@@ -30,7 +31,8 @@ fn row_for(line: Line) -> DayRow {
     origin: line.value.origin,
     explanation: line.explanation,
     written: in_millimeters(line.day.written),
-    automatic: in_millimeters(line.day.automatic),
+    automatic: in_millimeters(line.day.logged()),
+    is_short: line.day.is_short(),
     status: if line.is_open() {
       "Open"
     } else if line.items.is_empty() {
@@ -70,7 +72,7 @@ pub view DayTable(lines: [Line]) {
           </strong>
           "origin" => <span class="keyed" data-tone={row.origin.name}>{row.origin.label}</span>
           "written" => <Depth amount={row.written}/>
-          "automatic" => <Depth amount={row.automatic}/>
+          "automatic" => <Depth amount={row.automatic} is_floor={row.is_short}/>
           "status" => if row.status != "None" {
             <span class="badge" class.warning={row.status == "Open"}>{row.status}</span>
           }
@@ -81,6 +83,6 @@ pub view DayTable(lines: [Line]) {
   </section>
 }
 
-view Depth(amount: Millimeters?) {
-  if amount is some(depth) { "{depth}" } else { <i class="muted">"missing"</i> }
+view Depth(amount: Millimeters?, is_floor: Bool = false) {
+  if amount is some(depth) { "{words.floor_sign(is_floor)}{depth}" } else { <i class="muted">"missing"</i> }
 }

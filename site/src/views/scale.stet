@@ -1,11 +1,14 @@
-// Scales for the charts.
+// Scales and tones for the charts.
 import ../rules/days { Day }
 import ../rules/values { Value }
 
 pub fn tallest(all: [Day], settled: [Value]) -> Int {
-  gauges = all.map(day => max(day.written else 0, day.automatic else 0))
+  gauges = all.map(day => max(day.written else 0, day.logged() else 0))
   max(gauges.max() else 0, settled.map(value => value.amount else 0).max() else 0)
 }
+
+// The tone in which the logger's figure for a day is drawn.
+pub fn logged_tone(day: Day) -> Str { if day.is_short() { "at_least" } else { "automatic" } }
 
 // A round depth that's at least `tallest`, and whose half is a whole number of millimeters. Both
 // are in tenths.

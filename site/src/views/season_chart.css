@@ -44,9 +44,11 @@
 .half { position: relative; height: var(--half) }
 .half.upper { border-bottom: 1px solid var(--muted-foreground) }
 .half.gap { background: var(--hatch) }
+.half.short { background: color-mix(in srgb, var(--automatic) 12%, transparent) }
 
 .bar, .outline { position: absolute; inset-inline: 9%; min-height: 1px }
 .bar { background: var(--tone) }
+.bar[data-tone="at_least"] { background: var(--stripes) }
 .outline { border: 1px dashed var(--hand); border-bottom: 0; opacity: 0.8 }
 .upper > div { bottom: 0; border-radius: 2px 2px 0 0 }
 .lower > div { top: 0; border-radius: 0 0 2px 2px }

@@ -37,7 +37,7 @@ pub view SeasonChart() {
   <section class="sheet season" aria-label="Both gauges, day by day">
     <header>
       <h2>{words.date_range(@shown[0].date, @shown[@shown.size - 1].date)}</h2>
-      <Legend used={@shown_values}/>
+      <Legend used={@shown_values} has_floor={@shown.any(day => day.is_short())}/>
     </header>
     <div class="frame">
       <div class="axis" aria-hidden="true">
@@ -85,12 +85,15 @@ fn start_around(current: Episode?) -> Int {
   episode.first - study.found.days[0].date - max((most_days - episode.size()) / 2, 7)
 }
 
-view Legend(used: [Value]) {
+view Legend(used: [Value], has_floor: Bool) {
   <div class="legend">
     for origin in Origin.all {
       if origin is :observer | :automatic | :missing or used.any(value => value.origin == origin) {
         <span class="keyed" data-tone={origin.name}>{origin.label}</span>
       }
+    }
+    if has_floor {
+      <span class="keyed" data-tone="at_least">"At least (≥)"</span>
     }
     if used.any(value => value.origin is not :observer | :missing) {
       <span class="keyed was">"Was written"</span>
@@ -118,9 +121,13 @@ view Column(day: Day, value: Value, top: Int, is_first: Bool) {
         <div class="outline" style.height="{percent(written, top)}%"></div>
       }
     </div>
-    <div class="half lower" class.gap={day.automatic is none}>
-      if day.automatic is some(amount) and amount > 0 {
-        <div class="bar" data-tone="automatic" style.height="{percent(amount, top)}%"></div>
+    <div class="half lower" class.gap={day.logged() is none} class.short={day.is_short()}>
+      if day.logged() is some(amount) and amount > 0 {
+        <div
+          class="bar"
+          data-tone={scale.logged_tone(day)}
+          style.height="{percent(amount, top)}%"
+        ></div>
       }
     </div>
     if date.day == 1 or (is_first and date.day < 20) {
@@ -161,8 +168,7 @@ view Band(number: Int?, item: Item, shown: [Day]) {
 
 fn tip(day: Day, value: Value) -> Text {
   written = words.depth(day.written, is_trace: day.is_trace)
-  gauges =
-    "{words.short_date(day.date)}: hand-read {written}, automatic {words.depth(day.automatic)}"
+  gauges = "{words.short_date(day.date)}: hand-read {written}, automatic {words.logged(day)}"
   if value == values.as_written(day) { return gauges }
   "{gauges}, settled as {words.depth(value.amount, is_trace: value.is_trace)}"
 }

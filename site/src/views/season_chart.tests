@@ -1,5 +1,5 @@
 import test_tabs { BrowserTab, css }
-import ../helpers { hourly_text, manual_text, open_station, open_with }
+import ../helpers { hourly_text, manual_text, open_allowing_two, open_station, open_with }
 
 with test_tabs
 
@@ -53,4 +53,14 @@ test "on a phone, the gauges' names are clear of the bars, the bands, the pins a
     expect max(month.y + month.height, plot.y + plot.height) <= lower.y
     expect lower.y + lower.height <= frame.y + frame.height
   }
+}
+
+test "a floor is drawn to scale, and neither as a total nor as a gap" {
+  tab = open_allowing_two(["10", "5", "0", "8"], ["10", "20 lost 2", "0 lost 1", "8 lost 3"])
+  expect style_of(tab, "01", ".lower .bar[data-tone='automatic']") == "height: 50%;"
+  expect style_of(tab, "02", ".lower .bar[data-tone='at_least']") == "height: 100%;"
+  expect tab.count(css(".lower.short")) == 2 and tab.count(css(".lower.gap")) == 1
+  expect tab.texts(css(".season .keyed[data-tone='at_least']")) == ["At least (≥)"]
+  expect tab.attribute(css(".day[data-date='2024-07-03']"), "data-tip")
+    == "3 Jul: hand-read 0.0 mm, automatic ≥ 0.0 mm"
 }

@@ -110,11 +110,13 @@ test "zeros that are flagged as missing can't fill a gap, and are exported as NA
   expect column_of(exported(tab), "rain_mm") == ["0.0", "NA", "NA", "0.0"]
 }
 
-test "the export gives each day's hours, and keeps a floor out of the totals' column" {
+test "the export gives each day's hours, and neither it nor the table has a floor as a total" {
   tab = open_allowing_two(["60", "20", "0", "8", "5"], ["60", "20 lost 2", "0 lost 1", "8 lost 3"])
   text = exported(tab)
   expect csv.rows(text, ',')[0][12..] == ["hours_reported", "automatic_at_least_mm"]
   expect column_of(text, "automatic_mm") == ["60.0", "NA", "NA", "NA", "NA"]
   expect column_of(text, "hours_reported") == ["24", "22", "23", "21", "0"]
   expect column_of(text, "automatic_at_least_mm") == ["NA", "20.0", "0.0", "NA", "NA"]
+  expect tab.texts(css(".day-table tbody td:nth-child(6)"))
+    == ["60.0", "≥ 20.0", "≥ 0.0", "missing", "missing"]
 }
