@@ -4,7 +4,7 @@ import ./rules/days { Day }
 import ./rules/episodes { Kind }
 import ./rules/remedies { Remedy }
 import ./rules/values { rain_written }
-import ./words { depth, mm, short_date }
+import ./words { date_range, depth, logged, mm, short_date }
 
 pub fn facts(kind: Kind, span: [Day], usual_catch: Int) -> Text {
   match kind {
@@ -27,21 +27,23 @@ fn totals(span: [Day]) -> Text {
 }
 
 fn gauge_total(span: [Day]) -> Text {
-  if span.any(day => day.automatic is none) { return "missed some hours" }
-  "caught {mm(caught_in(span))}"
+  if span.any(day => day.logged() is none) { return "missed some hours" }
+  "caught {caught_in(span)}"
 }
 
-fn caught_in(span: [Day]) -> Int { span.sum(day => Int(day.automatic else 0)) }
+fn caught_in(span: [Day]) -> Text {
+  depth(span.sum(day => Int(day.logged() else 0)), is_floor: span.any(day => day.is_short()))
+}
 
 fn lump(span: [Day]) -> Text {
   last = span[span.size - 1]
   written = last.written else return gap(span)
   reading = "The observer wrote {mm(written)} on {short_date(last.date)}."
-  if span.any(day => day.automatic is none) {
+  if span.any(day => day.logged() is none) {
     return "{reading} The automatic gauge missed some hours, so it can't confirm which days that rain fell on."
   }
 
-  "{reading} The automatic gauge caught {depth(last.automatic)} that day, and {mm(caught_in(span))} over all {span.size} days."
+  "{reading} The automatic gauge caught {logged(last)} that day, and {caught_in(span)} over all {span.size} days."
 }
 
 fn catch_in(span: [Day], usual_catch: Int) -> Text {
@@ -62,6 +64,22 @@ fn gap(span: [Day]) -> Text {
   }
 
   "The observer has no reading for {skipped.size.with_noun("day", "days")}. The automatic gauge {coverage}."
+}
+
+// How many hours each day lost. It's empty if they're all whole.
+pub fn lost_hours(span: [Day]) -> Text {
+  span.chunks_by(day => day.lost_hours()).filter_map(loss_in).join(" ")
+}
+
+// These days all lost the same number of hours.
+fn loss_in(run: [Day]) -> Text? {
+  dates = date_range(run[0].date, run[run.size - 1].date)
+  match run[0].lost_hours() {
+    0 => none
+    24 => "The logger has no hours for {dates}."
+    lost =>
+      "{dates} lost {lost.with_noun("hour", "hours")}{if run.size > 1 { " each" } else { "" }}."
+  }
 }
 
 // Why the search suggests a remedy.

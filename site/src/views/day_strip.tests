@@ -30,7 +30,7 @@ test "the glasses and the hours are drawn to scale" {
 test "a day with an unreported hour shows it, and can't be filled" {
   tab = open_station()
   tab.click("No reading, 9 Jul 2024")
-  expect tab.count(css(".unreported")) == 1
+  expect tab.count(css(".unreported")) == 1 and row(tab, ".lost-hours") == "9 Jul 2024 lost 1 hour."
   expect tab.is_disabled("Fill from the gauge") and tab.is_checked("Leave missing")
 }
 

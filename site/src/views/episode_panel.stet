@@ -21,6 +21,7 @@ pub view EpisodePanel(item: Item) {
 
   live span = study.found.days_of(item.episode) else []
   live usual_catch = catches.usual(study.found.days)
+  live lost_hours = stories.lost_hours(@span)
   live remedy =
     item.decision?.remedy else if_possible(item.episode.kind, @picked else item.suggestion, @span)
   live outcome = @remedy.map(chosen => preview(item.episode.kind, chosen, @span))
@@ -50,6 +51,7 @@ pub view EpisodePanel(item: Item) {
       {stories.facts(episode.kind, @span, @usual_catch)}
       if item.suggestion is some(suggestion) { " {stories.reason_for(suggestion)}" }
     </p>
+    if not @lost_hours.is_empty() { <p class="lost-hours muted">{@lost_hours}</p> }
     <DayStrip episode={episode} outcome={@outcome else []}/>
     if @remedy is some(:spread | :spread_evenly) and @outcome is some(shares) {
       <p class="sum">{addition(shares)}", exactly as recorded."</p>
