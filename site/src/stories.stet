@@ -47,9 +47,15 @@ fn lump(span: [Day]) -> Text {
 }
 
 fn catch_in(span: [Day], usual_catch: Int) -> Text {
-  typical =
-    catches.typical(span) else return "There's no wet day here on which both gauges were read."
-  wet_days = catches.ratios(span).size.with_noun("wet day", "wet days")
+  typical = catches.typical(span) else {
+    return if catches.ratios(span).is_empty() {
+      "There's no wet day here on which both gauges were read."
+    } else {
+      "The wet days here on which both gauges were read are all short, so the catch isn't known."
+    }
+  }
+
+  wet_days = catches.whole_ratios(span).size.with_noun("wet day", "wet days")
   "On {wet_days} here, the automatic gauge typically caught {typical}% of what the observer measured. When it's well, it catches about {usual_catch}%."
 }
 

@@ -34,3 +34,8 @@ test "each day's lost hours are told, whether or not it's short" {
   expect lost_hours(losing(whole, [(0, 1), (1, 1), (3, 2), (4, 23)]))
     == "1–2 Jan 1970 lost 1 hour each. 4 Jan 1970 lost 2 hours. 5 Jan 1970 lost 23 hours. The logger has no hours for 6–7 Jan 1970."
 }
+
+expect facts(:clog, losing(days_of([200, 200], [100, 20]), [(1, 1)]), 97)
+  .starts_with("On 1 wet day here, the automatic gauge typically caught 50%")
+
+expect facts(:clog, losing(days_of([200], [100]), [(0, 1)]), 97).contains("catch isn't known")

@@ -83,7 +83,7 @@ fn reach(all: [Day], from: Int, step: Int, most_days: Int, telling: [Ratio]) -> 
   for distance in 1..=most_days {
     day = all.get(from + distance * step - all[0].date) else break
     if telling.any(ratio => ratio.date == day.date) { break }
-    if day.written is none and day.automatic is not none { farthest = day.date }
+    if day.written is none and day.logged() is not none { farthest = day.date }
   }
 
   farthest

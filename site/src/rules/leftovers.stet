@@ -60,8 +60,18 @@ fn may_hold_earlier_rain(pair: Pair) -> Bool {
 
 fn are_far_apart(pair: Pair, is_clogged: Bool) -> Bool {
   (some(written), some(expected)) = (pair.written, pair.expected) else return false
-  if written == 0 { return expected >= least_false_dry }
   if is_clogged and written > expected { return false }
-  difference = (written - expected).abs()
-  difference >= least_mismatch and difference * 10 >= max(written, expected) * 4
+
+  // The lost hours could hold any amount, so a floor can only show that a reading is too low.
+  if pair.floor is some(floor) {
+    return floor > written and differ(written, floor) and differ(written, expected)
+  }
+
+  differ(written, expected)
+}
+
+fn differ(written: Int, caught: Int) -> Bool {
+  if written == 0 { return caught >= least_false_dry }
+  difference = (written - caught).abs()
+  difference >= least_mismatch and difference * 10 >= max(written, caught) * 4
 }

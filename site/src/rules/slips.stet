@@ -13,8 +13,9 @@ const cost_of_moving_a_day = 10
 const longest_swap = 4
 const longest_run = 31
 
-// `expected` is what the observer should have read, going by the automatic gauge.
-pub data Pair { date: DayNumber, written: Int?, expected: Int? }
+// `expected` is what the observer should have read, going by the automatic gauge. On a short day,
+// it takes `floor` as though that were the total.
+pub data Pair { date: DayNumber, written: Int?, expected: Int?, floor: Int? = none }
 
 // Neighboring gauges differ by up to 2 mm plus 15% with nothing wrong.
 pub fn agree(a: Int, b: Int) -> Bool { (a - b).abs() <= 20 + max(a, b) * 15 / 100 }

@@ -227,8 +227,9 @@ fn expectations(all: [Day], clogged: [Episode]) -> List<Pair> {
     expected: if percents[i] < days.least_catch {
       none
     } else {
-      all[i].automatic.map(caught => caught * 100 / percents[i])
+      all[i].logged().map(caught => caught * 100 / percents[i])
     },
+    floor: all[i].floor(),
   })
 }
 

@@ -1,7 +1,7 @@
 import random
 import ./amounts { Tenths }
 import ./days { Trust }
-import ./helpers { days_of }
+import ./helpers { days_of, losing }
 
 fn listed(found: Survey) -> List<Text> {
   found.items.map(item => "{item.episode.kind.name} {item.episode.first}-{item.episode.last}")
@@ -28,6 +28,61 @@ test "a reading after a gap is in doubt when the logger can't account for it" {
 
 test "a wild reading and a false zero are each raised, and an ordinary difference isn't" {
   expect episodes_in([600, 1250, 0, 0], [450, 120, 49, 50]) == ["mismatch 1-1", "mismatch 3-3"]
+}
+
+test "slips are looked for with floors as though they were totals" {
+  lump = losing(days_of([100, 0, 0, 900, 50], [100, 600, 200, 100, 50]), [(2, 1)])
+  expect listed(of(lump, Ledger())) == ["lumped 1-3"]
+
+  misdated = losing(days_of([50, 0, 400, 50], [50, 400, 0, 50]), [(1, 1)])
+  var decided = Ledger()
+  found = of(misdated, decided)
+  expect listed(found) == ["wrong_date 1-2"] and found.items[0].suggestion == :swap
+  settle(edit decided, found, 0, :swap)
+  expect of(misdated, decided).values.map(value => value.amount) == [50, 400, 0, 50]
+}
+
+fn disagrees_with_floor(written: Tenths, floor: Tenths, usual_percent: Int = 100) -> Bool {
+  var readings = List<Tenths?>.filled(5, 1000), caught = List<Tenths?>.filled(5, usual_percent * 10)
+  readings.push(written)
+  caught.push(floor)
+  listed(of(losing(days_of(readings, caught), [(5, 1)]), Ledger())) == ["mismatch 5-5"]
+}
+
+test "a short day disagrees only when its floor is well above the reading" {
+  expect not disagrees_with_floor(400, 100)
+  expect disagrees_with_floor(0, 50) and not disagrees_with_floor(0, 49)
+  expect disagrees_with_floor(10, 110) and not disagrees_with_floor(10, 109)
+  expect disagrees_with_floor(300, 500) and not disagrees_with_floor(301, 500)
+}
+
+test "a floor isn't scaled up into a disagreement, and raises none that a total wouldn't" {
+  expect not disagrees_with_floor(0, 49, usual_percent: 90)
+  expect not disagrees_with_floor(0, 50, usual_percent: 110)
+}
+
+test "the usual catch comes from whole days alone" {
+  all = days_of(List<Tenths?>.filled(6, 1000), [900, 900, 900, 900, 900, 900])
+  expect catches.usual(losing(all, [(0, 1)])) == 90
+  expect catches.usual(losing(all, [(0, 1), (1, 1)])) == 100
+}
+
+// The funnel is half blocked from day 5 to day 10, of which only days 5 and 9 are whole. The
+// observer misses day 10.
+fn clog_with_short_days() -> List<Day> {
+  var written = List<Tenths?>.filled(16, 200), automatic = List<Tenths?>.filled(16, 200)
+  written[10] = none
+  automatic.replace_range(5, 11, [100, 80, 80, 80, 100, 60])
+  losing(days_of(written, automatic), [(6, 1), (7, 1), (8, 1), (10, 1)])
+}
+
+test "floors help to find a clog and its reach, but not its catch" {
+  strict = of(clog_with_short_days().map(day => Day { ..day, allowance: 0 }), Ledger())
+  expect strict.items.all(item => item.episode.kind is not :clog)
+
+  found = of(clog_with_short_days(), Ledger())
+  expect listed(found) == ["clog 5-10", "skipped 10-10"]
+  expect clogs.scale_for(found.days[5..11]) == 50
 }
 
 // The gauge catches half from day 3 to day 12. In that time the observer misses days 5 and 6, when
@@ -118,11 +173,16 @@ table Depth | amount: Tenths? {
   heavy     | 300
 }
 
-fn days_from(depths: [(Depth, Depth)]) -> List<Day> {
-  days_of(depths.map(pair => pair.0.amount), depths.map(pair => pair.1.amount))
+// Each day has the two gauges' depths, and whether the logger's is only a floor.
+fn days_from(depths: [(Depth, Depth, Bool)]) -> List<Day> {
+  whole = days_of(depths.map(day => day.0.amount), depths.map(day => day.1.amount))
+  short = whole.filter(day => day.automatic is not none and depths[day.date].2)
+  losing(whole, short.map(day => (Int(day.date), days.SomeHours(1))))
 }
 
-test "episodes never clash, and every missing reading is in one" (depths: List<(Depth, Depth)>) {
+test "episodes never clash, and every missing reading is in one" (
+  depths: List<(Depth, Depth, Bool)>,
+) {
   found = of(days_from(depths), Ledger())
   for i, item in found.items {
     expect not found.items[..i].any(other => other.episode.clashes_with(item.episode))
@@ -134,7 +194,7 @@ test "episodes never clash, and every missing reading is in one" (depths: List<(
 }
 
 test "settling one episode leaves the list as it was" (
-  depths: List<(Depth, Depth)>,
+  depths: List<(Depth, Depth, Bool)>,
   picks: List<u8>,
 ) {
   paired = days_from(depths)
