@@ -27,7 +27,7 @@ pub table effect(kind: Kind, remedy: Remedy) -> Str {
   _        | :move_later    => "The gauge supplies the first day, which is left without a reading."
   _        | :spread        => "Each day gets its share of the reading, as the hours fell."
   _        | :spread_evenly => "Each day gets an equal share of the reading."
-  _        | :fill          => "A day is filled only if all 24 of its hours can be used."
+  _        | :fill          => "A day is filled from all 24 of its hours, or from a floor above 0.0."
   _        | :replace       => "The observer's entry is set aside."
   _        | :discard       => "These days have no value in the daily record."
   _        | :scale_gauge   => "It can fill gaps here once corrected, but never as a dry day."

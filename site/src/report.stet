@@ -39,6 +39,7 @@ fn explain(value: Value, source: Day) -> Text {
     :moved => "Entered under {date}, {line}"
     :spread | :spread_evenly => "Share of the {words.depth(source.written)} read on {date}, {line}"
     :automatic => "The logger's 24 hours"
+    :at_least => "At least this much, from the logger's other hours {on_short_day(source)}"
     :scaled => {
       :scaled(percent) = source.trust else panic("only a scaled gauge gives a scaled value")
       "The logger's {words.depth(source.automatic)}, taken as {percent}% of the rain"
@@ -46,6 +47,8 @@ fn explain(value: Value, source: Day) -> Text {
     :missing => if source.written is none { "No reading" } else { "Entry moved or set aside" }
   }
 }
+
+fn on_short_day(day: Day) -> Text { "on a short day that lost {day.lost_hours().with_noun("hour", "hours")}" }
 
 pub fn Line.is_open(self) -> Bool { @items.any(item => item.decision is none) }
 

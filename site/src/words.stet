@@ -3,6 +3,7 @@ import time { Date, DayNumber }
 import ./rules/amounts { millimeters }
 import ./rules/days { Day }
 import ./rules/totals { Figure, Total }
+import ./rules/values { Value }
 
 pub fn month_of(day: DayNumber) -> Text {
   time.month_names[Date.from_day_number(day).month - 1].first_bytes(3)
@@ -36,19 +37,22 @@ pub fn floor_sign(is_floor: Bool) -> Text { if is_floor { "≥ " } else { "" } }
 
 pub fn logged(day: Day) -> Text { depth(day.logged(), is_floor: day.is_short()) }
 
-pub fn total(sum: Total) -> Text { spell(sum.rain, mm) }
+pub fn settled(value: Value) -> Text { depth(value.amount, is_trace: value.is_trace, is_floor: value.is_floor()) }
 
-pub fn rainy_days(sum: Total) -> Text { spell(sum.rainy_days, count => count.with_commas()) }
+pub fn total(sum: Total) -> Text { spell(sum.rain, sum.has_floor, mm) }
 
-fn spell(figure: Figure, write: fn(Int) -> Text) -> Text {
+pub fn rainy_days(sum: Total) -> Text { spell(sum.rainy_days, sum.has_floor, count => count.with_commas()) }
+
+fn spell(figure: Figure, has_floor: Bool, write: fn(Int) -> Text) -> Text {
   match figure {
     :exactly(number) => write(number)
-    :at_least(0) => "unknown"
+    :at_least(0) if not has_floor => "unknown"
     :at_least(number) => "≥ {write(number)}"
   }
 }
 
 expect total(totals.of([], 30)) == "unknown"
+expect rainy_days(totals.of([Value { amount: 10, origin: :at_least, source: 0 }], 1)) == "≥ 0"
 expect date_range(19_907, 19_907) == "3 Jul 2024"
 expect date_range(19_907, 19_910) == "3–6 Jul 2024"
 expect date_range(19_900, 19_910) == "26 Jun – 6 Jul 2024"

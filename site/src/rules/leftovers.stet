@@ -44,7 +44,7 @@ fn gap_at(rest: [Pair], taken: [Episode]) -> Finding {
     }
   }
 
-  can_fill = rest[..size].any(pair => pair.expected is not none)
+  can_fill = rest[..size].any(pair => pair.expected is not none and pair.floor != 0)
   Finding {
     episode: Episode { kind: :skipped, first, last: rest[size - 1].date },
     suggestion: if can_fill { :fill } else { :keep },

@@ -31,6 +31,7 @@ pub table Obstacle | message: Str {
   clog_is_open     | "Settle the suspected clog around these days first."
   no_gauge         | "The automatic gauge has no usable total where one is needed."
   gauge_was_dry    | "The automatic gauge caught nothing to go by."
+  dry_floor        | "A floor of 0.0 doesn't show that a day was dry."
   nothing_missing  | "No reading is missing here."
   no_catch         | "The gauge didn't catch from 20% to 99% of the rain on these days."
 }
@@ -47,7 +48,9 @@ pub spec fn is_possible(remedy: Remedy, span: [Day]) -> Bool {
     :move_later => span.size > 1 and total == 0
     :spread => is_lump and total > 0 and has_gauge and span.any(day => day.stand_in() != 0)
     :spread_evenly => is_lump and total >= span.size
-    :fill => span.any(day => day.written is none and day.stand_in() is not none)
+    :fill => span.any(
+      day => day.written is none and (day.stand_in() is not none or (day.usable_floor() else 0) > 0)
+    )
     :replace => has_gauge
     :keep | :discard | :scale_gauge | :reject_gauge | :trust_gauge => true
   }
@@ -105,6 +108,9 @@ pub fn apply(remedy: Remedy, span: [Day]) -> List<Value> {
   claim if succeeds {
     every i, value in result { is_as_offered(remedy, span, i, value) }
   }
+
+  // A floor never takes the place of a reading that the researcher distrusts.
+  claim if succeeds and remedy is :replace { result.all(value => not value.is_floor()) }
 
   claim succeeds == is_possible(remedy, span)
 
@@ -191,8 +197,9 @@ fn fill(span: [Day]) -> List<Value> {
   claim if succeeds { observed_rain_in(result) == rain_written(span) }
 
   if span.all(day => day.written is not none) { fail Obstacle.nothing_missing }
-  if not span.any(day => day.written is none and day.stand_in() is not none) {
-    fail why_no_gauge(span)
+  if not span.any(day => day.written is none and values.from_gauge(day).amount is not none) {
+    is_dry_floor = span.all(day => day.written is not none or day.usable_floor() == 0)
+    fail if is_dry_floor { Obstacle.dry_floor } else { why_no_gauge(span) }
   }
 
   span.map(day => if day.written is none { values.from_gauge(day) } else { values.as_written(day) })

@@ -1,4 +1,4 @@
-import ./helpers { days_of }
+import ./helpers { days_of, losing }
 
 fn amounts_after(remedy: Remedy, span: [Day]) -> List<Tenths?> {
   apply(remedy, span).map(value => value.amount)
@@ -47,10 +47,23 @@ test "a run of readings moves by a day, and the gauge supplies the date that it 
   expect apply(:move_earlier, early) fails :first_has_rain
 }
 
-test "only missing readings are filled, and only from whole days" {
+test "only missing readings are filled, and only where the gauge has a figure" {
   expect amounts_after(:fill, days_of([none, 50, none], [0, 44, none])) == [0, 50, none]
   expect apply(:fill, days_of([none], [none])) fails :no_gauge
   expect apply(:fill, days_of([3], [3])) fails :nothing_missing
+}
+
+test "a floor above 0.0 fills a gap, or the date that a move leaves, and never replaces a reading" {
+  gap = losing(days_of([none, none, none], [120, 0, 80]), [(0, 1), (1, 1), (2, 3)])
+  expect amounts_after(:fill, gap) == [120, none, none]
+  expect origins_after(:fill, gap) == [:at_least, :missing, :missing]
+  expect apply(:fill, gap[1..2]) fails :dry_floor
+
+  late = losing(days_of([0, 200, 350], [190, 340, 80]), [(2, 2)])
+  expect apply(:move_earlier, late)[2] == Value { amount: 80, origin: :at_least, source: 2 }
+  early = losing(days_of([200, 350, 0], [0, 190, 340]), [(0, 2)])
+  expect amounts_after(:move_later, early) == [none, 200, 350]
+  expect apply(:replace, late) fails :no_gauge
 }
 
 test "a gauge under suspicion gives nothing until it's scaled" {
@@ -72,7 +85,8 @@ test "moving or spreading readings neither loses nor repeats any of their rain" 
   if span.is_empty() { return }
   for remedy in [Remedy.swap, :move_earlier, :move_later, :spread, :spread_evenly, :fill] {
     given = apply(remedy, span) catch _ { continue }
-    expect values.rain_in(given.filter(value => value.origin is not :automatic | :scaled))
-      == rain_written(span)
+    expect values.rain_in(
+      given.filter(value => value.origin is not :automatic | :scaled | :at_least)
+    ) == rain_written(span)
   }
 }

@@ -48,7 +48,7 @@ pub fn of(paired: [Day], decided: Ledger) -> Survey {
   claim every item in result.items {
     every i, day in result.days {
       if item.is_clog_on(day.date) and item.decision?.remedy is none | some(:reject_gauge) {
-        result.values[i].origin is not :automatic | :scaled | :spread
+        result.values[i].origin is not :automatic | :scaled | :at_least | :spread
       }
     }
   }

@@ -85,6 +85,26 @@ test "floors help to find a clog and its reach, but not its catch" {
   expect clogs.scale_for(found.days[5..11]) == 50
 }
 
+test "a floor in a clog fills a gap only once the verdict is that it's not one" {
+  var decided = Ledger()
+  verdict = each(none, some(Remedy.scale_gauge), some(Remedy.reject_gauge))
+  if verdict is some(remedy) {
+    settle(edit decided, of(clog_with_short_days(), decided), 0, remedy)
+  }
+
+  doubted = of(clog_with_short_days(), decided)
+  expect obstacle(:fill, doubted.days[10..11]) is not none
+  settle(edit decided, doubted, 0, :trust_gauge)
+  settle(edit decided, of(clog_with_short_days(), decided), 1, :fill)
+  expect of(clog_with_short_days(), decided).values[10]
+    == Value { amount: 60, origin: :at_least, source: 10 }
+}
+
+test "filling isn't suggested for a floor of 0.0" {
+  found = of(losing(days_of([none], [0]), [(0, 1)]), Ledger())
+  expect found.items.map(item => item.suggestion) == [Remedy.keep]
+}
+
 // The gauge catches half from day 3 to day 12. In that time the observer misses days 5 and 6, when
 // it catches 10 mm and nothing, and writes days 9 and 10 as one.
 fn clogged_fortnight() -> List<Day> {

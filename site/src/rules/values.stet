@@ -10,11 +10,14 @@ pub table Origin | label: Str {
   spread_evenly  | "Spread evenly"
   automatic      | "Automatic"
   scaled         | "Automatic, scaled"
+  at_least       | "At least (≥)"
   missing        | "Missing"
 }
 
 // `source` is the date in the original record that the amount comes from.
 pub data Value { amount: Tenths?, origin: Origin, source: DayNumber, is_trace: Bool = false }
+
+pub fn Value.is_floor(self) -> Bool { @origin is :at_least }
 
 pub fn missing(day: Day) -> Value { Value { amount: none, origin: :missing, source: day.date } }
 
@@ -29,8 +32,14 @@ fn reading_of(day: Day, origin: Origin) -> Value {
   Value { amount, origin, source: day.date, is_trace: day.is_trace }
 }
 
+// A floor of 0.0 says nothing, since the rain may all have fallen in the lost hours.
 pub fn from_gauge(day: Day) -> Value {
-  claim result.amount == day.stand_in()
+  claim result.is_floor() == ((day.usable_floor() else 0) > 0)
+  claim result.amount == if result.is_floor() { day.floor() } else { day.stand_in() }
+
+  if day.usable_floor() is some(floor) and floor > 0 {
+    return Value { amount: floor, origin: :at_least, source: day.date }
+  }
 
   amount = day.stand_in() else return missing(day)
   Value { amount, origin: if day.trust is :sound { :automatic } else { :scaled }, source: day.date }
@@ -48,6 +57,7 @@ pub spec fn is_traceable(value: Value, day: Day, all: [Day]) -> Bool {
     }
     :automatic => value.source == day.date and day.trust is :sound and day.automatic == amount
     :scaled => value.source == day.date and day.trust is :scaled(_) and day.stand_in() == amount
+    :at_least => value.source == day.date and day.trust is :sound and day.floor() == amount and amount > 0
     :missing => false
   }
 }
@@ -72,7 +82,7 @@ pub spec fn exact_rain_written(all: [Day]) -> Int { all.sum(day => Int(day.writt
 
 // The part of the rain that comes from the observer's readings.
 pub spec fn observed_rain_in(values: [Value]) -> Int {
-  values.sum(value => if value.origin is :automatic | :scaled {
+  values.sum(value => if value.origin is :automatic | :scaled | :at_least {
     0
   } else {
     Int(value.amount else 0)

@@ -68,7 +68,7 @@ pub view DayTable(lines: [Line]) {
         match field {
           "date" => "{words.long_date(row.date.day_number())}"
           "rain" => <strong>
-            if row.is_trace { "trace" } else { <Depth amount={row.rain}/> }
+            if row.is_trace { "trace" } else { <Depth amount={row.rain} is_floor={row.origin is :at_least}/> }
           </strong>
           "origin" => <span class="keyed" data-tone={row.origin.name}>{row.origin.label}</span>
           "written" => <Depth amount={row.written}/>

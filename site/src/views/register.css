@@ -22,4 +22,18 @@
 .box[data-strength="moderate"] { background: color-mix(in srgb, var(--tone) 45%, var(--card)) }
 .box[data-strength="heavy"] { background: var(--tone); color: var(--card); font-weight: 600 }
 .box[data-tone="missing"][data-strength] { background: var(--hatch); font-weight: 700 }
+
+/* The sign goes above a floor, since a box has no room beside it. */
+.box[data-tone="at_least"][data-strength] {
+  display: grid;
+  place-content: center;
+  height: 2.1rem;
+  outline: 1px dashed var(--tone);
+  outline-offset: -1px;
+  background: none;
+  color: inherit;
+  line-height: 1.1;
+  word-spacing: 2rem;
+}
+
 .box.open { box-shadow: inset 0 -3px var(--foreground) }

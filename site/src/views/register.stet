@@ -49,13 +49,13 @@ view Box(line: Line) {
     class.open={line.is_open()}
     data-tone={value.origin.name}
     data-strength={strength(value.amount else 0)}
-    data-tip="{words.short_date(line.day.date)}: {words.depth(value.amount, is_trace: value.is_trace)}. {line.explanation}."
+    data-tip="{words.short_date(line.day.date)}: {words.settled(value)}. {line.explanation}."
     style.grid-column-start={Date.from_day_number(line.day.date).day + 1}
   >
     match value.amount {
       none => "?"
       some(0) => if value.is_trace { "T" } else { "0" }
-      some(amount) => "{millimeters(amount)}"
+      some(amount) => "{words.floor_sign(value.is_floor())}{millimeters(amount)}"
     }
   </span>
 }

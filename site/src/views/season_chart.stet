@@ -88,12 +88,10 @@ fn start_around(current: Episode?) -> Int {
 view Legend(used: [Value], has_floor: Bool) {
   <div class="legend">
     for origin in Origin.all {
-      if origin is :observer | :automatic | :missing or used.any(value => value.origin == origin) {
+      is_drawn = (origin is :at_least and has_floor) or used.any(value => value.origin == origin)
+      if origin is :observer | :automatic | :missing or is_drawn {
         <span class="keyed" data-tone={origin.name}>{origin.label}</span>
       }
-    }
-    if has_floor {
-      <span class="keyed" data-tone="at_least">"At least (≥)"</span>
     }
     if used.any(value => value.origin is not :observer | :missing) {
       <span class="keyed was">"Was written"</span>
@@ -170,5 +168,5 @@ fn tip(day: Day, value: Value) -> Text {
   written = words.depth(day.written, is_trace: day.is_trace)
   gauges = "{words.short_date(day.date)}: hand-read {written}, automatic {words.logged(day)}"
   if value == values.as_written(day) { return gauges }
-  "{gauges}, settled as {words.depth(value.amount, is_trace: value.is_trace)}"
+  "{gauges}, settled as {words.settled(value)}"
 }

@@ -36,7 +36,9 @@ pub view SeriesScreen() {
 
 view Figures() {
   live total = totals.of(study.found.values, study.found.values.size)
-  live wettest = study.found.values.find_max_by(value => value.amount else 0)
+
+  // On a tie, the day that has only a floor may well have been wetter.
+  live wettest = study.found.values.find_max_by(value => (value.amount else 0, value.is_floor()))
 
   <dl class="stats">
     <div>
@@ -50,7 +52,7 @@ view Figures() {
     if @wettest is some(at) and (study.found.values[at].amount else 0) > 0 {
       <div>
         <dt>"Wettest day"</dt>
-        <dd>{words.depth(study.found.values[at].amount)}</dd>
+        <dd>{words.settled(study.found.values[at])}</dd>
         <dd>{words.long_date(study.found.days[at].date)}</dd>
       </div>
     }

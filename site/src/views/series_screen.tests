@@ -120,3 +120,41 @@ test "the export gives each day's hours, and neither it nor the table has a floo
   expect tab.texts(css(".day-table tbody td:nth-child(6)"))
     == ["60.0", "≥ 20.0", "≥ 0.0", "missing", "missing"]
 }
+
+test "a day that's filled from a floor isn't missing, and makes each figure a lower bound" {
+  tab = open_allowing_two(["10", "NA", "5"], ["10", "12 lost 1", "5"])
+  expect tab.texts(css(".strip .outcome td:not(.neighbor)")) == ["≥ 12.0"]
+  tab.click("Settle")
+  expect tab.count(css(".upper .bar[data-tone='at_least']")) == 1
+  expect tab.attribute(css(".day[data-date='2024-07-02']"), "data-tip")
+    == "2 Jul: hand-read missing, automatic ≥ 12.0 mm, settled as ≥ 12.0 mm"
+
+  expect csv.rows(exported(tab), ',')[2][1..8] == [
+    "12.0",
+    "",
+    "at_least",
+    "2024-07-02",
+    "At least this much, from the logger's other hours on a short day that lost 1 hour",
+    "NA",
+    "NA",
+  ]
+  expect tab.texts(css(".stats dd:first-of-type")) == ["≥ 27.0 mm", "≥ 3", "≥ 12.0 mm", "0"]
+  expect tab.texts(css(".box")) == ["10.0", "≥ 12.0", "5.0"]
+  expect tab.texts(css(".day-table strong")) == ["10.0", "≥ 12.0", "5.0"]
+  expect tab.texts(css(".origins span")) == ["As written: 2", "At least (≥): 1"]
+}
+
+test "the wettest day has the sign only if its own value is a floor, which wins a tie" {
+  (reading, wettest) = each(("12", "≥ 12.0 mm"), ("12.1", "12.1 mm"))
+  tab = open_allowing_two([reading, "NA", reading], [reading, "12 lost 1", reading])
+  for step in ["Settle", "Daily record"] { tab.click(step) }
+
+  expect tab.texts(css(".stats dd:first-of-type"))[2] == wettest
+}
+
+test "a floor of 0.0 leaves its day missing, and so does a day that lost too many hours" {
+  logged: List<Str> = ["10", "12 lost 1", "0 lost 1", "8 lost 3", "5"]
+  tab = open_allowing_two(["10", "NA", "NA", "NA", "5"], logged)
+  tab.click("Settle")
+  expect column_of(exported(tab), "rain_mm") == ["10.0", "12.0", "NA", "NA", "5.0"]
+}
