@@ -27,19 +27,23 @@ pub fn lines(found: Survey) -> List<Line> {
   List.filled_by(found.days.size, i => {
     (day, value) = (found.days[i], found.values[i])
     source = found.days[value.source - found.days[0].date]
-    Line { day, value, explanation: explain(value, source), items: found.items_on(day.date) }
+    Line { day, value, explanation: explain(value, day, source), items: found.items_on(day.date) }
   })
 }
 
-fn explain(value: Value, source: Day) -> Text {
+fn explain(value: Value, day: Day, source: Day) -> Text {
   line = if source.line is some(number) { "line {number}" } else { "no line" }
   date = words.long_date(source.date)
   match value.origin {
     :observer => "Hand-read, {line}"
     :moved => "Entered under {date}, {line}"
-    :spread | :spread_evenly => "Share of the {words.depth(source.written)} read on {date}, {line}"
+    :spread | :spread_evenly => {
+      share = "Share of the {words.depth(source.written)} read on {date}, {line}"
+      is_from_floor = day.is_short() and value.origin is not :spread_evenly
+      if is_from_floor { "{share}, {on_short_day(day)}" } else { share }
+    }
     :automatic => "The logger's 24 hours"
-    :at_least => "At least this much, from the logger's other hours {on_short_day(source)}"
+    :at_least => "At least this much, from the logger's other hours {on_short_day(day)}"
     :scaled => {
       :scaled(percent) = source.trust else panic("only a scaled gauge gives a scaled value")
       "The logger's {words.depth(source.automatic)}, taken as {percent}% of the rain"
@@ -48,7 +52,9 @@ fn explain(value: Value, source: Day) -> Text {
   }
 }
 
-fn on_short_day(day: Day) -> Text { "on a short day that lost {day.lost_hours().with_noun("hour", "hours")}" }
+fn on_short_day(day: Day) -> Text {
+  "on a short day that lost {day.lost_hours().with_noun("hour", "hours")}"
+}
 
 pub fn Line.is_open(self) -> Bool { @items.any(item => item.decision is none) }
 

@@ -59,6 +59,9 @@ pub fn Day.logged(self) -> Tenths? { @automatic else @floor() }
 // A floor is never scaled, so it's only of use where the gauge is sound.
 pub fn Day.usable_floor(self) -> Tenths? { if @trust is :sound { @floor() } else { none } }
 
+// What a spread may go by.
+pub fn Day.usable_figure(self) -> Tenths? { @stand_in() else @usable_floor() }
+
 // The automatic gauge's depth, where it's fit to stand in for the observer's. A clogged funnel may
 // catch nothing in real rain, so its zero never counts as a dry day.
 pub fn Day.stand_in(self) -> Tenths? {

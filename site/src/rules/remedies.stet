@@ -28,6 +28,7 @@ pub table Obstacle | message: Str {
   no_total         | "The last day has no rain to spread."
   earlier_rain     | "An earlier day has rain of its own."
   too_little       | "There's less than 0.1 mm for each day."
+  too_thin         | "Giving each short day 0.1 mm would leave another day's share empty."
   clog_is_open     | "Settle the suspected clog around these days first."
   no_gauge         | "The automatic gauge has no usable total where one is needed."
   gauge_was_dry    | "The automatic gauge caught nothing to go by."
@@ -41,17 +42,22 @@ pub spec fn is_possible(remedy: Remedy, span: [Day]) -> Bool {
   (some(first), some(last)) = (span.first(), span.last()) else return false
   total = last.written else 0
   is_lump = span.size > 1 and span[..span.size - 1].all(day => (day.written else 0) == 0)
-  has_gauge = span.all(day => day.stand_in() is not none)
+  has_figures = span.all(day => day.usable_figure() is not none)
+  (figures, is_short) = (span.map(figure_of), span.map(day => day.is_short()))
   match remedy {
     :swap => span.size > 1
     :move_earlier => span.size > 1 and (first.written else 0) == 0
     :move_later => span.size > 1 and total == 0
-    :spread => is_lump and total > 0 and has_gauge and span.any(day => day.stand_in() != 0)
+    :spread => is_lump
+      and total > 0
+      and has_figures
+      and figures.sum() > 0
+      and shares.go_around(shares.split(total, figures), is_short)
     :spread_evenly => is_lump and total >= span.size
     :fill => span.any(
       day => day.written is none and (day.stand_in() is not none or (day.usable_floor() else 0) > 0)
     )
-    :replace => has_gauge
+    :replace => span.all(day => day.stand_in() is not none)
     :keep | :discard | :scale_gauge | :reject_gauge | :trust_gauge => true
   }
 }
@@ -160,17 +166,25 @@ fn move_later(span: [Day]) -> List<Value> {
 
 fn spread_by_gauge(span: [Day]) -> List<Value> {
   total = total_to_spread(span)
-  if span.any(day => day.stand_in() is none) { fail why_no_gauge(span) }
-  weights: List<Tenths> = span.map(day => day.stand_in() else 0)
+  weights = usable_figures(span)
   if weights.sum(weight => Int(weight)) == 0 { fail Obstacle.gauge_was_dry }
-  share_out(total, weights, :spread, span[span.size - 1])
+  amounts = without_dry_short_days(shares.split(total, weights), span)
+  as_shares(amounts, weights, :spread, span[span.size - 1])
 }
+
+fn usable_figures(span: [Day]) -> List<Tenths> {
+  if span.any(day => day.usable_figure() is none) { fail why_no_gauge(span) }
+  span.map(figure_of)
+}
+
+fn figure_of(day: Day) -> Tenths { day.usable_figure() else 0 }
 
 // With less than a tenth for each day, some would come out dry on no evidence.
 fn spread_evenly(span: [Day]) -> List<Value> {
   total = total_to_spread(span)
   if total < span.size { fail Obstacle.too_little }
-  share_out(total, List<Tenths>.filled(span.size, 1), :spread_evenly, span[span.size - 1])
+  weights = List<Tenths>.filled(span.size, 1)
+  as_shares(shares.split(total, weights), weights, :spread_evenly, span[span.size - 1])
 }
 
 fn total_to_spread(span: [Day]) -> Tenths {
@@ -181,10 +195,13 @@ fn total_to_spread(span: [Day]) -> Tenths {
   total
 }
 
-fn share_out(total: Tenths, weights: [Tenths], origin: Origin, read_on: Day) -> List<Value> {
-  proved require weights.sum() > 0
+fn without_dry_short_days(amounts: [Tenths], span: [Day]) -> List<Tenths> {
+  proved require amounts.size == span.size
 
-  amounts = shares.split(total, weights)
+  shares.with_no_dry_short_day(amounts, span.map(day => day.is_short())) else fail Obstacle.too_thin
+}
+
+fn as_shares(amounts: [Tenths], weights: [Tenths], origin: Origin, read_on: Day) -> List<Value> {
   List.filled_by(amounts.size, i => Value {
     amount: amounts[i],
     origin,

@@ -30,6 +30,36 @@ test "a spread that would lose rain or invent a dry day is refused" {
   expect apply(:spread_evenly, days_of([9], [9])) fails :one_day
 }
 
+// Three days that were read as one. The second lost an hour and caught nothing, and the third lost
+// two.
+fn short_lump(total: Tenths) -> List<Day> {
+  losing(days_of([none, none, total], [300, 0, 100]), [(1, 1), (2, 2)])
+}
+
+// The same, where the first two days each lost an hour and caught nothing.
+fn drizzle(total: Tenths) -> List<Day> {
+  losing(days_of([none, none, total], [0, 0, 2]), [(0, 1), (1, 1)])
+}
+
+test "floors are weights, and a short day gets at least a tenth" {
+  expect amounts_after(:spread, short_lump(1000)) == [749, 1, 250]
+  expect amounts_after(:spread, short_lump(400)) == [299, 1, 100]
+  expect amounts_after(:spread, drizzle(3)) == [1, 1, 1]
+  expect apply(:spread, drizzle(2)) fails :too_thin
+}
+
+test "a short day whose share rounds to nothing gets a tenth, and isn't a trace" {
+  given = apply(:spread, losing(days_of([none, none, 300], [2, 600, 700]), [(0, 1)]))
+  expect given.map(value => value.amount) == [1, 139, 160] and not given[0].is_trace
+}
+
+test "a floor is no weight unless the gauge is sound, and floors of 0.0 are nothing to go by" {
+  var span = short_lump(1000)
+  span[2].trust = each(days.Trust.suspected, :rejected, :scaled(50))
+  expect apply(:spread, span) fails :clog_is_open | :no_gauge
+  expect apply(:spread, losing(days_of([none, 50], [0, 0]), [(0, 1)])) fails :gauge_was_dry
+}
+
 test "a swap exchanges the first and last entries, even a missing one" {
   span = days_of([none, 7, 420], [410, 7, 0])
   expect amounts_after(:swap, span) == [420, 7, none]

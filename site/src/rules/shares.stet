@@ -34,6 +34,38 @@ pub fn split(total: Tenths, weights: [Tenths]) -> List<Tenths> {
   shares
 }
 
+// Whether there's a tenth for each day that has a share or is short.
+pub spec fn go_around(given: [Tenths], is_short: [Bool]) -> Bool {
+  range_list(0, given.size).count(i => given[i] > 0 or is_short[i]) <= given.sum()
+}
+
+// Nothing shows that a short day was dry. So each that has no share gets a tenth from the largest,
+// or the earliest of those. This is none if that would empty the largest.
+pub fn with_no_dry_short_day(given: [Tenths], is_short: [Bool]) -> List<Tenths>? {
+  proved require is_short.size == given.size
+  claim (result is not none) == go_around(given, is_short)
+  claim if result is some(shares) { shares.size == given.size and shares.sum() == given.sum() }
+  claim if result is some(shares) {
+    every i, share in shares {
+      if given[i] > 0 { 0 < share <= given[i] } else { share == if is_short[i] { 1 } else { 0 } }
+    }
+  }
+
+  var shares = given.list()
+  for at in 0..shares.size {
+    if not is_short[at] or shares[at] > 0 { continue }
+    largest = try shares.find_max_by(share => share)
+    if shares[largest] < 2 { return none }
+    shares[largest] -= 1
+    shares[at] = 1
+  }
+
+  shares
+}
+
+expect with_no_dry_short_day([0, 5, 0, 5], [true, false, false, false]) == [1, 4, 0, 5]
+expect with_no_dry_short_day([0, 2, 0, 2], [true, true, true, false]) == [1, 1, 1, 1]
+expect with_no_dry_short_day([0, 1, 1], [true, false, false]) is none
 expect split(100, [1, 1, 1]) == [33, 34, 33]
 expect split(873, [120, 0, 450, 300]) == [120, 0, 452, 301]
 expect split(1, [5, 5, 5]) == [0, 1, 0]

@@ -51,7 +51,7 @@ pub spec fn is_traceable(value: Value, day: Day, all: [Day]) -> Bool {
   match value.origin {
     :observer => value.source == day.date and day.written == amount
     :moved => any other in all { other.date == value.source and other.written == amount }
-    :spread if day.stand_in() is none => false
+    :spread if day.usable_figure() is none => false
     :spread | :spread_evenly => any other in all {
       other.date == value.source and other.written is some(total) and amount <= total
     }

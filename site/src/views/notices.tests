@@ -1,5 +1,7 @@
 import test_tabs { BrowserTab, css }
-import ../helpers { allow, column_of, days_of, exported, hours_of, mark, open_with }
+import ../helpers {
+  allow, column_of, days_of, exported, hours_of, mark, open_allowing_two, open_with,
+}
 
 with test_tabs
 
@@ -68,4 +70,25 @@ test "an even spread lapses once one of its days is short, and comes back when i
   expect rain_and_decisions(tab) == ("10.0 NA NA 99.0 5.0", ",UNSETTLED,UNSETTLED,UNSETTLED,")
   allow(tab, 1)
   expect rain_and_decisions(tab).0 == "10.0 33.0 33.0 33.0 5.0"
+}
+
+test "a spread over a short day stands while the day is short, and Undo brings it back" {
+  tab = open_allowing_two(["10", "NA", "NA", "99", "5"], ["10", "60", "20 lost 2", "10", "5"])
+  expect tab.texts(css(".choice:has(em) strong")) == ["Spread by gauge"]
+  tab.click("Settle")
+  spread = ("10.0 66.0 22.0 11.0 5.0", ",Spread by gauge,Spread by gauge,Spread by gauge,")
+  expect rain_and_decisions(tab) == spread
+  expect column_of(exported(tab), "explanation")[1..3] == [
+    "Share of the 99.0 mm read on 4 Jul 2024, line 4",
+    "Share of the 99.0 mm read on 4 Jul 2024, line 4, on a short day that lost 2 hours",
+  ]
+
+  allow(tab, 3)
+  expect rain_and_decisions(tab) == spread and tab.count(css(".lapsed")) == 0
+  allow(tab, 1)
+  expect rain_and_decisions(tab) == ("10.0 NA NA 99.0 5.0", ",UNSETTLED,UNSETTLED,UNSETTLED,")
+  tab.click("Undo")
+  expect rain_and_decisions(tab) == spread
+  tab.reload()
+  expect rain_and_decisions(tab) == spread
 }
