@@ -37,7 +37,7 @@ fn explain(value: Value, day: Day, source: Day) -> Text {
   match value.origin {
     :observer => "Hand-read, {line}"
     :moved => "Entered under {date}, {line}"
-    :spread | :spread_evenly => {
+    :spread | :spread_evenly | :spread_lost_hours => {
       share = "Share of the {words.depth(source.written)} read on {date}, {line}"
       is_from_floor = day.is_short() and value.origin is not :spread_evenly
       if is_from_floor { "{share}, {on_short_day(day)}" } else { share }
@@ -136,7 +136,8 @@ pub proof fn spreads_add_up(
 ) {
   require series.reconcile(found.days, decided) == found.values
   require as_table(found, boundary, minute) == rows
-  require decided.decisions.has(decision) and decision.remedy is :spread | :spread_evenly
+  require decided.decisions.has(decision)
+    and decision.remedy is :spread | :spread_evenly | :spread_lost_hours
   require series.outcome(decision, found.days) is not none
 
   spec first = decision.episode.first - found.days[0].date

@@ -1,3 +1,4 @@
+import ./rules/days { Partial }
 import ./rules/episodes { Episode }
 import ./rules/manual
 import ./rules/remedies { Remedy }
@@ -12,12 +13,19 @@ test "a spread adds up in the file, whatever its note holds" (
   weights: List<Reading>,
   note: Text,
 ) {
-  remedy = each(Remedy.spread, :spread_evenly)
+  (remedy, is_short) = each<(Remedy, Bool)>(
+    (:spread, false),
+    (:spread_evenly, false),
+    (:spread, true),
+    (:spread_lost_hours, true),
+  )
   if weights.is_empty() { return }
   span = List.filled_by(weights.size, i => Day {
     date: july_1 + i,
     written: if i == weights.size - 1 { Tenths(total) } else { none },
-    automatic: Tenths(weights[i]),
+    automatic: if is_short { none } else { Tenths(weights[i]) },
+    partial: if is_short { Partial { lost_hours: 1, caught: weights[i] / 100 } } else { none },
+    allowance: 1,
   })
 
   if survey.obstacle(remedy, span) is not none { return }

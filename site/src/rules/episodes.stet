@@ -16,7 +16,7 @@ pub table Kind | label: Str {
 pub fn Kind.remedies(self, span: [Day]) -> List<Remedy> {
   match self {
     :wrong_date => [:swap, :move_earlier, :move_later, :keep]
-    :lumped => [:spread, :spread_evenly, :fill, :discard, :keep]
+    :lumped => [:spread, :spread_lost_hours, :spread_evenly, :fill, :discard, :keep]
     :clog => [:scale_gauge, :reject_gauge, :trust_gauge]
     :skipped if span.any(day => day.written is not none) => [:fill, :discard]
     :skipped => [:fill, :keep]

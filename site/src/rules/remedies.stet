@@ -14,6 +14,7 @@ pub type Remedy =
   | move_later
   | spread
   | spread_evenly
+  | spread_lost_hours
   | fill
   | replace
   | discard
@@ -32,6 +33,8 @@ pub table Obstacle | message: Str {
   clog_is_open     | "Settle the suspected clog around these days first."
   no_gauge         | "The automatic gauge has no usable total where one is needed."
   gauge_was_dry    | "The automatic gauge caught nothing to go by."
+  no_short_day     | "None of these days is short of hours."
+  no_rest          | "The reading isn't above the gauge's figures, so there's no rest to give."
   dry_floor        | "A floor of 0.0 doesn't show that a day was dry."
   nothing_missing  | "No reading is missing here."
   no_catch         | "The gauge didn't catch from 20% to 99% of the rain on these days."
@@ -54,6 +57,11 @@ pub spec fn is_possible(remedy: Remedy, span: [Day]) -> Bool {
       and figures.sum() > 0
       and shares.go_around(shares.split(total, figures), is_short)
     :spread_evenly => is_lump and total >= span.size
+    :spread_lost_hours => is_lump
+      and has_figures
+      and span.any(day => day.is_short())
+      and total > figures.sum()
+      and shares.go_around(shares.top_up(total, figures, span.map(lost_hours_of)), is_short)
     :fill => span.any(
       day => day.written is none and (day.stand_in() is not none or (day.usable_floor() else 0) > 0)
     )
@@ -74,6 +82,7 @@ spec fn is_as_offered(remedy: Remedy, span: [Day], i: Int, value: Value) -> Bool
     :fill if day.written is none => value == values.from_gauge(day)
     :spread => value.origin is :spread and value.source == span[last].date
     :spread_evenly => value.origin is :spread_evenly and value.source == span[last].date
+    :spread_lost_hours => value.origin is :spread_lost_hours and value.source == span[last].date
     :discard => value.amount is none
     else => value == values.as_written(day)
   }
@@ -94,7 +103,7 @@ pub fn apply(remedy: Remedy, span: [Day]) -> List<Value> {
   }
 
   // Spread rain adds up to the reading, which was all the rain that was written on these days.
-  claim if succeeds and remedy is :spread | :spread_evenly {
+  claim if succeeds and remedy is :spread | :spread_evenly | :spread_lost_hours {
     exact_rain_in(result) == span[span.size - 1].written
       and exact_rain_in(result) == rain_written(span)
   }
@@ -127,6 +136,7 @@ pub fn apply(remedy: Remedy, span: [Day]) -> List<Value> {
     :move_later => move_later(span)
     :spread => spread_by_gauge(span)
     :spread_evenly => spread_evenly(span)
+    :spread_lost_hours => give_rest_to_lost_hours(span)
     :fill => fill(span)
     :replace => {
       if span.any(day => day.stand_in() is none) { fail why_no_gauge(span) }
@@ -171,6 +181,17 @@ fn spread_by_gauge(span: [Day]) -> List<Value> {
   amounts = without_dry_short_days(shares.split(total, weights), span)
   as_shares(amounts, weights, :spread, span[span.size - 1])
 }
+
+fn give_rest_to_lost_hours(span: [Day]) -> List<Value> {
+  total = total_to_spread(span)
+  figures = usable_figures(span)
+  if not span.any(day => day.is_short()) { fail Obstacle.no_short_day }
+  if total <= figures.sum(figure => Int(figure)) { fail Obstacle.no_rest }
+  amounts = without_dry_short_days(shares.top_up(total, figures, span.map(lost_hours_of)), span)
+  as_shares(amounts, figures, :spread_lost_hours, span[span.size - 1])
+}
+
+fn lost_hours_of(day: Day) -> Tenths { day.lost_hours() }
 
 fn usable_figures(span: [Day]) -> List<Tenths> {
   if span.any(day => day.usable_figure() is none) { fail why_no_gauge(span) }

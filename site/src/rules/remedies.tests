@@ -56,8 +56,75 @@ test "a short day whose share rounds to nothing gets a tenth, and isn't a trace"
 test "a floor is no weight unless the gauge is sound, and floors of 0.0 are nothing to go by" {
   var span = short_lump(1000)
   span[2].trust = each(days.Trust.suspected, :rejected, :scaled(50))
-  expect apply(:spread, span) fails :clog_is_open | :no_gauge
+  expect apply(each(Remedy.spread, :spread_lost_hours), span) fails :clog_is_open | :no_gauge
   expect apply(:spread, losing(days_of([none, 50], [0, 0]), [(0, 1)])) fails :gauge_was_dry
+}
+
+test "the rest of a reading goes equally to the lost hours" {
+  expect amounts_after(:spread_lost_hours, short_lump(1000)) == [300, 200, 500]
+  expect amounts_after(:spread_lost_hours, drizzle(3)) == [1, 1, 1]
+  expect apply(:spread_lost_hours, short_lump(1000))
+    .all(value => value.origin is :spread_lost_hours and value.source == 2)
+}
+
+test "a whole day in a scaled clog keeps its scaled figure, and gets none of the rest" {
+  var span = short_lump(1000)
+  span[0].trust = :scaled(50)
+  expect amounts_after(:spread_lost_hours, span) == [600, 100, 300]
+}
+
+test "giving the rest takes a lump, a figure for each day, a short day and a rest" {
+  expect apply(:spread_lost_hours, short_lump(400)) fails :no_rest
+  expect apply(:spread_lost_hours, drizzle(2)) fails :no_rest
+  expect apply(:spread_lost_hours, days_of([none, 90], [10, 10])) fails :no_short_day
+  expect apply(:spread_lost_hours, losing(days_of([none, 90], [10, 10]), [(0, 3)])) fails :no_gauge
+  expect apply(:spread_lost_hours, losing(days_of([5, 90], [10, 10]), [(0, 1)])) fails :earlier_rain
+  dry = losing(days_of([none, 1], [0, 0]), [(0, 1), (1, 1)])
+  expect apply(:spread_lost_hours, dry) fails :too_thin
+}
+
+type Few = Int where 0 <= it <= 2
+type Drops = Int where 1 <= it <= 40
+
+// The model rounds each running total of the exact shares, and then moves one tenth at a time.
+// The depths are so small that it often has to.
+fn modeled(total: Int, logged: [(Few, Few)], is_by_gauge: Bool) -> List<Int>? {
+  rest = if is_by_gauge { total } else { total - logged.sum(day => Int(day.0)) }
+  weights = logged.map(day => Int(if is_by_gauge { day.0 } else { day.1 }))
+  if rest <= 0 or weights.sum() == 0 { return none }
+  running = List.filled_by(logged.size + 1, i => {
+    (2 * rest * weights[..i].sum() + weights.sum()) / (2 * weights.sum())
+  })
+
+  var given = List.filled_by(logged.size, i => {
+    running[i + 1] - running[i] + if is_by_gauge { 0 } else { logged[i].0 }
+  })
+
+  for i, day in logged {
+    if day.1 == 0 or given[i] > 0 { continue }
+    largest = try given.find(try given.max())
+    given[largest] -= 1
+    if given[largest] == 0 { return none }
+    given[i] += 1
+  }
+
+  given
+}
+
+// Each day has the tenths that the logger caught, and the hours that it lost.
+test "both spreads over short days match a plain model" (total: Drops, drawn: List<(Few, Few)>) {
+  logged = drawn.first_items(8)
+  if logged.size < 2 { return }
+  var written = List<Tenths?>.filled(logged.size, none)
+  written[logged.size - 1] = total
+  whole = days_of(written, logged.map(day => some(Tenths(day.0))))
+  span = losing(
+    whole,
+    whole.filter_map(day => (Int(day.date), try days.SomeHours.of(logged[day.date].1))),
+  )
+  remedy = each(Remedy.spread, :spread_lost_hours)
+  given: List<Int>? = apply(remedy, span).map(value => Int(value.amount else -1)) catch _ { none }
+  expect given == modeled(total, logged, remedy is :spread)
 }
 
 test "a swap exchanges the first and last entries, even a missing one" {
@@ -113,7 +180,15 @@ test "a reading can be kept, replaced or discarded" {
 
 test "moving or spreading readings neither loses nor repeats any of their rain" (span: List<Day>) {
   if span.is_empty() { return }
-  for remedy in [Remedy.swap, :move_earlier, :move_later, :spread, :spread_evenly, :fill] {
+  for remedy in [
+    Remedy.swap,
+    :move_earlier,
+    :move_later,
+    :spread,
+    :spread_evenly,
+    :spread_lost_hours,
+    :fill,
+  ] {
     given = apply(remedy, span) catch _ { continue }
     expect values.rain_in(
       given.filter(value => value.origin is not :automatic | :scaled | :at_least)

@@ -59,7 +59,8 @@ pub fn reconcile(all: [Day], ledger: Ledger) -> List<Value> {
 
   // Each spread that's in force still adds up, whatever else has been decided.
   claim every decision in ledger.decisions {
-    if decision.remedy is :spread | :spread_evenly and outcome(decision, all) is not none {
+    if decision.remedy is :spread | :spread_evenly | :spread_lost_hours
+        and outcome(decision, all) is not none {
       (first, last) = (decision.episode.first - all[0].date, decision.episode.last - all[0].date)
       values.exact_rain_in(result[first..last + 1]) == all[last].written
     }

@@ -34,6 +34,26 @@ pub fn split(total: Tenths, weights: [Tenths]) -> List<Tenths> {
   shares
 }
 
+// Gives each day its figure, and splits what's left of `total` in proportion to `weights`.
+pub fn top_up(total: Tenths, figures: [Tenths], weights: [Tenths]) -> List<Tenths> {
+  proved require figures.size == weights.size and figures.sum() <= total and weights.sum() > 0
+  claim result.size == figures.size
+  claim result.sum() == total
+
+  // What each day gains is less than a tenth of a millimeter from its exact part of the rest.
+  claim every i in 0..figures.size {
+    (gain, rest) = (result[i] - figures[i], total - figures.sum())
+    gain >= 0 and -weights.sum() < gain * weights.sum() - rest * weights[i] < weights.sum()
+  }
+
+  claim every i in 0..figures.size {
+    if weights[i] == 0 { result[i] == figures[i] }
+  }
+
+  gains = split(total - figures.sum(figure => Int(figure)), weights)
+  List.filled_by(figures.size, i => figures[i] + gains[i])
+}
+
 // Whether there's a tenth for each day that has a share or is short.
 pub spec fn go_around(given: [Tenths], is_short: [Bool]) -> Bool {
   range_list(0, given.size).count(i => given[i] > 0 or is_short[i]) <= given.sum()
@@ -66,6 +86,7 @@ pub fn with_no_dry_short_day(given: [Tenths], is_short: [Bool]) -> List<Tenths>?
 expect with_no_dry_short_day([0, 5, 0, 5], [true, false, false, false]) == [1, 4, 0, 5]
 expect with_no_dry_short_day([0, 2, 0, 2], [true, true, true, false]) == [1, 1, 1, 1]
 expect with_no_dry_short_day([0, 1, 1], [true, false, false]) is none
+expect top_up(1000, [300, 0, 100], [0, 1, 2]) == [300, 200, 500]
 expect split(100, [1, 1, 1]) == [33, 34, 33]
 expect split(873, [120, 0, 450, 300]) == [120, 0, 452, 301]
 expect split(1, [5, 5, 5]) == [0, 1, 0]

@@ -49,6 +49,7 @@ pub fn of(paired: [Day], decided: Ledger) -> Survey {
     every i, day in result.days {
       if item.is_clog_on(day.date) and item.decision?.remedy is none | some(:reject_gauge) {
         result.values[i].origin is not :automatic | :scaled | :at_least | :spread
+          | :spread_lost_hours
       }
     }
   }

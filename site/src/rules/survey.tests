@@ -49,6 +49,12 @@ fn disagrees_with_floor(written: Tenths, floor: Tenths, usual_percent: Int = 100
   listed(of(losing(days_of(readings, caught), [(5, 1)]), Ledger())) == ["mismatch 5-5"]
 }
 
+test "a reading that's far above the floors is raised as a lump, with no suggestion" {
+  whole = days_of([100, none, none, 1000, 50], [100, 300, 0, 100, 50])
+  found = of(losing(whole, [(2, 1), (3, 2)]), Ledger())
+  expect listed(found) == ["lumped 1-3"] and found.items[0].suggestion is none
+}
+
 test "a short day disagrees only when its floor is well above the reading" {
   expect not disagrees_with_floor(400, 100)
   expect disagrees_with_floor(0, 50) and not disagrees_with_floor(0, 49)

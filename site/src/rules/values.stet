@@ -8,6 +8,7 @@ pub table Origin | label: Str {
   moved          | "Moved"
   spread         | "Spread by gauge"
   spread_evenly  | "Spread evenly"
+  spread_lost_hours | "Rest to lost hours"
   automatic      | "Automatic"
   scaled         | "Automatic, scaled"
   at_least       | "At least (≥)"
@@ -51,8 +52,8 @@ pub spec fn is_traceable(value: Value, day: Day, all: [Day]) -> Bool {
   match value.origin {
     :observer => value.source == day.date and day.written == amount
     :moved => any other in all { other.date == value.source and other.written == amount }
-    :spread if day.usable_figure() is none => false
-    :spread | :spread_evenly => any other in all {
+    :spread | :spread_lost_hours if day.usable_figure() is none => false
+    :spread | :spread_evenly | :spread_lost_hours => any other in all {
       other.date == value.source and other.written is some(total) and amount <= total
     }
     :automatic => value.source == day.date and day.trust is :sound and day.automatic == amount
@@ -90,7 +91,7 @@ pub spec fn observed_rain_in(values: [Value]) -> Int {
 }
 
 pub spec fn is_observed(value: Value) -> Bool {
-  value.origin is :observer | :moved | :spread | :spread_evenly
+  value.origin is :observer | :moved | :spread | :spread_evenly | :spread_lost_hours
 }
 
 // Whether no reading of the observer's is behind two values, unless they're both shares of it.
@@ -99,7 +100,7 @@ pub spec fn use_no_reading_twice(values: [Value]) -> Bool {
     every earlier in 0..later {
       (one, other) = (values[earlier], values[later])
       if is_observed(one) and is_observed(other) and one.source == other.source {
-        one.origin is :spread | :spread_evenly and other.origin == one.origin
+        one.origin is :spread | :spread_evenly | :spread_lost_hours and other.origin == one.origin
       }
     }
   }

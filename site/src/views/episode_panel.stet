@@ -53,7 +53,7 @@ pub view EpisodePanel(item: Item) {
     </p>
     if not @lost_hours.is_empty() { <p class="lost-hours muted">{@lost_hours}</p> }
     <DayStrip episode={episode} outcome={@outcome else []}/>
-    if @remedy is some(:spread | :spread_evenly) and @outcome is some(shares) {
+    if @remedy is some(:spread | :spread_evenly | :spread_lost_hours) and @outcome is some(shares) {
       <p class="sum">{addition(shares)}", exactly as recorded."</p>
     }
     if item.decision is some(decision) {

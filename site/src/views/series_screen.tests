@@ -158,3 +158,16 @@ test "a floor of 0.0 leaves its day missing, and so does a day that lost too man
   tab.click("Settle")
   expect column_of(exported(tab), "rain_mm") == ["10.0", "12.0", "NA", "NA", "5.0"]
 }
+
+test "the rest of a reading can be given to the lost hours, and is saved with its own origin" {
+  tab = open_allowing_two(["10", "NA", "NA", "99", "5"], ["10", "60", "20 lost 2", "10", "5"])
+  tab.click("Give the rest to lost hours")
+  expect tab.texts(css(".sum")) == ["60.0 + 29.0 + 10.0 = 99.0 mm, exactly as recorded."]
+  tab.click("Settle")
+  tab.reload()
+  text = exported(tab)
+  expect column_of(text, "rain_mm") == ["10.0", "60.0", "29.0", "10.0", "5.0"]
+  expect column_of(text, "origin")[1..4].all(origin => origin == "spread_lost_hours")
+  expect column_of(text, "explanation")[2].ends_with("on a short day that lost 2 hours")
+  expect tab.texts(css(".stats dd:first-of-type")) == ["114.0 mm", "5", "60.0 mm", "0"]
+}
