@@ -2,7 +2,7 @@
 // automatic gauge can be relied on when the observer's readings are judged.
 import ./catches
 import ./clogs
-import ./days { Day, Trust }
+import ./days { Allowance, Day, Trust }
 import ./episodes { Episode, Finding }
 import ./ledger { Decision, Ledger }
 import ./leftovers
@@ -251,5 +251,16 @@ pub fn Survey.settled_clash(self, episode: Episode) -> Episode? {
 pub fn obstacle(remedy: Remedy, span: [Day]) -> Obstacle? {
   if remedy is :scale_gauge and clogs.scale_for(span) is none { return Obstacle.no_catch }
   _ = remedies.apply(remedy, span) catch found { return found }
+  none
+}
+
+// The least allowance at which a remedy that's refused could be chosen, as the clogs now stand.
+pub fn allowance_to_open(remedy: Remedy, span: [Day]) -> Allowance? {
+  for allowance in 1..=days.largest_allowance {
+    // The days only differ at an allowance that makes one of them short.
+    if not span.any(day => day.allowance < allowance and day.lost_hours() == allowance) { continue }
+    if obstacle(remedy, span.map(day => Day { ..day, allowance })) is none { return allowance }
+  }
+
   none
 }

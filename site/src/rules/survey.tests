@@ -106,6 +106,26 @@ test "a floor in a clog fills a gap only once the verdict is that it's not one" 
     == Value { amount: 60, origin: :at_least, source: 10 }
 }
 
+type Lost = Int where 0 <= it <= 8
+
+test "a refused choice names the least larger allowance that opens it, if any does" (
+  remedy: Remedy,
+  allowance: Allowance,
+  logged: ((Depth, Lost), (Depth, Lost)),
+  readings: (Depth, Depth),
+) {
+  both = [logged.0, logged.1]
+  whole = days_of([readings.0.amount, readings.1.amount], both.map(day => day.0.amount))
+  losses = whole
+    .filter(day => day.automatic is not none)
+    .filter_map(day => (Int(day.date), try days.SomeHours.of(both[day.date].1)))
+  spans =
+    List.filled_by(7, hours => losing(whole, losses).map(day => Day { ..day, allowance: hours }))
+  if obstacle(remedy, spans[allowance]) is none { return }
+  expect allowance_to_open(remedy, spans[allowance]).map(hours => Int(hours))
+    == spans.find_where(span => obstacle(remedy, span) is none)
+}
+
 test "filling isn't suggested for a floor of 0.0" {
   found = of(losing(days_of([none], [0]), [(0, 1)]), Ledger())
   expect found.items.map(item => item.suggestion) == [Remedy.keep]

@@ -37,6 +37,7 @@ legend { margin-bottom: 0.6rem; padding: 0; font-size: 0.9rem; font-weight: 600 
 
 strong { font-weight: 600 }
 small { display: block; margin-top: 0.15rem; color: var(--muted-foreground); font-weight: 400 }
+.hint { color: var(--foreground) }
 
 .finish { display: flex; gap: 0.5rem }
 .finish input { flex: 1; min-width: 0 }

@@ -52,6 +52,11 @@ view Choice(item: Item, span: [Day], remedy: Remedy, is_picked: Bool, on.pick) {
       <strong>{choices.title(kind, remedy)}</strong>
       if item.suggestion == remedy { <em>"Suggested"</em> }
       <small>{obstacle?.message else choices.effect(kind, remedy)}</small>
+      if obstacle is not none and survey.allowance_to_open(remedy, span) is some(hours) {
+        <small class="hint">
+          "A larger allowance would open this. Allow {hours.with_noun("hour", "hours")} on Day boundary."
+        </small>
+      }
     </span>
   </label>
 }
