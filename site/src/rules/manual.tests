@@ -166,3 +166,9 @@ test "the record reaches to a reading that's lost to a remark, unless its date i
 test "rain stands beside a code for no reading" {
   expect amounts_in(read("2024-07-01,25,-999", :day_first), 1) == [250]
 }
+
+test "a date that a spreadsheet shows as an error is listed" {
+  record = read("2024-07-01,5\n#N/A,40\n2024-07-03,5", :day_first)
+  expect amounts_in(record, 3) == [50, none, 50]
+  expect record.problems == [Problem { line: 2, fault: :no_date }]
+}
