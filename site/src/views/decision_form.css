@@ -4,6 +4,9 @@ legend { margin-bottom: 0.6rem; padding: 0; font-size: 0.9rem; font-weight: 600 
 
 .choices { display: grid; grid-template-columns: repeat(auto-fit, minmax(10.5rem, 1fr)); gap: 0.5rem }
 
+/* Six don't fit in a row, so they take two of three. */
+.choices:has(> :nth-child(6)) { grid-template-columns: repeat(auto-fit, minmax(min(15rem, 100%), 1fr)) }
+
 .choice {
   position: relative;
   display: flex;

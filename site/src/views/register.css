@@ -30,7 +30,7 @@
   height: 2.1rem;
   outline: 1px dashed var(--tone);
   outline-offset: -1px;
-  background: none;
+  background: linear-gradient(color-mix(in srgb, var(--card) 80%, transparent) 0 0), var(--stripes);
   color: inherit;
   line-height: 1.1;
   word-spacing: 2rem;
