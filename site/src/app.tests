@@ -1,5 +1,8 @@
 import test_tabs { css, open_tab }
-import ./helpers { column_of, days_of, exported, hourly_text, hours_of, manual_text, open_station, open_with, saved_records }
+import ./helpers {
+  column_of, days_of, exported, hourly_text, hours_of, manual_text, open_station, open_with,
+  saved_records,
+}
 
 with test_tabs
 
@@ -165,7 +168,10 @@ test "work that was saved before there was an allowance opens with the same valu
   boundary = `{"reading_time":540,"dating":"day_of_reading","stamping":"hour_end","lead":0}`
   decision = `{"episode":{"kind":"lumped","first":19906,"last":19908},"remedy":"spread_evenly","seen":[{"automatic":600},{},{"written":990,"automatic":100}],"note":""}`
   work = `{"boundary":` + boundary + `,"ledger":{"decisions":[` + decision + `]}}`
-  tab = open_with(days_of(["10", "NA", "NA", "99", "5"]), hours_of(["10", "60", "20 lost 2", "10", "5"]))
+  tab = open_with(
+    days_of(["10", "NA", "NA", "99", "5"]),
+    hours_of(["10", "60", "20 lost 2", "10", "5"]),
+  )
   tab.store(:unsent, "work", `{"on_example":` + work + `,"on_own":` + work + `}`)
   tab.reload()
   expect tab.is_visible("1 of 1 settled") and tab.count(css(".lapsed")) == 0

@@ -144,7 +144,12 @@ pub fn redo() {
   show_change_since(decisions, stated, allowance, harmless)
 }
 
-fn show_change_since(before: [Decision], stated: Boundary, allowance: Allowance, harmless: Harmless) {
+fn show_change_since(
+  before: [Decision],
+  stated: Boundary,
+  allowance: Allowance,
+  harmless: Harmless,
+) {
   if harmless != study.harmless { @screen = :records }
   if stated != study.day_boundary or allowance != study.allowance { @screen = :boundary }
   now = study.decisions

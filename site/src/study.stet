@@ -18,7 +18,12 @@ import ./rules/remarks { Harmless }
 import ./rules/remedies { Remedy }
 import ./rules/survey
 
-data Work { boundary: Boundary, ledger: Ledger, harmless: Harmless = Harmless(), allowance: Allowance = 0 }
+data Work {
+  boundary: Boundary,
+  ledger: Ledger,
+  harmless: Harmless = Harmless(),
+  allowance: Allowance = 0,
+}
 
 // Practice on the example is kept apart, so that it can never be applied to real records.
 data Saved { on_example: Work, on_own: Work }

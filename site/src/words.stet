@@ -33,15 +33,21 @@ pub fn depth(tenths: Int?, is_trace: Bool = false, is_floor: Bool = false) -> Te
   floor_sign(is_floor) + mm(tenths else return "missing")
 }
 
-pub fn floor_sign(is_floor: Bool) -> Text { if is_floor { "≥ " } else { "" } }
+pub fn floor_sign(is_floor: Bool) -> Text {
+  if is_floor { "≥ " } else { "" }
+}
 
 pub fn logged(day: Day) -> Text { depth(day.logged(), is_floor: day.is_short()) }
 
-pub fn settled(value: Value) -> Text { depth(value.amount, is_trace: value.is_trace, is_floor: value.is_floor()) }
+pub fn settled(value: Value) -> Text {
+  depth(value.amount, is_trace: value.is_trace, is_floor: value.is_floor())
+}
 
 pub fn total(sum: Total) -> Text { spell(sum.rain, sum.has_floor, mm) }
 
-pub fn rainy_days(sum: Total) -> Text { spell(sum.rainy_days, sum.has_floor, count => count.with_commas()) }
+pub fn rainy_days(sum: Total) -> Text {
+  spell(sum.rainy_days, sum.has_floor, count => count.with_commas())
+}
 
 fn spell(figure: Figure, has_floor: Bool, write: fn(Int) -> Text) -> Text {
   match figure {

@@ -14,7 +14,11 @@ pub fn ratios(span: [Day]) -> List<Ratio> {
   for i, day in span {
     (some(written), some(logged)) = (day.written, day.logged()) else continue
     if written < least_telling or (i > 0 and span[i - 1].written is none) { continue }
-    found.push(Ratio { date: day.date, percent: (logged * 100 + written / 2) / written, is_short: day.is_short() })
+    found.push(Ratio {
+      date: day.date,
+      percent: (logged * 100 + written / 2) / written,
+      is_short: day.is_short(),
+    })
   }
 
   found

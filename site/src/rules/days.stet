@@ -57,7 +57,9 @@ pub fn Day.floor(self) -> Tenths? {
 pub fn Day.logged(self) -> Tenths? { @automatic else @floor() }
 
 // A floor is never scaled, so it's only of use where the gauge is sound.
-pub fn Day.usable_floor(self) -> Tenths? { if @trust is :sound { @floor() } else { none } }
+pub fn Day.usable_floor(self) -> Tenths? {
+  if @trust is :sound { @floor() } else { none }
+}
 
 // What a spread may go by.
 pub fn Day.usable_figure(self) -> Tenths? { @stand_in() else @usable_floor() }

@@ -7,12 +7,22 @@ import ./remedies { Remedy }
 
 // What the two gauges said about a day when a decision was made. `short` is none unless the day
 // was short, and is kept even if a clog made its floor unusable.
-pub data Seen { written: Tenths?, automatic: Tenths?, short: Partial? = none, usable_floor: Tenths? = none }
+pub data Seen {
+  written: Tenths?,
+  automatic: Tenths?,
+  short: Partial? = none,
+  usable_floor: Tenths? = none,
+}
 
 pub data Decision { episode: Episode, remedy: Remedy, seen: List<Seen>, note: Text = "" }
 
 pub fn seen_in(span: [Day]) -> List<Seen> {
-  span.map(day => Seen { written: day.written, automatic: day.stand_in(), short: if day.is_short() { day.partial } else { none }, usable_floor: day.usable_floor() })
+  span.map(day => Seen {
+    written: day.written,
+    automatic: day.stand_in(),
+    short: if day.is_short() { day.partial } else { none },
+    usable_floor: day.usable_floor(),
+  })
 }
 
 // Whether the logger still says of a day what it did.
@@ -30,8 +40,7 @@ spec fn Seen.matches_gauge(self, day: Day) -> Bool {
 pub fn Decision.stands_on(self, all: [Day]) -> Bool {
   claim result
     == (@episode.days_in(all) is some(now) and @seen.size == now.size and every i, day in now {
-      @seen[i].written == day.written
-        and (@remedy is :discard or @seen[i].matches_gauge(day))
+      @seen[i].written == day.written and (@remedy is :discard or @seen[i].matches_gauge(day))
     })
 
   span = @episode.days_in(all) else return false

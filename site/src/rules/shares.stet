@@ -67,7 +67,11 @@ pub fn with_no_dry_short_day(given: [Tenths], is_short: [Bool]) -> List<Tenths>?
   claim if result is some(shares) { shares.size == given.size and shares.sum() == given.sum() }
   claim if result is some(shares) {
     every i, share in shares {
-      if given[i] > 0 { 0 < share <= given[i] } else { share == if is_short[i] { 1 } else { 0 } }
+      if given[i] > 0 {
+        0 < share <= given[i]
+      } else {
+        share == if is_short[i] { 1 } else { 0 }
+      }
     }
   }
 

@@ -1,5 +1,5 @@
-// Totals of the daily record. One that lacks any day, or has only a floor for one, is a lower bound,
-// and says so.
+// Totals of the daily record. One that lacks any day, or has only a floor for one, is a lower
+// bound, and says so.
 import ./values { Value, rain_in }
 
 // India's weather service calls a day rainy from 2.5 mm.
@@ -39,5 +39,6 @@ fn figure(counted: Int, is_bound: Bool) -> Figure {
 test "days that are missing, or outside the record, are counted as missing" {
   amounts: List<Int?> = [0, 24, 25, none]
   present = amounts.map(amount => Value { amount, origin: :observer, source: 0 })
-  expect of(present, 6) == Total { rain: :at_least(49), rainy_days: :at_least(1), missing_days: 3, has_floor: false }
+  expect of(present, 6)
+    == Total { rain: :at_least(49), rainy_days: :at_least(1), missing_days: 3, has_floor: false }
 }

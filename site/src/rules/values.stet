@@ -3,16 +3,16 @@ import time { DayNumber }
 import ./amounts { Tenths }
 import ./days { Day }
 
-pub table Origin | label: Str {
-  observer       | "As written"
-  moved          | "Moved"
-  spread         | "Spread by gauge"
-  spread_evenly  | "Spread evenly"
+pub table Origin    | label: Str {
+  observer          | "As written"
+  moved             | "Moved"
+  spread            | "Spread by gauge"
+  spread_evenly     | "Spread evenly"
   spread_lost_hours | "Rest to lost hours"
-  automatic      | "Automatic"
-  scaled         | "Automatic, scaled"
-  at_least       | "At least (≥)"
-  missing        | "Missing"
+  automatic         | "Automatic"
+  scaled            | "Automatic, scaled"
+  at_least          | "At least (≥)"
+  missing           | "Missing"
 }
 
 // `source` is the date in the original record that the amount comes from.
@@ -58,7 +58,8 @@ pub spec fn is_traceable(value: Value, day: Day, all: [Day]) -> Bool {
     }
     :automatic => value.source == day.date and day.trust is :sound and day.automatic == amount
     :scaled => value.source == day.date and day.trust is :scaled(_) and day.stand_in() == amount
-    :at_least => value.source == day.date and day.trust is :sound and day.floor() == amount and amount > 0
+    :at_least =>
+      value.source == day.date and day.trust is :sound and day.floor() == amount and amount > 0
     :missing => false
   }
 }

@@ -141,7 +141,12 @@ view OutcomeRow(columns: [Column], name: Str) {
     <th scope="row">{name}</th>
     for column in columns key column.day.date {
       if column.outcome is some(value) {
-        <Figure amount={value.amount} is_trace={value.is_trace} is_floor={value.is_floor()} data-tone={value.origin.name}/>
+        <Figure
+          amount={value.amount}
+          is_trace={value.is_trace}
+          is_floor={value.is_floor()}
+          data-tone={value.origin.name}
+        />
       } else if column.is_neighbor {
         <td class="neighbor"></td>
       } else {

@@ -68,7 +68,11 @@ pub view DayTable(lines: [Line]) {
         match field {
           "date" => "{words.long_date(row.date.day_number())}"
           "rain" => <strong>
-            if row.is_trace { "trace" } else { <Depth amount={row.rain} is_floor={row.origin is :at_least}/> }
+            if row.is_trace {
+              "trace"
+            } else {
+              <Depth amount={row.rain} is_floor={row.origin is :at_least}/>
+            }
           </strong>
           "origin" => <span class="keyed" data-tone={row.origin.name}>{row.origin.label}</span>
           "written" => <Depth amount={row.written}/>
@@ -84,5 +88,9 @@ pub view DayTable(lines: [Line]) {
 }
 
 view Depth(amount: Millimeters?, is_floor: Bool = false) {
-  if amount is some(depth) { "{words.floor_sign(is_floor)}{depth}" } else { <i class="muted">"missing"</i> }
+  if amount is some(depth) {
+    "{words.floor_sign(is_floor)}{depth}"
+  } else {
+    <i class="muted">"missing"</i>
+  }
 }

@@ -8,7 +8,9 @@ pub fn tallest(all: [Day], settled: [Value]) -> Int {
 }
 
 // The tone in which the logger's figure for a day is drawn.
-pub fn logged_tone(day: Day) -> Str { if day.is_short() { "at_least" } else { "automatic" } }
+pub fn logged_tone(day: Day) -> Str {
+  if day.is_short() { "at_least" } else { "automatic" }
+}
 
 // A round depth that's at least `tallest`, and whose half is a whole number of millimeters. Both
 // are in tenths.
