@@ -47,8 +47,8 @@ pub fn Day.is_short(self) -> Bool { 1 <= @lost_hours() <= @allowance }
 
 // The least rain that the gauge caught on a short day.
 pub fn Day.floor(self) -> Tenths? {
-  claim (result is not none) == @is_short()
-  claim result is none or @automatic is none
+  claim (result is not none) == (1 <= @lost_hours() <= @allowance)
+  claim result is none or (@automatic is none and result == @partial?.caught)
 
   if @is_short() { @partial?.caught } else { none }
 }
@@ -58,6 +58,8 @@ pub fn Day.logged(self) -> Tenths? { @automatic else @floor() }
 
 // A floor is never scaled, so it's only of use where the gauge is sound.
 pub fn Day.usable_floor(self) -> Tenths? {
+  claim result is none or (result == @floor() and @trust is :sound)
+
   if @trust is :sound { @floor() } else { none }
 }
 

@@ -102,6 +102,10 @@ pub fn apply(remedy: Remedy, span: [Day]) -> List<Value> {
     }
   }
 
+  claim if succeeds {
+    every i, value in result { values.respects_lost_hours(value, span[i]) }
+  }
+
   // Spread rain adds up to the reading, which was all the rain that was written on these days.
   claim if succeeds and remedy is :spread | :spread_evenly | :spread_lost_hours {
     exact_rain_in(result) == span[span.size - 1].written

@@ -49,6 +49,8 @@ pub fn reconcile(all: [Day], ledger: Ledger) -> List<Value> {
     if value.amount == 0 { is_dry_on_evidence(value, all[i], all) }
   }
 
+  claim every i, value in result { values.respects_lost_hours(value, all[i]) }
+
   // Nothing changes without a standing decision, so a missing reading stays missing until then.
   claim every i, value in result {
     value == values.as_written(all[i])

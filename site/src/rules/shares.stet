@@ -77,14 +77,52 @@ pub fn with_no_dry_short_day(given: [Tenths], is_short: [Bool]) -> List<Tenths>?
 
   var shares = given.list()
   for at in 0..shares.size {
+    invariant shares.size == given.size and shares.sum() == given.sum()
+    invariant every i, share in shares {
+      if given[i] > 0 {
+        0 < share <= given[i]
+      } else {
+        share == if i < at and is_short[i] { 1 } else { 0 }
+      }
+    }
+
     if not is_short[at] or shares[at] > 0 { continue }
     largest = try shares.find_max_by(share => share)
-    if shares[largest] < 2 { return none }
+    if shares[largest] < 2 {
+      proof too_few(shares, given, is_short, given.size, at)
+      return none
+    }
+
     shares[largest] -= 1
     shares[at] = 1
   }
 
+  proof enough(shares, given, is_short, given.size)
   shares
+}
+
+// With a tenth at most for each of the first days that need one, and none for the day at `dry`,
+// there are fewer tenths than such days.
+proof fn too_few(shares: [Tenths], given: [Tenths], is_short: [Bool], size: Int, dry: Int) {
+  require 0 <= size <= shares.size and shares.size == given.size and is_short.size == given.size
+  require every i, share in shares {
+    share <= if given[i] > 0 or is_short[i] { 1 } else { 0 }
+  }
+
+  require 0 <= dry < shares.size and is_short[dry] and shares[dry] == 0
+  claim shares[..size].sum() + (if dry < size { 1 } else { 0 })
+    <= range_list(0, size).count(i => given[i] > 0 or is_short[i])
+
+  if size > 0 { too_few(shares, given, is_short, size - 1, dry) }
+}
+
+// With a share for each of the first days that need one, there are as many tenths as such days.
+proof fn enough(shares: [Tenths], given: [Tenths], is_short: [Bool], size: Int) {
+  require 0 <= size <= shares.size and shares.size == given.size and is_short.size == given.size
+  require every i, share in shares { share > 0 or not (given[i] > 0 or is_short[i]) }
+  claim shares[..size].sum() >= range_list(0, size).count(i => given[i] > 0 or is_short[i])
+
+  if size > 0 { enough(shares, given, is_short, size - 1) }
 }
 
 expect with_no_dry_short_day([0, 5, 0, 5], [true, false, false, false]) == [1, 4, 0, 5]

@@ -54,6 +54,17 @@ pub fn of(paired: [Day], decided: Ledger) -> Survey {
     }
   }
 
+  // Nor does one come from a floor in a clog that's scaled.
+  claim every item in result.items {
+    every i, day in result.days {
+      if item.is_clog_on(day.date)
+          and item.decision?.remedy == Remedy.scale_gauge
+          and day.is_short() {
+        result.values[i].origin is :observer | :moved | :spread_evenly | :missing
+      }
+    }
+  }
+
   // Each verdict on a clog is in force for as long as its days have the same figures.
   claim every decision in decided.decisions {
     if decision.episode.kind is :clog and decision.stands_on(paired) {

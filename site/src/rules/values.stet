@@ -72,6 +72,14 @@ pub spec fn is_dry_on_evidence(value: Value, day: Day, all: [Day]) -> Bool {
     or (value.origin is :spread and value.is_trace and (day.stand_in() else 0) > 0)
 }
 
+// Whether a value makes no more of a day than the logger knows. If it lost any hour, the day has no
+// total from it, and is dry only on the observer's word.
+pub spec fn respects_lost_hours(value: Value, day: Day) -> Bool {
+  day.automatic is not none
+    or (value.origin is not :automatic | :scaled
+      and (value.amount != 0 or value.origin is :observer | :moved))
+}
+
 // The rain in some values. Missing ones add nothing, so show it only beside a count of those.
 pub fn rain_in(values: [Value]) -> Int { values.sum(value => Int(value.amount else 0)) }
 
