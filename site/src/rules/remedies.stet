@@ -213,6 +213,10 @@ fn spread_evenly(span: [Day]) -> List<Value> {
 }
 
 fn total_to_spread(span: [Day]) -> Tenths {
+  claim if succeeds {
+    result == span[span.size - 1].written and result == rain_written(span)
+  }
+
   if span.size < 2 { fail Obstacle.one_day }
   if span[..span.size - 1].any(has_rain) { fail Obstacle.earlier_rain }
   total = span[span.size - 1].written else fail Obstacle.no_total
@@ -227,6 +231,9 @@ fn without_dry_short_days(amounts: [Tenths], span: [Day]) -> List<Tenths> {
 }
 
 fn as_shares(amounts: [Tenths], weights: [Tenths], origin: Origin, read_on: Day) -> List<Value> {
+  proved require origin is :spread | :spread_evenly | :spread_lost_hours
+  claim exact_rain_in(result) == amounts.sum() and observed_rain_in(result) == amounts.sum()
+
   List.filled_by(amounts.size, i => Value {
     amount: amounts[i],
     origin,
