@@ -1,0 +1,93 @@
+// The figures that the researcher has typed for single days. Like decisions, they're kept apart
+// from the original records.
+import json { Json }
+import time { DayNumber }
+import unicode
+import ./amounts { Tenths }
+import ./cells
+import ./days { Day }
+
+pub type TypedTenths = Int where 0 <= it <= 20_000
+pub type Typed = trace | measured(tenths: TypedTenths)
+
+pub fn Typed.amount(self) -> Tenths {
+  match self {
+    :trace => 0
+    :measured(tenths) => tenths
+  }
+}
+
+// `written` and `was_trace` are the observer's entry when the correction was made.
+pub data Correction {
+  date: DayNumber,
+  depth: Typed,
+  reason: Text,
+  written: Tenths?,
+  was_trace: Bool,
+}
+
+pub fn Correction.was_made_on(self, day: Day) -> Bool {
+  @date == day.date and @written == day.written and @was_trace == day.is_trace
+}
+
+pub table Refusal | message: Str {
+  not_a_depth     | "Give a depth from 0 to 2,000 mm, or T for a trace."
+  has_comma       | "Write the depth with no comma, as in 13.1 or 1250."
+  too_fine        | "Give the depth to a tenth of a millimeter, and no finer."
+  too_deep        | "The depth can't be over 2,000 mm."
+  no_reason       | "Give a reason for the correction."
+}
+
+pub fn read(day: Day, depth: Str, reason: Str) -> Correction {
+  typed = read_depth(unicode.trim(depth))
+  if reason.is_blank() { fail Refusal.no_reason }
+  Correction {
+    date: day.date,
+    depth: typed,
+    reason: unicode.trim(reason),
+    written: day.written,
+    was_trace: day.is_trace,
+  }
+}
+
+// A pasted cell is read more loosely, and would take "1,500" as 1.5 and "0.0001" as dry.
+fn read_depth(text: Str) -> Typed {
+  if cells.read_depth(text) is some(:trace) { return :trace }
+  if text.has(',') { fail Refusal.has_comma }
+  (whole, fraction) = text.cut('.')
+  decimals = fraction else ""
+  digits = "{whole}{decimals}"
+  if digits.is_empty() or not digits.bytes.all(byte => byte.is_digit()) { fail Refusal.not_a_depth }
+  if decimals.size > 1 and decimals.bytes[1..].any(byte => byte != '0') { fail Refusal.too_fine }
+  tenths = "{whole}{decimals.pad_end(1, '0').first_bytes(1)}".parse_digits(10)
+  :measured(TypedTenths.of(tenths else fail Refusal.too_deep) else fail Refusal.too_deep)
+}
+
+// Only a day's latest correction counts. One that had lapsed is kept under it, so that taking the
+// latest back leaves the day as it was.
+pub type Corrections { made: List<Correction> = [] }
+
+pub Corrections is Json
+
+pub fn Corrections.new() -> Corrections { Corrections {} }
+
+pub fn Corrections.latest(self, date: Int) -> Correction? {
+  @made.last_where(correction => correction.date == date)
+}
+
+pub fn Corrections.standing_on(self, day: Day) -> Correction? {
+  correction = try @latest(day.date)
+  if correction.was_made_on(day) { correction } else { none }
+}
+
+pub fn Corrections.correct(edit self, day: Day, take correction: Correction) {
+  require correction.was_made_on(day)
+
+  @take_back(day)
+  @made.push(correction)
+}
+
+pub fn Corrections.take_back(edit self, day: Day) {
+  at = @made.find_last_where(correction => correction.date == day.date) else return
+  if @made[at].was_made_on(day) { _ = @made.remove(at) }
+}
