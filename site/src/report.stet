@@ -48,6 +48,11 @@ fn explain(value: Value, day: Day, source: Day) -> Text {
       :scaled(percent) = source.trust else panic("only a scaled gauge gives a scaled value")
       "The logger's {words.depth(source.automatic)}, taken as {percent}% of the rain"
     }
+    :corrected if day.written is none => "Corrected by hand, where the observer had no reading"
+    :corrected => {
+      entry = words.depth(day.written, is_trace: day.is_trace)
+      "Corrected by hand, where the observer wrote {entry} on {line}"
+    }
     :missing => if source.written is none { "No reading" } else { "Entry moved or set aside" }
   }
 }
@@ -134,7 +139,7 @@ pub proof fn spreads_add_up(
   minute: Minute,
   rows: [List<Text>],
 ) {
-  require series.reconcile(found.days, decided) == found.values
+  require series.of(found.days, decided) == found.values
   require as_table(found, boundary, minute) == rows
   require decided.decisions.has(decision)
     and decision.remedy is :spread | :spread_evenly | :spread_lost_hours
@@ -167,6 +172,7 @@ fn row_for(line: Line, boundary: Boundary, minute: Minute) -> List<Text> {
 
   first_hour = boundary.first_hour(line.day.date, minute)
   verdicts = line.items.map(decision_cell)
+  notes = line.items.filter_map(item => item.decision?.note) + [line.day.correction?.reason else ""]
   proof joined_contains(verdicts, "; ", "UNSETTLED")
   [
     iso_date(line.day.date),
@@ -180,7 +186,7 @@ fn row_for(line: Line, boundary: Boundary, minute: Minute) -> List<Text> {
     "{stamp(first_hour, minute)} to {stamp(first_hour + 23, minute)}",
     line.items.map(item => Text(item.episode.kind.label)).join("; "),
     verdicts.join("; "),
-    line.items.filter_map(item => item.decision?.note).filter(note => note != "").join("; "),
+    notes.filter(note => note != "").join("; "),
     "{24 - line.day.lost_hours()}",
     depth_cell(line.day.floor()),
   ]

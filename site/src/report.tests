@@ -1,3 +1,4 @@
+import ./rules/corrections
 import ./rules/days { Partial }
 import ./rules/episodes { Episode }
 import ./rules/manual
@@ -91,4 +92,47 @@ test "a day is UNSETTLED just when the last decision on it is no longer in force
       })
     }
   }
+}
+
+fn correct(edit decided: Ledger, day: Day, depth: Str, reason: Str) {
+  decided.corrections.correct(day, corrections.read(day, depth, reason))
+}
+
+fn rows_of(paired: [Day], decided: Ledger) -> List<List<Text>> {
+  csv.rows(as_csv(survey.of(paired, decided), Boundary {}, 0), ',')[1..].list()
+}
+
+test "a corrected day has its own origin, and says what the observer wrote" {
+  (written, cell, entry) = each<(Tenths?, Str, Str)>(
+    (1310, "131.0", "wrote 131.0 mm on line 2"),
+    (0, "0.0", "wrote trace on line 2"),
+    (none, "NA", "had no reading"),
+  )
+  day = Day { date: july_1, written, is_trace: written == 0, automatic: 128, line: 2 }
+  var decided = Ledger()
+  correct(edit decided, day, "13.1", "Register")
+  expect rows_of([day], decided)[0][1..8] == [
+    "13.1",
+    "",
+    "corrected",
+    "2024-07-01",
+    "Corrected by hand, where the observer {entry}",
+    cell,
+    "12.8",
+  ]
+}
+
+test "a correction outranks a decision on its day, and its reason comes after that one's note" {
+  day = Day { date: july_1, written: 1310, automatic: 128 }
+  var decided = Ledger()
+  correct(edit decided, day, "T", "Register")
+  decided.settle(Decision {
+    episode: Episode { kind: :mismatch, first: july_1, last: july_1 },
+    remedy: each(Remedy.keep, :replace, :discard),
+    seen: ledger.seen_in([day]),
+    note: "Doubtful",
+  })
+
+  row = rows_of([day], decided)[0]
+  expect row[1..4] == ["0.0", "yes", "corrected"] and row[11] == "Doubtful; Register"
 }

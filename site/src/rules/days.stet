@@ -2,6 +2,7 @@
 import time { DayNumber }
 import ./amounts { Microns, Tenths, nearest_tenth }
 import ./boundary { Boundary }
+import ./corrections { Correction }
 import ./hourly
 import ./manual
 
@@ -25,7 +26,8 @@ pub type SomeHours = Int where 1 <= it <= 23
 pub data Partial { lost_hours: SomeHours, caught: Tenths }
 
 // `written` is the observer's reading, and `line` is where it was pasted. `automatic` is the
-// logger's total, which there only is if all 24 of the day's hours were reported.
+// logger's total, which there only is if all 24 of the day's hours were reported. The survey adds
+// `trust`, and the `correction` that stands on the day.
 pub data Day {
   date: DayNumber,
   written: Tenths?,
@@ -35,6 +37,7 @@ pub data Day {
   trust: Trust = :sound,
   partial: Partial? = none,
   allowance: Allowance = 0,
+  correction: Correction? = none,
 }
 
 pub fn Day.lost_hours(self) -> Int {

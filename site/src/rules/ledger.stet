@@ -1,6 +1,7 @@
 // The researcher's decisions. They're kept apart from the original records, and only refer to them.
 import json { Json }
 import ./amounts { Tenths }
+import ./corrections { Corrections }
 import ./days { Day, Partial }
 import ./episodes { Episode, any_covers }
 import ./remedies { Remedy }
@@ -71,6 +72,7 @@ pub type Ledger {
   pub readonly decisions: List<Decision> = [],
   open_clogs: List<Episode> = [],
   pub readonly remnants: List<Decision> = [],
+  pub corrections: Corrections = Corrections(),
 }
   // No day's reading is decided twice, and nor is its gauge.
   // allow(slow-guard): A person makes each decision by hand, so there are hundreds at most.

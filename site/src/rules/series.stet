@@ -1,4 +1,5 @@
-// The reconciled record: the observer's readings, as the decisions that stand have mended them.
+// The reconciled record: the observer's readings, as the decisions and the corrections that stand
+// have mended them.
 import ./days { Day }
 import ./episodes { Episode }
 import ./ledger { Decision, Ledger }
@@ -42,6 +43,13 @@ spec fn strikes_out(decision: Decision, all: [Day]) -> Bool {
     and every i, day in span { decision.seen[i].written == day.written }
 }
 
+// The daily record.
+pub fn of(all: [Day], ledger: Ledger) -> List<Value> {
+  decided = reconcile(all, ledger)
+  List.filled_by(all.size, i => values.or_corrected(decided[i], all[i]))
+}
+
+// The record as the decisions leave it, before any day is corrected.
 pub fn reconcile(all: [Day], ledger: Ledger) -> List<Value> {
   claim result.size == all.size
   claim every i, value in result { is_traceable(value, all[i], all) }

@@ -19,10 +19,13 @@ pub data Item { episode: Episode, suggestion: Remedy? = none, decision: Decision
 pub data Survey { days: List<Day>, values: List<Value>, items: List<Item>, lapsed: List<Decision> }
 
 pub fn of(paired: [Day], decided: Ledger) -> Survey {
-  // No decision alters what either gauge said.
+  // No decision or correction alters what either gauge said.
   claim result.days.size == paired.size and result.values.size == paired.size
-  claim every i, day in result.days { day == Day { ..paired[i], trust: day.trust } }
-  claim result.values == series.reconcile(result.days, decided)
+  claim every i, day in result.days {
+    day == Day { ..paired[i], trust: day.trust, correction: day.correction }
+  }
+
+  claim result.values == series.of(result.days, decided)
 
   // Every day of a clog that the search finds is in a listed clog, whatever has been decided.
   spec stretches = clogs.low_stretches(paired, likely_slips(paired))
@@ -92,10 +95,11 @@ pub fn of(paired: [Day], decided: Ledger) -> Survey {
 
   clog_items = survey_clogs(paired, decided)
   judged = with_trust(paired, clog_items)
+    .map(day => Day { ..day, correction: decided.corrections.standing_on(day) })
   items = clog_items + survey_readings(judged, decided, clog_items.map(item => item.episode))
   Survey {
     days: judged,
-    values: series.reconcile(judged, decided),
+    values: series.of(judged, decided),
     items: items.sorted_by(item => item.episode.first),
     lapsed: decided.decisions.filter(decision => not items.any(item => item.decision == decision))
       + decided.remnants,

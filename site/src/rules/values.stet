@@ -12,6 +12,7 @@ pub table Origin    | label: Str {
   automatic         | "Automatic"
   scaled            | "Automatic, scaled"
   at_least          | "At least (≥)"
+  corrected         | "Corrected"
   missing           | "Missing"
 }
 
@@ -46,7 +47,13 @@ pub fn from_gauge(day: Day) -> Value {
   Value { amount, origin: if day.trust is :sound { :automatic } else { :scaled }, source: day.date }
 }
 
-// Whether the originals bear out the origin that `day`'s value names.
+// A day's correction takes the place of whatever else it would have.
+pub fn or_corrected(value: Value, day: Day) -> Value {
+  typed = day.correction?.depth else return value
+  Value { amount: typed.amount(), origin: :corrected, source: day.date, is_trace: typed is :trace }
+}
+
+// Whether the originals, or a correction, bear out the origin that `day`'s value names.
 pub spec fn is_traceable(value: Value, day: Day, all: [Day]) -> Bool {
   amount = value.amount else return value.origin is :missing
   match value.origin {
@@ -60,6 +67,7 @@ pub spec fn is_traceable(value: Value, day: Day, all: [Day]) -> Bool {
     :scaled => value.source == day.date and day.trust is :scaled(_) and day.stand_in() == amount
     :at_least =>
       value.source == day.date and day.trust is :sound and day.floor() == amount and amount > 0
+    :corrected => value.source == day.date and day.correction?.depth.amount() == amount
     :missing => false
   }
 }
