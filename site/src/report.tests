@@ -1,6 +1,6 @@
-import ./rules/corrections
 import ./rules/days { Partial }
 import ./rules/episodes { Episode }
+import ./rules/helpers { correct }
 import ./rules/manual
 import ./rules/remedies { Remedy }
 
@@ -94,10 +94,6 @@ test "a day is UNSETTLED just when the last decision on it is no longer in force
   }
 }
 
-fn correct(edit decided: Ledger, day: Day, depth: Str, reason: Str) {
-  decided.corrections.correct(day, corrections.read(day, depth, reason))
-}
-
 fn rows_of(paired: [Day], decided: Ledger) -> List<List<Text>> {
   csv.rows(as_csv(survey.of(paired, decided), Boundary {}, 0), ',')[1..].list()
 }
@@ -110,7 +106,7 @@ test "a corrected day has its own origin, and says what the observer wrote" {
   )
   day = Day { date: july_1, written, is_trace: written == 0, automatic: 128, line: 2 }
   var decided = Ledger()
-  correct(edit decided, day, "13.1", "Register")
+  correct(edit decided, day, "13.1")
   expect rows_of([day], decided)[0][1..8] == [
     "13.1",
     "",
@@ -125,7 +121,7 @@ test "a corrected day has its own origin, and says what the observer wrote" {
 test "a correction outranks a decision on its day, and its reason comes after that one's note" {
   day = Day { date: july_1, written: 1310, automatic: 128 }
   var decided = Ledger()
-  correct(edit decided, day, "T", "Register")
+  correct(edit decided, day, "T")
   decided.settle(Decision {
     episode: Episode { kind: :mismatch, first: july_1, last: july_1 },
     remedy: each(Remedy.keep, :replace, :discard),

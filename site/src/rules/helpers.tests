@@ -1,6 +1,8 @@
 import ./amounts { Tenths }
+import ./corrections
 import ./days { Day, Partial, SomeHours }
 import ./gauges { Gauge }
+import ./ledger { Ledger }
 import ./rows { Problem }
 
 // Days that are dated from 0, given each gauge's depths.
@@ -18,6 +20,10 @@ pub fn losing(whole: [Day], losses: [(Int, SomeHours)]) -> List<Day> {
   }
 
   all
+}
+
+pub fn correct(edit decided: Ledger, day: Day, depth: Str) {
+  decided.corrections.correct(day, corrections.read(day, depth, "Register"))
 }
 
 // What may follow a stamp, and what it means. A model looks that up here, and reads no text.

@@ -38,6 +38,7 @@ pub table Obstacle | message: Str {
   dry_floor        | "A floor of 0.0 doesn't show that a day was dry."
   nothing_missing  | "No reading is missing here."
   no_catch         | "The gauge didn't catch from 20% to 99% of the rain on these days."
+  corrected_share  | "A day here is corrected, so the shares wouldn't add up. Take that back first."
 }
 
 // Whether a remedy can be chosen for these days.
@@ -148,6 +149,18 @@ pub fn apply(remedy: Remedy, span: [Day]) -> List<Value> {
     }
     :discard => span.map(values.missing)
   }
+}
+
+// Whether a correction would take the place of a different share, so that a spread didn't add up.
+pub fn is_upset(remedy: Remedy, given: [Value], span: [Day]) -> Bool {
+  require given.size == span.size
+
+  if remedy is not :spread | :spread_evenly | :spread_lost_hours { return false }
+  for i, share in given {
+    if values.or_corrected(share, span[i]).amount != share.amount { return true }
+  }
+
+  false
 }
 
 fn swap_ends(span: [Day]) -> List<Value> {

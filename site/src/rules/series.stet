@@ -10,16 +10,20 @@ import ./values {
 }
 
 // The values that a decision gives its days, or none if it has lapsed or is about a clog.
+// A spread also lapses while a correction would keep it from adding up.
 pub fn outcome(decision: Decision, all: [Day]) -> List<Value>? {
   spec span = decision.episode.days_in(all) else []
   claim (result is not none)
     == (decision.episode.kind is not :clog
       and decision.stands_on(all)
-      and remedies.is_possible(decision.remedy, span))
+      and remedies.is_possible(decision.remedy, span)
+      and not remedies.is_upset(decision.remedy, remedies.apply(decision.remedy, span), span))
   claim if result is some(given) { given == remedies.apply(decision.remedy, span) }
 
   if decision.episode.kind is :clog or not decision.stands_on(all) { return none }
-  remedies.apply(decision.remedy, try decision.episode.days_in(all)) catch _ { none }
+  now = try decision.episode.days_in(all)
+  given = remedies.apply(decision.remedy, now) catch _ { return none }
+  if remedies.is_upset(decision.remedy, given, now) { none } else { given }
 }
 
 // The rain that a decision takes out of the record, because the researcher chose not to believe it.

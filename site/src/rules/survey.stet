@@ -2,6 +2,7 @@
 // automatic gauge can be relied on when the observer's readings are judged.
 import ./catches
 import ./clogs
+import ./corrections { Correction }
 import ./days { Allowance, Day, Trust }
 import ./episodes { Episode, Finding }
 import ./ledger { Decision, Ledger }
@@ -263,10 +264,21 @@ pub fn Survey.settled_clash(self, episode: Episode) -> Episode? {
   )?.episode
 }
 
+// A spread that would have to be reopened before this correction could be made.
+pub fn Survey.spread_upset_by(self, correction: Correction) -> Episode? {
+  spread = try @items.first_where(item => {
+    item.decision?.remedy is some(:spread | :spread_evenly | :spread_lost_hours)
+      and item.episode.covers(correction.date)
+  })
+
+  share = @values[correction.date - @days[0].date].amount
+  if share == correction.depth.amount() { none } else { spread.episode }
+}
+
 pub fn obstacle(remedy: Remedy, span: [Day]) -> Obstacle? {
   if remedy is :scale_gauge and clogs.scale_for(span) is none { return Obstacle.no_catch }
-  _ = remedies.apply(remedy, span) catch found { return found }
-  none
+  given = remedies.apply(remedy, span) catch found { return found }
+  if remedies.is_upset(remedy, given, span) { Obstacle.corrected_share } else { none }
 }
 
 // The least allowance at which a remedy that's refused could be chosen, as the clogs now stand.

@@ -1,7 +1,7 @@
 import random
 import ./amounts { Tenths }
 import ./days { Trust }
-import ./helpers { days_of, losing }
+import ./helpers { correct, days_of, losing }
 
 fn listed(found: Survey) -> List<Text> {
   found.items.map(item => "{item.episode.kind.name} {item.episode.first}-{item.episode.last}")
@@ -344,4 +344,36 @@ test "the suggestions put a misdated storm on its own day, once" (seed: u16, sto
 
   mended = of(paired, decided).values
   expect mended[43].amount == storm and values.rain_in(mended) == values.rain_written(paired)
+}
+
+// Each of the three spreads gives the middle day 33.0 mm.
+fn lump_of_99() -> List<Day> {
+  losing(days_of([none, none, 990], [300, 300, 300]), [(0, 1), (1, 1), (2, 1)])
+}
+
+test "a day of a spread can be corrected to its share, and to nothing else" {
+  var decided = Ledger()
+  remedy = each(Remedy.spread, :spread_evenly, :spread_lost_hours)
+  settle(edit decided, of(lump_of_99(), decided), 0, remedy)
+  found = of(lump_of_99(), decided)
+  day = found.days[1]
+  expect found.spread_upset_by(corrections.read(day, "33.1", "x")) == found.items[0].episode
+  expect found.spread_upset_by(corrections.read(day, "33", "x")) is none
+
+  correct(edit decided, day, "33")
+  after = of(lump_of_99(), decided)
+  expect after.items == found.items and after.values[1].origin is :corrected
+}
+
+test "a spread is refused, and one that comes back stays lapsed, while a day has another figure" {
+  var decided = Ledger()
+  remedy = each(Remedy.spread, :spread_evenly, :spread_lost_hours)
+  settle(edit decided, of(lump_of_99(), decided), 0, remedy)
+  correct(edit decided, lump_of_99()[1], "20")
+  found = of(lump_of_99(), decided)
+  expect obstacle(remedy, found.days) == :corrected_share and obstacle(:fill, found.days) is none
+  expect found.values.map(value => value.amount) == [none, 200, 990] and found.lapsed.size == 1
+
+  decided.corrections.take_back(found.days[1])
+  expect of(lump_of_99(), decided).values.map(value => value.amount) == [330, 330, 330]
 }
