@@ -13,6 +13,7 @@
   --spread: light-dark(#12805f, #4cc79f);
   --clog: light-dark(#8f7200, #dcbc3c);
   --mismatch: light-dark(#c0344f, #f2849a);
+  --corrected: light-dark(#ad2f9c, #ec8fdf);
   --nothing: light-dark(#66727f, #9aa6b2);
 
   --paper: light-dark(#f4f6f8, #10151a);
@@ -41,6 +42,7 @@ h3 { margin: 0; font-family: var(--font-sans); font-size: 0.95rem }
 [data-tone="wrong_date"], [data-tone="moved"] { --tone: var(--moved) }
 [data-tone="lumped"], [data-tone^="spread"] { --tone: var(--spread) }
 [data-tone="clog"], [data-tone="scaled"] { --tone: var(--clog) }
+[data-tone="corrected"] { --tone: var(--corrected) }
 [data-tone="mismatch"] { --tone: var(--mismatch) }
 [data-tone="skipped"], [data-tone="missing"] { --tone: var(--nothing) }
 

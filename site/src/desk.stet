@@ -1,14 +1,11 @@
 // What the researcher is looking at. None of it is saved.
 import time { DayNumber }
 import ./originals
-import ./rules/boundary { Boundary }
-import ./rules/days { Allowance }
 import ./rules/episodes { Episode }
 import ./rules/ledger { Decision }
-import ./rules/remarks { Harmless }
 import ./rules/remedies { Remedy }
 import ./rules/survey { Item }
-import ./study
+import ./study { Work }
 
 pub table Screen | label: Str {
   records        | "Records"
@@ -129,30 +126,27 @@ pub fn step(by: Int) {
 pub fn undo() {
   claim never uses Storage.set_file
 
-  (decisions, stated, allowance, harmless) =
-    (copy study.decisions, copy study.day_boundary, study.allowance, copy study.harmless)
+  before = copy study.work
   study.undo()
-  show_change_since(decisions, stated, allowance, harmless)
+  show_change_since(before)
 }
 
 pub fn redo() {
   claim never uses Storage.set_file
 
-  (decisions, stated, allowance, harmless) =
-    (copy study.decisions, copy study.day_boundary, study.allowance, copy study.harmless)
+  before = copy study.work
   study.redo()
-  show_change_since(decisions, stated, allowance, harmless)
+  show_change_since(before)
 }
 
-fn show_change_since(
-  before: [Decision],
-  stated: Boundary,
-  allowance: Allowance,
-  harmless: Harmless,
-) {
-  if harmless != study.harmless { @screen = :records }
-  if stated != study.day_boundary or allowance != study.allowance { @screen = :boundary }
-  now = study.decisions
+fn show_change_since(earlier: Work) {
+  if earlier.harmless != study.harmless { @screen = :records }
+  if earlier.boundary != study.day_boundary or earlier.allowance != study.allowance {
+    @screen = :boundary
+  }
+
+  if earlier.ledger.corrections != study.corrections { @screen = :series }
+  (before, now) = (earlier.ledger.decisions, study.decisions)
   changed = before.filter(it => not now.has(it)) + now.filter(it => not before.has(it))
   if changed.first() is some(decision) { (@screen, @chosen) = (:episodes, decision.episode) }
 }

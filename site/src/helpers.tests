@@ -59,6 +59,25 @@ pub fn open_with(manual: Str, hourly: Str) -> BrowserTab {
 
 pub fn open_station() -> BrowserTab { open_with(manual_text, hourly_text()) }
 
+pub fn open_days(readings: [Str], afternoons: [Str]) -> BrowserTab {
+  open_with(days_of(readings), hours_of(afternoons))
+}
+
+// The typed-up record has 131 for 2 July, where the register has 13.1.
+pub fn open_misread() -> BrowserTab { open_days(["10", "131", "5"], ["10", "12.8", "5"]) }
+
+pub fn correct(tab: BrowserTab, day_of_july: Int, depth: Str, reason: Str = "Register") {
+  tab.click("Daily record")
+  tab.click("Correct {day_of_july} Jul 2024")
+  tab.type("Depth", depth)
+  tab.type("Reason", reason)
+  tab.click("Use this figure")
+}
+
+pub fn take_back(tab: BrowserTab, day_of_july: Int) {
+  for step in ["Daily record", "Correct {day_of_july} Jul 2024", "Take it back"] { tab.click(step) }
+}
+
 pub fn allow(tab: BrowserTab, hours: Int) {
   tab.click("Day boundary")
   tab.type("Allowance for each day", hours.with_noun("hour", "hours"))
@@ -66,7 +85,7 @@ pub fn allow(tab: BrowserTab, hours: Int) {
 
 // Opens the episodes of some days from 1 July 2024 onward, with an allowance of 2 hours.
 pub fn open_allowing_two(readings: [Str], afternoons: [Str]) -> BrowserTab {
-  tab = open_with(days_of(readings), hours_of(afternoons))
+  tab = open_days(readings, afternoons)
   allow(tab, 2)
   tab.click("Episodes")
   tab

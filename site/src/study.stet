@@ -1,12 +1,13 @@
-// The researcher's own work, which is the day boundary, the allowance of lost hours, the decisions
-// and the remarks that they've called harmless, and what follows from it.
+// The researcher's own work, which is the day boundary, the allowance of lost hours, the decisions,
+// the corrections and the remarks that they've called harmless, and what follows from it.
 // The originals are saved by Storage.set_file, so a change that never uses that leaves them alone.
 import json { Json }
 import storage
 import extra/undo { History }
 import ./originals
 import ./rules/boundary { Boundary }
-import ./rules/days { Allowance }
+import ./rules/corrections { Correction }
+import ./rules/days { Allowance, Day }
 import ./rules/episodes { Episode }
 import ./rules/example
 import ./rules/fit
@@ -18,7 +19,7 @@ import ./rules/remarks { Harmless }
 import ./rules/remedies { Remedy }
 import ./rules/survey
 
-data Work {
+pub data Work {
   boundary: Boundary,
   ledger: Ledger,
   harmless: Harmless = Harmless(),
@@ -50,13 +51,14 @@ task forget_history_of_other_records {
   @history.clear()
 }
 
-live work = if originals.is_example { @saved.value.on_example } else { @saved.value.on_own }
+pub live work = if originals.is_example { @saved.value.on_example } else { @saved.value.on_own }
 
 pub live has_save_failed = @saved.has_failed or originals.has_save_failed
 pub live is_unreadable = @saved.is_unreadable
 pub live can_undo = @history.can_undo()
 pub live can_redo = @history.can_redo()
 pub live decisions = @work.ledger.decisions
+pub live corrections = @work.ledger.corrections
 pub live day_boundary = @work.boundary
 pub live allowance = @work.allowance
 pub live harmless = @work.harmless
@@ -100,6 +102,18 @@ pub fn reopen(episode: Episode) {
   claim never uses Storage.set_file
 
   take_step(it => it.ledger.reopen(episode))
+}
+
+pub fn correct(day: Day, correction: Correction) {
+  claim never uses Storage.set_file
+
+  take_step(it => it.ledger.corrections.correct(day, correction))
+}
+
+pub fn take_back_correction(day: Day) {
+  claim never uses Storage.set_file
+
+  take_step(it => it.ledger.corrections.take_back(day))
 }
 
 pub fn forget_lapsed() {

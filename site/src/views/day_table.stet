@@ -1,11 +1,12 @@
 // Every day of the record, beside what each gauge said.
 import fields
-import time { Date }
+import time { Date, DayNumber }
 import extra/data_table { DataTable, FilterOption, column }
 import ../report { Line }
 import ../rules/amounts { Tenths }
 import ../rules/values { Origin }
 import ../words
+import ./correction_dialog { CorrectionDialog }
 
 type Millimeters = Decimal(1)
 
@@ -46,6 +47,8 @@ fn row_for(line: Line) -> DayRow {
 fn in_millimeters(amount: Tenths?) -> Millimeters? { Millimeters.units(try amount) }
 
 pub view DayTable(lines: [Line]) {
+  var correcting: DayNumber? = none
+
   live columns = [
     column("date", "Date"),
     column("rain", "Rain, mm"),
@@ -57,6 +60,7 @@ pub view DayTable(lines: [Line]) {
     column("written", "Hand-read"),
     column("automatic", "Automatic"),
     column("status", "Episode", filter: true),
+    data_table.actions_column("Correction", width: 96),
   ]
   live table =
     data_table.table(lines.map(row_for), row => "{row.date}", @columns, default_sort: "date")
@@ -80,11 +84,21 @@ pub view DayTable(lines: [Line]) {
           "status" => if row.status != "None" {
             <span class="badge" class.warning={row.status == "Open"}>{row.status}</span>
           }
+          "actions" => <button
+            class="small"
+            aria-label="Correct {words.long_date(row.date.day_number())}"
+            on.click={@correcting = row.date.day_number()}
+          >
+            "Correct"
+          </button>
           else => "{row.explanation}"
         }
       }
     </DataTable>
   </section>
+  if @correcting is some(date) and lines.first_where(it => it.day.date == date) is some(line) {
+    <CorrectionDialog day={line.day} on.close={@correcting = none}/>
+  }
 }
 
 view Depth(amount: Millimeters?, is_floor: Bool = false) {

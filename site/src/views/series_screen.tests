@@ -65,6 +65,7 @@ test "the table shows each day's value beside both gauges" {
     "missing",
     "20.0",
     "Settled",
+    "Correct",
   ]
   expect tab.texts(css(".day-table strong")).join(" ")
     == "4.0 trace 33.3 22.3 44.4 0.0 missing 20.5 missing 0.0"

@@ -1,0 +1,135 @@
+import csv
+import test_tabs { BrowserTab, css, open_tab }
+import ../helpers {
+  column_of, correct, days_of, exported, hours_of, open_allowing_two, open_days, open_misread,
+  take_back,
+}
+
+with test_tabs
+
+fn figures(tab: BrowserTab) -> List<Text> { tab.texts(css(".stats dd:first-of-type")) }
+
+fn rain(tab: BrowserTab) -> Text { column_of(exported(tab), "rain_mm").join(" ") }
+
+test "a day takes the typed figure, and both gauges keep their own" {
+  tab = open_misread()
+  correct(tab, 2, "13.1", reason: "Register has 13.1")
+  row = csv.rows(exported(tab), ',')[2]
+  expect row[1..8] == [
+    "13.1",
+    "",
+    "corrected",
+    "2024-07-02",
+    "Corrected by hand, where the observer wrote 131.0 mm on line 2",
+    "131.0",
+    "12.8",
+  ]
+  expect row[11] == "Register has 13.1"
+  expect figures(tab) == ["28.1 mm", "3", "13.1 mm", "0"]
+  expect tab.texts(css(".box[data-tone='corrected']")) == ["13.1"]
+  expect tab.texts(css(".origins .keyed")) == ["As written: 2", "Corrected: 1"]
+  cells = tab.texts(css(".day-table tbody tr:nth-child(2) td"))
+  expect cells[1..3] == ["13.1", "Corrected"] and cells[4..6] == ["131.0", "12.8"]
+
+  for step in ["Records", "Download the hand-read record"] { tab.click(step) }
+
+  expect tab.downloads().last()?.body.utf8_lossy() == days_of(["10", "131", "5"])
+}
+
+test "a correction is saved, and can be changed, taken back and undone" {
+  tab = open_misread()
+  before = exported(tab)
+  correct(tab, 2, "13.1")
+  tab.reload()
+  expect rain(tab) == "10.0 13.1 5.0"
+  tab.click("Correct 2 Jul 2024")
+  expect tab.value("Depth") == "13.1" and tab.value("Reason") == "Register"
+  tab.type("Depth", "13.2")
+  tab.click("Use this figure")
+  expect figures(tab)[0] == "28.2 mm"
+
+  take_back(tab, 2)
+  expect exported(tab) == before
+  expect csv.rows(before, ',')[2][1..4] == ["131.0", "", "observer"]
+  expect column_of(before, "decision")[1] == "UNSETTLED"
+  for step in ["Episodes", "Undo"] { tab.click(step) }
+
+  expect tab.texts(css(".day-table strong")) == ["10.0", "13.2", "5.0"]
+}
+
+test "a depth or a reason that's refused says why, and changes nothing" {
+  set_time_limit(2m)
+
+  tab = open_days(["10", "7", "5"], ["10", "9.6", "5"])
+  before = exported(tab)
+  refused: List<(Str, Str, Str)> = [
+    ("", "Register", "Give a depth"),
+    ("NA", "Register", "Give a depth"),
+    ("-1", "Register", "Give a depth"),
+    ("9.75", "Register", "to a tenth"),
+    ("2000.1", "Register", "over 2,000 mm"),
+    ("9.7", "   ", "Give a reason"),
+  ]
+  for (depth, reason, why) in refused {
+    correct(tab, 2, depth, reason: reason)
+    expect tab.has_text(css("dialog [role=alert]"), why) and not tab.is_visible("Take it back")
+    tab.click("Cancel")
+  }
+
+  expect exported(tab) == before and rain(tab) == "10.0 7.0 5.0" and tab.is_disabled("Undo")
+  correct(tab, 2, "9.7")
+  expect rain(tab) == "10.0 9.7 5.0"
+  correct(tab, 2, "T")
+  expect csv.rows(exported(tab), ',')[2][1..4] == ["0.0", "yes", "corrected"]
+}
+
+test "correcting one day of a settled episode leaves its others alone" {
+  tab = open_days(["10", "NA", "NA", "5"], ["10", "12", "8", "5"])
+  for step in ["Fill from the gauge", "Settle"] { tab.click(step) }
+
+  before = exported(tab)
+  correct(tab, 2, "11.5")
+  expect rain(tab) == "10.0 11.5 8.0 5.0" and figures(tab)[0] == "34.5 mm"
+  expect column_of(exported(tab), "origin")[1..3] == ["corrected", "automatic"]
+  take_back(tab, 2)
+  expect exported(tab) == before and csv.rows(before, ',')[2][1..4] == ["12.0", "", "automatic"]
+}
+
+test "a figure that's typed over a floor is exact, and the floor is still exported" {
+  tab = open_allowing_two(["10", "NA", "5"], ["10", "12 lost 1", "5"])
+  for step in ["Settle", "Daily record"] { tab.click(step) }
+
+  expect tab.texts(css(".box"))[1] == "≥ 12.0"
+  correct(tab, 2, "14")
+  expect tab.texts(css(".box"))[1] == "14.0" and figures(tab) == ["29.0 mm", "3", "14.0 mm", "0"]
+  expect column_of(exported(tab), "automatic_at_least_mm") == ["NA", "12.0", "NA"]
+}
+
+test "a spread and a correction that would keep it from adding up each refuse the other" {
+  tab = open_days(["10", "NA", "NA", "99", "5"], ["10", "60", "20", "10", "5"])
+  tab.click("Settle")
+  before = exported(tab)
+  correct(tab, 3, "25")
+  expect tab.has_text(css("dialog [role=alert]"), "Reopen 2–4 Jul 2024")
+  tab.click("Cancel")
+  expect exported(tab) == before
+
+  for step in ["Episodes", "Episode 1", "Reopen"] { tab.click(step) }
+
+  correct(tab, 3, "25")
+  expect rain(tab) == "10.0 NA 25.0 99.0 5.0"
+  tab.click("Episodes")
+  expect tab.is_disabled("Spread by gauge") and tab.is_disabled("Spread evenly")
+  expect tab.has_text(css(".choices"), "A day here is corrected") and tab.is_disabled("Settle")
+}
+
+test "two tabs keep each other's corrections" {
+  (first, second) = (open_misread(), open_tab("/"))
+  for step in ["Daily record", "Correct 3 Jul 2024"] { second.click(step) }
+
+  second.type("Depth", "6")
+  second.type("Reason", "Register")
+  correct(first, 2, "13.1")
+  second.click("Use this figure")
+  expect rain(first) == "10.0 13.1 6.0" and rain(second) == "10.0 13.1 6.0"
+}
