@@ -1,6 +1,7 @@
 // How the remedies are offered, and how a decision is named afterward.
 import ./rules/episodes { Kind }
 import ./rules/remedies { Remedy }
+import ./rules/survey { Item }
 
 pub table title(kind: Kind, remedy: Remedy) -> Str {
   :skipped | :keep              => "Leave missing"
@@ -17,6 +18,13 @@ pub table title(kind: Kind, remedy: Remedy) -> Str {
   _        | :scale_gauge       => "Scale the gauge up"
   _        | :reject_gauge      => "Don't use the gauge"
   _        | :trust_gauge       => "It's not a clog"
+}
+
+// How an episode was settled, or none while it's open.
+pub fn settlement(item: Item) -> Text? {
+  if item.is_open() { return none }
+  decision = item.decision else return "Corrected"
+  title(item.episode.kind, decision.remedy)
 }
 
 pub table effect(kind: Kind, remedy: Remedy) -> Str {

@@ -35,7 +35,7 @@ task keep_practice_notes_apart {
 // The episode that was chosen, or else the first that's open.
 pub live current: Item? = study.found.items.first_where(item => item.episode == @chosen)
   else @unlisted
-  else study.found.items.first_where(item => item.decision is none)
+  else study.found.items.first_where(item => item.is_open())
 
 pub live unlisted: Item? = {
   if @marked is some(episode) and @chosen == episode and is_free(episode) {
@@ -98,7 +98,7 @@ pub fn settle(episode: Episode, remedy: Remedy) {
 
   study.settle(episode, remedy, note_on(episode).trim())
   next: read Item? = study.found.items.first_where(item => {
-    item.decision is none and item.episode.first >= episode.first
+    item.is_open() and item.episode.first >= episode.first
   })
 
   @chosen = next?.episode

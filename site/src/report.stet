@@ -61,7 +61,7 @@ fn on_short_day(day: Day) -> Text {
   "on a short day that lost {day.lost_hours().with_noun("hour", "hours")}"
 }
 
-pub fn Line.is_open(self) -> Bool { @items.any(item => item.decision is none) }
+pub fn Line.is_open(self) -> Bool { @items.any(item => item.is_open()) }
 
 // A spreadsheet adds up a blank as zero, so a missing depth is written as NA.
 fn depth_cell(amount: Tenths?) -> Text {
@@ -227,7 +227,4 @@ fn stamp(hour: Int, minute: Minute) -> Text {
   "{Date.from_day_number(hour.floor_div(24))} {words.clock(hour.floor_mod(24) * 60 + minute)}"
 }
 
-fn decision_cell(item: Item) -> Text {
-  decision = item.decision else return "UNSETTLED"
-  choices.title(item.episode.kind, decision.remedy)
-}
+fn decision_cell(item: Item) -> Text { choices.settlement(item) else "UNSETTLED" }

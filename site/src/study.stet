@@ -74,7 +74,7 @@ pub live logger = hourly.read(originals.texts.hourly, originals.texts.order, @ha
 
 live paired = days.pair_up(@observer, @logger, @day_boundary, @allowance)
 pub live found = survey.of(@paired, @work.ledger)
-pub live open_count = @found.items.count(item => item.decision is none)
+pub live open_count = @found.items.count(item => item.is_open())
 pub live trials = fit.trials(@observer, @logger, @day_boundary)
 pub live better_boundary = fit.clearly_better(@trials, @day_boundary)
 

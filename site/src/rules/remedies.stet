@@ -157,7 +157,7 @@ pub fn is_upset(remedy: Remedy, given: [Value], span: [Day]) -> Bool {
 
   if remedy is not :spread | :spread_evenly | :spread_lost_hours { return false }
   for i, share in given {
-    if values.or_corrected(share, span[i]).amount != share.amount { return true }
+    if values.corrected(span[i]) is some(typed) and typed.amount != share.amount { return true }
   }
 
   false

@@ -50,7 +50,7 @@ spec fn strikes_out(decision: Decision, all: [Day]) -> Bool {
 // The daily record.
 pub fn of(all: [Day], ledger: Ledger) -> List<Value> {
   decided = reconcile(all, ledger)
-  List.filled_by(all.size, i => values.or_corrected(decided[i], all[i]))
+  List.filled_by(all.size, i => values.corrected(all[i]) else decided[i])
 }
 
 // The record as the decisions leave it, before any day is corrected.

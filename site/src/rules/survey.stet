@@ -12,8 +12,16 @@ import ./series
 import ./slips { Pair }
 import ./values { Value }
 
-// An episode as the researcher meets it. It's open until it has a decision.
-pub data Item { episode: Episode, suggestion: Remedy? = none, decision: Decision? = none }
+// An episode as the researcher meets it. It's open until it has a decision, or `is_corrected` says
+// that the corrections of its days settle it.
+pub data Item {
+  episode: Episode,
+  suggestion: Remedy? = none,
+  decision: Decision? = none,
+  is_corrected: Bool = false,
+}
+
+pub fn Item.is_open(self) -> Bool { @decision is none and not @is_corrected }
 
 // `days` say how far the gauge is trusted, and `values` has one for each of them. `items` are in
 // order of date, and `lapsed` has the decisions that no longer stand.
@@ -110,12 +118,12 @@ pub fn of(paired: [Day], decided: Ledger) -> Survey {
 // The episodes that a day is in. One whose decision has lapsed is open, even if no search raises
 // it.
 pub fn Survey.items_on(self, date: Int) -> List<Item> {
-  claim if @has_lapsed_on(date) { result.any(item => item.decision is none) }
+  claim if @has_lapsed_on(date) { result.any(item => item.is_open()) }
 
   listed = @items.filter(item => item.episode.covers(date))
   unlisted = @lapsed.filter(decision => {
     decision.episode.covers(date)
-      and not listed.any(it => it.decision is none and it.episode.clashes_with(decision.episode))
+      and not listed.any(it => it.is_open() and it.episode.clashes_with(decision.episode))
   })
 
   listed + unlisted.map(decision => Item { episode: decision.episode })
@@ -198,13 +206,21 @@ fn survey_readings(judged: [Day], decided: Ledger, clogged: [Episode]) -> List<I
   pairs = expectations(judged, clogged)
   slipped = slips.find(pairs, taken)
   others = leftovers.find(pairs, taken + clogged + slipped.map(finding => finding.episode))
-  standing.map(settled) + slipped.map(open) + others.map(open)
+  standing.map(settled) + slipped.map(open) + others.map(it => open_or_corrected(it, judged))
 }
 
 fn settled(decision: Decision) -> Item { Item { episode: decision.episode, decision } }
 
 fn open(finding: Finding) -> Item {
   Item { episode: finding.episode, suggestion: finding.suggestion }
+}
+
+// The other kinds are about more than each day's own figure, so they still need a decision.
+fn open_or_corrected(finding: Finding, judged: [Day]) -> Item {
+  is_corrected = finding.episode.kind is :mismatch | :skipped
+    and finding.episode.days_in(judged) is some(span)
+    and span.all(day => day.correction is not none)
+  Item { ..open(finding), is_corrected }
 }
 
 // The gauges' own figures pass through untouched.

@@ -377,3 +377,23 @@ test "a spread is refused, and one that comes back stays lapsed, while a day has
   decided.corrections.take_back(found.days[1])
   expect of(lump_of_99(), decided).values.map(value => value.amount) == [330, 330, 330]
 }
+
+test "corrections change no search, and settle only a gap or a disagreement that they cover" (
+  depths: List<(Depth, Depth, Bool)>,
+  skipped: List<Place>,
+) {
+  paired = days_from(depths)
+  var decided = Ledger()
+  for day in paired.filter(day => skipped.first_items(2).all(date => date != day.date)) {
+    correct(edit decided, day, "55")
+  }
+
+  (before, after) = (of(paired, Ledger()), of(paired, decided))
+  expect after.items.map(item => Item { ..item, is_corrected: false }) == before.items
+  expect after.days.map(day => Day { ..day, correction: none }) == before.days
+  for item in after.items {
+    expect item.is_open()
+      == (item.episode.kind is :wrong_date | :lumped | :clog
+        or skipped.first_items(2).any(date => item.episode.covers(date)))
+  }
+}

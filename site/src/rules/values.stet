@@ -48,8 +48,8 @@ pub fn from_gauge(day: Day) -> Value {
 }
 
 // A day's correction takes the place of whatever else it would have.
-pub fn or_corrected(value: Value, day: Day) -> Value {
-  typed = day.correction?.depth else return value
+pub fn corrected(day: Day) -> Value? {
+  typed = try day.correction?.depth
   Value { amount: typed.amount(), origin: :corrected, source: day.date, is_trace: typed is :trace }
 }
 

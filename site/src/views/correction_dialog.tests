@@ -24,7 +24,8 @@ test "a day takes the typed figure, and both gauges keep their own" {
     "131.0",
     "12.8",
   ]
-  expect row[11] == "Register has 13.1"
+  expect row[9..12] == ["Gauges disagree", "Corrected", "Register has 13.1"]
+  expect tab.count(css(".unsettled")) == 0 and tab.count(css(".box.open")) == 0
   expect figures(tab) == ["28.1 mm", "3", "13.1 mm", "0"]
   expect tab.texts(css(".box[data-tone='corrected']")) == ["13.1"]
   expect tab.texts(css(".origins .keyed")) == ["As written: 2", "Corrected: 1"]
@@ -81,6 +82,41 @@ test "a depth or a reason that's refused says why, and changes nothing" {
   expect rain(tab) == "10.0 9.7 5.0"
   correct(tab, 2, "T")
   expect csv.rows(exported(tab), ',')[2][1..4] == ["0.0", "yes", "corrected"]
+}
+
+test "a gap counts as settled just while all of its days are corrected" {
+  tab = open_days(["10", "NA", "NA", "5"], ["10", "12", "8", "5"])
+  correct(tab, 2, "11.5")
+  expect rain(tab) == "10.0 11.5 NA 5.0" and figures(tab)[0] == "≥ 26.5 mm"
+  expect column_of(exported(tab), "decision") == ["", "UNSETTLED", "UNSETTLED", ""]
+  tab.click("Episodes")
+  expect tab.texts(css(".episode h2")) == ["No reading · 2–3 Jul 2024"]
+  expect tab.texts(css(".strip .outcome td:not(.neighbor)")) == ["11.5", "8.0"]
+
+  correct(tab, 3, "0")
+  expect figures(tab) == ["26.5 mm", "3", "11.5 mm", "0"] and tab.count(css(".unsettled")) == 0
+  tab.click("Episodes")
+  expect tab.is_visible("1 of 1 settled") and tab.is_visible("Every episode is settled")
+  tab.click("No reading, 2–3 Jul 2024, settled")
+  expect tab.is_visible("Settled: Corrected") and tab.count(css(".band.settled")) == 1
+  expect tab.texts(css(".strip .outcome td[data-tone='corrected']")) == ["11.5", "0.0"]
+  expect tab.texts(css(".strip .written td:not(.neighbor)")) == ["missing", "missing"]
+
+  take_back(tab, 2)
+  expect tab.has_text(css(".unsettled"), "1 episode is still open")
+}
+
+test "a typed figure isn't shown as what a clogged gauge could supply" {
+  tab = open_tab("/")
+  tab.click("Daily record")
+  tab.type(css(".day-table input[type=search]"), "2024-08-08")
+  tab.click("Correct 8 Aug 2024")
+  for (field, text) in [("Depth", "77"), ("Reason", "Register")] { tab.type(field, text) }
+
+  for step in ["Use this figure", "Episodes", "Episode 4"] { tab.click(step) }
+
+  expect tab.is_visible("1 of 8 settled")
+  expect tab.texts(css(".strip .outcome td:nth-of-type(6)")) == ["14.3"]
 }
 
 test "correcting one day of a settled episode leaves its others alone" {

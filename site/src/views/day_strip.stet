@@ -21,8 +21,15 @@ fn columns_for(episode: Episode, outcome: [Value]) -> List<Column> {
     day,
     hours: days.hours_of(day.date, study.logger, study.day_boundary),
     is_neighbor: not episode.covers(day.date),
-    outcome: outcome.get(day.date - episode.first),
+    outcome: outcome_on(day, episode, outcome),
   })
+}
+
+// A clog's outcome is what the gauge could supply, so a typed figure has no place in it.
+fn outcome_on(day: Day, episode: Episode, outcome: [Value]) -> Value? {
+  given: Value? = outcome.get(day.date - episode.first)
+  if episode.kind is :clog or not episode.covers(day.date) { return given }
+  values.corrected(day) else given
 }
 
 // `outcome` has the values that a remedy gives the days, and is empty until one has been picked.

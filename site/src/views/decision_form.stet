@@ -74,3 +74,14 @@ pub view Verdict(decision: Decision) {
     <button on.click={desk.reopen(decision)}>"Reopen"</button>
   </div>
 }
+
+pub view CorrectedVerdict() {
+  <div class="verdict">
+    <Icon name={icons.circle_check}/>
+    <div>
+      <strong>"Settled: Corrected"</strong>
+      <small>"You've typed a figure for every day here. Taking one back opens this again."</small>
+    </div>
+    <button on.click={desk.show(:series)}>"See the daily record"</button>
+  </div>
+}

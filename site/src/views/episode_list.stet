@@ -66,17 +66,17 @@ view Entry(number: Int, item: Item, on.choose) {
   <li data-tone={episode.kind.name} style.height="{row_pixels}px">
     <button
       class="plain"
-      aria-label="{episode.kind.label}, {dates}{if item.decision is none { "" } else { ", settled" }}"
+      aria-label="{episode.kind.label}, {dates}{if item.is_open() { "" } else { ", settled" }}"
       aria-current={desk.current?.episode == episode}
       on.click={on.choose()}
     >
-      <span class="pin" class.settled={item.decision is not none}>"{number}"</span>
+      <span class="pin" class.settled={not item.is_open()}>"{number}"</span>
       <span class="what">
         <strong>{episode.kind.label}</strong>
         <small>{dates}</small>
       </span>
-      if item.decision is some(decision) {
-        <span class="done" data-tip={choices.title(episode.kind, decision.remedy)}>
+      if choices.settlement(item) is some(title) {
+        <span class="done" data-tip={title}>
           <Icon name={icons.check}/>
         </span>
       }

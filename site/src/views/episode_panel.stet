@@ -13,7 +13,7 @@ import ../stories
 import ../study
 import ../words
 import ./day_strip { DayStrip }
-import ./decision_form { DecisionForm, Verdict }
+import ./decision_form { CorrectedVerdict, DecisionForm, Verdict }
 
 pub view EpisodePanel(item: Item) {
   // An episode that's reopened starts from the choice that it had.
@@ -36,7 +36,7 @@ pub view EpisodePanel(item: Item) {
         {episode.kind.label}
         <span>" · {words.date_range(episode.first, episode.last)}"</span>
       </h2>
-      if item.decision is none {
+      if item.is_open() {
         <div class="row">
           if item == desk.unlisted {
             <button class="small ghost" on.click={desk.start_over(:episodes)}>"Drop it"</button>
@@ -58,6 +58,8 @@ pub view EpisodePanel(item: Item) {
     }
     if item.decision is some(decision) {
       <Verdict decision={decision}/>
+    } else if item.is_corrected {
+      <CorrectedVerdict/>
     } else {
       <DecisionForm item={item} span={@span} picked={@remedy} on.pick={@picked = value}/>
     }

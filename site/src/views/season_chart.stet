@@ -144,7 +144,7 @@ view Band(number: Int?, item: Item, shown: [Day]) {
 
   <div
     class="band"
-    class.settled={item.decision is not none}
+    class.settled={not item.is_open()}
     class.current={desk.current?.episode == episode}
     data-tone={episode.kind.name}
     style.left="{percent(first, shown.size)}%"
@@ -153,7 +153,7 @@ view Band(number: Int?, item: Item, shown: [Day]) {
     if number is some(place) {
       <button
         class="plain pin"
-        class.settled={item.decision is not none}
+        class.settled={not item.is_open()}
         aria-label="Episode {place}"
         data-tip="{episode.kind.label}, {words.date_range(episode.first, episode.last)}"
         on.click={desk.choose(episode)}

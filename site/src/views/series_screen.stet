@@ -23,7 +23,7 @@ pub view SeriesScreen() {
     if study.open_count > 0 {
       <div class="notice unsettled" data-tone="clog">
         <p>
-          "{study.open_count.with_noun("episode is", "episodes are")} still open. Those days stay as the observer wrote them, and the export marks them UNSETTLED."
+          "{study.open_count.with_noun("episode is", "episodes are")} still open. Those days stay as the observer wrote them unless you correct them, and the export marks them UNSETTLED."
         </p>
         <button class="small" on.click={desk.start_over(:episodes)}>"Go to the next one"</button>
       </div>
