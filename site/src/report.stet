@@ -13,7 +13,13 @@ import ./rules/values { Value }
 import ./words
 
 // `items` are the episodes that the day is in. There may be a clog and one other.
-pub data Line { day: Day, value: Value, explanation: Text, items: List<Item> }
+pub data Line {
+  day: Day,
+  value: Value,
+  explanation: Text,
+  items: List<Item>,
+  has_lapsed_correction: Bool,
+}
 
 pub fn lines(found: Survey) -> List<Line> {
   claim result.size == found.days.size
@@ -27,7 +33,13 @@ pub fn lines(found: Survey) -> List<Line> {
   List.filled_by(found.days.size, i => {
     (day, value) = (found.days[i], found.values[i])
     source = found.days[value.source - found.days[0].date]
-    Line { day, value, explanation: explain(value, day, source), items: found.items_on(day.date) }
+    Line {
+      day,
+      value,
+      explanation: explain(value, day, source),
+      items: found.items_on(day.date),
+      has_lapsed_correction: found.lapsed_corrections.any(it => it.date == day.date),
+    }
   })
 }
 
@@ -61,7 +73,7 @@ fn on_short_day(day: Day) -> Text {
   "on a short day that lost {day.lost_hours().with_noun("hour", "hours")}"
 }
 
-pub fn Line.is_open(self) -> Bool { @items.any(item => item.is_open()) }
+pub fn Line.is_open(self) -> Bool { @has_lapsed_correction or @items.any(item => item.is_open()) }
 
 // A spreadsheet adds up a blank as zero, so a missing depth is written as NA.
 fn depth_cell(amount: Tenths?) -> Text {
@@ -171,7 +183,16 @@ fn row_for(line: Line, boundary: Boundary, minute: Minute) -> List<Text> {
   claim if line.is_open() { result[10].contains("UNSETTLED") }
 
   first_hour = boundary.first_hour(line.day.date, minute)
-  verdicts = line.items.map(decision_cell)
+  var kinds = line.items.map(item => Text(item.episode.kind.label))
+  var verdicts = line.items.map(decision_cell)
+
+  // An open episode about the day's reading has marked it already.
+  is_marked = line.items.any(item => item.is_open() and item.episode.kind is not :clog)
+  if line.has_lapsed_correction and not is_marked {
+    kinds.push("Correction")
+    verdicts.push("UNSETTLED")
+  }
+
   notes = line.items.filter_map(item => item.decision?.note) + [line.day.correction?.reason else ""]
   proof joined_contains(verdicts, "; ", "UNSETTLED")
   [
@@ -184,7 +205,7 @@ fn row_for(line: Line, boundary: Boundary, minute: Minute) -> List<Text> {
     depth_cell(line.day.written),
     depth_cell(line.day.automatic),
     "{stamp(first_hour, minute)} to {stamp(first_hour + 23, minute)}",
-    line.items.map(item => Text(item.episode.kind.label)).join("; "),
+    kinds.join("; "),
     verdicts.join("; "),
     notes.filter(note => note != "").join("; "),
     "{24 - line.day.lost_hours()}",

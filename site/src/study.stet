@@ -95,7 +95,12 @@ pub fn settle(episode: Episode, remedy: Remedy, note: Str) {
 
   span = @found.days_of(episode) else return
   decision = Decision { episode, remedy, seen: ledger.seen_in(span), note }
-  take_step(it => it.ledger.settle(decision))
+  take_step(it => {
+    it.ledger.settle(decision)
+    if episode.kind is not :clog {
+      for day in span { it.ledger.corrections.keep_only_standing(day) }
+    }
+  })
 }
 
 pub fn reopen(episode: Episode) {
@@ -120,7 +125,12 @@ pub fn forget_lapsed() {
   claim never uses Storage.set_file
 
   lapsed = @found.lapsed.map(decision => decision.episode)
-  take_step(it => for episode in lapsed { it.ledger.reopen(episode) })
+  dates = @found.lapsed_corrections.map(correction => correction.date)
+  take_step(it => {
+    for episode in lapsed { it.ledger.reopen(episode) }
+
+    for date in dates { it.ledger.corrections.forget(date) }
+  })
 }
 
 pub fn set_harmless(gauge: Gauge, remark_key: Str, is_harmless: Bool) {

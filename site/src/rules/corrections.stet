@@ -30,6 +30,11 @@ pub fn Correction.was_made_on(self, day: Day) -> Bool {
   @date == day.date and @written == day.written and @was_trace == day.is_trace
 }
 
+fn Correction.stands_in(self, all: [Day]) -> Bool {
+  start = all.first() else return false
+  all.get(@date - start.date) is some(day) and @was_made_on(day)
+}
+
 pub table Refusal | message: Str {
   not_a_depth     | "Give a depth from 0 to 2,000 mm, or T for a trace."
   has_comma       | "Write the depth with no comma, as in 13.1 or 1250."
@@ -80,6 +85,12 @@ pub fn Corrections.standing_on(self, day: Day) -> Correction? {
   if correction.was_made_on(day) { correction } else { none }
 }
 
+// The latest corrections whose entries have changed, or whose days have left the record.
+pub fn Corrections.lapsed(self, all: [Day]) -> List<Correction> {
+  dates = Set.of(@made.map(correction => correction.date))
+  dates.keys().filter_map(date => @latest(date)).filter(correction => not correction.stands_in(all))
+}
+
 pub fn Corrections.correct(edit self, day: Day, take correction: Correction) {
   require correction.was_made_on(day)
 
@@ -90,4 +101,15 @@ pub fn Corrections.correct(edit self, day: Day, take correction: Correction) {
 pub fn Corrections.take_back(edit self, day: Day) {
   at = @made.find_last_where(correction => correction.date == day.date) else return
   if @made[at].was_made_on(day) { _ = @made.remove(at) }
+}
+
+pub fn Corrections.forget(edit self, date: Int) {
+  @made.retain(correction => correction.date != date)
+}
+
+// Once a day's reading has been decided again, a correction that had lapsed can't come back.
+pub fn Corrections.keep_only_standing(edit self, day: Day) {
+  standing = @standing_on(day)
+  @forget(day.date)
+  if standing is some(correction) { @made.push(correction) }
 }

@@ -25,7 +25,13 @@ pub fn Item.is_open(self) -> Bool { @decision is none and not @is_corrected }
 
 // `days` say how far the gauge is trusted, and `values` has one for each of them. `items` are in
 // order of date, and `lapsed` has the decisions that no longer stand.
-pub data Survey { days: List<Day>, values: List<Value>, items: List<Item>, lapsed: List<Decision> }
+pub data Survey {
+  days: List<Day>,
+  values: List<Value>,
+  items: List<Item>,
+  lapsed: List<Decision>,
+  lapsed_corrections: List<Correction>,
+}
 
 pub fn of(paired: [Day], decided: Ledger) -> Survey {
   // No decision or correction alters what either gauge said.
@@ -112,6 +118,7 @@ pub fn of(paired: [Day], decided: Ledger) -> Survey {
     items: items.sorted_by(item => item.episode.first),
     lapsed: decided.decisions.filter(decision => not items.any(item => item.decision == decision))
       + decided.remnants,
+    lapsed_corrections: decided.corrections.lapsed(paired),
   }
 }
 

@@ -12,7 +12,7 @@ pub view EpisodesScreen() {
     <EpisodeList/>
     if desk.current is some(item) {
       <EpisodePanel key={item.episode} item={item}/>
-    } else if study.found.lapsed.is_empty() {
+    } else if study.found.lapsed.is_empty() and study.found.lapsed_corrections.is_empty() {
       <AllSettled/>
     } else {
       <OnlyLapsed/>

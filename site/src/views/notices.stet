@@ -3,6 +3,7 @@ import ../choices
 import ../desk
 import ../intake
 import ../originals
+import ../rules/corrections { Correction }
 import ../rules/ledger { Decision }
 import ../study
 import ../words
@@ -42,13 +43,14 @@ pub view UnreadableNotice() {
 }
 
 pub view LapsedNotice() {
-  lapsed = study.found.lapsed
+  lapsed =
+    study.found.lapsed.map(describe) + study.found.lapsed_corrections.map(describe_correction)
 
   if lapsed.is_empty() { return }
 
   <div class="notice lapsed" data-tone="clog" role="status">
     <p>
-      "{lapsed.size.with_noun("decision is", "decisions are")} set aside, because the figures have changed since: {lapsed.first_items(3).map(describe).join("; ")}{if lapsed.size > 3 { "; and more" } else { "" }}. Those days are unsettled."
+      "{lapsed.size.with_noun("decision is", "decisions are")} set aside, because the figures have changed since: {lapsed.first_items(3).join("; ")}{if lapsed.size > 3 { "; and more" } else { "" }}. Those days are unsettled."
     </p>
     <button class="small" on.click={study.forget_lapsed()}>"Forget"</button>
   </div>
@@ -58,4 +60,9 @@ fn describe(decision: Decision) -> Text {
   episode = decision.episode
   title = choices.title(episode.kind, decision.remedy).lower_ascii()
   "{title}, {words.date_range(episode.first, episode.last)}"
+}
+
+fn describe_correction(correction: Correction) -> Text {
+  depth = words.depth(correction.depth.amount(), is_trace: correction.depth is :trace)
+  "correction to {depth}, {words.long_date(correction.date)}"
 }

@@ -1,6 +1,7 @@
 import test_tabs { BrowserTab, css }
 import ../helpers {
-  allow, column_of, days_of, exported, hours_of, mark, open_allowing_two, open_with,
+  allow, column_of, correct, days_of, exported, hours_of, mark, open_allowing_two, open_days,
+  open_misread, open_with, take_back,
 }
 
 with test_tabs
@@ -91,4 +92,97 @@ test "a spread over a short day stands while the day is short, and Undo brings i
   expect rain_and_decisions(tab) == spread
   tab.reload()
   expect rain_and_decisions(tab) == spread
+}
+
+fn load_readings(tab: BrowserTab, readings: [Str]) {
+  for step in ["Records", "Load other records"] { tab.click(step) }
+
+  tab.paste("Hand-read record", days_of(readings))
+  for step in ["Reuse the loaded one", "Use these records", "Load them"] { tab.click(step) }
+}
+
+test "a correction lapses when the observer's entry changes, and not when the boundary does" {
+  set_time_limit(2m)
+
+  tab = open_misread()
+  correct(tab, 2, "13.1", reason: "Register has 13.1")
+  read_at(tab, "16:00")
+  expect rain_and_decisions(tab).0 == "10.0 13.1 5.0" and tab.count(css(".lapsed")) == 0
+
+  read_at(tab, "09:00")
+  load_readings(tab, ["10", "130", "5"])
+  expect tab.has_text(css(".lapsed"), "correction to 13.1 mm, 2 Jul 2024")
+  expect rain_and_decisions(tab) == ("10.0 130.0 5.0", ",UNSETTLED,")
+  expect column_of(exported(tab), "note") == ["", "", ""]
+
+  load_readings(tab, ["10", "131", "5"])
+  expect rain_and_decisions(tab) == ("10.0 13.1 5.0", ",Corrected,")
+  expect tab.count(css(".lapsed")) == 0
+}
+
+// The entry for 2 July is mended after it's been corrected, and no search raises that day.
+fn open_with_lapsed_correction() -> BrowserTab {
+  tab = open_misread()
+  correct(tab, 2, "13.1")
+  load_readings(tab, ["10", "13", "5"])
+  tab
+}
+
+test "a lapsed correction's day is unsettled until it's forgotten" {
+  set_time_limit(2m)
+
+  tab = open_with_lapsed_correction()
+  before = exported(tab)
+  expect rain_and_decisions(tab) == ("10.0 13.0 5.0", ",UNSETTLED,")
+  expect column_of(before, "episode") == ["", "Correction", ""]
+  expect tab.texts(css(".box.open")) == ["13.0"] and tab.texts(css(".day-table .badge")) == ["Open"]
+  tab.click("Episodes")
+  expect not tab.has_text(css("main"), "record is ready") and tab.count(css(".band")) == 1
+
+  correct(tab, 2, "13.2")
+  expect rain_and_decisions(tab) == ("10.0 13.2 5.0", ",,") and tab.count(css(".lapsed")) == 0
+  take_back(tab, 2)
+  expect exported(tab) == before
+
+  tab.click("Forget")
+  expect rain_and_decisions(tab) == ("10.0 13.0 5.0", ",,")
+  tab.click("Undo")
+  expect exported(tab) == before
+}
+
+test "a decision about its day's reading replaces a lapsed correction, and a clog's doesn't" {
+  set_time_limit(2m)
+
+  (kind, choice, rain) = each<(Str, Str, Str)>(
+    ("Gauges disagree", "Keep as written", "10.0 131.0 5.0"),
+    ("Clogged funnel", "It's not a clog", "10.0 13.1 5.0"),
+  )
+  tab = open_with_lapsed_correction()
+  tab.click("Episodes")
+  mark(tab, kind, "2024-07-02", "2024-07-02")
+  for step in ["Look at these days", choice, "Settle"] { tab.click(step) }
+
+  expect tab.count(css(".lapsed")) == if kind == "Clogged funnel" { 1 } else { 0 }
+  load_readings(tab, ["10", "131", "5"])
+  expect rain_and_decisions(tab).0 == rain
+}
+
+test "a correction whose day has left the record is listed, and comes back with it" {
+  tab = open_days(["10", "7"], ["10", "7", "5"])
+  correct(tab, 3, "6")
+  read_at(tab, "16:00")
+  expect tab.has_text(css(".lapsed"), "correction to 6.0 mm, 3 Jul 2024")
+  read_at(tab, "09:00")
+  expect rain_and_decisions(tab) == ("10.0 7.0 6.0", ",,Corrected")
+}
+
+test "a correction doesn't clear the mark of a decision that has lapsed" {
+  set_time_limit(2m)
+
+  tab = open_with_lapsed_spread()
+  correct(tab, 3, "2")
+  read_at(tab, "09:00")
+  expect rain_and_decisions(tab) == ("5.0 0.0 2.0 3.0 5.0", ",UNSETTLED,UNSETTLED,UNSETTLED,")
+  take_back(tab, 3)
+  expect rain_and_decisions(tab).0 == "5.0 1.0 1.0 1.0 5.0"
 }

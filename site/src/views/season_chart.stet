@@ -30,9 +30,8 @@ pub view SeasonChart() {
   live top = round_top(scale.tallest(@shown, @shown_values))
 
   // One that the search raises again has its band already.
-  live lapsed_episodes: List<Episode> = study.found.lapsed
-    .map(decision => decision.episode)
-    .filter(lapsed => not study.found.items.any(item => item.episode == lapsed))
+  live lapsed_episodes: List<Episode> =
+    lapsed_stretches().filter(lapsed => not study.found.items.any(item => item.episode == lapsed))
 
   <section class="sheet season" aria-label="Both gauges, day by day">
     <header>
@@ -78,6 +77,14 @@ pub view SeasonChart() {
       </div>
     }
   </section>
+}
+
+// A lapsed correction is shaded as a disagreement on its one day.
+fn lapsed_stretches() -> List<Episode> {
+  decided = study.found.lapsed.map(decision => decision.episode)
+  corrected = study.found.lapsed_corrections
+    .map(correction => Episode { kind: :mismatch, first: correction.date, last: correction.date })
+  decided + corrected.filter(episode => not decided.has(episode))
 }
 
 fn start_around(current: Episode?) -> Int {
