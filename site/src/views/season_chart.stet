@@ -47,7 +47,10 @@ pub view SeasonChart() {
         }
       </div>
       <div class="plot">
-        <span class="half-name upper">"Hand-read"</span>
+        <span class="half-name upper">
+          // A typed figure mustn't pass for the observer's.
+          if @shown.any(day => day.correction is not none) { "Daily record" } else { "Hand-read" }
+        </span>
         <span class="half-name lower">"Automatic"</span>
         for i, day in @shown key day.date {
           <Column day={day} value={@shown_values[i]} top={@top} is_first={i == 0}/>
@@ -82,8 +85,12 @@ pub view SeasonChart() {
 // A lapsed correction is shaded as a disagreement on its one day.
 fn lapsed_stretches() -> List<Episode> {
   decided = study.found.lapsed.map(decision => decision.episode)
-  corrected = study.found.lapsed_corrections
-    .map(correction => Episode { kind: :mismatch, first: correction.date, last: correction.date })
+  corrected = study.found.lapsed_corrections.map(correction => Episode {
+    kind: :mismatch,
+    first: correction.date,
+    last: correction.date,
+  })
+
   decided + corrected.filter(episode => not decided.has(episode))
 }
 
@@ -175,5 +182,5 @@ fn tip(day: Day, value: Value) -> Text {
   written = words.depth(day.written, is_trace: day.is_trace)
   gauges = "{words.short_date(day.date)}: hand-read {written}, automatic {words.logged(day)}"
   if value == values.as_written(day) { return gauges }
-  "{gauges}, settled as {words.settled(value)}"
+  "{gauges}, {if value.origin is :corrected { "corrected to" } else { "settled as" }} {words.settled(value)}"
 }

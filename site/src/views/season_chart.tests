@@ -1,5 +1,5 @@
 import test_tabs { BrowserTab, css }
-import ../helpers { hourly_text, manual_text, open_allowing_two, open_station, open_with }
+import ../helpers { correct, hourly_text, manual_text, open_allowing_two, open_station, open_with }
 
 with test_tabs
 
@@ -63,4 +63,18 @@ test "a floor is drawn to scale, and neither as a total nor as a gap" {
   expect tab.texts(css(".season .keyed[data-tone='at_least']")) == ["At least (≥)"]
   expect tab.attribute(css(".day[data-date='2024-07-03']"), "data-tip")
     == "3 Jul: hand-read 0.0 mm, automatic ≥ 0.0 mm"
+}
+
+test "a typed figure is drawn to scale, and as neither gauge's" {
+  tab = open_station()
+  expect tab.texts(css(".half-name")) == ["Hand-read", "Automatic"]
+  correct(tab, 8, "50")
+  tab.click("Episodes")
+  expect tab.texts(css(".half-name")) == ["Daily record", "Automatic"]
+  expect style_of(tab, "08", ".upper .bar[data-tone='corrected']") == "height: 50%;"
+  expect style_of(tab, "08", ".outline") == "height: 20.5%;"
+  expect style_of(tab, "08", ".lower .bar") == "height: 20%;"
+  expect tab.texts(css(".season .keyed[data-tone='corrected']")) == ["Corrected"]
+  expect tab.attribute(css(".day[data-date='2024-07-08']"), "data-tip")
+    == "8 Jul: hand-read 20.5 mm, automatic 20.0 mm, corrected to 50.0 mm"
 }
