@@ -60,10 +60,10 @@ fn explain(value: Value, day: Day, source: Day) -> Text {
       :scaled(percent) = source.trust else panic("only a scaled gauge gives a scaled value")
       "The logger's {words.depth(source.automatic)}, taken as {percent}% of the rain"
     }
-    :corrected if day.written is none => "Corrected by hand, where the observer had no reading"
+    :corrected if day.written is none => "Typed as a correction, where the observer had no reading"
     :corrected => {
       entry = words.depth(day.written, is_trace: day.is_trace)
-      "Corrected by hand, where the observer wrote {entry} on {line}"
+      "Typed as a correction, where the observer wrote {entry} on {line}"
     }
     :missing => if source.written is none { "No reading" } else { "Entry moved or set aside" }
   }

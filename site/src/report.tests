@@ -112,7 +112,7 @@ test "a corrected day has its own origin, and says what the observer wrote" {
     "",
     "corrected",
     "2024-07-01",
-    "Corrected by hand, where the observer {entry}",
+    "Typed as a correction, where the observer {entry}",
     cell,
     "12.8",
   ]

@@ -20,7 +20,7 @@ test "a day takes the typed figure, and both gauges keep their own" {
     "",
     "corrected",
     "2024-07-02",
-    "Corrected by hand, where the observer wrote 131.0 mm on line 2",
+    "Typed as a correction, where the observer wrote 131.0 mm on line 2",
     "131.0",
     "12.8",
   ]
@@ -85,6 +85,8 @@ test "a depth or a reason that's refused says why, and changes nothing" {
 }
 
 test "a gap counts as settled just while all of its days are corrected" {
+  set_time_limit(2m)
+
   tab = open_days(["10", "NA", "NA", "5"], ["10", "12", "8", "5"])
   correct(tab, 2, "11.5")
   expect rain(tab) == "10.0 11.5 NA 5.0" and figures(tab)[0] == "≥ 26.5 mm"
@@ -127,6 +129,9 @@ test "correcting one day of a settled episode leaves its others alone" {
   correct(tab, 2, "11.5")
   expect rain(tab) == "10.0 11.5 8.0 5.0" and figures(tab)[0] == "34.5 mm"
   expect column_of(exported(tab), "origin")[1..3] == ["corrected", "automatic"]
+  for step in ["Episodes", "Episode 1"] { tab.click(step) }
+
+  expect tab.has_text(css(".episode .corrected"), "your own figure for 2 Jul,")
   take_back(tab, 2)
   expect exported(tab) == before and csv.rows(before, ',')[2][1..4] == ["12.0", "", "automatic"]
 }

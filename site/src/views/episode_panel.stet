@@ -22,6 +22,7 @@ pub view EpisodePanel(item: Item) {
   live span = study.found.days_of(item.episode) else []
   live usual_catch = catches.usual(study.found.days)
   live lost_hours = stories.lost_hours(@span)
+  live corrected = @span.filter_map(day => words.short_date(try day.correction?.date))
   live remedy =
     item.decision?.remedy else if_possible(item.episode.kind, @picked else item.suggestion, @span)
   live outcome = @remedy.map(chosen => preview(item.episode.kind, chosen, @span))
@@ -53,6 +54,11 @@ pub view EpisodePanel(item: Item) {
     </p>
     if not @lost_hours.is_empty() { <p class="lost-hours muted">{@lost_hours}</p> }
     <DayStrip episode={episode} outcome={@outcome else []}/>
+    if episode.kind is not :clog and not item.is_corrected and not @corrected.is_empty() {
+      <p class="corrected muted">
+        "The daily record has your own figure for {@corrected.join(", ")}, whatever is chosen here."
+      </p>
+    }
     if @remedy is some(:spread | :spread_evenly | :spread_lost_hours) and @outcome is some(shares) {
       <p class="sum">{addition(shares)}", exactly as recorded."</p>
     }
