@@ -178,6 +178,20 @@ test "work that was saved before there was an allowance opens with the same valu
   expect column_of(exported(tab), "rain_mm").join(" ") == "10.0 33.0 33.0 33.0 5.0"
 }
 
+test "work that was saved before there were corrections opens with the same decisions" {
+  boundary = `{"reading_time":540,"dating":"day_of_reading","stamping":"hour_end","lead":0}`
+  decision = `{"episode":{"kind":"skipped","first":19906,"last":19906},"remedy":"fill","seen":[{"short":{"lost_hours":1,"caught":120},"usable_floor":120}],"note":"Away"}`
+  ledger = `{"decisions":[` + decision + `],"open_clogs":[],"remnants":[]}`
+  work = `{"boundary":` + boundary + `,"ledger":` + ledger + `,"allowance":2}`
+  tab = open_with(days_of(["10", "NA", "5"]), hours_of(["10", "12 lost 1", "5"]))
+  tab.store(:unsent, "work", `{"on_example":` + work + `,"on_own":` + work + `}`)
+  tab.reload()
+  expect tab.is_visible("1 of 1 settled") and tab.count(css(".lapsed")) == 0
+  text = exported(tab)
+  expect column_of(text, "rain_mm") == ["10.0", "12.0", "5.0"]
+  expect column_of(text, "note") == ["", "Away", ""]
+}
+
 test "a decision that can't be saved isn't lost in silence" {
   tab = open_tab("/")
   tab.click("Settle")

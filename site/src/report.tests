@@ -132,3 +132,53 @@ test "a correction outranks a decision on its day, and its reason comes after th
   row = rows_of([day], decided)[0]
   expect row[1..4] == ["0.0", "yes", "corrected"] and row[11] == "Doubtful; Register"
 }
+
+type Entry = Int where 0 <= it < 4
+type Change = settle(Place, Place, Remedy) | type_in(Place, Entry) | retype(Place, Entry)
+
+const entries: List<Tenths?> = [none, 0, 300, 900]
+const typed_depths: List<Text> = ["T", "0", "30", "45"]
+
+fn tenths_of(cell: Str) -> Int {
+  cell.replace(".", "").to_int() else panic("that isn't a depth")
+}
+
+// Nothing is refused here, so spreads and corrections meet in either order.
+test "spreads add up among corrections, and taking one back leaves the file as it was" (
+  changes: List<Change>,
+  place: Place,
+  depth: Entry,
+) {
+  var paired = List.filled_by(6, i => Day {
+    date: july_1 + i,
+    written: if i % 3 == 2 { 900 } else { none },
+    automatic: 300,
+  })
+
+  var decided = Ledger()
+  for change in [Change.settle(0, 2, :spread), :settle(3, 5, :spread_evenly)].list() + changes {
+    match change {
+      :settle(one, other, remedy) => {
+        (first, last) = (min(one, other), max(one, other))
+        episode = Episode { kind: :lumped, first: july_1 + first, last: july_1 + last }
+        decided.settle(Decision { episode, remedy, seen: ledger.seen_in(paired[first..last + 1]) })
+      }
+      :type_in(i, entry) => correct(edit decided, paired[i], typed_depths[entry])
+      :retype(i, entry) => paired[i].written = entries[entry]
+    }
+
+    rows = rows_of(paired, decided)
+    for decision in decided.decisions {
+      span = rows[decision.episode.first - july_1..decision.episode.last - july_1 + 1]
+      if span.any(row => row[3].starts_with("spread")) {
+        expect span.sum(row => tenths_of(row[1])) == tenths_of(span[span.size - 1][6])
+      }
+    }
+
+    if decided.corrections.standing_on(paired[place]) is not none { continue }
+    correct(edit decided, paired[place], typed_depths[depth])
+    expect rows_of(paired, decided)[place][3] == "corrected"
+    decided.corrections.take_back(paired[place])
+    expect rows_of(paired, decided) == rows
+  }
+}
