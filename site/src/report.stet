@@ -30,6 +30,11 @@ pub fn lines(found: Survey) -> List<Line> {
     if found.has_lapsed_on(line.day.date) { line.is_open() }
   }
 
+  // Nor does the day of a lapsed correction.
+  claim every line in result {
+    if found.lapsed_corrections.any(it => it.date == line.day.date) { line.is_open() }
+  }
+
   List.filled_by(found.days.size, i => {
     (day, value) = (found.days[i], found.values[i])
     source = found.days[value.source - found.days[0].date]
@@ -133,6 +138,12 @@ fn as_table(found: Survey, boundary: Boundary, minute: Minute) -> List<List<Text
   claim every i in 1..result.size { tells(result[i], found.days[i - 1], found.values[i - 1]) }
   claim every i in 1..result.size {
     if found.has_lapsed_on(found.days[i - 1].date) { result[i][10].contains("UNSETTLED") }
+  }
+
+  claim every i in 1..result.size {
+    if found.lapsed_corrections.any(it => it.date == found.days[i - 1].date) {
+      result[i][10].contains("UNSETTLED")
+    }
   }
 
   [headings] + lines(found).map(line => row_for(line, boundary, minute))

@@ -44,6 +44,8 @@ pub table Refusal | message: Str {
 }
 
 pub fn read(day: Day, depth: Str, reason: Str) -> Correction {
+  claim if succeeds { result.was_made_on(day) and not reason.is_blank() }
+
   typed = read_depth(unicode.trim(depth))
   if reason.is_blank() { fail Refusal.no_reason }
   Correction {
@@ -81,24 +83,47 @@ pub fn Corrections.latest(self, date: Int) -> Correction? {
 }
 
 pub fn Corrections.standing_on(self, day: Day) -> Correction? {
+  // Nothing about the day counts but the observer's entry.
+  claim result
+    == if @latest(day.date) is some(it)
+        and it.written == day.written
+        and it.was_trace == day.is_trace {
+          some(it)
+        } else {
+          none
+        }
+
   correction = try @latest(day.date)
   if correction.was_made_on(day) { correction } else { none }
 }
 
 // The latest corrections whose entries have changed, or whose days have left the record.
 pub fn Corrections.lapsed(self, all: [Day]) -> List<Correction> {
+  claim every date: Int {
+    if @latest(date) is some(correction) { result.has(correction) == not correction.stands_in(all) }
+  }
+
   dates = Set.of(@made.map(correction => correction.date))
   dates.keys().filter_map(date => @latest(date)).filter(correction => not correction.stands_in(all))
 }
 
 pub fn Corrections.correct(edit self, day: Day, take correction: Correction) {
   require correction.was_made_on(day)
+  claim @standing_on(day) == correction
+  claim every date: Int { date == day.date or @latest(date) == (old self).latest(date) }
+  claim if (old self).standing_on(day) is none { @made == old @made + [correction] }
 
   @take_back(day)
   @made.push(correction)
 }
 
 pub fn Corrections.take_back(edit self, day: Day) {
+  // This undoes `correct` exactly, even over a correction that had lapsed.
+  spec before = old @made
+  claim if before.last() is some(last) and last.was_made_on(day) {
+    @made == before[..before.size - 1]
+  }
+
   at = @made.find_last_where(correction => correction.date == day.date) else return
   if @made[at].was_made_on(day) { _ = @made.remove(at) }
 }
@@ -109,6 +134,9 @@ pub fn Corrections.forget(edit self, date: Int) {
 
 // Once a day's reading has been decided again, a correction that had lapsed can't come back.
 pub fn Corrections.keep_only_standing(edit self, day: Day) {
+  claim @latest(day.date) == (old self).standing_on(day)
+  claim every date: Int { date == day.date or @latest(date) == (old self).latest(date) }
+
   standing = @standing_on(day)
   @forget(day.date)
   if standing is some(correction) { @made.push(correction) }

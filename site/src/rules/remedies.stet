@@ -154,6 +154,10 @@ pub fn apply(remedy: Remedy, span: [Day]) -> List<Value> {
 // Whether a correction would take the place of a different share, so that a spread didn't add up.
 pub fn is_upset(remedy: Remedy, given: [Value], span: [Day]) -> Bool {
   require given.size == span.size
+  claim result
+    == (remedy is :spread | :spread_evenly | :spread_lost_hours and any i, share in given {
+      span[i].correction is some(correction) and share.amount != correction.depth.amount()
+    })
 
   if remedy is not :spread | :spread_evenly | :spread_lost_hours { return false }
   for i, share in given {

@@ -49,8 +49,81 @@ spec fn strikes_out(decision: Decision, all: [Day]) -> Bool {
 
 // The daily record.
 pub fn of(all: [Day], ledger: Ledger) -> List<Value> {
+  claim result.size == all.size
+  claim every i, value in result { is_traceable(value, all[i], all) }
+
+  // A corrected day has the typed figure, and it passes for neither gauge's.
+  claim every i, value in result {
+    if all[i].correction is some(correction) {
+      value.origin is :corrected
+        and value.amount == correction.depth.amount()
+        and value.is_trace == (correction.depth is :trace)
+        and value.source == all[i].date
+    }
+  }
+
+  // Every other day is as the decisions leave it, so it's dry only on evidence.
+  spec uncorrected = reconcile(all, ledger)
+  claim every i, value in result {
+    if all[i].correction is none {
+      value == uncorrected[i]
+        and value.origin is not :corrected
+        and (value.amount != 0 or is_dry_on_evidence(value, all[i], all))
+        and values.respects_lost_hours(value, all[i])
+    }
+  }
+
+  // Each spread that's in force still adds up, whatever has been corrected.
+  claim every decision in ledger.decisions {
+    if decision.remedy is :spread | :spread_evenly | :spread_lost_hours
+        and outcome(decision, all) is not none {
+      (first, last) = (decision.episode.first - all[0].date, decision.episode.last - all[0].date)
+      values.exact_rain_in(result[first..last + 1]) == all[last].written
+    }
+  }
+
   decided = reconcile(all, ledger)
-  List.filled_by(all.size, i => values.corrected(all[i]) else decided[i])
+  series = List.filled_by(all.size, i => values.corrected(all[i]) else decided[i])
+  prove every decision in ledger.decisions {
+    if decision.remedy is :spread | :spread_evenly | :spread_lost_hours
+        and outcome(decision, all) is not none {
+      (first, last) = (decision.episode.first - all[0].date, decision.episode.last - all[0].date)
+      values.exact_rain_in(series[first..last + 1]) == all[last].written
+    }
+  } by {
+    spread_survives(series, decided, decision, all)
+  }
+
+  series
+}
+
+// A spread is only in force while each of its corrected days is corrected to its share.
+proof fn spread_survives(series: [Value], decided: [Value], decision: Decision, all: [Day]) {
+  require series.size == all.size and decided.size == all.size
+  require every i, value in series { value == (values.corrected(all[i]) else decided[i]) }
+  require carries_out(decided, decision, all)
+
+  spec is_spread = decision.remedy is :spread | :spread_evenly | :spread_lost_hours
+  claim if is_spread and outcome(decision, all) is not none {
+    (first, last) = (decision.episode.first - all[0].date, decision.episode.last - all[0].date)
+    values.exact_rain_in(series[first..last + 1]) == values.exact_rain_in(decided[first..last + 1])
+  }
+
+  if is_spread and outcome(decision, all) is some(given) {
+    (first, end) = (decision.episode.first - all[0].date, decision.episode.last - all[0].date + 1)
+    prove given.size == end - first and 0 <= first and end <= all.size
+    prove every i in 0..given.size { decided[first + i] == given[i] }
+    prove every i in 0..given.size { series[first + i].amount == given[i].amount }
+    same_rain(series[first..end], decided[first..end])
+  }
+}
+
+proof fn same_rain(one: [Value], other: [Value]) {
+  require one.size == other.size
+  require every i, value in one { value.amount == other[i].amount }
+  claim values.exact_rain_in(one) == values.exact_rain_in(other)
+
+  if one.size > 0 { same_rain(one[1..], other[1..]) }
 }
 
 // The record as the decisions leave it, before any day is corrected.

@@ -78,7 +78,7 @@ pub fn of(paired: [Day], decided: Ledger) -> Survey {
       if item.is_clog_on(day.date)
           and item.decision?.remedy == Remedy.scale_gauge
           and day.is_short() {
-        result.values[i].origin is :observer | :moved | :spread_evenly | :missing
+        result.values[i].origin is :observer | :moved | :spread_evenly | :corrected | :missing
       }
     }
   }
@@ -107,6 +107,22 @@ pub fn of(paired: [Day], decided: Ledger) -> Survey {
   }
 
   claim every remnant in decided.remnants { result.lapsed.has(remnant) }
+
+  // A correction is in force just while the observer's entry is the same, and is otherwise listed.
+  claim every i, day in result.days { day.correction == decided.corrections.standing_on(paired[i]) }
+  claim every date: Int {
+    if decided.corrections.latest(date) is some(correction) {
+      result.days.any(day => day.correction == correction)
+        or result.lapsed_corrections.has(correction)
+    }
+  }
+
+  // Corrections settle nothing but a gap or a disagreement, and only when they cover all of it.
+  claim every item in result.items {
+    if item.decision is none {
+      item.is_corrected == is_all_corrected(item.episode, result.days)
+    }
+  }
 
   clog_items = survey_clogs(paired, decided)
   judged = with_trust(paired, clog_items)
@@ -144,6 +160,11 @@ spec fn Item.is_clog_on(self, date: Int) -> Bool {
   @episode.kind is :clog and @episode.first <= date <= @episode.last
 }
 
+spec fn is_all_corrected(episode: Episode, all: [Day]) -> Bool {
+  span = episode.days_in(all) else return false
+  episode.kind is :mismatch | :skipped and every day in span { day.correction is not none }
+}
+
 // Whether a day's trust is what a verdict on its clog calls for.
 spec fn fits(verdict: Remedy?, trust: Trust) -> Bool {
   remedy = verdict else return trust is :suspected
@@ -176,7 +197,7 @@ fn survey_clogs(paired: [Day], decided: Ledger) -> List<Item> {
   }
 
   claim are_consistent(result)
-  claim every item in result { item.episode.kind is :clog }
+  claim every item in result { item.episode.kind is :clog and not item.is_corrected }
   claim every decision in decided.decisions {
     if decision.episode.kind is :clog and decision.stands_on(paired) {
       result.has(settled(decision))
@@ -199,6 +220,10 @@ fn likely_slips(paired: [Day]) -> List<Episode> {
 fn survey_readings(judged: [Day], decided: Ledger, clogged: [Episode]) -> List<Item> {
   claim every item in result { item.episode.kind is not :clog }
   claim every item in result {
+    if item.decision is none { item.is_corrected == is_all_corrected(item.episode, judged) }
+  }
+
+  claim every item in result {
     if item.decision is some(decision) {
       decided.decisions.has(decision) and series.outcome(decision, judged) is not none
     }
@@ -213,7 +238,7 @@ fn survey_readings(judged: [Day], decided: Ledger, clogged: [Episode]) -> List<I
   pairs = expectations(judged, clogged)
   slipped = slips.find(pairs, taken)
   others = leftovers.find(pairs, taken + clogged + slipped.map(finding => finding.episode))
-  standing.map(settled) + slipped.map(open) + others.map(it => open_or_corrected(it, judged))
+  standing.map(settled) + (slipped + others).map(finding => open_or_corrected(finding, judged))
 }
 
 fn settled(decision: Decision) -> Item { Item { episode: decision.episode, decision } }

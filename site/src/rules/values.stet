@@ -100,7 +100,7 @@ pub spec fn exact_rain_written(all: [Day]) -> Int { all.sum(day => Int(day.writt
 
 // The part of the rain that comes from the observer's readings.
 pub spec fn observed_rain_in(values: [Value]) -> Int {
-  values.sum(value => if value.origin is :automatic | :scaled | :at_least {
+  values.sum(value => if value.origin is :automatic | :scaled | :at_least | :corrected {
     0
   } else {
     Int(value.amount else 0)
