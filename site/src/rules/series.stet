@@ -111,19 +111,8 @@ proof fn spread_survives(series: [Value], decided: [Value], decision: Decision, 
 
   if is_spread and outcome(decision, all) is some(given) {
     (first, end) = (decision.episode.first - all[0].date, decision.episode.last - all[0].date + 1)
-    prove given.size == end - first and 0 <= first and end <= all.size
-    prove every i in 0..given.size { decided[first + i] == given[i] }
     prove every i in 0..given.size { series[first + i].amount == given[i].amount }
-    same_rain(series[first..end], decided[first..end])
   }
-}
-
-proof fn same_rain(one: [Value], other: [Value]) {
-  require one.size == other.size
-  require every i, value in one { value.amount == other[i].amount }
-  claim values.exact_rain_in(one) == values.exact_rain_in(other)
-
-  if one.size > 0 { same_rain(one[1..], other[1..]) }
 }
 
 // The record as the decisions leave it, before any day is corrected.
