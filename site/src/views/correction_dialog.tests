@@ -101,6 +101,7 @@ test "a gap counts as settled just while all of its days are corrected" {
   expect tab.is_visible("1 of 1 settled") and tab.is_visible("Every episode is settled")
   tab.click("No reading, 2–3 Jul 2024, settled")
   expect tab.is_visible("Settled: Corrected") and tab.count(css(".band.settled")) == 1
+  expect tab.count(css(".choices")) == 0
   expect tab.texts(css(".strip .outcome td[data-tone='corrected']")) == ["11.5", "0.0"]
   expect tab.texts(css(".strip .written td:not(.neighbor)")) == ["missing", "missing"]
 

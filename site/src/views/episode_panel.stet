@@ -27,6 +27,9 @@ pub view EpisodePanel(item: Item) {
     item.decision?.remedy else if_possible(item.episode.kind, @picked else item.suggestion, @span)
   live outcome = @remedy.map(chosen => preview(item.episode.kind, chosen, @span))
 
+  // Corrections don't replace a decision that has lapsed, so there has to be a way to make another.
+  live has_lapsed = study.found.lapsed.any(decision => decision.episode.clashes_with(item.episode))
+
   episode = item.episode
 
   if @span.is_empty() { return }
@@ -62,11 +65,10 @@ pub view EpisodePanel(item: Item) {
     if @remedy is some(:spread | :spread_evenly | :spread_lost_hours) and @outcome is some(shares) {
       <p class="sum">{addition(shares)}", exactly as recorded."</p>
     }
+    if item.is_corrected { <CorrectedVerdict/> }
     if item.decision is some(decision) {
       <Verdict decision={decision}/>
-    } else if item.is_corrected {
-      <CorrectedVerdict/>
-    } else {
+    } else if item.is_open() or @has_lapsed {
       <DecisionForm item={item} span={@span} picked={@remedy} on.pick={@picked = value}/>
     }
   </article>

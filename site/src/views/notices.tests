@@ -186,3 +186,17 @@ test "a correction doesn't clear the mark of a decision that has lapsed" {
   take_back(tab, 3)
   expect rain_and_decisions(tab).0 == "5.0 1.0 1.0 1.0 5.0"
 }
+
+test "a lapsed decision can be made again on an episode that corrections have settled" {
+  set_time_limit(2m)
+
+  tab = open_misread()
+  for step in ["Keep as written", "Settle"] { tab.click(step) }
+
+  load_readings(tab, ["10", "130", "5"])
+  correct(tab, 2, "13")
+  expect rain_and_decisions(tab) == ("10.0 13.0 5.0", ",Corrected; UNSETTLED,")
+  for step in ["Episodes", "Episode 1", "Keep as written", "Settle"] { tab.click(step) }
+
+  expect rain_and_decisions(tab) == ("10.0 13.0 5.0", ",Keep as written,")
+}
