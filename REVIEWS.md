@@ -84,3 +84,93 @@ These look deliberate, or README.md names them, but each could hurt a user.
   non-ASCII spaces, Ctrl+Z and J in the dialog, a cleared reading time, and a logger reset to 1970.
 - Thirty years of hours. Opening the file took 9 s, and settling, correcting and exporting each took
   under a second. Once that file is open, each letter typed in "Station" takes about 1.5 s.
+
+## 9 January 2027, second review, at f416deb
+
+The code is the same, so the bugs above stand. This review looked at the searches, the advice on the
+boundary, and records that are loaded again as they grow. Figures are laid out as above, and every
+result was seen on the released page, in Chromium.
+
+### Bugs, worst first
+
+**4. A swap hides whatever is wrong with the days between its two dates.**
+
+- *Input:* hand 10, 0, 131, NA, 40, 5 and logger 10, 40, 12.8, 20, 0, 5. Take the suggested swap.
+- *Right:* "Gauges disagree" on 3 July and "No reading" on 4 July, by README.md's table. The swap
+  touches neither day, and both are raised if the 0 and the 40 are written on their right dates.
+- *Seen:* the swap is the only episode, and then the record is called ready. 131.0 goes out as
+  settled by "Swap the two dates". 4 July can't be filled, since marking it is refused with "Some of
+  these days are already settled".
+- *Input:* hand 40, 10, 131, 10, NA, 10, 0, 10, 10, 0 and logger 0, 10, 12.8, 10, 20, 10, 25, 10,
+  10, 40. Mark 1–10 July as a wrong date, and swap.
+- *Seen:* the open episodes on 3, 5 and 7 July vanish. 7 July goes out as a settled dry day, beside
+  the logger's 25.0.
+
+**5. Loading the next readings after filling a gap counts its rain twice, with no warning.**
+
+- *Input:* hand 10 and logger 10, 18, 20, as when the observer is still away. Take the suggested
+  fill. Then load the longer records, hand 10, NA, NA, 100, 5 and logger 10, 18, 20, 62, 5.
+- *Right:* "Several days as one" on 2–4 July, since the 100 follows blanks and is exactly the gauge's
+  sum. Loaded afresh, these records raise it, and the total is 115.0 mm.
+- *Seen:* nothing is raised or lapses, and the record is called ready. The days are 10, 18, 20, 100
+  and 5, for 153.0 mm. README.md says that a fill can count a storm twice, but this reading didn't
+  exist when the fill was chosen, and the page never asks about it.
+
+**6. A clog is no longer found once it lasts for half of the wet days.**
+
+- *Input:* hand is 20 for 13 days, then NA, 0, 20. The logger is 20 for 6 days, 14 for 7 days, then
+  35, 0, 20. Take each suggestion.
+- *Right:* a clog. The gauge drops from 100% to a steady 70% and recovers, which is what SPEC.md asks
+  the page to find. With one 14 fewer (20 for 7 days, 14 for 6) it's found, and 14 July is 50.0.
+- *Seen:* only "No reading" is raised. 14 July is filled with 35.0, as `automatic`, and the record is
+  called ready. Thirty wet days at 70% between twelve sound ones are missed too.
+- *Likewise:* with hand 20 for 16 days, and logger 20 for 6 and 10 for 10, the clog is found. But the
+  page says "When it's well, it catches about 85%", though it caught 100% on every sound day.
+
+**7. One lost hour makes the page advise a wrong boundary, which then hides a mistyped reading.**
+
+- *Input:* hand is 20 for 14 days, but 131 on 6 July. The logger is 20, but 12.8 on 6 July, and has
+  no line for 2024-07-06 10:00.
+- *Right:* no advice. Every day that has a total at both 09:00 and 10:00 has the same one, so 10:00
+  fits no better. There's no advice if that dry hour has its line.
+- *Seen:* every screen says "The gauges agree better if the reading is taken at 10:00", and the chart
+  gives 0.00 mm a day against 9.85. After "Use that boundary", 6 July has no total and its episode is
+  gone. The page says "Nothing needs settling", and 131.0 goes out with no `UNSETTLED`.
+- Ten made-up seasons of 122 days, with rain at all hours, each had one slipped point and the next
+  hour lost. All ten got this advice and lost the true episode. Seven gained false ones.
+
+**8. A month of readings entered a day late is moved but for its last, which is then counted twice.**
+
+- *Input:* the logger is 10, 30, 0 nine times, then 10, 30, 20, 9, 0, 0. Hand is 0, then the logger's
+  first 31 figures, then 0. Take the suggested move.
+- *Right:* a move over 1 July – 1 August, for 429.0 mm. README.md says that a run of up to 31 is
+  found. A run of 30 is.
+- *Seen:* the move ends on 31 July, which takes the logger's 9.0. The observer's 9.0 stays on
+  1 August, against the logger's 0.0. The total is 438.0 mm, and the record is called ready.
+
+### For the owner to decide
+
+8. **Should "Gauges disagree" go by the figures as they're shown?** README.md's table says that it
+   does, but it allows for the usual catch. After six days of 20 against 17, a day of 100 against 52
+   isn't raised. After six of 20 against 21, nor is 0.0 against 5.0.
+9. **Should a trace keep its flag?** `2024-07-02,0.0,T` is exported as plain dry, and isn't listed. A
+   date that's given as both `0` and `T` takes whichever comes first. Spreading hand NA, T, 50 by
+   logger 20, 0, 30 also turns the trace into a plain 0.0.
+10. **Should a clog take in the reading that ends its last gap?** Hand 20, 20, 20, 20, NA, 40, 20 and
+    logger 6, 6, 6, 6, 6, 6, 20 has a clog that ends on 5 July. Scale it and spread the 40, and two
+    days on which the logger caught the same get 30.8 and 9.2.
+11. **Should the date that a swap leaves blank be offered the gauge's figure?** Hand 10, NA, 7, 40, 5
+    and logger 10, 40, 7, 0, 5 leaves 4 July missing, though the logger has all of its hours. A move
+    would fill it. Its explanation is "No reading", beside a `hand_read_mm` of 40.0.
+
+### Tried, with nothing found
+
+- 120 made-up seasons with a known answer, most with one shifted run of under 31 days, one lump or
+  one clog. After taking the suggestions, each shifted run and each lump after blanks matched the
+  truth. Two small lumps after zeros, and one clog, were under the thresholds.
+- A hand-read record of 100 years beside three of hours, with 5,183 episodes. Opening both files took
+  2 s, and each later step under one.
+- Bare and mixed carriage returns, two stations in one paste, the records in each other's boxes, and
+  downloading a file with a byte-order mark after "Reuse the loaded one".
+- A reload straight after loading, full storage, years 2 and 275760 in "Mark an episode", Ctrl+Z and
+  J in the note and the paste box, and the daily record at a phone's width.
