@@ -1,0 +1,60 @@
+// When the record is called ready, and what's still open until then.
+import test_tabs { BrowserTab, css }
+import ../helpers { column_of, exported, mark, open_days, open_misread }
+
+with test_tabs
+
+fn still_open(tab: BrowserTab) -> List<Text> {
+  tab.click("Episodes")
+  entry = ".queue li:not(:has(.settled))"
+  (kinds, dates) = (tab.texts(css("{entry} strong")), tab.texts(css("{entry} small")))
+  List.filled_by(kinds.size, i => "{kinds[i]}, {dates[i]}")
+}
+
+fn column(tab: BrowserTab, name: Str) -> Text { column_of(exported(tab), name).join(",") }
+
+fn settle(tab: BrowserTab, episode: Str, choice: Str) {
+  for step in ["Episodes", episode, choice, "Settle"] { tab.click(step) }
+}
+
+test "a disagreement is open again once a marked clog is said not to be one" {
+  tab = open_misread()
+  mark(tab, "Clogged funnel", "2024-07-01", "2024-07-03")
+  for step in ["Look at these days", "It's not a clog", "Settle"] { tab.click(step) }
+
+  expect still_open(tab) == ["Gauges disagree, 2 Jul 2024"]
+}
+
+test "a mistyped reading in a clog is raised once the gauge is trusted or scaled" {
+  set_time_limit(2m)
+
+  var readings = List<Str>.filled(13, "20"), logged = List<Str>.filled(13, "20")
+  readings[8] = "131"
+  logged.replace_range(6, 11, ["14", "14", "12.8", "14", "14"])
+  (verdict, figure, origin) = each<(Str, Str, Str)>(
+    ("It's not a clog", "12.8", "automatic"),
+    ("Scale the gauge up", "18.3", "scaled"),
+  )
+  tab = open_days(readings, logged)
+  settle(tab, "Clogged funnel, 7–11 Jul 2024", verdict)
+  expect still_open(tab) == ["Gauges disagree, 9 Jul 2024"]
+  expect column_of(exported(tab), "decision")[7..9] == [verdict, "{verdict}; UNSETTLED"]
+
+  settle(tab, "Gauges disagree, 9 Jul 2024", "Use the gauge's figure")
+  text = exported(tab)
+  expect column_of(text, "rain_mm")[8] == figure and column_of(text, "origin")[8] == origin
+}
+
+test "a zero against 5 mm or more is raised even when the gauge is rejected" {
+  tab = open_days(["50", "50", "0", "50", "50"], ["5", "5", "8", "5", "5"])
+  settle(tab, "Clogged funnel, 1–5 Jul 2024", "Don't use the gauge")
+  expect still_open(tab) == ["Gauges disagree, 3 Jul 2024"]
+}
+
+test "equal figures don't disagree once their days are said not to be a clog" {
+  tab = open_days(["20", "20", "30", "20"], ["12", "12", "30", "12"])
+  mark(tab, "Clogged funnel", "2024-07-01", "2024-07-04")
+  for step in ["Look at these days", "It's not a clog", "Settle"] { tab.click(step) }
+
+  expect still_open(tab) == [] and tab.has_text(css("main"), "record is ready")
+}
