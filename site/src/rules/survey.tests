@@ -260,6 +260,45 @@ test "settling one episode leaves the list as it was" (
   }
 }
 
+// The sound days at the end hold the usual catch at 100%, whatever the drawn ones are.
+fn with_sound_days(depths: [(Depth, Depth, Bool)]) -> List<Day> {
+  sound = List<(Depth, Depth, Bool)>.filled(24, (:medium, :medium, false))
+  days_from(depths.first_items(17).list() + sound)
+}
+
+// README.md's thresholds for "Gauges disagree".
+fn is_far_from(written: Int, figure: Int) -> Bool {
+  if written == 0 { return figure >= 50 }
+  (written - figure).abs() >= 100 and min(written, figure) * 10 <= max(written, figure) * 6
+}
+
+test "whatever the verdicts, a reading is judged by the figure that the gauge can supply" (
+  depths: List<(Depth, Depth, Bool)>,
+  verdicts: List<(Place, Place)>,
+) {
+  paired = with_sound_days(depths)
+  var decided = Ledger()
+  remedy = each(Remedy.trust_gauge, :scale_gauge, :reject_gauge)
+  for (one, other) in verdicts {
+    (first, last) = (min(one, other), max(one, other))
+    seen = ledger.seen_in(paired[first..last + 1])
+    decided.settle(Decision { episode: Episode { kind: :clog, first, last }, remedy, seen })
+  }
+
+  found = of(paired, decided)
+  for day in found.days {
+    written = day.written else continue
+    raised = found.items_on(day.date).map(item => item.episode.kind)
+    if raised.any(kind => kind is :wrong_date | :lumped) { continue }
+    if day.stand_in() is some(figure) {
+      expect raised.has(:mismatch) == is_far_from(written, figure)
+    }
+
+    // No clog can explain rain in the gauge on a dry day.
+    if written == 0 and (day.logged() else 0) >= 50 { expect raised.has(:mismatch) }
+  }
+}
+
 // Sixty days of random weather, on which the gauges are within 8% of each other. Days 20 to 29 are
 // wet, so that whatever is planted there leaves a mark.
 fn clean_season(seed: u16) -> List<Day> {
