@@ -8,7 +8,7 @@ const least_false_dry = 50
 
 const longest_doubtful_lump = 10
 
-// Days in `taken` are left out, and a clog in it excuses a low figure from the gauge.
+// Days in `taken` are left out.
 pub fn find(pairs: [Pair], taken: [Episode]) -> List<Finding> {
   claim every finding in result { finding.episode.kind is not :clog }
 
@@ -23,14 +23,13 @@ pub fn find(pairs: [Pair], taken: [Episode]) -> List<Finding> {
 }
 
 fn is_free(pair: Pair, taken: [Episode]) -> Bool {
-  not taken.any(other => other.kind is not :clog and other.covers(pair.date))
+  not taken.any(other => other.covers(pair.date))
 }
 
 fn starting_at(rest: [Pair], taken: [Episode]) -> Finding? {
   date = rest[0].date
   if rest[0].written is none { return gap_at(rest, taken) }
-  is_clogged = taken.any(other => other.kind is :clog and other.covers(date))
-  if not are_far_apart(rest[0], is_clogged) { return none }
+  if not are_far_apart(rest[0]) { return none }
   Finding { episode: Episode { kind: :mismatch, first: date, last: date } }
 }
 
@@ -58,9 +57,11 @@ fn may_hold_earlier_rain(pair: Pair) -> Bool {
   written > expected and not agree(written, expected)
 }
 
-fn are_far_apart(pair: Pair, is_clogged: Bool) -> Bool {
+fn are_far_apart(pair: Pair) -> Bool {
+  // A clog excuses a low figure from the gauge, but can't explain rain on a dry day.
+  if pair.written == 0 and pair.clogged is some(caught) and differ(0, caught) { return true }
   (some(written), some(expected)) = (pair.written, pair.expected) else return false
-  if is_clogged and written > expected { return false }
+  if pair.clogged is not none and written > expected { return false }
 
   // The lost hours could hold any amount, so a floor can only show that a reading is too low.
   if pair.floor is some(floor) {

@@ -14,8 +14,15 @@ const longest_swap = 4
 const longest_run = 31
 
 // `expected` is what the observer should have read, going by the automatic gauge. On a short day,
-// it takes `floor` as though that were the total.
-pub data Pair { date: DayNumber, written: Int?, expected: Int?, floor: Int? = none }
+// it takes `floor` as though that were the total. `clogged` is what the gauge caught on a day of a
+// clog that has no scaled figure.
+pub data Pair {
+  date: DayNumber,
+  written: Int?,
+  expected: Int?,
+  floor: Int? = none,
+  clogged: Int? = none,
+}
 
 // Neighboring gauges differ by up to 2 mm plus 15% with nothing wrong.
 pub fn agree(a: Int, b: Int) -> Bool { (a - b).abs() <= 20 + max(a, b) * 15 / 100 }

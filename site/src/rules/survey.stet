@@ -237,7 +237,7 @@ fn survey_readings(judged: [Day], decided: Ledger, clogged: [Episode]) -> List<I
   taken = standing.map(decision => decision.episode)
   pairs = expectations(judged, clogged)
   slipped = slips.find(pairs, taken)
-  others = leftovers.find(pairs, taken + clogged + slipped.map(finding => finding.episode))
+  others = leftovers.find(pairs, taken + slipped.map(finding => finding.episode))
   standing.map(settled) + (slipped + others).map(finding => open_or_corrected(finding, judged))
 }
 
@@ -277,25 +277,34 @@ fn with_trust(paired: [Day], clog_items: [Item]) -> List<Day> {
 }
 
 // What the observer should have read on each day, allowing for what the gauge was then catching.
-// This doesn't depend on a clog's verdict, so giving one doesn't change the other episodes.
 fn expectations(all: [Day], clogged: [Episode]) -> List<Pair> {
   var percents = List<Int>.filled(all.size, catches.usual(all))
   for clog in clogged {
     span = clog.days_in(all) else continue
+    if span[0].trust is :sound { continue }
     first = clog.first - all[0].date
     percents[first..first + span.size].fill(catches.typical(span) else continue)
   }
 
-  List.filled_by(all.size, i => Pair {
-    date: all[i].date,
-    written: all[i].written,
-    expected: if percents[i] < days.least_catch {
+  List.filled_by(all.size, i => pair_for(all[i], percents[i]))
+}
+
+fn pair_for(day: Day, percent: Int) -> Pair {
+  if day.trust is :scaled(_) and day.stand_in() is some(scaled) {
+    return Pair { date: day.date, written: day.written, expected: scaled }
+  }
+
+  Pair {
+    date: day.date,
+    written: day.written,
+    expected: if percent < days.least_catch {
       none
     } else {
-      all[i].logged().map(caught => caught * 100 / percents[i])
+      day.logged().map(caught => caught * 100 / percent)
     },
-    floor: all[i].floor(),
-  })
+    floor: day.floor(),
+    clogged: if day.trust is :sound { none } else { day.logged() },
+  }
 }
 
 // An episode's days, as a decision about it sees them. A verdict on a clog is about the gauge's own

@@ -101,7 +101,9 @@ test "a floor in a clog fills a gap only once the verdict is that it's not one" 
   doubted = of(clog_with_short_days(), decided)
   expect obstacle(:fill, doubted.days[10..11]) is not none
   settle(edit decided, doubted, 0, :trust_gauge)
-  settle(edit decided, of(clog_with_short_days(), decided), 1, :fill)
+  trusted = of(clog_with_short_days(), decided)
+  expect listed(trusted) == ["clog 5-10", "mismatch 5-5", "mismatch 9-9", "skipped 10-10"]
+  settle(edit decided, trusted, 3, :fill)
   expect of(clog_with_short_days(), decided).values[10]
     == Value { amount: 60, origin: :at_least, source: 10 }
 }
@@ -239,13 +241,12 @@ test "episodes never clash, and every missing reading is in one" (
   }
 }
 
-test "settling one episode leaves the list as it was" (
+test "settling one episode leaves the list as it was, but for what it brings to light" (
   depths: List<(Depth, Depth, Bool)>,
   picks: List<u8>,
 ) {
   paired = days_from(depths)
   var decided = Ledger()
-  at_first = listed(of(paired, decided))
   for pick in picks {
     found = of(paired, decided)
     if found.items.is_empty() { return }
@@ -253,10 +254,20 @@ test "settling one episode leaves the list as it was" (
     episode = found.items[index].episode
     span = found.days_of(episode) else panic("the episode is outside the record")
     choices = episode.kind.remedies(span).filter(remedy => obstacle(remedy, span) is none)
-    settle(edit decided, found, index, choices[Int(pick) / 16 % choices.size])
+    remedy = choices[Int(pick) / 16 % choices.size]
+    settle(edit decided, found, index, remedy)
 
     after = of(paired, decided)
-    expect listed(after) == at_first and after.items[index].decision is not none
+    expect after.items.any(item => item.episode == episode and item.decision?.remedy == remedy)
+    if [remedy, found.items[index].decision?.remedy].any(
+      it => it is some(:trust_gauge | :scale_gauge)
+    ) {
+      // The readings in the clog are judged afresh.
+      expect listed(after).filter(it => it.starts_with("clog"))
+        == listed(found).filter(it => it.starts_with("clog"))
+    } else {
+      expect listed(after) == listed(found)
+    }
   }
 }
 

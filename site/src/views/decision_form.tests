@@ -77,6 +77,7 @@ test "a clog that's found by its floors offers them only if it's not a clog" {
   expect tab.texts(usable) == ["20.0", "missing", "missing", "missing", "20.0", "missing"]
   tab.click("It's not a clog")
   expect tab.texts(usable) == ["10.0", "≥ 8.0", "≥ 8.0", "≥ 8.0", "10.0", "≥ 6.0"]
-  tab.click("Settle")
+  for step in ["Settle", "No reading, 11 Jul 2024"] { tab.click(step) }
+
   expect tab.is_checked("Fill from the gauge") and tab.texts(usable) == ["≥ 6.0"]
 }
