@@ -58,3 +58,37 @@ test "equal figures don't disagree once their days are said not to be a clog" {
 
   expect still_open(tab) == [] and tab.has_text(css("main"), "record is ready")
 }
+
+// The storm of 2 July is under 5 July. Between them are a mistyped reading and a blank.
+fn open_misdated() -> BrowserTab {
+  open_days(["10", "0", "131", "NA", "40", "5"], ["10", "40", "12.8", "20", "0", "5"])
+}
+
+test "a swap settles its two dates, and the days between are settled as any others" {
+  set_time_limit(2m)
+
+  tab = open_misdated()
+  settle(tab, "Wrong date, 2–5 Jul 2024", "Swap the two dates")
+  expect still_open(tab) == ["Gauges disagree, 3 Jul 2024", "No reading, 4 Jul 2024"]
+  expect column(tab, "decision") == ",Swap the two dates,UNSETTLED,UNSETTLED,Swap the two dates,"
+
+  settle(tab, "Gauges disagree, 3 Jul 2024", "Use the gauge's figure")
+  settle(tab, "No reading, 4 Jul 2024", "Fill from the gauge")
+  tab.reload()
+  expect tab.is_visible("3 of 3 settled") and tab.has_text(css("main"), "record is ready")
+  tab.click("Wrong date, 2–5 Jul 2024, settled")
+  expect tab.texts(css(".strip .outcome td:not(.neighbor)")) == ["40.0", "12.8", "20.0", "0.0"]
+  expect column(tab, "rain_mm") == "10.0,40.0,12.8,20.0,0.0,5.0"
+}
+
+test "a swap that's marked by hand leaves the episodes between its dates open" {
+  tab = open_days(
+    ["40", "10", "131", "10", "NA", "10", "0", "10", "10", "0"],
+    ["0", "10", "12.8", "10", "20", "10", "25", "10", "10", "40"],
+  )
+  mark(tab, "Wrong date", "2024-07-01", "2024-07-10")
+  for step in ["Look at these days", "Swap the two dates", "Settle"] { tab.click(step) }
+
+  expect still_open(tab)
+    == ["Gauges disagree, 3 Jul 2024", "No reading, 5 Jul 2024", "Gauges disagree, 7 Jul 2024"]
+}
