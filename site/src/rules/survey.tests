@@ -1,6 +1,7 @@
 import random
 import ./amounts { Tenths }
 import ./days { Trust }
+import ./episodes { Kind }
 import ./helpers { correct, days_of, losing }
 
 fn listed(found: Survey) -> List<Text> {
@@ -307,6 +308,49 @@ test "whatever the verdicts, a reading is judged by the figure that the gauge ca
 
     // No clog can explain rain in the gauge on a dry day.
     if written == 0 and (day.logged() else 0) >= 50 { expect raised.has(:mismatch) }
+  }
+}
+
+// Marks some days as an episode about readings, and takes one of the choices that it has.
+fn mark(edit decided: Ledger, paired: [Day], step: (Place, Place, Kind, u8)) {
+  (one, other, kind, pick) = step
+  if kind is :clog { return }
+  episode = Episode { kind, first: min(one, other), last: max(one, other) }
+  span = of(paired, decided).days_of(episode) else return
+  choices = kind.remedies(span).filter(remedy => obstacle(remedy, span) is none)
+  remedy = choices[Int(pick) % choices.size]
+  decided.settle(Decision { episode, remedy, seen: ledger.seen_in(span) })
+}
+
+// Whether the researcher asked for a day to go out as it was written, or the gauge had nothing.
+fn was_wanted(decision: Decision, day: Day) -> Bool {
+  if decision.remedy is :keep | :discard { return true }
+  if day.written is not none {
+    return decision.episode.kind is :lumped and decision.episode.last == day.date
+  }
+
+  decision.remedy is not :swap and values.from_gauge(day).amount is none
+}
+
+test "a blank or a wild reading that goes out untouched is open, unless that was asked for" (
+  depths: List<(Depth, Depth, Bool)>,
+  steps: List<(Place, Place, Kind, u8)>,
+) {
+  paired = with_sound_days(depths)
+  var decided = Ledger()
+  for step in steps.first_items(6) { mark(edit decided, paired, step) }
+
+  found = of(paired, decided)
+  for i, day in found.days {
+    is_wild = day.written is some(written)
+      and day.stand_in() is some(figure)
+      and is_far_from(written, figure)
+    if found.values[i] != values.as_written(day) or (day.written is not none and not is_wild) {
+      continue
+    }
+
+    about = found.items_on(day.date).filter(item => item.episode.kind is not :clog)
+    expect about.any(item => was_wanted(item.decision else return true, day))
   }
 }
 
