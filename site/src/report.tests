@@ -169,7 +169,7 @@ test "spreads add up among corrections, and taking one back leaves the file as i
 
     rows = rows_of(paired, decided)
     for decision in decided.decisions {
-      span = rows[decision.episode.first - july_1..decision.episode.last - july_1 + 1]
+      span = paired.filter(day => decision.settles(day.date)).map(day => rows[day.date - july_1])
       if span.any(row => row[3].starts_with("spread")) {
         expect span.sum(row => tenths_of(row[1])) == tenths_of(span[span.size - 1][6])
       }

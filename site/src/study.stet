@@ -93,12 +93,12 @@ pub fn set_allowance(hours: Allowance) {
 pub fn settle(episode: Episode, remedy: Remedy, note: Str) {
   claim never uses Storage.set_file
 
-  span = @found.days_of(episode) else return
-  decision = Decision { episode, remedy, seen: ledger.seen_in(span), note }
+  decision = Decision { ..(@found.draft(episode, remedy) else return), note }
+  settled = @found.days.filter(day => decision.settles(day.date))
   take_step(it => {
     it.ledger.settle(decision)
     if episode.kind is not :clog {
-      for day in span { it.ledger.corrections.keep_only_standing(day) }
+      for day in settled { it.ledger.corrections.keep_only_standing(day) }
     }
   })
 }

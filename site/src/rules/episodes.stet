@@ -40,6 +40,15 @@ pub fn Episode.clashes_with(self, other: Episode) -> Bool {
   (@kind is :clog) == (other.kind is :clog) and @first <= other.last and other.first <= @last
 }
 
+// Its first day and its last, which are all that a swap is about.
+pub fn Episode.ends(self) -> List<Episode> {
+  [Episode { ..self, last: @first }, Episode { ..self, first: @last }]
+}
+
+pub fn any_clash(these: [Episode], those: [Episode]) -> Bool {
+  these.any(one => those.any(other => one.clashes_with(other)))
+}
+
 // The episode's days among `all`, which are consecutive, or none if it reaches outside them.
 pub fn Episode.days_in(self, all: [Day]) -> [Day]? {
   start = (try all.first()).date
@@ -96,3 +105,8 @@ fn cut_out(wholes: [Episode], cut: Episode) -> List<Episode> {
 
 // An episode that a search has found, with the remedy that the figures point to, if they do.
 pub data Finding { episode: Episode, suggestion: Remedy? = none }
+
+// The days that it's about.
+pub fn Finding.stretches(self) -> List<Episode> {
+  if @suggestion == Remedy.swap { @episode.ends() } else { [@episode] }
+}

@@ -15,7 +15,69 @@ pub data Seen {
   usable_floor: Tenths? = none,
 }
 
-pub data Decision { episode: Episode, remedy: Remedy, seen: List<Seen>, note: Text = "" }
+// `declines_swap` is set when the choice was to keep two entries that the search would have
+// swapped.
+pub data Decision {
+  episode: Episode,
+  remedy: Remedy,
+  seen: List<Seen>,
+  note: Text = "",
+  declines_swap: Bool = false,
+}
+
+// A decision settles only the days that it deals with, and the others are left to be raised. A swap
+// deals with its two dates, and a fill with its blanks and the reading that might have held them.
+// A remnant has seen nothing, and has only days that were settled.
+pub fn Decision.settles(self, date: Int) -> Bool {
+  if not @episode.covers(date) { return false }
+  seen = @seen.get(date - @episode.first) else return true
+  if @episode.kind is :clog { return true }
+  if @remedy is :swap or (@remedy is :keep and @declines_swap) {
+    return date == @episode.first or date == @episode.last
+  }
+
+  @remedy is not :fill
+    or seen.written is none
+    or (@episode.kind is :lumped and date == @episode.last)
+}
+
+// The runs of days that it settles.
+pub fn Decision.stretches(self) -> List<Episode> {
+  claim every run in result { run.kind == @episode.kind }
+  claim every date: Int { any_covers(result, date) == @settles(date) }
+
+  var runs = List<Episode>(), first = Int(@episode.first)
+  for date in @episode.first..=@episode.last {
+    // The runs so far have the settled days before `first`, and one that's unfinished has the rest.
+    invariant first <= date and (first == date or @settles(date))
+    invariant every day: Int { any_covers(runs, day) == (day < first and @settles(day)) }
+    invariant every day in first..date { @settles(day) }
+
+    if @settles(date) and @settles(date + 1) { continue }
+    if @settles(date) {
+      runs.push(Episode { kind: @episode.kind, first, last: date })
+    }
+
+    first = date + 1
+  }
+
+  runs
+}
+
+// A decision is known by its episode, so two on the same one clash too.
+pub fn Decision.clashes_with(self, other: Decision) -> Bool {
+  claim result
+    == (@episode == other.episode
+      or (@episode.clashes_with(other.episode)
+        and any date: Int { @settles(date) and other.settles(date) }))
+
+  if not @episode.clashes_with(other.episode) { return false }
+  for date in @episode.first..=@episode.last {
+    if @settles(date) and other.settles(date) { return true }
+  }
+
+  @episode == other.episode
+}
 
 pub fn seen_in(span: [Day]) -> List<Seen> {
   span.map(day => Seen {
@@ -34,14 +96,16 @@ spec fn Seen.matches_gauge(self, day: Day) -> Bool {
     and (@short is none or @short?.lost_hours == day.lost_hours())
 }
 
-// A decision only stands while its days have the figures that it was made on. It lapses if a new
-// record, another boundary or allowance, or a verdict on a clog changes them, and returns if they
-// change back.
+// A decision only stands while the days that it settles have the figures that it was made on. It
+// lapses if a new record, another boundary or allowance, or a verdict on a clog changes them, and
+// returns if they change back.
 // Marking entries as missing takes nothing from the gauge, so that only depends on the entries.
 pub fn Decision.stands_on(self, all: [Day]) -> Bool {
   claim result
     == (@episode.days_in(all) is some(now) and @seen.size == now.size and every i, day in now {
-      @seen[i].written == day.written and (@remedy is :discard or @seen[i].matches_gauge(day))
+      if @settles(@episode.first + i) {
+        @seen[i].written == day.written and (@remedy is :discard or @seen[i].matches_gauge(day))
+      }
     })
 
   span = @episode.days_in(all) else return false
@@ -49,20 +113,26 @@ pub fn Decision.stands_on(self, all: [Day]) -> Bool {
     return span.map(day => day.written) == @seen.map(seen => seen.written)
   }
 
-  seen_in(span) == @seen
+  if span.size != @seen.size { return false }
+  for i, now in seen_in(span) {
+    if @settles(@episode.first + i) and now != @seen[i] { return false }
+  }
+
+  true
 }
 
 fn Decision.distrusts_gauge(self) -> Bool { @episode.kind is :clog and @remedy is not :trust_gauge }
 
-fn Decision.parts_outside(self, taken: Episode) -> List<Decision> {
+fn Decision.parts_outside(self, taken: Decision) -> List<Decision> {
   claim every date: Int {
-    if @episode.covers(date) and not (@episode.clashes_with(taken) and taken.covers(date)) {
-      result.any(it => it.episode.covers(date) and it.episode.kind == @episode.kind)
+    if @settles(date) and not (@episode.clashes_with(taken.episode) and taken.settles(date)) {
+      result.any(it => it.settles(date) and it.episode.kind == @episode.kind)
     }
   }
 
-  if not @episode.clashes_with(taken) { return [self] }
-  episodes.parts_outside([@episode], [taken]).map(episode => Decision { ..self, episode, seen: [] })
+  if not @clashes_with(taken) { return [self] }
+  left = episodes.parts_outside(@stretches(), taken.stretches())
+  left.map(episode => Decision { ..self, episode, seen: [] })
 }
 
 // `open_clogs` have had a verdict against the gauge, which was then taken back or forgotten. The
@@ -77,9 +147,7 @@ pub type Ledger {
   // No day's reading is decided twice, and nor is its gauge.
   // allow(slow-guard): A person makes each decision by hand, so there are hundreds at most.
   claim every later in 0..@decisions.size {
-    every earlier in 0..later {
-      not @decisions[earlier].episode.clashes_with(@decisions[later].episode)
-    }
+    every earlier in 0..later { not @decisions[earlier].clashes_with(@decisions[later]) }
   }
 
 pub Ledger is Json
@@ -100,16 +168,14 @@ fn clogs_in(decisions: [Decision]) -> List<Episode> {
 
 // Whether anything is kept about a day's gauge, or else about its reading.
 spec fn Ledger.speaks_of(self, date: Int, is_clog: Bool) -> Bool {
-  @decisions.any(it => it.episode.covers(date) and (it.episode.kind is :clog) == is_clog)
-    or @remnants.any(it => it.episode.covers(date) and (it.episode.kind is :clog) == is_clog)
+  @decisions.any(it => it.settles(date) and (it.episode.kind is :clog) == is_clog)
+    or @remnants.any(it => it.settles(date) and (it.episode.kind is :clog) == is_clog)
 }
 
 // The new decision takes the place of any that it clashes with.
 pub fn Ledger.settle(edit self, take decision: Decision) {
   claim @decisions.last() == decision
-  claim every other in old @decisions {
-    other.episode.clashes_with(decision.episode) or @decisions.has(other)
-  }
+  claim every other in old @decisions { other.clashes_with(decision) or @decisions.has(other) }
 
   // The other days of a decision that's replaced aren't forgotten.
   claim every date: Int {
@@ -128,13 +194,13 @@ pub fn Ledger.settle(edit self, take decision: Decision) {
       }
   }
 
-  replaced = @decisions.filter(other => other.episode.clashes_with(decision.episode))
-  @remnants = (@remnants + replaced).flat_map(other => other.parts_outside(decision.episode))
+  replaced = @decisions.filter(other => other.clashes_with(decision))
+  @remnants = (@remnants + replaced).flat_map(other => other.parts_outside(decision))
   if decision.episode.kind is :clog {
     @open_clogs = episodes.parts_outside(@open_clogs + clogs_in(replaced), [decision.episode])
   }
 
-  @decisions.retain(other => not other.episode.clashes_with(decision.episode))
+  @decisions.retain(other => not other.clashes_with(decision))
   @decisions.push(decision)
 }
 

@@ -22,9 +22,7 @@ pub fn find(pairs: [Pair], taken: [Episode]) -> List<Finding> {
   found
 }
 
-fn is_free(pair: Pair, taken: [Episode]) -> Bool {
-  not taken.any(other => other.covers(pair.date))
-}
+fn is_free(pair: Pair, taken: [Episode]) -> Bool { not taken.any(other => other.covers(pair.date)) }
 
 fn starting_at(rest: [Pair], taken: [Episode]) -> Finding? {
   date = rest[0].date

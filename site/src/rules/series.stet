@@ -35,7 +35,11 @@ spec fn rain_set_aside(decision: Decision, all: [Day]) -> Int {
 // Whether a series has the values that a decision gives, if it gives any.
 spec fn carries_out(series: [Value], decision: Decision, all: [Day]) -> Bool {
   (some(given), some(start)) = (outcome(decision, all), all.first()) else return true
-  every i, value in given { series.get(decision.episode.first - start.date + i) == value }
+  every i, value in given {
+    if decision.settles(decision.episode.first + i) {
+      series.get(decision.episode.first - start.date + i) == value
+    }
+  }
 }
 
 // Whether a decision marks these very entries as missing.
@@ -129,7 +133,7 @@ pub fn reconcile(all: [Day], ledger: Ledger) -> List<Value> {
   claim every i, value in result {
     value == values.as_written(all[i])
       or (any decision in ledger.decisions {
-        decision.episode.covers(all[0].date + i) and outcome(decision, all) is not none
+        decision.settles(all[0].date + i) and outcome(decision, all) is not none
       })
   }
 
@@ -166,9 +170,9 @@ pub fn reconcile(all: [Day], ledger: Ledger) -> List<Value> {
     invariant series.size == all.size
     invariant every i, value in series {
       value == values.as_written(all[i]) or any other in done {
-        other.episode.covers(all[0].date + i)
+        other.settles(all[0].date + i)
           and outcome(other, all) is not none
-          and (not days.are_consecutive(all) or other.episode.covers(value.source))
+          and (not days.are_consecutive(all) or other.settles(value.source))
       }
     }
 
@@ -187,7 +191,11 @@ pub fn reconcile(all: [Day], ledger: Ledger) -> List<Value> {
     prove rain_set_aside(decision, all) + observed_rain_in(given)
       == exact_rain_written(all[first..end])
     proof no_reading_twice_after_mending(series, first, given, decision.episode)
-    series.replace_range(first, first + given.size, given)
+    mended = List.filled_by(given.size, i => {
+      if decision.settles(decision.episode.first + i) { given[i] } else { series[first + i] }
+    })
+
+    series.replace_range(first, first + given.size, mended)
   }
 
   series

@@ -36,8 +36,9 @@ pub fn find(pairs: [Pair], taken: [Episode]) -> List<Finding> {
 
   var claimed = taken.list(), found = List<Finding>()
   for candidate in candidates(pairs).sorted_by(it => (-it.gain, it.finding.episode.size())) {
-    if claimed.any(other => other.clashes_with(candidate.finding.episode)) { continue }
-    claimed.push(candidate.finding.episode)
+    stretches = candidate.finding.stretches()
+    if episodes.any_clash(stretches, claimed) { continue }
+    claimed += stretches
     found.push(candidate.finding)
   }
 

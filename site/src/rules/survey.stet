@@ -23,6 +23,17 @@ pub data Item {
 
 pub fn Item.is_open(self) -> Bool { @decision is none and not @is_corrected }
 
+pub fn Item.is_about(self, date: Int) -> Bool {
+  if not @episode.covers(date) { return false }
+  if @decision is some(decision) { return decision.settles(date) }
+  Finding { episode: @episode, suggestion: @suggestion }.stretches().any(it => it.covers(date))
+}
+
+// Of those that begin on one day, a clog comes first, and then the longest.
+fn Item.place(self) -> (Int, Bool, Int) {
+  (@episode.first, @episode.kind is not :clog, -@episode.last)
+}
+
 // `days` say how far the gauge is trusted, and `values` has one for each of them. `items` are in
 // order of date, and `lapsed` has the decisions that no longer stand.
 pub data Survey {
@@ -131,7 +142,7 @@ pub fn of(paired: [Day], decided: Ledger) -> Survey {
   Survey {
     days: judged,
     values: series.of(judged, decided),
-    items: items.sorted_by(item => item.episode.first),
+    items: items.sorted_by(item => item.place()),
     lapsed: decided.decisions.filter(decision => not items.any(item => item.decision == decision))
       + decided.remnants,
     lapsed_corrections: decided.corrections.lapsed(paired),
@@ -143,9 +154,9 @@ pub fn of(paired: [Day], decided: Ledger) -> Survey {
 pub fn Survey.items_on(self, date: Int) -> List<Item> {
   claim if @has_lapsed_on(date) { result.any(item => item.is_open()) }
 
-  listed = @items.filter(item => item.episode.covers(date))
+  listed = @items.filter(item => item.is_about(date))
   unlisted = @lapsed.filter(decision => {
-    decision.episode.covers(date)
+    decision.settles(date)
       and not listed.any(it => it.is_open() and it.episode.clashes_with(decision.episode))
   })
 
@@ -153,7 +164,7 @@ pub fn Survey.items_on(self, date: Int) -> List<Item> {
 }
 
 pub spec fn Survey.has_lapsed_on(self, date: Int) -> Bool {
-  @lapsed.any(decision => decision.episode.first <= date <= decision.episode.last)
+  @lapsed.any(decision => decision.settles(date))
 }
 
 spec fn Item.is_clog_on(self, date: Int) -> Bool {
@@ -214,7 +225,7 @@ fn survey_clogs(paired: [Day], decided: Ledger) -> List<Item> {
 }
 
 fn likely_slips(paired: [Day]) -> List<Episode> {
-  slips.find(expectations(paired, []), []).map(finding => finding.episode)
+  slips.find(expectations(paired, []), []).flat_map(finding => finding.stretches())
 }
 
 fn survey_readings(judged: [Day], decided: Ledger, clogged: [Episode]) -> List<Item> {
@@ -234,10 +245,10 @@ fn survey_readings(judged: [Day], decided: Ledger, clogged: [Episode]) -> List<I
   }
 
   standing = decided.decisions.filter(decision => series.outcome(decision, judged) is not none)
-  taken = standing.map(decision => decision.episode)
+  taken = standing.flat_map(decision => decision.stretches())
   pairs = expectations(judged, clogged)
   slipped = slips.find(pairs, taken)
-  others = leftovers.find(pairs, taken + slipped.map(finding => finding.episode))
+  others = leftovers.find(pairs, taken + slipped.flat_map(finding => finding.stretches()))
   standing.map(settled) + (slipped + others).map(finding => open_or_corrected(finding, judged))
 }
 
@@ -314,11 +325,31 @@ pub fn Survey.days_of(self, episode: Episode) -> List<Day>? {
   if episode.kind is :clog { span.map(day => Day { ..day, trust: :sound }) } else { span.list() }
 }
 
-// A settled episode that would have to be reopened before this one could be decided.
+// The decision that this choice would be, or none if the episode is outside the record.
+pub fn Survey.draft(self, episode: Episode, remedy: Remedy) -> Decision? {
+  declines_swap = remedy is :keep
+    and @items.any(item => item.episode == episode and item.suggestion == Remedy.swap)
+  Decision { episode, remedy, seen: ledger.seen_in(try @days_of(episode)), declines_swap }
+}
+
+// A settled episode that would have to be reopened before this one could be decided. A wrong date
+// can be swapped across settled days.
 pub fn Survey.settled_clash(self, episode: Episode) -> Episode? {
-  @items.first_where(
-    item => item.decision is not none and item.episode.clashes_with(episode)
-  )?.episode
+  needed: List<Episode> = if episode.kind is :wrong_date { episode.ends() } else { [episode] }
+  @items.first_where(item => {
+    item.decision is some(decision) and episodes.any_clash(decision.stretches(), needed)
+  })?.episode
+}
+
+// Why a choice is refused, whether for its own days or for what lies around them.
+pub fn Survey.obstacle_to(self, episode: Episode, remedy: Remedy) -> Obstacle? {
+  draft = try @draft(episode, remedy)
+  others = @items.filter(item => item.episode != episode and item.episode.overlaps(episode))
+  if others.any(item => item.decision is some(other) and other.clashes_with(draft)) {
+    return Obstacle.settled_between
+  }
+
+  obstacle(remedy, try @days_of(episode))
 }
 
 // A spread that would have to be reopened before this correction could be made.

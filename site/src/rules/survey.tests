@@ -14,8 +14,7 @@ fn episodes_in(written: [Tenths?], automatic: [Tenths?]) -> List<Text> {
 
 fn settle(edit decided: Ledger, found: Survey, index: Int, remedy: Remedy) {
   episode = found.items[index].episode
-  span = found.days_of(episode) else panic("the episode is outside the record")
-  decided.settle(Decision { episode, remedy, seen: ledger.seen_in(span) })
+  decided.settle(found.draft(episode, remedy) else panic("the episode is outside the record"))
 }
 
 expect episodes_in([], []) == []
@@ -209,7 +208,17 @@ test "clogs never overlap, however they're marked, reopened and cut short" (
   found = of(clogged_fortnight()[start..], decided)
   for i, item in found.items {
     expect found.days_of(item.episode) is not none
-    expect not found.items[..i].any(other => other.episode.clashes_with(item.episode))
+    expect not found.items[..i].any(other => other.episode == item.episode)
+  }
+
+  expect_no_clash(found)
+}
+
+// No day is in two clogs, or in two episodes about readings.
+fn expect_no_clash(found: Survey) {
+  for day in found.days {
+    kinds = found.items.filter(item => item.is_about(day.date)).map(item => item.episode.kind)
+    expect kinds.count(kind => kind is :clog) <= 1 and kinds.count(kind => kind is not :clog) <= 1
   }
 }
 
@@ -233,12 +242,9 @@ test "episodes never clash, and every missing reading is in one" (
   depths: List<(Depth, Depth, Bool)>,
 ) {
   found = of(days_from(depths), Ledger())
-  for i, item in found.items {
-    expect not found.items[..i].any(other => other.episode.clashes_with(item.episode))
-  }
-
+  expect_no_clash(found)
   for day in found.days.filter(day => day.written is none) {
-    expect found.items.any(item => item.episode.kind is not :clog and item.episode.covers(day.date))
+    expect found.items.any(item => item.episode.kind is not :clog and item.is_about(day.date))
   }
 }
 
@@ -254,12 +260,16 @@ test "settling one episode leaves the list as it was, but for what it brings to 
     index = Int(pick) % found.items.size
     episode = found.items[index].episode
     span = found.days_of(episode) else panic("the episode is outside the record")
-    choices = episode.kind.remedies(span).filter(remedy => obstacle(remedy, span) is none)
+    choices = episode.kind.remedies(span).filter(it => found.obstacle_to(episode, it) is none)
     remedy = choices[Int(pick) / 16 % choices.size]
     settle(edit decided, found, index, remedy)
 
     after = of(paired, decided)
-    expect after.items.any(item => item.episode == episode and item.decision?.remedy == remedy)
+    now = after.items.first_where(item => item.episode == episode) else panic("it's not listed")
+    expect now.decision?.remedy == remedy
+
+    // A choice may deal with other days than were raised, as a swap does in place of a move.
+    if span.any(day => now.is_about(day.date) != found.items[index].is_about(day.date)) { continue }
     if [remedy, found.items[index].decision?.remedy].any(
       it => it is some(:trust_gauge | :scale_gauge)
     ) {
@@ -341,6 +351,7 @@ test "a blank or a wild reading that goes out untouched is open, unless that was
   for step in steps.first_items(6) { mark(edit decided, paired, step) }
 
   found = of(paired, decided)
+  expect_no_clash(found)
   for i, day in found.days {
     is_wild = day.written is some(written)
       and day.stand_in() is some(figure)
@@ -352,6 +363,57 @@ test "a blank or a wild reading that goes out untouched is open, unless that was
     about = found.items_on(day.date).filter(item => item.episode.kind is not :clog)
     expect about.any(item => was_wanted(item.decision else return true, day))
   }
+}
+
+fn still_open(found: Survey) -> List<Text> {
+  listed(Survey { ..found, items: found.items.filter(item => item.is_open()) })
+}
+
+fn misdated() -> List<Day> {
+  days_of([100, 0, 1310, none, 400, 50], [100, 400, 128, 200, 0, 50])
+}
+
+test "a swap that's declined leaves the days between open, and a run that's kept doesn't" {
+  var decided = Ledger()
+  settle(edit decided, of(misdated(), decided), 0, :keep)
+  expect still_open(of(misdated(), decided)) == ["mismatch 2-2", "skipped 3-3"]
+
+  late = days_of([0, 200, 600, 90], [210, 570, 100, 0])
+  decided = Ledger()
+  settle(edit decided, of(late, decided), 0, :keep)
+  expect still_open(of(late, decided)) == []
+}
+
+test "a swap stands when a day between changes, and only its own dates are marked when it lapses" {
+  var decided = Ledger(), changed = misdated()
+  settle(edit decided, of(changed, decided), 0, :swap)
+  (changed[2].written, changed[3].written) = (131, 200)
+  expect of(changed, decided).values.map(value => value.amount) == [100, 400, 131, 200, 0, 50]
+
+  changed[4].written = 410
+  lapsed = of(changed, decided)
+  expect lapsed.lapsed.size == 1
+  expect lapsed.days.map(day => lapsed.items_on(day.date).size) == [0, 1, 0, 0, 1, 0]
+}
+
+test "days that are settled can be swapped across, and not moved" {
+  var decided = Ledger()
+  settle(edit decided, of(misdated(), decided), 1, :replace)
+  found = of(misdated(), decided)
+  wrong_date = found.items[0].episode
+  expect found.settled_clash(wrong_date) is none and found.obstacle_to(wrong_date, :swap) is none
+  expect found.obstacle_to(wrong_date, :move_earlier) == :settled_between
+
+  settle(edit decided, found, 0, :swap)
+  expect of(misdated(), decided).values.map(value => value.amount) == [100, 400, 128, none, 0, 50]
+}
+
+test "filling two gaps at once leaves a false zero between them open" {
+  paired = days_of([none, 0, none, 50], [200, 128, 200, 50])
+  var decided = Ledger()
+  mark(edit decided, paired, (0, 2, :skipped, 0))
+  expect decided.decisions[0].remedy is :fill
+    and still_open(of(paired, decided)) == ["mismatch 1-1"]
 }
 
 // Sixty days of random weather, on which the gauges are within 8% of each other. Days 20 to 29 are

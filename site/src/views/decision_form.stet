@@ -6,6 +6,7 @@ import ../rules/days { Day }
 import ../rules/ledger { Decision }
 import ../rules/remedies { Remedy }
 import ../rules/survey { Item }
+import ../study
 
 pub view DecisionForm(item: Item, span: [Day], picked: Remedy?, on.pick: Remedy) {
   <form on.submit={if picked is some(remedy) { desk.settle(item.episode, remedy) }}>
@@ -37,7 +38,8 @@ pub view DecisionForm(item: Item, span: [Day], picked: Remedy?, on.pick: Remedy)
 
 view Choice(item: Item, span: [Day], remedy: Remedy, is_picked: Bool, on.pick) {
   kind = item.episode.kind
-  obstacle = survey.obstacle(remedy, span)
+  obstacle = study.found.obstacle_to(item.episode, remedy)
+  is_for_own_days = obstacle is not none and obstacle == survey.obstacle(remedy, span)
 
   <label class="choice">
     <input
@@ -52,7 +54,7 @@ view Choice(item: Item, span: [Day], remedy: Remedy, is_picked: Bool, on.pick) {
       <strong>{choices.title(kind, remedy)}</strong>
       if item.suggestion == remedy { <em>"Suggested"</em> }
       <small>{obstacle?.message else choices.effect(kind, remedy)}</small>
-      if obstacle is not none and survey.allowance_to_open(remedy, span) is some(hours) {
+      if is_for_own_days and survey.allowance_to_open(remedy, span) is some(hours) {
         <small class="hint">
           "A larger allowance would open this. Allow {hours.with_noun("hour", "hours")} on Day boundary."
         </small>

@@ -5,9 +5,10 @@ import ../rules/amounts { millimeters }
 import ../rules/catches
 import ../rules/clogs
 import ../rules/days { Day }
-import ../rules/episodes { Kind }
+import ../rules/episodes { Episode }
+import ../rules/ledger { Decision, Ledger }
 import ../rules/remedies { Remedy }
-import ../rules/survey { Item }
+import ../rules/survey { Item, Survey }
 import ../rules/values { Value }
 import ../stories
 import ../study
@@ -23,12 +24,13 @@ pub view EpisodePanel(item: Item) {
   live usual_catch = catches.usual(study.found.days)
   live lost_hours = stories.lost_hours(@span)
   live corrected = @span.filter_map(day => words.short_date(try day.correction?.date))
-  live remedy =
-    item.decision?.remedy else if_possible(item.episode.kind, @picked else item.suggestion, @span)
-  live outcome = @remedy.map(chosen => preview(item.episode.kind, chosen, @span))
+  live choice =
+    item.decision else if_possible(study.found, item.episode, @picked else item.suggestion)
+  live remedy = @choice?.remedy
+  live outcome = @choice.map(chosen => preview(study.found, chosen, @span))
 
   // Corrections don't replace a decision that has lapsed, so there has to be a way to make another.
-  live has_lapsed = study.found.lapsed.any(decision => decision.episode.clashes_with(item.episode))
+  live has_lapsed = study.found.lapsed.any(it => episodes.any_clash(it.stretches(), [item.episode]))
 
   episode = item.episode
 
@@ -74,20 +76,27 @@ pub view EpisodePanel(item: Item) {
   </article>
 }
 
-fn if_possible(kind: Kind, wanted: Remedy?, span: [Day]) -> Remedy? {
+fn if_possible(found: Survey, episode: Episode, wanted: Remedy?) -> Decision? {
   remedy = try wanted
-  if not kind.remedies(span).has(remedy) { return none }
-  if span.is_empty() or survey.obstacle(remedy, span) is not none { none } else { remedy }
+  if not episode.kind.remedies(try found.days_of(episode)).has(remedy) { return none }
+  if found.obstacle_to(episode, remedy) is none { found.draft(episode, remedy) } else { none }
 }
 
 // A verdict on a clog changes no reading, so its preview is what the gauge could then supply.
-fn preview(kind: Kind, remedy: Remedy, span: [Day]) -> List<Value> {
-  if kind is :clog {
-    trust = clogs.trust_after(remedy, span)
+fn preview(found: Survey, choice: Decision, span: [Day]) -> List<Value> {
+  if choice.episode.kind is :clog {
+    trust = clogs.trust_after(choice.remedy, span)
     return span.map(day => values.from_gauge(Day { ..day, trust }))
   }
 
-  remedies.apply(remedy, span) catch _ { panic("only a possible remedy is previewed") }
+  given = remedies.apply(choice.remedy, span) catch _ {
+    panic("only a possible remedy is previewed")
+  }
+
+  List.filled_by(span.size, i => {
+    date = span[i].date
+    if choice.settles(date) { given[i] } else { found.values[date - found.days[0].date] }
+  })
 }
 
 fn addition(shares: [Value]) -> Text {
@@ -97,6 +106,7 @@ fn addition(shares: [Value]) -> Text {
 
 test "a choice that isn't offered for these days isn't left picked" {
   day = Day { date: 0, written: none, automatic: 0 }
-  expect if_possible(:skipped, :keep, [day]) == Remedy.keep
-  expect if_possible(:skipped, :keep, [Day { ..day, written: 0 }]) is none
+  gap = Episode { kind: :skipped, first: 0, last: 0 }
+  expect if_possible(survey.of([day], Ledger()), gap, :keep)?.remedy == Remedy.keep
+  expect if_possible(survey.of([Day { ..day, written: 0 }], Ledger()), gap, :keep) is none
 }

@@ -92,3 +92,38 @@ test "a swap that's marked by hand leaves the episodes between its dates open" {
   expect still_open(tab)
     == ["Gauges disagree, 3 Jul 2024", "No reading, 5 Jul 2024", "Gauges disagree, 7 Jul 2024"]
 }
+
+// Saves a decision as an earlier version of the page did.
+fn store_decision(tab: BrowserTab, decision: Str) {
+  boundary = `{"reading_time":540,"dating":"day_of_reading","stamping":"hour_end","lead":0}`
+  work = `{"boundary":` + boundary + `,"ledger":{"decisions":[` + decision + `]}}`
+  tab.store(:unsent, "work", `{"on_example":` + work + `,"on_own":` + work + `}`)
+  tab.reload()
+}
+
+test "a swap that was saved with its days between is in force, and they're open" {
+  tab = open_misdated()
+  seen = `[{"written":0,"automatic":400},{"written":1310,"automatic":128},{"automatic":200},{"written":400,"automatic":0}]`
+  store_decision(
+    tab,
+    `{"episode":{"kind":"wrong_date","first":19906,"last":19909},"remedy":"swap","seen":`
+      + seen
+      + `}`,
+  )
+  expect still_open(tab) == ["Gauges disagree, 3 Jul 2024", "No reading, 4 Jul 2024"]
+  expect tab.count(css(".lapsed")) == 0 and column(tab, "rain_mm") == "10.0,40.0,131.0,NA,0.0,5.0"
+}
+
+test "a swap can be reopened and made again around a day that's settled, and a move is refused" {
+  set_time_limit(2m)
+
+  tab = open_misdated()
+  settle(tab, "Wrong date, 2–5 Jul 2024", "Swap the two dates")
+  settle(tab, "Gauges disagree, 3 Jul 2024", "Use the gauge's figure")
+  for step in ["Wrong date, 2–5 Jul 2024, settled", "Reopen"] { tab.click(step) }
+
+  expect tab.is_disabled("Move a day earlier")
+  expect tab.has_text(css(".choices"), "Some of the days between are already settled.")
+  tab.click("Settle")
+  expect column(tab, "rain_mm") == "10.0,40.0,12.8,NA,0.0,5.0"
+}
