@@ -1,6 +1,8 @@
 // When the record is called ready, and what's still open until then.
 import test_tabs { BrowserTab, css }
-import ../helpers { column_of, exported, mark, open_days, open_misread }
+import ../helpers {
+  column_of, days_of, exported, hours_of, mark, open_days, open_misread, saved_records,
+}
 
 with test_tabs
 
@@ -126,4 +128,55 @@ test "a swap can be reopened and made again around a day that's settled, and a m
   expect tab.has_text(css(".choices"), "Some of the days between are already settled.")
   tab.click("Settle")
   expect column(tab, "rain_mm") == "10.0,40.0,12.8,NA,0.0,5.0"
+}
+
+// The gap is filled while the observer is still away, and then the next readings are loaded.
+fn fill_and_load(reading: Str) -> BrowserTab {
+  tab = open_days(["10"], ["10", "18", "20"])
+  settle(tab, "No reading, 2–3 Jul 2024", "Fill from the gauge")
+  hand = days_of(["10", "NA", "NA", reading, "5"])
+  tab.store_file("originals/current", saved_records(hand, hours_of(["10", "18", "20", "62", "5"])))
+  tab
+}
+
+test "a fill lapses when the next reading holds its rain" {
+  set_time_limit(2m)
+
+  tab = fill_and_load("100")
+  expect still_open(tab) == ["Several days as one, 2–4 Jul 2024"]
+  expect tab.has_text(css(".lapsed"), "fill from the gauge, 2–3 Jul 2024")
+  expect column(tab, "decision") == ",UNSETTLED,UNSETTLED,UNSETTLED,"
+
+  (choice, rain) = each<(Str, Str)>(
+    ("Spread by gauge", "10.0,18.0,20.0,62.0,5.0"),
+    ("Fill from the gauge", "10.0,18.0,20.0,100.0,5.0"),
+  )
+  settle(tab, "Several days as one, 2–4 Jul 2024", choice)
+  expect tab.has_text(css("main"), "record is ready") and column(tab, "rain_mm") == rain
+}
+
+test "a fill stands when the next reading is its own day's" {
+  tab = fill_and_load("62")
+  expect still_open(tab) == [] and tab.has_text(css("main"), "record is ready")
+  expect column(tab, "rain_mm") == "10.0,18.0,20.0,62.0,5.0"
+}
+
+fn move_before(reading: Str) -> BrowserTab {
+  tab = open_days(["5", "NA", "30", "50", reading, "5"], ["5", "30", "50", "20", "40", "5"])
+  settle(tab, "Wrong date, 2–4 Jul 2024", "Move a day earlier")
+  tab
+}
+
+test "the reading after a move is raised if it may hold the rain of the date that was filled" {
+  set_time_limit(2m)
+
+  tab = move_before("60")
+  expect still_open(tab) == ["Gauges disagree, 5 Jul 2024"]
+  settle(tab, "Gauges disagree, 5 Jul 2024", "Use the gauge's figure")
+  expect tab.has_text(css("main"), "record is ready")
+  expect column(tab, "rain_mm") == "5.0,30.0,50.0,20.0,40.0,5.0"
+}
+
+test "nothing is open after a move if the next reading agrees with the gauge" {
+  expect still_open(move_before("40")) == []
 }
