@@ -365,6 +365,55 @@ test "a blank or a wild reading that goes out untouched is open, unless that was
   }
 }
 
+// Takes the gauge's figure for each open gap and false zero that it can.
+fn take_from_gauge(edit decided: Ledger, paired: [Day]) {
+  found = of(paired, decided)
+  for i, item in found.items {
+    remedy: Remedy = if item.episode.kind is :skipped { :fill } else { :replace }
+    is_false_zero = item.episode.kind is :mismatch and paired[item.episode.first].written == 0
+    if not item.is_open() or not (item.episode.kind is :skipped or is_false_zero) { continue }
+    if found.obstacle_to(item.episode, remedy) is none { settle(edit decided, found, i, remedy) }
+  }
+}
+
+test "a record that's mended from the gauge as it grows has the lumps that it has afresh" (
+  depths: List<(Depth, Depth, Bool)>,
+) {
+  paired = with_sound_days(depths)
+  var decided = Ledger()
+  for size in 1..=min(depths.size, 17) { take_from_gauge(edit decided, paired[..size]) }
+
+  found = of(paired, decided)
+  lumps = of(paired, Ledger()).items.filter(item => item.episode.kind is :lumped)
+  for lump in lumps {
+    expect found.items.any(item => item.is_open() and item.is_about(lump.episode.last))
+  }
+
+  for decision in decided.decisions.filter(it => it.stands_on(found.days)) {
+    expect found.lapsed.has(decision) == lumps.any(lump => lump.episode.overlaps(decision.episode))
+  }
+}
+
+type Rain = Int where 1 <= it <= 2000
+type Away = Int where 0 <= it <= 12
+
+// The observer is a day late for two readings, and the next has the rain that's left over.
+test "rain that a move takes from the gauge is questioned if it shows in the next reading" (
+  left_over: Rain,
+  own_day: Rain,
+  away: Away,
+) {
+  written = List<Tenths?>.filled(8, 200) + [none, 300, 500] + List<Tenths?>.filled(away, none)
+  automatic = List<Tenths?>.filled(8, 200) + [300, 500, left_over] + List<Tenths?>.filled(away, 0)
+  paired = days_of(written + [left_over + own_day], automatic + [own_day])
+  var decided = Ledger()
+  mark(edit decided, paired, (8, 10, :wrong_date, 1))
+  expect decided.decisions[0].remedy is :move_earlier
+
+  is_questioned = of(paired, decided).items_on(paired.size - 1).any(item => item.is_open())
+  expect is_questioned == (left_over > 20 + (left_over + own_day) * 15 / 100)
+}
+
 fn still_open(found: Survey) -> List<Text> {
   listed(Survey { ..found, items: found.items.filter(item => item.is_open()) })
 }
