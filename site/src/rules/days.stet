@@ -27,7 +27,8 @@ pub data Partial { lost_hours: SomeHours, caught: Tenths }
 
 // `written` is the observer's reading, and `line` is where it was pasted. `automatic` is the
 // logger's total, which there only is if all 24 of the day's hours were reported. The survey adds
-// `trust`, and the `correction` that stands on the day.
+// `trust`, the `correction` that stands on the day, and `lumped_into`, which is the date of an
+// unsettled reading that may hold this day's rain.
 pub data Day {
   date: DayNumber,
   written: Tenths?,
@@ -38,6 +39,7 @@ pub data Day {
   partial: Partial? = none,
   allowance: Allowance = 0,
   correction: Correction? = none,
+  lumped_into: DayNumber? = none,
 }
 
 pub fn Day.lost_hours(self) -> Int {

@@ -27,7 +27,7 @@ fn is_free(pair: Pair, taken: [Episode]) -> Bool { not taken.any(other => other.
 fn starting_at(rest: [Pair], taken: [Episode]) -> Finding? {
   date = rest[0].date
   if rest[0].written is none { return gap_at(rest, taken) }
-  if not are_far_apart(rest[0]) { return none }
+  if not are_far_apart(rest[0]) and not may_hold_moved_rain(rest[0]) { return none }
   Finding { episode: Episode { kind: :mismatch, first: date, last: date } }
 }
 
@@ -53,6 +53,13 @@ fn may_hold_earlier_rain(pair: Pair) -> Bool {
   written = pair.written else return false
   expected = pair.expected else return written > 0
   written > expected and not agree(written, expected)
+}
+
+// An observer who was a day late may have caught up by reading two days as one. It takes a total
+// from the gauge to show that.
+fn may_hold_moved_rain(pair: Pair) -> Bool {
+  has_total = pair.expected is not none and pair.floor is none
+  pair.follows_move and has_total and may_hold_earlier_rain(pair)
 }
 
 fn are_far_apart(pair: Pair) -> Bool {

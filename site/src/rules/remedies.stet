@@ -38,6 +38,7 @@ pub table Obstacle | message: Str {
   dry_floor        | "A floor of 0.0 doesn't show that a day was dry."
   nothing_missing  | "No reading is missing here."
   no_catch         | "The gauge didn't catch from 20% to 99% of the rain on these days."
+  in_later_reading | "A later reading may hold this rain. Settle \"Several days as one\" first."
   settled_between  | "Some of the days between are already settled. Reopen those first."
   corrected_share  | "A day here is corrected, so the shares wouldn't add up. Take that back first."
 }

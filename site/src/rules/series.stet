@@ -10,18 +10,21 @@ import ./values {
 }
 
 // The values that a decision gives its days, or none if it has lapsed or is about a clog.
-// A spread also lapses while a correction would keep it from adding up.
+// A spread also lapses while a correction would keep it from adding up, and the gauge's figure
+// while a later reading may hold the same rain.
 pub fn outcome(decision: Decision, all: [Day]) -> List<Value>? {
   spec span = decision.episode.days_in(all) else []
   claim (result is not none)
     == (decision.episode.kind is not :clog
       and decision.stands_on(all)
+      and not decision.may_repeat_rain(span)
       and remedies.is_possible(decision.remedy, span)
       and not remedies.is_upset(decision.remedy, remedies.apply(decision.remedy, span), span))
   claim if result is some(given) { given == remedies.apply(decision.remedy, span) }
 
   if decision.episode.kind is :clog or not decision.stands_on(all) { return none }
   now = try decision.episode.days_in(all)
+  if decision.may_repeat_rain(now) { return none }
   given = remedies.apply(decision.remedy, now) catch _ { return none }
   if remedies.is_upset(decision.remedy, given, now) { none } else { given }
 }

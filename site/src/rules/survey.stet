@@ -1,5 +1,6 @@
 // Brings the searches and the decisions together. Clogs come first, since they say how far the
 // automatic gauge can be relied on when the observer's readings are judged.
+import time { DayNumber }
 import ./catches
 import ./clogs
 import ./corrections { Correction }
@@ -48,7 +49,12 @@ pub fn of(paired: [Day], decided: Ledger) -> Survey {
   // No decision or correction alters what either gauge said.
   claim result.days.size == paired.size and result.values.size == paired.size
   claim every i, day in result.days {
-    day == Day { ..paired[i], trust: day.trust, correction: day.correction }
+    day == Day {
+      ..paired[i],
+      trust: day.trust,
+      correction: day.correction,
+      lumped_into: day.lumped_into,
+    }
   }
 
   claim result.values == series.of(result.days, decided)
@@ -136,9 +142,11 @@ pub fn of(paired: [Day], decided: Ledger) -> Survey {
   }
 
   clog_items = survey_clogs(paired, decided)
-  judged = with_trust(paired, clog_items)
+  trusted = with_trust(paired, clog_items)
     .map(day => Day { ..day, correction: decided.corrections.standing_on(day) })
-  items = clog_items + survey_readings(judged, decided, clog_items.map(item => item.episode))
+  pairs = expectations(trusted, clog_items.map(item => item.episode))
+  judged = with_lumps(trusted, decided, pairs)
+  items = clog_items + survey_readings(judged, decided, pairs)
   Survey {
     days: judged,
     values: series.of(judged, decided),
@@ -228,7 +236,55 @@ fn likely_slips(paired: [Day]) -> List<Episode> {
   slips.find(expectations(paired, []), []).flat_map(finding => finding.stretches())
 }
 
-fn survey_readings(judged: [Day], decided: Ledger, clogged: [Episode]) -> List<Item> {
+// Days in `taken` are left out.
+fn search(pairs: [Pair], taken: [Episode]) -> List<Finding> {
+  claim every finding in result { finding.episode.kind is not :clog }
+
+  slipped = slips.find(pairs, taken)
+  slipped + leftovers.find(pairs, taken + slipped.flat_map(finding => finding.stretches()))
+}
+
+fn in_force(decided: Ledger, all: [Day]) -> List<Decision> {
+  decided.decisions.filter(decision => series.outcome(decision, all) is not none)
+}
+
+// Looks for several days as one as though no blank or zero had been given the gauge's figure, since
+// the reading that holds its rain may only have been loaded afterward.
+fn with_lumps(all: [Day], decided: Ledger, pairs: [Pair]) -> List<Day> {
+  claim result.size == all.size
+  claim every i, day in result { day == Day { ..all[i], lumped_into: day.lumped_into } }
+
+  taken = in_force(decided, all).flat_map(decision => {
+    if decision.remedy is not :fill | :replace { return decision.stretches() }
+    (decision.episode.days_in(all) else [])
+      .filter(day => decision.settles(day.date) and (day.written else 0) > 0)
+      .map(day => Episode { ..decision.episode, first: day.date, last: day.date })
+  })
+
+  var readings = Map<Int, DayNumber>()
+  for finding in search(pairs, taken) {
+    lump = finding.episode
+    if lump.kind is not :lumped { continue }
+    for date in lump.first..lump.last { readings[date] = lump.last }
+  }
+
+  all.map(day => Day { ..day, lumped_into: readings.get(day.date) })
+}
+
+// Marks the next reading after each date that "Move a day earlier" has filled.
+fn after_moves(take pairs: List<Pair>, standing: [Decision], all: [Day]) -> List<Pair> {
+  for decision in standing.filter(it => it.remedy is :move_earlier) {
+    left = decision.episode.last - all[0].date
+    if values.from_gauge(all[left]).amount is none { continue }
+    if edit pairs[left + 1..].first_where(pair => pair.written is not none) is some(next) {
+      next.follows_move = true
+    }
+  }
+
+  pairs
+}
+
+fn survey_readings(judged: [Day], decided: Ledger, pairs: [Pair]) -> List<Item> {
   claim every item in result { item.episode.kind is not :clog }
   claim every item in result {
     if item.decision is none { item.is_corrected == is_all_corrected(item.episode, judged) }
@@ -244,12 +300,10 @@ fn survey_readings(judged: [Day], decided: Ledger, clogged: [Episode]) -> List<I
     if series.outcome(decision, judged) is not none { result.has(settled(decision)) }
   }
 
-  standing = decided.decisions.filter(decision => series.outcome(decision, judged) is not none)
+  standing = in_force(decided, judged)
   taken = standing.flat_map(decision => decision.stretches())
-  pairs = expectations(judged, clogged)
-  slipped = slips.find(pairs, taken)
-  others = leftovers.find(pairs, taken + slipped.flat_map(finding => finding.stretches()))
-  standing.map(settled) + (slipped + others).map(finding => open_or_corrected(finding, judged))
+  found = search(after_moves(pairs.list(), standing, judged), taken)
+  standing.map(settled) + found.map(finding => open_or_corrected(finding, judged))
 }
 
 fn settled(decision: Decision) -> Item { Item { episode: decision.episode, decision } }
@@ -349,7 +403,8 @@ pub fn Survey.obstacle_to(self, episode: Episode, remedy: Remedy) -> Obstacle? {
     return Obstacle.settled_between
   }
 
-  obstacle(remedy, try @days_of(episode))
+  span = try @days_of(episode)
+  if draft.may_repeat_rain(span) { Obstacle.in_later_reading } else { obstacle(remedy, span) }
 }
 
 // A spread that would have to be reopened before this correction could be made.

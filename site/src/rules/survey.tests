@@ -270,12 +270,16 @@ test "settling one episode leaves the list as it was, but for what it brings to 
 
     // A choice may deal with other days than were raised, as a swap does in place of a move.
     if span.any(day => now.is_about(day.date) != found.items[index].is_about(day.date)) { continue }
-    if [remedy, found.items[index].decision?.remedy].any(
-      it => it is some(:trust_gauge | :scale_gauge)
-    ) {
+    old_and_new = [found.items[index].decision?.remedy, remedy]
+    if old_and_new.any(it => it is some(:trust_gauge | :scale_gauge)) {
       // The readings in the clog are judged afresh.
       expect listed(after).filter(it => it.starts_with("clog"))
         == listed(found).filter(it => it.starts_with("clog"))
+    } else if old_and_new.has(Remedy.move_earlier) {
+      // So is the next reading after the move.
+      next = paired[episode.last + 1..].first_where(day => day.written is not none)?.date else -1
+      expect listed(after).filter(it => it != "mismatch {next}-{next}")
+        == listed(found).filter(it => it != "mismatch {next}-{next}")
     } else {
       expect listed(after) == listed(found)
     }
@@ -386,7 +390,12 @@ test "a record that's mended from the gauge as it grows has the lumps that it ha
   found = of(paired, decided)
   lumps = of(paired, Ledger()).items.filter(item => item.episode.kind is :lumped)
   for lump in lumps {
-    expect found.items.any(item => item.is_open() and item.is_about(lump.episode.last))
+    // A fill that stands elsewhere can make a wrong date the best account of these days.
+    is_misdated = found.items.any(item => {
+      item.is_open() and item.episode.kind is :wrong_date and item.episode.overlaps(lump.episode)
+    })
+
+    expect found.items.has(lump) or is_misdated
   }
 
   for decision in decided.decisions.filter(it => it.stands_on(found.days)) {
@@ -455,6 +464,29 @@ test "days that are settled can be swapped across, and not moved" {
 
   settle(edit decided, found, 0, :swap)
   expect of(misdated(), decided).values.map(value => value.amount) == [100, 400, 128, none, 0, 50]
+}
+
+test "the gauge's figure is refused for a blank or a zero until the reading after it is settled" {
+  (entry, kind, remedy) =
+    each<(Tenths?, Kind, Remedy)>((none, :skipped, :fill), (0, :mismatch, :replace))
+  paired = days_of([entry, entry, 1000], [180, 200, 620])
+  first_day = Episode { kind, first: 0, last: 0 }
+  var decided = Ledger()
+  expect of(paired, decided).obstacle_to(first_day, remedy) == :in_later_reading
+
+  mark(edit decided, paired, (1, 2, :lumped, 0))
+  expect still_open(of(paired, decided)) == ["{kind.name} 0-0"]
+  settle(edit decided, of(paired, decided), 0, remedy)
+  expect of(paired, decided).values.map(value => value.amount) == [180, 244, 756]
+}
+
+test "the reading after a move isn't raised unless the gauge filled the date and has a total" {
+  whole = days_of([none, 300, 500, 600], [300, 500, 200, 400])
+  var unfilled = copy whole, decided = Ledger()
+  unfilled[2].automatic = none
+  paired = if each(true, false) { unfilled } else { losing(whole, [(3, 1)]) }
+  mark(edit decided, paired, (0, 2, :wrong_date, 1))
+  expect decided.decisions[0].remedy is :move_earlier and still_open(of(paired, decided)) == []
 }
 
 test "filling two gaps at once leaves a false zero between them open" {
