@@ -57,3 +57,9 @@ test "the scale is the median catch, so one wild day doesn't move it" {
   expect trust_after(:scale_gauge, catching([5, 10])) == :rejected
   expect trust_after(none, span) == :suspected
 }
+
+test "a clog is found however many of the wet days it has, and a steady 85% isn't one" {
+  sound = List<Int?>.filled(6, 100)
+  expect clogs_in(sound + List<Int?>.filled(30, 70) + sound) == ["scale_gauge 6-35"]
+  expect clogs_in(List<Int?>.filled(16, 85)) == []
+}

@@ -180,3 +180,22 @@ test "the reading after a move is raised if it may hold the rain of the date tha
 test "nothing is open after a move if the next reading agrees with the gauge" {
   expect still_open(move_before("40")) == []
 }
+
+test "a clog that lasts for half of the wet days is found, and its gap is scaled" {
+  set_time_limit(2m)
+
+  readings = List<Str>.filled(13, "20") + ["NA", "0", "20"]
+  logged = List<Str>.filled(6, "20") + List<Str>.filled(7, "14") + ["35", "0", "20"]
+  tab = open_days(readings, logged)
+  expect still_open(tab) == ["Clogged funnel, 7–14 Jul 2024", "No reading, 14 Jul 2024"]
+  settle(tab, "Clogged funnel, 7–14 Jul 2024", "Scale the gauge up")
+  settle(tab, "No reading, 14 Jul 2024", "Fill from the gauge")
+  text = exported(tab)
+  expect column_of(text, "rain_mm")[13] == "50.0" and column_of(text, "origin")[13] == "scaled"
+}
+
+test "what the gauge catches when it's well comes from its sound days" {
+  logged = List<Str>.filled(6, "20") + List<Str>.filled(10, "10")
+  tab = open_days(List<Str>.filled(16, "20"), logged)
+  expect tab.has_text(css(".story"), "When it's well, it catches about 100%.")
+}
