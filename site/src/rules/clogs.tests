@@ -63,3 +63,22 @@ test "a clog is found however many of the wet days it has, and a steady 85% isn'
   expect clogs_in(sound + List<Int?>.filled(30, 70) + sound) == ["scale_gauge 6-35"]
   expect clogs_in(List<Int?>.filled(16, 85)) == []
 }
+
+type Sound = Int where 85 <= it <= 115
+type Share = Int where 0 <= it <= 77
+type Some = Int where 0 <= it <= 120
+
+// A sound day follows the clog. Its catch wavers, but stays low.
+test "a clog of any length leaves the usual catch alone, and is found from end to end" (
+  sound: Sound,
+  shares: List<Share>,
+  steady: (Share, Some),
+  before: Some,
+) {
+  clogged = shares + List<Share>.filled(4 + steady.1, steady.0)
+  well = List<Int?>.filled(5 + before, sound)
+  percents = well + clogged.map(share => some(sound * share / 100)) + [sound]
+  expect catches.usual(catching(percents)) == sound
+  expect find(catching(percents), [], []).map(found => found.episode)
+    == [Episode { kind: :clog, first: well.size, last: well.size + clogged.size - 1 }]
+}
