@@ -5,11 +5,6 @@ import ./days { Catch, Day, Trust }
 import ./episodes { Episode, Finding, any_covers }
 import ./remedies { Remedy }
 
-// These are percentages of the gauge's usual catch. A day between the two says nothing either way.
-const low_catch = 78
-const recovered_catch = 90
-
-const least_low_days = 4
 const longest_reach = 7
 
 // Days in `slips` say nothing about the funnel, and those in `taken` are left out.
@@ -55,13 +50,8 @@ fn suggestion_for(clog: Episode, all: [Day]) -> Remedy? {
 pub fn low_stretches(all: [Day], slips: [Episode]) -> List<Episode> {
   claim every clog in result { clog.kind is :clog }
 
-  usual = catches.usual(all)
   telling = catches.ratios(all).filter(ratio => not slips.any(slip => slip.covers(ratio.date)))
-  runs = telling.split_where(ratio => ratio.percent * 100 >= usual * recovered_catch)
-  runs.flat_map(run => {
-    low = run.filter(ratio => ratio.percent * 100 < usual * low_catch)
-    if low.size < least_low_days { return [] }
-
+  catches.low_runs(telling, catches.usual(all)).flat_map(low => {
     // The clog's own catch says little about distant days, so those get a verdict of their own.
     near = around(low, longest_reach, all, telling)
     [near] + episodes.parts_outside([around(low, all.size, all, telling)], [near])

@@ -82,3 +82,19 @@ test "a clog of any length leaves the usual catch alone, and is found from end t
   expect find(catching(percents), [], []).map(found => found.episode)
     == [Episode { kind: :clog, first: well.size, last: well.size + clogged.size - 1 }]
 }
+
+test "with under five sound days, the gauge is taken to catch 100% when it's well" {
+  expect clogs_in(List<Int?>.filled(4, 86) + List<Int?>.filled(12, 77)) == ["scale_gauge 4-15"]
+  expect clogs_in(List<Int?>.filled(16, 78)) == []
+}
+
+test "a gauge that's always a little low has just its own clogs, and none from a few high days" {
+  (well, clogged) = (List<Int?>.filled(8, 85), List<Int?>.filled(4, 50))
+  expect clogs_in(clogged + well + clogged) == ["scale_gauge 0-3", "scale_gauge 12-15"]
+  expect clogs_in((well + [120]).repeat(6)) == []
+}
+
+test "a clog's better days don't lower the usual catch either" {
+  wavering: List<Int?> = [70, 82, 80]
+  expect catches.usual(catching(List<Int?>.filled(5, 100) + wavering.repeat(10) + [70])) == 100
+}

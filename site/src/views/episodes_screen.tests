@@ -199,3 +199,13 @@ test "what the gauge catches when it's well comes from its sound days" {
   tab = open_days(List<Str>.filled(16, "20"), logged)
   expect tab.has_text(css(".story"), "When it's well, it catches about 100%.")
 }
+
+test "the days of a clog that's marked by hand aren't among those sound days" {
+  tab = open_days(
+    List<Str>.filled(16, "20"),
+    List<Str>.filled(6, "20") + List<Str>.filled(10, "16"),
+  )
+  mark(tab, "Clogged funnel", "2024-07-07", "2024-07-16")
+  tab.click("Look at these days")
+  expect tab.has_text(css(".story"), "When it's well, it catches about 100%.")
+}
