@@ -1,7 +1,8 @@
 // When the record is called ready, and what's still open until then.
 import test_tabs { BrowserTab, css }
 import ../helpers {
-  column_of, days_of, exported, hours_of, mark, open_days, open_misread, saved_records,
+  column_of, correct, days_of, exported, hours_of, mark, open_days, open_misread, saved_records,
+  take_back,
 }
 
 with test_tabs
@@ -208,4 +209,22 @@ test "the days of a clog that's marked by hand aren't among those sound days" {
   mark(tab, "Clogged funnel", "2024-07-07", "2024-07-16")
   tab.click("Look at these days")
   expect tab.has_text(css(".story"), "When it's well, it catches about 100%.")
+}
+
+test "a corrected storm can't be moved, but one that's been moved can be corrected" {
+  set_time_limit(2m)
+
+  tab = open_days(["5", "0", "40", "5"], ["5", "41", "0", "5"])
+  correct(tab, 3, "41")
+  tab.click("Episodes")
+  expect tab.is_disabled("Swap the two dates") and tab.is_disabled("Move a day earlier")
+  expect tab.is_disabled("Settle")
+  expect tab.texts(css(".choice small"))[..2]
+    .all(reason => reason.ends_with("The correction has to be taken back first."))
+
+  take_back(tab, 3)
+  settle(tab, "Wrong date, 2–3 Jul 2024", "Swap the two dates")
+  correct(tab, 2, "41")
+  expect column(tab, "rain_mm") == "5.0,41.0,0.0,5.0"
+  expect column(tab, "decision") == ",Swap the two dates,Swap the two dates,"
 }
