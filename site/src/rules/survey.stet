@@ -419,6 +419,15 @@ pub fn Survey.spread_upset_by(self, correction: Correction) -> Episode? {
 }
 
 pub fn obstacle(remedy: Remedy, span: [Day]) -> Obstacle? {
+  // A correction stands for its day's reading, so no choice moves that rain to another day too.
+  claim if result is none {
+    every value in remedies.apply(remedy, span) {
+      if value.origin is :moved and value.amount != 0 {
+        any day in span { day.date == value.source and day.correction is none }
+      }
+    }
+  }
+
   if remedy is :scale_gauge and clogs.scale_for(span) is none { return Obstacle.no_catch }
   given = remedies.apply(remedy, span) catch found { return found }
   if remedies.is_upset(remedy, given, span) { Obstacle.corrected_share } else { none }

@@ -634,3 +634,27 @@ test "corrections change no search, and settle only a gap or a disagreement that
         or skipped.first_items(2).any(date => item.episode.covers(date)))
   }
 }
+
+test "moving readings is refused just when it would repeat the rain of a corrected day" (
+  depths: List<(Depth, Depth, Bool)>,
+  typed: List<Place>,
+) {
+  paired = days_from(depths.first_items(5))
+  if paired.is_empty() { return }
+  episode = Episode { kind: :wrong_date, first: 0, last: paired.size - 1 }
+  remedy = each(Remedy.swap, :move_earlier, :move_later)
+  if of(paired, Ledger()).obstacle_to(episode, remedy) is not none { return }
+
+  var decided = Ledger()
+  for place in typed.first_items(2) { correct(edit decided, paired[place % paired.size], "41") }
+
+  before = of(paired, decided)
+  decided.settle(before.draft(episode, remedy) else panic("the episode is outside the record"))
+  is_repeated = series.reconcile(before.days, decided).any(value => {
+    value.origin is :moved
+      and value.amount != 0
+      and before.values[value.source].origin is :corrected
+  })
+
+  expect (before.obstacle_to(episode, remedy) is not none) == is_repeated
+}
