@@ -41,6 +41,7 @@ pub table Obstacle | message: Str {
   in_later_reading | "A later reading may hold this rain. Settle \"Several days as one\" first."
   settled_between  | "Some of the days between are already settled. Reopen those first."
   corrected_share  | "A day here is corrected, so the shares wouldn't add up. Take that back first."
+  corrected_source | "This would move a corrected day's rain. The correction has to be taken back first."
 }
 
 // Whether a remedy can be chosen for these days.
@@ -167,6 +168,12 @@ pub fn is_upset(remedy: Remedy, given: [Value], span: [Day]) -> Bool {
   }
 
   false
+}
+
+// Whether a day's rain would go to another, while its correction stayed behind.
+pub fn moves_corrected_rain(given: [Value], span: [Day]) -> Bool {
+  corrected = span.filter(day => day.correction is not none and has_rain(day))
+  given.any(value => value.origin is :moved and corrected.any(day => day.date == value.source))
 }
 
 fn swap_ends(span: [Day]) -> List<Value> {

@@ -430,6 +430,7 @@ pub fn obstacle(remedy: Remedy, span: [Day]) -> Obstacle? {
 
   if remedy is :scale_gauge and clogs.scale_for(span) is none { return Obstacle.no_catch }
   given = remedies.apply(remedy, span) catch found { return found }
+  if remedies.moves_corrected_rain(given, span) { return Obstacle.corrected_source }
   if remedies.is_upset(remedy, given, span) { Obstacle.corrected_share } else { none }
 }
 
