@@ -23,3 +23,24 @@ test "rain beside a remark about another day is kept, and can be spread" {
 
   expect column_of(exported(tab), "rain_mm") == ["10.0", "17.0", "8.0", "5.0"]
 }
+
+test "punctuation in a remark costs a reading nothing, and saves none" {
+  hand = [
+    "2024-07-01,10",
+    `2024-07-02,12.5,hail 1/2" across`,
+    "2024-07-03 8.0 heavy, with thunder",
+    `2024-07-04, 5.0, "rain, hail"`,
+    "2024-07-05 6.0 rain; windy",
+    "2024-07-06 0 funnel blocked, not emptied",
+    "2024-07-07 0,5",
+    `2024-07-08,0,"cracked, leaking"`,
+    "2024-07-09,4",
+  ].map(line => "{line}\n")
+  tab = open_with(hand.join(""), hours_of(["10", "12", "8", "5", "6", "0", "0", "0", "4"]))
+  expect column_of(exported(tab), "rain_mm").join(" ") == "10.0 12.5 8.0 5.0 6.0 NA NA NA 4.0"
+
+  tab.click("Records")
+  expect tab.texts(css(".problems li")).map(problem => Text(problem.cut(',').0))
+    == ["Line 6 is dry", "Line 7 has more than one number", "Line 8 is dry"]
+  expect tab.is_visible("funnel blocked, not emptied")
+}
