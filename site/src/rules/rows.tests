@@ -151,3 +151,41 @@ test "a flag, a phrase for no reading, a number or a code can't be called harmle
 expect ["NA", "-", "NaN", "G", "Pune 2", "not read yesterday"].all(
   it => remarks.can_be_harmless(it)
 )
+
+table Mark  | text: Str {
+  nothing   | ""
+  quote     | "\""
+  comma     | ","
+  semicolon | ";"
+}
+
+// Marks go before the first word and after each. A remark that's only known whole gets none inside.
+fn with_marks(words: [Text], marks: [Str]) -> Text {
+  whole = words.join(" ")
+  if remarks.is_harmless(whole) or remarks.says_no_reading(whole) {
+    return "{marks[0]}{whole}{marks[1]}"
+  }
+
+  "{marks[0]}{List.filled_by(words.size, i => "{words[i]}{marks[i + 1]}").join(" ")}"
+}
+
+test "a line is read as if its remark had no punctuation" (
+  gauge: Gauge,
+  remark: Remark,
+  drawn: (Mark, Mark, Mark, Mark),
+) {
+  gap = each(",", ", ", ";", "\t", " ")
+  words = words_of(remark)
+  marks: List<Str> = [drawn.0, drawn.1, drawn.2, drawn.3].map(mark => {
+    // Some marks change what's said: the line's separator begins another remark, and 12" is inches.
+    changes_figure = words.any(word => word is "12" | "M") and (mark is :quote or gap != " ")
+    if changes_figure or mark.text == gap.trim() { "" } else { mark.text }
+  })
+
+  start = "2024-07-03{each("", " 09:00")}{gap}{each("0", "T", "4.2", "NA")}{gap}"
+  terms = Terms { order: :day_first, gauge }
+  plain = read(start + words.join(" "), terms)
+  marked = read(start + with_marks(words, marks), terms)
+  expect marked.usable == plain.usable and marked.doubted == plain.doubted
+  expect marked.problems.all(problem => problem.fault is not :no_date | :no_time | :no_depth)
+}
