@@ -54,8 +54,9 @@ pub fn low_runs(telling: [Ratio], usual_catch: Int) -> List<List<Ratio>> {
     .filter(low => low.size >= least_low_days)
 }
 
-// What the gauge catches when it's well, which is on the days outside its clogs. But those are found
-// by this figure, so it starts high, and comes down for as long as the days outside them are lower.
+// What the gauge catches when it's well, which is on the days outside its clogs. But those are
+// found by this figure, so it starts high, and comes down for as long as the days outside them are
+// lower.
 pub fn usual(all: [Day]) -> Int {
   telling = ratios(all)
   var assumed = best_steady(whole_ratios(all))
@@ -66,12 +67,15 @@ pub fn usual(all: [Day]) -> Int {
   }
 }
 
-// This is only above 100% if the gauge kept that up, since scattered high days may be wrong readings.
+// This is only above 100% if the gauge kept that up, since scattered high days may be wrong
+// readings.
 fn best_steady(whole: [Ratio]) -> Int {
   var best = 100
   for end in least_sound_days..=whole.size {
     percents = whole[end - least_sound_days..end].map(ratio => ratio.percent).sorted()
-    if percents[percents.size - 1] - percents[0] <= widest_steady_range { best = max(best, percents[0]) }
+    if percents[percents.size - 1] - percents[0] <= widest_steady_range {
+      best = max(best, percents[0])
+    }
   }
 
   plausible(best)

@@ -28,7 +28,7 @@ test "a date may be repeated only with the same depth" {
 }
 
 test "a line that can't be read leaves its date missing, whatever another line says" {
-  garbled = each("4O.5", "40,5", "0,M", "40.5,5\" funnel", "9:00 PM,40.5")
+  garbled = each("4O.5", "40,5", "0,M", "\"40.5", "9:00 PM,40.5")
   separator = each(",", " ")
   bad = "2024-07-02{separator}{garbled}"
   text = each("2024-07-02,0\n{bad}", "{bad}\n2024-07-02,T")

@@ -9,6 +9,14 @@ pub fn key_of(remark: Str) -> Text {
   if remark.is_ascii() { remark.lower_ascii().trim() } else { unicode.lower(unicode.trim(remark)) }
 }
 
+const punctuation = ascii_set("\",; ")
+
+// Punctuation around a remark doesn't change what it says. But alone, " may be a ditto mark.
+fn bare(remark: Str) -> Str {
+  words = remark.trim_chars(punctuation)
+  if words.is_empty() { remark } else { words }
+}
+
 // Loggers and observers have endless ways to say that a zero is no reading, so it's the remarks
 // that leave one standing that are listed.
 const harmless_remarks: List<Text> = [
@@ -16,7 +24,7 @@ const harmless_remarks: List<Text> = [
   "overcast", "dew", "fog", "haze", "mist", "drizzle", "t", "tr", "trace",
 ]
 
-pub fn is_harmless(remark: Str) -> Bool { harmless_remarks.has(remark.lower_ascii()) }
+pub fn is_harmless(remark: Str) -> Bool { harmless_remarks.has(bare(remark).lower_ascii()) }
 
 const missing_phrases: List<Text> = [
   "missing", "no data", "no reading", "not measured", "not observed", "not read", "not recorded",
@@ -26,13 +34,13 @@ const missing_phrases: List<Text> = [
 pub fn says_no_reading(remark: Str) -> Bool {
   claim if remark.lower_ascii() is "m" | "missing" { result }
 
-  key = key_of(remark)
+  key = key_of(bare(remark))
   key == "m" or missing_phrases.has(key)
 }
 
 // This only chooses how a line that's refused is described.
 pub fn hints_at_no_reading(remark: Str) -> Bool {
-  key = key_of(remark)
+  key = key_of(bare(remark))
   cells.read_depth(key) == Depth.missing or missing_phrases.any(phrase => key.contains(phrase))
 }
 
@@ -61,10 +69,14 @@ pub fn cancels(remark: Str, depth: Depth, gauge: Gauge) -> Bool {
   (is_fragile and not is_harmless(remark)) or is_depth(remark) or says_no_reading(remark)
 }
 
+const stops = ascii_set(",;")
+
 // Where spaces separate the cells, the words after a depth are one remark. But an M or a number is
 // a cell of its own, and then the other words don't matter.
 pub fn in_words(words: [Text]) -> List<Text> {
-  flags = words.filter(word => key_of(word) == "m" or is_number(word))
+  flags = words
+    .flat_map(word => word.split_in(stops).map(part => Text(part)))
+    .filter(word => key_of(word) == "m" or is_number(word))
   if flags.is_empty() and not words.is_empty() { [words.join(" ")] } else { flags }
 }
 

@@ -1,5 +1,4 @@
 // Cuts a pasted record into rows, and says what's wrong with those that can't be used.
-import csv
 import time { DayNumber }
 import ./cells { ClockTime, DateOrder, Depth }
 import ./gauges { Gauge }
@@ -204,20 +203,62 @@ pub fn lines_of(text: Str) -> List<Str> {
 
 const separators = ascii_set("\t;,")
 
-// Whichever separator follows the date is the line's, since a later comma may be a decimal mark.
+// Whichever separator follows the date is the line's, since a later comma may be a decimal mark, or
+// part of a remark.
 fn cells_of(whole_line: Str) -> List<Text> {
   line = trimmed(whole_line)
   at = line.find_in(separators) else return spaced_cells_of(line)
-  separator = csv.Separator(line[at])
-  parsed = csv.rows(line, separator) catch _ { return [line] }
-  (parsed.first() else return [line]).map(cell => Text(cell.trim()))
+  if line[at] != '\t' and goes_past_stamp(line[..at]) { return spaced_cells_of(line) }
+  separated_cells_of(line, Ascii(line[at]))
+}
+
+// Whether some words are more than a date and a time, which may end in a word such as PM.
+fn goes_past_stamp(start: Str) -> Bool {
+  match start.words_n(4) {
+    [_, _, _, _] => true
+    [_, time, word] => not time.has(':') or cells.read_depth(word) is not none
+    [_, word] => not word.has(':')
+    else => false
+  }
+}
+
+fn separated_cells_of(line: Str, separator: Ascii) -> List<Text> {
+  var found = List<Text>(), rest = line
+  loop {
+    (cell, after) = quoted_cell(rest, separator) else rest.cut(separator)
+    found.push(cell.trim().replace("\"\"", "\""))
+    rest = after else return found
+  }
+}
+
+const spaces = ascii_set(" ")
+
+// What's between the quotation marks of the first cell, and what follows its separator. Marks that
+// don't enclose a whole cell are only part of its text.
+fn quoted_cell(text: Str, separator: Ascii) -> (Str, Str?)? {
+  inside = try text.trim_start_chars(spaces).strip_prefix("\"")
+  var end = try inside.find('"')
+  while inside.get(end + 1) == '"' { end += 2 + try inside[end + 2..].find('"') }
+
+  (stray, after) = inside[end + 1..].cut(separator)
+  if stray.is_blank() { (inside[..end], after) } else { none }
 }
 
 fn spaced_cells_of(line: Str) -> List<Text> {
   words = line.words().list().map(word => Text(word))
   has_time = cells.read_time(words.get(1) else "") is not none
   figures = words.first_items(if has_time { 3 } else { 2 })
-  figures.list() + remarks.in_words(words[figures.size..])
+  said = words[figures.size..]
+  (depth, some(joined)) =
+    (figures.last() else "").cut_in(separators) else return figures.list() + remarks.in_words(said)
+
+  // A comma straight after a figure may be a decimal mark, as in 12,5mm, or end a time, as in
+  // 0830,NA. Such a figure isn't the depth, so it's left in a cell that can't be read.
+  after = remarks.in_words(([Text(joined)] + said).filter(word => not word.is_empty()))
+  next = after.first() else ""
+  is_unclear = cells.read_depth(next) is not none or joined.bytes.first()?.is_digit() == true
+  cell = if is_unclear and not remarks.is_depth(next) { "{depth} {next}" } else { Text(depth) }
+  figures[..figures.size - 1] + [cell] + after
 }
 
 fn read_row(row_cells: [Text], line: Int, terms: Terms) -> Row {

@@ -1,3 +1,4 @@
+import csv
 import ./helpers { Remark, words_of }
 
 const july_3 = 19_907
@@ -188,4 +189,48 @@ test "a line is read as if its remark had no punctuation" (
   marked = read(start + with_marks(words, marks), terms)
   expect marked.usable == plain.usable and marked.doubted == plain.doubted
   expect marked.problems.all(problem => problem.fault is not :no_date | :no_time | :no_depth)
+}
+
+fn depth_of(rest: Str) -> Depth? { read("2024-07-03{rest}", by_hand).usable.first()?.depth }
+
+test "rain stands beside quotation marks that don't pair, and beside a comma after the depth" {
+  rest = each(
+    `,8.0,5" funnel`,
+    `,8.0,"big hail`,
+    `,8.0,"big" hail, 2" across`,
+    `,8.0,"hail 1/2"" across, 12, or so"`,
+    `,8.0,"`,
+    ` 8.0 hail 2" across, or so`,
+    ` 8.0, 2" hail`,
+    " 8.0;heavy",
+    " 8.0, missing lid",
+    " 09:00 8.0, heavy",
+  )
+  expect depth_of(rest) == Depth.measured(8_000)
+}
+
+test "punctuation turns no doubtful figure into a depth" {
+  rest = each(
+    " 12,5 heavy",
+    " 12,5mm",
+    " 0830,NA",
+    " 0830,",
+    " 0830\tNA",
+    " 8.0 heavy,12",
+    " 8.0 M, away",
+    " 8.0, not read",
+    `,8.0,"missing`,
+    `,"8.0`,
+    `,0,"`,
+  )
+  expect depth_of(rest) is none and faults("2024-07-03{rest}").size == 1
+}
+
+test "cells that are written as CSV are read back" (said: List<Text>) {
+  separator = each<csv.Separator>(',', ';', '\t')
+  given =
+    ["2024-07-03", "8.0"] + said.filter(cell => not cell.is_blank() and not cell.has_controls())
+  var line = ""
+  csv.add_exact_row(edit line, given, separator)
+  expect cells_of(line) == given.map(cell => Text(cell.trim()))
 }

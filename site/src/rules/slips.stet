@@ -15,8 +15,8 @@ const longest_run = 31
 
 // `expected` is what the observer should have read, going by the automatic gauge. On a short day,
 // it takes `floor` as though that were the total. `clogged` is what the gauge caught on a day of a
-// clog that has no scaled figure. `follows_move` is set on the next reading after a date that a move
-// has filled from the gauge.
+// clog that has no scaled figure. `follows_move` is set on the next reading after a date that a
+// move has filled from the gauge.
 pub data Pair {
   date: DayNumber,
   written: Int?,

@@ -23,7 +23,8 @@ pub view EpisodePanel(item: Item) {
   live span = study.found.days_of(item.episode) else []
 
   // The search may not know of a clog that's marked by hand.
-  live usual_catch = catches.usual(study.found.days.filter(day => not item.episode.covers(day.date)))
+  live usual_catch =
+    catches.usual(study.found.days.filter(day => not item.episode.covers(day.date)))
   live lost_hours = stories.lost_hours(@span)
   live corrected = @span.filter_map(day => words.short_date(try day.correction?.date))
   live choice =
