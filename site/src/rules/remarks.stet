@@ -9,14 +9,6 @@ pub fn key_of(remark: Str) -> Text {
   if remark.is_ascii() { remark.lower_ascii().trim() } else { unicode.lower(unicode.trim(remark)) }
 }
 
-const punctuation = ascii_set("\",; ")
-
-// Punctuation around a remark doesn't change what it says. But alone, " may be a ditto mark.
-fn bare(remark: Str) -> Str {
-  words = remark.trim_chars(punctuation)
-  if words.is_empty() { remark } else { words }
-}
-
 // Loggers and observers have endless ways to say that a zero is no reading, so it's the remarks
 // that leave one standing that are listed.
 const harmless_remarks: List<Text> = [
@@ -24,7 +16,7 @@ const harmless_remarks: List<Text> = [
   "overcast", "dew", "fog", "haze", "mist", "drizzle", "t", "tr", "trace",
 ]
 
-pub fn is_harmless(remark: Str) -> Bool { harmless_remarks.has(bare(remark).lower_ascii()) }
+pub fn is_harmless(remark: Str) -> Bool { harmless_remarks.has(remark.lower_ascii()) }
 
 const missing_phrases: List<Text> = [
   "missing", "no data", "no reading", "not measured", "not observed", "not read", "not recorded",
@@ -34,13 +26,13 @@ const missing_phrases: List<Text> = [
 pub fn says_no_reading(remark: Str) -> Bool {
   claim if remark.lower_ascii() is "m" | "missing" { result }
 
-  key = key_of(bare(remark))
+  key = key_of(remark)
   key == "m" or missing_phrases.has(key)
 }
 
 // This only chooses how a line that's refused is described.
 pub fn hints_at_no_reading(remark: Str) -> Bool {
-  key = key_of(bare(remark))
+  key = key_of(remark)
   cells.read_depth(key) == Depth.missing or missing_phrases.any(phrase => key.contains(phrase))
 }
 
@@ -69,6 +61,16 @@ pub fn cancels(remark: Str, depth: Depth, gauge: Gauge) -> Bool {
   (is_fragile and not is_harmless(remark)) or is_depth(remark) or says_no_reading(remark)
 }
 
+const punctuation = ascii_set("\",; ")
+
+// Punctuation around a remark that's known doesn't change what it says. But alone, a quotation mark
+// may mean ditto.
+pub fn unpunctuated(remark: Str) -> Text {
+  bare = remark.trim_chars(punctuation)
+  if bare == remark or bare.is_empty() { return remark }
+  if is_harmless(bare) or says_no_reading(bare) { bare } else { remark }
+}
+
 const stops = ascii_set(",;")
 
 // Where spaces separate the cells, the words after a depth are one remark. But an M or a number is
@@ -77,7 +79,7 @@ pub fn in_words(words: [Text]) -> List<Text> {
   flags = words
     .flat_map(word => word.split_in(stops).map(part => Text(part)))
     .filter(word => key_of(word) == "m" or is_number(word))
-  if flags.is_empty() and not words.is_empty() { [words.join(" ")] } else { flags }
+  if flags.is_empty() and not words.is_empty() { [unpunctuated(words.join(" "))] } else { flags }
 }
 
 // `remark` is spelled as it was first met.

@@ -209,7 +209,16 @@ fn cells_of(whole_line: Str) -> List<Text> {
   line = trimmed(whole_line)
   at = line.find_in(separators) else return spaced_cells_of(line)
   if line[at] != '\t' and goes_past_stamp(line[..at]) { return spaced_cells_of(line) }
-  separated_cells_of(line, Ascii(line[at]))
+  var found = separated_cells_of(line, Ascii(line[at]))
+  for i in count_figures(found)..found.size { found[i] = remarks.unpunctuated(found[i]) }
+
+  found
+}
+
+// How many cells or words come before the remarks.
+fn count_figures(parts: [Text]) -> Int {
+  has_time = cells.read_time(parts.get(1) else "") is not none
+  min(if has_time { 3 } else { 2 }, parts.size)
 }
 
 // Whether some words are more than a date and a time, which may end in a word such as PM.
@@ -246,8 +255,7 @@ fn quoted_cell(text: Str, separator: Ascii) -> (Str, Str?)? {
 
 fn spaced_cells_of(line: Str) -> List<Text> {
   words = line.words().list().map(word => Text(word))
-  has_time = cells.read_time(words.get(1) else "") is not none
-  figures = words.first_items(if has_time { 3 } else { 2 })
+  figures = words[..count_figures(words)]
   said = words[figures.size..]
   (depth, some(joined)) =
     (figures.last() else "").cut_in(separators) else return figures.list() + remarks.in_words(said)

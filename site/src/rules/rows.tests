@@ -232,5 +232,6 @@ test "cells that are written as CSV are read back" (said: List<Text>) {
     ["2024-07-03", "8.0"] + said.filter(cell => not cell.is_blank() and not cell.has_controls())
   var line = ""
   csv.add_exact_row(edit line, given, separator)
-  expect cells_of(line) == given.map(cell => Text(cell.trim()))
+  expect separated_cells_of(line.trim_end(), Ascii(separator))
+    == given.map(cell => Text(cell.trim()))
 }
