@@ -71,6 +71,8 @@ pub fn Decision.clashes_with(self, other: Decision) -> Bool {
       or (@episode.clashes_with(other.episode)
         and any date: Int { @settles(date) and other.settles(date) }))
 
+  claim if @episode.kind is :clog { result == @episode.clashes_with(other.episode) }
+
   if not @episode.clashes_with(other.episode) { return false }
   for date in @episode.first..=@episode.last {
     if @settles(date) and other.settles(date) { return true }

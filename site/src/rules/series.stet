@@ -1,11 +1,10 @@
 // The reconciled record: the observer's readings, as the decisions and the corrections that stand
 // have mended them.
 import ./days { Day }
-import ./episodes { Episode }
 import ./ledger { Decision, Ledger }
 import ./remedies
 import ./values {
-  Value, is_dry_on_evidence, is_traceable, observed_rain_in, exact_rain_written,
+  Value, is_dry_on_evidence, is_traceable, observed_rain_in, observed_rain_of, exact_rain_written,
   use_no_reading_twice,
 }
 
@@ -179,6 +178,12 @@ pub fn reconcile(all: [Day], ledger: Ledger) -> List<Value> {
       }
     }
 
+    invariant every i, value in series {
+      is_traceable(value, all[i], all)
+        and (value.amount != 0 or is_dry_on_evidence(value, all[i], all))
+        and values.respects_lost_hours(value, all[i])
+    }
+
     invariant every other in done { carries_out(series, other, all) }
     invariant observed_rain_in(series) + done.sum(other => rain_set_aside(other, all))
       == exact_rain_written(all)
@@ -187,52 +192,88 @@ pub fn reconcile(all: [Day], ledger: Ledger) -> List<Value> {
     given = outcome(decision, all) else continue
     first = decision.episode.first - all[0].date
 
-    // No two decisions share a day, so these are still as the observer wrote them.
-    spec end = first + given.size
-    prove every i in first..end { series[i] == values.as_written(all[i]) }
-    proof rain_after_mending(series, all, first, given)
-    prove rain_set_aside(decision, all) + observed_rain_in(given)
-      == exact_rain_written(all[first..end])
-    proof no_reading_twice_after_mending(series, first, given, decision.episode)
     mended = List.filled_by(given.size, i => {
       if decision.settles(decision.episode.first + i) { given[i] } else { series[first + i] }
     })
 
+    // No two decisions share a day, so these are still as the observer wrote them.
+    spec end = first + given.size
+    prove every i in first..end {
+      if decision.settles(all[0].date + i) { series[i] == values.as_written(all[i]) }
+    }
+
+    proof keeps_to_its_days(decision, all, given)
+    proof rain_after_mending(series[first..end], mended, all[first..end], given)
+    prove rain_set_aside(decision, all) + observed_rain_in(given)
+      == exact_rain_written(all[first..end])
+    proof no_reading_twice_after_mending(series, first, given, mended, decision)
     series.replace_range(first, first + given.size, mended)
   }
 
   series
 }
 
-proof fn rain_after_mending(series: [Value], all: [Day], first: Int, given: [Value]) {
-  spec end = first + given.size
+// A decision takes no reading from a day that it leaves alone, and gives none to one.
+proof fn keeps_to_its_days(decision: Decision, all: [Day], given: [Value]) {
+  require outcome(decision, all) == given
 
-  require 0 <= first and end <= series.size and series.size == all.size
-  require every i in first..end { series[i] == values.as_written(all[i]) }
+  spec span = decision.episode.days_in(all) else []
+  claim every i, value in given {
+    decision.settles(decision.episode.first + i)
+      or observed_rain_of(value) == (span[i].written else 0)
+  }
 
-  claim observed_rain_in(series[..first] + given + series[end..])
-    == observed_rain_in(series) - exact_rain_written(all[first..end]) + observed_rain_in(given)
-
-  prove series[first..end] == all[first..end].map(values.as_written)
+  claim every i, value in given {
+    if days.are_consecutive(all) and decision.settles(decision.episode.first + i) {
+      not values.is_observed(value) or decision.settles(value.source)
+    }
+  }
 }
 
-// An episode's values come from its own days, and no others do.
+// If each day changes by as much as its given value differs from its reading, so do the totals.
+proof fn rain_after_mending(before: [Value], after: [Value], span: [Day], given: [Value]) {
+  require before.size == after.size == span.size == given.size
+  require every i, day in span {
+    observed_rain_of(after[i]) - observed_rain_of(before[i])
+      == observed_rain_of(given[i]) - (day.written else 0)
+  }
+
+  claim observed_rain_in(after) - observed_rain_in(before)
+    == observed_rain_in(given) - exact_rain_written(span)
+
+  if span.size > 0 {
+    rain_after_mending(before[1..], after[1..], span[1..], given[1..])
+  }
+}
+
+// A decision's values come from the days that it settles, and no others do.
 proof fn no_reading_twice_after_mending(
   series: [Value],
   first: Int,
   given: [Value],
-  episode: Episode,
+  mended: [Value],
+  decision: Decision,
 ) {
   spec end = first + given.size
+  spec start = decision.episode.first - first
 
-  require 0 <= first and end <= series.size
+  require 0 <= first and end <= series.size and mended.size == given.size
+  require every i, value in mended {
+    value == if decision.settles(decision.episode.first + i) { given[i] } else { series[first + i] }
+  }
 
-  spec are_apart = given.all(value => not values.is_observed(value) or episode.covers(value.source))
+  spec are_apart = (every i, value in given {
+    if decision.settles(decision.episode.first + i) and values.is_observed(value) {
+      decision.settles(value.source)
+    }
+  })
     and every i, value in series {
-      first <= i < end or not values.is_observed(value) or not episode.covers(value.source)
+      (first <= i < end and decision.settles(start + i))
+        or not values.is_observed(value)
+        or not decision.settles(value.source)
     }
 
   claim if are_apart and use_no_reading_twice(series) and use_no_reading_twice(given) {
-    use_no_reading_twice(series[..first] + given + series[end..])
+    use_no_reading_twice(series[..first] + mended + series[end..])
   }
 }

@@ -99,12 +99,14 @@ pub spec fn exact_rain_in(values: [Value]) -> Int { values.sum(value => Int(valu
 pub spec fn exact_rain_written(all: [Day]) -> Int { all.sum(day => Int(day.written else 0)) }
 
 // The part of the rain that comes from the observer's readings.
-pub spec fn observed_rain_in(values: [Value]) -> Int {
-  values.sum(value => if value.origin is :automatic | :scaled | :at_least | :corrected {
+pub spec fn observed_rain_in(values: [Value]) -> Int { values.sum(observed_rain_of) }
+
+pub spec fn observed_rain_of(value: Value) -> Int {
+  if value.origin is :automatic | :scaled | :at_least | :corrected {
     0
   } else {
     Int(value.amount else 0)
-  })
+  }
 }
 
 pub spec fn is_observed(value: Value) -> Bool {
