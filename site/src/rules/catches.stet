@@ -58,6 +58,8 @@ pub fn low_runs(telling: [Ratio], usual_catch: Int) -> List<List<Ratio>> {
 // found by this figure, so it starts high, and comes down for as long as the days outside them are
 // lower.
 pub fn usual(all: [Day]) -> Int {
+  claim 85 <= result <= 115
+
   telling = ratios(all)
   var assumed = best_steady(whole_ratios(all))
   loop {

@@ -106,7 +106,16 @@ fn cut_out(wholes: [Episode], cut: Episode) -> List<Episode> {
 // An episode that a search has found, with the remedy that the figures point to, if they do.
 pub data Finding { episode: Episode, suggestion: Remedy? = none }
 
-// The days that it's about.
+pub fn Finding.is_about(self, date: Int) -> Bool {
+  if @suggestion == Remedy.swap {
+    date == @episode.first or date == @episode.last
+  } else {
+    @episode.covers(date)
+  }
+}
+
 pub fn Finding.stretches(self) -> List<Episode> {
+  claim every date: Int { any_covers(result, date) == @is_about(date) }
+
   if @suggestion == Remedy.swap { @episode.ends() } else { [@episode] }
 }

@@ -11,9 +11,23 @@ const longest_doubtful_lump = 10
 // Days in `taken` are left out.
 pub fn find(pairs: [Pair], taken: [Episode]) -> List<Finding> {
   claim every finding in result { finding.episode.kind is not :clog }
+  claim if are_consecutive(pairs) {
+    every pair in pairs {
+      if is_doubtful(pair) and is_free(pair, taken) { result.any(it => it.is_about(pair.date)) }
+    }
+  }
 
   var found = List<Finding>(), at = 0
   while at < pairs.size {
+    invariant 0 <= at
+    invariant if are_consecutive(pairs) {
+      every i, pair in pairs {
+        if i < at and is_doubtful(pair) and is_free(pair, taken) {
+          found.any(it => it.is_about(pair.date))
+        }
+      }
+    }
+
     finding = if is_free(pairs[at], taken) { starting_at(pairs[at..], taken) } else { none }
     at += finding?.episode.size() else 1
     if finding is some(next) { found.push(next) }
@@ -21,6 +35,12 @@ pub fn find(pairs: [Pair], taken: [Episode]) -> List<Finding> {
 
   found
 }
+
+pub spec fn are_consecutive(pairs: [Pair]) -> Bool {
+  every i in 0..pairs.size { pairs[i].date == pairs[0].date + i }
+}
+
+pub spec fn is_doubtful(pair: Pair) -> Bool { pair.written is none or are_far_apart(pair) }
 
 fn is_free(pair: Pair, taken: [Episode]) -> Bool { not taken.any(other => other.covers(pair.date)) }
 

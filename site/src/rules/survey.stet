@@ -25,9 +25,8 @@ pub data Item {
 pub fn Item.is_open(self) -> Bool { @decision is none and not @is_corrected }
 
 pub fn Item.is_about(self, date: Int) -> Bool {
-  if not @episode.covers(date) { return false }
   if @decision is some(decision) { return decision.settles(date) }
-  Finding { episode: @episode, suggestion: @suggestion }.stretches().any(it => it.covers(date))
+  Finding { episode: @episode, suggestion: @suggestion }.is_about(date)
 }
 
 // Of those that begin on one day, a clog comes first, and then the longest.
@@ -118,6 +117,14 @@ pub fn of(paired: [Day], decided: Ledger) -> Survey {
     if series.outcome(decision, result.days) is not none { result.items.has(settled(decision)) }
   }
 
+  // Whatever has been settled, a day that's plainly wrong is open, or has a decision that deals
+  // with it.
+  claim if days.are_consecutive(paired) {
+    every day in result.days {
+      if is_plainly_wrong(day) { result.items.any(item => item.is_on_reading_of(day.date)) }
+    }
+  }
+
   // No decision drops out of sight.
   claim every decision in decided.decisions {
     result.items.any(item => item.decision == decision) or result.lapsed.has(decision)
@@ -177,6 +184,25 @@ pub spec fn Survey.has_lapsed_on(self, date: Int) -> Bool {
 
 spec fn Item.is_clog_on(self, date: Int) -> Bool {
   @episode.kind is :clog and @episode.first <= date <= @episode.last
+}
+
+spec fn Item.is_on_reading_of(self, date: Int) -> Bool {
+  @episode.kind is not :clog and @is_about(date)
+}
+
+// A missing reading, a zero against rain, or a reading far from the figure that the gauge can
+// supply. The margins allow for any usual catch.
+spec fn is_plainly_wrong(day: Day) -> Bool {
+  written = day.written else return true
+  (written == 0 and (day.logged() else 0) >= if day.trust is :sound { 60 } else { 50 })
+    or (day.stand_in() is some(figure) and max(written, figure) >= 2 * min(written, figure) + 120)
+}
+
+// Whether each pair is for its day, and shows what's plainly wrong with it.
+spec fn stand_for(pairs: [Pair], all: [Day]) -> Bool {
+  pairs.size == all.size and every i, day in all {
+    pairs[i].date == day.date and (not is_plainly_wrong(day) or leftovers.is_doubtful(pairs[i]))
+  }
 }
 
 spec fn is_all_corrected(episode: Episode, all: [Day]) -> Bool {
@@ -239,6 +265,13 @@ fn likely_slips(paired: [Day]) -> List<Episode> {
 // Days in `taken` are left out.
 fn search(pairs: [Pair], taken: [Episode]) -> List<Finding> {
   claim every finding in result { finding.episode.kind is not :clog }
+  claim if leftovers.are_consecutive(pairs) {
+    every pair in pairs {
+      if leftovers.is_doubtful(pair) {
+        episodes.any_covers(taken, pair.date) or result.any(it => it.is_about(pair.date))
+      }
+    }
+  }
 
   slipped = slips.find(pairs, taken)
   slipped + leftovers.find(pairs, taken + slipped.flat_map(finding => finding.stretches()))
@@ -273,6 +306,11 @@ fn with_lumps(all: [Day], decided: Ledger, pairs: [Pair]) -> List<Day> {
 
 // Marks the next reading after each date that "Move a day earlier" has filled.
 fn after_moves(take pairs: List<Pair>, standing: [Decision], all: [Day]) -> List<Pair> {
+  claim result.size == (old pairs).size
+  claim every i, pair in result {
+    pair == Pair { ..(old pairs)[i], follows_move: pair.follows_move }
+  }
+
   for decision in standing.filter(it => it.remedy is :move_earlier) {
     left = decision.episode.last - all[0].date
     if values.from_gauge(all[left]).amount is none { continue }
@@ -298,6 +336,12 @@ fn survey_readings(judged: [Day], decided: Ledger, pairs: [Pair]) -> List<Item> 
 
   claim every decision in decided.decisions {
     if series.outcome(decision, judged) is not none { result.has(settled(decision)) }
+  }
+
+  claim if days.are_consecutive(judged) and stand_for(pairs, judged) {
+    every day in judged {
+      if is_plainly_wrong(day) { result.any(item => item.is_on_reading_of(day.date)) }
+    }
   }
 
   standing = in_force(decided, judged)
@@ -343,15 +387,20 @@ fn with_trust(paired: [Day], clog_items: [Item]) -> List<Day> {
 
 // What the observer should have read on each day, allowing for what the gauge was then catching.
 fn expectations(all: [Day], clogged: [Episode]) -> List<Pair> {
-  var percents = List<Int>.filled(all.size, catches.usual(all))
+  claim stand_for(result, all)
+
+  usual = catches.usual(all)
+  var percents = List<Int>.filled(all.size, usual)
   for clog in clogged {
     span = clog.days_in(all) else continue
-    if span[0].trust is :sound { continue }
     first = clog.first - all[0].date
     percents[first..first + span.size].fill(catches.typical(span) else continue)
   }
 
-  List.filled_by(all.size, i => pair_for(all[i], percents[i]))
+  List.filled_by(
+    all.size,
+    i => pair_for(all[i], if all[i].trust is :sound { usual } else { percents[i] }),
+  )
 }
 
 fn pair_for(day: Day, percent: Int) -> Pair {
