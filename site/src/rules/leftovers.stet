@@ -28,7 +28,7 @@ pub fn find(pairs: [Pair], taken: [Episode]) -> List<Finding> {
       }
     }
 
-    finding = if is_free(pairs[at], taken) { starting_at(pairs[at..], taken) } else { none }
+    finding = starting_at(pairs[at..], taken)
     at += finding?.episode.size() else 1
     if finding is some(next) { found.push(next) }
   }
@@ -40,14 +40,16 @@ pub spec fn are_consecutive(pairs: [Pair]) -> Bool {
   every i in 0..pairs.size { pairs[i].date == pairs[0].date + i }
 }
 
-pub spec fn is_doubtful(pair: Pair) -> Bool { pair.written is none or are_far_apart(pair) }
+pub fn is_doubtful(pair: Pair) -> Bool {
+  pair.written is none or are_far_apart(pair) or may_hold_moved_rain(pair)
+}
 
 fn is_free(pair: Pair, taken: [Episode]) -> Bool { not taken.any(other => other.covers(pair.date)) }
 
 fn starting_at(rest: [Pair], taken: [Episode]) -> Finding? {
   date = rest[0].date
+  if not is_doubtful(rest[0]) or not is_free(rest[0], taken) { return none }
   if rest[0].written is none { return gap_at(rest, taken) }
-  if not are_far_apart(rest[0]) and not may_hold_moved_rain(rest[0]) { return none }
   Finding { episode: Episode { kind: :mismatch, first: date, last: date } }
 }
 

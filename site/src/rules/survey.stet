@@ -308,7 +308,7 @@ fn with_lumps(all: [Day], decided: Ledger, pairs: [Pair]) -> List<Day> {
 fn after_moves(take pairs: List<Pair>, standing: [Decision], all: [Day]) -> List<Pair> {
   claim result.size == (old pairs).size
   claim every i, pair in result {
-    pair == Pair { ..(old pairs)[i], follows_move: pair.follows_move }
+    pair == (old pairs)[i] or pair == Pair { ..(old pairs)[i], follows_move: true }
   }
 
   for decision in standing.filter(it => it.remedy is :move_earlier) {
