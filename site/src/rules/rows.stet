@@ -221,8 +221,10 @@ fn count_figures(parts: [Text]) -> Int {
   min(if has_time { 3 } else { 2 }, parts.size)
 }
 
-// Whether some words are more than a date and a time, which may end in a word such as PM.
+// Whether some words are more than a date and a time, which may be quoted, or end in a word such as
+// PM.
 fn goes_past_stamp(start: Str) -> Bool {
+  if start.starts_with("\"") { return false }
   match start.words_n(4) {
     [_, _, _, _] => true
     [_, time, word] => not time.has(':') or cells.read_depth(word) is not none

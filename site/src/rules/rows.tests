@@ -16,6 +16,8 @@ test "cells may be separated in any of the usual ways" {
     "03.07.2024;09:00;12,5;hail",
     "2024-07-03  09:00  12.5",
     `"2024-07-03 09:00","12.5"`,
+    `" 2024-07-03 09:00 ", "12.5"`,
+    `"2024-07-03 ","09:00","12,5"`,
   )
   time = ClockTime { minute: 540, zone: "" }
   expect read(line, by_hand).usable
