@@ -62,7 +62,7 @@
 
 .band.settled { background: none }
 .band.current { outline: 2px solid var(--tone); border-radius: 3px }
-.band .pin { position: absolute; z-index: 1; left: 50%; top: -1.75rem; translate: -50%; pointer-events: auto }
+.band .pin { position: absolute; z-index: 1; top: -1.75rem; translate: -50%; pointer-events: auto }
 .band.current .pin { z-index: 2 }
 .band[data-tone="clog"] { top: 50% }
 .band[data-tone="clog"] .pin { top: auto; bottom: 0.4rem }

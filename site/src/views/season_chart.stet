@@ -156,6 +156,9 @@ view Band(number: Int?, item: Item, shown: [Day]) {
 
   if first >= end { return }
 
+  // The middle of a swap may have another episode's pin, so its own goes over its first day.
+  days_under_pin = if item.is_about(episode.first + episode.size() / 2) { end - first } else { 1 }
+
   <div
     class="band"
     class.settled={not item.is_open()}
@@ -168,6 +171,7 @@ view Band(number: Int?, item: Item, shown: [Day]) {
       <button
         class="plain pin"
         class.settled={not item.is_open()}
+        style.left="{percent(days_under_pin, 2 * (end - first))}%"
         aria-label="Episode {place}"
         data-tip="{episode.kind.label}, {words.date_range(episode.first, episode.last)}"
         on.click={desk.choose(episode)}

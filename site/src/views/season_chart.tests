@@ -1,5 +1,7 @@
 import test_tabs { BrowserTab, css }
-import ../helpers { correct, hourly_text, manual_text, open_allowing_two, open_station, open_with }
+import ../helpers {
+  correct, hourly_text, manual_text, open_allowing_two, open_days, open_station, open_with,
+}
 
 with test_tabs
 
@@ -21,6 +23,13 @@ test "the bars are drawn from the right gauge, to the scale on the axis" {
   expect style_of(tab, "05", ".outline") == "height: 100%;"
   expect tab.attribute(css(".day[data-date='2024-07-03']"), "data-tip")
     == "3 Jul: hand-read missing, automatic 30.0 mm, settled as 33.3 mm"
+}
+
+test "a swap's pin doesn't cover that of the episode between its dates" {
+  tab = open_days(["0", "131", "40", "5"], ["40", "12.8", "0", "5"])
+  expect tab.bounding_box("Episode 1").x < tab.bounding_box("Episode 2").x - 50.0
+  tab.click("Episode 2")
+  expect tab.texts(css(".episode h2")) == ["Gauges disagree · 2 Jul 2024"]
 }
 
 test "a band lies over its episode's days" {
