@@ -1,5 +1,9 @@
 # Reviews
 
+Bugs 1, 2, 4, 5 and 6 are fixed, and so is the move in question 2. Bugs 3, 7 and 8 are open, though
+the reading that 8 leaves behind is now raised. For the other questions, the owner has said that
+today's behavior stands.
+
 ## 9 January 2027, at a1b510b
 
 Figures are for 1 July 2024 onward, read at 09:00. A logger day's rain is in the hour ending 15:00

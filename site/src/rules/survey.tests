@@ -658,3 +658,12 @@ test "moving readings is refused just when it would repeat the rain of a correct
 
   expect (before.obstacle_to(episode, remedy) is not none) == is_repeated
 }
+
+test "the reading that's left behind by a run too long to be found whole is raised" {
+  showers: List<Tenths?> = [100, 300, 0]
+  caught = showers.repeat(9) + [100, 300, 200, 90]
+  paired = days_of([some(Tenths(0))] + caught + [0], caught + [0, 0])
+  var decided = Ledger()
+  settle(edit decided, of(paired, decided), 0, :move_earlier)
+  expect listed(of(paired, decided)) == ["wrong_date 0-30", "mismatch 31-31"]
+}
