@@ -19,7 +19,6 @@ pub fn find(pairs: [Pair], taken: [Episode]) -> List<Finding> {
 
   var found = List<Finding>(), at = 0
   while at < pairs.size {
-    invariant 0 <= at
     invariant if are_consecutive(pairs) {
       every i, pair in pairs {
         if i < at and is_doubtful(pair) and is_free(pair, taken) {

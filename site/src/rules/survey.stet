@@ -346,7 +346,11 @@ fn survey_readings(judged: [Day], decided: Ledger, pairs: [Pair]) -> List<Item> 
 
   standing = in_force(decided, judged)
   taken = standing.flat_map(decision => decision.stretches())
-  found = search(after_moves(pairs.list(), standing, judged), taken)
+  marked = after_moves(pairs.list(), standing, judged)
+
+  // Marking a reading only adds to the doubts.
+  prove if stand_for(pairs, judged) { stand_for(marked, judged) }
+  found = search(marked, taken)
   standing.map(settled) + found.map(finding => open_or_corrected(finding, judged))
 }
 
