@@ -1,7 +1,7 @@
 import test_tabs { css, open_tab }
 import ./helpers {
-  column_of, days_of, exported, hourly_text, hours_of, manual_text, open_station, open_with,
-  saved_records,
+  column, column_of, exported, hourly_text, manual_text, open_days, open_station, open_with,
+  reload_with_work, store_records,
 }
 
 with test_tabs
@@ -83,7 +83,7 @@ test "a note is still there after any detour that ends on its open episode" {
     }
     :lapse => {
       corrected = manual_text.replace("100.0", "99.0")
-      tab.store_file("originals/current", saved_records(corrected, hourly_text()))
+      store_records(tab, corrected, hourly_text())
     }
   }
 
@@ -155,37 +155,25 @@ test "two tabs keep each other's decisions, and neither can undo the other's" {
 }
 
 test "work that was saved with no list of open clogs still stands" {
-  boundary = `{"reading_time":540,"dating":"day_of_reading","stamping":"hour_end","lead":0}`
   decision = `{"episode":{"kind":"skipped","first":19911,"last":19911},"remedy":"fill","seen":[{"automatic":124}]}`
-  work = `{"boundary":` + boundary + `,"ledger":{"decisions":[` + decision + `]}}`
   tab = open_station()
-  tab.store(:unsent, "work", `{"on_example":` + work + `,"on_own":` + work + `}`)
-  tab.reload()
+  reload_with_work(tab, `"ledger":{"decisions":[` + decision + `]}`)
   expect tab.is_visible("1 of 3 settled")
 }
 
 test "work that was saved before there was an allowance opens with the same values" {
-  boundary = `{"reading_time":540,"dating":"day_of_reading","stamping":"hour_end","lead":0}`
   decision = `{"episode":{"kind":"lumped","first":19906,"last":19908},"remedy":"spread_evenly","seen":[{"automatic":600},{},{"written":990,"automatic":100}],"note":""}`
-  work = `{"boundary":` + boundary + `,"ledger":{"decisions":[` + decision + `]}}`
-  tab = open_with(
-    days_of(["10", "NA", "NA", "99", "5"]),
-    hours_of(["10", "60", "20 lost 2", "10", "5"]),
-  )
-  tab.store(:unsent, "work", `{"on_example":` + work + `,"on_own":` + work + `}`)
-  tab.reload()
+  tab = open_days(["10", "NA", "NA", "99", "5"], ["10", "60", "20 lost 2", "10", "5"])
+  reload_with_work(tab, `"ledger":{"decisions":[` + decision + `]}`)
   expect tab.is_visible("1 of 1 settled") and tab.count(css(".lapsed")) == 0
-  expect column_of(exported(tab), "rain_mm").join(" ") == "10.0 33.0 33.0 33.0 5.0"
+  expect column(tab, "rain_mm") == "10.0,33.0,33.0,33.0,5.0"
 }
 
 test "work that was saved before there were corrections opens with the same decisions" {
-  boundary = `{"reading_time":540,"dating":"day_of_reading","stamping":"hour_end","lead":0}`
   decision = `{"episode":{"kind":"skipped","first":19906,"last":19906},"remedy":"fill","seen":[{"short":{"lost_hours":1,"caught":120},"usable_floor":120}],"note":"Away"}`
   ledger = `{"decisions":[` + decision + `],"open_clogs":[],"remnants":[]}`
-  work = `{"boundary":` + boundary + `,"ledger":` + ledger + `,"allowance":2}`
-  tab = open_with(days_of(["10", "NA", "5"]), hours_of(["10", "12 lost 1", "5"]))
-  tab.store(:unsent, "work", `{"on_example":` + work + `,"on_own":` + work + `}`)
-  tab.reload()
+  tab = open_days(["10", "NA", "5"], ["10", "12 lost 1", "5"])
+  reload_with_work(tab, `"ledger":` + ledger + `,"allowance":2`)
   expect tab.is_visible("1 of 1 settled") and tab.count(css(".lapsed")) == 0
   text = exported(tab)
   expect column_of(text, "rain_mm") == ["10.0", "12.0", "5.0"]

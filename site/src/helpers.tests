@@ -1,7 +1,7 @@
 // A small station for the page's tests, whose answers can be worked out by hand.
 import csv
 import json
-import test_tabs { BrowserTab, open_tab }
+import test_tabs { BrowserTab, css, open_tab }
 
 // The gauge is read at 09:00. It wasn't emptied on the 3rd or the 4th, the 7th has no line, and on
 // the 9th neither gauge has a whole day.
@@ -23,7 +23,7 @@ pub fn hourly_text() -> Text {
 }
 
 // A hand-read record from 1 July 2024 onward.
-pub fn days_of(readings: [Str]) -> Text {
+pub fn readings_of(readings: [Str]) -> Text {
   List.filled_by(readings.size, i => "2024-07-{(i + 1).zero_pad(2)},{readings[i]}\n").join("")
 }
 
@@ -49,10 +49,24 @@ pub fn saved_records(manual: Str, hourly: Str) -> List<u8> {
   json.fill(`{"station": "Hill Top", "manual": ?, "hourly": ?}`, manual, hourly).into_bytes()
 }
 
+// Saves records as another tab would.
+pub fn store_records(tab: BrowserTab, manual: Str, hourly: Str) {
+  tab.store_file("originals/current", saved_records(manual, hourly))
+}
+
+// Opens the page again on work that an earlier version saved. `fields` are the JSON for all of it
+// but the boundary.
+pub fn reload_with_work(tab: BrowserTab, fields: Str) {
+  boundary = `{"reading_time":540,"dating":"day_of_reading","stamping":"hour_end","lead":0}`
+  work = `{"boundary":` + boundary + "," + fields + `}`
+  tab.store(:unsent, "work", `{"on_example":` + work + `,"on_own":` + work + `}`)
+  tab.reload()
+}
+
 // Opens the page as if these records had been pasted on an earlier visit.
 pub fn open_with(manual: Str, hourly: Str) -> BrowserTab {
   tab = open_tab("/")
-  tab.store_file("originals/current", saved_records(manual, hourly))
+  store_records(tab, manual, hourly)
   tab.reload()
   tab
 }
@@ -60,7 +74,7 @@ pub fn open_with(manual: Str, hourly: Str) -> BrowserTab {
 pub fn open_station() -> BrowserTab { open_with(manual_text, hourly_text()) }
 
 pub fn open_days(readings: [Str], afternoons: [Str]) -> BrowserTab {
-  open_with(days_of(readings), hours_of(afternoons))
+  open_with(readings_of(readings), hours_of(afternoons))
 }
 
 // The typed-up record has 131 for 2 July, where the register has 13.1.
@@ -98,6 +112,25 @@ pub fn mark(tab: BrowserTab, kind: Str, first: Str, last: Str) {
   tab.type("Last day", last)
 }
 
+// `episode` is its label in the list, such as "No reading, 7 Jul 2024", or its pin's.
+pub fn settle(tab: BrowserTab, episode: Str, choice: Str) {
+  for step in ["Episodes", episode, choice, "Settle"] { tab.click(step) }
+}
+
+pub fn mark_and_settle(tab: BrowserTab, kind: Str, first: Str, last: Str, choice: Str) {
+  tab.click("Episodes")
+  mark(tab, kind, first, last)
+  for step in ["Look at these days", choice, "Settle"] { tab.click(step) }
+}
+
+// The open episodes, by their labels.
+pub fn still_open(tab: BrowserTab) -> List<Text> {
+  tab.click("Episodes")
+  entry = ".queue li:not(:has(.settled))"
+  (kinds, dates) = (tab.texts(css("{entry} strong")), tab.texts(css("{entry} small")))
+  List.filled_by(kinds.size, i => "{kinds[i]}, {dates[i]}")
+}
+
 pub fn exported(tab: BrowserTab) -> Text {
   tab.click("Daily record")
   tab.click("Export CSV")
@@ -109,3 +142,6 @@ pub fn column_of(text: Str, name: Str) -> List<Text> {
   at = all[0].find(name) else panic("there's no such column")
   all[1..].map(row => row[at])
 }
+
+// One column of a fresh export, with commas between its cells.
+pub fn column(tab: BrowserTab, name: Str) -> Text { column_of(exported(tab), name).join(",") }

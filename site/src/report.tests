@@ -1,10 +1,8 @@
 import ./rules/days { Partial }
 import ./rules/episodes { Episode }
-import ./rules/helpers { correct }
+import ./rules/helpers { correct, july_1 }
 import ./rules/manual
 import ./rules/remedies { Remedy }
-
-const july_1 = 19_905
 
 type Reading = Int where 0 <= it <= 9000
 

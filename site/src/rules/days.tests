@@ -1,6 +1,5 @@
 import random
-
-const july_1 = 19_905
+import ./helpers { july_1 }
 
 // Three days of hours from midnight on 1 July, which are dry but for those in `wet`.
 fn logger_with(wet: [(Int, Microns?)]) -> hourly.Record {

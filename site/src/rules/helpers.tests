@@ -5,6 +5,8 @@ import ./gauges { Gauge }
 import ./ledger { Ledger }
 import ./rows { Problem }
 
+pub const july_1 = 19_905
+
 // Days that are dated from 0, given each gauge's depths.
 pub fn days_of(written: [Tenths?], automatic: [Tenths?]) -> List<Day> {
   expect written.size == automatic.size

@@ -1,6 +1,4 @@
-import ./helpers { Cell, Remark, Slot, agreed_tenths, expect_listed, words_of }
-
-const july_1 = 19_905
+import ./helpers { Cell, Remark, Slot, agreed_tenths, expect_listed, july_1, words_of }
 
 fn faults(record: Record) -> List<(Int, Fault)> {
   record.problems.map(problem => (problem.line, problem.fault))

@@ -1,6 +1,4 @@
-import ./helpers { Cell, Remark, Slot, agreed_tenths, expect_listed, words_of }
-
-const july_1 = 19_905
+import ./helpers { Cell, Remark, Slot, agreed_tenths, expect_listed, july_1, words_of }
 
 fn amounts_in(record: Record, days: Int) -> List<Tenths?> {
   List.filled_by(days, i => record.entries.get(july_1 + i)?.amount)

@@ -1,7 +1,7 @@
 import csv
-import ./helpers { Remark, words_of }
+import ./helpers { Remark, july_1, words_of }
 
-const july_3 = 19_907
+const july_3 = july_1 + 2
 const by_hand = Terms { order: :day_first, gauge: :hand_read }
 
 fn faults(text: Str) -> List<(Int, Fault)> {

@@ -1,5 +1,5 @@
 import test_tabs { css, open_tab }
-import ../helpers { allow, days_of, hours_of, open_station, open_with }
+import ../helpers { allow, hours_of, open_station, open_with, readings_of }
 
 with test_tabs
 
@@ -108,7 +108,7 @@ test "every time label is whole and clear of the next, wherever midnight falls" 
 
 test "the allowance decides which days are short, and is undone and saved" {
   logged = hours_of(["10", "60 lost 1", "20 lost 2", "10 lost 7", "5", "5"])
-  tab = open_with(days_of(["10", "60", "20", "10", "5", "5", "5"]), logged)
+  tab = open_with(readings_of(["10", "60", "20", "10", "5", "5", "5"]), logged)
   tab.click("Day boundary")
   expect tab.value("Allowance for each day") == "0" and tab.count(css("option[value='7']")) == 0
   expect tab.is_visible("3 whole days and 0 short days")

@@ -1,15 +1,13 @@
 import csv
 import test_tabs { BrowserTab, css, open_tab }
 import ../helpers {
-  column_of, correct, days_of, exported, hours_of, open_allowing_two, open_days, open_misread,
-  take_back,
+  column, column_of, correct, exported, open_allowing_two, open_days, open_misread, readings_of,
+  settle, take_back,
 }
 
 with test_tabs
 
 fn figures(tab: BrowserTab) -> List<Text> { tab.texts(css(".stats dd:first-of-type")) }
-
-fn rain(tab: BrowserTab) -> Text { column_of(exported(tab), "rain_mm").join(" ") }
 
 test "a day takes the typed figure, and both gauges keep their own" {
   tab = open_misread()
@@ -34,7 +32,7 @@ test "a day takes the typed figure, and both gauges keep their own" {
 
   for step in ["Records", "Download the hand-read record"] { tab.click(step) }
 
-  expect tab.downloads().last()?.body.utf8_lossy() == days_of(["10", "131", "5"])
+  expect tab.downloads().last()?.body.utf8_lossy() == readings_of(["10", "131", "5"])
 }
 
 test "a correction is saved, and can be changed, taken back and undone" {
@@ -42,7 +40,7 @@ test "a correction is saved, and can be changed, taken back and undone" {
   before = exported(tab)
   correct(tab, 2, "13.1")
   tab.reload()
-  expect rain(tab) == "10.0 13.1 5.0"
+  expect column(tab, "rain_mm") == "10.0,13.1,5.0"
   tab.click("Correct 2 Jul 2024")
   expect tab.value("Depth") == "13.1" and tab.value("Reason") == "Register"
   tab.type("Depth", "13.2")
@@ -77,9 +75,11 @@ test "a depth or a reason that's refused says why, and changes nothing" {
     tab.click("Cancel")
   }
 
-  expect exported(tab) == before and rain(tab) == "10.0 7.0 5.0" and tab.is_disabled("Undo")
+  expect exported(tab) == before
+    and column(tab, "rain_mm") == "10.0,7.0,5.0"
+    and tab.is_disabled("Undo")
   correct(tab, 2, "9.7")
-  expect rain(tab) == "10.0 9.7 5.0"
+  expect column(tab, "rain_mm") == "10.0,9.7,5.0"
   correct(tab, 2, "T")
   expect csv.rows(exported(tab), ',')[2][1..4] == ["0.0", "yes", "corrected"]
 }
@@ -89,8 +89,8 @@ test "a gap counts as settled just while all of its days are corrected" {
 
   tab = open_days(["10", "NA", "NA", "5"], ["10", "12", "8", "5"])
   correct(tab, 2, "11.5")
-  expect rain(tab) == "10.0 11.5 NA 5.0" and figures(tab)[0] == "≥ 26.5 mm"
-  expect column_of(exported(tab), "decision") == ["", "UNSETTLED", "UNSETTLED", ""]
+  expect column(tab, "rain_mm") == "10.0,11.5,NA,5.0" and figures(tab)[0] == "≥ 26.5 mm"
+  expect column(tab, "decision") == ",UNSETTLED,UNSETTLED,"
   tab.click("Episodes")
   expect tab.texts(css(".episode h2")) == ["No reading · 2–3 Jul 2024"]
   expect tab.texts(css(".strip .outcome td:not(.neighbor)")) == ["11.5", "8.0"]
@@ -124,11 +124,10 @@ test "a typed figure isn't shown as what a clogged gauge could supply" {
 
 test "correcting one day of a settled episode leaves its others alone" {
   tab = open_days(["10", "NA", "NA", "5"], ["10", "12", "8", "5"])
-  for step in ["Fill from the gauge", "Settle"] { tab.click(step) }
-
+  settle(tab, "No reading, 2–3 Jul 2024", "Fill from the gauge")
   before = exported(tab)
   correct(tab, 2, "11.5")
-  expect rain(tab) == "10.0 11.5 8.0 5.0" and figures(tab)[0] == "34.5 mm"
+  expect column(tab, "rain_mm") == "10.0,11.5,8.0,5.0" and figures(tab)[0] == "34.5 mm"
   expect column_of(exported(tab), "origin")[1..3] == ["corrected", "automatic"]
   for step in ["Episodes", "Episode 1"] { tab.click(step) }
 
@@ -144,12 +143,12 @@ test "a figure that's typed over a floor is exact, and the floor is still export
   expect tab.texts(css(".box"))[1] == "≥ 12.0"
   correct(tab, 2, "14")
   expect tab.texts(css(".box"))[1] == "14.0" and figures(tab) == ["29.0 mm", "3", "14.0 mm", "0"]
-  expect column_of(exported(tab), "automatic_at_least_mm") == ["NA", "12.0", "NA"]
+  expect column(tab, "automatic_at_least_mm") == "NA,12.0,NA"
 }
 
 test "a spread and a correction that would keep it from adding up each refuse the other" {
   tab = open_days(["10", "NA", "NA", "99", "5"], ["10", "60", "20", "10", "5"])
-  tab.click("Settle")
+  settle(tab, "Several days as one, 2–4 Jul 2024", "Spread by gauge")
   before = exported(tab)
   correct(tab, 3, "25")
   expect tab.has_text(css("dialog [role=alert]"), "Reopen 2–4 Jul 2024")
@@ -159,7 +158,7 @@ test "a spread and a correction that would keep it from adding up each refuse th
   for step in ["Episodes", "Episode 1", "Reopen"] { tab.click(step) }
 
   correct(tab, 3, "25")
-  expect rain(tab) == "10.0 NA 25.0 99.0 5.0"
+  expect column(tab, "rain_mm") == "10.0,NA,25.0,99.0,5.0"
   tab.click("Episodes")
   expect tab.is_disabled("Spread by gauge") and tab.is_disabled("Spread evenly")
   expect tab.has_text(css(".choices"), "A day here is corrected") and tab.is_disabled("Settle")
@@ -173,5 +172,6 @@ test "two tabs keep each other's corrections" {
   second.type("Reason", "Register")
   correct(first, 2, "13.1")
   second.click("Use this figure")
-  expect rain(first) == "10.0 13.1 6.0" and rain(second) == "10.0 13.1 6.0"
+  expect column(first, "rain_mm") == "10.0,13.1,6.0"
+    and column(second, "rain_mm") == "10.0,13.1,6.0"
 }

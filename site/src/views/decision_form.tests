@@ -1,5 +1,5 @@
 import test_tabs { BrowserTab, css }
-import ../helpers { allow, days_of, hours_of, mark, open_allowing_two, open_with }
+import ../helpers { allow, hours_of, mark, open_allowing_two, open_with, readings_of }
 
 with test_tabs
 
@@ -7,7 +7,7 @@ fn hinted(tab: BrowserTab) -> List<Text> { tab.texts(css(".choice:has(.hint) str
 
 test "an episode says which day lost hours, and which choices a larger allowance would open" {
   logged = hours_of(["10", "60", "20 lost 2", "10", "5"])
-  tab = open_with(days_of(["10", "NA", "NA", "99", "5"]), logged)
+  tab = open_with(readings_of(["10", "NA", "NA", "99", "5"]), logged)
   for hours in [0, 1] {
     allow(tab, hours)
     tab.click("Episodes")

@@ -1,30 +1,15 @@
 // When the record is called ready, and what's still open until then.
 import test_tabs { BrowserTab, css }
 import ../helpers {
-  column_of, correct, days_of, exported, hours_of, mark, open_days, open_misread, saved_records,
-  take_back,
+  column, column_of, correct, exported, hours_of, mark, mark_and_settle, open_days, open_misread,
+  readings_of, reload_with_work, settle, still_open, store_records, take_back,
 }
 
 with test_tabs
 
-fn still_open(tab: BrowserTab) -> List<Text> {
-  tab.click("Episodes")
-  entry = ".queue li:not(:has(.settled))"
-  (kinds, dates) = (tab.texts(css("{entry} strong")), tab.texts(css("{entry} small")))
-  List.filled_by(kinds.size, i => "{kinds[i]}, {dates[i]}")
-}
-
-fn column(tab: BrowserTab, name: Str) -> Text { column_of(exported(tab), name).join(",") }
-
-fn settle(tab: BrowserTab, episode: Str, choice: Str) {
-  for step in ["Episodes", episode, choice, "Settle"] { tab.click(step) }
-}
-
 test "a disagreement is open again once a marked clog is said not to be one" {
   tab = open_misread()
-  mark(tab, "Clogged funnel", "2024-07-01", "2024-07-03")
-  for step in ["Look at these days", "It's not a clog", "Settle"] { tab.click(step) }
-
+  mark_and_settle(tab, "Clogged funnel", "2024-07-01", "2024-07-03", "It's not a clog")
   expect still_open(tab) == ["Gauges disagree, 2 Jul 2024"]
 }
 
@@ -56,9 +41,7 @@ test "a zero against 5 mm or more is raised even when the gauge is rejected" {
 
 test "equal figures don't disagree once their days are said not to be a clog" {
   tab = open_days(["20", "20", "30", "20"], ["12", "12", "30", "12"])
-  mark(tab, "Clogged funnel", "2024-07-01", "2024-07-04")
-  for step in ["Look at these days", "It's not a clog", "Settle"] { tab.click(step) }
-
+  mark_and_settle(tab, "Clogged funnel", "2024-07-01", "2024-07-04", "It's not a clog")
   expect still_open(tab) == [] and tab.has_text(css("main"), "record is ready")
 }
 
@@ -89,30 +72,17 @@ test "a swap that's marked by hand leaves the episodes between its dates open" {
     ["40", "10", "131", "10", "NA", "10", "0", "10", "10", "0"],
     ["0", "10", "12.8", "10", "20", "10", "25", "10", "10", "40"],
   )
-  mark(tab, "Wrong date", "2024-07-01", "2024-07-10")
-  for step in ["Look at these days", "Swap the two dates", "Settle"] { tab.click(step) }
-
+  mark_and_settle(tab, "Wrong date", "2024-07-01", "2024-07-10", "Swap the two dates")
   expect still_open(tab)
     == ["Gauges disagree, 3 Jul 2024", "No reading, 5 Jul 2024", "Gauges disagree, 7 Jul 2024"]
-}
-
-// Saves a decision as an earlier version of the page did.
-fn store_decision(tab: BrowserTab, decision: Str) {
-  boundary = `{"reading_time":540,"dating":"day_of_reading","stamping":"hour_end","lead":0}`
-  work = `{"boundary":` + boundary + `,"ledger":{"decisions":[` + decision + `]}}`
-  tab.store(:unsent, "work", `{"on_example":` + work + `,"on_own":` + work + `}`)
-  tab.reload()
 }
 
 test "a swap that was saved with its days between is in force, and they're open" {
   tab = open_misdated()
   seen = `[{"written":0,"automatic":400},{"written":1310,"automatic":128},{"automatic":200},{"written":400,"automatic":0}]`
-  store_decision(
-    tab,
-    `{"episode":{"kind":"wrong_date","first":19906,"last":19909},"remedy":"swap","seen":`
-      + seen
-      + `}`,
-  )
+  episode = `{"kind":"wrong_date","first":19906,"last":19909}`
+  decision = `{"episode":` + episode + `,"remedy":"swap","seen":` + seen + `}`
+  reload_with_work(tab, `"ledger":{"decisions":[` + decision + `]}`)
   expect still_open(tab) == ["Gauges disagree, 3 Jul 2024", "No reading, 4 Jul 2024"]
   expect tab.count(css(".lapsed")) == 0 and column(tab, "rain_mm") == "10.0,40.0,131.0,NA,0.0,5.0"
 }
@@ -135,8 +105,8 @@ test "a swap can be reopened and made again around a day that's settled, and a m
 fn fill_and_load(reading: Str) -> BrowserTab {
   tab = open_days(["10"], ["10", "18", "20"])
   settle(tab, "No reading, 2–3 Jul 2024", "Fill from the gauge")
-  hand = days_of(["10", "NA", "NA", reading, "5"])
-  tab.store_file("originals/current", saved_records(hand, hours_of(["10", "18", "20", "62", "5"])))
+  hand = readings_of(["10", "NA", "NA", reading, "5"])
+  store_records(tab, hand, hours_of(["10", "18", "20", "62", "5"]))
   tab
 }
 

@@ -1,5 +1,7 @@
 import test_tabs { css }
-import ../helpers { hourly_text, manual_text, mark, open_station, saved_records }
+import ../helpers {
+  hourly_text, manual_text, mark, mark_and_settle, open_station, settle, store_records,
+}
 
 with test_tabs
 
@@ -46,12 +48,8 @@ test "dates that are backward, outside the record or already settled are refused
 
 test "rejecting the gauge takes back a value that came from it" {
   tab = open_station()
-  tab.click("No reading, 7 Jul 2024")
-  tab.click("Settle")
-  mark(tab, "Clogged funnel", "2024-07-06", "2024-07-08")
-  tab.click("Look at these days")
-  tab.click("Don't use the gauge")
-  tab.click("Settle")
+  settle(tab, "No reading, 7 Jul 2024", "Fill from the gauge")
+  mark_and_settle(tab, "Clogged funnel", "2024-07-06", "2024-07-08", "Don't use the gauge")
   expect tab.has_text(css(".lapsed"), "fill from the gauge, 7 Jul 2024")
   tab.click("Daily record")
   expect tab.texts(css(".box"))[6] == "?"
@@ -61,27 +59,22 @@ test "a marked clog stays open when its verdict is reopened, lapses or is forgot
   set_time_limit(2m)
 
   tab = open_station()
-  tab.click("No reading, 7 Jul 2024")
-  tab.click("Settle")
-  mark(tab, "Clogged funnel", "2024-07-06", "2024-07-08")
-  for step in ["Look at these days", "Don't use the gauge", "Settle"] { tab.click(step) }
-
+  settle(tab, "No reading, 7 Jul 2024", "Fill from the gauge")
+  mark_and_settle(tab, "Clogged funnel", "2024-07-06", "2024-07-08", "Don't use the gauge")
   way = each("reopened", "lapsed", "forgotten")
   if way == "reopened" {
     tab.click("Clogged funnel, 6–8 Jul 2024, settled")
     tab.click("Reopen")
   } else {
     corrected = manual_text.replace("20.5", "20.6")
-    tab.store_file("originals/current", saved_records(corrected, hourly_text()))
+    store_records(tab, corrected, hourly_text())
     if way == "forgotten" { tab.click("Forget") }
   }
 
   tab.reload()
   tab.click("Daily record")
   expect tab.texts(css(".box"))[6] == "?"
-  tab.click("Episodes")
-  for step in ["Clogged funnel, 6–8 Jul 2024", "It's not a clog", "Settle"] { tab.click(step) }
-
+  settle(tab, "Clogged funnel, 6–8 Jul 2024", "It's not a clog")
   tab.click("Daily record")
   expect tab.texts(css(".box"))[6] == if way == "forgotten" { "?" } else { "12.4" }
 }
@@ -99,10 +92,7 @@ test "a zero on a day that's marked as having no reading can be made missing" {
 
 test "a marked episode that's reopened stays on the desk" {
   tab = open_station()
-  mark(tab, "Gauges disagree", "2024-07-01", "2024-07-01")
-  tab.click("Look at these days")
-  tab.click("Mark as missing")
-  tab.click("Settle")
+  mark_and_settle(tab, "Gauges disagree", "2024-07-01", "2024-07-01", "Mark as missing")
   tab.click("Episode 1")
   tab.click("Reopen")
   expect tab.texts(css(".episode h2")) == ["Gauges disagree · 1 Jul 2024"]

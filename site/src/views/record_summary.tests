@@ -1,10 +1,12 @@
 import test_tabs { css }
-import ../helpers { column_of, days_of, exported, hours_of, open_with }
+import ../helpers {
+  column, column_of, exported, hours_of, open_days, open_with, readings_of, settle,
+}
 
 with test_tabs
 
 test "a flagged hour is listed, and its day has no total to be filled from" {
-  tab = open_with(days_of(["10", "NA", "5"]), hours_of(["10", "409.6,ERR", "5"]))
+  tab = open_days(["10", "NA", "5"], ["10", "409.6,ERR", "5"])
   expect tab.is_disabled("Fill from the gauge")
   tab.click("Settle")
   text = exported(tab)
@@ -16,12 +18,11 @@ test "a flagged hour is listed, and its day has no total to be filled from" {
 }
 
 test "rain beside a remark about another day is kept, and can be spread" {
-  hand = days_of(["10", "NA", "25,not read yesterday", "5"])
+  hand = readings_of(["10", "NA", "25,not read yesterday", "5"])
   tab = open_with(hand, hours_of(["10", "17", "8", "5"]))
   expect tab.is_visible("Several days as one, 2–3 Jul 2024")
-  for step in ["Spread by gauge", "Settle"] { tab.click(step) }
-
-  expect column_of(exported(tab), "rain_mm") == ["10.0", "17.0", "8.0", "5.0"]
+  settle(tab, "Several days as one, 2–3 Jul 2024", "Spread by gauge")
+  expect column(tab, "rain_mm") == "10.0,17.0,8.0,5.0"
 }
 
 test "punctuation in a remark costs a reading nothing, and saves none" {
@@ -37,7 +38,7 @@ test "punctuation in a remark costs a reading nothing, and saves none" {
     "2024-07-09,4",
   ].map(line => "{line}\n")
   tab = open_with(hand.join(""), hours_of(["10", "12", "8", "5", "6", "0", "0", "0", "4"]))
-  expect column_of(exported(tab), "rain_mm").join(" ") == "10.0 12.5 8.0 5.0 6.0 NA NA NA 4.0"
+  expect column(tab, "rain_mm") == "10.0,12.5,8.0,5.0,6.0,NA,NA,NA,4.0"
 
   tab.click("Records")
   expect tab.texts(css(".problems li")).map(problem => Text(problem.cut(',').0))

@@ -1,5 +1,5 @@
 import test_tabs { css, open_tab }
-import ../helpers { hourly_text, manual_text, open_station, saved_records }
+import ../helpers { hourly_text, manual_text, open_station, saved_records, store_records }
 
 with test_tabs
 
@@ -110,7 +110,7 @@ test "removing the records removes their decisions, and brings back the example"
   tab.reload()
   expect tab.is_visible("0 of 8 settled") and tab.count(css(".lapsed, .advice")) == 0
 
-  tab.store_file("originals/current", saved_records(manual_text, hourly_text()))
+  store_records(tab, manual_text, hourly_text())
   tab.reload()
   expect tab.is_visible("0 of 3 settled")
 }

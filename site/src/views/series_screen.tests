@@ -1,6 +1,6 @@
 import csv
 import test_tabs { css, open_tab }
-import ../helpers { column_of, exported, open_allowing_two, open_station, open_with }
+import ../helpers { column, column_of, exported, open_allowing_two, open_station, open_with }
 
 with test_tabs
 
@@ -108,7 +108,7 @@ test "zeros that are flagged as missing can't fill a gap, and are exported as NA
   tab = open_with("2024-07-01,0\n2024-07-03,0.0,missing\n2024-07-04,0", hourly)
   expect tab.is_disabled("Fill from the gauge") and tab.is_checked("Leave missing")
   tab.click("Settle")
-  expect column_of(exported(tab), "rain_mm") == ["0.0", "NA", "NA", "0.0"]
+  expect column(tab, "rain_mm") == "0.0,NA,NA,0.0"
 }
 
 test "the export gives each day's hours, and neither it nor the table has a floor as a total" {
@@ -157,7 +157,7 @@ test "a floor of 0.0 leaves its day missing, and so does a day that lost too man
   logged: List<Str> = ["10", "12 lost 1", "0 lost 1", "8 lost 3", "5"]
   tab = open_allowing_two(["10", "NA", "NA", "NA", "5"], logged)
   tab.click("Settle")
-  expect column_of(exported(tab), "rain_mm") == ["10.0", "12.0", "NA", "NA", "5.0"]
+  expect column(tab, "rain_mm") == "10.0,12.0,NA,NA,5.0"
 }
 
 test "the rest of a reading can be given to the lost hours, and is saved with its own origin" {
