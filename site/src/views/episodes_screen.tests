@@ -198,3 +198,72 @@ test "a corrected storm can't be moved, but one that's been moved can be correct
   expect column(tab, "rain_mm") == "5.0,41.0,0.0,5.0"
   expect column(tab, "decision") == ",Swap the two dates,Swap the two dates,"
 }
+
+test "a corrected dry day doesn't stop a swap, and keeps its figure" {
+  tab = open_days(["5", "0", "40", "5"], ["5", "41", "0", "5"])
+  correct(tab, 2, "41")
+  settle(tab, "Wrong date, 2–3 Jul 2024", "Swap the two dates")
+  expect column(tab, "rain_mm") == "5.0,41.0,0.0,5.0"
+  expect column(tab, "origin") == "observer,corrected,moved,observer"
+}
+
+test "a run that's a day early is moved later, and the gauge fills its first date" {
+  tab = open_days(["5", "30", "50", "20", "NA", "5"], ["5", "8", "30", "50", "20", "5"])
+  expect tab.texts(css(".choice:has(em) strong")) == ["Move a day later"]
+  settle(tab, "Wrong date, 2–5 Jul 2024", "Move a day later")
+  expect still_open(tab) == [] and column(tab, "rain_mm") == "5.0,8.0,30.0,50.0,20.0,5.0"
+  text = exported(tab)
+  expect column_of(text, "origin")[1..3] == ["automatic", "moved"]
+  expect column_of(text, "source_date")[2] == "2024-07-02"
+}
+
+test "a reading that's above the gauge is taken for a lump after a gap of up to ten days" {
+  (blanks, raised) = each<(Int, List<Text>)>(
+    (10, ["Several days as one, 2–12 Jul 2024"]),
+    (11, ["No reading, 2–12 Jul 2024", "Gauges disagree, 13 Jul 2024"]),
+  )
+  var readings = List<Str>.filled(blanks + 3, ""), logged = List<Str>.filled(blanks + 3, "10")
+  (readings[0], readings[blanks + 1], readings[blanks + 2]) = ("10", "60", "5")
+  logged[blanks + 2] = "5"
+  expect still_open(open_days(readings, logged)) == raised
+}
+
+test "a disagreement allows for the usual catch" {
+  (caught, raised) = each<(Str, List<Text>)>(("52", []), ("51", ["Gauges disagree, 7 Jul 2024"]))
+  tab = open_days(List<Str>.filled(6, "20") + ["100"], List<Str>.filled(6, "17") + [caught])
+  expect still_open(tab) == raised
+}
+
+fn open_catching_16_between(sound: Str) -> BrowserTab {
+  well = List<Str>.filled(5, sound)
+  open_days(List<Str>.filled(14, "20"), well + List<Str>.filled(4, "16") + well)
+}
+
+test "a catch of 80% is a clog in a gauge that usually catches 110%" {
+  tab = open_catching_16_between("22")
+  expect still_open(tab) == ["Clogged funnel, 6–9 Jul 2024"]
+  expect tab.has_text(css(".story"), "typically caught 80% of what the observer measured.")
+  expect tab.has_text(css(".story"), "When it's well, it catches about 110%.")
+}
+
+test "a catch of 80% is no clog in a gauge that usually catches 100%" {
+  expect still_open(open_catching_16_between("20")) == []
+}
+
+test "the gauge's figure for a zero lapses when a later reading holds its rain" {
+  tab = open_days(["10", "0"], ["10", "18"])
+  settle(tab, "Gauges disagree, 2 Jul 2024", "Use the gauge's figure")
+  hand = readings_of(["10", "0", "0", "100", "5"])
+  store_records(tab, hand, hours_of(["10", "18", "20", "62", "5"]))
+  expect still_open(tab) == ["Several days as one, 2–4 Jul 2024"]
+  expect tab.has_text(css(".lapsed"), "use the gauge's figure, 2 Jul 2024")
+  expect column(tab, "rain_mm") == "10.0,0.0,0.0,100.0,5.0"
+  expect column(tab, "decision") == ",UNSETTLED,UNSETTLED,UNSETTLED,"
+}
+
+test "a blank that's swapped is still missing, and isn't raised on its new date" {
+  tab = open_days(["10", "NA", "7", "40", "5"], ["10", "40", "7", "0", "5"])
+  expect tab.texts(css(".choice:has(em) strong")) == ["Swap the two dates"]
+  settle(tab, "Wrong date, 2–4 Jul 2024", "Swap the two dates")
+  expect still_open(tab) == [] and column(tab, "rain_mm") == "10.0,40.0,7.0,NA,5.0"
+}

@@ -45,3 +45,21 @@ test "punctuation in a remark costs a reading nothing, and saves none" {
     == ["Line 6 is dry", "Line 7 has more than one number", "Line 8 is dry"]
   expect tab.is_visible("funnel blocked, not emptied")
 }
+
+test "a known remark means the same with punctuation around it" {
+  hand = """
+    2024-07-01,10
+    2024-07-02,12.5,missing;
+    2024-07-03 8.0 "not read"
+    2024-07-04 0, OK
+    2024-07-05,4
+    """
+  tab = open_with(hand, hours_of(["10", "12", "8", "0", "4"]))
+  expect column(tab, "rain_mm") == "10.0,NA,NA,0.0,4.0"
+
+  tab.click("Records")
+  expect tab.texts(css(".problems li")).map(problem => Text(problem.cut(':').0)) == [
+    "Line 2 has a depth, and also says that there was no reading",
+    "Line 3 has a depth, and also says that there was no reading",
+  ]
+}

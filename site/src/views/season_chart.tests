@@ -1,6 +1,7 @@
 import test_tabs { BrowserTab, css }
 import ../helpers {
-  correct, hourly_text, manual_text, open_allowing_two, open_days, open_station, open_with,
+  correct, hourly_text, manual_text, mark_and_settle, open_allowing_two, open_days, open_station,
+  open_with,
 }
 
 with test_tabs
@@ -30,6 +31,13 @@ test "a swap's pin doesn't cover that of the episode between its dates" {
   expect tab.bounding_box("Episode 1").x < tab.bounding_box("Episode 2").x - 50.0
   tab.click("Episode 2")
   expect tab.texts(css(".episode h2")) == ["Gauges disagree · 2 Jul 2024"]
+}
+
+test "a fill's pin is in the middle of its band, unless that day has a reading" {
+  (third, left) = each<(Str, Str)>(("NA", "left: 50%;"), ("4", "left: 12.5%;"))
+  tab = open_days(["NA", "4", third, "NA"], ["4", "4", "4", "4"])
+  mark_and_settle(tab, "No reading", "2024-07-01", "2024-07-04", "Fill from the gauge")
+  expect tab.attribute(css(".band .pin"), "style") == left
 }
 
 test "a band lies over its episode's days" {
