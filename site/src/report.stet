@@ -164,8 +164,7 @@ pub proof fn spreads_add_up(
 ) {
   require series.of(found.days, decided) == found.values
   require as_table(found, boundary, minute) == rows
-  require decided.decisions.has(decision)
-    and decision.remedy is :spread | :spread_evenly | :spread_lost_hours
+  require decided.decisions.has(decision) and decision.remedy.is_spread()
   require series.outcome(decision, found.days) is not none
 
   spec first = decision.episode.first - found.days[0].date

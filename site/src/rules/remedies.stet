@@ -22,6 +22,18 @@ pub type Remedy =
   | reject_gauge
   | trust_gauge
 
+// Whether it divides one reading among several days.
+pub fn Remedy.is_spread(self) -> Bool {
+  // The claims about spreads rely on this, so a slip here mustn't let one of the three off.
+  claim result == (self is :spread | :spread_evenly | :spread_lost_hours)
+
+  match self {
+    :spread | :spread_evenly | :spread_lost_hours => true
+    :keep | :swap | :move_earlier | :move_later | :fill | :replace | :discard => false
+    :scale_gauge | :reject_gauge | :trust_gauge => false
+  }
+}
+
 pub table Obstacle | message: Str {
   one_day          | "This takes at least two days."
   first_has_rain   | "The first day's rain would be lost."
@@ -111,17 +123,12 @@ pub fn apply(remedy: Remedy, span: [Day]) -> List<Value> {
   }
 
   // Spread rain adds up to the reading, which was all the rain that was written on these days.
-  claim if succeeds and remedy is :spread | :spread_evenly | :spread_lost_hours {
+  claim if succeeds and remedy.is_spread() {
     exact_rain_in(result) == span[span.size - 1].written
       and exact_rain_in(result) == rain_written(span)
   }
 
-  // Moving readings about, or filling the gaps between them, neither loses nor repeats any rain.
-  claim if succeeds and remedy is :swap | :move_earlier | :move_later | :fill {
-    observed_rain_in(result) == rain_written(span)
-  }
-
-  // Only replacing or discarding readings sets their rain aside.
+  // No choice loses or repeats any of the observer's rain, but for those that set it aside.
   claim if succeeds {
     observed_rain_in(result)
       == if remedy is :replace | :discard { 0 } else { values.exact_rain_written(span) }
@@ -158,11 +165,11 @@ pub fn apply(remedy: Remedy, span: [Day]) -> List<Value> {
 pub fn is_upset(remedy: Remedy, given: [Value], span: [Day]) -> Bool {
   require given.size == span.size
   claim result
-    == (remedy is :spread | :spread_evenly | :spread_lost_hours and any i, share in given {
+    == (remedy.is_spread() and any i, share in given {
       span[i].correction is some(correction) and share.amount != correction.depth.amount()
     })
 
-  if remedy is not :spread | :spread_evenly | :spread_lost_hours { return false }
+  if not remedy.is_spread() { return false }
   for i, share in given {
     if values.corrected(span[i]) is some(typed) and typed.amount != share.amount { return true }
   }
@@ -257,7 +264,7 @@ fn without_dry_short_days(amounts: [Tenths], span: [Day]) -> List<Tenths> {
 }
 
 fn as_shares(amounts: [Tenths], weights: [Tenths], origin: Origin, read_on: Day) -> List<Value> {
-  proved require origin is :spread | :spread_evenly | :spread_lost_hours
+  proved require origin.is_share()
   claim exact_rain_in(result) == amounts.sum() and observed_rain_in(result) == amounts.sum()
 
   List.filled_by(amounts.size, i => Value {

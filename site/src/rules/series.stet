@@ -44,6 +44,14 @@ spec fn carries_out(series: [Value], decision: Decision, all: [Day]) -> Bool {
   }
 }
 
+// Whether a spread that's in force adds up to its reading. It's true of any other decision.
+spec fn adds_up(series: [Value], decision: Decision, all: [Day]) -> Bool {
+  if not decision.remedy.is_spread() or outcome(decision, all) is none { return true }
+  (first, last) = (decision.episode.first - all[0].date, decision.episode.last - all[0].date)
+  shares = series.slice(first, last + 1) else return false
+  values.exact_rain_in(shares) == all[last].written
+}
+
 // Whether a decision marks these very entries as missing.
 spec fn strikes_out(decision: Decision, all: [Day]) -> Bool {
   span = decision.episode.days_in(all) else return false
@@ -80,23 +88,11 @@ pub fn of(all: [Day], ledger: Ledger) -> List<Value> {
   }
 
   // Each spread that's in force still adds up, whatever has been corrected.
-  claim every decision in ledger.decisions {
-    if decision.remedy is :spread | :spread_evenly | :spread_lost_hours
-        and outcome(decision, all) is not none {
-      (first, last) = (decision.episode.first - all[0].date, decision.episode.last - all[0].date)
-      values.exact_rain_in(result[first..last + 1]) == all[last].written
-    }
-  }
+  claim every decision in ledger.decisions { adds_up(result, decision, all) }
 
   decided = reconcile(all, ledger)
   series = List.filled_by(all.size, i => values.corrected(all[i]) else decided[i])
-  prove every decision in ledger.decisions {
-    if decision.remedy is :spread | :spread_evenly | :spread_lost_hours
-        and outcome(decision, all) is not none {
-      (first, last) = (decision.episode.first - all[0].date, decision.episode.last - all[0].date)
-      values.exact_rain_in(series[first..last + 1]) == all[last].written
-    }
-  } by {
+  prove every decision in ledger.decisions { adds_up(series, decision, all) } by {
     spread_survives(series, decided, decision, all)
   }
 
@@ -107,15 +103,10 @@ pub fn of(all: [Day], ledger: Ledger) -> List<Value> {
 proof fn spread_survives(series: [Value], decided: [Value], decision: Decision, all: [Day]) {
   require series.size == all.size and decided.size == all.size
   require every i, value in series { value == (values.corrected(all[i]) else decided[i]) }
-  require carries_out(decided, decision, all)
+  require carries_out(decided, decision, all) and adds_up(decided, decision, all)
+  claim adds_up(series, decision, all)
 
-  spec is_spread = decision.remedy is :spread | :spread_evenly | :spread_lost_hours
-  claim if is_spread and outcome(decision, all) is not none {
-    (first, last) = (decision.episode.first - all[0].date, decision.episode.last - all[0].date)
-    values.exact_rain_in(series[first..last + 1]) == values.exact_rain_in(decided[first..last + 1])
-  }
-
-  if is_spread and outcome(decision, all) is some(given) {
+  if decision.remedy.is_spread() and outcome(decision, all) is some(given) {
     (first, end) = (decision.episode.first - all[0].date, decision.episode.last - all[0].date + 1)
     prove every i in 0..given.size { series[first + i].amount == given[i].amount }
   }
@@ -140,13 +131,7 @@ pub fn reconcile(all: [Day], ledger: Ledger) -> List<Value> {
   }
 
   // Each spread that's in force still adds up, whatever else has been decided.
-  claim every decision in ledger.decisions {
-    if decision.remedy is :spread | :spread_evenly | :spread_lost_hours
-        and outcome(decision, all) is not none {
-      (first, last) = (decision.episode.first - all[0].date, decision.episode.last - all[0].date)
-      values.exact_rain_in(result[first..last + 1]) == all[last].written
-    }
-  }
+  claim every decision in ledger.decisions { adds_up(result, decision, all) }
 
   // Every decision that stands takes effect, and no other decision disturbs it.
   claim every decision in ledger.decisions { carries_out(result, decision, all) }

@@ -463,8 +463,7 @@ pub fn Survey.obstacle_to(self, episode: Episode, remedy: Remedy) -> Obstacle? {
 // A spread that would have to be reopened before this correction could be made.
 pub fn Survey.spread_upset_by(self, correction: Correction) -> Episode? {
   spread = try @items.first_where(item => {
-    item.decision?.remedy is some(:spread | :spread_evenly | :spread_lost_hours)
-      and item.episode.covers(correction.date)
+    item.decision?.remedy.is_spread() == true and item.episode.covers(correction.date)
   })
 
   share = @values[correction.date - @days[0].date].amount

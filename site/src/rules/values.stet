@@ -16,6 +16,8 @@ pub table Origin    | label: Str {
   missing           | "Missing"
 }
 
+pub spec fn Origin.is_share(self) -> Bool { self is :spread | :spread_evenly | :spread_lost_hours }
+
 // `source` is the date in the original record that the amount comes from.
 pub data Value { amount: Tenths?, origin: Origin, source: DayNumber, is_trace: Bool = false }
 
@@ -110,7 +112,7 @@ pub spec fn observed_rain_of(value: Value) -> Int {
 }
 
 pub spec fn is_observed(value: Value) -> Bool {
-  value.origin is :observer | :moved | :spread | :spread_evenly | :spread_lost_hours
+  value.origin is :observer | :moved or value.origin.is_share()
 }
 
 // Whether no reading of the observer's is behind two values, unless they're both shares of it.
@@ -119,7 +121,7 @@ pub spec fn use_no_reading_twice(values: [Value]) -> Bool {
     every earlier in 0..later {
       (one, other) = (values[earlier], values[later])
       if is_observed(one) and is_observed(other) and one.source == other.source {
-        one.origin is :spread | :spread_evenly | :spread_lost_hours and other.origin == one.origin
+        one.origin.is_share() and other.origin == one.origin
       }
     }
   }

@@ -67,7 +67,7 @@ pub view EpisodePanel(item: Item) {
         "The daily record has your own figure for {@corrected.join(", ")}, whatever is chosen here."
       </p>
     }
-    if @remedy is some(:spread | :spread_evenly | :spread_lost_hours) and @outcome is some(shares) {
+    if @remedy?.is_spread() == true and @outcome is some(shares) {
       <p class="sum">{addition(shares)}", exactly as recorded."</p>
     }
     if item.is_corrected { <CorrectedVerdict/> }
