@@ -80,7 +80,7 @@ pub fn write_note(episode: Episode, take note: Text) { @notes[episode] = note }
 
 // Chooses the episode that a day is in, or offers to mark one there.
 pub fn choose_day(date: DayNumber) {
-  covering = study.found.items.filter(item => item.is_about(date))
+  covering = study.found.items.filter(item => item.scope().has(date))
   if covering.min_by(item => item.episode.size()) is some(item) {
     choose(item.episode)
   } else {

@@ -167,7 +167,8 @@ test "spreads add up among corrections, and taking one back leaves the file as i
 
     rows = rows_of(paired, decided)
     for decision in decided.decisions {
-      span = paired.filter(day => decision.settles(day.date)).map(day => rows[day.date - july_1])
+      span =
+        paired.filter(day => decision.scope().has(day.date)).map(day => rows[day.date - july_1])
       if span.any(row => row[3].starts_with("spread")) {
         expect span.sum(row => tenths_of(row[1])) == tenths_of(span[span.size - 1][6])
       }

@@ -94,7 +94,8 @@ pub fn settle(episode: Episode, remedy: Remedy, note: Str) {
   claim never uses Storage.set_file
 
   decision = Decision { ..(@found.draft(episode, remedy) else return), note }
-  settled = @found.days.filter(day => decision.settles(day.date))
+  scope = decision.scope()
+  settled = @found.days.filter(day => scope.has(day.date))
   take_step(it => {
     it.ledger.settle(decision)
     if episode.kind is not :clog {

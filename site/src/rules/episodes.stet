@@ -2,6 +2,7 @@
 import time { DayNumber }
 import ./days { Day }
 import ./remedies { Remedy }
+import ./scopes { Scope }
 
 pub table Kind | label: Str {
   wrong_date   | "Wrong date"
@@ -38,11 +39,6 @@ pub fn Episode.overlaps(self, other: Episode) -> Bool {
 // day may be in one episode of each sort.
 pub fn Episode.clashes_with(self, other: Episode) -> Bool {
   (@kind is :clog) == (other.kind is :clog) and @first <= other.last and other.first <= @last
-}
-
-// Its first day and its last, which are all that a swap is about.
-pub fn Episode.ends(self) -> List<Episode> {
-  [Episode { ..self, last: @first }, Episode { ..self, first: @last }]
 }
 
 pub fn any_clash(these: [Episode], those: [Episode]) -> Bool {
@@ -106,16 +102,4 @@ fn cut_out(wholes: [Episode], cut: Episode) -> List<Episode> {
 // An episode that a search has found, with the remedy that the figures point to, if they do.
 pub data Finding { episode: Episode, suggestion: Remedy? = none }
 
-pub fn Finding.is_about(self, date: Int) -> Bool {
-  if @suggestion == Remedy.swap {
-    date == @episode.first or date == @episode.last
-  } else {
-    @episode.covers(date)
-  }
-}
-
-pub fn Finding.stretches(self) -> List<Episode> {
-  claim every date: Int { any_covers(result, date) == @is_about(date) }
-
-  if @suggestion == Remedy.swap { @episode.ends() } else { [@episode] }
-}
+pub fn Finding.scope(self) -> Scope { scopes.of_finding(@episode, @suggestion) }

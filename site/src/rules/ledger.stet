@@ -5,6 +5,7 @@ import ./corrections { Corrections }
 import ./days { Day, Partial }
 import ./episodes { Episode, any_covers }
 import ./remedies { Remedy }
+import ./scopes { Scope }
 
 // What the two gauges said about a day when a decision was made. `short` is none unless the day
 // was short, and is kept even if a clog made its floor unusable.
@@ -25,43 +26,21 @@ pub data Decision {
   declines_swap: Bool = false,
 }
 
-// A decision settles only the days that it deals with, and the others are left to be raised. A swap
-// deals with its two dates, and a fill with its blanks and the reading that might have held them.
-// A remnant has seen nothing, and has only days that were settled.
-pub fn Decision.settles(self, date: Int) -> Bool {
-  if not @episode.covers(date) { return false }
-  seen = @seen.get(date - @episode.first) else return true
-  if @episode.kind is :clog { return true }
-  if @remedy is :swap or (@remedy is :keep and @declines_swap) {
-    return date == @episode.first or date == @episode.last
-  }
+// A *remnant* is some days that a decision settled, and that were left over when its others were
+// decided again. It only keeps them listed as lapsed, so it has no figures. Any other decision has
+// those of each of its days.
+fn Decision.remnant_on(self, days_left: Episode) -> Decision {
+  claim result.is_remnant()
 
-  @remedy is not :fill
-    or seen.written is none
-    or (@episode.kind is :lumped and date == @episode.last)
+  Decision { ..self, episode: days_left, seen: [] }
 }
 
-// The runs of days that it settles.
-pub fn Decision.stretches(self) -> List<Episode> {
-  claim every run in result { run.kind == @episode.kind }
-  claim every date: Int { any_covers(result, date) == @settles(date) }
+fn Decision.is_remnant(self) -> Bool { @seen.is_empty() }
 
-  var runs = List<Episode>(), first = Int(@episode.first)
-  for date in @episode.first..=@episode.last {
-    // The runs so far have the settled days before `first`, and one that's unfinished has the rest.
-    invariant first <= date and (first == date or @settles(date))
-    invariant every day: Int { any_covers(runs, day) == (day < first and @settles(day)) }
-    invariant every day in first..date { @settles(day) }
-
-    if @settles(date) and @settles(date + 1) { continue }
-    if @settles(date) {
-      runs.push(Episode { kind: @episode.kind, first, last: date })
-    }
-
-    first = date + 1
-  }
-
-  runs
+// The days that it settles.
+pub fn Decision.scope(self) -> Scope {
+  if @is_remnant() { return scopes.whole(@episode) }
+  scopes.of_choice(@episode, @remedy, @seen, @declines_swap)
 }
 
 // A decision is known by its episode, so two on the same one clash too.
@@ -69,16 +48,12 @@ pub fn Decision.clashes_with(self, other: Decision) -> Bool {
   claim result
     == (@episode == other.episode
       or (@episode.clashes_with(other.episode)
-        and any date: Int { @settles(date) and other.settles(date) }))
+        and any date: Int { @scope().has(date) and other.scope().has(date) }))
 
   claim if @episode.kind is :clog { result == @episode.clashes_with(other.episode) }
 
-  if not @episode.clashes_with(other.episode) { return false }
-  for date in @episode.first..=@episode.last {
-    if @settles(date) and other.settles(date) { return true }
-  }
-
-  @episode == other.episode
+  @episode.clashes_with(other.episode)
+    and (@episode == other.episode or @scope().clashes_with(other.scope()))
 }
 
 pub fn seen_in(span: [Day]) -> List<Seen> {
@@ -105,19 +80,23 @@ spec fn Seen.matches_gauge(self, day: Day) -> Bool {
 pub fn Decision.stands_on(self, all: [Day]) -> Bool {
   claim result
     == (@episode.days_in(all) is some(now) and @seen.size == now.size and every i, day in now {
-      if @settles(@episode.first + i) {
+      if @scope().has(@episode.first + i) {
         @seen[i].written == day.written and (@remedy is :discard or @seen[i].matches_gauge(day))
       }
     })
 
+  claim if @is_remnant() { not result }
+
+  if @is_remnant() { return false }
   span = @episode.days_in(all) else return false
   if @remedy is :discard {
     return span.map(day => day.written) == @seen.map(seen => seen.written)
   }
 
   if span.size != @seen.size { return false }
+  scope = @scope()
   for i, now in seen_in(span) {
-    if @settles(@episode.first + i) and now != @seen[i] { return false }
+    if scope.has(@episode.first + i) and now != @seen[i] { return false }
   }
 
   true
@@ -126,7 +105,7 @@ pub fn Decision.stands_on(self, all: [Day]) -> Bool {
 // Whether it takes rain from the gauge that may also be in a reading which it leaves alone.
 pub fn Decision.may_repeat_rain(self, span: [Day]) -> Bool {
   @remedy is :fill | :replace and span.any(day => {
-    @settles(day.date) and day.lumped_into is some(reading) and not @settles(reading)
+    @scope().has(day.date) and day.lumped_into is some(reading) and not @scope().has(reading)
   })
 }
 
@@ -134,19 +113,20 @@ fn Decision.distrusts_gauge(self) -> Bool { @episode.kind is :clog and @remedy i
 
 fn Decision.parts_outside(self, taken: Decision) -> List<Decision> {
   claim every date: Int {
-    if @settles(date) and not (@episode.clashes_with(taken.episode) and taken.settles(date)) {
-      result.any(it => it.settles(date) and it.episode.kind == @episode.kind)
+    if @scope().has(date)
+        and not (@episode.clashes_with(taken.episode) and taken.scope().has(date)) {
+      result.any(it => it.scope().has(date) and it.episode.kind == @episode.kind)
     }
   }
 
   if not @clashes_with(taken) { return [self] }
-  left = episodes.parts_outside(@stretches(), taken.stretches())
-  left.map(episode => Decision { ..self, episode, seen: [] })
+  left = episodes.parts_outside(@scope().stretches(), taken.scope().stretches())
+  left.map(days_left => @remnant_on(days_left))
 }
 
 // `open_clogs` have had a verdict against the gauge, which was then taken back or forgotten. The
 // search may not find them, so they're kept until there's another.
-// `remnants` are the other days of decisions that were replaced in part. They never stand again.
+// `remnants` are what's left of the decisions that were replaced in part.
 pub type Ledger {
   pub readonly decisions: List<Decision> = [],
   open_clogs: List<Episode> = [],
@@ -177,8 +157,8 @@ fn clogs_in(decisions: [Decision]) -> List<Episode> {
 
 // Whether anything is kept about a day's gauge, or else about its reading.
 spec fn Ledger.speaks_of(self, date: Int, is_clog: Bool) -> Bool {
-  @decisions.any(it => it.settles(date) and (it.episode.kind is :clog) == is_clog)
-    or @remnants.any(it => it.settles(date) and (it.episode.kind is :clog) == is_clog)
+  @decisions.any(it => it.scope().has(date) and (it.episode.kind is :clog) == is_clog)
+    or @remnants.any(it => it.scope().has(date) and (it.episode.kind is :clog) == is_clog)
 }
 
 // The new decision takes the place of any that it clashes with.

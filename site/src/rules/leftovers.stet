@@ -13,7 +13,7 @@ pub fn find(pairs: [Pair], taken: [Episode]) -> List<Finding> {
   claim every finding in result { finding.episode.kind is not :clog }
   claim if are_consecutive(pairs) {
     every pair in pairs {
-      if is_doubtful(pair) and is_free(pair, taken) { result.any(it => it.is_about(pair.date)) }
+      if is_doubtful(pair) and is_free(pair, taken) { result.any(it => it.scope().has(pair.date)) }
     }
   }
 
@@ -22,7 +22,7 @@ pub fn find(pairs: [Pair], taken: [Episode]) -> List<Finding> {
     invariant if are_consecutive(pairs) {
       every i, pair in pairs {
         if i < at and is_doubtful(pair) and is_free(pair, taken) {
-          found.any(it => it.is_about(pair.date))
+          found.any(it => it.scope().has(pair.date))
         }
       }
     }

@@ -38,7 +38,7 @@ spec fn rain_set_aside(decision: Decision, all: [Day]) -> Int {
 spec fn carries_out(series: [Value], decision: Decision, all: [Day]) -> Bool {
   (some(given), some(start)) = (outcome(decision, all), all.first()) else return true
   every i, value in given {
-    if decision.settles(decision.episode.first + i) {
+    if decision.scope().has(decision.episode.first + i) {
       series.get(decision.episode.first - start.date + i) == value
     }
   }
@@ -126,7 +126,7 @@ pub fn reconcile(all: [Day], ledger: Ledger) -> List<Value> {
   claim every i, value in result {
     value == values.as_written(all[i])
       or (any decision in ledger.decisions {
-        decision.settles(all[0].date + i) and outcome(decision, all) is not none
+        decision.scope().has(all[0].date + i) and outcome(decision, all) is not none
       })
   }
 
@@ -157,9 +157,9 @@ pub fn reconcile(all: [Day], ledger: Ledger) -> List<Value> {
     invariant series.size == all.size
     invariant every i, value in series {
       value == values.as_written(all[i]) or any other in done {
-        other.settles(all[0].date + i)
+        other.scope().has(all[0].date + i)
           and outcome(other, all) is not none
-          and (not days.are_consecutive(all) or other.settles(value.source))
+          and (not days.are_consecutive(all) or other.scope().has(value.source))
       }
     }
 
@@ -178,13 +178,13 @@ pub fn reconcile(all: [Day], ledger: Ledger) -> List<Value> {
     first = decision.episode.first - all[0].date
 
     mended = List.filled_by(given.size, i => {
-      if decision.settles(decision.episode.first + i) { given[i] } else { series[first + i] }
+      if decision.scope().has(decision.episode.first + i) { given[i] } else { series[first + i] }
     })
 
     // No two decisions share a day, so these are still as the observer wrote them.
     spec end = first + given.size
     prove every i in first..end {
-      if decision.settles(all[0].date + i) { series[i] == values.as_written(all[i]) }
+      if decision.scope().has(all[0].date + i) { series[i] == values.as_written(all[i]) }
     }
 
     proof keeps_to_its_days(decision, all, given)
@@ -204,13 +204,13 @@ proof fn keeps_to_its_days(decision: Decision, all: [Day], given: [Value]) {
 
   spec span = decision.episode.days_in(all) else []
   claim every i, value in given {
-    decision.settles(decision.episode.first + i)
+    decision.scope().has(decision.episode.first + i)
       or observed_rain_of(value) == (span[i].written else 0)
   }
 
   claim every i, value in given {
-    if days.are_consecutive(all) and decision.settles(decision.episode.first + i) {
-      not values.is_observed(value) or decision.settles(value.source)
+    if days.are_consecutive(all) and decision.scope().has(decision.episode.first + i) {
+      not values.is_observed(value) or decision.scope().has(value.source)
     }
   }
 }
@@ -244,18 +244,19 @@ proof fn no_reading_twice_after_mending(
 
   require 0 <= first and end <= series.size and mended.size == given.size
   require every i, value in mended {
-    value == if decision.settles(decision.episode.first + i) { given[i] } else { series[first + i] }
+    value
+      == if decision.scope().has(decision.episode.first + i) { given[i] } else { series[first + i] }
   }
 
   spec are_apart = (every i, value in given {
-    if decision.settles(decision.episode.first + i) and values.is_observed(value) {
-      decision.settles(value.source)
+    if decision.scope().has(decision.episode.first + i) and values.is_observed(value) {
+      decision.scope().has(value.source)
     }
   })
     and every i, value in series {
-      (first <= i < end and decision.settles(start + i))
+      (first <= i < end and decision.scope().has(start + i))
         or not values.is_observed(value)
-        or not decision.settles(value.source)
+        or not decision.scope().has(value.source)
     }
 
   claim if are_apart and use_no_reading_twice(series) and use_no_reading_twice(given) {

@@ -38,7 +38,7 @@ pub fn find(pairs: [Pair], taken: [Episode]) -> List<Finding> {
 
   var claimed = taken.list(), found = List<Finding>()
   for candidate in candidates(pairs).sorted_by(it => (-it.gain, it.finding.episode.size())) {
-    stretches = candidate.finding.stretches()
+    stretches = candidate.finding.scope().stretches()
     if episodes.any_clash(stretches, claimed) { continue }
     claimed += stretches
     found.push(candidate.finding)

@@ -9,6 +9,7 @@ import ./episodes { Episode, Finding }
 import ./ledger { Decision, Ledger }
 import ./leftovers
 import ./remedies { Obstacle, Remedy }
+import ./scopes { Scope }
 import ./series
 import ./slips { Pair }
 import ./values { Value }
@@ -24,9 +25,9 @@ pub data Item {
 
 pub fn Item.is_open(self) -> Bool { @decision is none and not @is_corrected }
 
-pub fn Item.is_about(self, date: Int) -> Bool {
-  if @decision is some(decision) { return decision.settles(date) }
-  Finding { episode: @episode, suggestion: @suggestion }.is_about(date)
+pub fn Item.scope(self) -> Scope {
+  if @decision is some(decision) { return decision.scope() }
+  scopes.of_finding(@episode, @suggestion)
 }
 
 // Of those that begin on one day, a clog comes first, and then the longest.
@@ -169,9 +170,11 @@ pub fn of(paired: [Day], decided: Ledger) -> Survey {
 pub fn Survey.items_on(self, date: Int) -> List<Item> {
   claim if @has_lapsed_on(date) { result.any(item => item.is_open()) }
 
-  listed = @items.filter(item => item.is_about(date))
+  // This is asked of every day, so most episodes are ruled out by their dates alone.
+  listed = @items.filter(item => item.episode.covers(date) and item.scope().has(date))
   unlisted = @lapsed.filter(decision => {
-    decision.settles(date)
+    decision.episode.covers(date)
+      and decision.scope().has(date)
       and not listed.any(it => it.is_open() and it.episode.clashes_with(decision.episode))
   })
 
@@ -179,7 +182,7 @@ pub fn Survey.items_on(self, date: Int) -> List<Item> {
 }
 
 pub spec fn Survey.has_lapsed_on(self, date: Int) -> Bool {
-  @lapsed.any(decision => decision.settles(date))
+  @lapsed.any(decision => decision.scope().has(date))
 }
 
 spec fn Item.is_clog_on(self, date: Int) -> Bool {
@@ -187,7 +190,7 @@ spec fn Item.is_clog_on(self, date: Int) -> Bool {
 }
 
 spec fn Item.is_on_reading_of(self, date: Int) -> Bool {
-  @episode.kind is not :clog and @is_about(date)
+  @episode.kind is not :clog and @scope().has(date)
 }
 
 // A missing reading, a zero against rain, or a reading far from the figure that the gauge can
@@ -259,7 +262,7 @@ fn survey_clogs(paired: [Day], decided: Ledger) -> List<Item> {
 }
 
 fn likely_slips(paired: [Day]) -> List<Episode> {
-  slips.find(expectations(paired, []), []).flat_map(finding => finding.stretches())
+  slips.find(expectations(paired, []), []).flat_map(finding => finding.scope().stretches())
 }
 
 // Days in `taken` are left out.
@@ -268,13 +271,13 @@ fn search(pairs: [Pair], taken: [Episode]) -> List<Finding> {
   claim if leftovers.are_consecutive(pairs) {
     every pair in pairs {
       if leftovers.is_doubtful(pair) {
-        episodes.any_covers(taken, pair.date) or result.any(it => it.is_about(pair.date))
+        episodes.any_covers(taken, pair.date) or result.any(it => it.scope().has(pair.date))
       }
     }
   }
 
   slipped = slips.find(pairs, taken)
-  slipped + leftovers.find(pairs, taken + slipped.flat_map(finding => finding.stretches()))
+  slipped + leftovers.find(pairs, taken + slipped.flat_map(finding => finding.scope().stretches()))
 }
 
 fn in_force(decided: Ledger, all: [Day]) -> List<Decision> {
@@ -288,9 +291,9 @@ fn with_lumps(all: [Day], decided: Ledger, pairs: [Pair]) -> List<Day> {
   claim every i, day in result { day == Day { ..all[i], lumped_into: day.lumped_into } }
 
   taken = in_force(decided, all).flat_map(decision => {
-    if decision.remedy is not :fill | :replace { return decision.stretches() }
+    if decision.remedy is not :fill | :replace { return decision.scope().stretches() }
     (decision.episode.days_in(all) else [])
-      .filter(day => decision.settles(day.date) and (day.written else 0) > 0)
+      .filter(day => decision.scope().has(day.date) and (day.written else 0) > 0)
       .map(day => Episode { ..decision.episode, first: day.date, last: day.date })
   })
 
@@ -345,7 +348,7 @@ fn survey_readings(judged: [Day], decided: Ledger, pairs: [Pair]) -> List<Item> 
   }
 
   standing = in_force(decided, judged)
-  taken = standing.flat_map(decision => decision.stretches())
+  taken = standing.flat_map(decision => decision.scope().stretches())
   marked = after_moves(pairs.list(), standing, judged)
 
   // Marking a reading only adds to the doubts.
@@ -434,17 +437,16 @@ pub fn Survey.days_of(self, episode: Episode) -> List<Day>? {
 
 // The decision that this choice would be, or none if the episode is outside the record.
 pub fn Survey.draft(self, episode: Episode, remedy: Remedy) -> Decision? {
-  declines_swap = remedy is :keep
-    and @items.any(item => item.episode == episode and item.suggestion == Remedy.swap)
+  suggestion = @items.first_where(item => item.episode == episode)?.suggestion
+  declines_swap = scopes.declines_swap(remedy, suggestion)
   Decision { episode, remedy, seen: ledger.seen_in(try @days_of(episode)), declines_swap }
 }
 
-// A settled episode that would have to be reopened before this one could be decided. A wrong date
-// can be swapped across settled days.
+// A settled episode that would have to be reopened before this one could be decided.
 pub fn Survey.settled_clash(self, episode: Episode) -> Episode? {
-  needed: List<Episode> = if episode.kind is :wrong_date { episode.ends() } else { [episode] }
+  needed = scopes.to_mark(episode)
   @items.first_where(item => {
-    item.decision is some(decision) and episodes.any_clash(decision.stretches(), needed)
+    item.decision is some(decision) and decision.scope().clashes_with(needed)
   })?.episode
 }
 

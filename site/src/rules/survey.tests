@@ -217,7 +217,7 @@ test "clogs never overlap, however they're marked, reopened and cut short" (
 // No day is in two clogs, or in two episodes about readings.
 fn expect_no_clash(found: Survey) {
   for day in found.days {
-    kinds = found.items.filter(item => item.is_about(day.date)).map(item => item.episode.kind)
+    kinds = found.items.filter(item => item.scope().has(day.date)).map(item => item.episode.kind)
     expect kinds.count(kind => kind is :clog) <= 1 and kinds.count(kind => kind is not :clog) <= 1
   }
 }
@@ -244,7 +244,7 @@ test "episodes never clash, and every missing reading is in one" (
   found = of(days_from(depths), Ledger())
   expect_no_clash(found)
   for day in found.days.filter(day => day.written is none) {
-    expect found.items.any(item => item.episode.kind is not :clog and item.is_about(day.date))
+    expect found.items.any(item => item.episode.kind is not :clog and item.scope().has(day.date))
   }
 }
 
@@ -269,7 +269,10 @@ test "settling one episode leaves the list as it was, but for what it brings to 
     expect now.decision?.remedy == remedy
 
     // A choice may deal with other days than were raised, as a swap does in place of a move.
-    if span.any(day => now.is_about(day.date) != found.items[index].is_about(day.date)) { continue }
+    if span.any(day => now.scope().has(day.date) != found.items[index].scope().has(day.date)) {
+      continue
+    }
+
     old_and_new = [found.items[index].decision?.remedy, remedy]
     if old_and_new.any(it => it is some(:trust_gauge | :scale_gauge)) {
       // The readings in the clog are judged afresh.

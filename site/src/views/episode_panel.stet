@@ -8,6 +8,7 @@ import ../rules/days { Day }
 import ../rules/episodes { Episode }
 import ../rules/ledger { Decision, Ledger }
 import ../rules/remedies { Remedy }
+import ../rules/scopes
 import ../rules/survey { Item, Survey }
 import ../rules/values { Value }
 import ../stories
@@ -33,7 +34,8 @@ pub view EpisodePanel(item: Item) {
   live outcome = @choice.map(chosen => preview(study.found, chosen, @span))
 
   // Corrections don't replace a decision that has lapsed, so there has to be a way to make another.
-  live has_lapsed = study.found.lapsed.any(it => episodes.any_clash(it.stretches(), [item.episode]))
+  live has_lapsed =
+    study.found.lapsed.any(it => it.scope().clashes_with(scopes.whole(item.episode)))
 
   episode = item.episode
 
@@ -98,7 +100,7 @@ fn preview(found: Survey, choice: Decision, span: [Day]) -> List<Value> {
 
   List.filled_by(span.size, i => {
     date = span[i].date
-    if choice.settles(date) { given[i] } else { found.values[date - found.days[0].date] }
+    if choice.scope().has(date) { given[i] } else { found.values[date - found.days[0].date] }
   })
 }
 

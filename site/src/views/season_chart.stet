@@ -156,8 +156,8 @@ view Band(number: Int?, item: Item, shown: [Day]) {
 
   if first >= end { return }
 
-  // The middle of a swap may have another episode's pin, so its own goes over its first day.
-  days_under_pin = if item.is_about(episode.first + episode.size() / 2) { end - first } else { 1 }
+  // A middle that's left to others may have their pin, so this one then goes over its first day.
+  days_under_pin = if item.scope().is_hollow() { 1 } else { end - first }
 
   <div
     class="band"
