@@ -1,10 +1,9 @@
 // Finds what no slip explains: missing readings, and days on which the gauges are far apart.
 import ./episodes { Episode, Finding }
-import ./slips { Pair, agree }
+import ./expectations { Pair, agree, least_false_dry }
 
-// These depths are in tenths of a millimeter.
+// This is in tenths of a millimeter.
 const least_mismatch = 100
-const least_false_dry = 50
 
 const longest_doubtful_lump = 10
 

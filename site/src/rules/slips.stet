@@ -1,33 +1,16 @@
 // Looks for the observer's slips: readings under the wrong date, and several days written as one.
 // Every way to explain the figures is scored, and the best ones that don't overlap are kept.
-import time { DayNumber }
 import ./episodes { Episode, Finding, Kind }
+import ./expectations { Pair, agree, least_false_dry }
 import ./remedies { Remedy }
 
 // These depths are in tenths of a millimeter.
 const wet = 20
-const least_false_dry = 50
 const least_gain_from_move = 100
 const cost_of_moving_a_day = 10
 
 const longest_swap = 4
 const longest_run = 31
-
-// `expected` is what the observer should have read, going by the automatic gauge. On a short day,
-// it takes `floor` as though that were the total. `clogged` is what the gauge caught on a day of a
-// clog that has no scaled figure. `follows_move` is set on the next reading after a date that a
-// move has filled from the gauge.
-pub data Pair {
-  date: DayNumber,
-  written: Int?,
-  expected: Int?,
-  floor: Int? = none,
-  clogged: Int? = none,
-  follows_move: Bool = false,
-}
-
-// Neighboring gauges differ by up to 2 mm plus 15% with nothing wrong.
-pub fn agree(a: Int, b: Int) -> Bool { (a - b).abs() <= 20 + max(a, b) * 15 / 100 }
 
 // `gain` is how much disagreement the explanation removes.
 data Candidate { finding: Finding, gain: Int }

@@ -1,17 +1,17 @@
 // Brings the searches and the decisions together. Clogs come first, since they say how far the
 // automatic gauge can be relied on when the observer's readings are judged.
 import time { DayNumber }
-import ./catches
 import ./clogs
 import ./corrections { Correction }
 import ./days { Allowance, Day, Trust }
 import ./episodes { Episode, Finding }
+import ./expectations { Pair, is_plainly_wrong, stand_for }
 import ./ledger { Decision, Ledger }
 import ./leftovers
 import ./remedies { Obstacle, Remedy }
 import ./scopes { Scope }
 import ./series
-import ./slips { Pair }
+import ./slips
 import ./values { Value }
 
 // An episode as the researcher meets it. It's open until it has a decision, or `is_corrected` says
@@ -152,7 +152,7 @@ pub fn of(paired: [Day], decided: Ledger) -> Survey {
   clog_items = survey_clogs(paired, decided)
   trusted = with_trust(paired, clog_items)
     .map(day => Day { ..day, correction: decided.corrections.standing_on(day) })
-  pairs = expectations(trusted, clog_items.map(item => item.episode))
+  pairs = expectations.of(trusted, clog_items.map(item => item.episode))
   judged = with_lumps(trusted, decided, pairs)
   items = clog_items + survey_readings(judged, decided, pairs)
   Survey {
@@ -191,21 +191,6 @@ spec fn Item.is_clog_on(self, date: Int) -> Bool {
 
 spec fn Item.is_on_reading_of(self, date: Int) -> Bool {
   @episode.kind is not :clog and @scope().has(date)
-}
-
-// A missing reading, a zero against rain, or a reading far from the figure that the gauge can
-// supply. The margins allow for any usual catch.
-spec fn is_plainly_wrong(day: Day) -> Bool {
-  written = day.written else return true
-  (written == 0 and (day.logged() else 0) >= if day.trust is :sound { 60 } else { 50 })
-    or (day.stand_in() is some(figure) and max(written, figure) >= 2 * min(written, figure) + 120)
-}
-
-// Whether each pair is for its day, and shows what's plainly wrong with it.
-spec fn stand_for(pairs: [Pair], all: [Day]) -> Bool {
-  pairs.size == all.size and every i, day in all {
-    pairs[i].date == day.date and (not is_plainly_wrong(day) or leftovers.is_doubtful(pairs[i]))
-  }
 }
 
 spec fn is_all_corrected(episode: Episode, all: [Day]) -> Bool {
@@ -262,7 +247,7 @@ fn survey_clogs(paired: [Day], decided: Ledger) -> List<Item> {
 }
 
 fn likely_slips(paired: [Day]) -> List<Episode> {
-  slips.find(expectations(paired, []), []).flat_map(finding => finding.scope().stretches())
+  slips.find(expectations.of(paired, []), []).flat_map(finding => finding.scope().stretches())
 }
 
 // Days in `taken` are left out.
@@ -307,24 +292,6 @@ fn with_lumps(all: [Day], decided: Ledger, pairs: [Pair]) -> List<Day> {
   all.map(day => Day { ..day, lumped_into: readings.get(day.date) })
 }
 
-// Marks the next reading after each date that "Move a day earlier" has filled.
-fn after_moves(take pairs: List<Pair>, standing: [Decision], all: [Day]) -> List<Pair> {
-  claim result.size == (old pairs).size
-  claim every i, pair in result {
-    pair == (old pairs)[i] or pair == Pair { ..(old pairs)[i], follows_move: true }
-  }
-
-  for decision in standing.filter(it => it.remedy is :move_earlier) {
-    left = decision.episode.last - all[0].date
-    if values.from_gauge(all[left]).amount is none { continue }
-    if edit pairs[left + 1..].first_where(pair => pair.written is not none) is some(next) {
-      next.follows_move = true
-    }
-  }
-
-  pairs
-}
-
 fn survey_readings(judged: [Day], decided: Ledger, pairs: [Pair]) -> List<Item> {
   claim every item in result { item.episode.kind is not :clog }
   claim every item in result {
@@ -349,7 +316,7 @@ fn survey_readings(judged: [Day], decided: Ledger, pairs: [Pair]) -> List<Item> 
 
   standing = in_force(decided, judged)
   taken = standing.flat_map(decision => decision.scope().stretches())
-  marked = after_moves(pairs.list(), standing, judged)
+  marked = expectations.after_moves(pairs.list(), standing, judged)
 
   // Marking a reading only adds to the doubts.
   prove if stand_for(pairs, judged) { stand_for(marked, judged) }
@@ -390,42 +357,6 @@ fn with_trust(paired: [Day], clog_items: [Item]) -> List<Day> {
     at = clog_items.find_where(item => item.episode.covers(day.date)) else return day
     Day { ..day, trust: trusts[at] }
   })
-}
-
-// What the observer should have read on each day, allowing for what the gauge was then catching.
-fn expectations(all: [Day], clogged: [Episode]) -> List<Pair> {
-  claim stand_for(result, all)
-
-  usual = catches.usual(all)
-  var percents = List<Int>.filled(all.size, usual)
-  for clog in clogged {
-    span = clog.days_in(all) else continue
-    first = clog.first - all[0].date
-    percents[first..first + span.size].fill(catches.typical(span) else continue)
-  }
-
-  List.filled_by(
-    all.size,
-    i => pair_for(all[i], if all[i].trust is :sound { usual } else { percents[i] }),
-  )
-}
-
-fn pair_for(day: Day, percent: Int) -> Pair {
-  if day.trust is :scaled(_) and day.stand_in() is some(scaled) {
-    return Pair { date: day.date, written: day.written, expected: scaled }
-  }
-
-  Pair {
-    date: day.date,
-    written: day.written,
-    expected: if percent < days.least_catch {
-      none
-    } else {
-      day.logged().map(caught => caught * 100 / percent)
-    },
-    floor: day.floor(),
-    clogged: if day.trust is :sound { none } else { day.logged() },
-  }
 }
 
 // An episode's days, as a decision about it sees them. A verdict on a clog is about the gauge's own

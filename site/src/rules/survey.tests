@@ -1,5 +1,6 @@
 import random
 import ./amounts { Tenths }
+import ./catches
 import ./days { Trust }
 import ./episodes { Kind }
 import ./helpers { correct, days_of, losing }
