@@ -1,7 +1,7 @@
 // How the remedies are offered, and how a decision is named afterward.
 import ./rules/episodes { Kind }
+import ./rules/items { Item }
 import ./rules/remedies { Remedy }
-import ./rules/survey { Item }
 
 pub table title(kind: Kind, remedy: Remedy) -> Str {
   :skipped | :keep              => "Leave missing"

@@ -2,9 +2,9 @@
 import time { DayNumber }
 import ./originals
 import ./rules/episodes { Episode }
+import ./rules/items { Item }
 import ./rules/ledger { Decision }
 import ./rules/remedies { Remedy }
-import ./rules/survey { Item }
 import ./study { Work }
 
 pub table Screen | label: Str {

@@ -6,9 +6,10 @@ import ./rules/amounts { Tenths, millimeters, tenths_in }
 import ./rules/boundary { Boundary }
 import ./rules/days { Day }
 import ./rules/hourly { Minute }
+import ./rules/items { Item }
 import ./rules/ledger { Decision, Ledger }
 import ./rules/series
-import ./rules/survey { Item, Survey }
+import ./rules/survey { Survey }
 import ./rules/values { Value }
 import ./words
 

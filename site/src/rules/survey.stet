@@ -1,39 +1,18 @@
 // Brings the searches and the decisions together. Clogs come first, since they say how far the
 // automatic gauge can be relied on when the observer's readings are judged.
-import time { DayNumber }
 import ./clogs
 import ./corrections { Correction }
-import ./days { Allowance, Day, Trust }
-import ./episodes { Episode, Finding }
-import ./expectations { Pair, is_plainly_wrong, stand_for }
+import ./days { Allowance, Day }
+import ./episodes { Episode }
+import ./expectations { is_plainly_wrong }
+import ./items { Item, settled }
 import ./ledger { Decision, Ledger }
-import ./leftovers
+import ./readings
 import ./remedies { Obstacle, Remedy }
-import ./scopes { Scope }
+import ./scopes
 import ./series
-import ./slips
 import ./values { Value }
-
-// An episode as the researcher meets it. It's open until it has a decision, or `is_corrected` says
-// that the corrections of its days settle it.
-pub data Item {
-  episode: Episode,
-  suggestion: Remedy? = none,
-  decision: Decision? = none,
-  is_corrected: Bool = false,
-}
-
-pub fn Item.is_open(self) -> Bool { @decision is none and not @is_corrected }
-
-pub fn Item.scope(self) -> Scope {
-  if @decision is some(decision) { return decision.scope() }
-  scopes.of_finding(@episode, @suggestion)
-}
-
-// Of those that begin on one day, a clog comes first, and then the longest.
-fn Item.place(self) -> (Int, Bool, Int) {
-  (@episode.first, @episode.kind is not :clog, -@episode.last)
-}
+import ./verdicts
 
 // `days` say how far the gauge is trusted, and `values` has one for each of them. `items` are in
 // order of date, and `lapsed` has the decisions that no longer stand.
@@ -60,7 +39,7 @@ pub fn of(paired: [Day], decided: Ledger) -> Survey {
   claim result.values == series.of(result.days, decided)
 
   // Every day of a clog that the search finds is in a listed clog, whatever has been decided.
-  spec stretches = clogs.low_stretches(paired, likely_slips(paired))
+  spec stretches = clogs.low_stretches(paired, verdicts.likely_slips(paired))
   claim every date: Int {
     if episodes.any_covers(stretches, date) { result.items.any(item => item.is_clog_on(date)) }
   }
@@ -75,7 +54,7 @@ pub fn of(paired: [Day], decided: Ledger) -> Survey {
   // The gauge is distrusted on every day of a clog, unless the verdict is that it's not one.
   claim every item in result.items {
     every day in result.days {
-      if item.is_clog_on(day.date) { fits(item.decision?.remedy, day.trust) }
+      if item.is_clog_on(day.date) { verdicts.fits(item.decision?.remedy, day.trust) }
     }
   }
 
@@ -145,21 +124,21 @@ pub fn of(paired: [Day], decided: Ledger) -> Survey {
   // Corrections settle nothing but a gap or a disagreement, and only when they cover all of it.
   claim every item in result.items {
     if item.decision is none {
-      item.is_corrected == is_all_corrected(item.episode, result.days)
+      item.is_corrected == readings.is_all_corrected(item.episode, result.days)
     }
   }
 
-  clog_items = survey_clogs(paired, decided)
-  trusted = with_trust(paired, clog_items)
+  clog_items = verdicts.list(paired, decided)
+  trusted = verdicts.with_trust(paired, clog_items)
     .map(day => Day { ..day, correction: decided.corrections.standing_on(day) })
   pairs = expectations.of(trusted, clog_items.map(item => item.episode))
-  judged = with_lumps(trusted, decided, pairs)
-  items = clog_items + survey_readings(judged, decided, pairs)
+  judged = readings.with_lumps(trusted, decided, pairs)
+  listed = clog_items + readings.list(judged, decided, pairs)
   Survey {
     days: judged,
     values: series.of(judged, decided),
-    items: items.sorted_by(item => item.place()),
-    lapsed: decided.decisions.filter(decision => not items.any(item => item.decision == decision))
+    items: listed.sorted_by(item => item.place()),
+    lapsed: decided.decisions.filter(decision => not listed.any(item => item.decision == decision))
       + decided.remnants,
     lapsed_corrections: decided.corrections.lapsed(paired),
   }
@@ -183,180 +162,6 @@ pub fn Survey.items_on(self, date: Int) -> List<Item> {
 
 pub spec fn Survey.has_lapsed_on(self, date: Int) -> Bool {
   @lapsed.any(decision => decision.scope().has(date))
-}
-
-spec fn Item.is_clog_on(self, date: Int) -> Bool {
-  @episode.kind is :clog and @episode.first <= date <= @episode.last
-}
-
-spec fn Item.is_on_reading_of(self, date: Int) -> Bool {
-  @episode.kind is not :clog and @scope().has(date)
-}
-
-spec fn is_all_corrected(episode: Episode, all: [Day]) -> Bool {
-  span = episode.days_in(all) else return false
-  episode.kind is :mismatch | :skipped and every day in span { day.correction is not none }
-}
-
-// Whether a day's trust is what a verdict on its clog calls for.
-spec fn fits(verdict: Remedy?, trust: Trust) -> Bool {
-  remedy = verdict else return trust is :suspected
-  match remedy {
-    :trust_gauge => trust is :sound
-    :scale_gauge => trust is :scaled(_) | :rejected
-    else => trust is :rejected
-  }
-}
-
-// No day has two different verdicts.
-spec fn are_consistent(clog_items: [Item]) -> Bool {
-  every one in clog_items {
-    every other in clog_items {
-      not one.episode.overlaps(other.episode) or one.decision?.remedy == other.decision?.remedy
-    }
-  }
-}
-
-fn survey_clogs(paired: [Day], decided: Ledger) -> List<Item> {
-  spec stretches = clogs.low_stretches(paired, likely_slips(paired))
-  claim every date: Int {
-    if episodes.any_covers(stretches, date) { result.any(item => item.is_clog_on(date)) }
-  }
-
-  claim every date: Int {
-    if episodes.any_covers(decided.clogs(), date) and episodes.is_within(paired, date) {
-      result.any(item => item.is_clog_on(date))
-    }
-  }
-
-  claim are_consistent(result)
-  claim every item in result { item.episode.kind is :clog and not item.is_corrected }
-  claim every decision in decided.decisions {
-    if decision.episode.kind is :clog and decision.stands_on(paired) {
-      result.has(settled(decision))
-    }
-  }
-
-  standing = decided.decisions.filter(it => it.episode.kind is :clog and it.stands_on(paired))
-  taken = standing.map(decision => decision.episode)
-  marked = episodes.parts_outside(clogs.within(paired, decided.clogs()), taken)
-  found = clogs.find(paired, likely_slips(paired), taken + marked)
-  standing.map(settled)
-    + marked.map(clog => open(clogs.finding_for(clog, paired)))
-    + found.map(open)
-}
-
-fn likely_slips(paired: [Day]) -> List<Episode> {
-  slips.find(expectations.of(paired, []), []).flat_map(finding => finding.scope().stretches())
-}
-
-// Days in `taken` are left out.
-fn search(pairs: [Pair], taken: [Episode]) -> List<Finding> {
-  claim every finding in result { finding.episode.kind is not :clog }
-  claim if leftovers.are_consecutive(pairs) {
-    every pair in pairs {
-      if leftovers.is_doubtful(pair) {
-        episodes.any_covers(taken, pair.date) or result.any(it => it.scope().has(pair.date))
-      }
-    }
-  }
-
-  slipped = slips.find(pairs, taken)
-  slipped + leftovers.find(pairs, taken + slipped.flat_map(finding => finding.scope().stretches()))
-}
-
-fn in_force(decided: Ledger, all: [Day]) -> List<Decision> {
-  decided.decisions.filter(decision => series.outcome(decision, all) is not none)
-}
-
-// Looks for several days as one as though no blank or zero had been given the gauge's figure, since
-// the reading that holds its rain may only have been loaded afterward.
-fn with_lumps(all: [Day], decided: Ledger, pairs: [Pair]) -> List<Day> {
-  claim result.size == all.size
-  claim every i, day in result { day == Day { ..all[i], lumped_into: day.lumped_into } }
-
-  taken = in_force(decided, all).flat_map(decision => {
-    if decision.remedy is not :fill | :replace { return decision.scope().stretches() }
-    (decision.episode.days_in(all) else [])
-      .filter(day => decision.scope().has(day.date) and (day.written else 0) > 0)
-      .map(day => Episode { ..decision.episode, first: day.date, last: day.date })
-  })
-
-  var readings = Map<Int, DayNumber>()
-  for finding in search(pairs, taken) {
-    lump = finding.episode
-    if lump.kind is not :lumped { continue }
-    for date in lump.first..lump.last { readings[date] = lump.last }
-  }
-
-  all.map(day => Day { ..day, lumped_into: readings.get(day.date) })
-}
-
-fn survey_readings(judged: [Day], decided: Ledger, pairs: [Pair]) -> List<Item> {
-  claim every item in result { item.episode.kind is not :clog }
-  claim every item in result {
-    if item.decision is none { item.is_corrected == is_all_corrected(item.episode, judged) }
-  }
-
-  claim every item in result {
-    if item.decision is some(decision) {
-      decided.decisions.has(decision) and series.outcome(decision, judged) is not none
-    }
-  }
-
-  claim every decision in decided.decisions {
-    if series.outcome(decision, judged) is not none { result.has(settled(decision)) }
-  }
-
-  claim if days.are_consecutive(judged) and stand_for(pairs, judged) {
-    every day in judged {
-      if is_plainly_wrong(day) { result.any(item => item.is_on_reading_of(day.date)) }
-    }
-  }
-
-  standing = in_force(decided, judged)
-  taken = standing.flat_map(decision => decision.scope().stretches())
-  marked = expectations.after_moves(pairs.list(), standing, judged)
-
-  // Marking a reading only adds to the doubts.
-  prove if stand_for(pairs, judged) { stand_for(marked, judged) }
-  found = search(marked, taken)
-  standing.map(settled) + found.map(finding => open_or_corrected(finding, judged))
-}
-
-fn settled(decision: Decision) -> Item { Item { episode: decision.episode, decision } }
-
-fn open(finding: Finding) -> Item {
-  Item { episode: finding.episode, suggestion: finding.suggestion }
-}
-
-// The other kinds are about more than each day's own figure, so they still need a decision.
-fn open_or_corrected(finding: Finding, judged: [Day]) -> Item {
-  is_corrected = finding.episode.kind is :mismatch | :skipped
-    and finding.episode.days_in(judged) is some(span)
-    and span.all(day => day.correction is not none)
-  Item { ..open(finding), is_corrected }
-}
-
-// The gauges' own figures pass through untouched.
-fn with_trust(paired: [Day], clog_items: [Item]) -> List<Day> {
-  proved require are_consistent(clog_items)
-  claim result.size == paired.size
-  claim every i, day in result { day == Day { ..paired[i], trust: day.trust } }
-  claim every item in clog_items {
-    every day in result {
-      if item.episode.covers(day.date) { fits(item.decision?.remedy, day.trust) }
-    }
-  }
-
-  trusts = clog_items.map(item => {
-    clogs.trust_after(item.decision?.remedy, item.episode.days_in(paired) else [])
-  })
-
-  paired.map(day => {
-    at = clog_items.find_where(item => item.episode.covers(day.date)) else return day
-    Day { ..day, trust: trusts[at] }
-  })
 }
 
 // An episode's days, as a decision about it sees them. A verdict on a clog is about the gauge's own

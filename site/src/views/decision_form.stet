@@ -3,9 +3,10 @@ import icons { Icon }
 import ../choices
 import ../desk
 import ../rules/days { Day }
+import ../rules/items { Item }
 import ../rules/ledger { Decision }
 import ../rules/remedies { Remedy }
-import ../rules/survey { Item }
+import ../rules/survey
 import ../study
 
 pub view DecisionForm(item: Item, span: [Day], picked: Remedy?, on.pick: Remedy) {

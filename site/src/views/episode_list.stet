@@ -4,7 +4,7 @@ import widgets/shortcuts
 import ../choices
 import ../desk
 import ../rules/episodes { Episode }
-import ../rules/survey { Item }
+import ../rules/items { Item }
 import ../study
 import ../words
 

@@ -6,10 +6,11 @@ import ../rules/catches
 import ../rules/clogs
 import ../rules/days { Day }
 import ../rules/episodes { Episode }
+import ../rules/items { Item }
 import ../rules/ledger { Decision, Ledger }
 import ../rules/remedies { Remedy }
 import ../rules/scopes
-import ../rules/survey { Item, Survey }
+import ../rules/survey { Survey }
 import ../rules/values { Value }
 import ../stories
 import ../study

@@ -4,7 +4,7 @@ import time { Date }
 import ../desk
 import ../rules/days { Day }
 import ../rules/episodes { Episode }
-import ../rules/survey { Item }
+import ../rules/items { Item }
 import ../rules/values { Origin, Value }
 import ../study
 import ../words
