@@ -4,6 +4,7 @@ import ./originals
 import ./rules/episodes { Episode }
 import ./rules/items { Item }
 import ./rules/ledger { Decision }
+import ./rules/refusals
 import ./rules/remedies { Remedy }
 import ./study { Work }
 
@@ -49,7 +50,7 @@ pub live unlisted: Item? = {
 fn is_free(episode: Episode) -> Bool {
   found = study.found
   episode.days_in(found.days) is not none
-    and found.settled_clash(episode) is none
+    and refusals.settled_in_way_of(found, episode) is none
     and not found.items.any(item => item.episode == episode)
 }
 

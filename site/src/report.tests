@@ -2,6 +2,7 @@ import ./rules/days { Partial }
 import ./rules/episodes { Episode }
 import ./rules/helpers { correct, july_1 }
 import ./rules/manual
+import ./rules/refusals
 import ./rules/remedies { Remedy }
 
 type Reading = Int where 0 <= it <= 9000
@@ -27,7 +28,7 @@ test "a spread adds up in the file, whatever its note holds" (
     allowance: 1,
   })
 
-  if survey.obstacle(remedy, span) is not none { return }
+  if refusals.on_own_days(remedy, span) is not none { return }
 
   var decided = Ledger()
   episode = Episode { kind: :lumped, first: july_1, last: july_1 + span.size - 1 }

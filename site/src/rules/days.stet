@@ -42,6 +42,8 @@ pub data Day {
   lumped_into: DayNumber? = none,
 }
 
+pub fn Day.has_written_rain(self) -> Bool { @written is some(amount) and amount > 0 }
+
 pub fn Day.lost_hours(self) -> Int {
   claim 0 <= result <= 24 and (result == 0) == (@automatic is not none)
 

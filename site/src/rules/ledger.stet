@@ -102,13 +102,6 @@ pub fn Decision.stands_on(self, all: [Day]) -> Bool {
   true
 }
 
-// Whether it takes rain from the gauge that may also be in a reading which it leaves alone.
-pub fn Decision.may_repeat_rain(self, span: [Day]) -> Bool {
-  @remedy is :fill | :replace and span.any(day => {
-    @scope().has(day.date) and day.lumped_into is some(reading) and not @scope().has(reading)
-  })
-}
-
 fn Decision.distrusts_gauge(self) -> Bool { @episode.kind is :clog and @remedy is not :trust_gauge }
 
 fn Decision.parts_outside(self, taken: Decision) -> List<Decision> {

@@ -1,6 +1,7 @@
 // What a researcher can do about an episode, and the values that each choice gives its days.
 import ./amounts { Tenths }
 import ./days { Day }
+import ./refusals { Obstacle }
 import ./shares
 import ./values {
   Origin, Value, exact_rain_in, is_dry_on_evidence, is_traceable, observed_rain_in, rain_written,
@@ -32,28 +33,6 @@ pub fn Remedy.is_spread(self) -> Bool {
     :keep | :swap | :move_earlier | :move_later | :fill | :replace | :discard => false
     :scale_gauge | :reject_gauge | :trust_gauge => false
   }
-}
-
-pub table Obstacle | message: Str {
-  one_day          | "This takes at least two days."
-  first_has_rain   | "The first day's rain would be lost."
-  last_has_rain    | "The last day's rain would be lost."
-  no_total         | "The last day has no rain to spread."
-  earlier_rain     | "An earlier day has rain of its own."
-  too_little       | "There's less than 0.1 mm for each day."
-  too_thin         | "Giving each short day 0.1 mm would leave another day's share empty."
-  clog_is_open     | "Settle the suspected clog around these days first."
-  no_gauge         | "The automatic gauge has no usable total where one is needed."
-  gauge_was_dry    | "The automatic gauge caught nothing to go by."
-  no_short_day     | "None of these days is short of hours."
-  no_rest          | "The reading isn't above the gauge's figures, so there's no rest to give."
-  dry_floor        | "A floor of 0.0 doesn't show that a day was dry."
-  nothing_missing  | "No reading is missing here."
-  no_catch         | "The gauge didn't catch from 20% to 99% of the rain on these days."
-  in_later_reading | "A later reading may hold this rain. Settle \"Several days as one\" first."
-  settled_between  | "Some of the days between are already settled. Reopen those first."
-  corrected_share  | "A day here is corrected, so the shares wouldn't add up. Take that back first."
-  corrected_source | "This would move a corrected day's rain. The correction has to be taken back first."
 }
 
 // Whether a remedy can be chosen for these days.
@@ -104,7 +83,8 @@ spec fn is_as_offered(remedy: Remedy, span: [Day], i: Int, value: Value) -> Bool
   }
 }
 
-// The values for an episode's days, one for each.
+// The values for an episode's days, one for each. It fails if their figures don't allow the remedy,
+// and refusals.stet has the other reasons.
 pub fn apply(remedy: Remedy, span: [Day]) -> List<Value> {
   require not span.is_empty()
   claim if succeeds { result.size == span.size }
@@ -161,28 +141,6 @@ pub fn apply(remedy: Remedy, span: [Day]) -> List<Value> {
   }
 }
 
-// Whether a correction would take the place of a different share, so that a spread didn't add up.
-pub fn is_upset(remedy: Remedy, given: [Value], span: [Day]) -> Bool {
-  require given.size == span.size
-  claim result
-    == (remedy.is_spread() and any i, share in given {
-      span[i].correction is some(correction) and share.amount != correction.depth.amount()
-    })
-
-  if not remedy.is_spread() { return false }
-  for i, share in given {
-    if values.corrected(span[i]) is some(typed) and typed.amount != share.amount { return true }
-  }
-
-  false
-}
-
-// Whether a day's rain would go to another, while its correction stayed behind.
-pub fn moves_corrected_rain(given: [Value], span: [Day]) -> Bool {
-  corrected = span.filter(day => day.correction is not none and has_rain(day))
-  given.any(value => value.origin is :moved and corrected.any(day => day.date == value.source))
-}
-
 fn swap_ends(span: [Day]) -> List<Value> {
   claim if succeeds { observed_rain_in(result) == rain_written(span) }
 
@@ -199,7 +157,7 @@ fn move_earlier(span: [Day]) -> List<Value> {
   claim if succeeds { observed_rain_in(result) == rain_written(span) }
 
   if span.size < 2 { fail Obstacle.one_day }
-  if has_rain(span[0]) { fail Obstacle.first_has_rain }
+  if span[0].has_written_rain() { fail Obstacle.first_has_rain }
   span[1..].map(values.moved_from) + [values.from_gauge(span[span.size - 1])]
 }
 
@@ -207,7 +165,7 @@ fn move_later(span: [Day]) -> List<Value> {
   claim if succeeds { observed_rain_in(result) == rain_written(span) }
 
   if span.size < 2 { fail Obstacle.one_day }
-  if has_rain(span[span.size - 1]) { fail Obstacle.last_has_rain }
+  if span[span.size - 1].has_written_rain() { fail Obstacle.last_has_rain }
   [values.from_gauge(span[0])] + span[..span.size - 1].map(values.moved_from)
 }
 
@@ -251,7 +209,7 @@ fn total_to_spread(span: [Day]) -> Tenths {
   }
 
   if span.size < 2 { fail Obstacle.one_day }
-  if span[..span.size - 1].any(has_rain) { fail Obstacle.earlier_rain }
+  if span[..span.size - 1].any(day => day.has_written_rain()) { fail Obstacle.earlier_rain }
   total = span[span.size - 1].written else fail Obstacle.no_total
   if total == 0 { fail Obstacle.no_total }
   total
@@ -286,8 +244,6 @@ fn fill(span: [Day]) -> List<Value> {
 
   span.map(day => if day.written is none { values.from_gauge(day) } else { values.as_written(day) })
 }
-
-fn has_rain(day: Day) -> Bool { day.written is some(amount) and amount > 0 }
 
 fn why_no_gauge(span: [Day]) -> Obstacle {
   if span.any(day => day.trust is :suspected) { :clog_is_open } else { :no_gauge }

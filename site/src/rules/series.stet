@@ -2,6 +2,7 @@
 // have mended them.
 import ./days { Day }
 import ./ledger { Decision, Ledger }
+import ./refusals { correction_upsets_spread, may_repeat_rain }
 import ./remedies
 import ./values {
   Value, is_dry_on_evidence, is_traceable, observed_rain_in, observed_rain_of, exact_rain_written,
@@ -9,23 +10,23 @@ import ./values {
 }
 
 // The values that a decision gives its days, or none if it has lapsed or is about a clog.
-// A spread also lapses while a correction would keep it from adding up, and the gauge's figure
-// while a later reading may hold the same rain.
+// It lapses when its figures change, and for most of the reasons that would refuse it afresh.
 pub fn outcome(decision: Decision, all: [Day]) -> List<Value>? {
   spec span = decision.episode.days_in(all) else []
   claim (result is not none)
     == (decision.episode.kind is not :clog
       and decision.stands_on(all)
-      and not decision.may_repeat_rain(span)
+      and not may_repeat_rain(decision, span)
       and remedies.is_possible(decision.remedy, span)
-      and not remedies.is_upset(decision.remedy, remedies.apply(decision.remedy, span), span))
+      and not correction_upsets_spread(
+        decision.remedy,
+        remedies.apply(decision.remedy, span),
+        span,
+      ))
   claim if result is some(given) { given == remedies.apply(decision.remedy, span) }
 
   if decision.episode.kind is :clog or not decision.stands_on(all) { return none }
-  now = try decision.episode.days_in(all)
-  if decision.may_repeat_rain(now) { return none }
-  given = remedies.apply(decision.remedy, now) catch _ { return none }
-  if remedies.is_upset(decision.remedy, given, now) { none } else { given }
+  refusals.values_unless_lapsed(decision, try decision.episode.days_in(all))
 }
 
 // The rain that a decision takes out of the record, because the researcher chose not to believe it.

@@ -2,13 +2,13 @@
 // automatic gauge can be relied on when the observer's readings are judged.
 import ./clogs
 import ./corrections { Correction }
-import ./days { Allowance, Day }
+import ./days { Day }
 import ./episodes { Episode }
 import ./expectations { is_plainly_wrong }
 import ./items { Item, settled }
 import ./ledger { Decision, Ledger }
 import ./readings
-import ./remedies { Obstacle, Remedy }
+import ./remedies { Remedy }
 import ./scopes
 import ./series
 import ./values { Value }
@@ -176,61 +176,4 @@ pub fn Survey.draft(self, episode: Episode, remedy: Remedy) -> Decision? {
   suggestion = @items.first_where(item => item.episode == episode)?.suggestion
   declines_swap = scopes.declines_swap(remedy, suggestion)
   Decision { episode, remedy, seen: ledger.seen_in(try @days_of(episode)), declines_swap }
-}
-
-// A settled episode that would have to be reopened before this one could be decided.
-pub fn Survey.settled_clash(self, episode: Episode) -> Episode? {
-  needed = scopes.to_mark(episode)
-  @items.first_where(item => {
-    item.decision is some(decision) and decision.scope().clashes_with(needed)
-  })?.episode
-}
-
-// Why a choice is refused, whether for its own days or for what lies around them.
-pub fn Survey.obstacle_to(self, episode: Episode, remedy: Remedy) -> Obstacle? {
-  draft = try @draft(episode, remedy)
-  others = @items.filter(item => item.episode != episode and item.episode.overlaps(episode))
-  if others.any(item => item.decision is some(other) and other.clashes_with(draft)) {
-    return Obstacle.settled_between
-  }
-
-  span = try @days_of(episode)
-  if draft.may_repeat_rain(span) { Obstacle.in_later_reading } else { obstacle(remedy, span) }
-}
-
-// A spread that would have to be reopened before this correction could be made.
-pub fn Survey.spread_upset_by(self, correction: Correction) -> Episode? {
-  spread = try @items.first_where(item => {
-    item.decision?.remedy.is_spread() == true and item.episode.covers(correction.date)
-  })
-
-  share = @values[correction.date - @days[0].date].amount
-  if share == correction.depth.amount() { none } else { spread.episode }
-}
-
-pub fn obstacle(remedy: Remedy, span: [Day]) -> Obstacle? {
-  // A correction stands for its day's reading, so no choice moves that rain to another day too.
-  claim if result is none {
-    every value in remedies.apply(remedy, span) {
-      if value.origin is :moved and value.amount != 0 {
-        any day in span { day.date == value.source and day.correction is none }
-      }
-    }
-  }
-
-  if remedy is :scale_gauge and clogs.scale_for(span) is none { return Obstacle.no_catch }
-  given = remedies.apply(remedy, span) catch found { return found }
-  if remedies.moves_corrected_rain(given, span) { return Obstacle.corrected_source }
-  if remedies.is_upset(remedy, given, span) { Obstacle.corrected_share } else { none }
-}
-
-// The least allowance at which a remedy that's refused could be chosen, as the clogs now stand.
-pub fn allowance_to_open(remedy: Remedy, span: [Day]) -> Allowance? {
-  for allowance in 1..=days.largest_allowance {
-    // The days only differ at an allowance that makes one of them short.
-    if not span.any(day => day.allowance < allowance and day.lost_hours() == allowance) { continue }
-    if obstacle(remedy, span.map(day => Day { ..day, allowance })) is none { return allowance }
-  }
-
-  none
 }

@@ -1,9 +1,10 @@
 import random
 import ./amounts { Tenths }
 import ./catches
-import ./days { Trust }
+import ./days { Allowance, Trust }
 import ./episodes { Kind }
 import ./helpers { correct, days_of, losing }
+import ./refusals
 
 fn listed(found: Survey) -> List<Text> {
   found.items.map(item => "{item.episode.kind.name} {item.episode.first}-{item.episode.last}")
@@ -100,7 +101,7 @@ test "a floor in a clog fills a gap only once the verdict is that it's not one" 
   }
 
   doubted = of(clog_with_short_days(), decided)
-  expect obstacle(:fill, doubted.days[10..11]) is not none
+  expect refusals.on_own_days(:fill, doubted.days[10..11]) is not none
   settle(edit decided, doubted, 0, :trust_gauge)
   trusted = of(clog_with_short_days(), decided)
   expect listed(trusted) == ["clog 5-10", "mismatch 5-5", "mismatch 9-9", "skipped 10-10"]
@@ -124,9 +125,9 @@ test "a refused choice names the least larger allowance that opens it, if any do
     .filter_map(day => (Int(day.date), try days.SomeHours.of(both[day.date].1)))
   spans =
     List.filled_by(7, hours => losing(whole, losses).map(day => Day { ..day, allowance: hours }))
-  if obstacle(remedy, spans[allowance]) is none { return }
-  expect allowance_to_open(remedy, spans[allowance]).map(hours => Int(hours))
-    == spans.find_where(span => obstacle(remedy, span) is none)
+  if refusals.on_own_days(remedy, spans[allowance]) is none { return }
+  expect refusals.allowance_to_open(remedy, spans[allowance]).map(hours => Int(hours))
+    == spans.find_where(span => refusals.on_own_days(remedy, span) is none)
 }
 
 test "filling isn't suggested for a floor of 0.0" {
@@ -155,7 +156,7 @@ test "the gauge is suspected on every day of an open clog, and on no other" {
 test "a gap in a clog is filled only after a verdict, and reopens if that changes" {
   var decided = Ledger()
   before = of(clogged_fortnight(), decided)
-  expect obstacle(:fill, before.days[5..7]) == :clog_is_open
+  expect refusals.on_own_days(:fill, before.days[5..7]) == :clog_is_open
   settle(edit decided, before, 0, :scale_gauge)
   settle(edit decided, of(clogged_fortnight(), decided), 1, :fill)
   scaled = of(clogged_fortnight(), decided)
@@ -261,7 +262,8 @@ test "settling one episode leaves the list as it was, but for what it brings to 
     index = Int(pick) % found.items.size
     episode = found.items[index].episode
     span = found.days_of(episode) else panic("the episode is outside the record")
-    choices = episode.kind.remedies(span).filter(it => found.obstacle_to(episode, it) is none)
+    choices =
+      episode.kind.remedies(span).filter(it => refusals.to_choice(found, episode, it) is none)
     remedy = choices[Int(pick) / 16 % choices.size]
     settle(edit decided, found, index, remedy)
 
@@ -335,7 +337,7 @@ fn mark(edit decided: Ledger, paired: [Day], step: (Place, Place, Kind, u8)) {
   if kind is :clog { return }
   episode = Episode { kind, first: min(one, other), last: max(one, other) }
   span = of(paired, decided).days_of(episode) else return
-  choices = kind.remedies(span).filter(remedy => obstacle(remedy, span) is none)
+  choices = kind.remedies(span).filter(remedy => refusals.on_own_days(remedy, span) is none)
   remedy = choices[Int(pick) % choices.size]
   decided.settle(Decision { episode, remedy, seen: ledger.seen_in(span) })
 }
@@ -380,7 +382,9 @@ fn take_from_gauge(edit decided: Ledger, paired: [Day]) {
     remedy: Remedy = if item.episode.kind is :skipped { :fill } else { :replace }
     is_false_zero = item.episode.kind is :mismatch and paired[item.episode.first].written == 0
     if not item.is_open() or not (item.episode.kind is :skipped or is_false_zero) { continue }
-    if found.obstacle_to(item.episode, remedy) is none { settle(edit decided, found, i, remedy) }
+    if refusals.to_choice(found, item.episode, remedy) is none {
+      settle(edit decided, found, i, remedy)
+    }
   }
 }
 
@@ -463,8 +467,9 @@ test "days that are settled can be swapped across, and not moved" {
   settle(edit decided, of(misdated(), decided), 1, :replace)
   found = of(misdated(), decided)
   wrong_date = found.items[0].episode
-  expect found.settled_clash(wrong_date) is none and found.obstacle_to(wrong_date, :swap) is none
-  expect found.obstacle_to(wrong_date, :move_earlier) == :settled_between
+  expect refusals.settled_in_way_of(found, wrong_date) is none
+    and refusals.to_choice(found, wrong_date, :swap) is none
+  expect refusals.to_choice(found, wrong_date, :move_earlier) == :settled_between
 
   settle(edit decided, found, 0, :swap)
   expect of(misdated(), decided).values.map(value => value.amount) == [100, 400, 128, none, 0, 50]
@@ -476,7 +481,7 @@ test "the gauge's figure is refused for a blank or a zero until the reading afte
   paired = days_of([entry, entry, 1000], [180, 200, 620])
   first_day = Episode { kind, first: 0, last: 0 }
   var decided = Ledger()
-  expect of(paired, decided).obstacle_to(first_day, remedy) == :in_later_reading
+  expect refusals.to_choice(of(paired, decided), first_day, remedy) == :in_later_reading
 
   mark(edit decided, paired, (1, 2, :lumped, 0))
   expect still_open(of(paired, decided)) == ["{kind.name} 0-0"]
@@ -598,8 +603,9 @@ test "a day of a spread can be corrected to its share, and to nothing else" {
   settle(edit decided, of(lump_of_99(), decided), 0, remedy)
   found = of(lump_of_99(), decided)
   day = found.days[1]
-  expect found.spread_upset_by(corrections.read(day, "33.1", "x")) == found.items[0].episode
-  expect found.spread_upset_by(corrections.read(day, "33", "x")) is none
+  expect refusals.spread_in_way_of(found, corrections.read(day, "33.1", "x"))
+    == found.items[0].episode
+  expect refusals.spread_in_way_of(found, corrections.read(day, "33", "x")) is none
 
   correct(edit decided, day, "33")
   after = of(lump_of_99(), decided)
@@ -612,7 +618,8 @@ test "a spread is refused, and one that comes back stays lapsed, while a day has
   settle(edit decided, of(lump_of_99(), decided), 0, remedy)
   correct(edit decided, lump_of_99()[1], "20")
   found = of(lump_of_99(), decided)
-  expect obstacle(remedy, found.days) == :corrected_share and obstacle(:fill, found.days) is none
+  expect refusals.on_own_days(remedy, found.days) == :corrected_share
+    and refusals.on_own_days(:fill, found.days) is none
   expect found.values.map(value => value.amount) == [none, 200, 990] and found.lapsed.size == 1
 
   decided.corrections.take_back(found.days[1])
@@ -647,7 +654,7 @@ test "moving readings is refused just when it would repeat the rain of a correct
   if paired.is_empty() { return }
   episode = Episode { kind: :wrong_date, first: 0, last: paired.size - 1 }
   remedy = each(Remedy.swap, :move_earlier, :move_later)
-  if of(paired, Ledger()).obstacle_to(episode, remedy) is not none { return }
+  if refusals.to_choice(of(paired, Ledger()), episode, remedy) is not none { return }
 
   var decided = Ledger()
   for place in typed.first_items(2) { correct(edit decided, paired[place % paired.size], "41") }
@@ -660,7 +667,7 @@ test "moving readings is refused just when it would repeat the rain of a correct
       and before.values[value.source].origin is :corrected
   })
 
-  expect (before.obstacle_to(episode, remedy) is not none) == is_repeated
+  expect (refusals.to_choice(before, episode, remedy) is not none) == is_repeated
 }
 
 test "the reading that's left behind by a run too long to be found whole is raised" {

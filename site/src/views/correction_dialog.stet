@@ -3,6 +3,7 @@ import widgets/dialog
 import ../rules/amounts { millimeters }
 import ../rules/corrections { Correction }
 import ../rules/days { Day }
+import ../rules/refusals
 import ../study
 import ../words
 
@@ -18,7 +19,7 @@ pub view CorrectionDialog(day: Day, on.close) {
       return
     }
 
-    if study.found.spread_upset_by(correction) is some(spread) {
+    if refusals.spread_in_way_of(study.found, correction) is some(spread) {
       @objection = "This day has a share of a spread, which has to add up to the reading exactly. Reopen {words.date_range(spread.first, spread.last)} on Episodes first."
       return
     }

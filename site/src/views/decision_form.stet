@@ -5,8 +5,8 @@ import ../desk
 import ../rules/days { Day }
 import ../rules/items { Item }
 import ../rules/ledger { Decision }
+import ../rules/refusals
 import ../rules/remedies { Remedy }
-import ../rules/survey
 import ../study
 
 pub view DecisionForm(item: Item, span: [Day], picked: Remedy?, on.pick: Remedy) {
@@ -39,8 +39,7 @@ pub view DecisionForm(item: Item, span: [Day], picked: Remedy?, on.pick: Remedy)
 
 view Choice(item: Item, span: [Day], remedy: Remedy, is_picked: Bool, on.pick) {
   kind = item.episode.kind
-  obstacle = study.found.obstacle_to(item.episode, remedy)
-  is_for_own_days = obstacle is not none and obstacle == survey.obstacle(remedy, span)
+  obstacle = refusals.to_choice(study.found, item.episode, remedy)
 
   <label class="choice">
     <input
@@ -55,7 +54,8 @@ view Choice(item: Item, span: [Day], remedy: Remedy, is_picked: Bool, on.pick) {
       <strong>{choices.title(kind, remedy)}</strong>
       if item.suggestion == remedy { <em>"Suggested"</em> }
       <small>{obstacle?.message else choices.effect(kind, remedy)}</small>
-      if is_for_own_days and survey.allowance_to_open(remedy, span) is some(hours) {
+      if obstacle?.is_for_own_days() == true
+          and refusals.allowance_to_open(remedy, span) is some(hours) {
         <small class="hint">
           "A larger allowance would open this. Allow {hours.with_noun("hour", "hours")} on Day boundary."
         </small>

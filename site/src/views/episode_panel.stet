@@ -8,6 +8,7 @@ import ../rules/days { Day }
 import ../rules/episodes { Episode }
 import ../rules/items { Item }
 import ../rules/ledger { Decision, Ledger }
+import ../rules/refusals
 import ../rules/remedies { Remedy }
 import ../rules/scopes
 import ../rules/survey { Survey }
@@ -85,7 +86,11 @@ pub view EpisodePanel(item: Item) {
 fn if_possible(found: Survey, episode: Episode, wanted: Remedy?) -> Decision? {
   remedy = try wanted
   if not episode.kind.remedies(try found.days_of(episode)).has(remedy) { return none }
-  if found.obstacle_to(episode, remedy) is none { found.draft(episode, remedy) } else { none }
+  if refusals.to_choice(found, episode, remedy) is none {
+    found.draft(episode, remedy)
+  } else {
+    none
+  }
 }
 
 // A verdict on a clog changes no reading, so its preview is what the gauge could then supply.

@@ -3,6 +3,7 @@ import time { Date }
 import widgets/dialog
 import ../desk
 import ../rules/episodes { Episode, Kind }
+import ../rules/refusals
 import ../study
 import ../words
 
@@ -48,6 +49,6 @@ fn objection_to(marked: Episode?) -> Text? {
     return "The record only covers {words.date_range(all[0].date, all[all.size - 1].date)}."
   }
 
-  settled = try study.found.settled_clash(episode)
+  settled = try refusals.settled_in_way_of(study.found, episode)
   "Some of these days are already settled. Reopen {words.date_range(settled.first, settled.last)} first."
 }
