@@ -1,5 +1,6 @@
 // Reads the cells of a pasted row: a date, a time of day and a depth of rain.
 import time { Date, DayNumber }
+import ./punctuation
 
 pub const minutes_in_day = 1440
 
@@ -37,7 +38,6 @@ fn read_month(cell: Str) -> Int? {
 pub data ClockTime { minute: Int, zone: Text }
 
 const zone_marks = ascii_set("Z+-")
-const cell_breaks = ascii_set(" \t;,")
 
 // Reads 9:00 or 09:00:00. Many loggers call the end of a day 24:00, so that's allowed too.
 pub fn read_time(cell: Str) -> ClockTime? {
@@ -49,7 +49,7 @@ pub fn read_time(cell: Str) -> ClockTime? {
   if seconds is some(digits) and digits.to_float() is none { return none }
 
   // In "09:00Z 12,0", the 12 isn't part of the zone, and the 0 isn't the depth.
-  if cell.find_in(cell_breaks) is not none { return none }
+  if cell.find_in(punctuation.cell_breaks) is not none { return none }
   ClockTime { minute: hour * 60 + minute, zone: cell[zone_start..] }
 }
 

@@ -39,7 +39,7 @@ pub fn hints_at_no_reading(remark: Str) -> Bool {
 pub fn is_depth(remark: Str) -> Bool { cells.read_depth(remark) is some(:measured(_)) }
 
 // A code for no reading, such as -999, is one too.
-fn is_number(remark: Str) -> Bool {
+pub fn is_number(remark: Str) -> Bool {
   remark.bytes.any(byte => byte.is_digit())
     and key_of(remark).replace(",", ".").to_float() is not none
 }
@@ -59,27 +59,6 @@ pub fn cancels(remark: Str, depth: Depth, gauge: Gauge) -> Bool {
   if depth is :missing { return false }
   is_fragile = depth is :trace | :measured(0) or gauge is :automatic
   (is_fragile and not is_harmless(remark)) or is_depth(remark) or says_no_reading(remark)
-}
-
-const punctuation = ascii_set("\",; ")
-
-// Punctuation around a remark that's known doesn't change what it says. But alone, a quotation mark
-// may mean ditto.
-pub fn unpunctuated(remark: Str) -> Text {
-  bare = remark.trim_chars(punctuation)
-  if bare == remark or bare.is_empty() { return remark }
-  if is_harmless(bare) or says_no_reading(bare) { bare } else { remark }
-}
-
-const stops = ascii_set(",;")
-
-// Where spaces separate the cells, the words after a depth are one remark. But an M or a number is
-// a cell of its own, and then the other words don't matter.
-pub fn in_words(words: [Text]) -> List<Text> {
-  flags = words
-    .flat_map(word => word.split_in(stops).map(part => Text(part)))
-    .filter(word => key_of(word) == "m" or is_number(word))
-  if flags.is_empty() and not words.is_empty() { [unpunctuated(words.join(" "))] } else { flags }
 }
 
 // `remark` is spelled as it was first met.

@@ -1,6 +1,7 @@
-// Cuts a pasted record into rows, and says what's wrong with those that can't be used.
+// Judges the lines of a pasted record, and says what's wrong with those that can't be used.
 import time { DayNumber }
 import ./cells { ClockTime, DateOrder, Depth }
+import ./cutting { Cut, Split, cut, has_figure, is_comment, lines_of }
 import ./gauges { Gauge }
 import ./remarks { Count, Tally }
 
@@ -56,19 +57,19 @@ pub fn read(text: Str, terms: Terms) -> Rows {
   // Each row is what its own line says.
   claim every row in result.usable {
     1 <= row.line <= lines.size
-      and read_line(cells_of(lines[row.line - 1]), row.line, terms) == :row(row)
+      and read_line(cut(lines[row.line - 1]), row.line, terms) == :row(row)
   }
 
   // A good line is only left out along with all the others for its date, so none is outvoted.
   claim every i, line in lines {
-    if not is_comment(line) and read_line(cells_of(line), i + 1, terms) is :row(row) {
+    if not is_comment(line) and read_line(cut(line), i + 1, terms) is :row(row) {
       result.usable.has(row) or result.usable.all(other => other.day != row.day)
     }
   }
 
   // A line that's refused puts its date, or its hour, in doubt.
   claim every i, line in lines {
-    if not is_comment(line) and read_line(cells_of(line), i + 1, terms) is :refused(_) {
+    if not is_comment(line) and read_line(cut(line), i + 1, terms) is :refused(_) {
       if stamp_of(line, terms.order) is some(stamp) { result.doubted.has(stamp) }
     }
   }
@@ -82,13 +83,12 @@ pub fn read(text: Str, terms: Terms) -> Rows {
 
     // Each row so far is what its own line says.
     invariant every row in found.usable {
-      1 <= row.line <= index
-        and read_line(cells_of(lines[row.line - 1]), row.line, terms) == :row(row)
+      1 <= row.line <= index and read_line(cut(lines[row.line - 1]), row.line, terms) == :row(row)
     }
 
     // Each good line is a row, and each of the others has put its stamp in doubt.
     invariant every i in 0..index {
-      is_comment(lines[i]) or match read_line(cells_of(lines[i]), i + 1, terms) {
+      is_comment(lines[i]) or match read_line(cut(lines[i]), i + 1, terms) {
         :row(row) => found.usable.has(row)
         :refused(_) => if stamp_of(lines[i], terms.order) is some(stamp) {
           found.doubted.has(stamp)
@@ -97,10 +97,10 @@ pub fn read(text: Str, terms: Terms) -> Rows {
     }
 
     if is_comment(line) { continue }
-    row_cells = cells_of(line)
-    costly = costly_remarks(row_cells, terms)
+    line_cut = cut(line)
+    costly = costly_remarks(line_cut.cells, terms)
     tally.add_line(costly)
-    match read_line(row_cells, index + 1, terms) {
+    match read_line(line_cut, index + 1, terms) {
       :row(row) => found.usable.push(row)
       :refused(fault) => {
         is_heading = found.usable.is_empty() and not has_figure(line)
@@ -119,41 +119,6 @@ pub fn read(text: Str, terms: Terms) -> Rows {
 
 spec fn Rows.accounts_for(self, line: Int) -> Bool {
   @usable.any(row => row.line == line) or @problems.any(problem => problem.line == line)
-}
-
-fn trimmed(line: Str) -> Str { line.trim_prefix("\u{feff}").trim() }
-
-// A blank line counts as one.
-fn is_comment(line: Str) -> Bool {
-  trimmed(line).is_empty() or (trimmed(line).starts_with("#") and not has_hidden_date(line))
-}
-
-// A spreadsheet fills a cell with # when its date or its time is too wide to show, and with an
-// error when its formula fails.
-fn is_hidden(cell: Str) -> Bool {
-  cell is "#N/A" | "#VALUE!" | "#REF!" or (cell.size >= 3 and cell.bytes.all(byte => byte == '#'))
-}
-
-// Whether a line has hashes or an error in place of a date, and then a depth.
-fn has_hidden_date(line: Str) -> Bool {
-  row_cells = cells_of(line)
-  [first, second, ..] = row_cells else return false
-  has_time = is_hidden(second) or cells.read_time(second) is not none
-  depth = cells.read_depth(if has_time { row_cells.get(2) else "" } else { second })
-  is_hidden(first) and depth is some(:measured(_) | :trace)
-}
-
-const figure_breaks = ascii_set(" \t,;\"-/.:")
-
-// Whether a line begins with a digit, or has a number that could be a day, a year or a depth, as a
-// row with a mistyped or hidden date does. A longer one, as in "Station 43003", can be in a
-// heading.
-fn has_figure(line: Str) -> Bool {
-  words = trimmed(line).split_in(figure_breaks).filter(word => not word.is_empty())
-  first = words.first() else return false
-  first[0].is_digit()
-    or words.any(word => word[0].is_digit() and word.size <= 4)
-    or has_hidden_date(line)
 }
 
 // Whether a line's cells bear out a depth. One of them has to give it, and no other may be a second
@@ -178,126 +143,45 @@ spec fn bear_out(row_cells: [Text], depth: Depth, terms: Terms) -> Bool {
 
 type Line = row(Row) | refused(Fault)
 
-fn read_line(row_cells: [Text], number: Int, terms: Terms) -> Line {
+fn read_line(line: Cut, number: Int, terms: Terms) -> Line {
   claim if result is :row(row) { row.line == number }
-  claim if result is :row(row) { bear_out(row_cells, row.depth, terms) }
+  claim if result is :row(row) { bear_out(line.cells, row.depth, terms) }
+  claim if line.is_depth_unclear { result is :refused(_) }
 
-  :row(read_row(row_cells, number, terms) catch fault { return :refused(fault) })
+  :row(read_row(line, number, terms) catch fault { return :refused(fault) })
 }
 
-const stamp_breaks = ascii_set(" \t,;\"")
+fn read_row(line: Cut, number: Int, terms: Terms) -> Row {
+  claim if succeeds { bear_out(line.cells, result.depth, terms) }
 
-// The date and time that a line begins with, however garbled its separators and quotes are.
+  split = cutting.split_stamp(line.cells)
+  stamp = read_stamp(split, terms.order)
+  if line.is_depth_unclear { fail Fault.no_depth }
+  Row { line: number, day: stamp.day, time: stamp.time, depth: depth_in(split.rest, terms) }
+}
+
+fn read_stamp(split: Split, order: DateOrder) -> Stamp {
+  day = cells.read_date(split.date, order) else fail Fault.no_date
+  time = split.time else return Stamp { day, time: none }
+  Stamp { day, time: cells.read_time(time) else fail Fault.no_time }
+}
+
+// As much as can be made out of the stamp of a line that's refused.
 fn stamp_of(line: Str, order: DateOrder) -> Stamp? {
-  words = trimmed(line).split_in(stamp_breaks).filter(word => not word.is_empty())
-  (date, joined_time) = split_date_and_time(try words.first())
-  Stamp {
-    day: try cells.read_date(date, order),
-    time: cells.read_time(joined_time else words.get(1) else ""),
-  }
+  words = cutting.first_words(line)
+  if words.is_empty() { return none }
+  split = cutting.split_stamp(words)
+  Stamp { day: try cells.read_date(split.date, order), time: cells.read_time(split.time else "") }
 }
 
-pub fn lines_of(text: Str) -> List<Str> {
-  if text.has('\n') { text.lines() } else { text.split('\r').list() }
-}
-
-const separators = ascii_set("\t;,")
-
-// Whichever separator follows the date is the line's, since a later comma may be a decimal mark, or
-// part of a remark.
-fn cells_of(whole_line: Str) -> List<Text> {
-  line = trimmed(whole_line)
-  at = line.find_in(separators) else return spaced_cells_of(line)
-  if line[at] != '\t' and goes_past_stamp(line[..at]) { return spaced_cells_of(line) }
-  var found = separated_cells_of(line, Ascii(line[at]))
-  for i in count_figures(found)..found.size { found[i] = remarks.unpunctuated(found[i]) }
-
-  found
-}
-
-// How many cells or words come before the remarks.
-fn count_figures(parts: [Text]) -> Int {
-  has_time = cells.read_time(parts.get(1) else "") is not none
-  min(if has_time { 3 } else { 2 }, parts.size)
-}
-
-// Whether some words are more than a date and a time, which may be quoted, or end in a word such as
-// PM.
-fn goes_past_stamp(start: Str) -> Bool {
-  if start.starts_with("\"") { return false }
-  match start.words_n(4) {
-    [_, _, _, _] => true
-    [_, time, word] => not time.has(':') or cells.read_depth(word) is not none
-    [_, word] => not word.has(':')
-    else => false
-  }
-}
-
-fn separated_cells_of(line: Str, separator: Ascii) -> List<Text> {
-  var found = List<Text>(), rest = line
-  loop {
-    (cell, after) = quoted_cell(rest, separator) else rest.cut(separator)
-    found.push(cell.trim().replace("\"\"", "\""))
-    rest = after else return found
-  }
-}
-
-const spaces = ascii_set(" ")
-
-// What's between the quotation marks of the first cell, and what follows its separator. Marks that
-// don't enclose a whole cell are only part of its text.
-fn quoted_cell(text: Str, separator: Ascii) -> (Str, Str?)? {
-  inside = try text.trim_start_chars(spaces).strip_prefix("\"")
-  var end = try inside.find('"')
-  while inside.get(end + 1) == '"' { end += 2 + try inside[end + 2..].find('"') }
-
-  (stray, after) = inside[end + 1..].cut(separator)
-  if stray.is_blank() { (inside[..end], after) } else { none }
-}
-
-fn spaced_cells_of(line: Str) -> List<Text> {
-  words = line.words().list().map(word => Text(word))
-  figures = words[..count_figures(words)]
-  said = words[figures.size..]
-  (depth, some(joined)) =
-    (figures.last() else "").cut_in(separators) else return figures.list() + remarks.in_words(said)
-
-  // A comma straight after a figure may be a decimal mark, as in 12,5mm, or end a time, as in
-  // 0830,NA. Such a figure isn't the depth, so it's left in a cell that can't be read.
-  after = remarks.in_words(([Text(joined)] + said).filter(word => not word.is_empty()))
-  next = after.first() else ""
-  is_unclear = cells.read_depth(next) is not none or joined.bytes.first()?.is_digit() == true
-  cell = if is_unclear and not remarks.is_depth(next) { "{depth} {next}" } else { Text(depth) }
-  figures[..figures.size - 1] + [cell] + after
-}
-
-fn read_row(row_cells: [Text], line: Int, terms: Terms) -> Row {
-  claim if succeeds { bear_out(row_cells, result.depth, terms) }
-
-  (stamp, rest) = split_stamp(row_cells, terms.order)
-  Row { line, day: stamp.day, time: stamp.time, depth: depth_in(rest, terms) }
-}
-
+// A remark costs nothing on a line whose stamp or depth can't be read anyway.
 fn costly_remarks(row_cells: [Text], terms: Terms) -> List<Text> {
   if row_cells.size < 3 { return [] }
-  (_, rest) = split_stamp(row_cells, terms.order) catch _ { return [] }
-  depth = cells.read_depth(rest.first() else return []) else return []
-  rest[1..].filter(remark => remarks.cancels(remark, depth, terms.gauge))
-}
-
-// The time may share the date's cell, or have the next one.
-fn split_stamp(row_cells: [Text], order: DateOrder) -> (Stamp, [Text]) {
-  (date_cell, joined_time) = split_date_and_time(row_cells[0])
-  day = cells.read_date(date_cell, order) else fail Fault.no_date
-  own_time = cells.read_time(row_cells.get(1) else "")
-  time = if joined_time is some(cell) {
-    some(cells.read_time(cell) else fail Fault.no_time)
-  } else {
-    own_time
-  }
-
-  rest = row_cells[if joined_time is none and own_time is not none { 2 } else { 1 }..]
-  (Stamp { day, time }, rest)
+  split = cutting.split_stamp(row_cells)
+  if split.rest.size < 2 { return [] }
+  _ = read_stamp(split, terms.order) catch _ { return [] }
+  depth = cells.read_depth(split.rest[0]) else return []
+  split.rest[1..].filter(remark => remarks.cancels(remark, depth, terms.gauge))
 }
 
 // `rest` are the cells after the date and the time. Words after the depth are remarks.
@@ -351,12 +235,6 @@ fn depth_in(rest: [Text], terms: Terms) -> Depth {
   if doubts.is_empty() { return depth }
   if doubts.any(remark => remarks.hints_at_no_reading(remark)) { fail Fault.disowned }
   fail if depth is :trace | :measured(0) { Fault.doubtful_dry } else { Fault.doubtful_rain }
-}
-
-fn split_date_and_time(cell: Str) -> (Str, Str?) {
-  if not cell.has(':') { return (cell, none) }
-  (date, time) = cell.cut(if cell.has(' ') { ' ' } else { 'T' })
-  (date, time?.trim())
 }
 
 const stray_days = 300

@@ -1,4 +1,3 @@
-import csv
 import ./helpers { Remark, july_1, words_of }
 
 const july_3 = july_1 + 2
@@ -226,14 +225,4 @@ test "punctuation turns no doubtful figure into a depth" {
     `,0,"`,
   )
   expect depth_of(rest) is none and faults("2024-07-03{rest}").size == 1
-}
-
-test "cells that are written as CSV are read back" (said: List<Text>) {
-  separator = each<csv.Separator>(',', ';', '\t')
-  given =
-    ["2024-07-03", "8.0"] + said.filter(cell => not cell.is_blank() and not cell.has_controls())
-  var line = ""
-  csv.add_exact_row(edit line, given, separator)
-  expect separated_cells_of(line.trim_end(), Ascii(separator))
-    == given.map(cell => Text(cell.trim()))
 }

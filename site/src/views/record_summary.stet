@@ -1,4 +1,5 @@
 // Says what was read from a record, and which of its lines couldn't be used.
+import ../rules/cutting
 import ../rules/outline { Outline }
 import ../rules/rows { Problem }
 import ../words
@@ -17,7 +18,7 @@ pub view RecordSummary(read: Outline, text: Str, unit: Str) {
 }
 
 view Problems(problems: [Problem], text: Str) {
-  lines = rows.lines_of(text)
+  lines = cutting.lines_of(text)
 
   <div class="problems">
     <strong>
