@@ -1,5 +1,5 @@
 import ./amounts { Tenths }
-import ./helpers { days_of }
+import ./helpers { days_of, losing }
 
 // The observer reads 20 mm on each day, of which the gauge catches the given percentage. A day
 // that's none has no reading.
@@ -62,6 +62,12 @@ test "a clog is found however many of the wet days it has, and a steady 85% isn'
   sound = List<Int?>.filled(6, 100)
   expect clogs_in(sound + List<Int?>.filled(30, 70) + sound) == ["scale_gauge 6-35"]
   expect clogs_in(List<Int?>.filled(16, 85)) == []
+}
+
+test "the usual catch comes from whole days alone" {
+  all = days_of(List<Tenths?>.filled(6, 1000), [900, 900, 900, 900, 900, 900])
+  expect catches.usual(losing(all, [(0, 1)])) == 90
+  expect catches.usual(losing(all, [(0, 1), (1, 1)])) == 100
 }
 
 type Sound = Int where 85 <= it <= 115
