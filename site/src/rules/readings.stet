@@ -67,7 +67,7 @@ pub fn list(judged: [Day], decided: Ledger, pairs: [Pair]) -> List<Item> {
   }
 
   standing = in_force(decided, judged)
-  taken = standing.flat_map(decision => decision.scope().stretches())
+  taken = days_settled_by(standing)
   marked = expectations.after_moves(pairs.list(), standing, judged)
 
   // Marking a reading only adds to the doubts.
@@ -95,8 +95,18 @@ fn in_force(decided: Ledger, all: [Day]) -> List<Decision> {
   decided.decisions.filter(decision => series.outcome(decision, all) is not none)
 }
 
+fn days_settled_by(decisions: [Decision]) -> List<Episode> {
+  claim every date: Int {
+    episodes.any_covers(result, date) == decisions.any(decision => decision.scope().has(date))
+  }
+
+  decisions.flat_map(decision => decision.scope().stretches())
+}
+
 // The other kinds are about more than each day's own figure, so they still need a decision.
 fn open_or_corrected(finding: Finding, judged: [Day]) -> Item {
+  claim every date: Int { result.scope().has(date) == finding.scope().has(date) }
+
   is_corrected = finding.episode.kind is :mismatch | :skipped
     and finding.episode.days_in(judged) is some(span)
     and span.all(day => day.correction is not none)

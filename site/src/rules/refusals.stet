@@ -78,6 +78,12 @@ pub fn values_unless_lapsed(decision: Decision, span: [Day]) -> List<Value>? {
     == (may_repeat_rain(decision, span)
       or (on_own_days(decision.remedy, span) is some(obstacle) and obstacle.makes_lapse()))
 
+  claim if result is some(given) {
+    remedies.is_possible(decision.remedy, span)
+      and given == remedies.apply(decision.remedy, span)
+      and not correction_upsets_spread(decision.remedy, given, span)
+  }
+
   if may_repeat_rain(decision, span) { return none }
   given = remedies.apply(decision.remedy, span) catch _ { return none }
   if correction_upsets_spread(decision.remedy, given, span) { none } else { given }

@@ -133,16 +133,13 @@ pub fn apply(remedy: Remedy, span: [Day]) -> List<Value> {
     :spread_evenly => spread_evenly(span)
     :spread_lost_hours => give_rest_to_lost_hours(span)
     :fill => fill(span)
-    :replace => {
-      if span.any(day => day.stand_in() is none) { fail why_no_gauge(span) }
-      span.map(values.from_gauge)
-    }
+    :replace => take_from_gauge(span)
     :discard => span.map(values.missing)
   }
 }
 
 fn swap_ends(span: [Day]) -> List<Value> {
-  claim if succeeds { observed_rain_in(result) == rain_written(span) }
+  claim if succeeds { observed_rain_in(result) == values.exact_rain_written(span) }
 
   if span.size < 2 { fail Obstacle.one_day }
   last = span.size - 1
@@ -154,7 +151,7 @@ fn swap_ends(span: [Day]) -> List<Value> {
 
 // The move leaves one date with no reading of its own, so the automatic gauge supplies that.
 fn move_earlier(span: [Day]) -> List<Value> {
-  claim if succeeds { observed_rain_in(result) == rain_written(span) }
+  claim if succeeds { observed_rain_in(result) == values.exact_rain_written(span) }
 
   if span.size < 2 { fail Obstacle.one_day }
   if span[0].has_written_rain() { fail Obstacle.first_has_rain }
@@ -162,7 +159,7 @@ fn move_earlier(span: [Day]) -> List<Value> {
 }
 
 fn move_later(span: [Day]) -> List<Value> {
-  claim if succeeds { observed_rain_in(result) == rain_written(span) }
+  claim if succeeds { observed_rain_in(result) == values.exact_rain_written(span) }
 
   if span.size < 2 { fail Obstacle.one_day }
   if span[span.size - 1].has_written_rain() { fail Obstacle.last_has_rain }
@@ -234,7 +231,7 @@ fn as_shares(amounts: [Tenths], weights: [Tenths], origin: Origin, read_on: Day)
 }
 
 fn fill(span: [Day]) -> List<Value> {
-  claim if succeeds { observed_rain_in(result) == rain_written(span) }
+  claim if succeeds { observed_rain_in(result) == values.exact_rain_written(span) }
 
   if span.all(day => day.written is not none) { fail Obstacle.nothing_missing }
   if not span.any(day => day.written is none and values.from_gauge(day).amount is not none) {
@@ -243,6 +240,13 @@ fn fill(span: [Day]) -> List<Value> {
   }
 
   span.map(day => if day.written is none { values.from_gauge(day) } else { values.as_written(day) })
+}
+
+fn take_from_gauge(span: [Day]) -> List<Value> {
+  claim if succeeds { observed_rain_in(result) == 0 }
+
+  if span.any(day => day.stand_in() is none) { fail why_no_gauge(span) }
+  span.map(values.from_gauge)
 }
 
 fn why_no_gauge(span: [Day]) -> Obstacle {

@@ -110,6 +110,7 @@ proof fn spread_survives(series: [Value], decided: [Value], decision: Decision, 
   if decision.remedy.is_spread() and outcome(decision, all) is some(given) {
     (first, end) = (decision.episode.first - all[0].date, decision.episode.last - all[0].date + 1)
     prove every i in 0..given.size { series[first + i].amount == given[i].amount }
+    prove values.exact_rain_in(series[first..end]) == values.exact_rain_in(decided[first..end])
   }
 }
 
