@@ -172,11 +172,6 @@ pub proof fn spreads_add_up(
   spec last = decision.episode.last - found.days[0].date
   claim rain_in_rows(rows[first + 1..last + 2]) == tenths_in(rows[last + 1][6])
 
-  prove 0 <= first <= last < found.days.size and found.values.size == found.days.size
-  prove rows.size == found.days.size + 1
-  prove every i in 1..rows.size { tells(rows[i], found.days[i - 1], found.values[i - 1]) }
-  prove found.values[first..last + 1].sum(value => Int(value.amount else 0))
-    == found.days[last].written
   prove found.days[last].written == tenths_in(rows[last + 1][6])
   sums_agree(rows[first + 1..last + 2], found.values[first..last + 1])
 }

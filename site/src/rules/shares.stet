@@ -97,6 +97,7 @@ pub fn with_no_dry_short_day(given: [Tenths], is_short: [Bool]) -> List<Tenths>?
     shares[at] = 1
   }
 
+  // Each day that needs a tenth now has one, so there were enough to go around.
   proof enough(shares, given, is_short, given.size)
   shares
 }
