@@ -1,7 +1,7 @@
 import test_tabs { css, open_tab }
 import ./helpers {
   column, column_of, exported, hourly_text, manual_text, open_days, open_station, open_with,
-  reload_with_work, store_records,
+  reload_with_work, still_open, store_records,
 }
 
 with test_tabs
@@ -11,6 +11,28 @@ test "the first visit shows the example season" {
   expect tab.texts(css(".season h2")) == ["1 Jun – 30 Sep 2024"]
   expect tab.count(css(".day")) == 122 and tab.count(css(".example")) == 1
   expect tab.count(css(".upper.gap")) == 6 and tab.count(css(".lower.gap")) == 2
+}
+
+const readme: Str = embed "../../README.md"
+const example_readings: Str = embed "../../example/hand-read.csv"
+const example_hours: Str = embed "../../example/automatic.csv"
+
+fn is_in_readme(lines: [Str]) -> Bool { readme.contains(lines.map(it => "    {it}\n").join("")) }
+
+test "README.md's example runs as it's shown" {
+  expect is_in_readme(example_readings.lines())
+  expect is_in_readme(example_hours.lines()[1..].filter(line => not line.ends_with(",0")))
+
+  tab = open_tab("/")
+  tab.click("Paste your own records")
+  tab.paste("Hand-read record", example_readings)
+  tab.paste("Automatic record", example_hours)
+  tab.click("Use these records")
+  expect tab.value("The gauge is read at") == "09:00"
+  expect still_open(tab) == ["Several days as one, 2–3 Jul 2024"]
+  expect tab.is_checked("Spread by gauge")
+  tab.click("Settle")
+  expect is_in_readme(exported(tab).lines())
 }
 
 test "an episode is chosen from the list or from its pin, and shows its figures" {
