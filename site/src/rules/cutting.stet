@@ -65,8 +65,14 @@ fn split_date_and_time(cell: Str) -> (Str, Str?) {
 
 // The words that may be a line's stamp, however garbled its separators and quotes are.
 pub fn first_words(line: Str) -> List<Text> {
-  words = trimmed(line).split_in(punctuation.stamp_breaks).filter(word => not word.is_empty())
-  words.first_items(2).map(word => Text(word))
+  var words = List<Text>(), rest = trimmed(line)
+  while words.size < 2 {
+    (word, after) = rest.cut_in(punctuation.stamp_breaks)
+    if not word.is_empty() { words.push(word) }
+    rest = after else break
+  }
+
+  words
 }
 
 // If `is_depth_unclear`, there's no telling which figure is the depth, and `cells` has only the

@@ -1,5 +1,5 @@
 // Why a choice, a marked episode or a correction is refused, and which of the reasons also make a
-// decision lapse.
+// decision lapse. Mistakes in what's typed into a dialog are caught where it's read.
 import ./clogs
 import ./corrections { Correction }
 import ./days { Allowance, Day }

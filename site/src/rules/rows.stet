@@ -179,9 +179,11 @@ fn costly_remarks(row_cells: [Text], terms: Terms) -> List<Text> {
   if row_cells.size < 3 { return [] }
   split = cutting.split_stamp(row_cells)
   if split.rest.size < 2 { return [] }
-  _ = read_stamp(split, terms.order) catch _ { return [] }
   depth = cells.read_depth(split.rest[0]) else return []
-  split.rest[1..].filter(remark => remarks.cancels(remark, depth, terms.gauge))
+  costly = split.rest[1..].filter(remark => remarks.cancels(remark, depth, terms.gauge))
+  if costly.is_empty() { return [] }
+  _ = read_stamp(split, terms.order) catch _ { return [] }
+  costly
 }
 
 // `rest` are the cells after the date and the time. Words after the depth are remarks.
